@@ -1,0 +1,28 @@
+// The exporter's catalog of single items, which everything else is counted in.
+import json { Json }
+import sql { Row }
+import server/db { Page, Tx }
+import server/http
+import server/verbs { Verbs }
+import ./access { Manager }
+import ./fields { Code, Name, Paging }
+
+pub fn add_routes(edit router: http.Router<Text>) {
+  router.read("GET /items", list_items)
+  router.change("PUT /items/:sku", put_item)
+}
+
+data Item is Json, Row { sku: Text, name: Text }
+
+fn list_items(manager: Manager, paging: Paging) -> Page<Item> {
+  db.page<Item>(access.items(manager), "sku", paging.page())
+}
+
+data ItemInput is Json { name: Name }
+
+fn put_item(manager: Manager, edit tx: Tx, sku: Code, input: ItemInput) {
+  tx.execute("""
+    insert into {access.items(manager)} (sku, name) values ({sku}, {input.name})
+    on conflict (sku) do update set name = excluded.name
+    """)
+}
