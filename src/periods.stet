@@ -1,0 +1,30 @@
+// Runs of whole days, and how they lie across calendar months.
+import json { Json }
+import sql { Row }
+import time { Date, YearMonth }
+
+// It includes both days.
+pub data Period is Json, Row { first_day: Date, last_day: Date }
+  where first_day.day_number() <= last_day.day_number()
+
+pub fn Period.of(first_day: Date, last_day: Date) -> Period? {
+  if first_day.day_number() > last_day.day_number() { return none }
+  Period { first_day, last_day }
+}
+
+pub fn Period.of_month(month: YearMonth) -> Period {
+  Period { first_day: month.first_day(), last_day: month.last_day() }
+}
+
+pub fn Period.days(self) -> Int { time.days_between(@first_day, @last_day) + 1 }
+
+// The months that have any of its days, in order.
+pub fn Period.months(self) -> List<YearMonth> {
+  @first_day.year_month().through(@last_day.year_month())
+}
+
+pub fn Period.days_in(self, month: YearMonth) -> Int {
+  first = max(@first_day.day_number(), month.first_day().day_number())
+  last = min(@last_day.day_number(), month.last_day().day_number())
+  max(last - first + 1, 0)
+}
