@@ -56,3 +56,11 @@ pub fn accounts_for_staff(staff: Staff<Text>) -> sql.Writable<Accounts, sql.Ever
 pub type Items {}
 Items is tables.Shared { name = "item" }
 pub fn items(_: Manager) -> sql.Writable<Items, sql.Everyone> { Items.rows() }
+
+pub type Markets {}
+Markets is tables.Shared { name = "market" }
+pub fn markets(_: Manager) -> sql.Writable<Markets, sql.Everyone> { Markets.rows() }
+
+pub type Distributors {}
+Distributors is tables.Shared { name = "distributor" }
+pub fn distributors(_: Manager) -> sql.Writable<Distributors, sql.Everyone> { Distributors.rows() }

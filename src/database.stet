@@ -28,5 +28,23 @@ pub Migrations is db.Schema {
       "create_item",
       `create table item (sku text collate "C" primary key, name text not null)`,
     ),
+    db.step(
+      "create_market",
+      """
+        create table market (code text collate "C" primary key, name text not null)
+        """,
+    ),
+    db.step(
+      "create_distributor",
+      """
+        create table distributor (
+          code text collate "C" primary key,
+          name text not null,
+          market text collate "C" not null references market,
+          first_day date not null,
+          last_day date check (last_day >= first_day));
+        create index distributor_by_market on distributor (market, code)
+        """,
+    ),
   ]
 }

@@ -1,4 +1,6 @@
 // Types that several routes read, with the limits that are checked as a request comes in.
+import error
+import time { Date }
 import server/owned
 
 // The exporter's own name for an item, a market, a distributor or a shipment. It's safe in a path.
@@ -6,8 +8,16 @@ pub type Code = Text where is_code(it), "must be 1 to 64 letters, digits, dots, 
 
 pub type Name = Text where 1 <= it.char_count() <= 200
 
+// The range catches a mistyped year, which would otherwise add centuries of missing reports.
+pub type Day = Date where 2000 <= it.year <= 2199, "must be in the years 2000 to 2199"
+
 // Reads a list's `after` and `limit` from the query string.
 pub type Paging = owned.Wanted<100>
+
+// A 400 that names the field at fault.
+pub fn invalid(field: Str, take reason: error.Sentence) -> error.Error {
+  error.with_field(error.bad_request(reason), field)
+}
 
 fn is_code(text: Str) -> Bool {
   1 <= text.size <= 64

@@ -16,11 +16,15 @@ import server/http
 import ./access { Role }
 import ./accounts
 import ./database
+import ./distributors
 import ./items
+import ./markets
 
 fn add_routes(edit router: http.Router<Text>) {
   accounts.add_routes(edit router)
   items.add_routes(edit router)
+  markets.add_routes(edit router)
+  distributors.add_routes(edit router)
   router.health("/healthz", () => true)
 }
 

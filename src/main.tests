@@ -19,11 +19,17 @@ test "only staff hand out tokens, and a new token ends the last one" {
 fn set_up_manager(name: Str) -> Customer {
   manager = add_manager(name)
   save(manager, "/items/SERUM", `{"name":"Serum"}`)
+  save(manager, "/markets/VN", `{"name":"Vietnam"}`)
+  save(manager, "/distributors/hanoi", `{"name":"Hanoi","market":"VN","first_day":"2026-09-01"}`)
   Customer { people: [manager], staff: [admin()], staff_only: ["/accounts/*"] }
 }
 
 // This finds each route by itself, including any that are added later.
 test "every route needs an account, and only staff manage accounts" {
   set_time_limit(5m)
-  access_test.run(with_server, set_up_manager, [:shared("/items/*")])
+  access_test.run(with_server, set_up_manager, [
+    :shared("/items/*"),
+    :shared("/markets/*"),
+    :shared("/distributors/*"),
+  ])
 }

@@ -1,0 +1,36 @@
+import keys
+import server/scenarios
+import ./scenes { add_manager, save, server_keys, with_server }
+
+with scenarios
+with Keys, keys.KeyChecks = server_keys()
+
+test "a distributor needs a known market, and days that make sense" {
+  with_server(() => {
+    ann = add_manager("ann")
+    body = `{"name":"Hanoi Beauty","market":"VN","first_day":"2026-09-01"}`
+    expect ann.put("/distributors/hanoi", body).text_at("field") == "market"
+
+    save(ann, "/markets/VN", `{"name":"Vietnam"}`)
+    ends_early = body.replace("}", `,"last_day":"2026-08-31"}`)
+    expect ann.put("/distributors/hanoi", ends_early).text_at("field") == "last_day"
+    expect ann.put("/distributors/hanoi", body.replace("2026", "0026")).status() == 400
+
+    save(ann, "/distributors/hanoi", body)
+    expect ann.get("/distributors").json_at("items.0.last_day") == "null"
+    save(ann, "/distributors/hanoi", body.replace("}", `,"last_day":"2026-09-01"}`))
+    expect ann.get("/distributors").text_at("items.0.last_day") == "2026-09-01"
+  })
+}
+
+test "a market can't be deleted while it has a distributor" {
+  with_server(() => {
+    ann = add_manager("ann")
+    save(ann, "/markets/VN", `{"name":"Vietnam"}`)
+    save(ann, "/distributors/hanoi", `{"name":"Hanoi","market":"VN","first_day":"2026-09-01"}`)
+    expect ann.delete("/markets/VN").status() == 409
+    expect ann.delete("/distributors/hanoi").status() == 204
+    expect ann.delete("/markets/VN").status() == 204
+    expect ann.get("/markets").int_at("items.size") == 0
+  })
+}
