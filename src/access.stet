@@ -64,3 +64,11 @@ pub fn markets(_: Manager) -> sql.Writable<Markets, sql.Everyone> { Markets.rows
 pub type Distributors {}
 Distributors is tables.Shared { name = "distributor" }
 pub fn distributors(_: Manager) -> sql.Writable<Distributors, sql.Everyone> { Distributors.rows() }
+
+pub type Products {}
+Products is tables.Shared { name = "product" }
+pub fn products(_: Manager) -> sql.Writable<Products, sql.Everyone> { Products.rows() }
+
+pub type Contents {}
+Contents is tables.Shared { name = "content" }
+pub fn contents(_: Manager) -> sql.Writable<Contents, sql.Everyone> { Contents.rows() }

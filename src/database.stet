@@ -46,5 +46,21 @@ pub Migrations is db.Schema {
         create index distributor_by_market on distributor (market, code)
         """,
     ),
+    db.step(
+      "create_product",
+      """
+        create table product (
+          distributor text collate "C" references distributor,
+          code text collate "C",
+          primary key (distributor, code));
+        create table content (
+          distributor text collate "C",
+          product text collate "C",
+          item text collate "C" references item,
+          quantity integer not null check (quantity > 0),
+          primary key (distributor, product, item),
+          foreign key (distributor, product) references product on delete cascade)
+        """,
+    ),
   ]
 }

@@ -9,11 +9,11 @@ test "a distributor needs a known market, and days that make sense" {
   with_server(() => {
     ann = add_manager("ann")
     body = `{"name":"Hanoi Beauty","market":"VN","first_day":"2026-09-01"}`
-    expect ann.put("/distributors/hanoi", body).text_at("field") == "market"
+    expect ann.put("/distributors/hanoi", body).text_at("problems.0.field") == "market"
 
     save(ann, "/markets/VN", `{"name":"Vietnam"}`)
     ends_early = body.replace("}", `,"last_day":"2026-08-31"}`)
-    expect ann.put("/distributors/hanoi", ends_early).text_at("field") == "last_day"
+    expect ann.put("/distributors/hanoi", ends_early).text_at("problems.0.field") == "last_day"
     expect ann.put("/distributors/hanoi", body.replace("2026", "0026")).status() == 400
 
     save(ann, "/distributors/hanoi", body)

@@ -6,10 +6,12 @@ import server/http
 import server/verbs { Verbs }
 import ./access { Manager }
 import ./fields { Code, Name, Paging }
+import ./problems
 
 pub fn add_routes(edit router: http.Router<Text>) {
   router.read("GET /items", list_items)
   router.change("PUT /items/:sku", put_item)
+  router.change("DELETE /items/:sku", delete_item)
 }
 
 data Item is Json, Row { sku: Text, name: Text }
@@ -25,4 +27,15 @@ fn put_item(manager: Manager, edit tx: Tx, sku: Code, input: ItemInput) {
     insert into {access.items(manager)} (sku, name) values ({sku}, {input.name})
     on conflict (sku) do update set name = excluded.name
     """)
+}
+
+// Foreign keys refuse this, with 409, while anything has the item in it.
+fn delete_item(manager: Manager, edit tx: Tx, sku: Code) {
+  tx.must_change("delete from {access.items(manager)} where sku = {sku}")
+}
+
+// Fails with 400 unless the entries of the request's `list` each name a different, known item.
+pub fn check_skus(manager: Manager, edit tx: Tx, list: Str, skus: [Text]) {
+  known = tx.all<Text>("select sku from {access.items(manager)} where sku = any({skus})")
+  problems.check_codes(list, "item", skus, Set.of(known))
 }

@@ -19,12 +19,15 @@ import ./database
 import ./distributors
 import ./items
 import ./markets
+import ./problems
+import ./products
 
 fn add_routes(edit router: http.Router<Text>) {
   accounts.add_routes(edit router)
   items.add_routes(edit router)
   markets.add_routes(edit router)
   distributors.add_routes(edit router)
+  products.add_routes(edit router)
   router.health("/healthz", () => true)
 }
 
@@ -58,7 +61,7 @@ pub fn main() {
         port,
         http_config,
         request => access.sign_in(request, admin_token),
-        http.json_errors,
+        problems.respond,
         add_routes,
       )
     }

@@ -18,9 +18,7 @@ test "only staff hand out tokens, and a new token ends the last one" {
 
 fn set_up_manager(name: Str) -> Customer {
   manager = add_manager(name)
-  save(manager, "/items/SERUM", `{"name":"Serum"}`)
-  save(manager, "/markets/VN", `{"name":"Vietnam"}`)
-  save(manager, "/distributors/hanoi", `{"name":"Hanoi","market":"VN","first_day":"2026-09-01"}`)
+  scenes.add_catalog(manager)
   Customer { people: [manager], staff: [admin()], staff_only: ["/accounts/*"] }
 }
 

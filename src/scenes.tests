@@ -33,3 +33,28 @@ pub fn add_manager(name: Str) -> TestClient {
 pub fn save(client: TestClient, path: Str, body: Str) {
   expect client.put(path, body).status() == 204
 }
+
+// Runs a scene in the market VN, whose distributor hanoi has traded since 2026-09-01.
+pub fn with_catalog(scene: fn(TestClient)) {
+  with_server(() => {
+    ann = add_manager("ann")
+    add_catalog(ann)
+    scene(ann)
+  })
+}
+
+pub fn add_catalog(manager: TestClient) {
+  save(manager, "/items/SERUM", `{"name":"Serum"}`)
+  save(manager, "/items/MASK", `{"name":"Sheet mask"}`)
+  save(manager, "/markets/VN", `{"name":"Vietnam"}`)
+  add_distributor(manager, "hanoi", "VN", "2026-09-01")
+}
+
+// It sells a serum as S1, and a serum with five masks as GIFT.
+pub fn add_distributor(manager: TestClient, code: Str, market: Str, first_day: Str) {
+  body = json.object().text("name", code).text("market", market).text("first_day", first_day)
+  save(manager, "/distributors/{code}", body.finish())
+  save(manager, "/distributors/{code}/products/S1", `{"contents":[{"item":"SERUM","quantity":1}]}`)
+  gift = `{"contents":[{"item":"SERUM","quantity":1},{"item":"MASK","quantity":5}]}`
+  save(manager, "/distributors/{code}/products/GIFT", gift)
+}
