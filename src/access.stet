@@ -72,3 +72,18 @@ pub fn products(_: Manager) -> sql.Writable<Products, sql.Everyone> { Products.r
 pub type Contents {}
 Contents is tables.Shared { name = "content" }
 pub fn contents(_: Manager) -> sql.Writable<Contents, sql.Everyone> { Contents.rows() }
+
+pub type Shipments {}
+Shipments is tables.Shared { name = "shipment" }
+pub fn shipments(_: Manager) -> sql.Writable<Shipments, sql.Everyone> { Shipments.rows() }
+
+pub type ShipmentLines {}
+ShipmentLines is tables.Shared { name = "shipment_line" }
+
+pub fn shipment_lines(_: Manager) -> sql.Writable<ShipmentLines, sql.Everyone> {
+  ShipmentLines.rows()
+}
+
+pub type OpeningStock {}
+OpeningStock is tables.Shared { name = "opening_stock" }
+pub fn opening_stock(_: Manager) -> sql.Writable<OpeningStock, sql.Everyone> { OpeningStock.rows() }

@@ -1,5 +1,6 @@
 // The tables. `stet test` checks every statement in the program against them.
 import server/db
+import server/db_rules
 import server/idempotency_sql
 
 pub type Migrations {}
@@ -61,6 +62,37 @@ pub Migrations is db.Schema {
           primary key (distributor, product, item),
           foreign key (distributor, product) references product on delete cascade)
         """,
+    ),
+    db.step(
+      "create_shipment",
+      """
+        create table shipment (
+          reference text collate "C" primary key,
+          distributor text collate "C" not null references distributor,
+          shipped_on date not null);
+        create index shipment_by_distributor on shipment (distributor, shipped_on, reference);
+        create index shipment_by_day on shipment (shipped_on, reference);
+        create table shipment_line (
+          shipment text collate "C" references shipment on delete cascade,
+          item text collate "C" references item,
+          units bigint not null check (units >= 0),
+          primary key (shipment, item));
+        create table opening_stock (
+          distributor text collate "C" references distributor,
+          item text collate "C" references item,
+          units bigint not null check (units >= 0),
+          primary key (distributor, item))
+        """,
+    ),
+    db_rules.always(
+      "shipped_while_trading",
+      "shipment",
+      """
+        exists (select 1 from distributor where distributor.code = shipment.distributor
+          and shipment.shipped_on between distributor.first_day
+            and coalesce(distributor.last_day, 'infinity'))
+        """,
+      message: "A shipment has to be between its distributor's first and last days.",
     ),
   ]
 }

@@ -27,11 +27,13 @@ pub data Distributor is Row {
 
 pub Distributor is Json { writes_null = true }
 
+pub fn find(manager: Manager, edit tx: Tx, code: Str) -> Distributor? {
+  tx.one<Distributor>("select * from {access.distributors(manager)} where code = {code}")
+}
+
 // Fails with 404 if there's no such distributor.
 pub fn get(manager: Manager, edit tx: Tx, code: Str) -> Distributor {
-  error.found(
-    tx.one<Distributor>("select * from {access.distributors(manager)} where code = {code}")
-  )
+  error.found(find(manager, edit tx, code))
 }
 
 fn list_distributors(manager: Manager, paging: Paging) -> Page<Distributor> {

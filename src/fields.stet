@@ -11,6 +11,9 @@ pub type Name = Text where 1 <= it.char_count() <= 200
 // The range catches a mistyped year, which would otherwise add centuries of missing reports.
 pub type Day = Date where 2000 <= it.year <= 2199, "must be in the years 2000 to 2199"
 
+// The units on one line of a shipment or a report.
+pub type Units = Int where 0 <= it <= 10_000_000
+
 // Reads a list's `after` and `limit` from the query string.
 pub type Paging = owned.Wanted<100>
 

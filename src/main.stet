@@ -21,6 +21,7 @@ import ./items
 import ./markets
 import ./problems
 import ./products
+import ./shipments
 
 fn add_routes(edit router: http.Router<Text>) {
   accounts.add_routes(edit router)
@@ -28,6 +29,7 @@ fn add_routes(edit router: http.Router<Text>) {
   markets.add_routes(edit router)
   distributors.add_routes(edit router)
   products.add_routes(edit router)
+  shipments.add_routes(edit router)
   router.health("/healthz", () => true)
 }
 

@@ -19,6 +19,7 @@ test "only staff hand out tokens, and a new token ends the last one" {
 fn set_up_manager(name: Str) -> Customer {
   manager = add_manager(name)
   scenes.add_catalog(manager)
+  _ = scenes.ship(manager, "INV-1", "hanoi", "2026-09-01", [("SERUM", 100)])
   Customer { people: [manager], staff: [admin()], staff_only: ["/accounts/*"] }
 }
 
@@ -28,6 +29,7 @@ test "every route needs an account, and only staff manage accounts" {
   access_test.run(with_server, set_up_manager, [
     :shared("/items/*"),
     :shared("/markets/*"),
+    :shared("/shipments/*"),
     :shared("/distributors/*"),
   ])
 }

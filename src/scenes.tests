@@ -58,3 +58,20 @@ pub fn add_distributor(manager: TestClient, code: Str, market: Str, first_day: S
   gift = `{"contents":[{"item":"SERUM","quantity":1},{"item":"MASK","quantity":5}]}`
   save(manager, "/distributors/{code}/products/GIFT", gift)
 }
+
+fn lines_json(key: Str, lines: [(Str, Int)]) -> Text {
+  objects = lines.map(((code, units)) => json.object().text(key, code).int("units", units).finish())
+  "[{objects.join(",")}]"
+}
+
+// Records a shipment of (item, units) lines, and returns the reply's status.
+pub fn ship(
+  manager: TestClient,
+  reference: Str,
+  distributor: Str,
+  day: Str,
+  lines: [(Str, Int)],
+) -> Int {
+  body = "\{\"distributor\":\"{distributor}\",\"shipped_on\":\"{day}\",\"lines\":{lines_json("item", lines)}}"
+  manager.put("/shipments/{reference}", body).status()
+}
