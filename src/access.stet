@@ -87,3 +87,11 @@ pub fn shipment_lines(_: Manager) -> sql.Writable<ShipmentLines, sql.Everyone> {
 pub type OpeningStock {}
 OpeningStock is tables.Shared { name = "opening_stock" }
 pub fn opening_stock(_: Manager) -> sql.Writable<OpeningStock, sql.Everyone> { OpeningStock.rows() }
+
+pub type Reports {}
+Reports is tables.Shared { name = "report" }
+pub fn reports(_: Manager) -> sql.Writable<Reports, sql.Everyone> { Reports.rows() }
+
+pub type Sales {}
+Sales is tables.Shared { name = "sale" }
+pub fn sales(_: Manager) -> sql.Writable<Sales, sql.Everyone> { Sales.rows() }

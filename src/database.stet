@@ -94,5 +94,39 @@ pub Migrations is db.Schema {
         """,
       message: "A shipment has to be between its distributor's first and last days.",
     ),
+    // Without an extension, the exclusion has no `=` for text, so it compares ranges of one code.
+    db.step(
+      "create_report",
+      """
+        create type code_range as range (subtype = text, collation = "C");
+        create table report (
+          distributor text collate "C" references distributor,
+          first_day date,
+          last_day date not null check (last_day >= first_day),
+          primary key (distributor, first_day),
+          constraint day_reported_once exclude using gist (
+            code_range(distributor, distributor, '[]') with &&,
+            daterange(first_day, last_day, '[]') with &&));
+        create table sale (
+          distributor text collate "C",
+          first_day date,
+          product text collate "C",
+          month text collate "C",
+          units bigint not null check (units >= 0),
+          primary key (distributor, first_day, product, month),
+          foreign key (distributor, first_day) references report on delete cascade,
+          foreign key (distributor, product) references product)
+        """,
+    ),
+    db_rules.always(
+      "reported_while_trading",
+      "report",
+      """
+        exists (select 1 from distributor where distributor.code = report.distributor
+          and report.first_day >= distributor.first_day
+          and report.last_day <= coalesce(distributor.last_day, 'infinity'))
+        """,
+      message: "A report has to be between its distributor's first and last days.",
+    ),
   ]
 }

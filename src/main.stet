@@ -3,6 +3,11 @@
 // may reach them.
 //
 // What must never happen, and what stops it:
+// - Spreading a report gains or loses a unit. `spreading.spread` and `reports.sales_of` claim not
+//   to.
+// - A gift set counts as anything but its contents. `gift_sets.unpack` claims that it doesn't.
+// - A sale or a shipment is counted twice. Each is saved under its own key, and an exclusion
+//   constraint refuses a second report for any of a distributor's days.
 // - Someone without an account sees or changes the figures. A statement can only name a table
 //   through access.stet, whose functions need a caller, and main.tests tries each route.
 
@@ -21,6 +26,7 @@ import ./items
 import ./markets
 import ./problems
 import ./products
+import ./reports
 import ./shipments
 
 fn add_routes(edit router: http.Router<Text>) {
@@ -30,6 +36,7 @@ fn add_routes(edit router: http.Router<Text>) {
   distributors.add_routes(edit router)
   products.add_routes(edit router)
   shipments.add_routes(edit router)
+  reports.add_routes(edit router)
   router.health("/healthz", () => true)
 }
 
@@ -43,7 +50,7 @@ pub fn main() {
     fail config.invalid("ADMIN_TOKEN", "it's under 16 bytes, so it could be guessed")
   }
 
-  http_config = http.Config { max_body: 65_536, staff_role: Int(Role.staff) }
+  http_config = http.Config { max_body: 1 << 20, staff_role: Int(Role.staff) }
 
   // Check the settings first, since a migration can't be undone.
   http_config.validate(host)

@@ -20,6 +20,7 @@ fn set_up_manager(name: Str) -> Customer {
   manager = add_manager(name)
   scenes.add_catalog(manager)
   _ = scenes.ship(manager, "INV-1", "hanoi", "2026-09-01", [("SERUM", 100)])
+  _ = scenes.report(manager, "hanoi", "2026-09-01", "2026-09-30", [("S1", 10)])
   Customer { people: [manager], staff: [admin()], staff_only: ["/accounts/*"] }
 }
 

@@ -29,6 +29,16 @@ data Refusal is Json { error: Text, problems: List<BadField> }
 // The library's usual reply to a failure, or else one that lists all of its bad fields.
 pub fn respond(request: http.Request, failure: error.Error) -> http.Response {
   problems = failure.problems().map(each => BadField { field: each.field, reason: "{each.reason}" })
-  if problems.is_empty() { return http.json_errors(request, failure) }
+  if problems.is_empty() { return http.json_errors(request, explained(failure)) }
   http.json(failure.status, json.encode(Refusal { error: failure.public_message(), problems }))
+}
+
+// Says what the database's refusal means to the caller.
+fn explained(failure: error.Error) -> error.Error {
+  match failure.cause {
+    :duplicate("day_reported_once") =>
+      error.conflict("Another report already covers some of these days.", code: "overlap")
+    :foreign_key(_) => error.conflict("Other records refer to this.", code: "in_use")
+    else => failure
+  }
 }

@@ -10,6 +10,7 @@ import ./distributors
 import ./fields { Code, Paging }
 import ./gift_sets { Content }
 import ./items
+import ./problems
 
 pub fn add_routes(edit router: http.Router<Text>) {
   router.query("GET /distributors/:distributor/products", list_products)
@@ -40,6 +41,14 @@ pub fn contents_of(
   }
 
   contents
+}
+
+// Fails with 400 unless a report's lines each name a different one of the distributor's products.
+pub fn check_codes(manager: Manager, edit tx: Tx, distributor: Str, codes: [Text]) {
+  known = tx.all<Text>("""
+    select code from {access.products(manager)} where distributor = {distributor} and code = any({codes})
+    """)
+  problems.check_codes("lines", "product", codes, Set.of(known))
 }
 
 data Product is Json { code: Text, contents: List<Content> }

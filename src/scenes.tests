@@ -75,3 +75,15 @@ pub fn ship(
   body = "\{\"distributor\":\"{distributor}\",\"shipped_on\":\"{day}\",\"lines\":{lines_json("item", lines)}}"
   manager.put("/shipments/{reference}", body).status()
 }
+
+// Files a report of (product, units) lines, and returns the reply's status.
+pub fn report(
+  manager: TestClient,
+  distributor: Str,
+  first_day: Str,
+  last_day: Str,
+  lines: [(Str, Int)],
+) -> Int {
+  body = "\{\"last_day\":\"{last_day}\",\"lines\":{lines_json("product", lines)}}"
+  manager.put("/distributors/{distributor}/reports/{first_day}", body).status()
+}
