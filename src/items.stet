@@ -34,6 +34,10 @@ fn delete_item(manager: Manager, edit tx: Tx, sku: Code) {
   tx.must_change("delete from {access.items(manager)} where sku = {sku}")
 }
 
+pub fn exists(manager: Manager, edit tx: Tx, sku: Str) -> Bool {
+  tx.one<Text>("select sku from {access.items(manager)} where sku = {sku}") is not none
+}
+
 // Fails with 400 unless the entries of the request's `list` each name a different, known item.
 pub fn check_skus(manager: Manager, edit tx: Tx, list: Str, skus: [Text]) {
   known = tx.all<Text>("select sku from {access.items(manager)} where sku = any({skus})")

@@ -27,6 +27,7 @@ import ./markets
 import ./problems
 import ./products
 import ./reports
+import ./sell_through
 import ./shipments
 
 fn add_routes(edit router: http.Router<Text>) {
@@ -37,6 +38,7 @@ fn add_routes(edit router: http.Router<Text>) {
   products.add_routes(edit router)
   shipments.add_routes(edit router)
   reports.add_routes(edit router)
+  sell_through.add_routes(edit router)
   router.health("/healthz", () => true)
 }
 

@@ -1,0 +1,94 @@
+// Reads distributors' histories from the database.
+import sql { Row }
+import time { YearMonth }
+import server/db { Tx }
+import ./access { Manager }
+import ./distributors { Distributor }
+import ./gift_sets { ItemUnits }
+import ./history { History, Month }
+import ./periods { Period }
+import ./products
+
+// The history of each of a market's distributors that had begun trading by the end of `through`.
+pub fn histories(manager: Manager, edit tx: Tx, market: Str, through: YearMonth) -> List<History> {
+  begun = tx.all<Distributor>("""
+    select * from {access.distributors(manager)}
+    where market = {market} and first_day <= {through.last_day()} order by code
+    """)
+  begun.map(distributor => history_of(manager, edit tx, distributor, through))
+}
+
+fn history_of(
+  manager: Manager,
+  edit tx: Tx,
+  distributor: Distributor,
+  through: YearMonth,
+) -> History {
+  last_day = min(distributor.last_day else through.last_day(), through.last_day())
+  trading = Period { first_day: distributor.first_day, last_day }
+  reports = tx.all<Period>("""
+    select * from {access.reports(manager)}
+    where distributor = {distributor.code} and first_day <= {last_day} order by first_day
+    """)
+
+  var months = history.empty_months(trading, reports)
+  add_shipments(manager, edit tx, distributor.code, through, edit months)
+  add_sales(manager, edit tx, distributor.code, through, edit months)
+  History {
+    distributor: distributor.code,
+    opening_stock: opening_stock(manager, edit tx, distributor.code),
+    months,
+  }
+}
+
+data Held is Row { item: Text, units: Int }
+
+fn opening_stock(manager: Manager, edit tx: Tx, distributor: Str) -> ItemUnits {
+  rows =
+    tx.all<Held>("select * from {access.opening_stock(manager)} where distributor = {distributor}")
+  Map.of(rows, row => (row.item, row.units))
+}
+
+// The database's rules keep shipments and reports within their distributor's months.
+fn position_of(month: YearMonth, months: [Month]) -> Int { months[0].month.months_until(month) }
+
+data Shipped is Row { month: YearMonth, item: Text, units: Int }
+
+fn add_shipments(
+  manager: Manager,
+  edit tx: Tx,
+  distributor: Str,
+  through: YearMonth,
+  edit months: List<Month>,
+) {
+  rows = tx.all<Shipped>("""
+    select to_char(shipped_on, 'YYYY-MM') as month, item, sum(units)::bigint as units
+    from {access.shipments(manager)} join {access.shipment_lines(manager)} on shipment_line.shipment = reference
+    where distributor = {distributor} and shipped_on <= {through.last_day()} group by 1, 2
+    """)
+  for row in rows {
+    months[position_of(row.month, months)].shipped[row.item] = row.units
+  }
+}
+
+data Sold is Row { month: YearMonth, product: Text, units: Size }
+
+// Gift sets were spread before they're unpacked here, so a set's items all fall in the same month.
+fn add_sales(
+  manager: Manager,
+  edit tx: Tx,
+  distributor: Str,
+  through: YearMonth,
+  edit months: List<Month>,
+) {
+  rows = tx.all<Sold>("""
+    select month, product, sum(units)::bigint as units from {access.sales(manager)}
+    where distributor = {distributor} and month <= {through} group by month, product
+    """)
+  codes = Set.of(rows.map(row => row.product)).keys()
+  contents = products.contents_of(manager, edit tx, distributor, codes)
+  for row in rows {
+    edit month = months[position_of(row.month, months)]
+    gift_sets.unpack(edit month.sold, contents[row.product], row.units)
+  }
+}

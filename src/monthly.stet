@@ -1,0 +1,50 @@
+// Sets a market's shipments beside its reported sales, a month at a time. Nothing here is
+// estimated.
+import json { Json }
+import time { YearMonth }
+import ./history { Entry, History }
+
+pub data MonthRow {
+  month: YearMonth,
+  shipped: Int,
+  sold: Int?,           // None until every distributor has reported every day.
+  reported_sold: Int?,  // What the reports that have come add up to, or none if none has.
+  expected_days: Int,   // Both counts of days are summed over the distributors.
+  reported_days: Int,
+}
+
+pub MonthRow is Json { writes_null = true }
+
+// Has a row for each month in which any of the distributors traded, for one item or for all.
+pub fn compare(histories: [History], item: Str?) -> List<MonthRow> {
+  var by_month = Map<YearMonth, List<Entry>>()
+  for history in histories {
+    for month in history.months {
+      entry = if item is some(sku) { month.of_item(sku) } else { month.of_all_items() }
+      by_month.get_or_insert(month.month, []).push(entry)
+    }
+  }
+
+  by_month.map((month, entries) => month_row(month, entries)).sorted_by(row => row.month)
+}
+
+// `entries` has one for each distributor.
+fn month_row(month: YearMonth, entries: [Entry]) -> MonthRow {
+  // A month's sales are given just when no day is missing, and are then all that was reported.
+  claim (result.sold is not none)
+    == entries.all(entry => entry.days.reported == entry.days.expected)
+  claim if result.sold is some(sold) { sold == entries.sum(entry => entry.sold) }
+
+  // A month with no report at all doesn't show a zero.
+  claim (result.reported_sold is none) == entries.all(entry => entry.days.reported == 0)
+
+  sold = entries.sum(entry => entry.sold)
+  MonthRow {
+    month,
+    shipped: entries.sum(entry => entry.shipped),
+    sold: if entries.any(entry => entry.days.missing() > 0) { none } else { sold },
+    reported_sold: if entries.any(entry => entry.days.reported > 0) { sold } else { none },
+    expected_days: entries.sum(entry => entry.days.expected),
+    reported_days: entries.sum(entry => entry.days.reported),
+  }
+}
