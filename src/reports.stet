@@ -23,6 +23,7 @@ pub fn add_routes(edit router: http.Router<Text>) {
 
 const max_days = 366
 const max_lines = 5000
+const max_units = 100_000_000  // Over all of its lines. This keeps rates and percentages in range.
 
 data Line is Json { product: ProductCode, units: Units }
 
@@ -43,6 +44,10 @@ fn put_report(
   period = checked_period(first_day, report.last_day, time.date(Clock.now()))
   if report.lines.size > max_lines {
     fail fields.invalid("lines", "can't be more than {max_lines}")
+  }
+
+  if report.lines.sum(line => line.units) > max_units {
+    fail fields.invalid("lines", "can't come to more than {max_units} units")
   }
 
   // Leaving out an unknown code would read its sales as zero, so the whole report is refused.

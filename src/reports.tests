@@ -1,3 +1,4 @@
+import json
 import keys
 import tasks
 import server/scenarios
@@ -57,6 +58,19 @@ test "a report with anything wrong is refused whole" {
     expect ann.put("{reports}/2026-10-01", `{"last_day":"2026-10-07"}`).status() == 400
     expect ann.put("{reports}/2026-10-01", `{"last_day":"2026-10-07","lines":null}`).status() == 400
     expect ann.get(reports).int_at("items.size") == 0
+  })
+}
+
+test "a report's lines and units are limited" {
+  with_catalog(ann => {
+    for (lines, units, reason) in [
+      (5001, 1, "more than 5000"),
+      (11, 10_000_000, "100000000 units"),
+    ] {
+      line = json.object().text("product", "S1").int("units", units).finish()
+      body = "\{\"last_day\":\"2026-10-07\",\"lines\":[{List.filled(lines, line).join(",")}]}"
+      expect ann.put("{reports}/2026-10-01", body).text_at("problems.0.reason").contains(reason)
+    }
   })
 }
 

@@ -1,0 +1,137 @@
+// Works out how much stock a distributor holds, and how fast it's selling.
+import ./estimates
+import ./history { Entry }
+
+// The recent period is the last of these months, and the earlier period is as many before those.
+pub const period_months = 3
+
+pub fn recent<T>(months: [T]) -> [T] { months.last_items(period_months) }
+
+pub fn earlier<T>(months: [T]) -> [T] { recent(months[..months.size - recent(months).size]) }
+
+// Units a week.
+pub type Rate = Decimal(4)
+
+// What went in and out during one period. `sold` includes the estimates for missing days.
+pub data Flow { shipped: Int, sold: Int }
+
+// The figures that can't be had without allowing for missing days.
+pub data Estimate {
+  unreported_sold: Int,
+  stock: Int,
+  weekly_sales: Rate,
+  recent: Flow,
+  earlier: Flow,
+}
+
+// Where things stand at the end of a month, for one item at one distributor or for several.
+pub data Position {
+  supplied: Int,  // Opening stock and shipments.
+  reported_sold: Int,
+  oversold: Int,  // Reported sales beyond what was supplied, which point to a gap in the records.
+  estimate: Estimate?,
+}
+
+// The position of one item at one distributor, from all of its months.
+pub fn position(opening_stock: Size, months: [Entry]) -> Position {
+  claim result.supplied == opening_stock + months.sum(month => month.shipped)
+  claim result.reported_sold == months.sum(month => month.sold)
+
+  // Stock is unknown just when most days are missing, or all of the recent ones are.
+  claim (result.estimate is none)
+    == (2 * months.sum(month => month.days.reported) < months.sum(month => month.days.expected)
+      or months.last_items(3).all(month => month.days.reported == 0))
+
+  // It's what's left after both the reported and the estimated sales.
+  claim if result.estimate is some(estimate) {
+    estimate.stock == max(result.supplied - result.reported_sold - estimate.unreported_sold, 0)
+  }
+
+  // Missing days don't count as zero sales, if the item sold in every month that has a report.
+  claim if result.estimate is some(estimate)
+      and months.any(month => month.days.reported < month.days.expected)
+      and months.all(month => month.days.reported == 0 or month.sold > 0) {
+    estimate.unreported_sold > 0
+  }
+
+  supplied = opening_stock + months.sum(month => month.shipped)
+  reported_sold = months.sum(month => month.sold)
+  Position {
+    supplied,
+    reported_sold,
+    oversold: max(reported_sold - supplied, 0),
+    estimate: estimate(supplied - reported_sold, months),
+  }
+}
+
+fn estimate(unsold_by_reports: Int, months: [Entry]) -> Estimate? {
+  reported_days = months.sum(month => month.days.reported)
+  if 2 * reported_days < months.sum(month => month.days.expected) { return none }
+  weekly_sales = try weekly_rate(recent(months))
+
+  unreported = List.filled_by(months.size, at => {
+    estimates.unreported_sales(months, at) else panic("more days are reported than missing")
+  })
+
+  Estimate {
+    unreported_sold: unreported.sum(),
+    stock: max(unsold_by_reports - unreported.sum(), 0),
+    weekly_sales,
+    recent: flow(recent(months), recent(unreported)),
+    earlier: flow(earlier(months), earlier(unreported)),
+  }
+}
+
+fn weekly_rate(months: [Entry]) -> Rate? {
+  spec days = months.sum(month => month.days.reported)
+  claim (result is none) == months.all(month => month.days.reported == 0)
+
+  // Only the reported days count, so missing ones can't make sales look slow.
+  claim if result is some(rate) {
+    (rate.units - 1) * days < 7 * 10_000 * months.sum(month => month.sold) <= rate.units * days
+  }
+
+  reported_days = months.sum(month => month.days.reported)
+  if reported_days == 0 { return none }
+  Rate.from_ratio(7 * months.sum(month => month.sold), reported_days, :ceiling)
+    else panic("a report's limits keep its rate in range")
+}
+
+fn flow(months: [Entry], unreported: [Size]) -> Flow {
+  Flow {
+    shipped: months.sum(month => month.shipped),
+    sold: months.sum(month => month.sold) + unreported.sum(),
+  }
+}
+
+// Adds up positions. Each stock has stopped at zero, so one that's oversold can't hide another.
+pub fn total(positions: [Position]) -> Position {
+  // A total is unknown if any part of it is.
+  claim (result.estimate is none) == positions.any(each => each.estimate is none)
+
+  known = positions.filter_map(each => each.estimate)
+  Position {
+    supplied: positions.sum(each => each.supplied),
+    reported_sold: positions.sum(each => each.reported_sold),
+    oversold: positions.sum(each => each.oversold),
+    estimate: if positions.any(each => each.estimate is none) {
+      none
+    } else {
+      total_estimate(known)
+    },
+  }
+}
+
+fn total_estimate(parts: [Estimate]) -> Estimate {
+  Estimate {
+    unreported_sold: parts.sum(part => part.unreported_sold),
+    stock: parts.sum(part => part.stock),
+    weekly_sales: parts.sum(part => part.weekly_sales),
+    recent: total_flow(parts.map(part => part.recent)),
+    earlier: total_flow(parts.map(part => part.earlier)),
+  }
+}
+
+fn total_flow(parts: [Flow]) -> Flow {
+  Flow { shipped: parts.sum(part => part.shipped), sold: parts.sum(part => part.sold) }
+}

@@ -1,0 +1,49 @@
+import ./entries { full, partly, silent }
+
+test "stock is what was supplied, less what was sold" {
+  months = [
+    full(10, shipped: 1),
+    full(20, shipped: 200),
+    full(30),
+    full(40, shipped: 300),
+    full(20),
+  ]
+  expect position(50, months) == Position {
+    supplied: 551,
+    reported_sold: 120,
+    oversold: 0,
+    estimate: Estimate {
+      unreported_sold: 0,
+      stock: 431,
+      weekly_sales: 7,
+      recent: Flow { shipped: 300, sold: 90 },
+      earlier: Flow { shipped: 201, sold: 30 },
+    },
+  }
+}
+
+test "stock is unknown when most days are missing, or all of the recent ones" {
+  expect position(0, [silent(), full(30)]).estimate is not none
+  expect position(0, [silent(), partly(29, 30)]).estimate is none
+  expect position(0, [full(1), full(1), full(1), silent(), silent(), silent()]).estimate is none
+}
+
+test "an oversold item doesn't hide another's stock" {
+  both = total([position(10, [full(30)]), position(100, [full(30)])])
+  expect both.oversold == 20 and both.estimate?.stock == 70 and both.estimate?.weekly_sales == 14
+  expect total([position(10, [full(30)]), position(10, [silent()])]).estimate is none
+}
+
+type ReportedDays = Int where 0 <= it <= 30
+
+test "at a steady rate of sale, losing reports doesn't change the stock or the rate" (
+  daily: u16,
+  opening_stock: u32,
+  reported: List<ReportedDays>,
+) {
+  patchy = position(opening_stock, reported.map(days => partly(days, Int(daily) * days)))
+  whole = position(opening_stock, reported.map(_ => full(Int(daily) * 30)))
+  if patchy.estimate is some(estimate) {
+    expect whole.estimate == Estimate { ..estimate, unreported_sold: 0 }
+  }
+}
