@@ -1,0 +1,101 @@
+// Decides whether stock is too high or too low, and whether the reports are enough to say.
+import json { Json }
+import ./history { Days }
+import ./stock { Estimate, Position }
+
+// ## Coverage
+
+const min_coverage_percent = 80
+
+// How many days of each period one distributor has reported. Every day of the period is expected,
+// even from a distributor that's new, since a few days of sales say little.
+pub data Coverage { recent: Days, earlier: Days }
+
+fn is_enough(days: Days) -> Bool {
+  days.reported > 0 and 100 * days.reported >= min_coverage_percent * days.expected
+}
+
+// The rule, as the claims state it: there are distributors, and none misses over a fifth of the
+// recent period.
+pub spec fn covers_recent_period(distributors: [Coverage]) -> Bool {
+  distributors.size > 0 and every each in distributors { misses_little(each.recent) }
+}
+
+spec fn misses_little(days: Days) -> Bool {
+  days.reported > 0 and 5 * (days.expected - days.reported) <= days.expected
+}
+
+// ## Weeks of stock
+
+pub type Weeks = Decimal(1)
+
+// Returns none if nothing is selling, so that the stock would never run out.
+pub fn weeks_of_stock(estimate: Estimate) -> Weeks? {
+  claim (result is none) == (estimate.weekly_sales == 0)
+
+  // It's the stock over the weekly sales, to the nearest tenth.
+  claim if result is some(weeks) and estimate.weekly_sales > 0 {
+    2 * (weeks.units * estimate.weekly_sales.units - estimate.stock * 100_000).abs()
+      <= estimate.weekly_sales.units
+  }
+
+  if estimate.weekly_sales == 0 { return none }
+  Weeks.from_ratio(estimate.stock * 10_000, estimate.weekly_sales.units, :half_up)
+    else panic("shipments' limits keep the weeks in range")
+}
+
+// ## Flags
+
+pub type WeekLimit = Int where 0 <= it <= 520
+
+pub data Limits { short_below_weeks: WeekLimit, overstocked_above_weeks: WeekLimit }
+  where short_below_weeks <= overstocked_above_weeks
+
+pub type Status =
+  | overstocked
+  | running_short
+  | balanced
+  | inactive  // There's no stock, and nothing is selling.
+  | oversold  // More is reported sold than was ever supplied, so the records need mending.
+  | not_enough_reports
+
+pub Status is Json
+
+pub fn status(distributors: [Coverage], position: Position, limits: Limits) -> Status {
+  // Nothing is flagged without enough reports, and nothing is held back once there are.
+  claim (result != :not_enough_reports)
+    == (covers_recent_period(distributors) and position.estimate is not none)
+
+  claim if result != :not_enough_reports and position.estimate is some(estimate) {
+    if position.reported_sold > position.supplied {
+      result == :oversold
+    } else if weeks_of_stock(estimate) is some(weeks) {
+      (result == :overstocked) == (weeks.units > 10 * limits.overstocked_above_weeks)
+        and (result == :running_short) == (weeks.units < 10 * limits.short_below_weeks)
+    } else {
+      result == if estimate.stock > 0 { :overstocked } else { :inactive }
+    }
+  }
+
+  // Nobody is told to hold back goods that have run out, or to send more of what isn't selling.
+  claim if position.estimate is some(estimate) and estimate.stock == 0 { result != :overstocked }
+  claim if position.estimate is some(estimate) and estimate.weekly_sales == 0 {
+    result != :running_short
+  }
+
+  if distributors.is_empty() or not distributors.all(each => is_enough(each.recent)) {
+    return :not_enough_reports
+  }
+
+  estimate = position.estimate else return :not_enough_reports
+  if position.reported_sold > position.supplied { return :oversold }
+  weeks = weeks_of_stock(estimate) else {
+    return if estimate.stock > 0 { :overstocked } else { :inactive }
+  }
+
+  if weeks > whole(limits.overstocked_above_weeks) { return :overstocked }
+  if weeks < whole(limits.short_below_weeks) { return :running_short }
+  :balanced
+}
+
+fn whole(weeks: WeekLimit) -> Weeks { Weeks.units(10 * weeks) }
