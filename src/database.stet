@@ -128,5 +128,14 @@ pub Migrations is db.Schema {
         """,
       message: "A report has to be between its distributor's first and last days.",
     ),
+    db.step(
+      "add_market_limits",
+      """
+        alter table market
+          add short_below_weeks integer not null default 6,
+          add overstocked_above_weeks integer not null default 26,
+          add check (short_below_weeks between 0 and overstocked_above_weeks)
+        """,
+    ),
   ]
 }

@@ -21,8 +21,24 @@ pub fn Month.of_all_items(self) -> Entry {
   Entry { days: @days, shipped: @shipped.values().sum(), sold: @sold.values().sum() }
 }
 
-// `months` has each month that it traded in, up to the one that was asked about.
-pub data History { distributor: Text, opening_stock: ItemUnits, months: List<Month> }
+// It runs up to the month that was asked about.
+pub data History {
+  distributor: Text,
+  is_trading: Bool,  // On the last day of that month.
+  opening_stock: ItemUnits,
+  months: List<Month>,  // Each month that it traded in.
+}
+
+// The items that it has been supplied or has sold.
+pub fn History.items(self) -> List<Text> {
+  var items = Set.of(@opening_stock.keys())
+  for month in @months {
+    items.extend(month.shipped.keys())
+    items.extend(month.sold.keys())
+  }
+
+  items.keys()
+}
 
 // `reports` don't overlap, and start no earlier than `trading`. They may run on past its last
 // month.

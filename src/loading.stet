@@ -36,6 +36,7 @@ fn history_of(
   add_sales(manager, edit tx, distributor.code, through, edit months)
   History {
     distributor: distributor.code,
+    is_trading: last_day == through.last_day(),
     opening_stock: opening_stock(manager, edit tx, distributor.code),
     months,
   }

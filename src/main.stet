@@ -6,6 +6,9 @@
 // - Spreading a report gains or loses a unit. `spreading.spread` and `reports.sales_of` claim not
 //   to.
 // - A gift set counts as anything but its contents. `gift_sets.unpack` claims that it doesn't.
+// - A missing report is read as zero sales. monthly.stet, estimates.stet and stock.stet claim that
+//   it leaves a figure unknown or estimated.
+// - A market is flagged on too few reports. `flags.status` and `summaries.summarize` claim not to.
 // - A sale or a shipment is counted twice. Each is saved under its own key, and an exclusion
 //   constraint refuses a second report for any of a distributor's days.
 // - Someone without an account sees or changes the figures. A statement can only name a table

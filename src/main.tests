@@ -28,6 +28,7 @@ fn set_up_manager(name: Str) -> Customer {
 test "every route needs an account, and only staff manage accounts" {
   set_time_limit(5m)
   access_test.run(with_server, set_up_manager, [
+    :shared("/sell-through"),
     :shared("/items/*"),
     :shared("/markets/*"),
     :shared("/shipments/*"),

@@ -6,6 +6,7 @@ import server/http
 import server/verbs { Verbs }
 import ./access { Manager }
 import ./fields { Code, Name, Paging }
+import ./flags { Limits, WeekLimit }
 
 pub fn add_routes(edit router: http.Router<Text>) {
   router.read("GET /markets", list_markets)
@@ -13,7 +14,19 @@ pub fn add_routes(edit router: http.Router<Text>) {
   router.change("DELETE /markets/:code", delete_market)
 }
 
-pub data Market is Json, Row { code: Text, name: Text }
+pub data Market is Json, Row {
+  code: Text,
+  name: Text,
+  short_below_weeks: WeekLimit,
+  overstocked_above_weeks: WeekLimit,
+}
+
+pub fn Market.limits(self) -> Limits {
+  Limits {
+    short_below_weeks: @short_below_weeks,
+    overstocked_above_weeks: @overstocked_above_weeks,
+  }
+}
 
 pub fn find(manager: Manager, edit tx: Tx, code: Str) -> Market? {
   tx.one<Market>("select * from {access.markets(manager)} where code = {code}")
@@ -23,12 +36,23 @@ fn list_markets(manager: Manager, paging: Paging) -> Page<Market> {
   db.page<Market>(access.markets(manager), "code", paging.page())
 }
 
-data MarketInput is Json { name: Name }
+data MarketInput is Json {
+  name: Name,
+  short_below_weeks: WeekLimit = 6,
+  overstocked_above_weeks: WeekLimit = 26,
+}
 
 fn put_market(manager: Manager, edit tx: Tx, code: Code, input: MarketInput) {
+  if input.short_below_weeks > input.overstocked_above_weeks {
+    fail fields.invalid("short_below_weeks", "is more than overstocked_above_weeks")
+  }
+
   tx.execute("""
-    insert into {access.markets(manager)} (code, name) values ({code}, {input.name})
-    on conflict (code) do update set name = excluded.name
+    insert into {access.markets(manager)} (code, name, short_below_weeks, overstocked_above_weeks)
+    values ({code}, {input.name}, {input.short_below_weeks}, {input.overstocked_above_weeks})
+    on conflict (code) do update set name = excluded.name,
+      short_below_weeks = excluded.short_below_weeks,
+      overstocked_above_weeks = excluded.overstocked_above_weeks
     """)
 }
 

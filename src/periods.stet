@@ -12,8 +12,12 @@ pub fn Period.of(first_day: Date, last_day: Date) -> Period? {
   Period { first_day, last_day }
 }
 
-pub fn Period.of_month(month: YearMonth) -> Period {
-  Period { first_day: month.first_day(), last_day: month.last_day() }
+// The `count` calendar months that end with `last`.
+pub fn Period.of_months(last: YearMonth, count: Int) -> Period {
+  require count >= 1
+
+  first = last.plus_months(1 - count) else panic("months before 2000 are refused")
+  Period { first_day: first.first_day(), last_day: last.last_day() }
 }
 
 pub fn Period.days(self) -> Int { time.days_between(@first_day, @last_day) + 1 }

@@ -7,13 +7,16 @@ import server/db { Tx }
 import server/http
 import server/verbs { Verbs }
 import ./access { Manager }
-import ./fields { Code }
+import ./fields { Code, Paging }
 import ./items
 import ./loading
-import ./markets
+import ./markets { Market }
 import ./monthly { MonthRow }
+import ./periods { Period }
+import ./summaries { Summary }
 
 pub fn add_routes(edit router: http.Router<Text>) {
+  router.query("GET /sell-through", list_markets)
   router.query("GET /markets/:code/months", show_months)
 }
 
@@ -27,6 +30,22 @@ fn AsOf.checked(self) -> YearMonth {
   if month > latest { fail fields.invalid("month", "hasn't ended") }
   if month.year < 2000 { fail fields.invalid("month", "is before 2000") }
   month
+}
+
+data MarketRow { market: Text, name: Text, summary: Summary }
+data Overview { month: YearMonth, recent_period: Period, items: List<MarketRow>, next: Text? }
+Overview is Json { writes_null = true }
+
+fn list_markets(manager: Manager, edit tx: Tx, as_of: AsOf, paging: Paging) -> Overview {
+  month = as_of.checked()
+  page = tx.page<Market>(access.markets(manager), "code", paging.page())
+  rows = page.items.map(market => {
+    books = summaries.books(loading.histories(manager, edit tx, market.code, month), month)
+    summary = summaries.summarize(books, none, market.limits())
+    MarketRow { market: market.code, name: market.name, summary }
+  })
+
+  Overview { month, recent_period: summaries.recent_period(month), items: rows, next: page.next }
 }
 
 data ItemFilter is http.Query { item: Code? }

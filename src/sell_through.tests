@@ -1,5 +1,6 @@
 import keys
 import server/scenarios { TestClient }
+import ./dates
 import ./scenes { add_distributor, report, save, server_keys, ship, with_catalog }
 
 with scenarios
@@ -57,5 +58,87 @@ test "figures are only given for a known market and item, and a month that has e
     }
 
     expect by_month(ann, "month=2026-08", "sold") == ""
+  })
+}
+
+// Reports 10 serums a day for each of these months.
+fn report_steadily(client: TestClient, distributor: Str, months: [Str]) {
+  for name in months {
+    days = Period.of_months(dates.month(name), 1)
+    lines = [("S1", 10 * days.days())]
+    expect report(client, distributor, "{days.first_day}", "{days.last_day}", lines) == 204
+  }
+}
+
+const all_months = ["2026-09", "2026-10", "2026-11", "2026-12", "2027-01", "2027-02"]
+
+fn summary(client: TestClient, field: Str, query: Str = "") -> Text {
+  client.get("/sell-through?{query}").json_at("items.0.summary.{field}")
+}
+
+test "a market's share sold, weeks of stock and flag follow its own limits" {
+  with_catalog(ann => {
+    save(ann, "/distributors/hanoi/opening-stock", `{"lines":[{"item":"SERUM","units":910}]}`)
+    expect ship(ann, "A", "hanoi", "2026-09-01", [("SERUM", 3000)]) == 204
+    report_steadily(ann, "hanoi", all_months)
+
+    expect ann.get("/sell-through").json_at("recent_period")
+      == `{"first_day":"2026-12-01","last_day":"2027-02-28"}`
+    expect summary(ann, "stock") == "2100" and summary(ann, "share_sold_percent") == "46.3"
+    expect summary(ann, "weekly_sales") == "70.00" and summary(ann, "weeks_of_stock") == "30.0"
+    expect summary(ann, "status") == `"overstocked"`
+
+    save(ann, "/markets/VN", `{"name":"Vietnam","overstocked_above_weeks":30}`)
+    expect summary(ann, "status") == `"balanced"`
+    save(
+      ann,
+      "/markets/VN",
+      `{"name":"Vietnam","short_below_weeks":31,"overstocked_above_weeks":40}`,
+    )
+    expect summary(ann, "status") == `"running_short"`
+    expect ann.put("/markets/VN", `{"name":"Vietnam","short_below_weeks":27}`).status() == 400
+  })
+}
+
+test "an old gap is estimated, and a recent one also holds back the flag" {
+  with_catalog(ann => {
+    expect ship(ann, "A", "hanoi", "2026-09-01", [("SERUM", 1950)]) == 204
+    expect summary(ann, "reported_sold") == "null" and summary(ann, "stock") == "null"
+
+    report_steadily(ann, "hanoi", ["2026-09", "2026-11", "2026-12", "2027-01"])
+    expect summary(ann, "estimated_sold") == "590" and summary(ann, "stock") == "140"
+    expect summary(ann, "coverage_percent") == "68.8"
+    expect summary(ann, "status") == `"not_enough_reports"`
+
+    // Read as zero, October would leave 6.4 weeks of stock, and hide the shortage.
+    report_steadily(ann, "hanoi", ["2027-02"])
+    expect summary(ann, "estimated_sold") == "310" and summary(ann, "weeks_of_stock") == "2.0"
+    expect summary(ann, "status") == `"running_short"`
+  })
+}
+
+test "a new distributor holds back its market's flag, and one that has left doesn't" {
+  with_catalog(ann => {
+    expect ship(ann, "A", "hanoi", "2026-09-01", [("SERUM", 9000)]) == 204
+    report_steadily(ann, "hanoi", all_months)
+    add_distributor(ann, "saigon", "VN", "2027-02-01")
+    expect ship(ann, "B", "saigon", "2027-02-01", [("SERUM", 1000)]) == 204
+    report_steadily(ann, "saigon", ["2027-02"])
+    expect summary(ann, "status") == `"not_enough_reports"` and summary(ann, "supplied") == "10000"
+    expect summary(ann, "status", "month=2027-01") == `"overstocked"`
+
+    left = `{"name":"Saigon","market":"VN","first_day":"2027-02-01","last_day":"2027-02-27"}`
+    expect ann.delete("/distributors/saigon/reports/2027-02-01").status() == 204
+    save(ann, "/distributors/saigon", left)
+    expect summary(ann, "status") == `"overstocked"` and summary(ann, "supplied") == "9000"
+  })
+}
+
+test "a market with nothing recorded has no figures" {
+  with_catalog(ann => {
+    for query in ["month=2000-01", "month=2027-02"] {
+      expect summary(ann, "status", query) == `"not_enough_reports"`
+      expect summary(ann, "weekly_sales", query) == "null"
+    }
   })
 }

@@ -1,0 +1,119 @@
+// The figures that a manager sees for a market, or for one of its distributors or items.
+import json { Json }
+import time { YearMonth }
+import ./flags { Coverage, Limits, Status, Weeks }
+import ./gift_sets { units_of }
+import ./history { Days, History, Month }
+import ./periods { Period }
+import ./stock { Position }
+
+// ## Books
+
+// One distributor's position in each item that it has been supplied or has sold.
+pub data Book {
+  distributor: Text,
+  has_reports: Bool,
+  coverage: Coverage,
+  items: Map<Text, Position>,
+}
+
+pub fn recent_period(through: YearMonth) -> Period {
+  Period.of_months(through, stock.period_months)
+}
+
+// A distributor that has stopped trading has no book, so its leftover stock isn't the market's.
+pub fn books(histories: [History], through: YearMonth) -> List<Book> {
+  histories.filter(history => history.is_trading).map(history => book(history, through))
+}
+
+fn book(history: History, through: YearMonth) -> Book {
+  items = Map.of(history.items(), item => {
+    months = history.months.map(month => month.of_item(item))
+    (item, stock.position(units_of(history.opening_stock, item), months))
+  })
+
+  Book {
+    distributor: history.distributor,
+    has_reports: reported_days(history.months) > 0,
+    coverage: coverage(history.months, through),
+    items,
+  }
+}
+
+// `months` ends with `through`.
+fn coverage(months: [Month], through: YearMonth) -> Coverage {
+  recent_days = recent_period(through).days()
+  both_days = Period.of_months(through, 2 * stock.period_months).days()
+  Coverage {
+    recent: Days { expected: recent_days, reported: reported_days(stock.recent(months)) },
+    earlier: Days {
+      expected: both_days - recent_days,
+      reported: reported_days(stock.earlier(months)),
+    },
+  }
+}
+
+fn reported_days(months: [Month]) -> Int { months.sum(month => month.days.reported) }
+
+// ## Summaries
+
+pub type Percent = Decimal(1)
+pub type WeeklyUnits = Decimal(2)
+
+// A figure is none if the reports don't support it.
+pub data Summary {
+  status: Status,
+  coverage_percent: Percent?,  // Of the recent period, by the distributor that has reported least.
+  supplied: Int,
+  reported_sold: Int?,
+  estimated_sold: Int?,  // On the days that no report covers.
+  oversold: Int,
+  stock: Int?,
+  share_sold_percent: Percent?,
+  weekly_sales: WeeklyUnits?,
+  weeks_of_stock: Weeks?,
+}
+
+pub Summary is Json { writes_null = true }
+
+// Sums up one item in `books`, or else all of them.
+pub fn summarize(books: [Book], item: Str?, limits: Limits) -> Summary {
+  claim if result.status != :not_enough_reports {
+    flags.covers_recent_period(books.map(book => book.coverage))
+  }
+
+  distributors = books.map(book => book.coverage)
+  position = stock.total(books.flat_map(book => book.positions(item)))
+  has_reports = books.any(book => book.has_reports)
+  estimate = if has_reports { position.estimate } else { none }
+  Summary {
+    status: flags.status(distributors, position, limits),
+    coverage_percent: distributors.map(each => coverage_percent(each.recent)).min(),
+    supplied: position.supplied,
+    reported_sold: if has_reports { position.reported_sold } else { none },
+    estimated_sold: estimate?.unreported_sold,
+    oversold: position.oversold,
+    stock: estimate?.stock,
+    share_sold_percent: share_sold(position.supplied, estimate?.stock),
+    weekly_sales: estimate.map(known => shown_rate(known.weekly_sales)),
+    weeks_of_stock: if estimate is some(known) { flags.weeks_of_stock(known) } else { none },
+  }
+}
+
+fn Book.positions(self, item: Str?) -> List<Position> {
+  sku = item else return @items.values()
+  if @items.get(sku) is some(position) { [position] } else { [] }
+}
+
+// It's rounded down, so that too few days never show as the percentage that's needed.
+fn coverage_percent(days: Days) -> Percent {
+  Percent.from_ratio(100 * days.reported, days.expected, :floor) else panic("a period has days")
+}
+
+fn share_sold(supplied: Int, stock: Int?) -> Percent? {
+  Percent.from_ratio(100 * (supplied - try stock), supplied, :half_up)
+}
+
+fn shown_rate(rate: stock.Rate) -> WeeklyUnits {
+  WeeklyUnits.from_decimal(rate, :half_up) else panic("it has fewer places")
+}
