@@ -26,7 +26,8 @@ pub data History {
   distributor: Text,
   is_trading: Bool,  // On the last day of that month.
   opening_stock: ItemUnits,
-  months: List<Month>,  // Each month that it traded in.
+  months: List<Month>,    // Each month that it traded in.
+  missing: List<Period>,  // The days that it owes reports for.
 }
 
 // The items that it has been supplied or has sold.

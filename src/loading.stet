@@ -39,6 +39,7 @@ fn history_of(
     is_trading: last_day == through.last_day(),
     opening_stock: opening_stock(manager, edit tx, distributor.code),
     months,
+    missing: trading.gaps(reports),
   }
 }
 

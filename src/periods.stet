@@ -1,7 +1,7 @@
 // Runs of whole days, and how they lie across calendar months.
 import json { Json }
 import sql { Row }
-import time { Date, YearMonth }
+import time { Date, DayNumber, YearMonth }
 
 // It includes both days.
 pub data Period is Json, Row { first_day: Date, last_day: Date }
@@ -31,4 +31,22 @@ pub fn Period.days_in(self, month: YearMonth) -> Int {
   first = max(@first_day.day_number(), month.first_day().day_number())
   last = min(@last_day.day_number(), month.last_day().day_number())
   max(last - first + 1, 0)
+}
+
+// The runs of its days that none of `covered` has. Those are in order and don't overlap, and each
+// starts within this period.
+pub fn Period.gaps(self, covered: [Period]) -> List<Period> {
+  var gaps = List<Period>(), next: Int = @first_day.day_number()
+  for period in covered {
+    start = period.first_day.day_number()
+    if next < start { gaps.push(numbered(next, start - 1)) }
+    next = period.last_day.day_number() + 1
+  }
+
+  if next <= @last_day.day_number() { gaps.push(numbered(next, @last_day.day_number())) }
+  gaps
+}
+
+fn numbered(first: DayNumber, last: DayNumber) -> Period {
+  Period { first_day: Date.from_day_number(first), last_day: Date.from_day_number(last) }
 }

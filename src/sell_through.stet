@@ -17,6 +17,7 @@ import ./summaries { Summary }
 
 pub fn add_routes(edit router: http.Router<Text>) {
   router.query("GET /sell-through", list_markets)
+  router.query("GET /markets/:code/sell-through", show_market)
   router.query("GET /markets/:code/months", show_months)
 }
 
@@ -46,6 +47,37 @@ fn list_markets(manager: Manager, edit tx: Tx, as_of: AsOf, paging: Paging) -> O
   })
 
   Overview { month, recent_period: summaries.recent_period(month), items: rows, next: page.next }
+}
+
+data DistributorRow { distributor: Text, missing_reports: List<Period>, summary: Summary }
+data ItemRow { item: Text, summary: Summary }
+
+data MarketDetail is Json {
+  market: Text,
+  month: YearMonth,
+  recent_period: Period,
+  summary: Summary,
+  distributors: List<DistributorRow>,
+  items: List<ItemRow>,
+}
+
+fn show_market(manager: Manager, edit tx: Tx, code: Code, as_of: AsOf) -> MarketDetail {
+  market = error.found(markets.find(manager, edit tx, code))
+  (month, limits) = (as_of.checked(), market.limits())
+  books = summaries.books(loading.histories(manager, edit tx, code, month), month)
+  skus = Set.of(books.flat_map(book => book.items.keys())).keys().sorted()
+  MarketDetail {
+    market: market.code,
+    month,
+    recent_period: summaries.recent_period(month),
+    summary: summaries.summarize(books, none, limits),
+    distributors: books.map(book => DistributorRow {
+      distributor: book.distributor,
+      missing_reports: book.missing,
+      summary: summaries.summarize([book], none, limits),
+    }),
+    items: skus.map(sku => ItemRow { item: sku, summary: summaries.summarize(books, sku, limits) }),
+  }
 }
 
 data ItemFilter is http.Query { item: Code? }

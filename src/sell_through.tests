@@ -1,3 +1,4 @@
+import json
 import keys
 import server/scenarios { TestClient }
 import ./dates
@@ -140,5 +141,28 @@ test "a market with nothing recorded has no figures" {
       expect summary(ann, "status", query) == `"not_enough_reports"`
       expect summary(ann, "weekly_sales", query) == "null"
     }
+  })
+}
+
+test "a market's detail has each item, and the reports that each distributor owes" {
+  with_catalog(ann => {
+    expect ship(ann, "A", "hanoi", "2026-09-01", [("SERUM", 1880), ("MASK", 1000)]) == 204
+    report_steadily(ann, "hanoi", all_months)
+    detail = ann.get("/markets/VN/sell-through")
+    expect detail.text_at("summary.status") == "balanced"
+    expect detail.text_at("items.0.item") == "MASK"
+    expect detail.text_at("items.0.summary.status") == "overstocked"
+    expect detail.text_at("items.1.summary.status") == "running_short"
+
+    add_distributor(ann, "saigon", "VN", "2026-12-01")
+    expect report(ann, "saigon", "2026-12-07", "2027-01-31", []) == 204
+    later = ann.get("/markets/VN/sell-through")
+    expect later.text_at("items.1.summary.status") == "not_enough_reports"
+    expect later.text_at("distributors.0.summary.status") == "balanced"
+    expect later.json_at("distributors.0.missing_reports") == "[]"
+    expect later.json_at("distributors.1.missing_reports") == json.encode([
+      dates.period("2026-12-01", "2026-12-06"),
+      dates.period("2027-02-01", "2027-02-28"),
+    ])
   })
 }

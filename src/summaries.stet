@@ -14,6 +14,7 @@ pub data Book {
   distributor: Text,
   has_reports: Bool,
   coverage: Coverage,
+  missing: List<Period>,
   items: Map<Text, Position>,
 }
 
@@ -36,6 +37,7 @@ fn book(history: History, through: YearMonth) -> Book {
     distributor: history.distributor,
     has_reports: reported_days(history.months) > 0,
     coverage: coverage(history.months, through),
+    missing: history.missing,
     items,
   }
 }
