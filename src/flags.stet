@@ -99,3 +99,56 @@ pub fn status(distributors: [Coverage], position: Position, limits: Limits) -> S
 }
 
 fn whole(weeks: WeekLimit) -> Weeks { Weeks.units(10 * weeks) }
+
+// ## Growth
+
+// What a rise in shipments, from the earlier period to the recent one, really is.
+pub type Growth =
+  | no_growth
+  | real        // Sales rose by at least half as many units as shipments did.
+  | restocking  // They didn't, but the goods are needed: stock didn't rise, or is still short.
+  | stock_piling_up
+  | not_enough_reports
+
+pub Growth is Json
+
+// Shipments are lumpy, so a smaller rise isn't called growth.
+const min_growth_percent = 10
+
+pub fn growth(distributors: [Coverage], position: Position, limits: Limits) -> Growth {
+  // Both periods need enough reports, or a gap could pass for a change in sales.
+  claim (result != :not_enough_reports)
+    == (covers_recent_period(distributors)
+      and every each in distributors { misses_little(each.earlier) }
+      and position.estimate is not none)
+
+  // Stock is only said to pile up if shipments rose, outran sales, and rose by more than sales did.
+  claim if result == :stock_piling_up {
+    position.estimate is some(known)
+      and known.recent.shipped > known.earlier.shipped
+      and known.recent.shipped > known.recent.sold
+      and known.recent.shipped - known.earlier.shipped
+        > 2 * (known.recent.sold - known.earlier.sold)
+  }
+
+  // Growth is never called real unless shoppers bought more.
+  claim if result == :real {
+    position.estimate is some(known) and known.recent.sold > known.earlier.sold
+  }
+
+  stock_status = status(distributors, position, limits)
+  if stock_status is :not_enough_reports or not distributors.all(each => is_enough(each.earlier)) {
+    return :not_enough_reports
+  }
+
+  estimate = position.estimate else panic("a status needs an estimate")
+  (recent, earlier) = (estimate.recent, estimate.earlier)
+  rise = recent.shipped - earlier.shipped
+  if rise <= 0 or 100 * rise < min_growth_percent * earlier.shipped { return :no_growth }
+  if 2 * (recent.sold - earlier.sold) >= rise { return :real }
+  if recent.shipped <= recent.sold or stock_status is :running_short | :oversold {
+    return :restocking
+  }
+
+  :stock_piling_up
+}

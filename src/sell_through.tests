@@ -166,3 +166,28 @@ test "a market's detail has each item, and the reports that each distributor owe
     ])
   })
 }
+
+test "shipments that double while sales stay flat are stock piling up" {
+  with_catalog(ann => {
+    expect ship(ann, "A", "hanoi", "2026-11-30", [("SERUM", 1000)]) == 204
+    expect ship(ann, "B", "hanoi", "2026-12-01", [("SERUM", 2000)]) == 204
+    expect ship(ann, "C", "hanoi", "2027-03-01", [("SERUM", 5000)]) == 204
+    report_steadily(ann, "hanoi", all_months)
+    expect summary(ann, "growth") == `"stock_piling_up"`
+    expect summary(ann, "trend.shipped") == `{"earlier":1000,"recent":2000,"percent":100.0}`
+    expect summary(ann, "trend.sold") == `{"earlier":910,"recent":900,"percent":-1.1}`
+    expect ann.get("/markets/VN/sell-through").text_at("items.0.summary.growth")
+      == "stock_piling_up"
+
+    expect ann.delete("/distributors/hanoi/reports/2026-10-01").status() == 204
+    expect summary(ann, "growth") == `"not_enough_reports"` and summary(ann, "trend") == "null"
+  })
+}
+
+test "a rise from no shipments has no percentage" {
+  with_catalog(ann => {
+    expect ship(ann, "A", "hanoi", "2026-12-01", [("SERUM", 9000)]) == 204
+    report_steadily(ann, "hanoi", all_months)
+    expect summary(ann, "trend.shipped") == `{"earlier":0,"recent":9000,"percent":null}`
+  })
+}

@@ -1,11 +1,11 @@
 // The figures that a manager sees for a market, or for one of its distributors or items.
 import json { Json }
 import time { YearMonth }
-import ./flags { Coverage, Limits, Status, Weeks }
+import ./flags { Coverage, Growth, Limits, Status, Weeks }
 import ./gift_sets { units_of }
 import ./history { Days, History, Month }
 import ./periods { Period }
-import ./stock { Position }
+import ./stock { Estimate, Position }
 
 // ## Books
 
@@ -62,9 +62,16 @@ fn reported_days(months: [Month]) -> Int { months.sum(month => month.days.report
 pub type Percent = Decimal(1)
 pub type WeeklyUnits = Decimal(2)
 
+// From the earlier period to the recent one. A rise from nothing has no percentage.
+pub data Change { earlier: Int, recent: Int, percent: Percent? }
+pub Change is Json { writes_null = true }
+
+pub data Trend { shipped: Change, sold: Change }
+
 // A figure is none if the reports don't support it.
 pub data Summary {
   status: Status,
+  growth: Growth,
   coverage_percent: Percent?,  // Of the recent period, by the distributor that has reported least.
   supplied: Int,
   reported_sold: Int?,
@@ -74,13 +81,14 @@ pub data Summary {
   share_sold_percent: Percent?,
   weekly_sales: WeeklyUnits?,
   weeks_of_stock: Weeks?,
+  trend: Trend?,
 }
 
 pub Summary is Json { writes_null = true }
 
 // Sums up one item in `books`, or else all of them.
 pub fn summarize(books: [Book], item: Str?, limits: Limits) -> Summary {
-  claim if result.status != :not_enough_reports {
+  claim if result.status != :not_enough_reports or result.growth != :not_enough_reports {
     flags.covers_recent_period(books.map(book => book.coverage))
   }
 
@@ -88,8 +96,10 @@ pub fn summarize(books: [Book], item: Str?, limits: Limits) -> Summary {
   position = stock.total(books.flat_map(book => book.positions(item)))
   has_reports = books.any(book => book.has_reports)
   estimate = if has_reports { position.estimate } else { none }
+  growth = flags.growth(distributors, position, limits)
   Summary {
     status: flags.status(distributors, position, limits),
+    growth,
     coverage_percent: distributors.map(each => coverage_percent(each.recent)).min(),
     supplied: position.supplied,
     reported_sold: if has_reports { position.reported_sold } else { none },
@@ -99,6 +109,7 @@ pub fn summarize(books: [Book], item: Str?, limits: Limits) -> Summary {
     share_sold_percent: share_sold(position.supplied, estimate?.stock),
     weekly_sales: estimate.map(known => shown_rate(known.weekly_sales)),
     weeks_of_stock: if estimate is some(known) { flags.weeks_of_stock(known) } else { none },
+    trend: if growth is :not_enough_reports { none } else { estimate.map(trend) },
   }
 }
 
@@ -118,4 +129,19 @@ fn share_sold(supplied: Int, stock: Int?) -> Percent? {
 
 fn shown_rate(rate: stock.Rate) -> WeeklyUnits {
   WeeklyUnits.from_decimal(rate, :half_up) else panic("it has fewer places")
+}
+
+fn trend(estimate: Estimate) -> Trend {
+  Trend {
+    shipped: change(estimate.earlier.shipped, estimate.recent.shipped),
+    sold: change(estimate.earlier.sold, estimate.recent.sold),
+  }
+}
+
+fn change(earlier: Int, recent: Int) -> Change {
+  Change {
+    earlier,
+    recent,
+    percent: Percent.from_ratio(100 * (recent - earlier), earlier, :half_up),
+  }
 }
