@@ -16,9 +16,12 @@ import ./periods { Period }
 import ./summaries { Summary }
 
 pub fn add_routes(edit router: http.Router<Text>) {
-  router.query("GET /sell-through", list_markets)
-  router.query("GET /markets/:code/sell-through", show_market)
-  router.query("GET /markets/:code/months", show_months)
+  // A long history of thousands of items takes more than a request's usual share.
+  router.with(http.Options { cpu: 10s, time_limit: 2m }, group => {
+    group.query("GET /sell-through", list_markets)
+    group.query("GET /markets/:code/sell-through", show_market)
+    group.query("GET /markets/:code/months", show_months)
+  })
 }
 
 // The month that the figures run to. It has to have ended, or its days to come would be missing.

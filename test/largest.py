@@ -1,0 +1,99 @@
+#!/usr/bin/env python3
+"""Sends the built program its largest requests, and checks the figures that come back."""
+import http.client
+import json
+import os
+import secrets
+import subprocess
+import time
+from concurrent.futures import ThreadPoolExecutor
+
+TOKEN = secrets.token_hex(16)
+LINES = 5000  # The most that a report may have.
+UNITS = 20_000  # On each line, which brings a report to its limit.
+YEARS = [2022, 2023, 2024]
+
+
+def call(method, path, body=None):
+    connection = http.client.HTTPConnection("127.0.0.1", int(os.environ["PORT"]), timeout=120)
+    headers = {"Authorization": f"Bearer {TOKEN}", "Content-Type": "application/json"}
+    started = time.monotonic()
+    connection.request(method, path, body and json.dumps(body), headers)
+    reply = connection.getresponse()
+    text = reply.read()
+    connection.close()
+    assert reply.status in (200, 204), (method, path, reply.status, text[:500])
+    if (seconds := time.monotonic() - started) > 0.2:
+        print(f"{seconds:.1f} s: {method} {path}")
+    return json.loads(text) if text else None
+
+
+def sku(n):
+    return f"{n:064}"
+
+
+def code(n):
+    return f"{n:0100}"
+
+
+def add_product(n):
+    # The first is the largest gift set, with one each of a thousand items.
+    items = range(1000) if n == 0 else [n]
+    contents = [{"item": sku(item), "quantity": 1} for item in items]
+    call("PUT", f"/distributors/big/products/{code(n)}", {"contents": contents})
+
+
+def check():
+    call("PUT", "/markets/CN", {"name": "China"})
+    call("PUT", "/distributors/big", {"name": "Big", "market": "CN", "first_day": "2022-01-01"})
+    with ThreadPoolExecutor(4) as pool:
+        list(pool.map(lambda n: call("PUT", f"/items/{sku(n)}", {"name": "Item"}), range(LINES)))
+        list(pool.map(add_product, range(LINES)))
+
+    supply = [{"item": sku(n), "units": 10_000_000} for n in range(LINES)]
+    call("PUT", "/distributors/big/opening-stock", {"lines": supply})
+    call("PUT", "/shipments/A", {"distributor": "big", "shipped_on": "2024-12-01", "lines": supply})
+    sales = [{"product": code(n), "units": UNITS} for n in range(LINES)]
+    for year in YEARS + YEARS[-1:]:  # The last is sent twice.
+        path = f"/distributors/big/reports/{year}-01-01"
+        call("PUT", path, {"last_day": f"{year}-12-31", "lines": sales})
+
+    report = call("GET", "/distributors/big/reports/2024-01-01")
+    assert [line["units"] for line in report["lines"]] == [UNITS] * LINES
+    assert len(call("GET", "/shipments/A")["lines"]) == LINES
+    assert len(call("GET", "/distributors/big/products")["items"][0]["contents"]) == 1000
+
+    sold = len(YEARS) * UNITS * (LINES - 1 + 1000)
+    months = call("GET", "/markets/CN/months?month=2024-12")["months"]
+    assert sum(month["sold"] for month in months) == sold
+
+    detail = call("GET", "/markets/CN/sell-through?month=2024-12")
+    summary = detail["summary"]
+    assert len(detail["items"]) == LINES
+    assert summary["stock"] == 2 * 10_000_000 * LINES - sold
+    assert (summary["status"], summary["growth"]) == ("overstocked", "stock_piling_up")
+    assert call("GET", "/sell-through?month=2024-12")["items"][0]["summary"] == summary
+
+    # The longest history that a distributor can have, with nearly half of it to estimate.
+    call("PUT", "/distributors/big", {"name": "Big", "market": "CN", "first_day": "2000-01-01"})
+    for year in range(2012, 2022):
+        path = f"/distributors/big/reports/{year}-01-01"
+        call("PUT", path, {"last_day": f"{year}-12-31", "lines": sales[:1]})
+    assert call("GET", "/markets/CN/sell-through?month=2024-12")["summary"]["estimated_sold"] > 0
+
+
+server = subprocess.Popen(
+    [os.environ["PROGRAM"]],
+    env={**os.environ, "ADMIN_TOKEN": TOKEN},
+    stdout=subprocess.PIPE,
+    stderr=open("server.log", "w"),
+)
+try:
+    assert server.stdout.readline().startswith(b"ready")
+    check()
+except BaseException:
+    print("".join(open("server.log").readlines()[-10:]))
+    raise
+finally:
+    server.terminate()
+    server.wait()
