@@ -17,7 +17,7 @@ import ./summaries { Summary }
 
 pub fn add_routes(edit router: http.Router<Text>) {
   // A long history of thousands of items takes more than a request's usual share.
-  router.with(http.Options { cpu: 10s, time_limit: 2m }, group => {
+  router.with(http.Options { cpu: 10s, memory: 1 << 30, time_limit: 2m }, group => {
     group.query("GET /sell-through", list_markets)
     group.query("GET /markets/:code/sell-through", show_market)
     group.query("GET /markets/:code/months", show_months)
