@@ -2,18 +2,25 @@
 import json { Json }
 import sql { Row }
 import server/auth
-import server/db { Tx }
+import server/db { Page, Tx }
 import server/http { Created, Staff }
 import server/row
 import server/verbs { Verbs }
 import ./access { Role }
-import ./fields { Name }
+import ./fields { Name, Paging }
 
 pub fn add_routes(edit router: http.Router<Text>) {
+  router.read("GET /accounts", list_accounts)
   router.change("POST /accounts", add_account)
 
   // A token is never stored, so a retry can't be sent the same one. It gets a new one.
   router.change("POST /accounts/:id/token", replace_token, key: :ignored)
+}
+
+data Account is Json, Row { id: Int, name: Text, role: Role }
+
+fn list_accounts(staff: Staff<Text>, paging: Paging) -> Page<Account> {
+  db.page<Account>(access.accounts_for_staff(staff), "id", paging.page())
 }
 
 data NewAccount is Json { name: Name, role: Role }

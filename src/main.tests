@@ -11,6 +11,8 @@ test "only staff hand out tokens, and a new token ends the last one" {
     ann = add_manager("ann")
     expect ann.get("/items").status() == 200 and anonymous().get("/items").status() == 401
     expect ann.post("/accounts/2/token", "").status() == 403
+    expect ann.get("/accounts").status() == 403
+    expect admin().get("/accounts").json_at("items.1") == `{"id":2,"name":"ann","role":"manager"}`
     expect admin().post("/accounts/2/token", "").status() == 201
     expect ann.get("/items").status() == 401
   })
