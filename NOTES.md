@@ -6,6 +6,10 @@ SPEC.md leaves these open. Each has the answer that the program follows today.
 - **What is "enough of the recent period"?** The recent period is the three calendar months that end with the month asked about. Each of the market's distributors has to have reported 80% of its days. They aren't pooled, so small distributors can't stand in for a large, silent one.
 - **When is a market overstocked or running short?** Above 26 weeks of stock, and below 6. Each market can set its own limits.
 - **What is the stock when a report is missing?** Shipments less reported sales would read the gap as zero sales. So the gap is estimated from the nearest reports, and shown apart from what was reported. With too few reports to estimate from, the stock is unknown.
+- **When is growth really stock piling up?** When shipments are up 10% or more on the three months before, sales rose by less than half as many units, and more was shipped than sold. If the market is still short, that's restocking.
+- **Should a new distributor hold back its market's flag?** It does, until it has reported 80% of a whole recent period, and the verdict on growth waits three months more. The market's other distributors still get their own.
+- **Are there returns or write-offs?** No. Negative units are refused, so expired or returned goods count as stock until the shipment is corrected.
+- **May a distributor reuse a code for a different gift set?** No. Changing a code's contents corrects every past report that has it, so a new set needs a new code.
 
 ## Rules that must always hold
 1. Spreading a report across months never gains or loses a unit.
@@ -14,3 +18,21 @@ SPEC.md leaves these open. Each has the answer that the program follows today.
 4. No market is flagged unless its reports cover enough of the recent period.
 5. No sale or shipment is counted twice, however often it's sent.
 6. Nobody sees or changes the figures without an account.
+
+## Other rules
+- A month's share of a report goes by its days. Leftover units go to the month that rounding took most from, or to the earlier of two that tie.
+- Gift sets are spread across months before they're unpacked, so a set's items fall in one month.
+- A report is complete for its days: a product that it leaves out sold nothing, and `"lines": []` says that nothing was sold at all.
+- A month's missing days are estimated for each item, at the daily rate of the nearest months whose reports cover at least as many days, rounded up. An item that sold nothing in those months gets an estimate of 0.
+- A distributor's stock is unknown if over half of all its days are missing, or all of the recent ones are. If it has had any goods, its market's stock is then unknown too, and there's no flag.
+- Weekly sales are the rate over the recent period's reported days, worked out for each distributor and then added up.
+- Each item's stock at each distributor stops at zero, so one that's oversold doesn't hide another's stock.
+- Flags compare the weeks of stock as shown, to a tenth, and a figure that's exactly at a limit is `balanced`. Stock with no recent sales is `overstocked`.
+- An item's flag needs the same reports as its market's, even from distributors that don't carry it.
+- Goods count as the distributor's stock from the day that they're shipped, which may be in the future.
+- Shipments and reports have to fall between their distributor's first and last days.
+- A distributor that stopped before the month's end is left out of the summary, along with its leftover stock. It stays in the monthly table.
+- Moving a distributor to another market moves its whole history.
+- "Today" is in UTC. A report can't end after today, and figures are only given for months that have ended.
+- Codes are compared exactly, so `a1` and `A1` differ. The exporter's own are up to 64 letters, digits, dots, hyphens or underscores, and don't start with a dot. A distributor's are any text of up to 100 characters.
+- Limits: a body of 1 MiB, 10 million units on a line, 1,000 items in a product, and years from 2000 to 2199. A report has up to 366 days, 5,000 lines and 100 million units.
