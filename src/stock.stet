@@ -47,6 +47,10 @@ pub fn position(opening_stock: Size, months: [Entry]) -> Position {
     estimate.stock == max(result.supplied - result.reported_sold - estimate.unreported_sold, 0)
   }
 
+  claim if result.estimate is some(estimate) {
+    weekly_rate(months.last_items(3)) == estimate.weekly_sales
+  }
+
   // Missing days don't count as zero sales, if the item sold in every month that has a report.
   claim if result.estimate is some(estimate)
       and months.any(month => month.days.reported < month.days.expected)
