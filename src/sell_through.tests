@@ -191,3 +191,106 @@ test "a rise from no shipments has no percentage" {
     expect summary(ann, "trend.shipped") == `{"earlier":0,"recent":9000,"percent":null}`
   })
 }
+
+// ## Goods that were shipped after the last report
+
+// hanoi has traded since January, and its reports stop at 16 December. On its first day it was
+// shipped `shipped` of the item NEW, and it had sold `sold` of those by October.
+fn with_late_reports(scene: fn(TestClient), shipped: Int = 0, sold: Int = 0) {
+  with_catalog(ann => {
+    add_distributor(ann, "hanoi", "VN", "2026-01-01")
+    save(ann, "/items/NEW", `{"name":"Launch"}`)
+    save(ann, "/distributors/hanoi/products/N", `{"contents":[{"item":"NEW","quantity":1}]}`)
+    expect ship(ann, "A", "hanoi", "2026-01-01", [("SERUM", 4500)]) == 204
+    var lines: List<(Str, Int)> = [("S1", 2730)]
+    if shipped > 0 {
+      expect ship(ann, "B", "hanoi", "2026-01-01", [("NEW", shipped)]) == 204
+      lines.push(("N", sold))
+    }
+
+    expect report(ann, "hanoi", "2026-01-01", "2026-09-30", lines) == 204
+    expect report(ann, "hanoi", "2026-10-01", "2026-12-16", [("S1", 770)]) == 204
+    scene(ann)
+  })
+}
+
+fn launch(client: TestClient, day: Str) {
+  expect ship(client, "LAUNCH", "hanoi", day, [("NEW", 6000)]) == 204
+}
+
+// These fields of one of VN's summaries for December. NEW is `items.0.summary`.
+fn december(client: TestClient, path: Str, fields: Str) -> Text {
+  reply = client.get("/markets/VN/sell-through?month=2026-12")
+  fields.words().map(field => reply.json_at("{path}.{field}")).join(" ")
+}
+
+fn expect_launch_unknown(client: TestClient) {
+  figures = "estimated_sold stock share_sold_percent weekly_sales weeks_of_stock trend"
+  for path in ["items.0.summary", "distributors.0.summary", "summary"] {
+    expect december(client, path, "status growth") == `"not_enough_reports" "not_enough_reports"`
+    expect december(client, path, figures) == "null null null null null null"
+  }
+
+  expect client.get("/sell-through?month=2026-12").json_at("items.0.summary")
+    == client.get("/markets/VN/sell-through?month=2026-12").json_at("summary")
+}
+
+test "a launch's stock is unknown before any report on it, and so is its market's" {
+  with_late_reports(ann => {
+    launch(ann, "2026-12-17")
+    expect_launch_unknown(ann)
+    expect december(ann, "summary", "supplied reported_sold coverage_percent") == "10500 3500 83.6"
+    expect december(ann, "items.1.summary", "status stock weeks_of_stock") == `"balanced" 850 12.1`
+    expect by_month(ann, "month=2026-12&item=NEW", "shipped").ends_with(" 0 6000")
+    expect by_month(ann, "month=2026-12&item=NEW", "reported_sold").ends_with(" 0 0")
+  })
+}
+
+test "a launch leaves the months before it alone" {
+  with_late_reports(ann => {
+    launch(ann, "2026-12-17")
+    expect summary(ann, "status", "month=2026-11") == `"balanced"`
+    expect summary(ann, "stock", "month=2026-11") == "1160"
+    expect summary(ann, "weeks_of_stock", "month=2026-11") == "16.6"
+  })
+}
+
+test "a report that leaves a launch out says that none of it sold" {
+  with_late_reports(ann => {
+    launch(ann, "2026-12-17")
+    expect report(ann, "hanoi", "2026-12-17", "2026-12-31", [("S1", 150)]) == 204
+    expect december(ann, "items.0.summary", "status stock share_sold_percent")
+      == `"overstocked" 6000 0.0`
+    expect december(ann, "summary", "stock") == "6850"
+  })
+}
+
+test "one reported day is enough to give a launch its figures" {
+  with_late_reports(ann => {
+    launch(ann, "2026-12-16")
+    expect december(ann, "items.0.summary", "status stock estimated_sold") == `"overstocked" 6000 0`
+  })
+}
+
+test "more of an item that's selling, or none of a new one, leaves the stock known" {
+  with_late_reports(ann => {
+    expect ship(ann, "C", "hanoi", "2026-12-17", [("SERUM", 900), ("NEW", 0)]) == 204
+    expect december(ann, "summary", "status estimated_sold stock weeks_of_stock")
+      == `"balanced" 150 1750 25.0`
+  })
+}
+
+test "a sold-out item that's shipped again is unknown, as a launch is" {
+  with_late_reports(shipped: 100, sold: 100, ann => {
+    launch(ann, "2026-12-17")
+    expect_launch_unknown(ann)
+    expect december(ann, "items.0.summary", "supplied reported_sold") == "6100 100"
+  })
+}
+
+test "an item that was in stock and didn't sell is overstocked when more is shipped" {
+  with_late_reports(shipped: 100, sold: 99, ann => {
+    launch(ann, "2026-12-17")
+    expect december(ann, "items.0.summary", "status stock") == `"overstocked" 6001`
+  })
+}
