@@ -2,9 +2,9 @@
 import keys
 import random
 import time { Date }
-import server/scenarios { TestClient }
+import server/scenarios { Reply, TestClient }
 import ./dates { date, days_after }
-import ./scenes { add_distributor, report, server_keys, ship, with_catalog }
+import ./scenes { add_distributor, lines_json, report, save, server_keys, ship, with_catalog }
 
 with scenarios
 with Keys, keys.KeyChecks = server_keys()
@@ -100,4 +100,144 @@ test "the figures agree with a day-by-day model" {
 
   // The seeds have to fall on both sides of the coverage rule.
   expect statuses.has("overstocked") and statuses.has("not_enough_reports")
+}
+
+// ## Items that come and go
+// Here each item is followed by itself, as it's launched, sells out, lies unsold or is shipped
+// again, while reports stop and start.
+
+// One day of one item at one distributor. `sold` is none if no report covers it.
+data ShelfDay { day: Date, shipped: Int, sold: Int? }
+data Shelf { distributor: Text, item: Text, opening_stock: Int, days: List<ShelfDay> }
+
+fn Shelf.held(self) -> Int {
+  @opening_stock + @days.sum(each => each.shipped - (each.sold else 0))
+}
+
+fn Shelf.through(self, last_day: Date) -> Shelf {
+  Shelf { ..self, days: @days.filter(each => each.day <= last_day) }
+}
+
+// Sends half a year of two items, each sold under its own SKU. Only short reports are lost, so
+// there are usually enough for a flag. A report that crosses months has no sales to round.
+fn come_and_go(client: TestClient, distributor: Str, edit rng: random.Rng) -> List<Shelf> {
+  var shelves = ["MASK", "SERUM"].map(item => {
+    Shelf { distributor, item, opening_stock: [0, 0, 40][rng.below(3)], days: [] }
+  })
+
+  for shelf in shelves {
+    contents = "\{\"contents\":[\{\"item\":\"{shelf.item}\",\"quantity\":1}]}"
+    save(client, "/distributors/{distributor}/products/{shelf.item}", contents)
+  }
+
+  opening = lines_json("item", shelves.map(shelf => (shelf.item[..], shelf.opening_stock)))
+  save(client, "/distributors/{distributor}/opening-stock", "\{\"lines\":{opening}}")
+
+  var first_day = date("2026-09-01")
+  while first_day < date("2027-03-01") {
+    month_end = first_day.year_month().last_day()
+    last_day = if days_after(first_day, 10) < month_end {
+      days_after(month_end, [0, -1, -6, -6][rng.below(4)])
+    } else {
+      days_after(month_end, [0, 0, 1][rng.below(3)])
+    }
+
+    covered = first_day.through(last_day)
+    is_reported = covered.size > 10 or rng.below(3) == 0
+    for edit shelf in shelves {
+      shipped_on = if rng.below(5) == 0 { some([first_day, last_day][rng.below(2)]) } else { none }
+      units = [0, 1, 500, 500][rng.below(4)]
+      if shipped_on is some(day) {
+        reference = "{distributor}-{shelf.item}-{day}"
+        expect ship(client, reference, distributor, "{day}", [(shelf.item, units)]) == 204
+      }
+
+      // When it sells, it sells out, or misses that by one unit either way.
+      held = shelf.held() + if shipped_on is none { 0 } else { units }
+      sells = last_day <= month_end and held > 0 and rng.below(3) == 0
+      sold = if sells { held + [0, 0, -1, 1][rng.below(4)] } else { 0 }
+      shelf.days.append(covered.map(day => ShelfDay {
+        day,
+        shipped: if shipped_on == day { units } else { 0 },
+        sold: if not is_reported { none } else if day == last_day { sold } else { 0 },
+      }))
+    }
+
+    if is_reported {
+      lines = shelves.map(shelf => (shelf.item[..], shelf.days.last()?.sold else 0))
+      expect report(client, distributor, "{first_day}", "{last_day}", lines) == 204
+    }
+
+    first_day = days_after(last_day, 1)
+  }
+
+  shelves
+}
+
+// What the reports can tell of a shelf on its last day.
+type Evidence =
+  | selling
+  | unsold  // A report saw goods on it, and none has sold lately.
+  | empty
+  | unseen  // It was empty at the last report, and has had goods since.
+
+fn Shelf.evidence(self, recent_from: Date) -> Evidence {
+  if @days.any(each => each.day >= recent_from and (each.sold else 0) > 0) { return :selling }
+  last_reported = @days.last_where(each => each.sold is not none) else panic("long reports come")
+  held_then = @through(last_reported.day).held()
+  if held_then > 0 { :unsold } else if @held() > held_then { :unseen } else { :empty }
+}
+
+// Checks the summary at `path`, which is of these shelves.
+fn expect_evidence(reply: Reply, path: Str, shelves: [Evidence]) {
+  is_unknown = shelves.has(:unseen)
+  for field in ["estimated_sold", "stock", "weekly_sales"] {
+    expect (reply.json_at("{path}.{field}") == "null") == is_unknown
+  }
+
+  status = reply.text_at("{path}.status")
+  if is_unknown {
+    expect status == "not_enough_reports" and reply.text_at("{path}.growth") == status
+    for field in ["share_sold_percent", "weeks_of_stock", "trend"] {
+      expect reply.json_at("{path}.{field}") == "null"
+    }
+
+    return
+  }
+
+  coverage = reply.json_at("{path}.coverage_percent").to_float() else panic("it's a number")
+  expect (status == "not_enough_reports") == (coverage < 80.0)
+  expect (reply.json_at("{path}.weekly_sales") == "0.00") == not shelves.has(:selling)
+}
+
+test "goods count as unsold once a report could have seen them, and no sooner" {
+  set_time_limit(2m)
+  var met = Set<Evidence>()
+  for seed in 0..30 {
+    var rng = random.new(seed)
+    with_catalog(ann => {
+      add_distributor(ann, "saigon", "VN", "2026-09-01")
+      shelves = come_and_go(ann, "hanoi", edit rng) + come_and_go(ann, "saigon", edit rng)
+      for month in dates.month("2026-09").through(dates.month("2027-02")) {
+        recent_from = (month.plus_months(-2) else panic("that's a month")).first_day()
+        found = shelves.map(shelf => (shelf, shelf.through(month.last_day()).evidence(recent_from)))
+        met.extend(found.map(each => each.1))
+
+        reply = ann.get("/markets/VN/sell-through?month={month}")
+        expect_evidence(reply, "summary", found.map(each => each.1))
+        for (list, key) in [("distributors", "distributor"), ("items", "item")] {
+          for at in 0..reply.int_at("{list}.size") {
+            name = reply.text_at("{list}.{at}.{key}")
+            included = found.filter(((shelf, _)) => name == shelf.distributor or name == shelf.item)
+            expect_evidence(reply, "{list}.{at}.summary", included.map(each => each.1))
+          }
+        }
+
+        expect ann.get("/sell-through?month={month}").json_at("items.0.summary")
+          == reply.json_at("summary")
+      }
+    })
+  }
+
+  expect met.size == Evidence.all.size
 }

@@ -59,7 +59,7 @@ pub fn add_distributor(manager: TestClient, code: Str, market: Str, first_day: S
   save(manager, "/distributors/{code}/products/GIFT", gift)
 }
 
-fn lines_json(key: Str, lines: [(Str, Int)]) -> Text {
+pub fn lines_json(key: Str, lines: [(Str, Int)]) -> Text {
   objects = lines.map(((code, units)) => json.object().text(key, code).int("units", units).finish())
   "[{objects.join(",")}]"
 }
