@@ -18,12 +18,14 @@ SPEC.md leaves these open. Each has the answer that the program follows today.
 4. No market is flagged unless its reports cover enough of the recent period.
 5. No sale or shipment is counted twice, however often it's sent.
 6. Nobody sees or changes the figures without an account.
+7. An item that was out of stock, with no recent sales, is never shown as unsold or flagged while no report covers a day since it was shipped.
+8. A report that really shows no sales still counts as zero.
 
 ## Other rules
 - A month's share of a report goes by its days. Leftover units go to the month that rounding took most from, or to the earlier of two that tie.
 - Gift sets are spread across months before they're unpacked, so a set's items fall in one month.
 - A report is complete for its days: a product that it leaves out sold nothing, and `"lines": []` says that nothing was sold at all.
-- A month's missing days are estimated for each item, at the daily rate of the nearest months whose reports cover at least as many days, rounded up. An item that sold nothing in those months gets an estimate of 0.
+- A month's missing days are estimated for each item, at the daily rate of the nearest months whose reports cover at least as many days, rounded up. An item that sold nothing in those months gets an estimate of 0, unless it was out of stock and has been shipped since the last report, as README.md describes.
 - A distributor's stock is unknown if over half of all its days are missing, or all of the recent ones are. If it has had any goods, its market's stock is then unknown too, and there's no flag.
 - Weekly sales are the rate over the recent period's reported days, worked out for each distributor and then added up.
 - Each item's stock at each distributor stops at zero, so one that's oversold doesn't hide another's stock.

@@ -54,6 +54,16 @@ Each runs to the end of `?month=`, or else of last month. The *recent period* is
 | `weekly_sales`, `weeks_of_stock` | The recent rate of sale, and how long the stock would last. The weeks are null if nothing is selling |
 | `trend` | The recent period beside the three months before it, estimates included |
 
+### Launches, and sold-out items that are shipped again
+Take the last day that a distributor's reports cover, up to the end of the month asked about. An item's stock there is unknown if all of these hold:
+- At least one unit was shipped after that day, by the month's end.
+- Its supply up to that day, with opening stock, is no more than its reported sales.
+- It has no reported sales there in the recent period.
+
+The item's, the distributor's and the market's summaries then have `not_enough_reports` as their `status` and `growth`. Their `estimated_sold`, `stock`, `share_sold_percent`, `weekly_sales`, `weeks_of_stock` and `trend` are null.
+
+This has a limit: **one reported day on or after the shipment is enough to give figures.** So a launch that was shipped on the last reported day, and sold nothing that day, is 0% sold and can be `overstocked`.
+
 ## The records
 A `PUT` adds a record or replaces all of it, so it's safe to repeat, and is how to correct one. A refusal lists its bad fields under `problems`, such as each unknown code in a report.
 
@@ -77,11 +87,12 @@ Proved, for every input:
 - Unpacking a gift set adds exactly its contents, and changes no other item.
 - A month's `sold` is given just when no day is missing, and a month with no report doesn't show a zero.
 - For each item at a distributor, missing days don't count in the weekly rate. Their estimate isn't zero if the item sold in every month that has a report, and stock is what's left after that estimate too.
+- Given how much of an item was shipped to a distributor after its last reported day, its stock there is unknown under the three conditions above. Otherwise it's only unknown if over half of all days are missing, or all of the recent ones. Stock with no recent sales is only shown if the records have some of it there on the last reported day.
 - Given each distributor's count of reported days, nothing is flagged unless they all have 80% of the recent period. With that and a known stock, the flag follows the market's limits.
 - Growth is only judged with 80% of both periods. It isn't called real unless sales rose, or piling up unless more was shipped than sold.
 
 Checked by the database on every write: no day is in two of a distributor's reports, and no shipment or report falls outside its distributor's days.
 
-Only tested, partly against a day-by-day model: which month gets which units, counting the reported days, saving and reading rows, adding up a market's figures and putting them in the reply, repeated and simultaneous requests, and who may call each route.
+Only tested, partly against a day-by-day model: which month gets which units, counting the reported days, finding what was shipped after the last of them, saving and reading rows, adding up a market's figures and putting them in the reply, repeated and simultaneous requests, and who may call each route.
 
 Figures are worked out afresh on each request. With five years of weekly reports on 300 products from two distributors, a market takes about half a second.

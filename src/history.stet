@@ -26,8 +26,9 @@ pub data History {
   distributor: Text,
   is_trading: Bool,  // On the last day of that month.
   opening_stock: ItemUnits,
-  months: List<Month>,    // Each month that it traded in.
-  missing: List<Period>,  // The days that it owes reports for.
+  months: List<Month>,               // Each month that it traded in.
+  missing: List<Period>,             // The days that it owes reports for.
+  shipped_since_reports: ItemUnits,  // After the last day that's reported. `months` has these too.
 }
 
 // The items that it has been supplied or has sold.

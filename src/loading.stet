@@ -34,12 +34,17 @@ fn history_of(
   var months = history.empty_months(trading, reports)
   add_shipments(manager, edit tx, distributor.code, through, edit months)
   add_sales(manager, edit tx, distributor.code, through, edit months)
+  missing = trading.gaps(reports)
   History {
     distributor: distributor.code,
     is_trading: last_day == through.last_day(),
     opening_stock: opening_stock(manager, edit tx, distributor.code),
     months,
-    missing: trading.gaps(reports),
+    missing,
+    shipped_since_reports: match missing.last() {
+      some(gap) if gap.last_day == last_day => shipped_in(manager, edit tx, distributor.code, gap)
+      else => ItemUnits()
+    },
   }
 }
 
@@ -48,6 +53,16 @@ data Held is Row { item: Text, units: Int }
 fn opening_stock(manager: Manager, edit tx: Tx, distributor: Str) -> ItemUnits {
   rows =
     tx.all<Held>("select * from {access.opening_stock(manager)} where distributor = {distributor}")
+  Map.of(rows, row => (row.item, row.units))
+}
+
+fn shipped_in(manager: Manager, edit tx: Tx, distributor: Str, days: Period) -> ItemUnits {
+  rows = tx.all<Held>("""
+    select item, sum(units)::bigint as units
+    from {access.shipments(manager)} join {access.shipment_lines(manager)} on shipment_line.shipment = reference
+    where distributor = {distributor} and shipped_on between {days.first_day} and {days.last_day}
+    group by item
+    """)
   Map.of(rows, row => (row.item, row.units))
 }
 

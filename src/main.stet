@@ -8,6 +8,9 @@
 // - A gift set counts as anything but its contents. `gift_sets.unpack` claims that it doesn't.
 // - A missing report is read as zero sales. monthly.stet, estimates.stet and stock.stet claim that
 //   it leaves a figure unknown or estimated.
+// - An item that was out of stock, with no recent sales, is shown as unsold before a report covers
+//   a day since it was shipped. `stock.position` claims that it's unknown, and loading.tests checks
+//   each summary against a model.
 // - A market is flagged on too few reports. `flags.status` and `summaries.summarize` claim not to.
 // - A sale or a shipment is counted twice. Each is saved under its own key, and an exclusion
 //   constraint refuses a second report for any of a distributor's days.

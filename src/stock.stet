@@ -32,15 +32,25 @@ pub data Position {
   estimate: Estimate?,
 }
 
-// The position of one item at one distributor, from all of its months.
-pub fn position(opening_stock: Size, months: [Entry]) -> Position {
+// The position of one item at one distributor, from all of its months. `shipped_since_reports` is
+// the part of their shipments that came after the last reported day.
+pub fn position(opening_stock: Size, months: [Entry], shipped_since_reports: Size) -> Position {
   claim result.supplied == opening_stock + months.sum(month => month.shipped)
   claim result.reported_sold == months.sum(month => month.sold)
 
-  // Stock is unknown just when most days are missing, or all of the recent ones are.
+  // Stock is unknown just when most days are missing, or all of the recent ones are, or an item
+  // that was out of stock, with no recent sales, has been shipped since the last reported day.
   claim (result.estimate is none)
     == (2 * months.sum(month => month.days.reported) < months.sum(month => month.days.expected)
-      or months.last_items(3).all(month => month.days.reported == 0))
+      or months.last_items(3).all(month => month.days.reported == 0)
+      or (shipped_since_reports >= 1
+        and result.supplied - shipped_since_reports <= result.reported_sold
+        and months.last_items(3).all(month => month.sold == 0)))
+
+  // Goods are never shown as lying unsold unless some were there for a report to see.
+  claim if result.estimate is some(estimate) and estimate.stock > 0 and estimate.weekly_sales == 0 {
+    estimate.stock + estimate.unreported_sold > shipped_since_reports
+  }
 
   // It's what's left after both the reported and the estimated sales.
   claim if result.estimate is some(estimate) {
@@ -60,11 +70,16 @@ pub fn position(opening_stock: Size, months: [Entry]) -> Position {
 
   supplied = opening_stock + months.sum(month => month.shipped)
   reported_sold = months.sum(month => month.sold)
+
+  // Reports from when there was none to sell say nothing of how a new shipment is selling.
+  was_out_of_stock = supplied - shipped_since_reports <= reported_sold
+  awaits_report =
+    shipped_since_reports > 0 and was_out_of_stock and recent(months).all(month => month.sold == 0)
   Position {
     supplied,
     reported_sold,
     oversold: max(reported_sold - supplied, 0),
-    estimate: estimate(supplied - reported_sold, months),
+    estimate: if awaits_report { none } else { estimate(supplied - reported_sold, months) },
   }
 }
 

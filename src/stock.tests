@@ -8,7 +8,7 @@ test "stock is what was supplied, less what was sold" {
     full(40, shipped: 300),
     full(20),
   ]
-  expect position(50, months) == Position {
+  expect position(50, months, 0) == Position {
     supplied: 551,
     reported_sold: 120,
     oversold: 0,
@@ -23,15 +23,27 @@ test "stock is what was supplied, less what was sold" {
 }
 
 test "stock is unknown when most days are missing, or all of the recent ones" {
-  expect position(0, [silent(), full(30)]).estimate is not none
-  expect position(0, [silent(), partly(29, 30)]).estimate is none
-  expect position(0, [full(1), full(1), full(1), silent(), silent(), silent()]).estimate is none
+  expect position(0, [silent(), full(30)], 0).estimate is not none
+  expect position(0, [silent(), partly(29, 30)], 0).estimate is none
+  expect position(0, [full(1), full(1), full(1), silent(), silent(), silent()], 0).estimate is none
+}
+
+test "goods that follow the last report are unknown, unless the item was in stock or selling" {
+  sold_out = [full(100), full(0), full(0), partly(20, 0, shipped: 50)]
+  expect position(100, sold_out, shipped_since_reports: 50).estimate is none
+  expect position(100, sold_out, shipped_since_reports: 49).estimate?.stock == 50
+  expect position(101, sold_out, shipped_since_reports: 50).estimate?.stock == 51
+  expect position(100, sold_out[..1] + sold_out[2..], shipped_since_reports: 50).estimate
+    is not none
+
+  oversold = position(10, sold_out, shipped_since_reports: 50)
+  expect oversold.estimate is none and oversold.oversold == 40
 }
 
 test "an oversold item doesn't hide another's stock" {
-  both = total([position(10, [full(30)]), position(100, [full(30)])])
+  both = total([position(10, [full(30)], 0), position(100, [full(30)], 0)])
   expect both.oversold == 20 and both.estimate?.stock == 70 and both.estimate?.weekly_sales == 14
-  expect total([position(10, [full(30)]), position(10, [silent()])]).estimate is none
+  expect total([position(10, [full(30)], 0), position(10, [silent()], 0)]).estimate is none
 }
 
 type ReportedDays = Int where 0 <= it <= 30
@@ -41,8 +53,8 @@ test "at a steady rate of sale, losing reports doesn't change the stock or the r
   opening_stock: u32,
   reported: List<ReportedDays>,
 ) {
-  patchy = position(opening_stock, reported.map(days => partly(days, Int(daily) * days)))
-  whole = position(opening_stock, reported.map(_ => full(Int(daily) * 30)))
+  patchy = position(opening_stock, reported.map(days => partly(days, Int(daily) * days)), 0)
+  whole = position(opening_stock, reported.map(_ => full(Int(daily) * 30)), 0)
   if patchy.estimate is some(estimate) {
     expect whole.estimate == Estimate { ..estimate, unreported_sold: 0 }
   }

@@ -30,7 +30,8 @@ pub fn books(histories: [History], through: YearMonth) -> List<Book> {
 fn book(history: History, through: YearMonth) -> Book {
   items = Map.of(history.items(), item => {
     months = history.months.map(month => month.of_item(item))
-    (item, stock.position(units_of(history.opening_stock, item), months))
+    shipped_since_reports = units_of(history.shipped_since_reports, item)
+    (item, stock.position(units_of(history.opening_stock, item), months, shipped_since_reports))
   })
 
   Book {
