@@ -1,15 +1,7 @@
 # Notes
 
 ## Open questions
-SPEC.md leaves these open. Each has the answer that the program follows today.
-
-- **What is "enough of the recent period"?** The recent period is the three calendar months that end with the month asked about. Each of the market's distributors has to have reported 80% of its days. They aren't pooled, so small distributors can't stand in for a large, silent one.
-- **When is a market overstocked or running short?** Above 26 weeks of stock, and below 6. Each market can set its own limits.
-- **What is the stock when a report is missing?** Shipments less reported sales would read the gap as zero sales. So the gap is estimated from the nearest reports, and shown apart from what was reported. With too few reports to estimate from, the stock is unknown.
-- **When is growth really stock piling up?** When shipments are up 10% or more on the three months before, sales rose by less than half as many units, and more was shipped than sold. If the market is still short, that's restocking.
-- **Should a new distributor hold back its market's flag?** It does, until it has reported 80% of a whole recent period, and the verdict on growth waits three months more. The market's other distributors still get their own.
-- **Are there returns or write-offs?** No. Negative units are refused, so expired or returned goods count as stock until the shipment is corrected.
-- **May a distributor reuse a code for a different gift set?** No. Changing a code's contents corrects every past report that has it, so a new set needs a new code.
+- **Should an item that's only estimated to have sold out count as out of stock?** Today it doesn't: rule 7 goes by reported sales, as the owner's three conditions in README.md do. Say that 100 were supplied, 95 were reported sold, and an old missing report is estimated at 5. Its stock shows as 0, yet a new shipment after the last report shows as unsold, and can be `overstocked`.
 
 ## Rules that must always hold
 1. Spreading a report across months never gains or loses a unit.
@@ -22,6 +14,16 @@ SPEC.md leaves these open. Each has the answer that the program follows today.
 8. A report that really shows no sales still counts as zero.
 
 ## Other rules
+### Settled by the owner
+- **Enough of the recent period.** The recent period is the three calendar months that end with the month asked about. Each of the market's distributors has to have reported 80% of its days. They aren't pooled, so small distributors can't stand in for a large, silent one.
+- **Overstocked and running short.** A market is overstocked above 26 weeks of stock, and short below 6. Each market can set its own limits.
+- **Stock when a report is missing.** Shipments less reported sales would read the gap as zero sales. So the gap is estimated from the nearest reports, and shown apart from what was reported. The stock is unknown if there are too few reports to estimate from, or if rule 7 applies.
+- **Growth that's really stock piling up.** That's when shipments are up 10% or more on the three months before, sales rose by less than half as many units, and more was shipped than sold. If the market is still short, that's restocking.
+- **A new distributor holds back its market's flag** until it has reported 80% of a whole recent period, and the verdict on growth waits three months more. The market's other distributors still get their own.
+- **There are no returns or write-offs.** Negative units are refused, so expired or returned goods count as stock until the shipment is corrected.
+- **A distributor can't reuse a code for a different gift set.** Changing a code's contents corrects every past report that has it, so a new set needs a new code.
+
+### Details
 - A month's share of a report goes by its days. Leftover units go to the month that rounding took most from, or to the earlier of two that tie.
 - Gift sets are spread across months before they're unpacked, so a set's items fall in one month.
 - A report is complete for its days: a product that it leaves out sold nothing, and `"lines": []` says that nothing was sold at all.
