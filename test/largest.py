@@ -74,6 +74,14 @@ def check():
     assert (summary["status"], summary["growth"]) == ("overstocked", "stock_piling_up")
     assert call("GET", "/sell-through?month=2024-12")["items"][0]["summary"] == summary
 
+    # The largest shipment again, after the last report, with one item that's new.
+    call("PUT", "/items/NEW", {"name": "Launch"})
+    launch = supply[1:] + [{"item": "NEW", "units": 10_000_000}]
+    call("PUT", "/shipments/B", {"distributor": "big", "shipped_on": "2025-01-01", "lines": launch})
+    detail = call("GET", "/markets/CN/sell-through?month=2025-01")
+    assert [row["item"] for row in detail["items"] if row["summary"]["stock"] is None] == ["NEW"]
+    assert detail["summary"]["stock"] is None
+
     # The longest history that a distributor can have, with nearly half of it to estimate.
     call("PUT", "/distributors/big", {"name": "Big", "market": "CN", "first_day": "2000-01-01"})
     for year in range(2012, 2022):
