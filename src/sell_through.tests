@@ -192,6 +192,96 @@ test "a rise from no shipments has no percentage" {
   })
 }
 
+// ## Keeping distributors and markets apart
+
+test "a code counts as what it holds at the distributor that reported it" {
+  with_catalog(ann => {
+    add_distributor(ann, "saigon", "VN", "2026-09-01")
+    save(ann, "/distributors/saigon/products/GIFT", `{"contents":[{"item":"MASK","quantity":2}]}`)
+    expect report(ann, "hanoi", "2026-09-01", "2026-09-30", [("GIFT", 100)]) == 204
+    expect report(ann, "saigon", "2026-09-01", "2026-09-30", [("GIFT", 1)]) == 204
+    expect by_month(ann, "month=2026-09&item=MASK", "sold") == "502"
+    expect by_month(ann, "month=2026-09&item=SERUM", "sold") == "100"
+    expect ann.get("/distributors/saigon/products").json_at("items.0.contents")
+      == `[{"item":"MASK","quantity":2}]`
+  })
+}
+
+test "a market has only its own distributors, and one that moves takes its history along" {
+  with_catalog(ann => {
+    save(ann, "/markets/TH", `{"name":"Thailand"}`)
+    add_distributor(ann, "bangkok", "TH", "2026-09-01")
+    expect ship(ann, "A", "hanoi", "2026-09-01", [("SERUM", 9000)]) == 204
+    expect ship(ann, "B", "bangkok", "2026-09-01", [("SERUM", 50)]) == 204
+    report_steadily(ann, "hanoi", all_months)
+
+    apart = ann.get("/sell-through")
+    expect apart.text_at("items.0.market") == "TH"
+      and apart.int_at("items.0.summary.supplied") == 50
+    expect apart.text_at("items.0.summary.status") == "not_enough_reports"
+    expect apart.int_at("items.1.summary.supplied") == 9000
+    expect apart.text_at("items.1.summary.status") == "overstocked"
+    expect by_month(ann, "month=2026-09", "shipped") == "9000"
+
+    add_distributor(ann, "bangkok", "VN", "2026-09-01")
+    together = ann.get("/sell-through")
+    expect together.int_at("items.0.summary.supplied") == 0
+    expect together.text_at("items.1.summary.status") == "not_enough_reports"
+    expect by_month(ann, "month=2026-09", "shipped") == "9050"
+  })
+}
+
+test "a distributor is in the summary of each month that it traded to the end of" {
+  with_catalog(ann => {
+    expect ship(ann, "A", "hanoi", "2026-09-01", [("SERUM", 9000)]) == 204
+    for (last_day, supplied) in [
+      ("2026-12-30", "0"),
+      ("2026-12-31", "9000"),
+      ("2027-01-01", "9000"),
+    ] {
+      body = "\{\"name\":\"Hanoi\",\"market\":\"VN\",\"first_day\":\"2026-09-01\",\"last_day\":\"{last_day}\"}"
+      save(ann, "/distributors/hanoi", body)
+      expect summary(ann, "supplied", "month=2026-11") == "9000"
+      expect summary(ann, "supplied", "month=2026-12") == supplied
+      expect summary(ann, "supplied", "month=2027-01") == "0"
+      expect by_month(ann, "", "shipped").starts_with("9000 0 0 0")
+    }
+  })
+}
+
+test "every row of a market's detail is judged by the market's own limits" {
+  with_catalog(ann => {
+    // That leaves 10 weeks of stock, which is balanced by the usual limits.
+    expect ship(ann, "A", "hanoi", "2026-09-01", [("SERUM", 2510)]) == 204
+    report_steadily(ann, "hanoi", all_months)
+    for (limits, status) in [
+      (`{"name":"Vietnam","overstocked_above_weeks":9}`, "overstocked"),
+      (`{"name":"Vietnam","short_below_weeks":11}`, "running_short"),
+    ] {
+      save(ann, "/markets/VN", limits)
+      detail = ann.get("/markets/VN/sell-through")
+      for path in ["summary", "distributors.0.summary", "items.0.summary"] {
+        expect detail.text_at("{path}.status") == status
+      }
+    }
+  })
+}
+
+test "a trend adds up every distributor and item, in both periods" {
+  with_catalog(ann => {
+    add_distributor(ann, "saigon", "VN", "2026-09-01")
+    expect ship(ann, "A", "hanoi", "2026-09-01", [("SERUM", 3000), ("MASK", 200)]) == 204
+    expect ship(ann, "B", "saigon", "2026-09-01", [("SERUM", 1000)]) == 204
+    expect ship(ann, "C", "hanoi", "2026-12-01", [("SERUM", 2000), ("MASK", 100)]) == 204
+    expect ship(ann, "D", "saigon", "2026-12-01", [("SERUM", 2100)]) == 204
+    report_steadily(ann, "hanoi", all_months)
+    report_steadily(ann, "saigon", all_months)
+    expect summary(ann, "trend.shipped") == `{"earlier":4200,"recent":4200,"percent":0.0}`
+    expect summary(ann, "trend.sold") == `{"earlier":1820,"recent":1800,"percent":-1.1}`
+    expect summary(ann, "growth") == `"no_growth"`
+  })
+}
+
 // ## Goods that were shipped after the last report
 
 // hanoi has traded since January, and its reports stop at 16 December. On its first day it was
