@@ -144,6 +144,32 @@ test "a market with nothing recorded has no figures" {
   })
 }
 
+test "a distributor with no goods doesn't show sales of zero while its reports are missing" {
+  with_catalog(ann => {
+    expect report(ann, "hanoi", "2026-09-01", "2026-11-30", []) == 204
+    expect summary(ann, "status", "month=2026-11") == `"inactive"`
+    expect summary(ann, "weekly_sales", "month=2026-11") == "0.00"
+
+    // By February, all of the recent days are missing.
+    expect summary(ann, "reported_sold") == "0"
+    for field in ["weekly_sales", "estimated_sold", "stock"] {
+      expect summary(ann, field) == "null"
+    }
+
+    // Now none of them is, but over half of all its days are.
+    expect report(ann, "hanoi", "2026-12-01", "2027-02-28", []) == 204
+    add_distributor(ann, "hanoi", "VN", "2026-01-01")
+    expect summary(ann, "stock") == "null" and summary(ann, "status") == `"not_enough_reports"`
+
+    // It has nothing to add to its market's stock, so it doesn't hide another distributor's.
+    add_distributor(ann, "saigon", "VN", "2026-09-01")
+    expect ship(ann, "A", "saigon", "2026-09-01", [("SERUM", 2510)]) == 204
+    report_steadily(ann, "saigon", all_months)
+    expect summary(ann, "stock") == "700" and summary(ann, "status") == `"balanced"`
+    expect ann.get("/markets/VN/sell-through").json_at("distributors.0.summary.stock") == "null"
+  })
+}
+
 test "a market's detail has each item, and the reports that each distributor owes" {
   with_catalog(ann => {
     expect ship(ann, "A", "hanoi", "2026-09-01", [("SERUM", 1880), ("MASK", 1000)]) == 204

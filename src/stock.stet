@@ -83,9 +83,14 @@ pub fn position(opening_stock: Size, months: [Entry], shipped_since_reports: Siz
   }
 }
 
+// It takes reports for half of all days, and for some recent one. Only the months' days matter.
+pub fn can_estimate(months: [Entry]) -> Bool {
+  2 * months.sum(month => month.days.reported) >= months.sum(month => month.days.expected)
+    and recent(months).any(month => month.days.reported > 0)
+}
+
 fn estimate(unsold_by_reports: Int, months: [Entry]) -> Estimate? {
-  reported_days = months.sum(month => month.days.reported)
-  if 2 * reported_days < months.sum(month => month.days.expected) { return none }
+  if not can_estimate(months) { return none }
   weekly_sales = try weekly_rate(recent(months))
 
   unreported = List.filled_by(months.size, at => {

@@ -13,6 +13,7 @@ import ./stock { Estimate, Position }
 pub data Book {
   distributor: Text,
   has_reports: Bool,
+  can_estimate: Bool,  // Whether it has enough of them to know its stock.
   coverage: Coverage,
   missing: List<Period>,
   items: Map<Text, Position>,
@@ -37,6 +38,7 @@ fn book(history: History, through: YearMonth) -> Book {
   Book {
     distributor: history.distributor,
     has_reports: reported_days(history.months) > 0,
+    can_estimate: stock.can_estimate(history.months.map(month => month.of_all_items())),
     coverage: coverage(history.months, through),
     missing: history.missing,
     items,
@@ -94,9 +96,9 @@ pub fn summarize(books: [Book], item: Str?, limits: Limits) -> Summary {
   }
 
   distributors = books.map(book => book.coverage)
-  position = stock.total(books.flat_map(book => book.positions(item)))
+  position = total_position(books, item)
   has_reports = books.any(book => book.has_reports)
-  estimate = if has_reports { position.estimate } else { none }
+  estimate = position.estimate
   growth = flags.growth(distributors, position, limits)
   Summary {
     status: flags.status(distributors, position, limits),
@@ -112,6 +114,13 @@ pub fn summarize(books: [Book], item: Str?, limits: Limits) -> Summary {
     weeks_of_stock: if estimate is some(known) { flags.weeks_of_stock(known) } else { none },
     trend: if growth is :not_enough_reports { none } else { estimate.map(trend) },
   }
+}
+
+fn total_position(books: [Book], item: Str?) -> Position {
+  total = stock.total(books.flat_map(book => book.positions(item)))
+
+  // Distributors that have had no goods add up to zeros, which take reports to back them too.
+  if books.any(book => book.can_estimate) { total } else { Position { ..total, estimate: none } }
 }
 
 fn Book.positions(self, item: Str?) -> List<Position> {
