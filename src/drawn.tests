@@ -1,0 +1,133 @@
+// Draws records at random, and gives each to both the server and the model.
+import json
+import random { Rng }
+import time { Date }
+import server/scenarios { TestClient }
+import ./dates { date, days_after }
+import ./model { Distributor, Lines, Market, Records, Report, Shipment }
+import ./scenes { lines_json, report, save, ship }
+
+pub const skus: List<Text> = ["CREAM", "MASK", "SERUM"]
+pub const markets: List<Text> = ["TH", "VN"]
+
+// Every distributor has these codes, with contents of its own.
+const codes: List<Text> = ["GIFT", "S1"]
+
+const today: Str = "2027-03-01"
+
+fn pick<T: Copy>(edit rng: Rng, choices: [T]) -> T { choices[rng.below(choices.size)] }
+
+// Lines for at least one of `keys`, each with 1 to `most` units.
+fn some_lines(edit rng: Rng, keys: [Text], most: Int) -> Lines {
+  always = pick(edit rng, keys)
+  chosen = keys.filter(key => key == always or rng.below(2) == 0)
+  Map.of(chosen, key => (key, 1 + rng.below(most)))
+}
+
+fn pairs(lines: Lines) -> List<(Str, Int)> { lines.map((key, units) => (key[..], units)) }
+
+// ## Sending a record
+// A function that returns a status leaves the model to its caller.
+
+fn send_distributor(client: TestClient, at: Distributor) -> Int {
+  body = json.object().text("name", at.code).text("market", at.market)
+  days = body.put("first_day", at.first_day).put("last_day", at.last_day)
+  client.put("/distributors/{at.code}", days.finish()).status()
+}
+
+fn send_report(client: TestClient, distributor: Str, new: Report) -> Int {
+  report(client, distributor, "{new.first_day}", "{new.last_day}", pairs(new.lines))
+}
+
+fn send_shipment(client: TestClient, reference: Str, new: Shipment) -> Int {
+  ship(client, reference, new.distributor, "{new.day}", pairs(new.lines))
+}
+
+fn set_limits(client: TestClient, edit records: Records, code: Str, edit rng: Rng) {
+  short = pick(edit rng, [0, 6, 12])
+  over = short + pick(edit rng, [0, 10, 20])
+  body = json.object().text("name", code).int("short_below_weeks", short)
+  save(client, "/markets/{code}", body.int("overstocked_above_weeks", over).finish())
+  records.markets[code] = Market { short_below_weeks: short, overstocked_above_weeks: over }
+}
+
+fn set_contents(client: TestClient, edit at: Distributor, code: Str, edit rng: Rng) {
+  at.products[code] = some_lines(edit rng, skus, 3)
+  contents = lines_json("item", pairs(at.products[code])).replace("units", "quantity")
+  save(client, "/distributors/{at.code}/products/{code}", "\{\"contents\":{contents}}")
+}
+
+fn set_opening_stock(client: TestClient, edit at: Distributor, edit rng: Rng) {
+  at.opening_stock = if rng.below(2) == 0 { Lines() } else { some_lines(edit rng, skus, 900) }
+  lines = lines_json("item", pairs(at.opening_stock))
+  save(client, "/distributors/{at.code}/opening-stock", "\{\"lines\":{lines}}")
+}
+
+// ## Drawing a history
+
+// Sends up to ten months of three distributors, who are each in either market.
+pub fn records(client: TestClient, edit rng: Rng) -> Records {
+  var records = Records {}
+  for sku in skus { save(client, "/items/{sku}", `{"name":"Item"}`) }
+  for code in markets { set_limits(client, edit records, code, edit rng) }
+  for code in ["a", "b", "c"] {
+    var at = Distributor {
+      code,
+      market: pick(edit rng, markets),
+      first_day: some_first_day(edit rng),
+      last_day: some_last_day(edit rng),
+    }
+
+    expect send_distributor(client, at) == 204
+    for product in codes { set_contents(client, edit at, product, edit rng) }
+    set_opening_stock(client, edit at, edit rng)
+    trade(client, edit at, edit records.shipments, edit rng)
+    records.distributors.push(at)
+  }
+
+  records
+}
+
+fn some_first_day(edit rng: Rng) -> Date {
+  date(pick(edit rng, ["2026-05-01", "2026-05-01", "2026-06-17", "2026-11-30"]))
+}
+
+fn some_last_day(edit rng: Rng) -> Date? {
+  if rng.below(2) == 0 { return none }
+  date(pick(edit rng, ["2026-12-30", "2026-12-31", "2027-01-01", "2027-06-30"]))
+}
+
+// Each distributor has its own pace of sales and shipments, and loses its own share of reports.
+fn trade(
+  client: TestClient,
+  edit at: Distributor,
+  edit shipments: Map<Text, Shipment>,
+  edit rng: Rng,
+) {
+  daily = pick(edit rng, [0, 1, 4, 4, 4])
+  largest_shipment = pick(edit rng, [0, 200, 900, 900, 2000])
+  lost_percent = pick(edit rng, [0, 0, 10, 10, 60])
+  end = min(at.last_day else date(today), date(today))
+
+  var first_day = at.first_day
+  while first_day <= end {
+    last_day = min(days_after(first_day, pick(edit rng, [0, 6, 6, 13, 29, 44])), end)
+    days = first_day.through(last_day)
+    if rng.below(100) >= lost_percent {
+      lines = if daily == 0 { Lines() } else { some_lines(edit rng, codes, daily * days.size) }
+      sales = Report { first_day, last_day, lines }
+      expect send_report(client, at.code, sales) == 204
+      at.reports.push(sales)
+    }
+
+    if largest_shipment > 0 and rng.below(2) == 0 {
+      day = pick(edit rng, [first_day, last_day])
+      lines = some_lines(edit rng, skus, largest_shipment)
+      shipment = Shipment { distributor: at.code, day, lines }
+      expect send_shipment(client, "{at.code}-{day}", shipment) == 204
+      shipments["{at.code}-{day}"] = shipment
+    }
+
+    first_day = days_after(last_day, 1)
+  }
+}
