@@ -1,14 +1,14 @@
-// Draws records at random, and gives each to both the server and the model.
+// Draws records at random, gives each to both the server and the model, and compares their figures.
 import json
 import random { Rng }
-import time { Date }
+import time { Date, YearMonth }
 import server/scenarios { TestClient }
 import ./dates { date, days_after }
 import ./model { Distributor, Lines, Market, Records, Report, Shipment }
 import ./scenes { lines_json, report, save, ship }
 
-pub const skus: List<Text> = ["CREAM", "MASK", "SERUM"]
-pub const markets: List<Text> = ["TH", "VN"]
+const skus: List<Text> = ["CREAM", "MASK", "SERUM"]
+const markets: List<Text> = ["TH", "VN"]
 
 // Every distributor has these codes, with contents of its own.
 const codes: List<Text> = ["GIFT", "S1"]
@@ -130,4 +130,34 @@ fn trade(
 
     first_day = days_after(last_day, 1)
   }
+}
+
+// ## Comparing
+
+pub fn expect_monthly_tables(client: TestClient, records: Records, month: YearMonth) {
+  for market in markets {
+    path = "/markets/{market}/months?month={month}"
+    expect client.get(path).json_at("months") == records.monthly_table(market, skus, month)
+    for sku in skus {
+      expect client.get("{path}&item={sku}").json_at("months")
+        == records.monthly_table(market, [sku], month)
+    }
+  }
+}
+
+// Compares every figure in the overview and in each market's detail, and returns the details.
+pub fn expect_summaries(client: TestClient, records: Records, month: YearMonth) -> List<Text> {
+  overview = client.get("/sell-through?month={month}")
+  List.filled_by(markets.size, at => {
+    expected = records.detail(markets[at], skus, month)
+    reply = client.get("/markets/{markets[at]}/sell-through?month={month}")
+    expect reply.json_at("summary") == expected.summary
+    expect overview.json_at("items.{at}.summary") == expected.summary
+    for (list, rows) in [("distributors", expected.distributors), ("items", expected.items)] {
+      expect reply.int_at("{list}.size") == rows.size
+      for index, row in rows { expect reply.json_at("{list}.{index}") == row }
+    }
+
+    reply.body
+  })
 }

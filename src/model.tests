@@ -107,3 +107,225 @@ pub fn Records.monthly_table(self, market: Str, items: [Text], through: YearMont
 fn object(fields: [(Str, Text)]) -> Text {
   "\{{fields.map(((name, value)) => "\"{name}\":{value}").join(",")}}"
 }
+
+// ## Stock
+
+// What went in and out in three months, estimates included.
+data Flow { shipped: Int, sold: Int }
+
+// One item at one distributor. What follows `is_known` means nothing without it.
+data Shelf {
+  supplied: Int,
+  reported_sold: Int,
+  is_known: Bool,
+  estimated_sold: Int,
+  weekly_sales: Int,  // In ten-thousandths of a unit.
+  recent: Flow,
+  earlier: Flow,
+}
+
+fn Shelf.stock(self) -> Int { max(@supplied - @reported_sold - @estimated_sold, 0) }
+
+// The days of the recent period if `periods_back` is 0, or of the one before it if that's 1.
+fn period(through: YearMonth, periods_back: Int) -> List<Date> {
+  first = through.plus_months(-2 - 3 * periods_back) else panic("that's a month")
+  first.through(through).first_items(3).flat_map(month => days_of(month))
+}
+
+fn Distributor.reported_in(self, days: [Date]) -> Int { days.count(day => @has_reported(day)) }
+
+fn Distributor.has_known_stock(self, through: YearMonth) -> Bool {
+  owed = @first_day.through(through.last_day())
+  missing = owed.size - @reported_in(owed)
+  2 * missing <= owed.size and @reported_in(period(through, 0)) > 0
+}
+
+fn estimate(months: [Month], of: Month) -> Int {
+  missing = of.owed_days - of.reported_days
+  if missing == 0 { return 0 }
+  for distance in 0..months.size {
+    near = months.filter(each => each.month.months_until(of.month).abs() <= distance)
+    days = near.sum(each => each.reported_days)
+    if days >= missing {
+      return (near.sum(each => each.sold) * missing).ceil_div(days)
+    }
+  }
+
+  0
+}
+
+fn flow(months: [Month], days: [Date]) -> Flow {
+  within = months.filter(each => days.has(each.month.first_day()))
+  Flow {
+    shipped: within.sum(each => each.shipped),
+    sold: within.sum(each => each.sold + estimate(months, each)),
+  }
+}
+
+fn Records.shelf(self, at: Distributor, item: Text, through: YearMonth) -> Shelf {
+  months = @months(at, [item], through)
+  supplied = units_of(at.opening_stock, [item]) + months.sum(each => each.shipped)
+  reported_sold = months.sum(each => each.sold)
+  recent = period(through, 0)
+  sold_lately = months.filter(each => each.month.first_day() >= recent[0]).sum(each => each.sold)
+
+  // What was shipped with no reported day from then to the month's end.
+  unseen = @shipped(at, [item], day => {
+    day <= through.last_day() and at.reported_in(day.through(through.last_day())) == 0
+  })
+
+  awaits_report = unseen >= 1 and supplied - unseen <= reported_sold and sold_lately == 0
+  is_known = at.has_known_stock(through) and not awaits_report
+  Shelf {
+    supplied,
+    reported_sold,
+    is_known,
+    estimated_sold: months.sum(each => estimate(months, each)),
+    weekly_sales: if is_known {
+      (70_000 * sold_lately).ceil_div(at.reported_in(recent))
+    } else {
+      0
+    },
+    recent: flow(months, recent),
+    earlier: flow(months, period(through, 1)),
+  }
+}
+
+// Whether any of its records names the item by the end of `through`.
+fn Records.carries(self, at: Distributor, item: Text, through: YearMonth) -> Bool {
+  at.opening_stock.has(item)
+    or @shipped(at, [item], day => day <= through.last_day()) > 0
+    or at.reports.any(report => {
+      report.first_day <= through.last_day()
+        and report.lines.any((code, _) => at.products[code].has(item))
+    })
+}
+
+// ## Summaries
+
+// `amount / whole`, to the nearest whole number, with a half going away from zero.
+fn rounded(amount: Int, whole: Int) -> Int {
+  amount.sign() * ((2 * amount.abs() + whole) / (2 * whole))
+}
+
+fn tenths(count: Int) -> Text {
+  "{if count < 0 { "-" } else { "" }}{count.abs() / 10}.{count.abs() % 10}"
+}
+
+fn percent(part: Int, whole: Int) -> Text {
+  if whole == 0 { "null" } else { tenths(rounded(1000 * part, whole)) }
+}
+
+fn change(earlier: Int, recent: Int) -> Text {
+  rise = percent(recent - earlier, earlier)
+  object([("earlier", "{earlier}"), ("recent", "{recent}"), ("percent", rise)])
+}
+
+fn status(shelves: [Shelf], weeks_in_tenths: Int?, market: Market) -> Str {
+  if shelves.sum(each => each.reported_sold - each.supplied) > 0 { return "oversold" }
+  weeks = weeks_in_tenths else {
+    return if shelves.any(each => each.stock() > 0) { "overstocked" } else { "inactive" }
+  }
+
+  if weeks > 10 * market.overstocked_above_weeks { return "overstocked" }
+  if weeks < 10 * market.short_below_weeks { "running_short" } else { "balanced" }
+}
+
+fn growth(earlier: Flow, recent: Flow, is_short: Bool) -> Str {
+  rise = recent.shipped - earlier.shipped
+  if rise <= 0 or 10 * rise < earlier.shipped { return "no_growth" }
+  if 2 * (recent.sold - earlier.sold) >= rise { return "real" }
+  if recent.shipped > recent.sold and not is_short { "stock_piling_up" } else { "restocking" }
+}
+
+fn total(flows: [Flow]) -> Flow {
+  Flow { shipped: flows.sum(each => each.shipped), sold: flows.sum(each => each.sold) }
+}
+
+// The summary of some items at some of a market's distributors, as JSON.
+fn Records.summary(
+  self,
+  market: Market,
+  distributors: [Distributor],
+  items: [Text],
+  through: YearMonth,
+) -> Text {
+  shelves = distributors.flat_map(at => {
+    items.filter(item => @carries(at, item, through)).map(item => @shelf(at, item, through))
+  })
+
+  is_known =
+    shelves.all(each => each.is_known) and distributors.any(at => at.has_known_stock(through))
+  has_reports =
+    distributors.any(at => at.reports.any(report => report.first_day <= through.last_day()))
+
+  // In tenths of a percent, for the recent period and the earlier one.
+  coverage = [period(through, 0), period(through, 1)].map(days => {
+    distributors.map(at => 1000 * at.reported_in(days) / days.size).min()
+  })
+
+  has_flag = is_known and (coverage[0] else 0) >= 800
+  has_trend = has_flag and (coverage[1] else 0) >= 800
+
+  (supplied, stock) = (shelves.sum(each => each.supplied), shelves.sum(each => each.stock()))
+  weekly = shelves.sum(each => each.weekly_sales)
+  weeks = if weekly > 0 { some(rounded(100_000 * stock, weekly)) } else { none }
+  cents = rounded(weekly, 100)
+  earlier = total(shelves.map(each => each.earlier))
+  recent = total(shelves.map(each => each.recent))
+  flag = status(shelves, weeks, market)
+  verdict = growth(earlier, recent, flag is "running_short" | "oversold")
+  trend = object([
+    ("shipped", change(earlier.shipped, recent.shipped)),
+    ("sold", change(earlier.sold, recent.sold)),
+  ])
+
+  object([
+    ("status", "\"{if has_flag { flag } else { "not_enough_reports" }}\""),
+    ("growth", "\"{if has_trend { verdict } else { "not_enough_reports" }}\""),
+    ("coverage_percent", coverage[0].map(tenths) else "null"),
+    ("supplied", "{supplied}"),
+    ("reported_sold", null_unless(has_reports, "{shelves.sum(each => each.reported_sold)}")),
+    ("estimated_sold", null_unless(is_known, "{shelves.sum(each => each.estimated_sold)}")),
+    ("oversold", "{shelves.sum(each => max(each.reported_sold - each.supplied, 0))}"),
+    ("stock", null_unless(is_known, "{stock}")),
+    ("share_sold_percent", null_unless(is_known, percent(supplied - stock, supplied))),
+    ("weekly_sales", null_unless(is_known, "{cents / 100}.{(cents % 100).zero_pad(2)}")),
+    ("weeks_of_stock", null_unless(is_known, weeks.map(tenths) else "null")),
+    ("trend", null_unless(has_trend, trend)),
+  ])
+}
+
+fn null_unless(is_shown: Bool, value: Str) -> Text {
+  if is_shown { value } else { "null" }
+}
+
+// The runs of days that it owes reports for, as JSON.
+fn Distributor.missing_reports(self, through: YearMonth) -> Text {
+  runs = @first_day.through(through.last_day()).split_where(day => @has_reported(day))
+  gaps = runs.filter(run => not run.is_empty()).map(run => {
+    object([("first_day", "\"{run[0]}\""), ("last_day", "\"{run[run.size - 1]}\"")])
+  })
+
+  "[{gaps.join(",")}]"
+}
+
+// A market's summary, and the rows for its distributors and items, each as JSON.
+pub data Detail { summary: Text, distributors: List<Text>, items: List<Text> }
+
+pub fn Records.detail(self, code: Str, items: [Text], through: YearMonth) -> Detail {
+  market = @markets[code]
+  trading = @distributors.filter(at => at.market == code and at.trades_on(through.last_day()))
+  carried = items.filter(item => trading.any(at => @carries(at, item, through)))
+  Detail {
+    summary: @summary(market, trading, items, through),
+    distributors: trading.map(at => object([
+      ("distributor", "\"{at.code}\""),
+      ("missing_reports", at.missing_reports(through)),
+      ("summary", @summary(market, [at], items, through)),
+    ])),
+    items: carried.map(item => {
+      object([("item", "\"{item}\""), ("summary", @summary(market, trading, [item], through))])
+    }),
+  }
+}

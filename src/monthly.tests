@@ -13,16 +13,8 @@ test "the monthly tables agree with the model" (seed: u16) {
   var rng = random.new(seed)
   with_server(() => {
     records = drawn.records(admin(), edit rng)
-    for market in drawn.markets {
-      for month in ["2026-11", "2027-02"].map(dates.month) {
-        path = "/markets/{market}/months?month={month}"
-        expect admin().get(path).json_at("months")
-          == records.monthly_table(market, drawn.skus, month)
-        for sku in drawn.skus {
-          expect admin().get("{path}&item={sku}").json_at("months")
-            == records.monthly_table(market, [sku], month)
-        }
-      }
+    for month in ["2026-11", "2027-02"] {
+      drawn.expect_monthly_tables(admin(), records, dates.month(month))
     }
   })
 }

@@ -1,0 +1,31 @@
+import keys
+import random
+import server/scenarios
+import ./dates
+import ./drawn
+import ./scenes { admin, server_keys, with_server }
+
+with scenarios
+with Keys, keys.KeyChecks = server_keys()
+
+test "every figure of every summary agrees with the model" {
+  set_time_limit(2m)
+  var replies = List<Text>()
+  for seed in 0..20 {
+    var rng = random.new(seed)
+    with_server(() => {
+      records = drawn.records(admin(), edit rng)
+      for month in ["2026-06", "2026-11", "2026-12", "2027-02"] {
+        replies.append(drawn.expect_summaries(admin(), records, dates.month(month)))
+      }
+    })
+  }
+
+  // The seeds have to reach every verdict.
+  expect Status.all.filter(each => not is_shown(replies, "status", each.name)) == []
+  expect Growth.all.filter(each => not is_shown(replies, "growth", each.name)) == []
+}
+
+fn is_shown(replies: [Text], field: Str, value: Str) -> Bool {
+  replies.any(reply => reply.contains("\"{field}\":\"{value}\""))
+}
