@@ -132,6 +132,70 @@ fn trade(
   }
 }
 
+// ## Corrections
+
+pub type Correction =
+  | file_report
+  | correct_report
+  | delete_report
+  | correct_shipment
+  | delete_shipment
+  | correct_distributor
+  | correct_contents
+  | correct_opening_stock
+  | change_limits
+
+// Makes a correction of this kind. The server has to accept it just when the rules allow it.
+pub fn correct(client: TestClient, edit records: Records, kind: Correction, edit rng: Rng) {
+  edit at = records.distributors[rng.below(records.distributors.size)]
+  day = days_after(date("2026-04-25"), rng.below(300))
+  match kind {
+    :file_report => put_report(client, edit at, day, edit rng)
+    :correct_report =>
+      put_report(client, edit at, rng.choice(at.reports)?.first_day else day, edit rng)
+    :delete_report => {
+      first_day = rng.choice(at.reports)?.first_day else return
+      expect client.delete("/distributors/{at.code}/reports/{first_day}").status() == 204
+      at.reports.retain(each => each.first_day != first_day)
+    }
+    :correct_shipment => {
+      reference = copy (rng.choice(records.shipments.keys()) else "NEW")
+      new = Shipment { distributor: at.code, day, lines: some_lines(edit rng, skus, 900) }
+      expect send_shipment(client, reference, new) == if at.trades_on(day) { 204 } else { 409 }
+      if at.trades_on(day) { records.shipments[reference] = new }
+    }
+    :delete_shipment => {
+      reference = copy (rng.choice(records.shipments.keys()) else return)
+      expect client.delete("/shipments/{reference}").status() == 204
+      _ = records.shipments.swap_remove(reference)
+    }
+    :correct_distributor => put_distributor(client, edit at, records.shipments.values(), edit rng)
+    :correct_contents => set_contents(client, edit at, pick(edit rng, codes), edit rng)
+    :correct_opening_stock => set_opening_stock(client, edit at, edit rng)
+    :change_limits => set_limits(client, edit records, pick(edit rng, markets), edit rng)
+  }
+}
+
+fn put_report(client: TestClient, edit at: Distributor, first_day: Date, edit rng: Rng) {
+  last_day = min(days_after(first_day, pick(edit rng, [0, 6, 7, 29])), date(today))
+  new = Report { first_day, last_day, lines: some_lines(edit rng, codes, 60) }
+  others = Distributor { ..at, reports: at.reports.filter(each => each.first_day != first_day) }
+  is_allowed = new.days().all(day => at.trades_on(day) and not others.has_reported(day))
+  expect send_report(client, at.code, new) == if is_allowed { 204 } else { 409 }
+  if is_allowed { at.reports = others.reports + [new] }
+}
+
+fn put_distributor(client: TestClient, edit at: Distributor, shipments: [Shipment], edit rng: Rng) {
+  var new = Distributor { ..at, market: pick(edit rng, markets) }
+  if rng.below(2) == 0 { new.first_day = some_first_day(edit rng) }
+  if rng.below(2) == 0 { new.last_day = some_last_day(edit rng) }
+
+  is_allowed = at.reports.all(each => each.days().all(day => new.trades_on(day)))
+    and shipments.all(each => each.distributor != at.code or new.trades_on(each.day))
+  expect send_distributor(client, new) == if is_allowed { 204 } else { 409 }
+  if is_allowed { at = new }
+}
+
 // ## Comparing
 
 pub fn expect_monthly_tables(client: TestClient, records: Records, month: YearMonth) {

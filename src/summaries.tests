@@ -29,3 +29,17 @@ test "every figure of every summary agrees with the model" {
 fn is_shown(replies: [Text], field: Str, value: Str) -> Bool {
   replies.any(reply => reply.contains("\"{field}\":\"{value}\""))
 }
+
+test "after corrections and refusals, the figures are those of the records that stand" (seed: u16) {
+  set_time_limit(2m)
+  var rng = random.new(seed)
+  with_server(() => {
+    var records = drawn.records(admin(), edit rng)
+    for _ in 0..3 {
+      for kind in drawn.Correction.all { drawn.correct(admin(), edit records, kind, edit rng) }
+    }
+
+    drawn.expect_monthly_tables(admin(), records, dates.month("2027-02"))
+    _ = drawn.expect_summaries(admin(), records, dates.month("2027-02"))
+  })
+}
