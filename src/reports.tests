@@ -111,3 +111,20 @@ test "a report that's sent again after a lost reply counts once" {
     expect ann.get(path).int_at("lines.0.units") == 10
   })
 }
+
+test "figures that are read during a correction have the old report or the new one" {
+  with_catalog(ann => {
+    expect report(ann, "hanoi", "2026-09-01", "2026-09-30", [("S1", 30)]) == 204
+    (status, month) = simulate(
+      only: [],
+      () => tasks.all(
+        () => report(ann, "hanoi", "2026-09-01", "2026-09-10", [("GIFT", 1)]),
+        () => ann.get("/markets/VN/months?month=2026-09"),
+      ),
+    )
+
+    expect status == 204
+    seen = (month.int_at("months.0.reported_days"), month.int_at("months.0.reported_sold"))
+    expect seen == (30, 30) or seen == (10, 6)
+  })
+}

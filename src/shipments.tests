@@ -1,4 +1,5 @@
 import keys
+import tasks
 import server/scenarios
 import ./scenes { save, server_keys, ship, with_catalog }
 
@@ -49,5 +50,46 @@ test "opening stock is replaced as a whole" {
     expect ann.get(path).body == masks
     save(ann, path, `{"lines":[]}`)
     expect ann.get(path).int_at("lines.size") == 0
+  })
+}
+
+test "a shipment that's sent again after a lost reply counts once" {
+  with_catalog(ann => {
+    body = `{"distributor":"hanoi","shipped_on":"2026-09-10","lines":[{"item":"SERUM","units":90}]}`
+    _ = simulate(only: [:lost_reply], () => ann.put("/shipments/INV-1", body))
+    save(ann, "/shipments/INV-1", body)
+    expect ann.get("/sell-through").int_at("items.0.summary.supplied") == 90
+  })
+}
+
+test "versions of a shipment that are sent at once aren't added up or mixed" {
+  with_catalog(ann => {
+    versions = [("2026-09-10", "SERUM", 100), ("2026-10-10", "MASK", 7)]
+    statuses = simulate(only: [], () => tasks.map_index(2, i => {
+      (day, item, units) = versions[i]
+      ship(ann, "INV-1", "hanoi", day, [(item, units)])
+    }))
+
+    expect statuses == [204, 204]
+    months = ann.get("/markets/VN/months")
+    shipped = (months.int_at("months.0.shipped"), months.int_at("months.1.shipped"))
+    expect shipped == (100, 0) or shipped == (0, 7)
+  })
+}
+
+test "a distributor can't stop before a shipment that's sent at the same time" {
+  with_catalog(ann => {
+    ended = `{"name":"Hanoi","market":"VN","first_day":"2026-09-01","last_day":"2026-09-30"}`
+    statuses = simulate(only: [], () => tasks.map_index(2, i => {
+      if i == 0 {
+        return ship(ann, "INV-1", "hanoi", "2026-10-01", [("SERUM", 5)])
+      }
+
+      ann.put("/distributors/hanoi", ended).status()
+    }))
+
+    expect statuses.sorted() == [204, 409]
+    supplied = ann.get("/sell-through").int_at("items.0.summary.supplied")
+    expect supplied == if statuses[0] == 204 { 5 } else { 0 }
   })
 }
