@@ -1,6 +1,7 @@
 // Who may call the server. Each module's own routes are tested beside it.
+import keys { FakeKeys }
 import server/access_test { Customer }
-import server/scenarios { anonymous }
+import server/scenarios { anonymous, run_command }
 import ./scenes { add_manager, admin, save, server_keys, with_server }
 
 with scenarios
@@ -15,6 +16,33 @@ test "only staff hand out tokens, and a new token ends the last one" {
     expect admin().get("/accounts").json_at("items.1") == `{"id":2,"name":"ann","role":"manager"}`
     expect admin().post("/accounts/2/token", "").status() == 201
     expect ann.get("/items").status() == 401
+  })
+}
+
+test "a wrong token isn't let in, even while an account has none" {
+  with_server(() => {
+    expect admin().post("/accounts", `{"name":"bo","role":"staff"}`).status() == 201
+    for token in ["", "x", "the admin's token for test", "the admin's token for tests!"] {
+      stranger = anonymous().with_header("authorization", "Bearer {token}")
+      expect stranger.get("/sell-through").status() == 401
+    }
+  })
+}
+
+test "the server won't start without an admin's token"
+    with Keys, KeyChecks = FakeKeys.with_keys([("DATABASE_URL", "".bytes)]) {
+  expect_no_start("it isn't set")
+}
+
+test "the server won't start with an admin's token that could be guessed"
+    with Keys, KeyChecks = FakeKeys.with_keys([("ADMIN_TOKEN", "fifteen letters".bytes)]) {
+  expect_no_start("under 16 bytes")
+}
+
+fn expect_no_start(reason: Str) {
+  scenarios.run(main, autostart: false, () => {
+    ended = run_command("")
+    expect ended.exit_code == 2 and ended.stderr.contains(reason)
   })
 }
 
