@@ -32,11 +32,20 @@ pub data Position {
   estimate: Estimate?,
 }
 
+// A flow has all that was shipped and reported sold, and only adds to that for missing days.
+spec fn is_flow_of(flow: Flow, months: [Entry]) -> Bool {
+  reported_sold = months.sum(month => month.sold)
+  is_complete = months.all(month => month.days.reported == month.days.expected)
+  flow.shipped == months.sum(month => month.shipped)
+    and if is_complete { flow.sold == reported_sold } else { flow.sold >= reported_sold }
+}
+
 // The position of one item at one distributor, from all of its months. `shipped_since_reports` is
 // the part of their shipments that came after the last reported day.
 pub fn position(opening_stock: Size, months: [Entry], shipped_since_reports: Size) -> Position {
   claim result.supplied == opening_stock + months.sum(month => month.shipped)
   claim result.reported_sold == months.sum(month => month.sold)
+  claim result.oversold == max(result.reported_sold - result.supplied, 0)
 
   // Stock is unknown just when most days are missing, or all of the recent ones are, or an item
   // that was out of stock, with no recent sales, has been shipped since the last reported day.
@@ -66,6 +75,12 @@ pub fn position(opening_stock: Size, months: [Entry], shipped_since_reports: Siz
       and months.any(month => month.days.reported < month.days.expected)
       and months.all(month => month.days.reported == 0 or month.sold > 0) {
     estimate.unreported_sold > 0
+  }
+
+  // The trend is of the last three months and the three before them. Opening stock is in neither.
+  claim if result.estimate is some(estimate) {
+    is_flow_of(estimate.recent, months[max(months.size - 3, 0)..])
+      and is_flow_of(estimate.earlier, months[max(months.size - 6, 0)..max(months.size - 3, 0)])
   }
 
   supplied = opening_stock + months.sum(month => month.shipped)
@@ -115,6 +130,9 @@ fn weekly_rate(months: [Entry]) -> Rate? {
     (rate.units - 1) * days < 7 * 10_000 * months.sum(month => month.sold) <= rate.units * days
   }
 
+  // Even one sale shows in the rate.
+  claim if result is some(rate) { (rate == 0) == months.all(month => month.sold == 0) }
+
   reported_days = months.sum(month => month.days.reported)
   if reported_days == 0 { return none }
   Rate.from_ratio(7 * months.sum(month => month.sold), reported_days, :ceiling)
@@ -128,12 +146,30 @@ fn flow(months: [Entry], unreported: [Size]) -> Flow {
   }
 }
 
+// Whether each figure of `whole` is the sum of that figure in the parts' estimates.
+pub spec fn adds_up(whole: Estimate, parts: [Position]) -> Bool {
+  whole.unreported_sold == parts.sum(each => each.estimate?.unreported_sold else 0)
+    and whole.stock == parts.sum(each => each.estimate?.stock else 0)
+    and whole.weekly_sales.units == parts.sum(each => each.estimate?.weekly_sales.units else 0)
+    and whole.recent.shipped == parts.sum(each => each.estimate?.recent.shipped else 0)
+    and whole.recent.sold == parts.sum(each => each.estimate?.recent.sold else 0)
+    and whole.earlier.shipped == parts.sum(each => each.estimate?.earlier.shipped else 0)
+    and whole.earlier.sold == parts.sum(each => each.estimate?.earlier.sold else 0)
+}
+
 // Adds up positions. Each stock has stopped at zero, so one that's oversold can't hide another.
 pub fn total(positions: [Position]) -> Position {
   // A total is unknown if any part of it is.
   claim (result.estimate is none) == positions.any(each => each.estimate is none)
 
+  // Each figure counts every part, once.
+  claim result.supplied == positions.sum(each => each.supplied)
+  claim result.reported_sold == positions.sum(each => each.reported_sold)
+  claim result.oversold == positions.sum(each => each.oversold)
+  claim if result.estimate is some(whole) { adds_up(whole, positions) }
+
   known = positions.filter_map(each => each.estimate)
+  proof sums_of_known(positions)
   Position {
     supplied: positions.sum(each => each.supplied),
     reported_sold: positions.sum(each => each.reported_sold),
@@ -146,7 +182,31 @@ pub fn total(positions: [Position]) -> Position {
   }
 }
 
+proof fn sums_of_known(parts: [Position]) {
+  spec known = parts.filter_map(each => each.estimate)
+  claim known.sum(part => part.unreported_sold)
+    == parts.sum(each => each.estimate?.unreported_sold else 0)
+  claim known.sum(part => part.stock) == parts.sum(each => each.estimate?.stock else 0)
+  claim known.sum(part => part.weekly_sales.units)
+    == parts.sum(each => each.estimate?.weekly_sales.units else 0)
+  claim known.sum(part => part.recent.shipped)
+    == parts.sum(each => each.estimate?.recent.shipped else 0)
+  claim known.sum(part => part.recent.sold) == parts.sum(each => each.estimate?.recent.sold else 0)
+  claim known.sum(part => part.earlier.shipped)
+    == parts.sum(each => each.estimate?.earlier.shipped else 0)
+  claim known.sum(part => part.earlier.sold)
+    == parts.sum(each => each.estimate?.earlier.sold else 0)
+}
+
 fn total_estimate(parts: [Estimate]) -> Estimate {
+  claim result.unreported_sold == parts.sum(part => part.unreported_sold)
+  claim result.stock == parts.sum(part => part.stock)
+  claim result.weekly_sales.units == parts.sum(part => part.weekly_sales.units)
+  claim result.recent.shipped == parts.sum(part => part.recent.shipped)
+  claim result.recent.sold == parts.sum(part => part.recent.sold)
+  claim result.earlier.shipped == parts.sum(part => part.earlier.shipped)
+  claim result.earlier.sold == parts.sum(part => part.earlier.sold)
+
   Estimate {
     unreported_sold: parts.sum(part => part.unreported_sold),
     stock: parts.sum(part => part.stock),
