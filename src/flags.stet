@@ -29,6 +29,12 @@ spec fn misses_little(days: Days) -> Bool {
 
 pub type Weeks = Decimal(1)
 
+// The stock over the weekly sales, in tenths of a week, with a half rounded up.
+pub spec fn tenths_of_stock(estimate: Estimate) -> Int {
+  rate = estimate.weekly_sales.units
+  if rate == 0 { 0 } else { (2 * 100_000 * estimate.stock + rate) / (2 * rate) }
+}
+
 // Returns none if nothing is selling, so that the stock would never run out.
 pub fn weeks_of_stock(estimate: Estimate) -> Weeks? {
   claim (result is none) == (estimate.weekly_sales == 0)
@@ -39,9 +45,18 @@ pub fn weeks_of_stock(estimate: Estimate) -> Weeks? {
       <= estimate.weekly_sales.units
   }
 
+  claim if result is some(weeks) { weeks.units == tenths_of_stock(estimate) }
+
   if estimate.weekly_sales == 0 { return none }
   Weeks.from_ratio(estimate.stock * 10_000, estimate.weekly_sales.units, :half_up)
     else panic("shipments' limits keep the weeks in range")
+}
+
+// The panic above takes a stock of over 90 trillion units, however slowly it sells.
+pub proof fn weeks_are_in_range(estimate: Estimate) {
+  require estimate.stock <= 90_000_000_000_000
+
+  claim weeks_of_stock(estimate) returns _
 }
 
 // ## Flags
@@ -69,9 +84,10 @@ pub fn status(distributors: [Coverage], position: Position, limits: Limits) -> S
   claim if result != :not_enough_reports and position.estimate is some(estimate) {
     if position.reported_sold > position.supplied {
       result == :oversold
-    } else if weeks_of_stock(estimate) is some(weeks) {
-      (result == :overstocked) == (weeks.units > 10 * limits.overstocked_above_weeks)
-        and (result == :running_short) == (weeks.units < 10 * limits.short_below_weeks)
+    } else if estimate.weekly_sales != 0 {
+      (result == :overstocked) == (tenths_of_stock(estimate) > 10 * limits.overstocked_above_weeks)
+        and (result == :running_short)
+          == (tenths_of_stock(estimate) < 10 * limits.short_below_weeks)
     } else {
       result == if estimate.stock > 0 { :overstocked } else { :inactive }
     }

@@ -22,7 +22,7 @@ pub data Estimate {
   weekly_sales: Rate,
   recent: Flow,
   earlier: Flow,
-}
+} where stock >= 0 and weekly_sales >= 0
 
 // Where things stand at the end of a month, for one item at one distributor or for several.
 pub data Position {
@@ -67,7 +67,7 @@ pub fn position(opening_stock: Size, months: [Entry], shipped_since_reports: Siz
   }
 
   claim if result.estimate is some(estimate) {
-    weekly_rate(months.last_items(3)) == estimate.weekly_sales
+    is_rate_of(estimate.weekly_sales, months.last_items(3))
   }
 
   // Missing days don't count as zero sales, if the item sold in every month that has a report.
@@ -121,14 +121,21 @@ fn estimate(unsold_by_reports: Int, months: [Entry]) -> Estimate? {
   }
 }
 
-fn weekly_rate(months: [Entry]) -> Rate? {
-  spec days = months.sum(month => month.days.reported)
-  claim (result is none) == months.all(month => month.days.reported == 0)
+// Only the reported days count, so missing ones can't make sales look slow. It's rounded up.
+spec fn is_rate_of(rate: Rate, months: [Entry]) -> Bool {
+  days = months.sum(month => month.days.reported)
+  (rate.units - 1) * days < 7 * 10_000 * months.sum(month => month.sold) <= rate.units * days
+}
 
-  // Only the reported days count, so missing ones can't make sales look slow.
-  claim if result is some(rate) {
-    (rate.units - 1) * days < 7 * 10_000 * months.sum(month => month.sold) <= rate.units * days
-  }
+// No records reach this. A report has at most 100 billion single items, and at most 92 reports
+// touch the recent period.
+const max_recent_sales = 10_000_000_000_000
+
+fn weekly_rate(months: [Entry]) -> Rate? {
+  require months.size <= period_months, months.sum(month => month.sold) <= max_recent_sales
+  claim never panics
+  claim (result is none) == months.all(month => month.days.reported == 0)
+  claim if result is some(rate) { is_rate_of(rate, months) }
 
   // Even one sale shows in the rate.
   claim if result is some(rate) { (rate == 0) == months.all(month => month.sold == 0) }

@@ -59,3 +59,9 @@ test "at a steady rate of sale, losing reports doesn't change the stock or the r
     expect whole.estimate == Estimate { ..estimate, unreported_sold: 0 }
   }
 }
+
+test "the most that reports can hold has a rate" {
+  a_day = 100_000_000 * 1000
+  expect position(0, List.filled(3, full(30 * a_day)), 0).estimate?.weekly_sales.units
+    == 70_000 * a_day
+}
