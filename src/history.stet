@@ -42,15 +42,41 @@ pub fn History.items(self) -> List<Text> {
   items.keys()
 }
 
-// `reports` don't overlap, and start no earlier than `trading`. They may run on past its last
-// month.
+// Whether `months` are the calendar months up to `last`, go back as far as `reports` do, and count
+// a day as reported just when one of those has it.
+pub spec fn counts_reported_days(months: [Month], reports: [Period], last: YearMonth) -> Bool {
+  months.size > 0
+    and every at, each in months {
+      each.month.months_until(last) == months.size - 1 - at
+        and each.days.reported == periods.days_covered_in(reports, each.month)
+    }
+    and every report in reports {
+      report.first_day.day_number() >= months[0].month.first_day().day_number()
+    }
+}
+
+// The database's rules keep a distributor's `reports` apart, and within its days. They may run on
+// past the last month of `trading`.
 pub fn empty_months(trading: Period, reports: [Period]) -> List<Month> {
+  require every report in reports {
+    report.first_day.day_number() >= trading.first_day.day_number()
+  }
+
+  require every at in 1..reports.size {
+    reports[at - 1].last_day.day_number() < reports[at].first_day.day_number()
+  }
+
+  claim counts_reported_days(result, reports, trading.last_day.year_month())
+
+  // A report is owed for each day that it traded on, from its first month on.
+  claim result[0].month == trading.first_day.year_month()
+  claim every each in result {
+    each.days.expected == periods.days_covered_in([trading], each.month)
+  }
+
   trading.months().map(month => Month {
     month,
-    days: Days {
-      expected: trading.days_in(month),
-      reported: reports.sum(report => report.days_in(month)),
-    },
+    days: Days { expected: trading.days_in(month), reported: periods.days_in(reports, month) },
     shipped: ItemUnits(),
     sold: ItemUnits(),
   })
