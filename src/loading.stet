@@ -31,9 +31,7 @@ fn history_of(
     where distributor = {distributor.code} and first_day <= {last_day} order by first_day
     """)
 
-  var months = history.empty_months(trading, reports)
-  add_shipments(manager, edit tx, distributor.code, through, edit months)
-  add_sales(manager, edit tx, distributor.code, through, edit months)
+  months = months_of(manager, edit tx, distributor.code, trading, reports)
   missing = trading.gaps(reports)
   History {
     distributor: distributor.code,
@@ -46,6 +44,23 @@ fn history_of(
       else => ItemUnits()
     },
   }
+}
+
+fn months_of(
+  manager: Manager,
+  edit tx: Tx,
+  distributor: Str,
+  trading: Period,
+  reports: [Period],
+) -> List<Month> {
+  claim if succeeds {
+    history.counts_reported_days(result, reports, trading.last_day.year_month())
+  }
+
+  var months = history.empty_months(trading, reports)
+  add_shipments(manager, edit tx, distributor, trading.last_day.year_month(), edit months)
+  add_sales(manager, edit tx, distributor, trading.last_day.year_month(), edit months)
+  months
 }
 
 data Held is Row { item: Text, units: Int }
@@ -69,6 +84,12 @@ fn shipped_in(manager: Manager, edit tx: Tx, distributor: Str, days: Period) -> 
 // The database's rules keep shipments and reports within their distributor's months.
 fn position_of(month: YearMonth, months: [Month]) -> Int { months[0].month.months_until(month) }
 
+spec fn keeps_days(months: [Month], before: [Month]) -> Bool {
+  months.size == before.size and every at, each in months {
+    each.month == before[at].month and each.days == before[at].days
+  }
+}
+
 data Shipped is Row { month: YearMonth, item: Text, units: Int }
 
 fn add_shipments(
@@ -78,6 +99,8 @@ fn add_shipments(
   through: YearMonth,
   edit months: List<Month>,
 ) {
+  claim keeps_days(months, old months)
+
   rows = tx.all<Shipped>("""
     select to_char(shipped_on, 'YYYY-MM') as month, item, sum(units)::bigint as units
     from {access.shipments(manager)} join {access.shipment_lines(manager)} on shipment_line.shipment = reference
@@ -98,6 +121,8 @@ fn add_sales(
   through: YearMonth,
   edit months: List<Month>,
 ) {
+  claim keeps_days(months, old months)
+
   rows = tx.all<Sold>("""
     select month, product, sum(units)::bigint as units from {access.sales(manager)}
     where distributor = {distributor} and month <= {through} group by month, product

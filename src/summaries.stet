@@ -1,9 +1,11 @@
 // The figures that a manager sees for a market, or for one of its distributors or items.
+part proofs/summaries
+
 import json { Json }
 import time { YearMonth }
 import ./flags { Coverage, Growth, Limits, Status, Weeks }
 import ./gift_sets { units_of }
-import ./history { Days, History, Month }
+import ./history { Days, History, Month, counts_reported_days }
 import ./periods { Period }
 import ./stock { Estimate, Position }
 
@@ -25,10 +27,26 @@ pub fn recent_period(through: YearMonth) -> Period {
 
 // A distributor that has stopped trading has no book, so its leftover stock isn't the market's.
 pub fn books(histories: [History], through: YearMonth) -> List<Book> {
+  spec trading = histories.filter(history => history.is_trading)
+  claim result.size == trading.size
+  claim every at, each in result { is_book_of(each, trading[at], through) }
+
   histories.filter(history => history.is_trading).map(history => book(history, through))
 }
 
+spec fn is_book_of(book: Book, history: History, through: YearMonth) -> Bool {
+  book.distributor == history.distributor
+    and book.has_reports == history.months.any(month => month.days.reported > 0)
+    and every reports: [Period] {
+      if counts_reported_days(history.months, reports, through) {
+        is_coverage_of(book.coverage, reports, through)
+      }
+    }
+}
+
 fn book(history: History, through: YearMonth) -> Book {
+  claim is_book_of(result, history, through)
+
   items = Map.of(history.items(), item => {
     months = history.months.map(month => month.of_item(item))
     shipped_since_reports = units_of(history.shipped_since_reports, item)
@@ -45,8 +63,28 @@ fn book(history: History, through: YearMonth) -> Book {
   }
 }
 
+// Whether `days` expects every day of the three calendar months that end `months_back` before
+// `through` does, and counts one as reported just when one of `reports` has it.
+spec fn counts_period(days: Days, reports: [Period], through: YearMonth, months_back: Int) -> Bool {
+  first_month = through.plus_months(-months_back - 2) else return false
+  last_month = through.plus_months(-months_back) else return false
+  (first, last) = (first_month.first_day().day_number(), last_month.last_day().day_number())
+  days.expected == last - first + 1 and days.reported == periods.days_covered(reports, first, last)
+}
+
+spec fn is_coverage_of(coverage: Coverage, reports: [Period], through: YearMonth) -> Bool {
+  counts_period(coverage.recent, reports, through, 0)
+    and counts_period(coverage.earlier, reports, through, 3)
+}
+
 // `months` ends with `through`.
 fn coverage(months: [Month], through: YearMonth) -> Coverage {
+  claim every reports: [Period] {
+    if counts_reported_days(months, reports, through) { is_coverage_of(result, reports, through) }
+  } by {
+    both_periods_add_up(months, reports, through)
+  }
+
   recent_days = recent_period(through).days()
   both_days = Period.of_months(through, 2 * stock.period_months).days()
   Coverage {

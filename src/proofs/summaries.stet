@@ -1,0 +1,91 @@
+// Why adding up some months' reported days counts the days that reports cover in that time.
+part of summaries
+
+proof fn both_periods_add_up(months: [Month], reports: [Period], through: YearMonth) {
+  claim if counts_reported_days(months, reports, through)
+      and through.plus_months(-5) is some(start)
+      and through.plus_months(-3) is some(earlier_end)
+      and through.plus_months(-2) is some(recent_start) {
+    adds_up(months, reports, through, recent_start, through)
+      and adds_up(months, reports, through, start, earlier_end)
+      and recent_start.first_day().day_number() == earlier_end.last_day().day_number() + 1
+  }
+
+  if counts_reported_days(months, reports, through)
+      and through.plus_months(-5) is some(start)
+      and through.plus_months(-3) is some(earlier_end)
+      and through.plus_months(-2) is some(recent_start) {
+    months_add_up(months, reports, through, recent_start, through)
+    months_add_up(months, reports, through, start, earlier_end)
+    next_month_follows(earlier_end, recent_start)
+  }
+}
+
+// Whether the reported days of the months from `first` to `last` are the days that reports cover.
+spec fn adds_up(
+  months: [Month],
+  reports: [Period],
+  through: YearMonth,
+  first: YearMonth,
+  last: YearMonth,
+) -> Bool {
+  from = (months.size - 1 - first.months_until(through)).clamp(0, months.size)
+  end = (months.size - last.months_until(through)).clamp(from, months.size)
+  months[from..end].sum(month => month.days.reported)
+    == periods.days_covered(reports, first.first_day().day_number(), last.last_day().day_number())
+}
+
+proof fn months_add_up(
+  months: [Month],
+  reports: [Period],
+  through: YearMonth,
+  first: YearMonth,
+  last: YearMonth,
+) {
+  require counts_reported_days(months, reports, through)
+  require first.months_until(last) >= 0, last.months_until(through) >= 0
+  decreases first.months_until(last)
+
+  claim adds_up(months, reports, through, first, last)
+
+  one_month(months, reports, through, last)
+  if first != last and last.plus_months(-1) is some(before) {
+    months_add_up(months, reports, through, first, before)
+    next_month_follows(before, last)
+    later_month_follows(first, last)
+    days_join(
+      reports,
+      first.first_day().day_number(),
+      before.last_day().day_number(),
+      last.last_day().day_number(),
+    )
+  }
+}
+
+proof fn one_month(months: [Month], reports: [Period], through: YearMonth, month: YearMonth) {
+  require counts_reported_days(months, reports, through), month.months_until(through) >= 0
+
+  spec at = months.size - 1 - month.months_until(through)
+  claim periods.days_covered_in(reports, month) == if at < 0 { 0 } else { months[at].days.reported }
+
+  if at < 0 { later_month_follows(month, months[0].month) } else { prove months[at].month == month }
+}
+
+proof fn days_join(reports: [Period], first: Int, middle: Int, last: Int) {
+  require first <= middle + 1, middle <= last
+  claim periods.days_covered(reports, first, last)
+    == periods.days_covered(reports, first, middle)
+      + periods.days_covered(reports, middle + 1, last)
+}
+
+proof fn next_month_follows(month: YearMonth, next: YearMonth) {
+  require month.months_until(next) == 1
+  claim next.first_day().day_number() == month.last_day().day_number() + 1
+}
+
+proof fn later_month_follows(month: YearMonth, later: YearMonth) {
+  require month.months_until(later) >= 1
+  claim later.first_day().day_number()
+    > month.last_day().day_number()
+    >= month.first_day().day_number()
+}
