@@ -21,7 +21,7 @@ pub spec fn covers_recent_period(distributors: [Coverage]) -> Bool {
   distributors.size > 0 and every each in distributors { misses_little(each.recent) }
 }
 
-spec fn misses_little(days: Days) -> Bool {
+pub spec fn misses_little(days: Days) -> Bool {
   days.reported > 0 and 5 * (days.expected - days.reported) <= days.expected
 }
 

@@ -127,11 +127,86 @@ pub data Summary {
 
 pub Summary is Json { writes_null = true }
 
+// The position of `item` at each distributor that has it, or else of every item at each.
+spec fn parts_of(books: [Book], item: Str?) -> [Position] {
+  books.flat_map(book => positions_in(book, item))
+}
+
+spec fn positions_in(book: Book, item: Str?) -> [Position] {
+  sku = item else return book.items.values()
+  if book.items.get(sku) is some(position) { [position] } else { [] }
+}
+
+// In ten-thousandths of a unit.
+spec fn weekly_units(parts: [Position]) -> Int {
+  parts.sum(part => part.estimate?.weekly_sales.units else 0)
+}
+
+// Whether `shown` is `amount / whole`, to the nearest whole number.
+spec fn is_rounded(shown: Int, amount: Int, whole: Int) -> Bool {
+  2 * (shown * whole - amount).abs() <= whole
+}
+
+spec fn is_trend_of(trend: Trend, parts: [Position]) -> Bool {
+  trend.shipped.earlier == parts.sum(part => part.estimate?.earlier.shipped else 0)
+    and trend.shipped.recent == parts.sum(part => part.estimate?.recent.shipped else 0)
+    and trend.sold.earlier == parts.sum(part => part.estimate?.earlier.sold else 0)
+    and trend.sold.recent == parts.sum(part => part.estimate?.recent.sold else 0)
+}
+
 // Sums up one item in `books`, or else all of them.
 pub fn summarize(books: [Book], item: Str?, limits: Limits) -> Summary {
+  spec parts = parts_of(books, item)
+  spec is_known =
+    books.any(book => book.can_estimate) and parts.all(part => part.estimate is not none)
+  spec is_covered = flags.covers_recent_period(books.map(book => book.coverage))
+
   claim if result.status != :not_enough_reports or result.growth != :not_enough_reports {
-    flags.covers_recent_period(books.map(book => book.coverage))
+    is_covered
   }
+
+  // Each figure is given just when the reports support it.
+  claim (result.reported_sold is not none) == books.any(book => book.has_reports)
+  claim (result.stock is not none) == is_known
+  claim (result.estimated_sold is not none) == is_known
+  claim (result.weekly_sales is not none) == is_known
+  claim (result.weeks_of_stock is not none) == (is_known and weekly_units(parts) > 0)
+  claim if result.share_sold_percent is not none { is_known and result.supplied != 0 }
+  claim (result.status != :not_enough_reports) == (is_known and is_covered)
+  claim (result.growth != :not_enough_reports)
+    == (is_known and is_covered and books.all(book => flags.misses_little(book.coverage.earlier)))
+  claim (result.trend is none) == (result.growth == :not_enough_reports)
+
+  // And it's then the sum of its parts.
+  claim result.supplied == parts.sum(part => part.supplied)
+  claim result.oversold == parts.sum(part => part.oversold)
+  claim if result.reported_sold is some(sold) { sold == parts.sum(part => part.reported_sold) }
+  claim if result.stock is some(units) { units == parts.sum(part => part.estimate?.stock else 0) }
+  claim if result.estimated_sold is some(sold) {
+    sold == parts.sum(part => part.estimate?.unreported_sold else 0)
+  }
+
+  claim if result.weekly_sales is some(rate) { is_rounded(rate.units, weekly_units(parts), 100) }
+  claim if result.trend is some(shown) { is_trend_of(shown, parts) }
+
+  // The share sold and the weeks follow from the stock that's shown, and the flag from those weeks.
+  claim if result.stock is some(units) and units <= result.supplied and result.supplied > 0 {
+    result.share_sold_percent is some(share)
+      and is_rounded(share.units, 1000 * (result.supplied - units), result.supplied)
+  }
+
+  claim if result.weeks_of_stock is some(weeks) {
+    result.stock is some(units) and is_rounded(weeks.units, 100_000 * units, weekly_units(parts))
+  }
+
+  claim if result.weeks_of_stock is some(weeks)
+      and result.status is not :not_enough_reports | :oversold {
+    (result.status == :overstocked) == (weeks.units > 10 * limits.overstocked_above_weeks)
+      and (result.status == :running_short) == (weeks.units < 10 * limits.short_below_weeks)
+  }
+
+  // The coverage that's shown reaches 80% just when the reports are enough for a flag.
+  claim (result.coverage_percent is some(percent) and percent >= 80) == is_covered
 
   distributors = books.map(book => book.coverage)
   position = total_position(books, item)
@@ -141,7 +216,7 @@ pub fn summarize(books: [Book], item: Str?, limits: Limits) -> Summary {
   Summary {
     status: flags.status(distributors, position, limits),
     growth,
-    coverage_percent: distributors.map(each => coverage_percent(each.recent)).min(),
+    coverage_percent: least_coverage(distributors),
     supplied: position.supplied,
     reported_sold: if has_reports { position.reported_sold } else { none },
     estimated_sold: estimate?.unreported_sold,
@@ -155,6 +230,14 @@ pub fn summarize(books: [Book], item: Str?, limits: Limits) -> Summary {
 }
 
 fn total_position(books: [Book], item: Str?) -> Position {
+  spec parts = parts_of(books, item)
+  claim result.supplied == parts.sum(part => part.supplied)
+  claim result.reported_sold == parts.sum(part => part.reported_sold)
+  claim result.oversold == parts.sum(part => part.oversold)
+  claim (result.estimate is not none)
+    == (books.any(book => book.can_estimate) and parts.all(part => part.estimate is not none))
+  claim if result.estimate is some(whole) { stock.adds_up(whole, parts) }
+
   total = stock.total(books.flat_map(book => book.positions(item)))
 
   // Distributors that have had no goods add up to zeros, which take reports to back them too.
@@ -162,12 +245,22 @@ fn total_position(books: [Book], item: Str?) -> Position {
 }
 
 fn Book.positions(self, item: Str?) -> List<Position> {
+  claim result == positions_in(self, item)
+
   sku = item else return @items.values()
   if @items.get(sku) is some(position) { [position] } else { [] }
 }
 
+fn least_coverage(distributors: [Coverage]) -> Percent? {
+  claim (result is some(percent) and percent >= 80) == flags.covers_recent_period(distributors)
+
+  distributors.map(each => coverage_percent(each.recent)).min()
+}
+
 // It's rounded down, so that too few days never show as the percentage that's needed.
 fn coverage_percent(days: Days) -> Percent {
+  claim (result >= 80) == flags.misses_little(days)
+
   Percent.from_ratio(100 * days.reported, days.expected, :floor) else panic("a period has days")
 }
 
