@@ -85,7 +85,9 @@ pub fn status(distributors: [Coverage], position: Position, limits: Limits) -> S
     if position.reported_sold > position.supplied {
       result == :oversold
     } else if estimate.weekly_sales != 0 {
-      (result == :overstocked) == (tenths_of_stock(estimate) > 10 * limits.overstocked_above_weeks)
+      result is :overstocked | :running_short | :balanced
+        and (result == :overstocked)
+          == (tenths_of_stock(estimate) > 10 * limits.overstocked_above_weeks)
         and (result == :running_short)
           == (tenths_of_stock(estimate) < 10 * limits.short_below_weeks)
     } else {
@@ -131,6 +133,21 @@ pub Growth is Json
 // Shipments are lumpy, so a smaller rise isn't called growth.
 const min_growth_percent = 10
 
+spec fn has_grown(known: Estimate) -> Bool {
+  known.recent.shipped > known.earlier.shipped
+    and 10 * known.recent.shipped >= 11 * known.earlier.shipped
+}
+
+spec fn sales_kept_up(known: Estimate) -> Bool {
+  2 * (known.recent.sold - known.earlier.sold) >= known.recent.shipped - known.earlier.shipped
+}
+
+spec fn is_needed(position: Position, known: Estimate, limits: Limits) -> Bool {
+  known.recent.shipped <= known.recent.sold
+    or position.reported_sold > position.supplied
+    or (known.weekly_sales > 0 and tenths_of_stock(known) < 10 * limits.short_below_weeks)
+}
+
 pub fn growth(distributors: [Coverage], position: Position, limits: Limits) -> Growth {
   // Both periods need enough reports, or a gap could pass for a change in sales.
   claim (result != :not_enough_reports)
@@ -150,6 +167,17 @@ pub fn growth(distributors: [Coverage], position: Position, limits: Limits) -> G
   // Growth is never called real unless shoppers bought more.
   claim if result == :real {
     position.estimate is some(known) and known.recent.sold > known.earlier.sold
+  }
+
+  // Nor is it missed: a rise of a tenth is growth, and if sales lag it, the goods are piling up
+  // unless they're needed.
+  claim if result != :not_enough_reports and position.estimate is some(known) {
+    (result != :no_growth) == has_grown(known)
+      and (result == :real) == (has_grown(known) and sales_kept_up(known))
+      and (result == :stock_piling_up)
+        == (has_grown(known)
+          and not sales_kept_up(known)
+          and not is_needed(position, known, limits))
   }
 
   stock_status = status(distributors, position, limits)

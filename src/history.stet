@@ -33,8 +33,20 @@ pub data History {
 
 // The items that it has been supplied or has sold.
 pub fn History.items(self) -> List<Text> {
+  claim every item: Text {
+    result.has(item)
+      == (@opening_stock.has(item)
+        or @months.any(month => month.shipped.has(item) or month.sold.has(item)))
+  }
+
   var items = Set.of(@opening_stock.keys())
-  for month in @months {
+  for at, month in @months {
+    invariant every item: Text {
+      items.has(item)
+        == (@opening_stock.has(item)
+          or @months[..at].any(each => each.shipped.has(item) or each.sold.has(item)))
+    }
+
     items.extend(month.shipped.keys())
     items.extend(month.sold.keys())
   }

@@ -37,6 +37,8 @@ fn month_row(month: YearMonth, entries: [Entry]) -> MonthRow {
 
   // A month with no report at all doesn't show a zero.
   claim (result.reported_sold is none) == entries.all(entry => entry.days.reported == 0)
+  claim if result.reported_sold is some(sold) { sold == entries.sum(entry => entry.sold) }
+  claim result.shipped == entries.sum(entry => entry.shipped)
 
   sold = entries.sum(entry => entry.sold)
   MonthRow {

@@ -40,6 +40,12 @@ spec fn is_flow_of(flow: Flow, months: [Entry]) -> Bool {
     and if is_complete { flow.sold == reported_sold } else { flow.sold >= reported_sold }
 }
 
+spec fn has_flows_of(estimate: Estimate, months: [Entry]) -> Bool {
+  (start, middle) = (max(months.size - 6, 0), max(months.size - 3, 0))
+  is_flow_of(estimate.recent, months[middle..])
+    and is_flow_of(estimate.earlier, months[start..middle])
+}
+
 // The position of one item at one distributor, from all of its months. `shipped_since_reports` is
 // the part of their shipments that came after the last reported day.
 pub fn position(opening_stock: Size, months: [Entry], shipped_since_reports: Size) -> Position {
@@ -70,6 +76,13 @@ pub fn position(opening_stock: Size, months: [Entry], shipped_since_reports: Siz
     is_rate_of(estimate.weekly_sales, months.last_items(3))
   }
 
+  // An estimate never adds to the stock, and nothing is estimated while no day is missing.
+  claim if result.estimate is some(estimate) { estimate.unreported_sold >= 0 }
+  claim if result.estimate is some(estimate)
+      and months.all(month => month.days.reported == month.days.expected) {
+    estimate.unreported_sold == 0
+  }
+
   // Missing days don't count as zero sales, if the item sold in every month that has a report.
   claim if result.estimate is some(estimate)
       and months.any(month => month.days.reported < month.days.expected)
@@ -78,10 +91,7 @@ pub fn position(opening_stock: Size, months: [Entry], shipped_since_reports: Siz
   }
 
   // The trend is of the last three months and the three before them. Opening stock is in neither.
-  claim if result.estimate is some(estimate) {
-    is_flow_of(estimate.recent, months[max(months.size - 3, 0)..])
-      and is_flow_of(estimate.earlier, months[max(months.size - 6, 0)..max(months.size - 3, 0)])
-  }
+  claim if result.estimate is some(estimate) { has_flows_of(estimate, months) }
 
   supplied = opening_stock + months.sum(month => month.shipped)
   reported_sold = months.sum(month => month.sold)
@@ -105,6 +115,8 @@ pub fn can_estimate(months: [Entry]) -> Bool {
 }
 
 fn estimate(unsold_by_reports: Int, months: [Entry]) -> Estimate? {
+  claim if result is some(known) { has_flows_of(known, months) }
+
   if not can_estimate(months) { return none }
   weekly_sales = try weekly_rate(recent(months))
 
@@ -112,6 +124,9 @@ fn estimate(unsold_by_reports: Int, months: [Entry]) -> Estimate? {
     estimates.unreported_sales(months, at) else panic("more days are reported than missing")
   })
 
+  prove is_only_for_gaps(unreported, months)
+  prove is_only_for_gaps(recent(unreported), recent(months))
+  prove is_only_for_gaps(earlier(unreported), earlier(months))
   Estimate {
     unreported_sold: unreported.sum(),
     stock: max(unsold_by_reports - unreported.sum(), 0),
@@ -146,7 +161,15 @@ fn weekly_rate(months: [Entry]) -> Rate? {
     else panic("a report's limits keep its rate in range")
 }
 
+spec fn is_only_for_gaps(unreported: [Size], months: [Entry]) -> Bool {
+  unreported.size == months.size and every at, month in months {
+    month.days.reported < month.days.expected or unreported[at] == 0
+  }
+}
+
 fn flow(months: [Entry], unreported: [Size]) -> Flow {
+  claim if is_only_for_gaps(unreported, months) { is_flow_of(result, months) }
+
   Flow {
     shipped: months.sum(month => month.shipped),
     sold: months.sum(month => month.sold) + unreported.sum(),

@@ -34,9 +34,30 @@ pub fn books(histories: [History], through: YearMonth) -> List<Book> {
   histories.filter(history => history.is_trading).map(history => book(history, through))
 }
 
+spec fn has_enough_reports(months: [Month]) -> Bool {
+  2 * months.sum(month => month.days.reported) >= months.sum(month => month.days.expected)
+    and months.last_items(3).any(month => month.days.reported > 0)
+}
+
+spec fn supply_of(history: History, item: Str) -> Int {
+  units_of(history.opening_stock, item) + history.months.sum(month => units_of(month.shipped, item))
+}
+
+spec fn sales_of(history: History, item: Str) -> Int {
+  history.months.sum(month => units_of(month.sold, item))
+}
+
+// Whether `positions` has all of an item that was supplied or reported sold.
+spec fn accounts_for(positions: Map<Text, Position>, history: History, item: Str) -> Bool {
+  (positions.get(item)?.supplied else 0) == supply_of(history, item)
+    and (positions.get(item)?.reported_sold else 0) == sales_of(history, item)
+}
+
 spec fn is_book_of(book: Book, history: History, through: YearMonth) -> Bool {
   book.distributor == history.distributor
     and book.has_reports == history.months.any(month => month.days.reported > 0)
+    and book.can_estimate == has_enough_reports(history.months)
+    and every item: Text { accounts_for(book.items, history, item) }
     and every reports: [Period] {
       if counts_reported_days(history.months, reports, through) {
         is_coverage_of(book.coverage, reports, through)
@@ -47,20 +68,35 @@ spec fn is_book_of(book: Book, history: History, through: YearMonth) -> Bool {
 fn book(history: History, through: YearMonth) -> Book {
   claim is_book_of(result, history, through)
 
-  items = Map.of(history.items(), item => {
-    months = history.months.map(month => month.of_item(item))
-    shipped_since_reports = units_of(history.shipped_since_reports, item)
-    (item, stock.position(units_of(history.opening_stock, item), months, shipped_since_reports))
-  })
-
   Book {
     distributor: history.distributor,
     has_reports: reported_days(history.months) > 0,
-    can_estimate: stock.can_estimate(history.months.map(month => month.of_all_items())),
+    can_estimate: can_estimate(history.months),
     coverage: coverage(history.months, through),
     missing: history.missing,
-    items,
+    items: positions_of(history),
   }
+}
+
+fn positions_of(history: History) -> Map<Text, Position> {
+  claim every item: Text { accounts_for(result, history, item) }
+
+  Map.of(history.items(), item => (item, position_of(history, item)))
+}
+
+fn position_of(history: History, item: Str) -> Position {
+  claim result.supplied == supply_of(history, item)
+    and result.reported_sold == sales_of(history, item)
+
+  months = history.months.map(month => month.of_item(item))
+  shipped_since_reports = units_of(history.shipped_since_reports, item)
+  stock.position(units_of(history.opening_stock, item), months, shipped_since_reports)
+}
+
+fn can_estimate(months: [Month]) -> Bool {
+  claim result == has_enough_reports(months)
+
+  stock.can_estimate(months.map(month => month.of_all_items()))
 }
 
 // Whether `days` expects every day of the three calendar months that end `months_back` before
