@@ -34,3 +34,22 @@ test "a market can't be deleted while it has a distributor" {
     expect ann.get("/markets").int_at("items.size") == 0
   })
 }
+
+test "deleting a distributor, a market or an item leaves the others" {
+  with_server(() => {
+    ann = add_manager("ann")
+    save(ann, "/markets/VN", `{"name":"Vietnam"}`)
+    for (list, body) in [
+      ("/items", `{"name":"Item"}`),
+      ("/markets", `{"name":"Market"}`),
+      ("/distributors", `{"name":"Shop","market":"VN","first_day":"2026-09-01"}`),
+    ] {
+      save(ann, "{list}/A", body)
+      save(ann, "{list}/C", body)
+      others = ann.get(list).body
+      save(ann, "{list}/B", body)
+      expect ann.delete("{list}/B").status() == 204
+      expect ann.get(list).body == others
+    }
+  })
+}

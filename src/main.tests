@@ -14,8 +14,10 @@ test "only staff hand out tokens, and a new token ends the last one" {
     expect ann.post("/accounts/2/token", "").status() == 403
     expect ann.get("/accounts").status() == 403
     expect admin().get("/accounts").json_at("items.1") == `{"id":2,"name":"ann","role":"manager"}`
+
+    bo = add_manager("bo")
     expect admin().post("/accounts/2/token", "").status() == 201
-    expect ann.get("/items").status() == 401
+    expect ann.get("/items").status() == 401 and bo.get("/items").status() == 200
   })
 }
 

@@ -1,6 +1,6 @@
 import keys
 import server/scenarios
-import ./scenes { save, server_keys, with_catalog }
+import ./scenes { add_distributor, save, server_keys, with_catalog }
 
 with scenarios
 with Keys, keys.KeyChecks = server_keys()
@@ -34,5 +34,14 @@ test "a product holds known items, each listed once" {
       == `{"field":"contents[0].quantity","reason":"must be 1 to 1000"}`
     expect ann.get("/distributors/hanoi/products").int_at("items.0.contents.size") == 2
     expect ann.delete("/items/MASK").status() == 409
+  })
+}
+
+test "deleting a code leaves another distributor's alone" {
+  with_catalog(ann => {
+    add_distributor(ann, "saigon", "VN", "2026-09-01")
+    expect ann.delete("/distributors/hanoi/products/GIFT").status() == 204
+    expect ann.get("/distributors/hanoi/products").int_at("items.size") == 1
+    expect ann.get("/distributors/saigon/products").int_at("items.size") == 2
   })
 }

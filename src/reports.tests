@@ -39,6 +39,23 @@ test "a correction replaces a report, and a refused one leaves it as it was" {
   })
 }
 
+test "a report reads back with its own lines, whatever else is filed" {
+  with_catalog(ann => {
+    add_distributor(ann, "saigon", "VN", "2026-09-01")
+    expect report(ann, "saigon", "2026-10-01", "2026-10-31", [("S1", 100)]) == 204
+    expect ann.get("{reports}/2026-10-01").status() == 404
+    expect ann.delete("{reports}/2026-10-01").status() == 404
+    expect ann.get(reports).int_at("items.size") == 0
+
+    for (day, units) in [("2026-09-30", 1), ("2026-10-01", 2), ("2026-10-02", 4)] {
+      expect report(ann, "hanoi", day, day, [("S1", units)]) == 204
+    }
+
+    expect ann.get("{reports}/2026-10-01").json_at("lines")
+      == `[{"product":"S1","units":2,"months":[{"month":"2026-10","units":2}]}]`
+  })
+}
+
 test "a report with anything wrong is refused whole" {
   with_catalog(ann => {
     add_distributor(ann, "saigon", "VN", "2020-01-01")

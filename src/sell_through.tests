@@ -257,6 +257,19 @@ test "a market has only its own distributors, and one that moves takes its histo
   })
 }
 
+test "the overview pages through every market, and a market lists its distributors in order" {
+  with_catalog(ann => {
+    save(ann, "/markets/TH", `{"name":"Thailand"}`)
+    first = ann.get("/sell-through?limit=1")
+    second = ann.get("/sell-through?limit=1&after={first.text_at("next").percent_encode()}")
+    expect first.text_at("items.0.market") == "TH" and second.text_at("items.0.market") == "VN"
+    expect second.json_at("next") == "null"
+
+    add_distributor(ann, "danang", "VN", "2026-09-01")
+    expect ann.get("/markets/VN/sell-through").text_at("distributors.0.distributor") == "danang"
+  })
+}
+
 test "a distributor is in the summary of each month that it traded to the end of" {
   with_catalog(ann => {
     expect ship(ann, "A", "hanoi", "2026-09-01", [("SERUM", 9000)]) == 204

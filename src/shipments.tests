@@ -1,7 +1,7 @@
 import keys
 import tasks
 import server/scenarios
-import ./scenes { save, server_keys, ship, with_catalog }
+import ./scenes { add_distributor, save, server_keys, ship, with_catalog }
 
 with scenarios
 with Keys, keys.KeyChecks = server_keys()
@@ -50,6 +50,19 @@ test "opening stock is replaced as a whole" {
     expect ann.get(path).body == masks
     save(ann, path, `{"lines":[]}`)
     expect ann.get(path).int_at("lines.size") == 0
+  })
+}
+
+test "a shipment or an opening stock reads back with its own lines" {
+  with_catalog(ann => {
+    add_distributor(ann, "saigon", "VN", "2026-09-01")
+    lines = `[{"item":"MASK","units":7}]`
+    save(ann, "/distributors/saigon/opening-stock", "\{\"lines\":{lines}}")
+    expect ann.get("/distributors/hanoi/opening-stock").json_at("lines") == "[]"
+
+    expect ship(ann, "A", "hanoi", "2026-09-10", [("SERUM", 100)]) == 204
+    expect ship(ann, "B", "hanoi", "2026-09-10", [("MASK", 7)]) == 204
+    expect ann.get("/shipments/B").json_at("lines") == lines
   })
 }
 
