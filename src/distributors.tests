@@ -53,3 +53,13 @@ test "deleting a distributor, a market or an item leaves the others" {
     }
   })
 }
+
+test "a market's limits are 6 and 26 weeks unless it sets them" {
+  with_server(() => {
+    ann = add_manager("ann")
+    save(ann, "/markets/VN", `{"name":"Vietnam","short_below_weeks":1,"overstocked_above_weeks":2}`)
+    save(ann, "/markets/VN", `{"name":"Vietnam"}`)
+    expect ann.get("/markets").json_at("items.0")
+      == `{"code":"VN","name":"Vietnam","short_below_weeks":6,"overstocked_above_weeks":26}`
+  })
+}

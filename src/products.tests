@@ -45,3 +45,12 @@ test "deleting a code leaves another distributor's alone" {
     expect ann.get("/distributors/saigon/products").int_at("items.size") == 2
   })
 }
+
+test "a product holds up to 1,000 items in all" {
+  with_catalog(ann => {
+    path = "/distributors/hanoi/products/CASE"
+    body = `{"contents":[{"item":"MASK","quantity":999},{"item":"SERUM","quantity":1}]}`
+    save(ann, path, body)
+    expect ann.put(path, body.replace("999", "1000")).text_at("problems.0.field") == "contents"
+  })
+}

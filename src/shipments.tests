@@ -29,6 +29,15 @@ test "a shipment has known items, for a known distributor" {
   })
 }
 
+test "a line has up to 10 million units, and a day is in the years 2000 to 2199" {
+  with_catalog(ann => {
+    expect ship(ann, "INV-1", "hanoi", "2199-12-31", [("SERUM", 10_000_000)]) == 204
+    expect ship(ann, "INV-1", "hanoi", "2199-12-31", [("SERUM", 10_000_001)]) == 400
+    expect ship(ann, "INV-1", "hanoi", "2200-01-01", [("SERUM", 1)]) == 400
+    expect ship(ann, "INV-1", "hanoi", "1999-12-31", [("SERUM", 1)]) == 400
+  })
+}
+
 test "no shipment falls outside its distributor's days, whichever of them changes" {
   with_catalog(ann => {
     expect ship(ann, "INV-1", "hanoi", "2026-08-31", [("SERUM", 1)]) == 409
@@ -47,6 +56,8 @@ test "opening stock is replaced as a whole" {
     (path, masks) = ("/distributors/hanoi/opening-stock", `{"lines":[{"item":"MASK","units":7}]}`)
     save(ann, path, `{"lines":[{"item":"SERUM","units":5}]}`)
     save(ann, path, masks)
+    expect ann.put(path, masks.replace("MASK", "SOAP")).text_at("problems.0.field")
+      == "lines[0].item"
     expect ann.get(path).body == masks
     save(ann, path, `{"lines":[]}`)
     expect ann.get(path).int_at("lines.size") == 0
