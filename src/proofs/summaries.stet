@@ -16,6 +16,8 @@ proof fn both_periods_add_up(months: [Month], reports: [Period], through: YearMo
       and through.plus_months(-3) is some(earlier_end)
       and through.plus_months(-2) is some(recent_start) {
     months_add_up(months, reports, through, recent_start, through)
+
+    // The earlier period adds up the same way, and ends the day before the recent one begins.
     months_add_up(months, reports, through, start, earlier_end)
     next_month_follows(earlier_end, recent_start)
   }
@@ -52,13 +54,6 @@ proof fn months_add_up(
   if first != last and last.plus_months(-1) is some(before) {
     months_add_up(months, reports, through, first, before)
     next_month_follows(before, last)
-    later_month_follows(first, last)
-    days_join(
-      reports,
-      first.first_day().day_number(),
-      before.last_day().day_number(),
-      last.last_day().day_number(),
-    )
   }
 }
 
@@ -67,25 +62,9 @@ proof fn one_month(months: [Month], reports: [Period], through: YearMonth, month
 
   spec at = months.size - 1 - month.months_until(through)
   claim periods.days_covered_in(reports, month) == if at < 0 { 0 } else { months[at].days.reported }
-
-  if at < 0 { later_month_follows(month, months[0].month) } else { prove months[at].month == month }
-}
-
-proof fn days_join(reports: [Period], first: Int, middle: Int, last: Int) {
-  require first <= middle + 1, middle <= last
-  claim periods.days_covered(reports, first, last)
-    == periods.days_covered(reports, first, middle)
-      + periods.days_covered(reports, middle + 1, last)
 }
 
 proof fn next_month_follows(month: YearMonth, next: YearMonth) {
   require month.months_until(next) == 1
   claim next.first_day().day_number() == month.last_day().day_number() + 1
-}
-
-proof fn later_month_follows(month: YearMonth, later: YearMonth) {
-  require month.months_until(later) >= 1
-  claim later.first_day().day_number()
-    > month.last_day().day_number()
-    >= month.first_day().day_number()
 }
