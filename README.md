@@ -82,17 +82,36 @@ Each but opening stock can be removed by `DELETE`, unless it's in use, and liste
 Every route but `/healthz` needs a bearer token, and all managers share all of the data. Staff, such as the admin, list accounts by `GET /accounts`, and add one by `POST /accounts` with a `name` and a `role` (`manager` or `staff`). `POST /accounts/:id/token` gives it a token, and ends its last one.
 
 ## How sure it is
-Proved, for every input:
+### Proved
+These hold for every calculation that finishes. They don't rule out a panic, such as an overflow, which ends its request with a 500. Only two steps are also proved not to panic: an item's weekly rate, for any sales that fit the limits on reports, and the weeks of stock, for up to 90 trillion units.
+
+Reports and months:
 - Spreading a report's line across months keeps its total, and no month gets less than zero.
-- Unpacking a gift set adds exactly its contents, and changes no other item.
-- A month's `sold` is given just when no day is missing, and a month with no report doesn't show a zero.
-- For each item at a distributor, missing days don't count in the weekly rate. Their estimate isn't zero if the item sold in every month that has a report, and stock is what's left after that estimate too.
-- Given how much of an item was shipped to a distributor after its last reported day, its stock there is unknown under the three conditions above. Otherwise it's only unknown if over half of all days are missing, or all of the recent ones. Stock with no recent sales is only shown if the records have some of it there on the last reported day.
-- Given each distributor's count of reported days, nothing is flagged unless they all have 80% of the recent period. With that and a known stock, the flag follows the market's limits.
-- Growth is only judged with 80% of both periods. It isn't called real unless sales rose, or piling up unless more was shipped than sold.
+- Unpacking a gift set adds exactly the contents that it's given, and changes no other item. Finding those contents is only tested.
+- Given a distributor's reports, a day counts as reported just when one of them covers it. That holds for each month, and for its coverage of the recent period and the one before, which are counted against all of their calendar days.
+- Given each distributor's figures for a month, `shipped` and the sales are their sums. `sold` is given just when no day is missing, and a month with no report doesn't show a zero.
 
-Checked by the database on every write: no day is in two of a distributor's reports, and no shipment or report falls outside its distributor's days.
+An item at a distributor:
+- All that was loaded as supplied or reported sold is counted, and no item is left out.
+- Missing days don't count in the weekly rate. Their estimate isn't zero if the item sold in every month that has a report, and nothing is estimated if no day is missing. Stock is what's left after that estimate too. The estimate's exact size is only tested.
+- Given how much of it was shipped after the last reported day, its stock is unknown under the three conditions above. Otherwise it's only unknown if over half of all days are missing, or all of the recent ones. Stock with no recent sales is only shown if the records have some of it there on the last reported day.
+- Its trend has the shipments and sales of the last three months, and of the three before them.
 
-Only tested, partly against a day-by-day model: which month gets which units, counting the reported days, finding what was shipped after the last of them, saving and reading rows, adding up a market's figures and putting them in the reply, repeated and simultaneous requests, and who may call each route.
+A summary, given its distributors and its market's limits:
+- Supply, sales, oversold units, stock, weekly sales and both periods of the trend are the sums over its items and distributors. The share sold and the weeks of stock follow from those.
+- Stock, estimated sales and weekly sales are null just when an item's stock is unknown, or no distributor has enough reports to know its own. The share sold and the weeks are then null too. `reported_sold` is null just when there's no report at all.
+- It's flagged just when its stock is known and every distributor has reported 80% of the recent period. `coverage_percent` reaches 80 just when they all have. Unless it's oversold, the flag follows the weeks that are shown and the limits.
+- Growth is judged, and a trend shown, just when they also have 80% of the period before. The verdict follows the rule in NOTES.md. Growth isn't called real unless sales rose, or piling up unless more was shipped than sold.
+
+### Checked as it runs
+- By the database, on every write: no day is in two of a distributor's reports, and no shipment or report falls outside its distributor's days.
+- By the server, for each request for figures, since the proofs rest on it: the reports that it loaded are in order, don't overlap, and start no earlier than their distributor.
+
+### Only tested
+No proof sees the SQL or the JSON. A day-by-day model (src/model.tests) has to match every figure in the three routes' replies, on drawn markets, gift sets, lost reports and corrections. That and the example tests cover:
+- Saving and loading rows, which includes finding a market's distributors, which of them still trade, each one's gift sets, and what was shipped after its last report.
+- Which month gets which units, grouping the monthly table, the list of missing reports, and a trend's percentages.
+- Giving each summary the right distributors, item and limits, and putting it in the reply.
+- Repeated and simultaneous requests, the limits on a request, and who may call each route.
 
 Figures are worked out afresh on each request. With five years of weekly reports on 300 products from two distributors, a market takes about half a second.

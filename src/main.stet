@@ -6,12 +6,16 @@
 // - Spreading a report gains or loses a unit. `spreading.spread` and `reports.sales_of` claim not
 //   to.
 // - A gift set counts as anything but its contents. `gift_sets.unpack` claims that it doesn't.
-// - A missing report is read as zero sales. monthly.stet, estimates.stet and stock.stet claim that
-//   it leaves a figure unknown or estimated.
+// - A missing report is read as zero sales. `history.empty_months` claims that its days don't count
+//   as reported, and monthly.stet, estimates.stet, stock.stet and summaries.stet that it leaves a
+//   figure unknown or estimated.
 // - An item that was out of stock, with no recent sales, is shown as unsold before a report covers
 //   a day since it was shipped. `stock.position` claims that it's unknown, and loading.tests checks
 //   each summary against a model.
-// - A market is flagged on too few reports. `flags.status` and `summaries.summarize` claim not to.
+// - A market is flagged on too few reports. `flags.status` and `summaries.summarize` claim not to,
+//   and `summaries.books` claims that coverage counts the days that reports really cover.
+// - One distributor's or market's records count in another's figures. summaries.tests and
+//   monthly.tests compare every figure with the model in model.tests.
 // - A sale or a shipment is counted twice. Each is saved under its own key, and an exclusion
 //   constraint refuses a second report for any of a distributor's days.
 // - Someone without an account sees or changes the figures. A statement can only name a table
