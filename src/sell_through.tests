@@ -427,3 +427,55 @@ test "an item that was in stock and didn't sell is overstocked when more is ship
     expect december(ann, "items.0.summary", "status stock") == `"overstocked" 6001`
   })
 }
+
+// ## Missing days with little or nothing to sell
+
+// hanoi has traded since January, and has these shipments of serums and reports of them.
+fn with_year(shipments: [(Str, Int)], reports: [(Str, Str, Int)], scene: fn(TestClient)) {
+  with_catalog(ann => {
+    add_distributor(ann, "hanoi", "VN", "2026-01-01")
+    for (day, units) in shipments {
+      expect ship(ann, day, "hanoi", "2026-{day}", [("SERUM", units)]) == 204
+    }
+
+    for (first_day, last_day, units) in reports {
+      expect report(ann, "hanoi", "2026-{first_day}", "2026-{last_day}", [("S1", units)]) == 204
+    }
+
+    scene(ann)
+  })
+}
+
+test "a gap while an item was sold out doesn't use up its next shipment" {
+  shipments = [("01-01", 2700), ("07-01", 8000)]
+  with_year(shipments, [("01-01", "03-31", 2700), ("07-01", "12-31", 5520)], ann => {
+    expect december(ann, "summary", "status estimated_sold stock") == `"balanced" 0 2480`
+  })
+}
+
+test "a gap sells what was left before it, and no more" {
+  shipments = [("01-01", 3700), ("07-01", 8000)]
+  with_year(shipments, [("01-01", "03-31", 2700), ("07-01", "12-31", 5520)], ann => {
+    expect december(ann, "summary", "status estimated_sold stock") == `"balanced" 1000 2480`
+  })
+}
+
+test "a launch isn't estimated to have sold before it was shipped, even in the same month" {
+  with_year([("12-16", 6000)], [("01-01", "11-30", 0), ("12-16", "12-31", 1600)], ann => {
+    expect december(ann, "summary", "estimated_sold stock") == "0 4400"
+    expect december(ann, "summary", "status growth") == `"overstocked" "stock_piling_up"`
+  })
+}
+
+test "a gap still counts as sales where the records of supply fall short" {
+  // More had been reported sold than supplied by April, which is missing.
+  shipments = [("01-01", 2699), ("05-01", 9000)]
+  with_year(shipments, [("01-01", "03-31", 2700), ("05-01", "12-31", 7350)], ann => {
+    expect december(ann, "summary", "estimated_sold") == "900"
+  })
+
+  // That only shows after January, which is missing.
+  with_year([], [("02-01", "12-31", 10_020)], ann => {
+    expect december(ann, "summary", "status estimated_sold") == `"oversold" 930`
+  })
+}
