@@ -241,3 +241,58 @@ test "goods count as unsold once a report could have seen them, and no sooner" {
 
   expect met.size == Evidence.all.size
 }
+
+// ## Shelves that run empty
+// Here shoppers buy 10 serums a day for as long as there are any, so the model knows what the lost
+// reports would have said.
+
+// Sends half a year of it, and returns the records and what's really left.
+fn run_empty(client: TestClient, edit rng: random.Rng) -> (Shelf, Int) {
+  var days = List<ShelfDay>(), left = 0, first_day = date("2026-09-01")
+  while first_day < date("2027-03-01") {
+    last_day = min(days_after(first_day, [2, 6, 6, 29][rng.below(4)]), date("2027-02-28"))
+    is_lost = rng.below(if left == 0 { 3 } else { 12 }) == 0
+    var total = 0
+    for day in first_day.through(last_day) {
+      shipped = if rng.below(40) == 0 { [5, 100, 900][rng.below(3)] } else { 0 }
+      if shipped > 0 {
+        expect ship(client, "{day}", "hanoi", "{day}", [("SERUM", shipped)]) == 204
+      }
+
+      sold = min(left + shipped, 10)
+      left += shipped - sold
+      total += sold
+      days.push(ShelfDay { day, shipped, sold: if is_lost { none } else { sold } })
+    }
+
+    if not is_lost {
+      expect report(client, "hanoi", "{first_day}", "{last_day}", [("S1", total)]) == 204
+    }
+
+    first_day = days_after(last_day, 1)
+  }
+
+  (Shelf { distributor: "hanoi", item: "SERUM", opening_stock: 0, days }, left)
+}
+
+test "missing days never sell more than was there, so those with an empty shelf cost no stock" {
+  set_time_limit(2m)
+  var had_goods = Set<Bool>()
+  for seed in 0..40 {
+    var rng = random.new(seed)
+    with_catalog(ann => {
+      (shelf, left) = run_empty(ann, edit rng)
+      reply = ann.get("/markets/VN/sell-through")
+      missing = shelf.days.filter(each => each.sold is none)
+      most = missing.map(each => shelf.through(each.day).held()).max() else return
+      if reply.json_at("summary.stock") == "null" { return }
+
+      expect reply.int_at("summary.estimated_sold") <= most
+      if most == 0 { expect reply.int_at("summary.stock") == left }
+      had_goods.add(most > 0)
+    })
+  }
+
+  // The seeds have to reach both kinds of gap.
+  expect had_goods.size == 2
+}
