@@ -12,6 +12,7 @@
 6. Nobody sees or changes the figures without an account.
 7. An item that was out of stock, with no recent sales, is never shown as unsold or flagged while no report covers a day since it was shipped.
 8. A report that really shows no sales still counts as zero.
+9. Missing days are never estimated to have sold goods that the records show weren't there.
 
 ## Other rules
 ### Settled by the owner
@@ -28,6 +29,7 @@
 - Gift sets are spread across months before they're unpacked, so a set's items fall in one month.
 - A report is complete for its days: a product that it leaves out sold nothing, and `"lines": []` says that nothing was sold at all.
 - A month's missing days are estimated for each item, at the daily rate of the nearest months whose reports cover at least as many days, rounded up. An item that sold nothing in those months gets an estimate of 0, unless it was out of stock and has been shipped since the last report, as README.md describes.
+- That estimate stops at what was left on the month's last missing day: the supply until then, less the reported sales and earlier estimates. So a gap before a launch, or while an item was sold out, sells nothing. There's no such limit if more had been reported sold than supplied, by that day or by the end of the month asked about, since some supply is then unrecorded.
 - A distributor's stock is unknown if over half of all its days are missing, or all of the recent ones are. If it has had any goods, its market's stock is then unknown too, and there's no flag. Even a line of 0 units counts as goods here. A market's stock is also unknown if every one of its distributors' stocks is.
 - Weekly sales are the rate over the recent period's reported days, worked out for each distributor and then added up.
 - Each item's stock at each distributor stops at zero, so one that's oversold doesn't hide another's stock.

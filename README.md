@@ -48,7 +48,7 @@ Each runs to the end of `?month=`, or else of last month. The *recent period* is
 | `growth` | What a rise in shipments is: `real`, `restocking` or `stock_piling_up`. Otherwise `no_growth` or `not_enough_reports` |
 | `coverage_percent` | How much of the recent period the least complete distributor has reported. A flag needs 80 |
 | `supplied` | Opening stock and shipments |
-| `reported_sold`, `estimated_sold` | Sales on the days that reports cover, and an estimate for the rest |
+| `reported_sold`, `estimated_sold` | Sales on the days that reports cover, and an estimate for the rest, which stops at the goods that were there to sell |
 | `oversold` | Reported sales of items beyond their supply |
 | `stock`, `share_sold_percent` | What's left after both kinds of sales, and the share of the supply that has gone |
 | `weekly_sales`, `weeks_of_stock` | The recent rate of sale, and how long the stock would last. The weeks are null if nothing is selling |
@@ -93,7 +93,8 @@ Reports and months:
 
 An item at a distributor:
 - All that was loaded as supplied or reported sold is counted, and no item is left out.
-- Missing days don't count in the weekly rate. Their estimate isn't zero if the item sold in every month that has a report, and nothing is estimated if no day is missing. Stock is what's left after that estimate too. The estimate's exact size is only tested.
+- Missing days don't count in the weekly rate. Nothing is estimated if no day is missing, and stock is what's left after the estimate too.
+- Given what was shipped and sold after each month's last missing day, the estimate is no more than the most that the records had on the shelf on one of those days. It isn't zero if they had any, and the item sold in every month that has a report. Where more was reported sold than supplied, the shelf sets no limit. The estimate's exact size is only tested.
 - Given how much of it was shipped after the last reported day, its stock is unknown under the three conditions above. Otherwise it's only unknown if over half of all days are missing, or all of the recent ones. Stock with no recent sales is only shown if the records have some of it there on the last reported day.
 - Its trend has the shipments and sales of the last three months, and of the three before them.
 
@@ -109,7 +110,7 @@ A summary, given its distributors and its market's limits:
 
 ### Only tested
 No proof sees the SQL or the JSON. A day-by-day model (src/model.tests) has to match every figure in the three routes' replies, on drawn markets, gift sets, lost reports and corrections. That and the example tests cover:
-- Saving and loading rows, which includes finding a market's distributors, which of them still trade, each one's gift sets, and what was shipped after its last report.
+- Saving and loading rows, which includes finding a market's distributors, which of them still trade, each one's gift sets, what was shipped after its last report, and what came after each month's last missing day.
 - Which month gets which units, grouping the monthly table, the list of missing reports, and a trend's percentages.
 - Giving each summary the right distributors, item and limits, and putting it in the reply.
 - Repeated and simultaneous requests, the limits on a request, and who may call each route.

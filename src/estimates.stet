@@ -1,9 +1,73 @@
 // Estimates what was sold on days that no report covers, so that they don't count as zero.
 import ./history { Entry }
 
-// Returns the sales on the missing days of `months[at]`. They're taken to run at the daily rate of
-// the nearest months whose reports cover at least as many days, rounded up.
-pub fn unreported_sales(months: [Entry], at: Size) -> Size? {
+// All that had been supplied by the last missing day of `months[at]`, less the sales that had been
+// reported by then.
+spec fn held_in_gap(opening_stock: Int, months: [Entry], at: Int) -> Int {
+  opening_stock
+    + months[..at].sum(month => month.shipped - month.sold)
+    + (months[at].shipped - months[at].shipped_after_gap)
+    - (months[at].sold - months[at].sold_after_gap)
+}
+
+spec fn has_gap(month: Entry) -> Bool { month.days.reported < month.days.expected }
+
+// Whether there were that many `units` to sell on some missing day, as far as the records can say.
+pub spec fn fits_supply(units: Int, opening_stock: Int, months: [Entry]) -> Bool {
+  units == 0 or any at, month in months {
+    has_gap(month) and not (0 <= held_in_gap(opening_stock, months, at) < units)
+  }
+}
+
+// Whether there's a missing day on which the records don't show an empty shelf.
+pub spec fn had_goods_in_gap(opening_stock: Int, months: [Entry], is_oversold: Bool) -> Bool {
+  any at, month in months {
+    has_gap(month) and (is_oversold or held_in_gap(opening_stock, months, at) != 0)
+  }
+}
+
+spec fn sold_whenever_reported(months: [Entry]) -> Bool {
+  every month in months { month.days.reported == 0 or month.sold > 0 }
+}
+
+// Returns one item's sales on each month's missing days, which stop when its shelf is empty. If
+// more has been reported sold than supplied, by then or in all, the records can't say when that is.
+pub fn by_month(opening_stock: Size, months: [Entry], is_oversold: Bool) -> List<Size> {
+  claim result.size == months.size
+  claim every at, month in months { has_gap(month) or result[at] == 0 }
+  claim is_oversold or fits_supply(result.sum(), opening_stock, months)
+  claim if sold_whenever_reported(months) and had_goods_in_gap(opening_stock, months, is_oversold) {
+    result.sum() > 0
+  }
+
+  var unreported = List<Size>(), held: Int = opening_stock, estimated = 0
+  for at, month in months {
+    invariant unreported.size == at and estimated == unreported.sum() and estimated >= 0
+    invariant held == opening_stock + months[..at].sum(each => each.shipped - each.sold)
+    invariant every before in 0..at { has_gap(months[before]) or unreported[before] == 0 }
+    invariant is_oversold or fits_supply(estimated, opening_stock, months)
+    invariant if sold_whenever_reported(months) and estimated == 0 {
+      every before in 0..at {
+        if has_gap(months[before]) {
+          not is_oversold and held_in_gap(opening_stock, months, before) == 0
+        }
+      }
+    }
+
+    held += month.shipped - month.sold
+    in_gap = held - month.shipped_after_gap + month.sold_after_gap
+    demand = unreported_sales(months, at) else panic("more days are reported than missing")
+    units = if is_oversold or in_gap < 0 { demand } else { min(demand, max(in_gap - estimated, 0)) }
+    unreported.push(units)
+    estimated += units
+  }
+
+  unreported
+}
+
+// Returns the sales on the missing days of `months[at]`, if stock lasted. They're taken to run at
+// the daily rate of the nearest months whose reports cover at least as many days, rounded up.
+fn unreported_sales(months: [Entry], at: Size) -> Size? {
   require at < months.size
   spec gap = months[at].days.expected - months[at].days.reported
 

@@ -9,16 +9,43 @@ pub data Days { expected: Size, reported: Size } where reported <= expected
 pub fn Days.missing(self) -> Size { @expected - @reported }
 
 // One month of one item, or of all items. `sold` only covers the days that were reported.
-pub data Entry { days: Days, shipped: Size, sold: Size }
+pub data Entry {
+  days: Days,
+  shipped: Size,
+  sold: Size,
 
-pub data Month { month: YearMonth, days: Days, shipped: ItemUnits, sold: ItemUnits }
+  // The parts of those that came after the month's last missing day, if it has one.
+  shipped_after_gap: Size = 0,
+  sold_after_gap: Size = 0,
+}
+
+pub data Month {
+  month: YearMonth,
+  days: Days,
+  shipped: ItemUnits = Map(),
+  sold: ItemUnits = Map(),
+  shipped_after_gap: ItemUnits = Map(),
+  sold_after_gap: ItemUnits = Map(),
+}
 
 pub fn Month.of_item(self, item: Str) -> Entry {
-  Entry { days: @days, shipped: units_of(@shipped, item), sold: units_of(@sold, item) }
+  Entry {
+    days: @days,
+    shipped: units_of(@shipped, item),
+    sold: units_of(@sold, item),
+    shipped_after_gap: units_of(@shipped_after_gap, item),
+    sold_after_gap: units_of(@sold_after_gap, item),
+  }
 }
 
 pub fn Month.of_all_items(self) -> Entry {
-  Entry { days: @days, shipped: @shipped.values().sum(), sold: @sold.values().sum() }
+  Entry {
+    days: @days,
+    shipped: @shipped.values().sum(),
+    sold: @sold.values().sum(),
+    shipped_after_gap: @shipped_after_gap.values().sum(),
+    sold_after_gap: @sold_after_gap.values().sum(),
+  }
 }
 
 // It runs up to the month that was asked about.
@@ -89,7 +116,5 @@ pub fn empty_months(trading: Period, reports: [Period]) -> List<Month> {
   trading.months().map(month => Month {
     month,
     days: Days { expected: trading.days_in(month), reported: periods.days_in(reports, month) },
-    shipped: ItemUnits(),
-    sold: ItemUnits(),
   })
 }

@@ -1,6 +1,6 @@
 // Reads distributors' histories from the database.
 import sql { Row }
-import time { YearMonth }
+import time { Date, YearMonth }
 import server/db { Tx }
 import ./access { Manager }
 import ./distributors { Distributor }
@@ -31,8 +31,8 @@ fn history_of(
     where distributor = {distributor.code} and first_day <= {last_day} order by first_day
     """)
 
-  months = months_of(manager, edit tx, distributor.code, trading, reports)
   missing = trading.gaps(reports)
+  months = months_of(manager, edit tx, distributor.code, trading, reports, missing)
   History {
     distributor: distributor.code,
     is_trading: last_day == through.last_day(),
@@ -52,14 +52,16 @@ fn months_of(
   distributor: Str,
   trading: Period,
   reports: [Period],
+  missing: [Period],
 ) -> List<Month> {
   claim if succeeds {
     history.counts_reported_days(result, reports, trading.last_day.year_month())
   }
 
   var months = history.empty_months(trading, reports)
-  add_shipments(manager, edit tx, distributor, trading.last_day.year_month(), edit months)
-  add_sales(manager, edit tx, distributor, trading.last_day.year_month(), edit months)
+  (through, gap_ends) = (trading.last_day.year_month(), periods.last_days_by_month(missing))
+  add_shipments(manager, edit tx, distributor, through, gap_ends, edit months)
+  add_sales(manager, edit tx, distributor, through, gap_ends, edit months)
   months
 }
 
@@ -90,28 +92,34 @@ spec fn keeps_days(months: [Month], before: [Month]) -> Bool {
   }
 }
 
-data Shipped is Row { month: YearMonth, item: Text, units: Int }
+data Shipped is Row { month: YearMonth, item: Text, units: Int, after_gap: Int? }
 
+// `gap_ends` has the last missing day of each month that has any.
 fn add_shipments(
   manager: Manager,
   edit tx: Tx,
   distributor: Str,
   through: YearMonth,
+  gap_ends: [Date],
   edit months: List<Month>,
 ) {
   claim keeps_days(months, old months)
 
   rows = tx.all<Shipped>("""
-    select to_char(shipped_on, 'YYYY-MM') as month, item, sum(units)::bigint as units
+    select to_char(shipped_on, 'YYYY-MM') as month, item, sum(units)::bigint as units,
+      (sum(units) filter (where shipped_on > gap_end))::bigint as after_gap
     from {access.shipments(manager)} join {access.shipment_lines(manager)} on shipment_line.shipment = reference
+      left join unnest({gap_ends}::date[]) gap_end on to_char(gap_end, 'YYYY-MM') = to_char(shipped_on, 'YYYY-MM')
     where distributor = {distributor} and shipped_on <= {through.last_day()} group by 1, 2
     """)
   for row in rows {
-    months[position_of(row.month, months)].shipped[row.item] = row.units
+    edit month = months[position_of(row.month, months)]
+    month.shipped[row.item] = row.units
+    if row.after_gap is some(units) { month.shipped_after_gap[row.item] = units }
   }
 }
 
-data Sold is Row { month: YearMonth, product: Text, units: Size }
+data Sold is Row { month: YearMonth, product: Text, units: Size, after_gap: Size? }
 
 // Gift sets were spread before they're unpacked here, so a set's items all fall in the same month.
 fn add_sales(
@@ -119,12 +127,16 @@ fn add_sales(
   edit tx: Tx,
   distributor: Str,
   through: YearMonth,
+  gap_ends: [Date],
   edit months: List<Month>,
 ) {
   claim keeps_days(months, old months)
 
   rows = tx.all<Sold>("""
-    select month, product, sum(units)::bigint as units from {access.sales(manager)}
+    select month, product, sum(units)::bigint as units,
+      (sum(units) filter (where first_day > gap_end))::bigint as after_gap
+    from {access.sales(manager)}
+      left join unnest({gap_ends}::date[]) gap_end on to_char(gap_end, 'YYYY-MM') = month
     where distributor = {distributor} and month <= {through} group by month, product
     """)
   codes = Set.of(rows.map(row => row.product)).keys()
@@ -132,5 +144,8 @@ fn add_sales(
   for row in rows {
     edit month = months[position_of(row.month, months)]
     gift_sets.unpack(edit month.sold, contents[row.product], row.units)
+    if row.after_gap is some(units) {
+      gift_sets.unpack(edit month.sold_after_gap, contents[row.product], units)
+    }
   }
 }

@@ -9,6 +9,8 @@
 // - A missing report is read as zero sales. `history.empty_months` claims that its days don't count
 //   as reported, and monthly.stet, estimates.stet, stock.stet and summaries.stet that it leaves a
 //   figure unknown or estimated.
+// - A missing report is estimated to have sold goods that weren't there. `stock.position` claims
+//   that it isn't, and loading.tests checks that against shelves that run empty.
 // - An item that was out of stock, with no recent sales, is shown as unsold before a report covers
 //   a day since it was shipped. `stock.position` claims that it's unknown, and loading.tests checks
 //   each summary against a model.

@@ -140,7 +140,8 @@ fn Distributor.has_known_stock(self, through: YearMonth) -> Bool {
   2 * missing <= owed.size and @reported_in(period(through, 0)) > 0
 }
 
-fn estimate(months: [Month], of: Month) -> Int {
+// What its missing days would have sold, if stock had lasted.
+fn demand(months: [Month], of: Month) -> Int {
   missing = of.owed_days - of.reported_days
   if missing == 0 { return 0 }
   for distance in 0..months.size {
@@ -154,11 +155,40 @@ fn estimate(months: [Month], of: Month) -> Int {
   0
 }
 
-fn flow(months: [Month], days: [Date]) -> Flow {
+// What the records leave of an item at the end of a day that no report covers.
+fn Records.held(self, at: Distributor, item: Text, day: Date) -> Int {
+  sold = at.reports.filter(report => report.last_day < day).sum(report => {
+    report.lines.map((code, units) => units * units_of(at.products[code], [item])).sum()
+  })
+
+  units_of(at.opening_stock, [item]) + @shipped(at, [item], each => each <= day) - sold
+}
+
+// The sales on each month's missing days.
+fn Records.estimates(
+  self,
+  at: Distributor,
+  item: Text,
+  months: [Month],
+  is_oversold: Bool,
+) -> Map<YearMonth, Int> {
+  var estimates = Map<YearMonth, Int>()
+  for each in months {
+    missing = days_of(each.month).filter(day => at.trades_on(day) and not at.has_reported(day))
+    held = @held(at, item, missing.last() else continue)
+    left = max(held - estimates.values().sum(), 0)
+    runs_out = not is_oversold and held >= 0 and left < demand(months, each)
+    estimates[each.month] = if runs_out { left } else { demand(months, each) }
+  }
+
+  estimates
+}
+
+fn flow(months: [Month], estimates: Map<YearMonth, Int>, days: [Date]) -> Flow {
   within = months.filter(each => days.has(each.month.first_day()))
   Flow {
     shipped: within.sum(each => each.shipped),
-    sold: within.sum(each => each.sold + estimate(months, each)),
+    sold: within.sum(each => each.sold + (estimates.get(each.month) else 0)),
   }
 }
 
@@ -176,18 +206,19 @@ fn Records.shelf(self, at: Distributor, item: Text, through: YearMonth) -> Shelf
 
   awaits_report = unseen >= 1 and supplied - unseen <= reported_sold and sold_lately == 0
   is_known = at.has_known_stock(through) and not awaits_report
+  estimates = @estimates(at, item, months, is_oversold: reported_sold > supplied)
   Shelf {
     supplied,
     reported_sold,
     is_known,
-    estimated_sold: months.sum(each => estimate(months, each)),
+    estimated_sold: estimates.values().sum(),
     weekly_sales: if is_known {
       (70_000 * sold_lately).ceil_div(at.reported_in(recent))
     } else {
       0
     },
-    recent: flow(months, recent),
-    earlier: flow(months, period(through, 1)),
+    recent: flow(months, estimates, recent),
+    earlier: flow(months, estimates, period(through, 1)),
   }
 }
 

@@ -467,6 +467,13 @@ test "a launch isn't estimated to have sold before it was shipped, even in the s
   })
 }
 
+test "goods that are shipped on a month's last missing day are there to sell" {
+  reports = [("01-01", "11-30", 0), ("12-03", "12-09", 0), ("12-17", "12-31", 2200)]
+  with_year([("12-16", 6000)], reports, ann => {
+    expect december(ann, "summary", "estimated_sold stock") == "900 2900"
+  })
+}
+
 test "a gap still counts as sales where the records of supply fall short" {
   // More had been reported sold than supplied by April, which is missing.
   shipments = [("01-01", 2699), ("05-01", 9000)]

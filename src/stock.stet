@@ -83,9 +83,14 @@ pub fn position(opening_stock: Size, months: [Entry], shipped_since_reports: Siz
     estimate.unreported_sold == 0
   }
 
-  // Missing days don't count as zero sales, if the item sold in every month that has a report.
+  // Missing days never sell goods that weren't there, such as those of a later shipment.
+  claim if result.estimate is some(estimate) and result.oversold == 0 {
+    estimates.fits_supply(estimate.unreported_sold, opening_stock, months)
+  }
+
+  // With goods there, they don't count as zero, if the item sold in every month that has a report.
   claim if result.estimate is some(estimate)
-      and months.any(month => month.days.reported < month.days.expected)
+      and estimates.had_goods_in_gap(opening_stock, months, result.oversold > 0)
       and months.all(month => month.days.reported == 0 or month.sold > 0) {
     estimate.unreported_sold > 0
   }
@@ -104,7 +109,11 @@ pub fn position(opening_stock: Size, months: [Entry], shipped_since_reports: Siz
     supplied,
     reported_sold,
     oversold: max(reported_sold - supplied, 0),
-    estimate: if awaits_report { none } else { estimate(supplied - reported_sold, months) },
+    estimate: if awaits_report {
+      none
+    } else {
+      estimate(opening_stock, supplied - reported_sold, months)
+    },
   }
 }
 
@@ -114,16 +123,13 @@ pub fn can_estimate(months: [Entry]) -> Bool {
     and recent(months).any(month => month.days.reported > 0)
 }
 
-fn estimate(unsold_by_reports: Int, months: [Entry]) -> Estimate? {
+fn estimate(opening_stock: Size, unsold_by_reports: Int, months: [Entry]) -> Estimate? {
   claim if result is some(known) { has_flows_of(known, months) }
 
   if not can_estimate(months) { return none }
   weekly_sales = try weekly_rate(recent(months))
 
-  unreported = List.filled_by(months.size, at => {
-    estimates.unreported_sales(months, at) else panic("more days are reported than missing")
-  })
-
+  unreported = estimates.by_month(opening_stock, months, is_oversold: unsold_by_reports < 0)
   prove is_only_for_gaps(unreported, months)
   prove is_only_for_gaps(recent(unreported), recent(months))
   prove is_only_for_gaps(earlier(unreported), earlier(months))

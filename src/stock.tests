@@ -56,7 +56,13 @@ test "at a steady rate of sale, losing reports doesn't change the stock or the r
   patchy = position(opening_stock, reported.map(days => partly(days, Int(daily) * days)), 0)
   whole = position(opening_stock, reported.map(_ => full(Int(daily) * 30)), 0)
   if patchy.estimate is some(estimate) {
-    expect whole.estimate == Estimate { ..estimate, unreported_sold: 0 }
+    expect whole.estimate?.stock == estimate.stock
+    expect whole.estimate?.weekly_sales == estimate.weekly_sales
+
+    // Nor the trend, unless the lost reports were all that showed sales beyond the supply.
+    if whole.oversold == 0 or patchy.oversold > 0 {
+      expect whole.estimate == Estimate { ..estimate, unreported_sold: 0 }
+    }
   }
 }
 
