@@ -1,8 +1,9 @@
 // Who may call the server. Each module's own routes are tested beside it.
 import keys { FakeKeys }
+import tasks
 import server/access_test { Customer }
-import server/scenarios { anonymous, run_command }
-import ./scenes { add_manager, admin, save, server_keys, with_server }
+import server/scenarios { TestClient, anonymous, run_command, wait }
+import ./scenes { add_account, add_manager, admin, save, server_keys, with_server }
 
 with scenarios
 with Keys, KeyChecks = server_keys()
@@ -18,6 +19,27 @@ test "only staff hand out tokens, and a new token ends the last one" {
     bo = add_manager("bo")
     expect admin().post("/accounts/2/token", "").status() == 201
     expect ann.get("/items").status() == 401 and bo.get("/items").status() == 200
+  })
+}
+
+// Sends a request slowly, and ends the token of account 2 before the body is all in.
+fn status_if_ended_midway(client: TestClient, method: Str, path: Str, body: Str) -> Int {
+  (late, ending) = tasks.all(
+    () => client.with_slow_body(1s).call(method, path, body),
+    () => {
+      wait(200ms)
+      admin().post("/accounts/2/token", "")
+    },
+  )
+
+  expect ending.status() == 201
+  late.status()
+}
+
+test "staff whose token is ended can't get another from a request that they'd begun" {
+  with_server(() => {
+    bo = add_account("bo", "staff")
+    expect status_if_ended_midway(bo, "POST", "/accounts/2/token", "\{      }") == 401
   })
 }
 

@@ -23,8 +23,10 @@ fn with_token(name: Str, token: Str) -> TestClient {
 
 pub fn admin() -> TestClient { with_token("admin", admin_token) }
 
-pub fn add_manager(name: Str) -> TestClient {
-  body = json.object().text("name", name).text("role", "manager").finish()
+pub fn add_manager(name: Str) -> TestClient { add_account(name, "manager") }
+
+pub fn add_account(name: Str, role: Str) -> TestClient {
+  body = json.object().text("name", name).text("role", role).finish()
   id = admin().post("/accounts", body).int_at("id")
   with_token(name, admin().post("/accounts/{id}/token", "").text_at("token"))
 }
