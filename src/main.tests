@@ -3,7 +3,7 @@ import keys { FakeKeys }
 import tasks
 import server/access_test { Customer }
 import server/scenarios { TestClient, anonymous, run_command, wait }
-import ./scenes { add_account, add_manager, admin, save, server_keys, with_server }
+import ./scenes { add_account, add_manager, admin, save, server_keys, with_server, with_token }
 
 with scenarios
 with Keys, KeyChecks = server_keys()
@@ -40,6 +40,22 @@ test "staff whose token is ended can't get another from a request that they'd be
   with_server(() => {
     bo = add_account("bo", "staff")
     expect status_if_ended_midway(bo, "POST", "/accounts/2/token", "\{      }") == 401
+  })
+}
+
+// This finds each route by itself, including any that are added later.
+test "no route carries on once its caller's token has ended" {
+  with_server(() => {
+    _ = add_account("bo", "staff")
+    routes = scenarios.served_routes().filter(((_, path)) => path != "/healthz")
+    expect routes.size > 20
+    carried_on = routes.filter(((method, pattern)) => {
+      bo = with_token("bo", admin().post("/accounts/2/token", "").text_at("token"))
+      parts = pattern.split('/').map(part => if part.starts_with(":") { "2" } else { part })
+      status_if_ended_midway(bo, method, parts.join("/"), "\{      }") != 401
+    })
+
+    expect carried_on == []
   })
 }
 
