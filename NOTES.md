@@ -9,7 +9,7 @@
 3. A missing report is never read as zero sales.
 4. No market is flagged unless its reports cover enough of the recent period.
 5. No sale or shipment is counted twice, however often it's sent.
-6. Nobody sees or changes the figures without an account.
+6. Nobody sees or changes the figures without an account, or with a token that has ended, even by a request that was still arriving then.
 7. An item that was out of stock, with no recent sales, is never shown as unsold or flagged while no report covers a day since it was shipped.
 8. A report that really shows no sales still counts as zero.
 9. Missing days are never estimated to have sold goods that the records show weren't there.

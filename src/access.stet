@@ -1,12 +1,15 @@
 // Who is calling, and which rows they may reach. A statement takes each table from one of these
 // functions, which all need a caller, so a public route can't reach any.
 
+import error
 import json { Json }
 import keys
 import sql { Row }
 import server/auth
-import server/http { MaybeStaff, SignedIn, Staff }
+import server/db { Tx }
+import server/http { SignedIn }
 import server/tables
+import server/verbs
 
 // ## Callers
 
@@ -16,31 +19,65 @@ pub Role is Json
 pub Role is Row
 
 // The first migration adds this account, which is staff.
-const admin_id: Str = "1"
+const admin_id = 1
+
+// Whose token a request came with. The admin's has no hash, since it isn't stored.
+pub type Login { account: Int, token_hash: [u8; 32]? }
+
+fn Login.id(self) -> Text { "{@account}" }
 
 data TokenOwner is Row { id: Int, role: Role }
 
 // The admin's token is a setting. Every other is stored, as its hash.
-pub fn sign_in(request: http.SignInRequest, admin_token: keys.Key) -> auth.SignIn<Text> {
+pub fn sign_in(request: http.SignInRequest, admin_token: keys.Key) -> auth.SignIn<Login> {
   proof = auth.verify_key("ADMIN_TOKEN", request.bearer(), admin_token) catch e {
     return auth.key_unavailable(e)
   }
 
   if proof is not none {
-    return auth.by_proof_lookup(proof, _ => :found(copy admin_id, Int(Role.staff)))
+    admin = Login { account: admin_id, token_hash: none }
+    return auth.by_proof_lookup_with_id(proof, _ => :found(admin, Int(Role.staff)), Login.id)
   }
 
-  auth.by_hash(request.bearer(), hash => {
-    owner = Accounts.whole().find_by_token<TokenOwner>("token_hash", hash) else return :unknown
-    :found("{owner.id}", Int(owner.role))
-  })
+  auth.by_hash_with_id(request.bearer(), hash => find_token(hash), Login.id)
+}
+
+fn find_token(hash: [u8; 32]) -> auth.LookupResult<Login> {
+  owner = Accounts.whole().find_by_token<TokenOwner>("token_hash", hash) else return :unknown
+  :found(Login { account: owner.id, token_hash: hash }, Int(owner.role))
+}
+
+// `sign_in` runs before the body is read, and a caller can hold that back until their token has
+// ended. So it's looked up again, in the request's own transaction.
+fn check_token(caller: SignedIn<Login>, edit tx: Tx) {
+  hash = caller.id.token_hash else return
+  own = Accounts.readable(caller.owner())
+  if tx.one<Int>("select id from {own} where token_hash = {hash}") is none { fail error.new(401) }
+}
+
+// Anyone with an account, which includes staff.
+pub check Manager {}
+
+pub Manager is verbs.Caller<Login> {
+  checks = ["current token"]
+  fn admit(take by: SignedIn<Login>, _given: (), edit tx: Tx) -> Manager {
+    check_token(by, edit tx)
+    Manager {}
+  }
+}
+
+pub check Staff { by: http.Staff<Login> }
+
+pub Staff is verbs.Caller<Login> {
+  checks = ["current token"]
+  fn admit(take by: http.Staff<Login>, _given: (), edit tx: Tx) -> Staff {
+    check_token(http.caller_of_staff(by), edit tx)
+    Staff { by }
+  }
 }
 
 // ## Tables
 // The server holds one exporter's data. Its managers share all of it, apart from the accounts.
-
-// Anyone with an account, which includes staff.
-pub type Manager = SignedIn<Text>
 
 pub type Accounts {}
 
@@ -49,8 +86,8 @@ Accounts is tables.OfMember {
   member_column = "id"
 }
 
-pub fn accounts_for_staff(staff: Staff<Text>) -> sql.Writable<Accounts, sql.Everyone> {
-  Accounts.whole().for_staff(staff)
+pub fn accounts_for_staff(staff: Staff) -> sql.Writable<Accounts, sql.Everyone> {
+  Accounts.whole().for_staff(staff.by)
 }
 
 pub type Items {}

@@ -6,11 +6,11 @@ import time { Date }
 import server/db { Page, Tx }
 import server/http
 import server/verbs { Verbs }
-import ./access { Manager }
+import ./access { Login, Manager }
 import ./fields { Code, Day, Name, Paging }
 import ./markets
 
-pub fn add_routes(edit router: http.Router<Text>) {
+pub fn add_routes(edit router: http.Router<Login>) {
   router.read("GET /distributors", list_distributors)
   router.change("PUT /distributors/:code", put_distributor)
   router.change("DELETE /distributors/:code", delete_distributor)

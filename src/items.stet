@@ -4,11 +4,11 @@ import sql { Row }
 import server/db { Page, Tx }
 import server/http
 import server/verbs { Verbs }
-import ./access { Manager }
+import ./access { Login, Manager }
 import ./fields { Code, Name, Paging }
 import ./problems
 
-pub fn add_routes(edit router: http.Router<Text>) {
+pub fn add_routes(edit router: http.Router<Login>) {
   router.read("GET /items", list_items)
   router.change("PUT /items/:sku", put_item)
   router.change("DELETE /items/:sku", delete_item)

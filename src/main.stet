@@ -22,6 +22,8 @@
 //   constraint refuses a second report for any of a distributor's days.
 // - Someone without an account sees or changes the figures. A statement can only name a table
 //   through access.stet, whose functions need a caller, and main.tests tries each route.
+// - A token is used after it has ended. Those callers are only made by looking it up again in the
+//   request's transaction, and package.stet allows no others.
 
 import cores
 import keys
@@ -30,7 +32,7 @@ import system
 import server/config
 import server/db { Db, Tx }
 import server/http
-import ./access { Role }
+import ./access { Login, Role }
 import ./accounts
 import ./database
 import ./distributors
@@ -42,7 +44,7 @@ import ./reports
 import ./sell_through
 import ./shipments
 
-fn add_routes(edit router: http.Router<Text>) {
+fn add_routes(edit router: http.Router<Login>) {
   accounts.add_routes(edit router)
   items.add_routes(edit router)
   markets.add_routes(edit router)

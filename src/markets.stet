@@ -4,11 +4,11 @@ import sql { Row }
 import server/db { Page, Tx }
 import server/http
 import server/verbs { Verbs }
-import ./access { Manager }
+import ./access { Login, Manager }
 import ./fields { Code, Name, Paging }
 import ./flags { Limits, WeekLimit }
 
-pub fn add_routes(edit router: http.Router<Text>) {
+pub fn add_routes(edit router: http.Router<Login>) {
   router.read("GET /markets", list_markets)
   router.change("PUT /markets/:code", put_market)
   router.change("DELETE /markets/:code", delete_market)

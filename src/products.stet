@@ -5,14 +5,14 @@ import sql { Row }
 import server/db { Page, Tx }
 import server/http { WithSlashes }
 import server/verbs { Verbs }
-import ./access { Manager }
+import ./access { Login, Manager }
 import ./distributors
 import ./fields { Code, Paging }
 import ./gift_sets { Content }
 import ./items
 import ./problems
 
-pub fn add_routes(edit router: http.Router<Text>) {
+pub fn add_routes(edit router: http.Router<Login>) {
   router.query("GET /distributors/:distributor/products", list_products)
   router.change("PUT /distributors/:distributor/products/:code*", put_product)
   router.change("DELETE /distributors/:distributor/products/:code*", delete_product)

@@ -7,14 +7,14 @@ import time { Date, YearMonth }
 import server/db { Page, Tx }
 import server/http
 import server/verbs { Verbs }
-import ./access { Manager }
+import ./access { Login, Manager }
 import ./distributors
 import ./fields { Code, Day, Paging, Units }
 import ./periods { Period }
 import ./products { ProductCode }
 import ./spreading { MonthShare }
 
-pub fn add_routes(edit router: http.Router<Text>) {
+pub fn add_routes(edit router: http.Router<Login>) {
   router.query("GET /distributors/:distributor/reports", list_reports)
   router.query("GET /distributors/:distributor/reports/:first_day", show_report)
   router.change("PUT /distributors/:distributor/reports/:first_day", put_report)

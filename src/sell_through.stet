@@ -6,7 +6,7 @@ import time { YearMonth }
 import server/db { Tx }
 import server/http
 import server/verbs { Verbs }
-import ./access { Manager }
+import ./access { Login, Manager }
 import ./fields { Code, Paging }
 import ./items
 import ./loading
@@ -15,7 +15,7 @@ import ./monthly { MonthRow }
 import ./periods { Period }
 import ./summaries { Summary }
 
-pub fn add_routes(edit router: http.Router<Text>) {
+pub fn add_routes(edit router: http.Router<Login>) {
   // A long history of thousands of items takes more than a request's usual share.
   router.with(http.Options { cpu: 10s, memory: 1 << 30, time_limit: 2m }, group => {
     group.query("GET /sell-through", list_markets)

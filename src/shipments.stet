@@ -6,12 +6,12 @@ import time { Date }
 import server/db { Page, Tx }
 import server/http
 import server/verbs { Verbs }
-import ./access { Manager }
+import ./access { Login, Manager }
 import ./distributors
 import ./fields { Code, Day, Paging, Units }
 import ./items
 
-pub fn add_routes(edit router: http.Router<Text>) {
+pub fn add_routes(edit router: http.Router<Login>) {
   router.read("GET /shipments", list_shipments)
   router.query("GET /shipments/:reference", show_shipment)
   router.change("PUT /shipments/:reference", put_shipment)
