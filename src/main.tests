@@ -22,6 +22,13 @@ test "only staff hand out tokens, and a new token ends the last one" {
   })
 }
 
+test "staff can't get a token for the admin, which only ADMIN_TOKEN is" {
+  with_server(() => {
+    expect add_account("bo", "staff").post("/accounts/1/token", "").status() == 409
+    expect admin().get("/accounts").status() == 200
+  })
+}
+
 // Sends a request slowly, and ends the token of account 2 before the body is all in.
 fn status_if_ended_midway(client: TestClient, method: Str, path: Str, body: Str) -> Int {
   (late, ending) = tasks.all(
