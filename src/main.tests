@@ -29,6 +29,22 @@ test "staff can't get a token for the admin, which only ADMIN_TOKEN is" {
   })
 }
 
+test "whoever asks for a new token, each account is left with exactly one that works" {
+  with_server(() => {
+    holders = [admin(), add_manager("ann"), add_account("bo", "staff")]
+    (asker, at) = (each(0..holders.size), each(0..holders.size))
+    reply = holders[asker].post("/accounts/{at + 1}/token", "")
+    is_replaced = reply.status() == 201
+    for other, holder in holders {
+      expect holder.get("/items").status() == if is_replaced and other == at { 401 } else { 200 }
+    }
+
+    if is_replaced {
+      expect with_token("new", reply.text_at("token")).get("/items").status() == 200
+    }
+  })
+}
+
 // Sends a request slowly, and ends the token of account 2 before the body is all in.
 fn status_if_ended_midway(client: TestClient, method: Str, path: Str, body: Str) -> Int {
   (late, ending) = tasks.all(
