@@ -79,7 +79,7 @@ A `PUT` adds a record or replaces all of it, so it's safe to repeat, and is how 
 
 Each but opening stock can be removed by `DELETE`, unless it's in use, and listed by a `GET` without the path's last part. Opening stock, a report and a shipment can be read at their own paths. Lists and `/sell-through` take `?limit=` and `?after=`, which is the last page's `next`.
 
-Every route but `/healthz` needs a bearer token, and all managers share all of the data. Staff, such as the admin, list accounts by `GET /accounts`, and add one by `POST /accounts` with a `name` and a `role` (`manager` or `staff`). `POST /accounts/:id/token` gives it a token, and ends its last one.
+Every route but `/healthz` needs a bearer token, and all managers share all of the data. Staff, such as the admin, list accounts by `GET /accounts`, and add one by `POST /accounts` with a `name` and a `role` (`manager` or `staff`). `POST /accounts/:id/token` gives it a token, and ends its last one. That's refused for the admin, whose only token is `ADMIN_TOKEN`.
 
 ## How sure it is
 ### Proved

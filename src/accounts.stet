@@ -33,7 +33,8 @@ fn add_account(staff: Staff, edit tx: Tx, new: NewAccount) -> Created<Added> {
     """)))
 }
 
-// The account's last token stops working. `must_change` fails with 404 if no row matches.
+// The account's last token stops working. `must_change` fails with 404 if no row matches, and a
+// constraint refuses the admin's.
 fn replace_token(staff: Staff, edit tx: Tx, id: Int) -> http.Response {
   token = auth.new_token()
   tx.must_change(

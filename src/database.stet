@@ -137,5 +137,14 @@ pub Migrations is db.Schema {
           add check (short_below_weeks between 0 and overstocked_above_weeks)
         """,
     ),
+    // The admin's token is a setting, so a stored one would be a second way in.
+    db.step(
+      "keep_admin_token_unstored",
+      """
+        update account set token_hash = null where id = 1;
+        alter table account
+          add constraint admin_token_unstored check (id <> 1 or token_hash is null)
+        """,
+    ).ignorable(),
   ]
 }

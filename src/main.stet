@@ -24,6 +24,7 @@
 //   through access.stet, whose functions need a caller, and main.tests tries each route.
 // - A token is used after it has ended. Those callers are only made by looking it up again in the
 //   request's transaction, and package.stet allows no others.
+// - The admin has a token besides ADMIN_TOKEN. A constraint refuses to store one.
 
 import cores
 import keys

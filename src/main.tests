@@ -1,8 +1,11 @@
 // Who may call the server. Each module's own routes are tested beside it.
 import keys { FakeKeys }
+import sql
 import tasks
 import server/access_test { Customer }
+import server/db { Schema }
 import server/scenarios { TestClient, anonymous, run_command, wait }
+import server/test_db
 import ./scenes { add_account, add_manager, admin, save, server_keys, with_server, with_token }
 
 with scenarios
@@ -42,6 +45,17 @@ test "whoever asks for a new token, each account is left with exactly one that w
     if is_replaced {
       expect with_token("new", reply.text_at("token")).get("/items").status() == 200
     }
+  })
+}
+
+test "an upgrade ends a token that was stored for the admin, and no other" {
+  inserts: List<Sql> = [
+    "update account set token_hash = sha256('the old second token')",
+    "insert into account values (2, 'bo', 'staff', sha256('the token that bo has'))",
+  ]
+  test_db.run(main, database.Migrations.steps[..12], inserts: inserts, () => {
+    expect with_token("admin", "the old second token").get("/items").status() == 401
+    expect with_token("bo", "the token that bo has").get("/items").status() == 200
   })
 }
 

@@ -38,6 +38,8 @@ fn explained(failure: error.Error) -> error.Error {
   match failure.cause {
     :duplicate("day_reported_once") =>
       error.conflict("Another report already covers some of these days.", code: "overlap")
+    :constraint("admin_token_unstored") =>
+      error.conflict("To replace the admin's token, set ADMIN_TOKEN and restart.", code: "admin")
     :foreign_key(_) => error.conflict("Other records refer to this.", code: "in_use")
     else => failure
   }
