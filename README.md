@@ -96,13 +96,13 @@ An item at a distributor:
 - Missing days don't count in the weekly rate. Nothing is estimated if no day is missing, and stock is what's left after the estimate too.
 - Given what was shipped and sold after each month's last missing day, the estimate is no more than the most that the records had on the shelf on one of those days. It isn't zero if they had any, and the item sold in every month that has a report. Where more was reported sold than supplied, the shelf sets no limit. The estimate's exact size is only tested.
 - Given how much of it was shipped after the last reported day, its stock is unknown under the three conditions above. Otherwise it's only unknown if over half of all days are missing, or all of the recent ones. Stock with no recent sales is only shown if the records have some of it there on the last reported day.
-- Its trend has the shipments and sales of the last three months, and of the three before them.
+- Its trend has the shipments and sales of the last three months, and of the three before them. If no earlier day is missing, it has all of the estimate too.
 
 A summary, given its distributors and its market's limits:
 - Supply, sales, oversold units, stock, weekly sales and both periods of the trend are the sums over its items and distributors. The share sold and the weeks of stock follow from those.
 - Stock, estimated sales and weekly sales are null just when an item's stock is unknown, or no distributor has enough reports to know its own. The share sold and the weeks are then null too. `reported_sold` is null just when there's no report at all.
-- It's flagged just when its stock is known and every distributor has reported 80% of the recent period. `coverage_percent` reaches 80 just when they all have. Unless it's oversold, the flag follows the weeks that are shown and the limits.
-- Growth is judged, and a trend shown, just when they also have 80% of the period before. The verdict follows the rule in NOTES.md. Growth isn't called real unless sales rose, or piling up unless more was shipped than sold.
+- It's flagged just when its stock is known and every distributor has reported 80% of the recent period. `coverage_percent` reaches 80 just when they all have. It's `oversold` just when its reported sales pass its supply, and otherwise the flag follows the stock and the weeks that are shown, and the limits.
+- Growth is judged, and a trend shown, just when they also have 80% of the period before. The verdict follows from the trend and the status that are shown, by the rule in NOTES.md. Growth isn't called real unless sales rose, or piling up unless more was shipped than sold.
 
 ### Checked as it runs
 - By the database, on every write: no day is in two of a distributor's reports, and no shipment or report falls outside its distributor's days.
@@ -112,6 +112,7 @@ A summary, given its distributors and its market's limits:
 No proof sees the SQL or the JSON. A day-by-day model (src/model.tests) has to match every figure in the three routes' replies, on drawn markets, gift sets, lost reports and corrections. That and the example tests cover:
 - Saving and loading rows, which includes finding a market's distributors, which of them still trade, each one's gift sets, what was shipped after its last report, and what came after each month's last missing day.
 - Which month gets which units, grouping the monthly table, the list of missing reports, and a trend's percentages.
+- Passing each item's months to its calculation, and its stock, rate and trend on to the summary.
 - Giving each summary the right distributors, item and limits, and putting it in the reply.
 - Repeated and simultaneous requests, the limits on a request, and who may call each route.
 

@@ -46,6 +46,14 @@ spec fn has_flows_of(estimate: Estimate, months: [Entry]) -> Bool {
     and is_flow_of(estimate.earlier, months[start..middle])
 }
 
+// Whether the flows have all of the estimated sales, if no day before their months is missing.
+spec fn has_estimate_in_flows(estimate: Estimate, months: [Entry]) -> Bool {
+  start = max(months.size - 6, 0)
+  months[..start].any(month => month.days.reported < month.days.expected)
+    or estimate.earlier.sold + estimate.recent.sold
+      == months[start..].sum(month => month.sold) + estimate.unreported_sold
+}
+
 // The position of one item at one distributor, from all of its months. `shipped_since_reports` is
 // the part of their shipments that came after the last reported day.
 pub fn position(opening_stock: Size, months: [Entry], shipped_since_reports: Size) -> Position {
@@ -97,6 +105,7 @@ pub fn position(opening_stock: Size, months: [Entry], shipped_since_reports: Siz
 
   // The trend is of the last three months and the three before them. Opening stock is in neither.
   claim if result.estimate is some(estimate) { has_flows_of(estimate, months) }
+  claim if result.estimate is some(estimate) { has_estimate_in_flows(estimate, months) }
 
   supplied = opening_stock + months.sum(month => month.shipped)
   reported_sold = months.sum(month => month.sold)
@@ -125,6 +134,7 @@ pub fn can_estimate(months: [Entry]) -> Bool {
 
 fn estimate(opening_stock: Size, unsold_by_reports: Int, months: [Entry]) -> Estimate? {
   claim if result is some(known) { has_flows_of(known, months) }
+  claim if result is some(known) { has_estimate_in_flows(known, months) }
 
   if not can_estimate(months) { return none }
   weekly_sales = try weekly_rate(recent(months))
@@ -133,6 +143,14 @@ fn estimate(opening_stock: Size, unsold_by_reports: Int, months: [Entry]) -> Est
   prove is_only_for_gaps(unreported, months)
   prove is_only_for_gaps(recent(unreported), recent(months))
   prove is_only_for_gaps(earlier(unreported), earlier(months))
+  spec start = max(months.size - 6, 0)
+  prove is_only_for_gaps(unreported[..start], months[..start])
+  prove months[..start].any(month => month.days.reported < month.days.expected)
+    or unreported[..start].sum() == 0
+  prove unreported.sum()
+    == unreported[..start].sum() + earlier(unreported).sum() + recent(unreported).sum()
+  prove months[start..].sum(month => month.sold)
+    == earlier(months).sum(month => month.sold) + recent(months).sum(month => month.sold)
   Estimate {
     unreported_sold: unreported.sum(),
     stock: max(unsold_by_reports - unreported.sum(), 0),
@@ -175,6 +193,7 @@ spec fn is_only_for_gaps(unreported: [Size], months: [Entry]) -> Bool {
 
 fn flow(months: [Entry], unreported: [Size]) -> Flow {
   claim if is_only_for_gaps(unreported, months) { is_flow_of(result, months) }
+  claim result.sold == months.sum(month => month.sold) + unreported.sum()
 
   Flow {
     shipped: months.sum(month => month.shipped),

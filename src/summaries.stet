@@ -190,6 +190,20 @@ spec fn is_trend_of(trend: Trend, parts: [Position]) -> Bool {
     and trend.sold.recent == parts.sum(part => part.estimate?.recent.sold else 0)
 }
 
+// The rule for growth, as a manager would check it against a summary.
+spec fn verdict_on(trend: Trend, status: Status) -> Growth {
+  (shipped, sold) = (trend.shipped, trend.sold)
+  if shipped.recent <= shipped.earlier or 10 * shipped.recent < 11 * shipped.earlier {
+    :no_growth
+  } else if 2 * (sold.recent - sold.earlier) >= shipped.recent - shipped.earlier {
+    :real
+  } else if shipped.recent <= sold.recent or status is :running_short | :oversold {
+    :restocking
+  } else {
+    :stock_piling_up
+  }
+}
+
 // Sums up one item in `books`, or else all of them.
 pub fn summarize(books: [Book], item: Str?, limits: Limits) -> Summary {
   spec parts = parts_of(books, item)
@@ -240,6 +254,17 @@ pub fn summarize(books: [Book], item: Str?, limits: Limits) -> Summary {
     (result.status == :overstocked) == (weeks.units > 10 * limits.overstocked_above_weeks)
       and (result.status == :running_short) == (weeks.units < 10 * limits.short_below_weeks)
   }
+
+  // So does every other status and the verdict on growth, from the figures beside them.
+  claim if result.status != :not_enough_reports {
+    (result.status == :oversold) == (parts.sum(part => part.reported_sold) > result.supplied)
+  }
+
+  claim if result.weeks_of_stock is none and result.status is not :not_enough_reports | :oversold {
+    result.status == if result.stock == 0 { :inactive } else { :overstocked }
+  }
+
+  claim if result.trend is some(shown) { result.growth == verdict_on(shown, result.status) }
 
   // The coverage that's shown reaches 80% just when the reports are enough for a flag.
   claim (result.coverage_percent is some(percent) and percent >= 80) == is_covered
