@@ -45,6 +45,8 @@ pub fn by_month(opening_stock: Size, months: [Entry], is_oversold: Bool) -> List
     invariant unreported.size == at and estimated == unreported.sum() and estimated >= 0
     invariant held == opening_stock + months[..at].sum(each => each.shipped - each.sold)
     invariant every before in 0..at { has_gap(months[before]) or unreported[before] == 0 }
+
+    // The total only grows as far as what's held in the gap that adds to it.
     invariant is_oversold or fits_supply(estimated, opening_stock, months)
     invariant if sold_whenever_reported(months) and estimated == 0 {
       every before in 0..at {
