@@ -2,6 +2,10 @@
 
 ## Open questions
 - **Should an item that's only estimated to have sold out count as out of stock?** Today it doesn't: rule 7 goes by reported sales, as the owner's three conditions in README.md do. Say that 100 were supplied, 95 were reported sold, and an old missing report is estimated at 5. Its stock shows as 0, yet a new shipment after the last report shows as unsold, and can be `overstocked`.
+- **Should weekly sales leave out the days when there was nothing to sell?** Today they don't. An item that's launched on 18 December with 5,000 units, and sells 100 a day, has 5 weeks left. Its sales are averaged over all 92 days, so it shows 33.8 weeks, `overstocked` and `stock_piling_up`. Counting only days with stock would show `running_short`, but would let a few days set the rate.
+- **Should an item that's oversold count as out of stock while its reports are missing?** Today it doesn't: some supply is taken to be unrecorded, so rule 9 sets no limit, and the gap is estimated in full. If it was only one unit over, that estimate comes out of its next shipment. The alternative is to estimate nothing, which reads the gap as zero sales whenever an opening stock was left out.
+- **Should a distributor that stopped during the recent period hold back its market's flag?** Today it doesn't. One that was shipped 100,000 units in October, never reported and stopped on 30 December is left out of December, so a small one alone can make the market `running_short`, with 100% coverage. The alternative is no flag until it has reported 80% of the days that it traded in that period.
+- **Should a line of 0 units count as goods?** Today it does, so one such line makes a silent distributor leave its market's stock unknown. The alternative is to ignore such lines, as rule 7 does.
 
 ## Rules that must always hold
 1. Spreading a report across months never gains or loses a unit.
@@ -33,6 +37,8 @@
 - A distributor's stock is unknown if over half of all its days are missing, or all of the recent ones are. If it has had any goods, its market's stock is then unknown too, and there's no flag. Even a line of 0 units counts as goods here. A market's stock is also unknown if every one of its distributors' stocks is.
 - Weekly sales are the rate over the recent period's reported days, worked out for each distributor and then added up.
 - Each item's stock at each distributor stops at zero, so one that's oversold doesn't hide another's stock.
+- A report is spread by its days, whatever was in stock. So one that spans a launch can put sales in the month before the shipment, and the item is `oversold` at that month's end.
+- Growth that would be `stock_piling_up` is `restocking` if the status is `oversold`.
 - Flags compare the weeks of stock as shown, to a tenth, and a figure that's exactly at a limit is `balanced`. Stock with no recent sales is `overstocked`.
 - An item's flag needs the same reports as its market's, even from distributors that don't carry it.
 - Goods count as the distributor's stock from the day that they're shipped, which may be in the future.
@@ -40,5 +46,5 @@
 - A distributor that stopped before the month's end is left out of the summary, along with its leftover stock. It stays in the monthly table.
 - Moving a distributor to another market moves its whole history.
 - "Today" is in UTC. A report can't end after today, and figures are only given for months that have ended.
-- Codes are compared exactly, so `a1` and `A1` differ. The exporter's own are up to 64 letters, digits, dots, hyphens or underscores, and don't start with a dot. A distributor's are any text of up to 100 characters.
+- Codes are compared exactly, so `a1` and `A1` differ. The exporter's own are up to 64 letters, digits, dots, hyphens or underscores, and don't start with a dot. A distributor's are any text of up to 100 characters that a path can hold, so with no control character, and no `.` or `..` alone or between slashes.
 - Limits: a body of 1 MiB, 10 million units on a line, 1,000 items in a product, and years from 2000 to 2199. A report has up to 366 days, 5,000 lines and 100 million units.

@@ -114,6 +114,6 @@ No proof sees the SQL or the JSON. A day-by-day model (src/model.tests) has to m
 - Which month gets which units, grouping the monthly table, the list of missing reports, and a trend's percentages.
 - Passing each item's months to its calculation, and its stock, rate and trend on to the summary.
 - Giving each summary the right distributors, item and limits, and putting it in the reply.
-- Repeated and simultaneous requests, the limits on a request, and who may call each route.
+- Repeated and simultaneous requests, the limits on a request, who may call each route, and that an ended token stops working.
 
-Figures are worked out afresh on each request. With five years of weekly reports on 300 products from two distributors, a market takes about half a second.
+Figures are worked out afresh on each request. With five years of weekly reports on 300 products from two distributors, a market takes about half a second. Each such request holds one of the 16 database connections (`SQL_POOL`) until it ends, so writes wait while that many are running. A large write that keeps conflicting with others gets a 503, and is safe to send again.
