@@ -486,3 +486,60 @@ test "a gap still counts as sales where the records of supply fall short" {
     expect december(ann, "summary", "status estimated_sold") == `"oversold" 930`
   })
 }
+
+// ## Days spent waiting for goods
+
+const pace: Str = "weekly_sales stock weeks_of_stock status"
+
+test "a launch's weekly sales leave out the days before it was shipped" {
+  with_year([("12-18", 5000)], [("01-01", "11-30", 0), ("12-01", "12-31", 1400)], ann => {
+    expect december(ann, "summary", pace) == `700.00 3600 5.1 "running_short"`
+    expect december(ann, "summary", "growth coverage_percent") == `"restocking" 100.0`
+  })
+}
+
+test "a launch's first few days of sales are spread over a week" {
+  with_year([("12-30", 5000)], [("01-01", "11-30", 0), ("12-01", "12-31", 200)], ann => {
+    expect december(ann, "summary", pace) == `200.00 4800 24.0 "balanced"`
+  })
+}
+
+test "a report with sales and no shipment keeps its days, though the records show no goods" {
+  reports = [("01-01", "11-30", 0), ("12-01", "12-17", 170), ("12-18", "12-31", 1400)]
+  with_year([("12-18", 5000)], reports, ann => {
+    expect december(ann, "summary", pace) == `354.52 3430 9.7 "balanced"`
+  })
+}
+
+// It sells 3,100 in October, none in November and `in_december` after that.
+fn autumn(in_december: Int) -> List<(Str, Str, Int)> {
+  [
+    ("01-01", "09-30", 0),
+    ("10-01", "10-31", 3100),
+    ("11-01", "11-30", 0),
+    ("12-01", "12-31", in_december),
+  ]
+}
+
+test "weekly sales leave out the days between selling out and the next shipment" {
+  with_year([("10-01", 3100), ("12-10", 6000)], autumn(2200), ann => {
+    expect december(ann, "summary", pace) == `700.00 3800 5.4 "running_short"`
+  })
+}
+
+test "an item whose records are a unit out keeps all of its days" {
+  with_year([("10-01", each(3101, 3099)), ("12-10", 6000)], autumn(2200), ann => {
+    expect december(ann, "summary", "weekly_sales weeks_of_stock status") == `403.26 9.4 "balanced"`
+  })
+}
+
+test "an item that sold out and hasn't been shipped again keeps all of its days" {
+  with_year([("10-01", 3100)], autumn(0), ann => {
+    expect december(ann, "summary", pace) == `235.87 0 0.0 "running_short"`
+
+    // Neither a line of 0 units nor the next month's shipment is one that it was waiting for.
+    expect ship(ann, "A", "hanoi", "2026-12-10", [("SERUM", 0)]) == 204
+    expect ship(ann, "B", "hanoi", "2027-01-01", [("SERUM", 6000)]) == 204
+    expect december(ann, "summary", pace) == `235.87 0 0.0 "running_short"`
+  })
+}
