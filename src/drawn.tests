@@ -65,8 +65,11 @@ fn set_opening_stock(client: TestClient, edit at: Distributor, edit rng: Rng) {
 
 // ## Drawing a history
 
+// Whether shipments take no account of sales, or only just meet them, so that shelves often empty.
+pub type Supply = unplanned | hand_to_mouth
+
 // Sends up to ten months of three distributors, who are each in either market.
-pub fn records(client: TestClient, edit rng: Rng) -> Records {
+pub fn records(client: TestClient, edit rng: Rng, supply: Supply = :unplanned) -> Records {
   var records = Records {}
   for sku in skus { save(client, "/items/{sku}", `{"name":"Item"}`) }
   for code in markets { set_limits(client, edit records, code, edit rng) }
@@ -80,8 +83,14 @@ pub fn records(client: TestClient, edit rng: Rng) -> Records {
 
     expect send_distributor(client, at) == 204
     for product in codes { set_contents(client, edit at, product, edit rng) }
-    set_opening_stock(client, edit at, edit rng)
-    trade(client, edit at, edit records.shipments, edit rng)
+    match supply {
+      :unplanned => {
+        set_opening_stock(client, edit at, edit rng)
+        trade(client, edit at, edit records.shipments, edit rng)
+      }
+      :hand_to_mouth => trade_hand_to_mouth(client, edit at, edit records.shipments, edit rng)
+    }
+
     records.distributors.push(at)
   }
 
@@ -126,6 +135,42 @@ fn trade(
       shipment = Shipment { distributor: at.code, day, lines }
       expect send_shipment(client, "{at.code}-{day}", shipment) == 204
       shipments["{at.code}-{day}"] = shipment
+    }
+
+    first_day = days_after(last_day, 1)
+  }
+}
+
+// What a report sells is shipped on some day of it, or else before or after it. Now and then that's
+// a unit out, or the report is lost.
+fn trade_hand_to_mouth(
+  client: TestClient,
+  edit at: Distributor,
+  edit shipments: Map<Text, Shipment>,
+  edit rng: Rng,
+) {
+  end = min(at.last_day else date(today), date(today))
+  var first_day = at.first_day
+  while first_day <= end {
+    last_day = min(days_after(first_day, pick(edit rng, [0, 6, 6, 13, 29, 44])), end)
+    lines = if rng.below(2) == 0 { Lines() } else { some_lines(edit rng, codes, 60) }
+    sales = Report { first_day, last_day, lines }
+    if rng.below(10) > 0 {
+      expect send_report(client, at.code, sales) == 204
+      at.reports.push(sales)
+    }
+
+    for sku in skus.filter(sku => at.sold_in(sales, sku) > 0) {
+      day = days_after(first_day, rng.below(sales.days().size) + pick(edit rng, [0, 0, 0, -9, 9]))
+      error = if rng.below(12) == 0 { pick(edit rng, [-1, 1]) } else { 0 }
+      shipment = Shipment {
+        distributor: at.code,
+        day: min(max(day, at.first_day), end),
+        lines: Map.of_pairs([(sku, max(at.sold_in(sales, sku) + error, 1))]),
+      }
+
+      expect send_shipment(client, "{at.code}-{sku}-{first_day}", shipment) == 204
+      shipments["{at.code}-{sku}-{first_day}"] = shipment
     }
 
     first_day = days_after(last_day, 1)

@@ -155,13 +155,35 @@ fn demand(months: [Month], of: Month) -> Int {
   0
 }
 
-// What the records leave of an item at the end of a day that no report covers.
+pub fn Distributor.sold_in(self, report: Report, item: Text) -> Int {
+  report.lines.map((code, units) => units * units_of(@products[code], [item])).sum()
+}
+
+// An item's supply up to and including `day`, less its sales in the reports that ended before it.
 fn Records.held(self, at: Distributor, item: Text, day: Date) -> Int {
-  sold = at.reports.filter(report => report.last_day < day).sum(report => {
-    report.lines.map((code, units) => units * units_of(at.products[code], [item])).sum()
+  sold = at.reports.filter(report => report.last_day < day).sum(report => at.sold_in(report, item))
+  units_of(at.opening_stock, [item]) + @shipped(at, [item], each => each <= day) - sold
+}
+
+// Whether `day` is reported, and the item was waiting for goods on it.
+fn Records.was_waiting(self, at: Distributor, item: Text, day: Date, through: YearMonth) -> Bool {
+  report = at.reports.first_where(each => each.first_day <= day <= each.last_day) else return false
+  if @held(at, item, day) != 0 { return false }
+  later = @shipments.values().filter(each => {
+    each.distributor == at.code
+      and day < each.day <= through.last_day()
+      and units_of(each.lines, [item]) >= 1
   })
 
-  units_of(at.opening_stock, [item]) + @shipped(at, [item], each => each <= day) - sold
+  next = later.map(each => each.day).min() else return false
+  at.sold_in(report, item) == 0 or report.days().has(next)
+}
+
+// The number of days that an item's recent sales are divided by.
+fn Records.selling_days(self, at: Distributor, item: Text, through: YearMonth) -> Int {
+  reported = period(through, 0).filter(day => at.has_reported(day))
+  remaining = reported.count(day => not @was_waiting(at, item, day, through))
+  if remaining >= 7 { remaining } else { min(7, reported.size) }
 }
 
 // The sales on each month's missing days.
@@ -213,7 +235,7 @@ fn Records.shelf(self, at: Distributor, item: Text, through: YearMonth) -> Shelf
     is_known,
     estimated_sold: estimates.values().sum(),
     weekly_sales: if is_known {
-      (70_000 * sold_lately).ceil_div(at.reported_in(recent))
+      (70_000 * sold_lately).ceil_div(@selling_days(at, item, through))
     } else {
       0
     },

@@ -30,6 +30,19 @@ fn is_shown(replies: [Text], field: Str, value: Str) -> Bool {
   replies.any(reply => reply.contains("\"{field}\":\"{value}\""))
 }
 
+test "every figure agrees with the model when shelves keep running empty" {
+  set_time_limit(2m)
+  for seed in 0..12 {
+    var rng = random.new(seed)
+    with_server(() => {
+      records = drawn.records(admin(), edit rng, :hand_to_mouth)
+      for month in ["2026-06", "2026-11", "2026-12", "2027-01", "2027-02"] {
+        _ = drawn.expect_summaries(admin(), records, dates.month(month))
+      }
+    })
+  }
+}
+
 test "after corrections and refusals, the figures are those of the records that stand" (seed: u16) {
   set_time_limit(2m)
   var rng = random.new(seed)
