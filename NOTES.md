@@ -1,8 +1,8 @@
 # Notes
 
 ## Open questions
+- **Should a report's sales be spread only over the days when there were goods?** Today they're spread over all of its days, since the owner asked for the same recent sales and monthly table. So waiting can still skew the rate when a launch's report crosses an end of the recent period, which is an exception to rule 10. 1,400 sold from 18 December show as 176.50 a week, and not 700, if one report covers the whole year. A report that runs on into January can make December too fast. Reports that keep within a month aren't affected. The alternative would move sales between months.
 - **Should an item that's only estimated to have sold out count as out of stock?** Today it doesn't: rule 7 goes by reported sales, as the owner's three conditions in README.md do. Say that 100 were supplied, 95 were reported sold, and an old missing report is estimated at 5. Its stock shows as 0, yet a new shipment after the last report shows as unsold, and can be `overstocked`.
-- **Should weekly sales leave out the days when there was nothing to sell?** Today they don't. An item that's launched on 18 December with 5,000 units, and sells 100 a day, has 5 weeks left. Its sales are averaged over all 92 days, so it shows 33.8 weeks, `overstocked` and `stock_piling_up`. Counting only days with stock would show `running_short`, but would let a few days set the rate.
 - **Should an item that's oversold count as out of stock while its reports are missing?** Today it doesn't: some supply is taken to be unrecorded, so rule 9 sets no limit, and the gap is estimated in full. If it was only one unit over, that estimate comes out of its next shipment. The alternative is to estimate nothing, which reads the gap as zero sales whenever an opening stock was left out.
 - **Should a distributor that stopped during the recent period hold back its market's flag?** Today it doesn't. One that was shipped 100,000 units in October, never reported and stopped on 30 December is left out of December, so a small one alone can make the market `running_short`, with 100% coverage. The alternative is no flag until it has reported 80% of the days that it traded in that period.
 - **Should a line of 0 units count as goods?** Today it does, so one such line makes a silent distributor leave its market's stock unknown. The alternative is to ignore such lines, as rule 7 does.
@@ -17,6 +17,7 @@
 7. An item that was out of stock, with no recent sales, is never shown as unsold or flagged while no report covers a day since it was shipped.
 8. A report that really shows no sales still counts as zero.
 9. Missing days are never estimated to have sold goods that the records show weren't there.
+10. Days spent waiting for goods never make an item look slow, within the limits that README.md gives.
 
 ## Other rules
 ### Settled by the owner
@@ -35,7 +36,8 @@
 - A month's missing days are estimated for each item, at the daily rate of the nearest months whose reports cover at least as many days, rounded up. An item that sold nothing in those months gets an estimate of 0, unless it was out of stock and has been shipped since the last report, as README.md describes.
 - That estimate stops at what was left on the month's last missing day: the supply until then, less the reported sales and earlier estimates. So a gap before a launch, or while an item was sold out, sells nothing. There's no such limit if more had been reported sold than supplied, by that day or by the end of the month asked about, since some supply is then unrecorded.
 - A distributor's stock is unknown if over half of all its days are missing, or all of the recent ones are. If it has had any goods, its market's stock is then unknown too, and there's no flag. Even a line of 0 units counts as goods here. A market's stock is also unknown if every one of its distributors' stocks is.
-- Weekly sales are the rate over the recent period's reported days, worked out for each distributor and then added up.
+- Weekly sales are the rate over the recent period's reported days, less those spent waiting for goods. They're worked out for each item at each distributor, and then added up.
+- In deciding whether a day was spent waiting, its report counts as a whole, with any sales that fall outside the recent period.
 - Each item's stock at each distributor stops at zero, so one that's oversold doesn't hide another's stock.
 - A report is spread by its days, whatever was in stock. So one that spans a launch can put sales in the month before the shipment, and the item is `oversold` at that month's end.
 - Growth that would be `stock_piling_up` is `restocking` if the status is `oversold`.

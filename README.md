@@ -51,8 +51,18 @@ Each runs to the end of `?month=`, or else of last month. The *recent period* is
 | `reported_sold`, `estimated_sold` | Sales on the days that reports cover, and an estimate for the rest, which stops at the goods that were there to sell |
 | `oversold` | Reported sales of items beyond their supply |
 | `stock`, `share_sold_percent` | What's left after both kinds of sales, and the share of the supply that has gone |
-| `weekly_sales`, `weeks_of_stock` | The recent rate of sale, and how long the stock would last. The weeks are null if nothing is selling |
+| `weekly_sales`, `weeks_of_stock` | The recent rate of sale, leaving out days spent waiting for goods, and how long the stock would last. The weeks are null if nothing is selling |
 | `trend` | The recent period beside the three months before it, estimates included |
+
+### Days spent waiting for goods
+An item's weekly sales at a distributor leave out each reported day of the recent period on which all of these hold:
+- Its supply up to and including that day, with opening stock, exactly equals its sales in the reports that ended before that day. Before a launch, both are 0. Estimates play no part.
+- At least one unit was shipped after that day, by the end of the month asked about.
+- That day's report has no sales of it, alone or in a gift set, or else the next such shipment falls within that report's days.
+
+Its recent sales are divided by the reported days that remain. If fewer than seven remain, they're divided by seven, or by all the recent reported days if those are fewer. Waiting days still count in coverage, estimates and the monthly table.
+
+This has limits: **an item that sold out and hasn't been shipped again keeps all of its days, and so does one whose records are a unit out,** or that's only estimated to have sold out. A report doesn't say on which day an item sold out, so the days that follow in that report count. And its sales are still spread over all of its days, so one that crosses either end of the recent period can make a launch look slower or faster than it is.
 
 ### Launches, and sold-out items that are shipped again
 Take the last day that a distributor's reports cover, up to the end of the month asked about. An item's stock there is unknown if all of these hold:
@@ -93,7 +103,9 @@ Reports and months:
 
 An item at a distributor:
 - All that was loaded as supplied or reported sold is counted, and no item is left out.
-- Missing days don't count in the weekly rate. Nothing is estimated if no day is missing, and stock is what's left after the estimate too.
+- Given how many days it spent waiting for goods, neither those nor missing days count in the weekly rate, except to make up seven reported days. Waiting never lowers the rate.
+- Given its recent shipments and reports, and what it held before them, every reported day before a launch counts as waiting, unless a report that ended before the launch has sales. No day does if none was shipped, or if it held more than those reports sold. Which other days count is only tested.
+- Nothing is estimated if no day is missing, and stock is what's left after the estimate too.
 - Given what was shipped and sold after each month's last missing day, the estimate is no more than the most that the records had on the shelf on one of those days. It isn't zero if they had any, and the item sold in every month that has a report. Where more was reported sold than supplied, the shelf sets no limit. The estimate's exact size is only tested.
 - Given how much of it was shipped after the last reported day, its stock is unknown under the three conditions above. Otherwise it's only unknown if over half of all days are missing, or all of the recent ones. Stock with no recent sales is only shown if the records have some of it there on the last reported day.
 - Its trend has the shipments and sales of the last three months, and of the three before them. If no earlier day is missing, it has all of the estimate too.
@@ -110,7 +122,7 @@ A summary, given its distributors and its market's limits:
 
 ### Only tested
 No proof sees the SQL or the JSON. A day-by-day model (src/model.tests) has to match every figure in the three routes' replies, on drawn markets, gift sets, lost reports and corrections. That and the example tests cover:
-- Saving and loading rows, which includes finding a market's distributors, which of them still trade, each one's gift sets, what was shipped after its last report, and what came after each month's last missing day.
+- Saving and loading rows, which includes finding a market's distributors, which of them still trade, each one's gift sets, what was shipped after its last report, what came after each month's last missing day, and which items may have run out, with their recent shipments and reports.
 - Which month gets which units, grouping the monthly table, the list of missing reports, and a trend's percentages.
 - Passing each item's months to its calculation, and its stock, rate and trend on to the summary.
 - Giving each summary the right distributors, item and limits, and putting it in the reply.

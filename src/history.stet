@@ -56,6 +56,7 @@ pub data History {
   months: List<Month>,               // Each month that it traded in.
   missing: List<Period>,             // The days that it owes reports for.
   shipped_since_reports: ItemUnits,  // After the last day that's reported. `months` has these too.
+  waiting_days: Map<Text, Size>,     // By item, the recent reported days spent waiting for goods.
 }
 
 // The items that it has been supplied or has sold.

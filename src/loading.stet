@@ -4,10 +4,12 @@ import time { Date, YearMonth }
 import server/db { Tx }
 import ./access { Manager }
 import ./distributors { Distributor }
-import ./gift_sets { ItemUnits }
+import ./gift_sets { ItemUnits, units_of }
 import ./history { History, Month }
 import ./periods { Period }
 import ./products
+import ./stock
+import ./waiting
 
 // The history of each of a market's distributors that had begun trading by the end of `through`.
 pub fn histories(manager: Manager, edit tx: Tx, market: Str, through: YearMonth) -> List<History> {
@@ -33,10 +35,17 @@ fn history_of(
 
   missing = trading.gaps(reports)
   months = months_of(manager, edit tx, distributor.code, trading, reports, missing)
+  opening = opening_stock(manager, edit tx, distributor.code)
+  is_trading = last_day == through.last_day()
   History {
     distributor: distributor.code,
-    is_trading: last_day == through.last_day(),
-    opening_stock: opening_stock(manager, edit tx, distributor.code),
+    is_trading,
+    waiting_days: if is_trading {
+      waiting_days(manager, edit tx, distributor.code, through, opening, months, reports)
+    } else {
+      Map()
+    },
+    opening_stock: opening,
     months,
     missing,
     shipped_since_reports: match missing.last() {
@@ -148,4 +157,113 @@ fn add_sales(
       gift_sets.unpack(edit month.sold_after_gap, contents[row.product], units)
     }
   }
+}
+
+// ## Days spent waiting for goods
+
+// `months` are a distributor's, and end with `through`.
+fn waiting_days(
+  manager: Manager,
+  edit tx: Tx,
+  distributor: Str,
+  through: YearMonth,
+  opening_stock: ItemUnits,
+  months: [Month],
+  reports: [Period],
+) -> Map<Text, Size> {
+  recent = Period.of_months(through, stock.period_months)
+  recent_reports = reports.filter(report => report.last_day >= recent.first_day)
+  held = low_items(opening_stock, months)
+  if held.is_empty() or recent_reports.is_empty() { return Map() }
+
+  shipments = shipments_by_item(manager, edit tx, distributor, held.keys(), recent)
+  sales = sales_by_report(manager, edit tx, distributor, held.keys(), recent_reports, recent)
+  Map.of(held.keys(), item => {
+    // A report's sales only come off once it has ended, even those that fall in earlier months.
+    at_start = held[item] + units_of(sales[0].sold_earlier, item)
+    (item, waiting.days(at_start, shipments[item], sales.map(each => each.of_item(item, recent))))
+  })
+}
+
+// The items that were shipped in the recent period and may have run out, with what the months
+// before it leave of each. No other can have been waiting, so only these are read day by day.
+fn low_items(opening_stock: ItemUnits, months: [Month]) -> ItemUnits {
+  recent = stock.recent(months)
+  before = months[..months.size - recent.size]
+  var low = ItemUnits()
+  for item in Set.of(recent.flat_map(month => month.shipped.keys())) {
+    held = units_of(opening_stock, item)
+      + before.sum(month => units_of(month.shipped, item) - units_of(month.sold, item))
+    if waiting.may_run_out(held, recent.map(month => month.of_item(item))) { low[item] = held }
+  }
+
+  low
+}
+
+data ShippedOn is Row { item: Text, shipped_on: Date, units: Size }
+
+fn shipments_by_item(
+  manager: Manager,
+  edit tx: Tx,
+  distributor: Str,
+  items: [Text],
+  days: Period,
+) -> Map<Text, List<waiting.Shipment>> {
+  var shipments = Map<Text, List<waiting.Shipment>>()
+  for row in tx.all<ShippedOn>("""
+    select item, shipped_on, sum(units)::bigint as units
+    from {access.shipments(manager)} join {access.shipment_lines(manager)} on shipment_line.shipment = reference
+    where distributor = {distributor} and shipped_on between {days.first_day} and {days.last_day}
+      and item = any({items})
+    group by item, shipped_on
+    """) {
+    shipment = waiting.Shipment { day: row.shipped_on.day_number(), units: row.units }
+    shipments.get_or_insert(row.item, []).push(shipment)
+  }
+
+  shipments
+}
+
+// A whole report, and the part of its sales that falls before the recent period.
+data ReportSales { days: Period, sold: ItemUnits = Map(), sold_earlier: ItemUnits = Map() }
+
+fn ReportSales.of_item(self, item: Str, recent: Period) -> waiting.Report {
+  waiting.Report {
+    first_day: max(@days.first_day, recent.first_day).day_number(),
+    last_day: min(@days.last_day, recent.last_day).day_number(),
+    sold: units_of(@sold, item),
+  }
+}
+
+data SoldIn is Row { first_day: Date, product: Text, units: Size, earlier: Size? }
+
+// The sales of each product that holds one of `items`, in the reports that touch the recent period.
+fn sales_by_report(
+  manager: Manager,
+  edit tx: Tx,
+  distributor: Str,
+  items: [Text],
+  reports: [Period],
+  recent: Period,
+) -> List<ReportSales> {
+  codes = products.holding(manager, edit tx, distributor, items)
+  contents = products.contents_of(manager, edit tx, distributor, codes)
+  rows = tx.all<SoldIn>("""
+    select first_day, product, sum(units)::bigint as units,
+      (sum(units) filter (where month < {recent.first_day.year_month()}))::bigint as earlier
+    from {access.sales(manager)}
+    where distributor = {distributor} and first_day between {reports[0].first_day} and {recent.last_day}
+      and product = any({codes}) and units > 0
+    group by first_day, product
+    """)
+  var sales = Map.of(reports, days => (days.first_day, ReportSales { days }))
+  for row in rows {
+    edit report = sales[row.first_day]
+    gift_sets.unpack(edit report.sold, contents[row.product], row.units)
+    if row.earlier is some(units) {
+      gift_sets.unpack(edit report.sold_earlier, contents[row.product], units)
+    }
+  }
+
+  sales.values()
 }

@@ -14,6 +14,9 @@
 // - An item that was out of stock, with no recent sales, is shown as unsold before a report covers
 //   a day since it was shipped. `stock.position` claims that it's unknown, and loading.tests checks
 //   each summary against a model.
+// - Days spent waiting for goods make an item look slow. `waiting.days` claims to find those before
+//   a launch, `stock.position` claims to leave them out, and loading.tests checks the result
+//   against shoppers whose pace it knows.
 // - A market is flagged on too few reports. `flags.status` and `summaries.summarize` claim not to,
 //   and `summaries.books` claims that coverage counts the days that reports really cover.
 // - One distributor's or market's records count in another's figures. summaries.tests and

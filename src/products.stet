@@ -43,6 +43,14 @@ pub fn contents_of(
   contents
 }
 
+// The codes of a distributor's products that hold any of `skus`.
+pub fn holding(manager: Manager, edit tx: Tx, distributor: Str, skus: [Text]) -> List<Text> {
+  tx.all<Text>("""
+    select distinct product from {access.contents(manager)}
+    where distributor = {distributor} and item = any({skus})
+    """)
+}
+
 // Fails with 400 unless a report's lines each name a different one of the distributor's products.
 pub fn check_codes(manager: Manager, edit tx: Tx, distributor: Str, codes: [Text]) {
   known = tx.all<Text>("""

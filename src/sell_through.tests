@@ -463,7 +463,8 @@ test "a gap sells what was left before it, and no more" {
 test "a launch isn't estimated to have sold before it was shipped, even in the same month" {
   with_year([("12-16", 6000)], [("01-01", "11-30", 0), ("12-16", "12-31", 1600)], ann => {
     expect december(ann, "summary", "estimated_sold stock") == "0 4400"
-    expect december(ann, "summary", "status growth") == `"overstocked" "stock_piling_up"`
+    expect december(ann, "summary", "weekly_sales status growth")
+      == `700.00 "balanced" "stock_piling_up"`
   })
 }
 
@@ -541,5 +542,38 @@ test "an item that sold out and hasn't been shipped again keeps all of its days"
     expect ship(ann, "A", "hanoi", "2026-12-10", [("SERUM", 0)]) == 204
     expect ship(ann, "B", "hanoi", "2027-01-01", [("SERUM", 6000)]) == 204
     expect december(ann, "summary", pace) == `235.87 0 0.0 "running_short"`
+  })
+}
+
+test "a report's sales count as a whole, wherever its months and gift sets put them" {
+  // It sold out in a report that began before October.
+  reports = [("01-01", "08-31", 0), ("09-01", "10-10", 400), ("10-11", "12-31", 600)]
+  with_year([("09-01", 400), ("12-02", 6000)], reports, ann => {
+    expect december(ann, "summary", "weekly_sales") == "122.50"
+  })
+
+  // December's first report has a gift set, so it has sales of serums.
+  with_year([("12-18", 5000)], [("01-01", "11-30", 0), ("12-18", "12-31", 1400)], ann => {
+    expect report(ann, "hanoi", "2026-12-01", "2026-12-17", [("GIFT", 170)]) == 204
+    expect december(ann, "items.1.summary", "weekly_sales") == "354.52"
+  })
+}
+
+test "a launch's report is still spread by its days, even past the recent period's ends" {
+  // 353 of the year's sales fall in the recent period.
+  with_year([("12-18", 5000)], [("01-01", "12-31", 1400)], ann => {
+    expect december(ann, "summary", "weekly_sales") == "176.50"
+  })
+
+  // Half of these fall in December.
+  with_year([("12-18", 5000)], [("01-01", "11-30", 0)], ann => {
+    expect report(ann, "hanoi", "2026-12-01", "2027-01-31", [("S1", 4500)]) == 204
+    expect december(ann, "summary", "weekly_sales") == "1125.00"
+  })
+}
+
+test "with under a week of recent reports, sales are divided by all of their days" {
+  with_year([("12-31", 5000)], [("01-01", "09-30", 0), ("12-27", "12-31", 100)], ann => {
+    expect december(ann, "summary", "weekly_sales status") == `140.00 "not_enough_reports"`
   })
 }

@@ -55,8 +55,14 @@ spec fn has_estimate_in_flows(estimate: Estimate, months: [Entry]) -> Bool {
 }
 
 // The position of one item at one distributor, from all of its months. `shipped_since_reports` is
-// the part of their shipments that came after the last reported day.
-pub fn position(opening_stock: Size, months: [Entry], shipped_since_reports: Size) -> Position {
+// the part of their shipments that came after the last reported day, and `waiting_days` is how many
+// of the recent reported days it spent waiting for goods.
+pub fn position(
+  opening_stock: Size,
+  months: [Entry],
+  shipped_since_reports: Size,
+  waiting_days: Size = 0,
+) -> Position {
   claim result.supplied == opening_stock + months.sum(month => month.shipped)
   claim result.reported_sold == months.sum(month => month.sold)
   claim result.oversold == max(result.reported_sold - result.supplied, 0)
@@ -81,7 +87,7 @@ pub fn position(opening_stock: Size, months: [Entry], shipped_since_reports: Siz
   }
 
   claim if result.estimate is some(estimate) {
-    is_rate_of(estimate.weekly_sales, months.last_items(3))
+    is_rate_of(estimate.weekly_sales, months.last_items(3), waiting_days)
   }
 
   // An estimate never adds to the stock, and nothing is estimated while no day is missing.
@@ -121,7 +127,7 @@ pub fn position(opening_stock: Size, months: [Entry], shipped_since_reports: Siz
     estimate: if awaits_report {
       none
     } else {
-      estimate(opening_stock, supplied - reported_sold, months)
+      estimate(opening_stock, supplied - reported_sold, months, waiting_days)
     },
   }
 }
@@ -132,12 +138,17 @@ pub fn can_estimate(months: [Entry]) -> Bool {
     and recent(months).any(month => month.days.reported > 0)
 }
 
-fn estimate(opening_stock: Size, unsold_by_reports: Int, months: [Entry]) -> Estimate? {
+fn estimate(
+  opening_stock: Size,
+  unsold_by_reports: Int,
+  months: [Entry],
+  waiting_days: Size,
+) -> Estimate? {
   claim if result is some(known) { has_flows_of(known, months) }
   claim if result is some(known) { has_estimate_in_flows(known, months) }
 
   if not can_estimate(months) { return none }
-  weekly_sales = try weekly_rate(recent(months))
+  weekly_sales = try weekly_rate(recent(months), waiting_days)
 
   unreported = estimates.by_month(opening_stock, months, is_oversold: unsold_by_reports < 0)
   prove is_only_for_gaps(unreported, months)
@@ -160,9 +171,11 @@ fn estimate(opening_stock: Size, unsold_by_reports: Int, months: [Entry]) -> Est
   }
 }
 
-// Only the reported days count, so missing ones can't make sales look slow. It's rounded up.
-spec fn is_rate_of(rate: Rate, months: [Entry]) -> Bool {
-  days = months.sum(month => month.days.reported)
+// Neither missing days nor those spent waiting count, so they can't make sales look slow. But a
+// week of days does, if that many were reported. It's rounded up.
+spec fn is_rate_of(rate: Rate, months: [Entry], waiting_days: Int) -> Bool {
+  reported = months.sum(month => month.days.reported)
+  days = if reported - waiting_days >= 7 { reported - waiting_days } else { min(reported, 7) }
   (rate.units - 1) * days < 7 * 10_000 * months.sum(month => month.sold) <= rate.units * days
 }
 
@@ -170,18 +183,29 @@ spec fn is_rate_of(rate: Rate, months: [Entry]) -> Bool {
 // touch the recent period.
 const max_recent_sales = 10_000_000_000_000
 
-fn weekly_rate(months: [Entry]) -> Rate? {
+fn weekly_rate(months: [Entry], waiting_days: Size) -> Rate? {
   require months.size <= period_months, months.sum(month => month.sold) <= max_recent_sales
   claim never panics
   claim (result is none) == months.all(month => month.days.reported == 0)
-  claim if result is some(rate) { is_rate_of(rate, months) }
+  claim if result is some(rate) { is_rate_of(rate, months, waiting_days) }
 
   // Even one sale shows in the rate.
   claim if result is some(rate) { (rate == 0) == months.all(month => month.sold == 0) }
 
+  // Waiting never lowers the rate, nor lets a few days' sales pass for more than a week's.
+  claim if result is some(rate) {
+    rate.units * months.sum(month => month.days.reported)
+      >= 70_000 * months.sum(month => month.sold)
+  }
+
+  claim if result is some(rate) and months.sum(month => month.days.reported) >= 7 {
+    rate.units <= 10_000 * months.sum(month => month.sold)
+  }
+
   reported_days = months.sum(month => month.days.reported)
   if reported_days == 0 { return none }
-  Rate.from_ratio(7 * months.sum(month => month.sold), reported_days, :ceiling)
+  days = max(reported_days - waiting_days, min(reported_days, 7))
+  Rate.from_ratio(7 * months.sum(month => month.sold), days, :ceiling)
     else panic("a report's limits keep its rate in range")
 }
 

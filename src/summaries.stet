@@ -90,7 +90,8 @@ fn position_of(history: History, item: Str) -> Position {
 
   months = history.months.map(month => month.of_item(item))
   shipped_since_reports = units_of(history.shipped_since_reports, item)
-  stock.position(units_of(history.opening_stock, item), months, shipped_since_reports)
+  waiting_days = history.waiting_days.get(item) else 0
+  stock.position(units_of(history.opening_stock, item), months, shipped_since_reports, waiting_days)
 }
 
 fn can_estimate(months: [Month]) -> Bool {
