@@ -13,11 +13,42 @@ import ./waiting
 
 // The history of each of a market's distributors that had begun trading by the end of `through`.
 pub fn histories(manager: Manager, edit tx: Tx, market: Str, through: YearMonth) -> List<History> {
-  begun = tx.all<Distributor>("""
+  begun = distributors_begun(manager, edit tx, market, through)
+  begun.map(distributor => history_of(manager, edit tx, distributor, through))
+}
+
+// Just the months of those histories, all in one list.
+pub fn all_months(manager: Manager, edit tx: Tx, market: Str, through: YearMonth) -> List<Month> {
+  begun = distributors_begun(manager, edit tx, market, through)
+  begun.flat_map(distributor => {
+    trading = trading_days(distributor, through)
+    reports = reports_of(manager, edit tx, distributor.code, trading)
+    months_of(manager, edit tx, distributor.code, trading, reports, trading.gaps(reports))
+  })
+}
+
+fn distributors_begun(
+  manager: Manager,
+  edit tx: Tx,
+  market: Str,
+  through: YearMonth,
+) -> List<Distributor> {
+  tx.all<Distributor>("""
     select * from {access.distributors(manager)}
     where market = {market} and first_day <= {through.last_day()} order by code
     """)
-  begun.map(distributor => history_of(manager, edit tx, distributor, through))
+}
+
+fn trading_days(distributor: Distributor, through: YearMonth) -> Period {
+  last_day = min(distributor.last_day else through.last_day(), through.last_day())
+  Period { first_day: distributor.first_day, last_day }
+}
+
+fn reports_of(manager: Manager, edit tx: Tx, distributor: Str, trading: Period) -> List<Period> {
+  tx.all<Period>("""
+    select * from {access.reports(manager)}
+    where distributor = {distributor} and first_day <= {trading.last_day} order by first_day
+    """)
 }
 
 fn history_of(
@@ -26,17 +57,12 @@ fn history_of(
   distributor: Distributor,
   through: YearMonth,
 ) -> History {
-  last_day = min(distributor.last_day else through.last_day(), through.last_day())
-  trading = Period { first_day: distributor.first_day, last_day }
-  reports = tx.all<Period>("""
-    select * from {access.reports(manager)}
-    where distributor = {distributor.code} and first_day <= {last_day} order by first_day
-    """)
-
+  trading = trading_days(distributor, through)
+  reports = reports_of(manager, edit tx, distributor.code, trading)
   missing = trading.gaps(reports)
   months = months_of(manager, edit tx, distributor.code, trading, reports, missing)
   opening = opening_stock(manager, edit tx, distributor.code)
-  is_trading = last_day == through.last_day()
+  is_trading = trading.last_day == through.last_day()
   History {
     distributor: distributor.code,
     is_trading,
@@ -49,7 +75,8 @@ fn history_of(
     months,
     missing,
     shipped_since_reports: match missing.last() {
-      some(gap) if gap.last_day == last_day => shipped_in(manager, edit tx, distributor.code, gap)
+      some(gap) if gap.last_day == trading.last_day =>
+        shipped_in(manager, edit tx, distributor.code, gap)
       else => ItemUnits()
     },
   }

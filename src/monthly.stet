@@ -2,7 +2,7 @@
 // estimated.
 import json { Json }
 import time { YearMonth }
-import ./history { Entry, History }
+import ./history { Entry, Month }
 
 pub data MonthRow {
   month: YearMonth,
@@ -15,14 +15,12 @@ pub data MonthRow {
 
 pub MonthRow is Json { writes_null = true }
 
-// Has a row for each month in which any of the distributors traded, for one item or for all.
-pub fn compare(histories: [History], item: Str?) -> List<MonthRow> {
+// `months` has each month that each distributor traded in. The rows are for one item or for all.
+pub fn compare(months: [Month], item: Str?) -> List<MonthRow> {
   var by_month = Map<YearMonth, List<Entry>>()
-  for history in histories {
-    for month in history.months {
-      entry = if item is some(sku) { month.of_item(sku) } else { month.of_all_items() }
-      by_month.get_or_insert(month.month, []).push(entry)
-    }
+  for month in months {
+    entry = if item is some(sku) { month.of_item(sku) } else { month.of_all_items() }
+    by_month.get_or_insert(month.month, []).push(entry)
   }
 
   by_month.map((month, entries) => month_row(month, entries)).sorted_by(row => row.month)

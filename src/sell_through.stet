@@ -98,6 +98,6 @@ fn show_months(
     fail fields.invalid("item", "isn't known")
   }
 
-  histories = loading.histories(manager, edit tx, code, as_of.checked())
-  Months { market: market.code, months: monthly.compare(histories, filter.item) }
+  months = loading.all_months(manager, edit tx, code, as_of.checked())
+  Months { market: market.code, months: monthly.compare(months, filter.item) }
 }
