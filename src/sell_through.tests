@@ -577,3 +577,28 @@ test "with under a week of recent reports, sales are divided by all of their day
     expect december(ann, "summary", "weekly_sales status") == `140.00 "not_enough_reports"`
   })
 }
+
+// ## Items that are only estimated to have sold out
+
+// February's report is missing, and is estimated at 280.
+const without_february: List<(Str, Str, Int)> = [
+  ("01-01", "01-31", 310),
+  ("03-01", "03-31", 310),
+  ("04-01", "12-16", 0),
+]
+
+test "an item that's estimated to have sold out is unknown when it's shipped again" {
+  with_year([("01-01", 900), ("12-17", 6000)], without_february, ann => {
+    expect_launch_unknown(ann)
+
+    // That's just as it is with February's report.
+    expect report(ann, "hanoi", "2026-02-01", "2026-02-28", [("S1", 280)]) == 204
+    expect_launch_unknown(ann)
+  })
+}
+
+test "an item with a unit left after its estimate is overstocked when more is shipped" {
+  with_year([("01-01", 901), ("12-17", 6000)], without_february, ann => {
+    expect december(ann, "summary", "estimated_sold stock status") == `280 6001 "overstocked"`
+  })
+}
