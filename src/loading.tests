@@ -4,6 +4,7 @@ import random
 import time { Date }
 import server/scenarios { Reply, TestClient }
 import ./dates { date, days_after }
+import ./model
 import ./scenes { add_distributor, lines_json, report, save, server_keys, ship, with_catalog }
 
 with scenarios
@@ -174,18 +175,43 @@ fn come_and_go(client: TestClient, distributor: Str, edit rng: random.Rng) -> Li
   shelves
 }
 
+// What model.tests estimates for its missing days, given a report for each of the others.
+fn Shelf.estimated_sold(self) -> Int {
+  var records = model.Records {}
+  var at = model.Distributor {
+    code: @distributor,
+    market: "VN",
+    first_day: @days[0].day,
+    last_day: none,
+    products: Map.of_pairs([(@item, @lines(1))]),
+    opening_stock: @lines(@opening_stock),
+  }
+
+  for each in @days {
+    shipment = model.Shipment { distributor: at.code, day: each.day, lines: @lines(each.shipped) }
+    if each.shipped > 0 { records.shipments["{each.day}"] = shipment }
+    lines = @lines(each.sold else continue)
+    at.reports.push(model.Report { first_day: each.day, last_day: each.day, lines })
+  }
+
+  records.estimated_sold(at, @item, @days[@days.size - 1].day.year_month())
+}
+
+fn Shelf.lines(self, units: Int) -> model.Lines { Map.of_pairs([(@item, units)]) }
+
 // What the reports can tell of a shelf on its last day.
 type Evidence =
   | selling
   | unsold  // A report saw goods on it, and none has sold lately.
   | empty
-  | unseen  // It was empty at the last report, and has had goods since.
+  | unseen  // It was empty at the last report, allowing for missing ones, and has had goods since.
 
 fn Shelf.evidence(self, recent_from: Date) -> Evidence {
   if @days.any(each => each.day >= recent_from and (each.sold else 0) > 0) { return :selling }
   last_reported = @days.last_where(each => each.sold is not none) else panic("long reports come")
   held_then = @through(last_reported.day).held()
-  if held_then > 0 { :unsold } else if @held() > held_then { :unseen } else { :empty }
+  if @held() > held_then and held_then <= @estimated_sold() { return :unseen }
+  if held_then > 0 { :unsold } else { :empty }
 }
 
 // Checks the summary at `path`, which is of these shelves.

@@ -226,14 +226,16 @@ fn Records.shelf(self, at: Distributor, item: Text, through: YearMonth) -> Shelf
     day <= through.last_day() and at.reported_in(day.through(through.last_day())) == 0
   })
 
-  awaits_report = unseen >= 1 and supplied - unseen <= reported_sold and sold_lately == 0
-  is_known = at.has_known_stock(through) and not awaits_report
   estimates = @estimates(at, item, months, is_oversold: reported_sold > supplied)
+  estimated_sold = estimates.values().sum()
+  awaits_report =
+    unseen >= 1 and supplied - unseen <= reported_sold + estimated_sold and sold_lately == 0
+  is_known = at.has_known_stock(through) and not awaits_report
   Shelf {
     supplied,
     reported_sold,
     is_known,
-    estimated_sold: estimates.values().sum(),
+    estimated_sold,
     weekly_sales: if is_known {
       (70_000 * sold_lately).ceil_div(@selling_days(at, item, through))
     } else {
@@ -242,6 +244,10 @@ fn Records.shelf(self, at: Distributor, item: Text, through: YearMonth) -> Shelf
     recent: flow(months, estimates, recent),
     earlier: flow(months, estimates, period(through, 1)),
   }
+}
+
+pub fn Records.estimated_sold(self, at: Distributor, item: Text, through: YearMonth) -> Int {
+  @shelf(at, item, through).estimated_sold
 }
 
 // Whether any of its records names the item by the end of `through`.

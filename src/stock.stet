@@ -76,9 +76,9 @@ pub fn position(
         and result.supplied - shipped_since_reports <= result.reported_sold
         and months.last_items(3).all(month => month.sold == 0)))
 
-  // Goods are never shown as lying unsold unless some were there for a report to see.
+  // Goods are never shown as lying unsold unless some of that stock was there for a report to see.
   claim if result.estimate is some(estimate) and estimate.stock > 0 and estimate.weekly_sales == 0 {
-    estimate.stock + estimate.unreported_sold > shipped_since_reports
+    estimate.stock > shipped_since_reports
   }
 
   // It's what's left after both the reported and the estimated sales.

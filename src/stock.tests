@@ -66,6 +66,19 @@ test "at a steady rate of sale, losing reports doesn't change the stock or the r
   }
 }
 
+test "goods that follow the last report are unknown just when an idle item showed no stock" (
+  opening_stock: u8,
+  past: List<(ReportedDays, u8)>,
+  extra_units: u8,
+) {
+  idle =
+    past.map(((days, sold)) => partly(days, if days == 0 { 0 } else { sold })) + [full(0), full(0)]
+  before = position(opening_stock, idle + [partly(20, 0)], 0).estimate else return
+  shipped = 1 + Int(extra_units)
+  after = position(opening_stock, idle + [partly(20, 0, shipped)], shipped_since_reports: shipped)
+  expect (after.estimate is none) == (before.stock == 0)
+}
+
 test "the most that reports can hold has a rate" {
   a_day = 100_000_000 * 1000
   expect position(0, List.filled(3, full(30 * a_day)), 0).estimate?.weekly_sales.units
