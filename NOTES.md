@@ -2,7 +2,6 @@
 
 ## Open questions
 - **Should a report's sales be spread only over the days when there were goods?** Today they're spread over all of its days, since the owner asked for the same recent sales and monthly table. So waiting can still skew the rate when a launch's report crosses an end of the recent period, which is an exception to rule 10. 1,400 sold from 18 December show as 176.50 a week, and not 700, if one report covers the whole year. A report that runs on into January can make December too fast. Reports that keep within a month aren't affected. The alternative would move sales between months.
-- **Should an item that's only estimated to have sold out count as out of stock?** Today it doesn't: rule 7 goes by reported sales, as the owner's three conditions in README.md do. Say that 100 were supplied, 95 were reported sold, and an old missing report is estimated at 5. Its stock shows as 0, yet a new shipment after the last report shows as unsold, and can be `overstocked`.
 - **Should an item that's oversold count as out of stock while its reports are missing?** Today it doesn't: some supply is taken to be unrecorded, so rule 9 sets no limit, and the gap is estimated in full. If it was only one unit over, that estimate comes out of its next shipment. The alternative is to estimate nothing, which reads the gap as zero sales whenever an opening stock was left out.
 - **Should a distributor that stopped during the recent period hold back its market's flag?** Today it doesn't. One that was shipped 100,000 units in October, never reported and stopped on 30 December is left out of December, so a small one alone can make the market `running_short`, with 100% coverage. The alternative is no flag until it has reported 80% of the days that it traded in that period.
 - **Should a line of 0 units count as goods?** Today it does, so one such line makes a silent distributor leave its market's stock unknown. The alternative is to ignore such lines, as rule 7 does.
@@ -14,7 +13,7 @@
 4. No market is flagged unless its reports cover enough of the recent period.
 5. No sale or shipment is counted twice, however often it's sent.
 6. Nobody sees or changes the figures without an account, or with a token that has ended, even by a request that was still arriving then.
-7. An item that was out of stock, with no recent sales, is never shown as unsold or flagged while no report covers a day since it was shipped.
+7. An item that was out of stock, by its reported and estimated sales together, with no recent sales, is never shown as unsold or flagged while no report covers a day since it was shipped.
 8. A report that really shows no sales still counts as zero.
 9. Missing days are never estimated to have sold goods that the records show weren't there.
 10. Days spent waiting for goods never make an item look slow, within the limits that README.md gives.

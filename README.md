@@ -67,7 +67,7 @@ This has limits: **an item that sold out and hasn't been shipped again keeps all
 ### Launches, and sold-out items that are shipped again
 Take the last day that a distributor's reports cover, up to the end of the month asked about. An item's stock there is unknown if all of these hold:
 - At least one unit was shipped after that day, by the month's end.
-- Its supply up to that day, with opening stock, is no more than its reported sales.
+- Its supply up to that day, with opening stock, is no more than its reported and estimated sales together, taking the `estimated_sold` that it would otherwise show.
 - It has no reported sales there in the recent period.
 
 The item's, the distributor's and the market's summaries then have `not_enough_reports` as their `status` and `growth`. Their `estimated_sold`, `stock`, `share_sold_percent`, `weekly_sales`, `weeks_of_stock` and `trend` are null.
@@ -107,7 +107,7 @@ An item at a distributor:
 - Given its recent shipments and reports, and what it held before them, every reported day before a launch counts as waiting, unless a report that ended before the launch has sales. No day does if none was shipped, or if it held more than those reports sold. Which other days count is only tested.
 - Nothing is estimated if no day is missing, and stock is what's left after the estimate too.
 - Given what was shipped and sold after each month's last missing day, the estimate is no more than the most that the records had on the shelf on one of those days. It isn't zero if they had any, and the item sold in every month that has a report. Where more was reported sold than supplied, the shelf sets no limit. The estimate's exact size is only tested.
-- Given how much of it was shipped after the last reported day, its stock is unknown under the three conditions above. Otherwise it's only unknown if over half of all days are missing, or all of the recent ones. Stock with no recent sales is only shown if the records have some of it there on the last reported day.
+- Given how much of it was shipped after the last reported day, its stock is unknown under the three conditions above. Otherwise it's only unknown if over half of all days are missing, or all of the recent ones. Stock with no recent sales is only shown if some of it, after the estimate, was there on the last reported day.
 - Its trend has the shipments and sales of the last three months, and of the three before them. If no earlier day is missing, it has all of the estimate too.
 
 A summary, given its distributors and its market's limits:

@@ -11,9 +11,9 @@
 //   figure unknown or estimated.
 // - A missing report is estimated to have sold goods that weren't there. `stock.position` claims
 //   that it isn't, and loading.tests checks that against shelves that run empty.
-// - An item that was out of stock, with no recent sales, is shown as unsold before a report covers
-//   a day since it was shipped. `stock.position` claims that it's unknown, and loading.tests checks
-//   each summary against a model.
+// - An item that was out of stock, if only by an estimate, with no recent sales, is shown as unsold
+//   before a report covers a day since it was shipped. `stock.position` claims that it's unknown,
+//   and loading.tests checks each summary against a model.
 // - Days spent waiting for goods make an item look slow. `waiting.days` claims to find those before
 //   a launch, `stock.position` claims to leave them out, and loading.tests checks the result
 //   against shoppers whose pace it knows.

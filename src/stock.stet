@@ -68,13 +68,19 @@ pub fn position(
   claim result.oversold == max(result.reported_sold - result.supplied, 0)
 
   // Stock is unknown just when most days are missing, or all of the recent ones are, or an item
-  // that was out of stock, with no recent sales, has been shipped since the last reported day.
+  // that was out of stock, with no recent sales, has been shipped since the last reported day. That
+  // goes by the estimate that it would otherwise show.
   claim (result.estimate is none)
     == (2 * months.sum(month => month.days.reported) < months.sum(month => month.days.expected)
       or months.last_items(3).all(month => month.days.reported == 0)
       or (shipped_since_reports >= 1
-        and result.supplied - shipped_since_reports <= result.reported_sold
+        and result.supplied - shipped_since_reports
+          <= result.reported_sold
+            + estimates.by_month(opening_stock, months, result.oversold > 0).sum()
         and months.last_items(3).all(month => month.sold == 0)))
+  claim if result.estimate is some(estimate) {
+    estimate.unreported_sold == estimates.by_month(opening_stock, months, result.oversold > 0).sum()
+  }
 
   // Goods are never shown as lying unsold unless some of that stock was there for a report to see.
   claim if result.estimate is some(estimate) and estimate.stock > 0 and estimate.weekly_sales == 0 {
@@ -115,20 +121,18 @@ pub fn position(
 
   supplied = opening_stock + months.sum(month => month.shipped)
   reported_sold = months.sum(month => month.sold)
+  figures = estimate(opening_stock, supplied - reported_sold, months, waiting_days)
 
   // Reports from when there was none to sell say nothing of how a new shipment is selling.
-  was_out_of_stock = supplied - shipped_since_reports <= reported_sold
+  was_out_of_stock = figures is some(known)
+    and supplied - shipped_since_reports <= reported_sold + known.unreported_sold
   awaits_report =
     shipped_since_reports > 0 and was_out_of_stock and recent(months).all(month => month.sold == 0)
   Position {
     supplied,
     reported_sold,
     oversold: max(reported_sold - supplied, 0),
-    estimate: if awaits_report {
-      none
-    } else {
-      estimate(opening_stock, supplied - reported_sold, months, waiting_days)
-    },
+    estimate: if awaits_report { none } else { figures },
   }
 }
 
