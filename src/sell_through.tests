@@ -602,3 +602,26 @@ test "an item with a unit left after its estimate is overstocked when more is sh
     expect december(ann, "summary", "estimated_sold stock status") == `280 6001 "overstocked"`
   })
 }
+
+// ## Lines of 0 units
+
+test "a line of 0 units at a silent distributor leaves its market's stock known" {
+  with_year([("01-01", 4500)], [("01-01", "09-30", 2730), ("10-01", "12-31", 920)], ann => {
+    add_distributor(ann, "saigon", "VN", "2026-01-01")
+    expect ship(ann, "A", "saigon", "2026-03-01", [("MASK", 0)]) == 204
+    expect december(ann, "summary", "{pace} coverage_percent")
+      == `70.00 850 12.1 "not_enough_reports" 0.0`
+
+    detail = ann.get("/markets/VN/sell-through?month=2026-12")
+    expect detail.int_at("items.size") == 1 and detail.text_at("items.0.item") == "SERUM"
+    expect ann.get("/shipments/A").json_at("lines") == `[{"item":"MASK","units":0}]`
+  })
+}
+
+test "an item isn't listed until the month that a unit of it falls in" {
+  with_catalog(ann => {
+    expect report(ann, "hanoi", "2026-12-31", "2027-01-06", [("S1", 1)]) == 204
+    expect ann.get("/markets/VN/sell-through?month=2026-12").int_at("items.size") == 0
+    expect ann.get("/markets/VN/sell-through?month=2027-01").int_at("items.size") == 1
+  })
+}
