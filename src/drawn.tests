@@ -241,6 +241,36 @@ fn put_distributor(client: TestClient, edit at: Distributor, shipments: [Shipmen
   if is_allowed { at = new }
 }
 
+// ## Lines of 0 units
+
+fn padded(lines: Lines, keys: [Text]) -> Lines { Map.of(keys, key => (key, lines.get(key) else 0)) }
+
+// Sends the records again as a spreadsheet would have them, with a line for every item or product.
+// That includes one that nobody has had, and a shipment of nothing to each distributor.
+pub fn send_with_zeros(client: TestClient, records: Records, edit rng: Rng) {
+  save(client, "/items/UNUSED", `{"name":"Item"}`)
+  (all_skus, all_codes) = (skus + ["UNUSED"], codes + ["UNUSED"])
+  for at in records.distributors {
+    path = "/distributors/{at.code}"
+    save(client, "{path}/products/UNUSED", `{"contents":[{"item":"UNUSED","quantity":1}]}`)
+    opening = lines_json("item", pairs(padded(at.opening_stock, all_skus)))
+    save(client, "{path}/opening-stock", "\{\"lines\":{opening}}")
+    for sales in at.reports {
+      lines = padded(sales.lines, all_codes)
+      expect send_report(client, at.code, Report { ..sales, lines }) == 204
+    }
+
+    day = pick(edit rng, at.first_day.through(at.last_day else date(today)))
+    nothing = Shipment { distributor: at.code, day, lines: padded(Lines(), all_skus) }
+    expect send_shipment(client, "{at.code}-nothing", nothing) == 204
+  }
+
+  for reference, shipment in records.shipments {
+    lines = padded(shipment.lines, all_skus)
+    expect send_shipment(client, reference, Shipment { ..shipment, lines }) == 204
+  }
+}
+
 // ## Comparing
 
 pub fn expect_monthly_tables(client: TestClient, records: Records, month: YearMonth) {

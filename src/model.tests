@@ -250,14 +250,10 @@ pub fn Records.estimated_sold(self, at: Distributor, item: Text, through: YearMo
   @shelf(at, item, through).estimated_sold
 }
 
-// Whether any of its records names the item by the end of `through`.
+// Whether a unit of the item has been supplied or reported sold there by the end of `through`.
 fn Records.carries(self, at: Distributor, item: Text, through: YearMonth) -> Bool {
-  at.opening_stock.has(item)
-    or @shipped(at, [item], day => day <= through.last_day()) > 0
-    or at.reports.any(report => {
-      report.first_day <= through.last_day()
-        and report.lines.any((code, _) => at.products[code].has(item))
-    })
+  units_of(at.opening_stock, [item]) > 0
+    or @months(at, [item], through).any(each => each.shipped > 0 or each.sold > 0)
 }
 
 // ## Summaries

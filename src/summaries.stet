@@ -47,9 +47,11 @@ spec fn sales_of(history: History, item: Str) -> Int {
   history.months.sum(month => units_of(month.sold, item))
 }
 
-// Whether `positions` has all of an item that was supplied or reported sold.
+// Whether `positions` has an item just if a unit of it was supplied or reported sold, and has all
+// of those units.
 spec fn accounts_for(positions: Map<Text, Position>, history: History, item: Str) -> Bool {
-  (positions.get(item)?.supplied else 0) == supply_of(history, item)
+  positions.has(item) == (supply_of(history, item) > 0 or sales_of(history, item) > 0)
+    and (positions.get(item)?.supplied else 0) == supply_of(history, item)
     and (positions.get(item)?.reported_sold else 0) == sales_of(history, item)
 }
 

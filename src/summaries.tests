@@ -43,6 +43,27 @@ test "every figure agrees with the model when shelves keep running empty" {
   }
 }
 
+// What all three routes reply, for a few months.
+fn all_figures() -> List<Text> {
+  paths = ["TH", "VN"].flat_map(code => ["/markets/{code}/sell-through", "/markets/{code}/months"])
+  ["2026-06", "2026-12", "2027-02"].flat_map(month => {
+    (paths + ["/sell-through"]).map(path => admin().get("{path}?month={month}").body)
+  })
+}
+
+test "lines of 0 units change no figure, flag or list of items" {
+  set_time_limit(2m)
+  for seed in 0..8 {
+    var rng = random.new(seed)
+    with_server(() => {
+      records = drawn.records(admin(), edit rng, drawn.Supply.all[seed % 2])
+      before = all_figures()
+      drawn.send_with_zeros(admin(), records, edit rng)
+      for at, reply in all_figures() { expect reply == before[at] }
+    })
+  }
+}
+
 test "after corrections and refusals, the figures are those of the records that stand" (seed: u16) {
   set_time_limit(2m)
   var rng = random.new(seed)
