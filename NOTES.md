@@ -4,7 +4,6 @@
 - **Should a report's sales be spread only over the days when there were goods?** Today they're spread over all of its days, since the owner asked for the same recent sales and monthly table. So waiting can still skew the rate when a launch's report crosses an end of the recent period, which is an exception to rule 10. 1,400 sold from 18 December show as 176.50 a week, and not 700, if one report covers the whole year. A report that runs on into January can make December too fast. Reports that keep within a month aren't affected. The alternative would move sales between months.
 - **Should an item that's oversold count as out of stock while its reports are missing?** Today it doesn't: some supply is taken to be unrecorded, so rule 9 sets no limit, and the gap is estimated in full. If it was only one unit over, that estimate comes out of its next shipment. The alternative is to estimate nothing, which reads the gap as zero sales whenever an opening stock was left out.
 - **Should a distributor that stopped during the recent period hold back its market's flag?** Today it doesn't. One that was shipped 100,000 units in October, never reported and stopped on 30 December is left out of December, so a small one alone can make the market `running_short`, with 100% coverage. The alternative is no flag until it has reported 80% of the days that it traded in that period.
-- **Should a line of 0 units count as goods?** Today it does, so one such line makes a silent distributor leave its market's stock unknown. The alternative is to ignore such lines, as rule 7 does.
 
 ## Rules that must always hold
 1. Spreading a report across months never gains or loses a unit.
@@ -17,6 +16,7 @@
 8. A report that really shows no sales still counts as zero.
 9. Missing days are never estimated to have sold goods that the records show weren't there.
 10. Days spent waiting for goods never make an item look slow, within the limits that README.md gives.
+11. Adding or removing a line of 0 units never changes a figure, a flag or which items are listed.
 
 ## Other rules
 ### Settled by the owner
@@ -34,7 +34,7 @@
 - A report is complete for its days: a product that it leaves out sold nothing, and `"lines": []` says that nothing was sold at all.
 - A month's missing days are estimated for each item, at the daily rate of the nearest months whose reports cover at least as many days, rounded up. An item that sold nothing in those months gets an estimate of 0, unless it was out of stock and has been shipped since the last report, as README.md describes.
 - That estimate stops at what was left on the month's last missing day: the supply until then, less the reported sales and earlier estimates. So a gap before a launch, or while an item was sold out, sells nothing. There's no such limit if more had been reported sold than supplied, by that day or by the end of the month asked about, since some supply is then unrecorded.
-- A distributor's stock is unknown if over half of all its days are missing, or all of the recent ones are. If it has had any goods, its market's stock is then unknown too, and there's no flag. Even a line of 0 units counts as goods here. A market's stock is also unknown if every one of its distributors' stocks is.
+- A distributor's stock is unknown if over half of all its days are missing, or all of the recent ones are. If it has had any goods, its market's stock is then unknown too, and there's no flag. A market's stock is also unknown if every one of its distributors' stocks is.
 - Weekly sales are the rate over the recent period's reported days, less those spent waiting for goods. They're worked out for each item at each distributor, and then added up.
 - In deciding whether a day was spent waiting, its report counts as a whole, with any sales that fall outside the recent period.
 - Each item's stock at each distributor stops at zero, so one that's oversold doesn't hide another's stock.

@@ -42,6 +42,8 @@ Shipments tripled while sales barely moved, and December's last week isn't repor
 
 Each runs to the end of `?month=`, or else of last month. The *recent period* is the last three months of that. A figure is null if the reports don't support it.
 
+An item counts at a distributor once a unit of it has been supplied or reported sold there, by the end of that month. A market only lists the items that count at a distributor in its summary. So lines of 0 units change nothing, though they're accepted, and read back as they were sent.
+
 | In a summary | Meaning |
 |-|-|
 | `status` | `overstocked`, `running_short`, `balanced`, `inactive` (no stock or sales), `oversold` (more reported sold than supplied, so check the records) or `not_enough_reports` |
@@ -102,7 +104,7 @@ Reports and months:
 - Given each distributor's figures for a month, `shipped` and the sales are their sums. `sold` is given just when no day is missing, and a month with no report doesn't show a zero.
 
 An item at a distributor:
-- All that was loaded as supplied or reported sold is counted, and no item is left out.
+- All that was loaded as supplied or reported sold is counted. The item counts there just when that comes to at least a unit.
 - Given how many days it spent waiting for goods, neither those nor missing days count in the weekly rate, except to make up seven reported days. Waiting never lowers the rate.
 - Given its recent shipments and reports, and what it held before them, every reported day before a launch counts as waiting, unless a report that ended before the launch has sales. No day does if none was shipped, or if it held more than those reports sold. Which other days count is only tested.
 - Nothing is estimated if no day is missing, and stock is what's left after the estimate too.

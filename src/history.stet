@@ -59,7 +59,7 @@ pub data History {
   waiting_days: Map<Text, Size>,     // By item, the recent reported days spent waiting for goods.
 }
 
-// The items that it has been supplied or has sold.
+// The items that its records name, if only on a line of 0 units.
 pub fn History.items(self) -> List<Text> {
   claim every item: Text {
     result.has(item)

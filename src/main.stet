@@ -17,6 +17,8 @@
 // - Days spent waiting for goods make an item look slow. `waiting.days` claims to find those before
 //   a launch, `stock.position` claims to leave them out, and loading.tests checks the result
 //   against shoppers whose pace it knows.
+// - A line of 0 units changes a figure, a flag or a list of items. `summaries.books` claims to have
+//   just the items with a unit supplied or sold, and summaries.tests adds such lines everywhere.
 // - A market is flagged on too few reports. `flags.status` and `summaries.summarize` claim not to,
 //   and `summaries.books` claims that coverage counts the days that reports really cover.
 // - One distributor's or market's records count in another's figures. summaries.tests and

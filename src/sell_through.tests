@@ -168,8 +168,10 @@ test "a distributor with no goods doesn't show sales of zero while its reports a
     expect summary(ann, "stock") == "700" and summary(ann, "status") == `"balanced"`
     expect ann.get("/markets/VN/sell-through").json_at("distributors.0.summary.stock") == "null"
 
-    // Once a record of it names an item, it does.
+    // Once it has had a unit of something, it does.
     expect ship(ann, "B", "hanoi", "2026-09-01", [("MASK", 0)]) == 204
+    expect summary(ann, "stock") == "700"
+    expect ship(ann, "B", "hanoi", "2026-09-01", [("MASK", 1)]) == 204
     expect summary(ann, "stock") == "null"
   })
 }

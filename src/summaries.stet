@@ -83,12 +83,28 @@ fn book(history: History, through: YearMonth) -> Book {
 fn positions_of(history: History) -> Map<Text, Position> {
   claim every item: Text { accounts_for(result, history, item) }
 
-  Map.of(history.items(), item => (item, position_of(history, item)))
+  items = history.items()
+  var positions = Map<Text, Position>()
+  for at, item in items {
+    invariant every each: Text {
+      if items[..at].has(each) {
+        accounts_for(positions, history, each)
+      } else {
+        not positions.has(each)
+      }
+    }
+
+    position = position_of(history, item)
+    if position.supplied > 0 or position.reported_sold > 0 { positions[item] = position }
+  }
+
+  positions
 }
 
 fn position_of(history: History, item: Str) -> Position {
   claim result.supplied == supply_of(history, item)
     and result.reported_sold == sales_of(history, item)
+  claim result.supplied >= 0 and result.reported_sold >= 0
 
   months = history.months.map(month => month.of_item(item))
   shipped_since_reports = units_of(history.shipped_since_reports, item)
