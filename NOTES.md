@@ -2,8 +2,6 @@
 
 ## Open questions
 - **Should a report's sales be spread only over the days when there were goods?** Today they're spread over all of its days, since the owner asked for the same recent sales and monthly table. So waiting can still skew the rate when a launch's report crosses an end of the recent period, which is an exception to rule 10. 1,400 sold from 18 December show as 176.50 a week, and not 700, if one report covers the whole year. A report that runs on into January can make December too fast. Reports that keep within a month aren't affected. The alternative would move sales between months.
-- **Should an item that's oversold count as out of stock while its reports are missing?** Today it doesn't: some supply is taken to be unrecorded, so rule 9 sets no limit, and the gap is estimated in full. If it was only one unit over, that estimate comes out of its next shipment. The alternative is to estimate nothing, which reads the gap as zero sales whenever an opening stock was left out.
-- **Should a distributor that stopped during the recent period hold back its market's flag?** Today it doesn't. One that was shipped 100,000 units in October, never reported and stopped on 30 December is left out of December, so a small one alone can make the market `running_short`, with 100% coverage. The alternative is no flag until it has reported 80% of the days that it traded in that period.
 
 ## Rules that must always hold
 1. Spreading a report across months never gains or loses a unit.
@@ -13,7 +11,7 @@
 5. No sale or shipment is counted twice, however often it's sent.
 6. Nobody sees or changes the figures without an account, or with a token that has ended, even by a request that was still arriving then.
 7. An item that was out of stock, by its reported and estimated sales together, with no recent sales, is never shown as unsold or flagged while no report covers a day since it was shipped.
-8. A report that really shows no sales still counts as zero.
+8. A report that really shows no sales still counts as zero. Its days only leave the weekly rate if they were spent waiting for goods.
 9. Missing days are never estimated to have sold goods that the records show weren't there.
 10. Days spent waiting for goods never make an item look slow, within the limits that README.md gives.
 11. Adding or removing a line of 0 units never changes a figure, a flag or which items are listed.

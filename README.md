@@ -76,6 +76,10 @@ The item's, the distributor's and the market's summaries then have `not_enough_r
 
 This has a limit: **one reported day on or after the shipment is enough to give figures.** So a launch that was shipped on the last reported day, and sold nothing that day, is 0% sold and can be `overstocked`.
 
+### Two more limits
+- **An oversold item's missing days are estimated in full,** since its records can't say when the shelf was empty. That estimate can use up a later shipment, even if the item was only a unit over. The cure is to correct its supply, or to send the missing report.
+- **A distributor that has stopped doesn't hold back its market's flag,** however few of its reports came, since none of its figures are in the summary.
+
 ## The records
 A `PUT` adds a record or replaces all of it, so it's safe to repeat, and is how to correct one. A refusal lists its bad fields under `problems`, such as each unknown code in a report.
 
