@@ -134,4 +134,4 @@ No proof sees the SQL or the JSON. A day-by-day model (src/model.tests) has to m
 - Giving each summary the right distributors, item and limits, and putting it in the reply.
 - Repeated and simultaneous requests, the limits on a request, who may call each route, and that an ended token stops working.
 
-Figures are worked out afresh on each request. With five years of weekly reports on 300 products from two distributors, a market takes about half a second. Each such request holds one of the 16 database connections (`SQL_POOL`) until it ends, so writes wait while that many are running. A large write that keeps conflicting with others gets a 503, and is safe to send again.
+Figures are worked out afresh on each request. With five years of weekly reports on 300 products from two distributors, a market takes about half a second. Items that were shipped lately and may have run out are read day by day, which takes about two seconds for 5,000 of them with daily reports. Each such request holds one of the 16 database connections (`SQL_POOL`) until it ends, so writes wait while that many are running. A large write that keeps conflicting with others gets a 503, and is safe to send again.

@@ -82,6 +82,16 @@ def check():
     assert [row["item"] for row in detail["items"] if row["summary"]["stock"] is None] == ["NEW"]
     assert detail["summary"]["stock"] is None
 
+    # Every item is launched at once in the middle of a report, so each one's days are counted.
+    call("PUT", "/distributors/big/opening-stock", {"lines": []})
+    call("PUT", "/shipments/C", {"distributor": "big", "shipped_on": "2022-03-18", "lines": supply})
+    detail = call("GET", "/markets/CN/sell-through?month=2022-03")
+    assert len(detail["items"]) == LINES
+    for row in detail["items"]:  # It had 14 days on the shelf.
+        assert row["summary"]["weekly_sales"] == row["summary"]["reported_sold"] / 2
+    call("DELETE", "/shipments/C")
+    call("PUT", "/distributors/big/opening-stock", {"lines": supply})
+
     # The longest history that a distributor can have, with nearly half of it to estimate.
     call("PUT", "/distributors/big", {"name": "Big", "market": "CN", "first_day": "2000-01-01"})
     for year in range(2012, 2022):
