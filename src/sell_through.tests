@@ -547,6 +547,13 @@ test "an item that sold out and hasn't been shipped again keeps all of its days"
   })
 }
 
+test "an item that sells out exactly has waited, even if its next shipment has yet to sell" {
+  reports = [("01-01", "11-30", 0), ("12-01", "12-10", 720), ("12-11", "12-31", 0)]
+  with_year([("01-01", 720), ("12-31", 6000)], reports, ann => {
+    expect december(ann, "summary", "weekly_sales") == "70.00"
+  })
+}
+
 test "a report's sales count as a whole, wherever its months and gift sets put them" {
   // It sold out in a report that began before October.
   reports = [("01-01", "08-31", 0), ("09-01", "10-10", 400), ("10-11", "12-31", 600)]
