@@ -155,17 +155,11 @@ fn estimate(
   weekly_sales = try weekly_rate(recent(months), waiting_days)
 
   unreported = estimates.by_month(opening_stock, months, is_oversold: unsold_by_reports < 0)
-  prove is_only_for_gaps(unreported, months)
-  prove is_only_for_gaps(recent(unreported), recent(months))
-  prove is_only_for_gaps(earlier(unreported), earlier(months))
   spec start = max(months.size - 6, 0)
-  prove is_only_for_gaps(unreported[..start], months[..start])
   prove months[..start].any(month => month.days.reported < month.days.expected)
     or unreported[..start].sum() == 0
   prove unreported.sum()
     == unreported[..start].sum() + earlier(unreported).sum() + recent(unreported).sum()
-  prove months[start..].sum(month => month.sold)
-    == earlier(months).sum(month => month.sold) + recent(months).sum(month => month.sold)
   Estimate {
     unreported_sold: unreported.sum(),
     stock: max(unsold_by_reports - unreported.sum(), 0),

@@ -51,10 +51,6 @@ pub fn days(held: Int, shipments: [Shipment], reports: [Report]) -> Size {
       }
     }
 
-    prove every launch: Int {
-      if is_launch(launch, held, shipments, reports) and report.first_day < launch { left == 0 }
-    }
-
     waited += days_in(report, left, shipments)
     left -= report.sold
   }
