@@ -1,7 +1,7 @@
 # Notes
 
 ## Open questions
-- **Should a report's sales be spread only over the days when there were goods?** Today they're spread over all of its days, since the owner asked for the same recent sales and monthly table. So waiting can still skew the rate when a launch's report crosses an end of the recent period, which is an exception to rule 10. 1,400 sold from 18 December show as 176.50 a week, and not 700, if one report covers the whole year. A report that runs on into January can make December too fast. Reports that keep within a month aren't affected. The alternative would move sales between months.
+None.
 
 ## Rules that must always hold
 1. Spreading a report across months never gains or loses a unit.
@@ -10,38 +10,45 @@
 4. No market is flagged unless its reports cover enough of the recent period.
 5. No sale or shipment is counted twice, however often it's sent.
 6. Nobody sees or changes the figures without an account, or with a token that has ended, even by a request that was still arriving then.
-7. An item that was out of stock, by its reported and estimated sales together, with no recent sales, is never shown as unsold or flagged while no report covers a day since it was shipped.
+7. An item that was out of stock, by its reported and estimated sales together, with no recent sales, is never shown as unsold or flagged while no report covers a day since more of it arrived.
 8. A report that really shows no sales still counts as zero. Its days only leave the weekly rate if they were spent waiting for goods.
 9. Missing days are never estimated to have sold goods that the records show weren't there.
 10. Days spent waiting for goods never make an item look slow, within the limits that README.md gives.
 11. Adding or removing a line of 0 units never changes a figure, a flag or which items are listed.
+12. Every unit shipped by a month's end is either supplied or in transit, never both or neither.
+13. Adding a shipment that's still in transit never adds to stock or estimated sales, and never turns anything `overstocked` or `stock_piling_up`.
+14. Where neither `transit_days` nor `arrives_on` is given, goods arrive on the day that they're shipped, and every figure and flag is what it was before there were arrival days.
 
 ## Other rules
 ### Settled by the owner
 - **Enough of the recent period.** The recent period is the three calendar months that end with the month asked about. Each of the market's distributors has to have reported 80% of its days. They aren't pooled, so small distributors can't stand in for a large, silent one.
 - **Overstocked and running short.** A market is overstocked above 26 weeks of stock, and short below 6. Each market can set its own limits.
-- **Stock when a report is missing.** Shipments less reported sales would read the gap as zero sales. So the gap is estimated from the nearest reports, and shown apart from what was reported. The stock is unknown if there are too few reports to estimate from, or if rule 7 applies.
-- **Growth that's really stock piling up.** That's when shipments are up 10% or more on the three months before, sales rose by less than half as many units, and more was shipped than sold. If the market is still short, that's restocking.
+- **Stock when a report is missing.** Supply less reported sales would read the gap as zero sales. So the gap is estimated from the nearest reports, and shown apart from what was reported. The stock is unknown if there are too few reports to estimate from, or if rule 7 applies.
+- **Growth that's really stock piling up.** That's when arrivals are up 10% or more on the three months before, sales rose by less than half as many units, and more arrived than was sold. If the market is still short, that's restocking.
 - **A new distributor holds back its market's flag** until it has reported 80% of a whole recent period, and the verdict on growth waits three months more. The market's other distributors still get their own.
 - **There are no returns or write-offs.** Negative units are refused, so expired or returned goods count as stock until the shipment is corrected.
 - **A distributor can't reuse a code for a different gift set.** Changing a code's contents corrects every past report that has it, so a new set needs a new code.
+- **Goods count as stock from their arrival day,** for the whole of that day. It's the shipment's `arrives_on`, or else `shipped_on` plus its distributor's `transit_days`. Until then they're in transit, which shows beside the stock, but flags follow the stock alone.
+- **An empty shelf with goods on the way is waiting,** even if they arrive after the month asked about, so long as they were shipped by its end.
+- **An item that's only in transit is listed, but never makes a stock unknown,** however few reports its distributor has sent.
+- **A report's sales are spread over all of its days,** even those before its goods arrived. README.md gives the limit that follows from that.
 
 ### Details
 - A month's share of a report goes by its days. Leftover units go to the month that rounding took most from, or to the earlier of two that tie.
 - Gift sets are spread across months before they're unpacked, so a set's items fall in one month.
 - A report is complete for its days: a product that it leaves out sold nothing, and `"lines": []` says that nothing was sold at all.
-- A month's missing days are estimated for each item, at the daily rate of the nearest months whose reports cover at least as many days, rounded up. An item that sold nothing in those months gets an estimate of 0, unless it was out of stock and has been shipped since the last report, as README.md describes.
+- A month's missing days are estimated for each item, at the daily rate of the nearest months whose reports cover at least as many days, rounded up. An item that sold nothing in those months gets an estimate of 0, unless it was out of stock and more has arrived since the last report, as README.md describes.
 - That estimate stops at what was left on the month's last missing day: the supply until then, less the reported sales and earlier estimates. So a gap before a launch, or while an item was sold out, sells nothing. There's no such limit if more had been reported sold than supplied, by that day or by the end of the month asked about, since some supply is then unrecorded.
-- A distributor's stock is unknown if over half of all its days are missing, or all of the recent ones are. If it has had any goods, its market's stock is then unknown too, and there's no flag. A market's stock is also unknown if every one of its distributors' stocks is.
+- A distributor's stock is unknown if over half of all its days are missing, or all of the recent ones are. If any goods have been supplied or reported sold there, its market's stock is then unknown too, and there's no flag. A market's stock is also unknown if every one of its distributors' stocks is.
 - Weekly sales are the rate over the recent period's reported days, less those spent waiting for goods. They're worked out for each item at each distributor, and then added up.
-- In deciding whether a day was spent waiting, its report counts as a whole, with any sales that fall outside the recent period.
+- In deciding whether a day was spent waiting, its report counts as a whole, with any days and sales that fall outside the recent period.
 - Each item's stock at each distributor stops at zero, so one that's oversold doesn't hide another's stock.
-- A report is spread by its days, whatever was in stock. So one that spans a launch can put sales in the month before the shipment, and the item is `oversold` at that month's end.
+- A report is spread by its days, whatever was in stock. So one that spans a launch can put sales in the month before the goods arrive, and the item is `oversold` at that month's end.
 - Growth that would be `stock_piling_up` is `restocking` if the status is `oversold`.
 - Flags compare the weeks of stock as shown, to a tenth, and a figure that's exactly at a limit is `balanced`. Stock with no recent sales is `overstocked`.
 - An item's flag needs the same reports as its market's, even from distributors that don't carry it.
-- Goods count as the distributor's stock from the day that they're shipped, which may be in the future.
-- Shipments and reports have to fall between their distributor's first and last days.
+- A shipment may be dated in the future. It's neither supplied nor in transit in the months before it's shipped.
+- Shipments, their arrivals and reports have to fall between their distributor's first and last days.
 - A distributor that stopped before the month's end is left out of the summary, along with its leftover stock. It stays in the monthly table.
 - Moving a distributor to another market moves its whole history.
 - "Today" is in UTC. A report can't end after today, and figures are only given for months that have ended.
