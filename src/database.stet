@@ -146,5 +146,23 @@ pub Migrations is db.Schema {
           add constraint admin_token_unstored check (id <> 1 or token_hash is null)
         """,
     ).ignorable(),
+    db.step(
+      "add_arrival_days",
+      """
+        alter table distributor
+          add transit_days integer not null default 0 check (transit_days between 0 and 180);
+        alter table shipment add arrives_on date check (arrives_on >= shipped_on)
+        """,
+    ),
+    db_rules.always(
+      "arrives_while_trading",
+      "shipment",
+      """
+        exists (select 1 from distributor where distributor.code = shipment.distributor
+          and coalesce(shipment.arrives_on, shipment.shipped_on + distributor.transit_days)
+            <= coalesce(distributor.last_day, 'infinity'))
+        """,
+      message: "A shipment has to arrive by its distributor's last day.",
+    ),
   ]
 }

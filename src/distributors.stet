@@ -23,6 +23,7 @@ pub data Distributor is Row {
   market: Text,
   first_day: Date,
   last_day: Date?,
+  transit_days: Int,  // How long its shipments take, unless they have an arrival day of their own.
 }
 
 pub Distributor is Json { writes_null = true }
@@ -40,7 +41,15 @@ fn list_distributors(manager: Manager, paging: Paging) -> Page<Distributor> {
   db.page<Distributor>(access.distributors(manager), "code", paging.page())
 }
 
-data DistributorInput is Json { name: Name, market: Code, first_day: Day, last_day: Day? }
+type TransitDays = Int where 0 <= it <= 180
+
+data DistributorInput is Json {
+  name: Name,
+  market: Code,
+  first_day: Day,
+  last_day: Day?,
+  transit_days: TransitDays = 0,
+}
 
 fn put_distributor(manager: Manager, edit tx: Tx, code: Code, input: DistributorInput) {
   market = error.check_field("market", markets.find(manager, edit tx, input.market), "isn't known")
@@ -49,10 +58,10 @@ fn put_distributor(manager: Manager, edit tx: Tx, code: Code, input: Distributor
   }
 
   tx.execute("""
-    insert into {access.distributors(manager)} (code, name, market, first_day, last_day)
-    values ({code}, {input.name}, {market.code}, {input.first_day}, {input.last_day})
+    insert into {access.distributors(manager)} (code, name, market, first_day, last_day, transit_days)
+    values ({code}, {input.name}, {market.code}, {input.first_day}, {input.last_day}, {input.transit_days})
     on conflict (code) do update set name = excluded.name, market = excluded.market,
-      first_day = excluded.first_day, last_day = excluded.last_day
+      first_day = excluded.first_day, last_day = excluded.last_day, transit_days = excluded.transit_days
     """)
 }
 

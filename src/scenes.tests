@@ -61,6 +61,21 @@ pub fn add_distributor(manager: TestClient, code: Str, market: Str, first_day: S
   save(manager, "/distributors/{code}/products/GIFT", gift)
 }
 
+// Gives a distributor in VN, which has traded since 2026-01-01, these transit days and last day.
+pub fn set_transit(manager: TestClient, code: Str, days: Int, last_day: Str? = none) -> Int {
+  body = json.object().text("name", code).text("market", "VN").text("first_day", "2026-01-01")
+  terms = body.int("transit_days", days).put("last_day", last_day)
+  manager.put("/distributors/{code}", terms.finish()).status()
+}
+
+// Runs a scene in which hanoi has traded since 2026-01-01, and goods take 21 days to reach it.
+pub fn with_transit(scene: fn(TestClient)) {
+  with_catalog(ann => {
+    expect set_transit(ann, "hanoi", 21) == 204
+    scene(ann)
+  })
+}
+
 pub fn lines_json(key: Str, lines: [(Str, Int)]) -> Text {
   objects = lines.map(((code, units)) => json.object().text(key, code).int("units", units).finish())
   "[{objects.join(",")}]"
@@ -73,8 +88,10 @@ pub fn ship(
   distributor: Str,
   day: Str,
   lines: [(Str, Int)],
+  arrives_on: Str? = none,
 ) -> Int {
-  body = "\{\"distributor\":\"{distributor}\",\"shipped_on\":\"{day}\",\"lines\":{lines_json("item", lines)}}"
+  arrival = if arrives_on is some(own) { ",\"arrives_on\":\"{own}\"" } else { "" }
+  body = "\{\"distributor\":\"{distributor}\",\"shipped_on\":\"{day}\"{arrival},\"lines\":{lines_json("item", lines)}}"
   manager.put("/shipments/{reference}", body).status()
 }
 

@@ -24,18 +24,35 @@ data Line is Json, Row { item: Code, units: Units }
 
 // ## Shipments
 
-data Heading is Json, Row { reference: Text, distributor: Text, shipped_on: Date }
+pub data Heading is Json, Row {
+  reference: Text,
+  distributor: Text,
+  shipped_on: Date,
+  arrival: Date,
+}
+
+// Every shipment, with its arrival day. That isn't stored, so it follows a change of transit days.
+pub fn with_arrivals(manager: Manager) -> sql.Rows<Heading> {
+  """
+    select reference, shipment.distributor, shipped_on,
+      coalesce(arrives_on, shipped_on + transit_days) as arrival
+    from {access.shipments(manager)} join {access.distributors(manager)} on code = shipment.distributor
+    """
+}
+
 data Filter is http.Query { distributor: Code? }
 
 fn list_shipments(manager: Manager, filter: Filter, paging: Paging) -> Page<Heading> {
-  var rows = access.shipments(manager)
+  var rows = with_arrivals(manager)
   if filter.distributor is some(code) { rows = rows.where("distributor = {code}") }
   db.page<Heading>(rows, "shipped_on, reference", paging.page())
 }
 
-data Shipment is Json { distributor: Code, shipped_on: Day, lines: List<Line> }
+data Shipment { distributor: Code, shipped_on: Day, arrives_on: Day?, lines: List<Line> }
+Shipment is Json { writes_null = true }
+
 data ShipmentLine is Row { shipment: Text, line: Line }
-data Destination is Row { distributor: Code, shipped_on: Day }
+data Destination is Row { distributor: Code, shipped_on: Day, arrives_on: Day? }
 
 fn show_shipment(manager: Manager, edit tx: Tx, reference: Code) -> Shipment {
   found = error.found(tx.one<Destination>("""
@@ -44,7 +61,12 @@ fn show_shipment(manager: Manager, edit tx: Tx, reference: Code) -> Shipment {
   lines = tx.all<Line>("""
     select * from {access.shipment_lines(manager)} where shipment = {reference} order by item
     """)
-  Shipment { distributor: found.distributor, shipped_on: found.shipped_on, lines }
+  Shipment {
+    distributor: found.distributor,
+    shipped_on: found.shipped_on,
+    arrives_on: found.arrives_on,
+    lines,
+  }
 }
 
 // This replaces any shipment that has the reference, so sending one again doesn't count it twice.
@@ -54,14 +76,18 @@ fn put_shipment(manager: Manager, edit tx: Tx, reference: Code, shipment: Shipme
     distributors.find(manager, edit tx, shipment.distributor),
     "isn't known",
   )
+  if shipment.arrives_on is some(arrives_on) and arrives_on < shipment.shipped_on {
+    fail fields.invalid("arrives_on", "is before shipped_on")
+  }
+
   if shipment.lines.is_empty() { fail fields.invalid("lines", "can't be empty") }
   items.check_skus(manager, edit tx, "lines", shipment.lines.map(line => line.item))
 
   tx.execute("""
-    insert into {access.shipments(manager)} (reference, distributor, shipped_on)
-    values ({reference}, {distributor.code}, {shipment.shipped_on})
+    insert into {access.shipments(manager)} (reference, distributor, shipped_on, arrives_on)
+    values ({reference}, {distributor.code}, {shipment.shipped_on}, {shipment.arrives_on})
     on conflict (reference) do update
-    set distributor = excluded.distributor, shipped_on = excluded.shipped_on
+    set distributor = excluded.distributor, shipped_on = excluded.shipped_on, arrives_on = excluded.arrives_on
     """)
   tx.execute("delete from {access.shipment_lines(manager)} where shipment = {reference}")
   lines = shipment.lines.map(line => ShipmentLine { shipment: reference, line })

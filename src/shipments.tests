@@ -1,7 +1,9 @@
 import keys
 import tasks
-import server/scenarios
-import ./scenes { add_distributor, save, server_keys, ship, with_catalog }
+import server/scenarios { TestClient }
+import ./scenes {
+  add_distributor, save, server_keys, set_transit, ship, with_catalog, with_transit,
+}
 
 with scenarios
 with Keys, keys.KeyChecks = server_keys()
@@ -13,7 +15,7 @@ test "a shipment that's sent again replaces the first" {
     expect ann.get("/shipments?distributor=hanoi").int_at("items.size") == 1
     expect ann.get("/shipments?distributor=other").int_at("items.size") == 0
     expect ann.get("/shipments/INV-1").body
-      == `{"distributor":"hanoi","shipped_on":"2026-09-11","lines":[{"item":"SERUM","units":90}]}`
+      == `{"distributor":"hanoi","shipped_on":"2026-09-11","arrives_on":null,"lines":[{"item":"SERUM","units":90}]}`
     expect ann.delete("/shipments/INV-1").status() == 204
     expect ann.get("/shipments/INV-1").status() == 404
   })
@@ -115,5 +117,111 @@ test "a distributor can't stop before a shipment that's sent at the same time" {
     expect statuses.sorted() == [204, 409]
     supplied = ann.get("/sell-through").int_at("items.0.summary.supplied")
     expect supplied == if statuses[0] == 204 { 5 } else { 0 }
+  })
+}
+
+// ## Arrival days
+
+const serums: List<(Str, Int)> = [("SERUM", 900)]
+
+fn arrivals(client: TestClient, query: Str = "") -> Text {
+  reply = client.get("/shipments?{query}")
+  List.filled_by(reply.int_at("items.size"), at => reply.text_at("items.{at}.arrival")).join(" ")
+}
+
+test "a shipment arrives on its own day, or else after its distributor's transit days" {
+  with_transit(ann => {
+    add_distributor(ann, "saigon", "VN", "2026-01-01")
+    expect ship(ann, "A", "hanoi", "2026-12-20", serums) == 204
+    expect ship(ann, "B", "hanoi", "2026-12-21", serums, arrives_on: "2026-12-21") == 204
+    expect ship(ann, "C", "saigon", "2026-12-22", serums) == 204
+    expect arrivals(ann) == "2027-01-10 2026-12-21 2026-12-22"
+    expect ann.get("/shipments/A").json_at("arrives_on") == "null"
+    expect ann.get("/shipments/B").text_at("arrives_on") == "2026-12-21"
+    expect ann.get("/distributors").int_at("items.0.transit_days") == 21
+    expect ann.get("/distributors").int_at("items.1.transit_days") == 0
+
+    expect set_transit(ann, "hanoi", 180) == 204
+    expect arrivals(ann, "distributor=hanoi") == "2027-06-18 2026-12-21"
+    next = ann.get("/shipments?limit=1").text_at("next")
+    expect arrivals(ann, "after={next.percent_encode()}") == "2026-12-21 2026-12-22"
+
+    // What's read back can be sent again, and a field that's left out is cleared.
+    save(ann, "/shipments/A", ann.get("/shipments/A").body)
+    expect ship(ann, "B", "hanoi", "2026-12-21", serums) == 204
+    expect arrivals(ann) == "2027-06-18 2027-06-19 2026-12-22"
+    add_distributor(ann, "hanoi", "VN", "2026-01-01")
+    expect arrivals(ann) == "2026-12-20 2026-12-21 2026-12-22"
+  })
+}
+
+test "the last day that can be shipped on has an arrival too" {
+  with_transit(ann => {
+    expect ship(ann, "A", "hanoi", "2199-12-31", serums) == 204
+    expect arrivals(ann) == "2200-01-21"
+  })
+}
+
+test "a bad arrival day or number of transit days is refused by name" {
+  with_transit(ann => {
+    shipment = `{"distributor":"hanoi","shipped_on":"2026-12-20","arrives_on":BAD,"lines":[{"item":"SERUM","units":1}]}`
+    for bad in [`"2026-12-19"`, `"2200-01-01"`, `"2027-02-30"`, "21"] {
+      reply = ann.put("/shipments/A", shipment.replace("BAD", bad))
+      expect reply.status() == 400 and reply.text_at("problems.0.field") == "arrives_on"
+    }
+
+    distributor = `{"name":"Hanoi","market":"VN","first_day":"2026-01-01","transit_days":BAD}`
+    for bad in ["-1", "181", "1.5", `"soon"`, "null"] {
+      reply = ann.put("/distributors/hanoi", distributor.replace("BAD", bad))
+      expect reply.status() == 400 and reply.text_at("problems.0.field") == "transit_days"
+    }
+
+    expect arrivals(ann) == "" and ann.get("/distributors").int_at("items.0.transit_days") == 21
+  })
+}
+
+test "no write puts an arrival after its distributor's last day" {
+  with_transit(ann => {
+    expect ship(ann, "A", "hanoi", "2026-12-20", serums) == 204
+    expect set_transit(ann, "hanoi", 21, last_day: "2026-12-31") == 409
+    expect ann.get("/distributors").json_at("items.0.last_day") == "null"
+    expect ship(ann, "A", "hanoi", "2026-12-20", serums, arrives_on: "2026-12-31") == 204
+    expect set_transit(ann, "hanoi", 21, last_day: "2026-12-31") == 204
+    expect ship(ann, "B", "hanoi", "2026-12-10", serums) == 204
+    add_distributor(ann, "saigon", "VN", "2026-01-01")
+    expect ship(ann, "C", "saigon", "2026-12-21", serums) == 204
+
+    paths = ["/distributors", "/shipments", "/shipments/A", "/shipments/B", "/shipments/C"]
+    before = paths.map(path => ann.get(path).body)
+    expect set_transit(ann, "hanoi", 22, last_day: "2026-12-31") == 409
+    expect ship(ann, "B", "hanoi", "2026-12-11", [("MASK", 1)]) == 409
+    expect ship(ann, "A", "hanoi", "2026-12-20", serums, arrives_on: "2027-01-01") == 409
+    expect ship(ann, "A", "hanoi", "2026-12-20", serums) == 409
+    expect ship(ann, "C", "hanoi", "2026-12-21", serums) == 409
+    expect paths.map(path => ann.get(path).body) == before
+  })
+}
+
+test "a refusal says whether it's the shipping day or the arrival that's too late" {
+  with_transit(ann => {
+    expect set_transit(ann, "hanoi", 21, last_day: "2026-12-31") == 204
+    body = `{"distributor":"hanoi","shipped_on":"DAY","lines":[{"item":"SERUM","units":1}]}`
+    expect ann.put("/shipments/A", body.replace("DAY", "2026-12-31")).text_at("error")
+      == "A shipment has to arrive by its distributor's last day."
+    expect ann.put("/shipments/A", body.replace("DAY", "2027-01-01")).text_at("error")
+      == "A shipment has to be between its distributor's first and last days."
+  })
+}
+
+test "transit days can't grow past the last day for a shipment that's sent at the same time" {
+  with_transit(ann => {
+    expect set_transit(ann, "hanoi", 21, last_day: "2026-12-31") == 204
+    statuses = simulate(only: [], () => tasks.map_index(2, i => {
+      if i == 0 { return ship(ann, "A", "hanoi", "2026-12-10", serums) }
+      set_transit(ann, "hanoi", 22, last_day: "2026-12-31")
+    }))
+
+    expect statuses.sorted() == [204, 409]
+    expect arrivals(ann) == if statuses[0] == 204 { "2026-12-31" } else { "" }
   })
 }
