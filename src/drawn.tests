@@ -32,7 +32,7 @@ fn pairs(lines: Lines) -> List<(Str, Int)> { lines.map((key, units) => (key[..],
 fn send_distributor(client: TestClient, at: Distributor) -> Int {
   body = json.object().text("name", at.code).text("market", at.market)
   days = body.put("first_day", at.first_day).put("last_day", at.last_day)
-  client.put("/distributors/{at.code}", days.finish()).status()
+  client.put("/distributors/{at.code}", days.int("transit_days", at.transit_days).finish()).status()
 }
 
 fn send_report(client: TestClient, distributor: Str, new: Report) -> Int {
@@ -40,7 +40,8 @@ fn send_report(client: TestClient, distributor: Str, new: Report) -> Int {
 }
 
 fn send_shipment(client: TestClient, reference: Str, new: Shipment) -> Int {
-  ship(client, reference, new.distributor, "{new.day}", pairs(new.lines))
+  arrives_on = new.arrives_on.map(day => "{day}")
+  ship(client, reference, new.distributor, "{new.day}", pairs(new.lines), arrives_on)
 }
 
 fn set_limits(client: TestClient, edit records: Records, code: Str, edit rng: Rng) {
@@ -177,6 +178,37 @@ fn trade_hand_to_mouth(
   }
 }
 
+// ## Time in transit
+
+fn some_transit_days(edit rng: Rng) -> Int { pick(edit rng, [0, 1, 21, 21, 35, 180]) }
+
+// Gives each distributor transit days. Most shipments then leave sooner, to arrive when they did
+// before, so that shelves still empty exactly. The rest arrive later.
+pub fn add_transit(client: TestClient, edit records: Records, edit rng: Rng) {
+  for edit at in records.distributors {
+    at.transit_days = some_transit_days(edit rng)
+    for reference in records.shipments.keys() {
+      edit shipment = records.shipments[reference]
+      if shipment.distributor != at.code { continue }
+      due = shipment.day
+      match rng.below(8) {
+        0 => {}
+        1 => shipment.arrives_on = days_after(due, pick(edit rng, [0, 1, 14, 400]))
+        2 | 3 => {
+          shipment.day = max(days_after(due, -rng.below(120)), at.first_day)
+          shipment.arrives_on = due
+        }
+        else => shipment.day = max(days_after(due, -at.transit_days), at.first_day)
+      }
+
+      if not at.can_receive(shipment) { shipment.arrives_on = at.last_day }
+      expect send_shipment(client, reference, shipment) == 204
+    }
+
+    expect send_distributor(client, at) == 204
+  }
+}
+
 // ## Corrections
 
 pub type Correction =
@@ -205,9 +237,10 @@ pub fn correct(client: TestClient, edit records: Records, kind: Correction, edit
     }
     :correct_shipment => {
       reference = copy (rng.choice(records.shipments.keys()) else "NEW")
-      new = Shipment { distributor: at.code, day, lines: some_lines(edit rng, skus, 900) }
-      expect send_shipment(client, reference, new) == if at.trades_on(day) { 204 } else { 409 }
-      if at.trades_on(day) { records.shipments[reference] = new }
+      var new = Shipment { distributor: at.code, day, lines: some_lines(edit rng, skus, 900) }
+      if rng.below(2) == 0 { new.arrives_on = days_after(day, rng.below(90)) }
+      expect send_shipment(client, reference, new) == if at.can_receive(new) { 204 } else { 409 }
+      if at.can_receive(new) { records.shipments[reference] = new }
     }
     :delete_shipment => {
       reference = copy (rng.choice(records.shipments.keys()) else return)
@@ -234,9 +267,10 @@ fn put_distributor(client: TestClient, edit at: Distributor, shipments: [Shipmen
   var new = Distributor { ..at, market: pick(edit rng, markets) }
   if rng.below(2) == 0 { new.first_day = some_first_day(edit rng) }
   if rng.below(2) == 0 { new.last_day = some_last_day(edit rng) }
+  if rng.below(2) == 0 { new.transit_days = some_transit_days(edit rng) }
 
   is_allowed = at.reports.all(each => each.days().all(day => new.trades_on(day)))
-    and shipments.all(each => each.distributor != at.code or new.trades_on(each.day))
+    and shipments.all(each => each.distributor != at.code or new.can_receive(each))
   expect send_distributor(client, new) == if is_allowed { 204 } else { 409 }
   if is_allowed { at = new }
 }

@@ -12,6 +12,7 @@ pub fn Days.missing(self) -> Size { @expected - @reported }
 pub data Entry {
   days: Days,
   shipped: Size,
+  arrived: Size,
   sold: Size,
 
   // The parts of those that came after the month's last missing day, if it has one.
@@ -23,6 +24,7 @@ pub data Month {
   month: YearMonth,
   days: Days,
   shipped: ItemUnits = Map(),
+  arrived: ItemUnits = Map(),
   sold: ItemUnits = Map(),
   shipped_after_gap: ItemUnits = Map(),
   sold_after_gap: ItemUnits = Map(),
@@ -32,6 +34,7 @@ pub fn Month.of_item(self, item: Str) -> Entry {
   Entry {
     days: @days,
     shipped: units_of(@shipped, item),
+    arrived: units_of(@arrived, item),
     sold: units_of(@sold, item),
     shipped_after_gap: units_of(@shipped_after_gap, item),
     sold_after_gap: units_of(@sold_after_gap, item),
@@ -42,6 +45,7 @@ pub fn Month.of_all_items(self) -> Entry {
   Entry {
     days: @days,
     shipped: @shipped.values().sum(),
+    arrived: @arrived.values().sum(),
     sold: @sold.values().sum(),
     shipped_after_gap: @shipped_after_gap.values().sum(),
     sold_after_gap: @sold_after_gap.values().sum(),

@@ -8,6 +8,7 @@ import ./gift_sets { ItemUnits, units_of }
 import ./history { History, Month }
 import ./periods { Period }
 import ./products
+import ./shipments
 import ./stock
 import ./waiting
 
@@ -119,7 +120,7 @@ fn shipped_in(manager: Manager, edit tx: Tx, distributor: Str, days: Period) -> 
   Map.of(rows, row => (row.item, row.units))
 }
 
-// The database's rules keep shipments and reports within their distributor's months.
+// The database's rules keep shipments, arrivals and reports within their distributor's months.
 fn position_of(month: YearMonth, months: [Month]) -> Int { months[0].month.months_until(month) }
 
 spec fn keeps_days(months: [Month], before: [Month]) -> Bool {
@@ -128,7 +129,13 @@ spec fn keeps_days(months: [Month], before: [Month]) -> Bool {
   }
 }
 
-data Shipped is Row { month: YearMonth, item: Text, units: Int, after_gap: Int? }
+data Shipped is Row {
+  shipped_in: YearMonth,
+  arrives_in: YearMonth,
+  item: Text,
+  units: Int,
+  after_gap: Int?,
+}
 
 // `gap_ends` has the last missing day of each month that has any.
 fn add_shipments(
@@ -142,16 +149,20 @@ fn add_shipments(
   claim keeps_days(months, old months)
 
   rows = tx.all<Shipped>("""
-    select to_char(shipped_on, 'YYYY-MM') as month, item, sum(units)::bigint as units,
+    select to_char(shipped_on, 'YYYY-MM') as shipped_in, to_char(arrival, 'YYYY-MM') as arrives_in,
+      item, sum(units)::bigint as units,
       (sum(units) filter (where shipped_on > gap_end))::bigint as after_gap
-    from {access.shipments(manager)} join {access.shipment_lines(manager)} on shipment_line.shipment = reference
+    from {shipments.with_arrivals(manager)} heading join {access.shipment_lines(manager)} on shipment_line.shipment = reference
       left join unnest({gap_ends}::date[]) gap_end on to_char(gap_end, 'YYYY-MM') = to_char(shipped_on, 'YYYY-MM')
-    where distributor = {distributor} and shipped_on <= {through.last_day()} group by 1, 2
+    where distributor = {distributor} and shipped_on <= {through.last_day()} group by 1, 2, 3
     """)
   for row in rows {
-    edit month = months[position_of(row.month, months)]
-    month.shipped[row.item] = row.units
-    if row.after_gap is some(units) { month.shipped_after_gap[row.item] = units }
+    edit month = months[position_of(row.shipped_in, months)]
+    month.shipped.get_or_insert(row.item, 0) += row.units
+    if row.after_gap is some(units) { month.shipped_after_gap.get_or_insert(row.item, 0) += units }
+    if row.arrives_in > through { continue }
+
+    months[position_of(row.arrives_in, months)].arrived.get_or_insert(row.item, 0) += row.units
   }
 }
 
@@ -203,12 +214,12 @@ fn waiting_days(
   held = low_items(opening_stock, months)
   if held.is_empty() or recent_reports.is_empty() { return Map() }
 
-  shipments = shipments_by_item(manager, edit tx, distributor, held.keys(), recent)
+  by_item = shipments_by_item(manager, edit tx, distributor, held.keys(), recent)
   sales = sales_by_report(manager, edit tx, distributor, held.keys(), recent_reports, recent)
   Map.of(held.keys(), item => {
     // A report's sales only come off once it has ended, even those that fall in earlier months.
     at_start = held[item] + units_of(sales[0].sold_earlier, item)
-    (item, waiting.days(at_start, shipments[item], sales.map(each => each.of_item(item, recent))))
+    (item, waiting.days(at_start, by_item[item], sales.map(each => each.of_item(item, recent))))
   })
 }
 
@@ -236,7 +247,7 @@ fn shipments_by_item(
   items: [Text],
   days: Period,
 ) -> Map<Text, List<waiting.Shipment>> {
-  var shipments = Map<Text, List<waiting.Shipment>>()
+  var by_item = Map<Text, List<waiting.Shipment>>()
   for row in tx.all<ShippedOn>("""
     select item, shipped_on, sum(units)::bigint as units
     from {access.shipments(manager)} join {access.shipment_lines(manager)} on shipment_line.shipment = reference
@@ -245,10 +256,10 @@ fn shipments_by_item(
     group by item, shipped_on
     """) {
     shipment = waiting.Shipment { day: row.shipped_on.day_number(), units: row.units }
-    shipments.get_or_insert(row.item, []).push(shipment)
+    by_item.get_or_insert(row.item, []).push(shipment)
   }
 
-  shipments
+  by_item
 }
 
 // A whole report, and the part of its sales that falls before the recent period.

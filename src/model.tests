@@ -9,13 +9,14 @@ pub type Lines = Map<Text, Int>
 
 pub data Market { short_below_weeks: Int, overstocked_above_weeks: Int }
 pub data Report { first_day: Date, last_day: Date, lines: Lines }
-pub data Shipment { distributor: Text, day: Date, lines: Lines }
+pub data Shipment { distributor: Text, day: Date, arrives_on: Date? = none, lines: Lines }
 
 pub data Distributor {
   code: Text,
   market: Text,
   first_day: Date,
   last_day: Date?,
+  transit_days: Int = 0,
   products: Map<Text, Lines> = Map(),
   opening_stock: Lines = Map(),
   reports: List<Report> = [],
@@ -31,6 +32,15 @@ pub fn Report.days(self) -> List<Date> { @first_day.through(@last_day) }
 
 pub fn Distributor.trades_on(self, day: Date) -> Bool {
   @first_day <= day and day <= (@last_day else day)
+}
+
+pub fn Distributor.arrival(self, shipment: Shipment) -> Date {
+  shipment.arrives_on else Date.from_day_number(shipment.day.day_number() + @transit_days)
+}
+
+// Whether it's trading both when the shipment leaves and when it arrives.
+pub fn Distributor.can_receive(self, shipment: Shipment) -> Bool {
+  @trades_on(shipment.day) and @trades_on(@arrival(shipment))
 }
 
 pub fn Distributor.has_reported(self, day: Date) -> Bool {
@@ -56,7 +66,14 @@ fn Report.share(self, units: Int, month: YearMonth) -> Int {
 }
 
 // One month of some items at one distributor.
-data Month { month: YearMonth, owed_days: Int, reported_days: Int, shipped: Int, sold: Int }
+data Month {
+  month: YearMonth,
+  owed_days: Int,
+  reported_days: Int,
+  shipped: Int,
+  arrived: Int,
+  sold: Int,
+}
 
 fn units_of(lines: Lines, items: [Text]) -> Int { items.sum(item => lines.get(item) else 0) }
 
@@ -66,12 +83,19 @@ fn Records.shipped(self, at: Distributor, items: [Text], is_included: fn(Date) -
     .sum(shipment => units_of(shipment.lines, items))
 }
 
+fn Records.arrived(self, at: Distributor, items: [Text], is_included: fn(Date) -> Bool) -> Int {
+  @shipments.values()
+    .filter(shipment => shipment.distributor == at.code and is_included(at.arrival(shipment)))
+    .sum(shipment => units_of(shipment.lines, items))
+}
+
 fn Records.months(self, at: Distributor, items: [Text], through: YearMonth) -> List<Month> {
   months = at.first_day.year_month().through(through).map(month => Month {
     month,
     owed_days: days_of(month).count(day => at.trades_on(day)),
     reported_days: days_of(month).count(day => at.has_reported(day)),
     shipped: @shipped(at, items, day => day.year_month() == month),
+    arrived: @arrived(at, items, day => day.year_month() == month),
     sold: at.reports.sum(report => {
       report.lines
         .map((code, units) => {
@@ -94,6 +118,7 @@ pub fn Records.monthly_table(self, market: Str, items: [Text], through: YearMont
     object([
       ("month", "\"{month}\""),
       ("shipped", "{parts.sum(each => each.shipped)}"),
+      ("arrived", "{parts.sum(each => each.arrived)}"),
       ("sold", if reported == owed { "{sold}" } else { "null" }),
       ("reported_sold", if reported > 0 { "{sold}" } else { "null" }),
       ("expected_days", "{owed}"),

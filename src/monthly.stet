@@ -1,5 +1,5 @@
-// Sets a market's shipments beside its reported sales, a month at a time. Nothing here is
-// estimated.
+// Sets a market's shipments and arrivals beside its reported sales, a month at a time. Nothing here
+// is estimated.
 import json { Json }
 import time { YearMonth }
 import ./history { Entry, Month }
@@ -7,6 +7,7 @@ import ./history { Entry, Month }
 pub data MonthRow {
   month: YearMonth,
   shipped: Int,
+  arrived: Int,
   sold: Int?,           // None until every distributor has reported every day.
   reported_sold: Int?,  // What the reports that have come add up to, or none if none has.
   expected_days: Int,   // Both counts of days are summed over the distributors.
@@ -37,11 +38,13 @@ fn month_row(month: YearMonth, entries: [Entry]) -> MonthRow {
   claim (result.reported_sold is none) == entries.all(entry => entry.days.reported == 0)
   claim if result.reported_sold is some(sold) { sold == entries.sum(entry => entry.sold) }
   claim result.shipped == entries.sum(entry => entry.shipped)
+  claim result.arrived == entries.sum(entry => entry.arrived)
 
   sold = entries.sum(entry => entry.sold)
   MonthRow {
     month,
     shipped: entries.sum(entry => entry.shipped),
+    arrived: entries.sum(entry => entry.arrived),
     sold: if entries.any(entry => entry.days.missing() > 0) { none } else { sold },
     reported_sold: if entries.any(entry => entry.days.reported > 0) { sold } else { none },
     expected_days: entries.sum(entry => entry.days.expected),

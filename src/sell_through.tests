@@ -2,7 +2,7 @@ import json
 import keys
 import server/scenarios { TestClient }
 import ./dates
-import ./scenes { add_distributor, report, save, server_keys, ship, with_catalog }
+import ./scenes { add_distributor, report, save, server_keys, set_transit, ship, with_catalog }
 
 with scenarios
 with Keys, keys.KeyChecks = server_keys()
@@ -632,5 +632,25 @@ test "an item isn't listed until the month that a unit of it falls in" {
     expect report(ann, "hanoi", "2026-12-31", "2027-01-06", [("S1", 1)]) == 204
     expect ann.get("/markets/VN/sell-through?month=2026-12").int_at("items.size") == 0
     expect ann.get("/markets/VN/sell-through?month=2027-01").int_at("items.size") == 1
+  })
+}
+
+// ## Goods in transit
+
+// The same as `with_year`, but goods take 21 days to arrive.
+fn with_voyages(shipments: [(Str, Int)], reports: [(Str, Str, Int)], scene: fn(TestClient)) {
+  with_year(shipments, reports, ann => {
+    expect set_transit(ann, "hanoi", 21) == 204
+    scene(ann)
+  })
+}
+
+const december_launch: List<(Str, Str, Int)> = [("01-01", "11-30", 0), ("12-01", "12-31", 1400)]
+
+test "the monthly table has goods in the month that they're shipped, and the one that they arrive" {
+  with_voyages([("11-27", 5000), ("12-10", 70), ("12-11", 900)], december_launch, ann => {
+    expect by_month(ann, "month=2026-12", "shipped").ends_with(" 0 5000 970")
+    expect by_month(ann, "month=2026-12", "arrived").ends_with(" 0 0 5070")
+    expect by_month(ann, "month=2027-01", "arrived").ends_with(" 0 0 5070 900")
   })
 }
