@@ -5,8 +5,8 @@ import ./history { Entry }
 // reported by then.
 spec fn held_in_gap(opening_stock: Int, months: [Entry], at: Int) -> Int {
   opening_stock
-    + months[..at].sum(month => month.shipped - month.sold)
-    + (months[at].shipped - months[at].shipped_after_gap)
+    + months[..at].sum(month => month.arrived - month.sold)
+    + (months[at].arrived - months[at].arrived_after_gap)
     - (months[at].sold - months[at].sold_after_gap)
 }
 
@@ -43,7 +43,7 @@ pub fn by_month(opening_stock: Size, months: [Entry], is_oversold: Bool) -> List
   var unreported = List<Size>(), held: Int = opening_stock, estimated = 0
   for at, month in months {
     invariant unreported.size == at and estimated == unreported.sum() and estimated >= 0
-    invariant held == opening_stock + months[..at].sum(each => each.shipped - each.sold)
+    invariant held == opening_stock + months[..at].sum(each => each.arrived - each.sold)
     invariant every before in 0..at { has_gap(months[before]) or unreported[before] == 0 }
 
     // The total only grows as far as what's held in the gap that adds to it.
@@ -56,8 +56,8 @@ pub fn by_month(opening_stock: Size, months: [Entry], is_oversold: Bool) -> List
       }
     }
 
-    held += month.shipped - month.sold
-    in_gap = held - month.shipped_after_gap + month.sold_after_gap
+    held += month.arrived - month.sold
+    in_gap = held - month.arrived_after_gap + month.sold_after_gap
     demand = unreported_sales(months, at) else panic("more days are reported than missing")
     units = if is_oversold or in_gap < 0 { demand } else { min(demand, max(in_gap - estimated, 0)) }
     unreported.push(units)

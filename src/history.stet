@@ -1,4 +1,4 @@
-// One distributor's shipments and sales, converted to single items and calendar months.
+// One distributor's shipments, arrivals and sales, converted to single items and calendar months.
 import time { YearMonth }
 import ./gift_sets { ItemUnits, units_of }
 import ./periods { Period }
@@ -15,8 +15,8 @@ pub data Entry {
   arrived: Size,
   sold: Size,
 
-  // The parts of those that came after the month's last missing day, if it has one.
-  shipped_after_gap: Size = 0,
+  // The parts of the last two that came after the month's last missing day, if it has one.
+  arrived_after_gap: Size = 0,
   sold_after_gap: Size = 0,
 }
 
@@ -26,7 +26,7 @@ pub data Month {
   shipped: ItemUnits = Map(),
   arrived: ItemUnits = Map(),
   sold: ItemUnits = Map(),
-  shipped_after_gap: ItemUnits = Map(),
+  arrived_after_gap: ItemUnits = Map(),
   sold_after_gap: ItemUnits = Map(),
 }
 
@@ -36,7 +36,7 @@ pub fn Month.of_item(self, item: Str) -> Entry {
     shipped: units_of(@shipped, item),
     arrived: units_of(@arrived, item),
     sold: units_of(@sold, item),
-    shipped_after_gap: units_of(@shipped_after_gap, item),
+    arrived_after_gap: units_of(@arrived_after_gap, item),
     sold_after_gap: units_of(@sold_after_gap, item),
   }
 }
@@ -47,9 +47,13 @@ pub fn Month.of_all_items(self) -> Entry {
     shipped: @shipped.values().sum(),
     arrived: @arrived.values().sum(),
     sold: @sold.values().sum(),
-    shipped_after_gap: @shipped_after_gap.values().sum(),
+    arrived_after_gap: @arrived_after_gap.values().sum(),
     sold_after_gap: @sold_after_gap.values().sum(),
   }
+}
+
+spec fn Month.names(self, item: Str) -> Bool {
+  @shipped.has(item) or @arrived.has(item) or @sold.has(item)
 }
 
 // It runs up to the month that was asked about.
@@ -59,27 +63,24 @@ pub data History {
   opening_stock: ItemUnits,
   months: List<Month>,               // Each month that it traded in.
   missing: List<Period>,             // The days that it owes reports for.
-  shipped_since_reports: ItemUnits,  // After the last day that's reported. `months` has these too.
+  arrived_since_reports: ItemUnits,  // After the last day that's reported. `months` has these too.
   waiting_days: Map<Text, Size>,     // By item, the recent reported days spent waiting for goods.
 }
 
 // The items that its records name, if only on a line of 0 units.
 pub fn History.items(self) -> List<Text> {
   claim every item: Text {
-    result.has(item)
-      == (@opening_stock.has(item)
-        or @months.any(month => month.shipped.has(item) or month.sold.has(item)))
+    result.has(item) == (@opening_stock.has(item) or @months.any(month => month.names(item)))
   }
 
   var items = Set.of(@opening_stock.keys())
   for at, month in @months {
     invariant every item: Text {
-      items.has(item)
-        == (@opening_stock.has(item)
-          or @months[..at].any(each => each.shipped.has(item) or each.sold.has(item)))
+      items.has(item) == (@opening_stock.has(item) or @months[..at].any(each => each.names(item)))
     }
 
     items.extend(month.shipped.keys())
+    items.extend(month.arrived.keys())
     items.extend(month.sold.keys())
   }
 

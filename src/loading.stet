@@ -75,9 +75,9 @@ fn history_of(
     opening_stock: opening,
     months,
     missing,
-    shipped_since_reports: match missing.last() {
+    arrived_since_reports: match missing.last() {
       some(gap) if gap.last_day == trading.last_day =>
-        shipped_in(manager, edit tx, distributor.code, gap)
+        arrived_in(manager, edit tx, distributor.code, gap)
       else => ItemUnits()
     },
   }
@@ -110,11 +110,11 @@ fn opening_stock(manager: Manager, edit tx: Tx, distributor: Str) -> ItemUnits {
   Map.of(rows, row => (row.item, row.units))
 }
 
-fn shipped_in(manager: Manager, edit tx: Tx, distributor: Str, days: Period) -> ItemUnits {
+fn arrived_in(manager: Manager, edit tx: Tx, distributor: Str, days: Period) -> ItemUnits {
   rows = tx.all<Held>("""
     select item, sum(units)::bigint as units
-    from {access.shipments(manager)} join {access.shipment_lines(manager)} on shipment_line.shipment = reference
-    where distributor = {distributor} and shipped_on between {days.first_day} and {days.last_day}
+    from {shipments.with_arrivals(manager)} heading join {access.shipment_lines(manager)} on shipment_line.shipment = reference
+    where distributor = {distributor} and arrival between {days.first_day} and {days.last_day}
     group by item
     """)
   Map.of(rows, row => (row.item, row.units))
@@ -151,18 +151,18 @@ fn add_shipments(
   rows = tx.all<Shipped>("""
     select to_char(shipped_on, 'YYYY-MM') as shipped_in, to_char(arrival, 'YYYY-MM') as arrives_in,
       item, sum(units)::bigint as units,
-      (sum(units) filter (where shipped_on > gap_end))::bigint as after_gap
+      (sum(units) filter (where arrival > gap_end))::bigint as after_gap
     from {shipments.with_arrivals(manager)} heading join {access.shipment_lines(manager)} on shipment_line.shipment = reference
-      left join unnest({gap_ends}::date[]) gap_end on to_char(gap_end, 'YYYY-MM') = to_char(shipped_on, 'YYYY-MM')
+      left join unnest({gap_ends}::date[]) gap_end on to_char(gap_end, 'YYYY-MM') = to_char(arrival, 'YYYY-MM')
     where distributor = {distributor} and shipped_on <= {through.last_day()} group by 1, 2, 3
     """)
   for row in rows {
-    edit month = months[position_of(row.shipped_in, months)]
-    month.shipped.get_or_insert(row.item, 0) += row.units
-    if row.after_gap is some(units) { month.shipped_after_gap.get_or_insert(row.item, 0) += units }
+    months[position_of(row.shipped_in, months)].shipped.get_or_insert(row.item, 0) += row.units
     if row.arrives_in > through { continue }
 
-    months[position_of(row.arrives_in, months)].arrived.get_or_insert(row.item, 0) += row.units
+    edit month = months[position_of(row.arrives_in, months)]
+    month.arrived.get_or_insert(row.item, 0) += row.units
+    if row.after_gap is some(units) { month.arrived_after_gap.get_or_insert(row.item, 0) += units }
   }
 }
 
@@ -214,52 +214,52 @@ fn waiting_days(
   held = low_items(opening_stock, months)
   if held.is_empty() or recent_reports.is_empty() { return Map() }
 
-  by_item = shipments_by_item(manager, edit tx, distributor, held.keys(), recent)
+  arrivals = arrivals_by_item(manager, edit tx, distributor, held.keys(), recent)
   sales = sales_by_report(manager, edit tx, distributor, held.keys(), recent_reports, recent)
   Map.of(held.keys(), item => {
     // A report's sales only come off once it has ended, even those that fall in earlier months.
     at_start = held[item] + units_of(sales[0].sold_earlier, item)
-    (item, waiting.days(at_start, by_item[item], sales.map(each => each.of_item(item, recent))))
+    (item, waiting.days(at_start, arrivals[item], sales.map(each => each.of_item(item, recent))))
   })
 }
 
-// The items that were shipped in the recent period and may have run out, with what the months
+// The items that arrived in the recent period and may have run out, with what the months
 // before it leave of each. No other can have been waiting, so only these are read day by day.
 fn low_items(opening_stock: ItemUnits, months: [Month]) -> ItemUnits {
   recent = stock.recent(months)
   before = months[..months.size - recent.size]
   var low = ItemUnits()
-  for item in Set.of(recent.flat_map(month => month.shipped.keys())) {
+  for item in Set.of(recent.flat_map(month => month.arrived.keys())) {
     held = units_of(opening_stock, item)
-      + before.sum(month => units_of(month.shipped, item) - units_of(month.sold, item))
+      + before.sum(month => units_of(month.arrived, item) - units_of(month.sold, item))
     if waiting.may_run_out(held, recent.map(month => month.of_item(item))) { low[item] = held }
   }
 
   low
 }
 
-data ShippedOn is Row { item: Text, shipped_on: Date, units: Size }
+data ArrivesOn is Row { item: Text, arrival: Date, units: Size }
 
-fn shipments_by_item(
+fn arrivals_by_item(
   manager: Manager,
   edit tx: Tx,
   distributor: Str,
   items: [Text],
   days: Period,
-) -> Map<Text, List<waiting.Shipment>> {
-  var by_item = Map<Text, List<waiting.Shipment>>()
-  for row in tx.all<ShippedOn>("""
-    select item, shipped_on, sum(units)::bigint as units
-    from {access.shipments(manager)} join {access.shipment_lines(manager)} on shipment_line.shipment = reference
-    where distributor = {distributor} and shipped_on between {days.first_day} and {days.last_day}
+) -> Map<Text, List<waiting.Arrival>> {
+  var arrivals = Map<Text, List<waiting.Arrival>>()
+  for row in tx.all<ArrivesOn>("""
+    select item, arrival, sum(units)::bigint as units
+    from {shipments.with_arrivals(manager)} heading join {access.shipment_lines(manager)} on shipment_line.shipment = reference
+    where distributor = {distributor} and arrival between {days.first_day} and {days.last_day}
       and item = any({items})
-    group by item, shipped_on
+    group by item, arrival
     """) {
-    shipment = waiting.Shipment { day: row.shipped_on.day_number(), units: row.units }
-    by_item.get_or_insert(row.item, []).push(shipment)
+    arrival = waiting.Arrival { day: row.arrival.day_number(), units: row.units }
+    arrivals.get_or_insert(row.item, []).push(arrival)
   }
 
-  by_item
+  arrivals
 }
 
 // A whole report, and the part of its sales that falls before the recent period.

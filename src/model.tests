@@ -187,7 +187,7 @@ pub fn Distributor.sold_in(self, report: Report, item: Text) -> Int {
 // An item's supply up to and including `day`, less its sales in the reports that ended before it.
 fn Records.held(self, at: Distributor, item: Text, day: Date) -> Int {
   sold = at.reports.filter(report => report.last_day < day).sum(report => at.sold_in(report, item))
-  units_of(at.opening_stock, [item]) + @shipped(at, [item], each => each <= day) - sold
+  units_of(at.opening_stock, [item]) + @arrived(at, [item], each => each <= day) - sold
 }
 
 // Whether `day` is reported, and the item was waiting for goods on it.
@@ -196,11 +196,11 @@ fn Records.was_waiting(self, at: Distributor, item: Text, day: Date, through: Ye
   if @held(at, item, day) != 0 { return false }
   later = @shipments.values().filter(each => {
     each.distributor == at.code
-      and day < each.day <= through.last_day()
+      and day < at.arrival(each) <= through.last_day()
       and units_of(each.lines, [item]) >= 1
   })
 
-  next = later.map(each => each.day).min() else return false
+  next = later.map(each => at.arrival(each)).min() else return false
   at.sold_in(report, item) == 0 or report.days().has(next)
 }
 
@@ -241,13 +241,13 @@ fn flow(months: [Month], estimates: Map<YearMonth, Int>, days: [Date]) -> Flow {
 
 fn Records.shelf(self, at: Distributor, item: Text, through: YearMonth) -> Shelf {
   months = @months(at, [item], through)
-  supplied = units_of(at.opening_stock, [item]) + months.sum(each => each.shipped)
+  supplied = units_of(at.opening_stock, [item]) + months.sum(each => each.arrived)
   reported_sold = months.sum(each => each.sold)
   recent = period(through, 0)
   sold_lately = months.filter(each => each.month.first_day() >= recent[0]).sum(each => each.sold)
 
-  // What was shipped with no reported day from then to the month's end.
-  unseen = @shipped(at, [item], day => {
+  // What arrived with no reported day from then to the month's end.
+  unseen = @arrived(at, [item], day => {
     day <= through.last_day() and at.reported_in(day.through(through.last_day())) == 0
   })
 
@@ -278,7 +278,7 @@ pub fn Records.estimated_sold(self, at: Distributor, item: Text, through: YearMo
 // Whether a unit of the item has been supplied or reported sold there by the end of `through`.
 fn Records.carries(self, at: Distributor, item: Text, through: YearMonth) -> Bool {
   units_of(at.opening_stock, [item]) > 0
-    or @months(at, [item], through).any(each => each.shipped > 0 or each.sold > 0)
+    or @months(at, [item], through).any(each => each.arrived > 0 or each.sold > 0)
 }
 
 // ## Summaries

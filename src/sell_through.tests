@@ -2,7 +2,9 @@ import json
 import keys
 import server/scenarios { TestClient }
 import ./dates
-import ./scenes { add_distributor, report, save, server_keys, set_transit, ship, with_catalog }
+import ./scenes {
+  add_distributor, lines_json, report, save, server_keys, set_transit, ship, with_catalog,
+}
 
 with scenarios
 with Keys, keys.KeyChecks = server_keys()
@@ -652,5 +654,65 @@ test "the monthly table has goods in the month that they're shipped, and the one
     expect by_month(ann, "month=2026-12", "shipped").ends_with(" 0 5000 970")
     expect by_month(ann, "month=2026-12", "arrived").ends_with(" 0 0 5070")
     expect by_month(ann, "month=2027-01", "arrived").ends_with(" 0 0 5070 900")
+  })
+}
+
+fn open_with(client: TestClient, serums: Int) {
+  lines = lines_json("item", [("SERUM", serums)])
+  save(client, "/distributors/hanoi/opening-stock", "\{\"lines\":{lines}}")
+}
+
+// Gives one of the shipments of `with_voyages` an arrival day of its own.
+fn set_arrival(client: TestClient, day: Str, arrives_on: Str) {
+  path = "/shipments/{day}"
+  save(client, path, client.get(path).body.replace("null", "\"{arrives_on}\""))
+}
+
+const steady: List<(Str, Str, Int)> = [("01-01", "09-30", 2730), ("10-01", "12-31", 920)]
+
+test "goods at sea don't hide a shortage" {
+  with_voyages([("12-28", 900)], steady, ann => {
+    open_with(ann, 3700)
+    figures = "supplied stock weeks_of_stock status"
+    expect december(ann, "summary", figures) == `3700 50 0.7 "running_short"`
+    expect by_month(ann, "month=2026-12", "shipped").ends_with(" 900")
+    expect by_month(ann, "month=2026-12", "arrived").ends_with(" 0")
+
+    expect set_transit(ann, "hanoi", 3) == 204
+    expect december(ann, "summary", figures) == `4600 950 13.6 "balanced"`
+
+    set_arrival(ann, "12-28", "2027-01-01")
+    expect december(ann, "summary", figures) == `3700 50 0.7 "running_short"`
+  })
+}
+
+test "a launch's weekly sales start when it arrives, and sales before that are oversold" {
+  with_voyages([("11-27", 5000)], december_launch, ann => {
+    expect december(ann, "summary", pace) == `700.00 3600 5.1 "running_short"`
+    expect by_month(ann, "month=2026-12", "shipped").ends_with(" 5000 0")
+    expect by_month(ann, "month=2026-12", "arrived").ends_with(" 0 5000")
+
+    set_arrival(ann, "11-27", "2027-01-04")
+    expect december(ann, "summary", "status oversold") == `"oversold" 1400`
+  })
+}
+
+test "a gap doesn't sell goods that were still at sea" {
+  with_voyages([("02-10", 5000)], [("01-01", "01-31", 310), ("03-01", "12-31", 3060)], ann => {
+    open_with(ann, 310)
+    figures = "estimated_sold stock weeks_of_stock status"
+    expect december(ann, "summary", figures) == `0 1940 27.7 "overstocked"`
+    set_arrival(ann, "02-10", "2026-02-28")
+    expect december(ann, "summary", figures) == `280 1660 23.7 "balanced"`
+  })
+}
+
+test "a launch is unknown once it has arrived after the last report, and not while it's at sea" {
+  with_voyages([], [("01-01", "09-30", 2730), ("10-01", "12-16", 770)], ann => {
+    open_with(ann, 4500)
+    expect ship(ann, "A", "hanoi", "2026-12-01", [("MASK", 6000)]) == 204
+    expect december(ann, "summary", "status stock") == `"not_enough_reports" null`
+    expect ship(ann, "A", "hanoi", "2026-12-17", [("MASK", 6000)]) == 204
+    expect december(ann, "summary", "estimated_sold stock status") == `150 850 "balanced"`
   })
 }

@@ -26,7 +26,7 @@ pub data Estimate {
 
 // Where things stand at the end of a month, for one item at one distributor or for several.
 pub data Position {
-  supplied: Int,  // Opening stock and shipments.
+  supplied: Int,  // Opening stock, and the shipments that have arrived.
   reported_sold: Int,
   oversold: Int,  // Reported sales beyond what was supplied, which point to a gap in the records.
   estimate: Estimate?,
@@ -54,27 +54,27 @@ spec fn has_estimate_in_flows(estimate: Estimate, months: [Entry]) -> Bool {
       == months[start..].sum(month => month.sold) + estimate.unreported_sold
 }
 
-// The position of one item at one distributor, from all of its months. `shipped_since_reports` is
-// the part of their shipments that came after the last reported day, and `waiting_days` is how many
+// The position of one item at one distributor, from all of its months. `arrived_since_reports` is
+// the part of their arrivals that came after the last reported day, and `waiting_days` is how many
 // of the recent reported days it spent waiting for goods.
 pub fn position(
   opening_stock: Size,
   months: [Entry],
-  shipped_since_reports: Size,
+  arrived_since_reports: Size,
   waiting_days: Size = 0,
 ) -> Position {
-  claim result.supplied == opening_stock + months.sum(month => month.shipped)
+  claim result.supplied == opening_stock + months.sum(month => month.arrived)
   claim result.reported_sold == months.sum(month => month.sold)
   claim result.oversold == max(result.reported_sold - result.supplied, 0)
 
   // Stock is unknown just when most days are missing, or all of the recent ones are, or an item
-  // that was out of stock, with no recent sales, has been shipped since the last reported day. That
-  // goes by the estimate that it would otherwise show.
+  // that was out of stock, with no recent sales, has arrived since the last reported day. That goes
+  // by the estimate that it would otherwise show.
   claim (result.estimate is none)
     == (2 * months.sum(month => month.days.reported) < months.sum(month => month.days.expected)
       or months.last_items(3).all(month => month.days.reported == 0)
-      or (shipped_since_reports >= 1
-        and result.supplied - shipped_since_reports
+      or (arrived_since_reports >= 1
+        and result.supplied - arrived_since_reports
           <= result.reported_sold
             + estimates.by_month(opening_stock, months, result.oversold > 0).sum()
         and months.last_items(3).all(month => month.sold == 0)))
@@ -84,7 +84,7 @@ pub fn position(
 
   // Goods are never shown as lying unsold unless some of that stock was there for a report to see.
   claim if result.estimate is some(estimate) and estimate.stock > 0 and estimate.weekly_sales == 0 {
-    estimate.stock > shipped_since_reports
+    estimate.stock > arrived_since_reports
   }
 
   // It's what's left after both the reported and the estimated sales.
@@ -119,15 +119,15 @@ pub fn position(
   claim if result.estimate is some(estimate) { has_flows_of(estimate, months) }
   claim if result.estimate is some(estimate) { has_estimate_in_flows(estimate, months) }
 
-  supplied = opening_stock + months.sum(month => month.shipped)
+  supplied = opening_stock + months.sum(month => month.arrived)
   reported_sold = months.sum(month => month.sold)
   figures = estimate(opening_stock, supplied - reported_sold, months, waiting_days)
 
   // Reports from when there was none to sell say nothing of how a new shipment is selling.
   was_out_of_stock = figures is some(known)
-    and supplied - shipped_since_reports <= reported_sold + known.unreported_sold
+    and supplied - arrived_since_reports <= reported_sold + known.unreported_sold
   awaits_report =
-    shipped_since_reports > 0 and was_out_of_stock and recent(months).all(month => month.sold == 0)
+    arrived_since_reports > 0 and was_out_of_stock and recent(months).all(month => month.sold == 0)
   Position {
     supplied,
     reported_sold,

@@ -30,13 +30,13 @@ test "stock is unknown when most days are missing, or all of the recent ones" {
 
 test "goods that follow the last report are unknown, unless the item was in stock or selling" {
   sold_out = [full(100), full(0), full(0), partly(20, 0, shipped: 50)]
-  expect position(100, sold_out, shipped_since_reports: 50).estimate is none
-  expect position(100, sold_out, shipped_since_reports: 49).estimate?.stock == 50
-  expect position(101, sold_out, shipped_since_reports: 50).estimate?.stock == 51
-  expect position(100, sold_out[..1] + sold_out[2..], shipped_since_reports: 50).estimate
+  expect position(100, sold_out, arrived_since_reports: 50).estimate is none
+  expect position(100, sold_out, arrived_since_reports: 49).estimate?.stock == 50
+  expect position(101, sold_out, arrived_since_reports: 50).estimate?.stock == 51
+  expect position(100, sold_out[..1] + sold_out[2..], arrived_since_reports: 50).estimate
     is not none
 
-  oversold = position(10, sold_out, shipped_since_reports: 50)
+  oversold = position(10, sold_out, arrived_since_reports: 50)
   expect oversold.estimate is none and oversold.oversold == 40
 }
 
@@ -75,7 +75,7 @@ test "goods that follow the last report are unknown just when an idle item showe
     past.map(((days, sold)) => partly(days, if days == 0 { 0 } else { sold })) + [full(0), full(0)]
   before = position(opening_stock, idle + [partly(20, 0)], 0).estimate else return
   shipped = 1 + Int(extra_units)
-  after = position(opening_stock, idle + [partly(20, 0, shipped)], shipped_since_reports: shipped)
+  after = position(opening_stock, idle + [partly(20, 0, shipped)], arrived_since_reports: shipped)
   expect (after.estimate is none) == (before.stock == 0)
 }
 

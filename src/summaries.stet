@@ -40,7 +40,7 @@ spec fn has_enough_reports(months: [Month]) -> Bool {
 }
 
 spec fn supply_of(history: History, item: Str) -> Int {
-  units_of(history.opening_stock, item) + history.months.sum(month => units_of(month.shipped, item))
+  units_of(history.opening_stock, item) + history.months.sum(month => units_of(month.arrived, item))
 }
 
 spec fn sales_of(history: History, item: Str) -> Int {
@@ -107,9 +107,9 @@ fn position_of(history: History, item: Str) -> Position {
   claim result.supplied >= 0 and result.reported_sold >= 0
 
   months = history.months.map(month => month.of_item(item))
-  shipped_since_reports = units_of(history.shipped_since_reports, item)
+  arrived_since_reports = units_of(history.arrived_since_reports, item)
   waiting_days = history.waiting_days.get(item) else 0
-  stock.position(units_of(history.opening_stock, item), months, shipped_since_reports, waiting_days)
+  stock.position(units_of(history.opening_stock, item), months, arrived_since_reports, waiting_days)
 }
 
 fn can_estimate(months: [Month]) -> Bool {

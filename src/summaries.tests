@@ -43,6 +43,20 @@ test "every figure agrees with the model when shelves keep running empty" {
   }
 }
 
+test "every figure agrees with the model when goods spend time in transit" {
+  set_time_limit(2m)
+  for seed in 0..20 {
+    var rng = random.new(seed)
+    with_server(() => {
+      var records = drawn.records(admin(), edit rng, drawn.Supply.all[seed % 2])
+      drawn.add_transit(admin(), edit records, edit rng)
+      for month in ["2026-06", "2026-11", "2026-12", "2027-02"] {
+        _ = drawn.expect_summaries(admin(), records, dates.month(month))
+      }
+    })
+  }
+}
+
 // What all three routes reply, for a few months.
 fn all_figures() -> List<Text> {
   paths = ["TH", "VN"].flat_map(code => ["/markets/{code}/sell-through", "/markets/{code}/months"])
