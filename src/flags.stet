@@ -70,8 +70,9 @@ pub type Status =
   | overstocked
   | running_short
   | balanced
-  | inactive  // There's no stock, and nothing is selling.
-  | oversold  // More is reported sold than was ever supplied, so the records need mending.
+  | inactive        // There's no stock, and nothing is selling.
+  | awaiting_goods  // The same, but there are goods in transit.
+  | oversold        // More is reported sold than was ever supplied, so the records need mending.
   | not_enough_reports
 
 pub Status is Json
@@ -90,8 +91,10 @@ pub fn status(distributors: [Coverage], position: Position, limits: Limits) -> S
           == (tenths_of_stock(estimate) > 10 * limits.overstocked_above_weeks)
         and (result == :running_short)
           == (tenths_of_stock(estimate) < 10 * limits.short_below_weeks)
+    } else if estimate.stock > 0 {
+      result == :overstocked
     } else {
-      result == if estimate.stock > 0 { :overstocked } else { :inactive }
+      result == if position.in_transit > 0 { :awaiting_goods } else { :inactive }
     }
   }
 
@@ -108,7 +111,8 @@ pub fn status(distributors: [Coverage], position: Position, limits: Limits) -> S
   estimate = position.estimate else return :not_enough_reports
   if position.reported_sold > position.supplied { return :oversold }
   weeks = weeks_of_stock(estimate) else {
-    return if estimate.stock > 0 { :overstocked } else { :inactive }
+    if estimate.stock > 0 { return :overstocked }
+    return if position.in_transit > 0 { :awaiting_goods } else { :inactive }
   }
 
   if weeks > whole(limits.overstocked_above_weeks) { return :overstocked }

@@ -135,12 +135,22 @@ fn object(fields: [(Str, Text)]) -> Text {
 
 // ## Stock
 
+// The shipments of an item that left by the end of `through`, and arrive after it.
+fn Records.in_transit(self, at: Distributor, item: Text, through: YearMonth) -> List<Shipment> {
+  @shipments.values().filter(each => {
+    each.distributor == at.code
+      and each.day <= through.last_day() < at.arrival(each)
+      and units_of(each.lines, [item]) >= 1
+  })
+}
+
 // What went in and out in three months, estimates included.
 data Flow { shipped: Int, sold: Int }
 
 // One item at one distributor. What follows `is_known` means nothing without it.
 data Shelf {
   supplied: Int,
+  in_transit: Int,
   reported_sold: Int,
   is_known: Bool,
   estimated_sold: Int,
@@ -255,13 +265,16 @@ fn Records.shelf(self, at: Distributor, item: Text, through: YearMonth) -> Shelf
   estimated_sold = estimates.values().sum()
   awaits_report =
     unseen >= 1 and supplied - unseen <= reported_sold + estimated_sold and sold_lately == 0
-  is_known = at.has_known_stock(through) and not awaits_report
+  in_transit = @in_transit(at, item, through).sum(each => each.lines[item])
+  is_only_in_transit = in_transit > 0 and supplied == 0 and reported_sold == 0
+  is_known = is_only_in_transit or (at.has_known_stock(through) and not awaits_report)
   Shelf {
     supplied,
+    in_transit,
     reported_sold,
     is_known,
     estimated_sold,
-    weekly_sales: if is_known {
+    weekly_sales: if is_known and sold_lately > 0 {
       (70_000 * sold_lately).ceil_div(@selling_days(at, item, through))
     } else {
       0
@@ -275,10 +288,12 @@ pub fn Records.estimated_sold(self, at: Distributor, item: Text, through: YearMo
   @shelf(at, item, through).estimated_sold
 }
 
-// Whether a unit of the item has been supplied or reported sold there by the end of `through`.
+// Whether a unit of the item is supplied, reported sold or in transit there at the end of
+// `through`.
 fn Records.carries(self, at: Distributor, item: Text, through: YearMonth) -> Bool {
   units_of(at.opening_stock, [item]) > 0
     or @months(at, [item], through).any(each => each.arrived > 0 or each.sold > 0)
+    or not @in_transit(at, item, through).is_empty()
 }
 
 // ## Summaries
@@ -304,7 +319,8 @@ fn change(earlier: Int, recent: Int) -> Text {
 fn status(shelves: [Shelf], weeks_in_tenths: Int?, market: Market) -> Str {
   if shelves.sum(each => each.reported_sold - each.supplied) > 0 { return "oversold" }
   weeks = weeks_in_tenths else {
-    return if shelves.any(each => each.stock() > 0) { "overstocked" } else { "inactive" }
+    if shelves.any(each => each.stock() > 0) { return "overstocked" }
+    return if shelves.any(each => each.in_transit > 0) { "awaiting_goods" } else { "inactive" }
   }
 
   if weeks > 10 * market.overstocked_above_weeks { return "overstocked" }
@@ -372,6 +388,7 @@ fn Records.summary(
     ("share_sold_percent", null_unless(is_known, percent(supplied - stock, supplied))),
     ("weekly_sales", null_unless(is_known, "{cents / 100}.{(cents % 100).zero_pad(2)}")),
     ("weeks_of_stock", null_unless(is_known, weeks.map(tenths) else "null")),
+    ("in_transit", "{shelves.sum(each => each.in_transit)}"),
     ("trend", null_unless(has_trend, trend)),
   ])
 }

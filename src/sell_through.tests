@@ -673,16 +673,16 @@ const steady: List<(Str, Str, Int)> = [("01-01", "09-30", 2730), ("10-01", "12-3
 test "goods at sea don't hide a shortage" {
   with_voyages([("12-28", 900)], steady, ann => {
     open_with(ann, 3700)
-    figures = "supplied stock weeks_of_stock status"
-    expect december(ann, "summary", figures) == `3700 50 0.7 "running_short"`
+    figures = "supplied stock weeks_of_stock status in_transit"
+    expect december(ann, "summary", figures) == `3700 50 0.7 "running_short" 900`
     expect by_month(ann, "month=2026-12", "shipped").ends_with(" 900")
     expect by_month(ann, "month=2026-12", "arrived").ends_with(" 0")
 
     expect set_transit(ann, "hanoi", 3) == 204
-    expect december(ann, "summary", figures) == `4600 950 13.6 "balanced"`
+    expect december(ann, "summary", figures) == `4600 950 13.6 "balanced" 0`
 
     set_arrival(ann, "12-28", "2027-01-01")
-    expect december(ann, "summary", figures) == `3700 50 0.7 "running_short"`
+    expect december(ann, "summary", figures) == `3700 50 0.7 "running_short" 900`
   })
 }
 
@@ -691,9 +691,11 @@ test "a launch's weekly sales start when it arrives, and sales before that are o
     expect december(ann, "summary", pace) == `700.00 3600 5.1 "running_short"`
     expect by_month(ann, "month=2026-12", "shipped").ends_with(" 5000 0")
     expect by_month(ann, "month=2026-12", "arrived").ends_with(" 0 5000")
+    expect summary(ann, "status", "month=2026-11") == `"awaiting_goods"`
+    expect summary(ann, "status", "month=2026-10") == `"inactive"`
 
     set_arrival(ann, "11-27", "2027-01-04")
-    expect december(ann, "summary", "status oversold") == `"oversold" 1400`
+    expect december(ann, "summary", "status oversold in_transit") == `"oversold" 1400 5000`
   })
 }
 
@@ -711,8 +713,35 @@ test "a launch is unknown once it has arrived after the last report, and not whi
   with_voyages([], [("01-01", "09-30", 2730), ("10-01", "12-16", 770)], ann => {
     open_with(ann, 4500)
     expect ship(ann, "A", "hanoi", "2026-12-01", [("MASK", 6000)]) == 204
-    expect december(ann, "summary", "status stock") == `"not_enough_reports" null`
+    expect december(ann, "summary", "status stock in_transit") == `"not_enough_reports" null 0`
     expect ship(ann, "A", "hanoi", "2026-12-17", [("MASK", 6000)]) == 204
-    expect december(ann, "summary", "estimated_sold stock status") == `150 850 "balanced"`
+    expect december(ann, "summary", "estimated_sold stock status in_transit")
+      == `150 850 "balanced" 6000`
+    expect december(ann, "items.0.summary", "status") == `"awaiting_goods"`
+  })
+}
+
+test "a launch that's at sea is listed, and leaves a healthy market as it was" {
+  with_voyages([], steady, ann => {
+    open_with(ann, 4500)
+    expect ship(ann, "A", "hanoi", "2026-12-28", [("MASK", 6000)]) == 204
+    expect december(ann, "summary", "stock weeks_of_stock status") == `850 12.1 "balanced"`
+    expect december(ann, "items.0", "item") == `"MASK"`
+    expect december(ann, "items.0.summary", "status supplied stock in_transit")
+      == `"awaiting_goods" 0 0 6000`
+    expect december(ann, "items.0.summary", "share_sold_percent weeks_of_stock") == "null null"
+  })
+}
+
+test "goods on their way to a silent distributor leave its market's stock known" {
+  with_voyages([], steady, ann => {
+    open_with(ann, 4500)
+    expect set_transit(ann, "saigon", 21) == 204
+    expect ship(ann, "A", "saigon", "2026-12-28", [("MASK", 6000)]) == 204
+    expect december(ann, "summary", "stock in_transit coverage_percent status")
+      == `850 6000 0.0 "not_enough_reports"`
+
+    // Its own stock still takes reports to know, as it did before they were shipped.
+    expect december(ann, "distributors.1.summary", "stock in_transit") == "null 6000"
   })
 }

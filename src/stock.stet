@@ -26,7 +26,8 @@ pub data Estimate {
 
 // Where things stand at the end of a month, for one item at one distributor or for several.
 pub data Position {
-  supplied: Int,  // Opening stock, and the shipments that have arrived.
+  supplied: Int,     // Opening stock, and the shipments that have arrived.
+  in_transit: Size,  // The rest of what has been shipped.
   reported_sold: Int,
   oversold: Int,  // Reported sales beyond what was supplied, which point to a gap in the records.
   estimate: Estimate?,
@@ -54,6 +55,10 @@ spec fn has_estimate_in_flows(estimate: Estimate, months: [Entry]) -> Bool {
       == months[start..].sum(month => month.sold) + estimate.unreported_sold
 }
 
+spec fn is_only_in_transit(position: Position) -> Bool {
+  position.in_transit > 0 and position.supplied == 0 and position.reported_sold == 0
+}
+
 // The position of one item at one distributor, from all of its months. `arrived_since_reports` is
 // the part of their arrivals that came after the last reported day, and `waiting_days` is how many
 // of the recent reported days it spent waiting for goods.
@@ -67,18 +72,33 @@ pub fn position(
   claim result.reported_sold == months.sum(month => month.sold)
   claim result.oversold == max(result.reported_sold - result.supplied, 0)
 
-  // Stock is unknown just when most days are missing, or all of the recent ones are, or an item
-  // that was out of stock, with no recent sales, has arrived since the last reported day. That goes
-  // by the estimate that it would otherwise show.
-  claim (result.estimate is none)
-    == (2 * months.sum(month => month.days.reported) < months.sum(month => month.days.expected)
-      or months.last_items(3).all(month => month.days.reported == 0)
-      or (arrived_since_reports >= 1
-        and result.supplied - arrived_since_reports
-          <= result.reported_sold
-            + estimates.by_month(opening_stock, months, result.oversold > 0).sum()
-        and months.last_items(3).all(month => month.sold == 0)))
-  claim if result.estimate is some(estimate) {
+  // Each unit that was shipped is either supplied or in transit, and only what's supplied is stock.
+  claim result.supplied + result.in_transit == opening_stock + months.sum(month => month.shipped)
+  claim if result.estimate is some(estimate) { estimate.stock <= result.supplied }
+
+  // An item that's only in transit has had nothing to sell, whatever reports are missing.
+  claim if is_only_in_transit(result) {
+    result.estimate is some(estimate)
+      and estimate.stock == 0
+      and estimate.unreported_sold == 0
+      and estimate.weekly_sales == 0
+  }
+
+  // Any other's stock is unknown just when most days are missing, or all of the recent ones are, or
+  // it was out of stock, with no recent sales, and more has arrived since the last reported day.
+  // That goes by the estimate that it would otherwise show.
+  claim if not is_only_in_transit(result) {
+    (result.estimate is none)
+      == (2 * months.sum(month => month.days.reported) < months.sum(month => month.days.expected)
+        or months.last_items(3).all(month => month.days.reported == 0)
+        or (arrived_since_reports >= 1
+          and result.supplied - arrived_since_reports
+            <= result.reported_sold
+              + estimates.by_month(opening_stock, months, result.oversold > 0).sum()
+          and months.last_items(3).all(month => month.sold == 0)))
+  }
+
+  claim if result.estimate is some(estimate) and not is_only_in_transit(result) {
     estimate.unreported_sold == estimates.by_month(opening_stock, months, result.oversold > 0).sum()
   }
 
@@ -92,7 +112,7 @@ pub fn position(
     estimate.stock == max(result.supplied - result.reported_sold - estimate.unreported_sold, 0)
   }
 
-  claim if result.estimate is some(estimate) {
+  claim if result.estimate is some(estimate) and not is_only_in_transit(result) {
     is_rate_of(estimate.weekly_sales, months.last_items(3), waiting_days)
   }
 
@@ -110,6 +130,7 @@ pub fn position(
 
   // With goods there, they don't count as zero, if the item sold in every month that has a report.
   claim if result.estimate is some(estimate)
+      and not is_only_in_transit(result)
       and estimates.had_goods_in_gap(opening_stock, months, result.oversold > 0)
       and months.all(month => month.days.reported == 0 or month.sold > 0) {
     estimate.unreported_sold > 0
@@ -120,7 +141,18 @@ pub fn position(
   claim if result.estimate is some(estimate) { has_estimate_in_flows(estimate, months) }
 
   supplied = opening_stock + months.sum(month => month.arrived)
+  in_transit = months.sum(month => month.shipped) - months.sum(month => month.arrived)
   reported_sold = months.sum(month => month.sold)
+  if in_transit > 0 and supplied == 0 and reported_sold == 0 {
+    return Position {
+      supplied,
+      in_transit,
+      reported_sold,
+      oversold: 0,
+      estimate: empty_shelf(months),
+    }
+  }
+
   figures = estimate(opening_stock, supplied - reported_sold, months, waiting_days)
 
   // Reports from when there was none to sell say nothing of how a new shipment is selling.
@@ -130,9 +162,21 @@ pub fn position(
     arrived_since_reports > 0 and was_out_of_stock and recent(months).all(month => month.sold == 0)
   Position {
     supplied,
+    in_transit,
     reported_sold,
     oversold: max(reported_sold - supplied, 0),
     estimate: if awaits_report { none } else { figures },
+  }
+}
+
+// It takes no reports to know that goods which haven't arrived haven't sold.
+fn empty_shelf(months: [Entry]) -> Estimate {
+  Estimate {
+    unreported_sold: 0,
+    stock: 0,
+    weekly_sales: 0,
+    recent: flow(recent(months), []),
+    earlier: flow(earlier(months), []),
   }
 }
 
@@ -241,6 +285,7 @@ pub fn total(positions: [Position]) -> Position {
 
   // Each figure counts every part, once.
   claim result.supplied == positions.sum(each => each.supplied)
+  claim result.in_transit == positions.sum(each => each.in_transit)
   claim result.reported_sold == positions.sum(each => each.reported_sold)
   claim result.oversold == positions.sum(each => each.oversold)
   claim if result.estimate is some(whole) { adds_up(whole, positions) }
@@ -249,6 +294,7 @@ pub fn total(positions: [Position]) -> Position {
   proof sums_of_known(positions)
   Position {
     supplied: positions.sum(each => each.supplied),
+    in_transit: positions.sum(each => each.in_transit),
     reported_sold: positions.sum(each => each.reported_sold),
     oversold: positions.sum(each => each.oversold),
     estimate: if positions.any(each => each.estimate is none) {

@@ -10,6 +10,7 @@ test "stock is what was supplied, less what was sold" {
   ]
   expect position(50, months, 0) == Position {
     supplied: 551,
+    in_transit: 0,
     reported_sold: 120,
     oversold: 0,
     estimate: Estimate {
@@ -38,6 +39,15 @@ test "goods that follow the last report are unknown, unless the item was in stoc
 
   oversold = position(10, sold_out, arrived_since_reports: 50)
   expect oversold.estimate is none and oversold.oversold == 40
+}
+
+test "an item that's only in transit is known without reports, until a unit is supplied or sold" {
+  at_sea = Entry { ..silent(), shipped: 60 }
+  expect position(0, [silent(), at_sea], 0).estimate?.stock == 0
+  expect position(0, [silent(), at_sea], 0).estimate?.recent.shipped == 60
+  expect position(1, [silent(), at_sea], 0).estimate is none
+  expect position(0, [silent(shipped: 1), at_sea], 0).estimate is none
+  expect position(0, [partly(1, sold: 1), at_sea], 0).estimate is none
 }
 
 test "an oversold item doesn't hide another's stock" {

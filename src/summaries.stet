@@ -11,7 +11,7 @@ import ./stock { Estimate, Position }
 
 // ## Books
 
-// One distributor's position in each item that it has been supplied or has sold.
+// One distributor's position in each item that it has been supplied, has sold or has in transit.
 pub data Book {
   distributor: Text,
   has_reports: Bool,
@@ -43,15 +43,24 @@ spec fn supply_of(history: History, item: Str) -> Int {
   units_of(history.opening_stock, item) + history.months.sum(month => units_of(month.arrived, item))
 }
 
+spec fn transit_of(history: History, item: Str) -> Int {
+  history.months.sum(month => units_of(month.shipped, item))
+    - history.months.sum(month => units_of(month.arrived, item))
+}
+
 spec fn sales_of(history: History, item: Str) -> Int {
   history.months.sum(month => units_of(month.sold, item))
 }
 
-// Whether `positions` has an item just if a unit of it was supplied or reported sold, and has all
-// of those units.
+// Whether `positions` has an item just if a unit of it was supplied, is in transit or was
+// reported sold, and has all of those units.
 spec fn accounts_for(positions: Map<Text, Position>, history: History, item: Str) -> Bool {
-  positions.has(item) == (supply_of(history, item) > 0 or sales_of(history, item) > 0)
+  positions.has(item)
+      == (supply_of(history, item) > 0
+        or transit_of(history, item) > 0
+        or sales_of(history, item) > 0)
     and (positions.get(item)?.supplied else 0) == supply_of(history, item)
+    and (positions.get(item)?.in_transit else 0) == transit_of(history, item)
     and (positions.get(item)?.reported_sold else 0) == sales_of(history, item)
 }
 
@@ -95,7 +104,9 @@ fn positions_of(history: History) -> Map<Text, Position> {
     }
 
     position = position_of(history, item)
-    if position.supplied > 0 or position.reported_sold > 0 { positions[item] = position }
+    if position.supplied > 0 or position.in_transit > 0 or position.reported_sold > 0 {
+      positions[item] = position
+    }
   }
 
   positions
@@ -103,6 +114,7 @@ fn positions_of(history: History) -> Map<Text, Position> {
 
 fn position_of(history: History, item: Str) -> Position {
   claim result.supplied == supply_of(history, item)
+    and result.in_transit == transit_of(history, item)
     and result.reported_sold == sales_of(history, item)
   claim result.supplied >= 0 and result.reported_sold >= 0
 
@@ -177,6 +189,7 @@ pub data Summary {
   share_sold_percent: Percent?,
   weekly_sales: WeeklyUnits?,
   weeks_of_stock: Weeks?,
+  in_transit: Int,
   trend: Trend?,
 }
 
@@ -248,6 +261,7 @@ pub fn summarize(books: [Book], item: Str?, limits: Limits) -> Summary {
 
   // And it's then the sum of its parts.
   claim result.supplied == parts.sum(part => part.supplied)
+  claim result.in_transit == parts.sum(part => part.in_transit)
   claim result.oversold == parts.sum(part => part.oversold)
   claim if result.reported_sold is some(sold) { sold == parts.sum(part => part.reported_sold) }
   claim if result.stock is some(units) { units == parts.sum(part => part.estimate?.stock else 0) }
@@ -280,7 +294,11 @@ pub fn summarize(books: [Book], item: Str?, limits: Limits) -> Summary {
   }
 
   claim if result.weeks_of_stock is none and result.status is not :not_enough_reports | :oversold {
-    result.status == if result.stock == 0 { :inactive } else { :overstocked }
+    if result.stock == 0 {
+      result.status == if result.in_transit > 0 { :awaiting_goods } else { :inactive }
+    } else {
+      result.status == :overstocked
+    }
   }
 
   claim if result.trend is some(shown) { result.growth == verdict_on(shown, result.status) }
@@ -305,6 +323,7 @@ pub fn summarize(books: [Book], item: Str?, limits: Limits) -> Summary {
     share_sold_percent: share_sold(position.supplied, estimate?.stock),
     weekly_sales: estimate.map(known => shown_rate(known.weekly_sales)),
     weeks_of_stock: if estimate is some(known) { flags.weeks_of_stock(known) } else { none },
+    in_transit: position.in_transit,
     trend: if growth is :not_enough_reports { none } else { estimate.map(trend) },
   }
 }
@@ -312,6 +331,7 @@ pub fn summarize(books: [Book], item: Str?, limits: Limits) -> Summary {
 fn total_position(books: [Book], item: Str?) -> Position {
   spec parts = parts_of(books, item)
   claim result.supplied == parts.sum(part => part.supplied)
+  claim result.in_transit == parts.sum(part => part.in_transit)
   claim result.reported_sold == parts.sum(part => part.reported_sold)
   claim result.oversold == parts.sum(part => part.oversold)
   claim (result.estimate is not none)

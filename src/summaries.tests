@@ -21,8 +21,8 @@ test "every figure of every summary agrees with the model" {
     })
   }
 
-  // The seeds have to reach every verdict.
-  expect Status.all.filter(each => not is_shown(replies, "status", each.name)) == []
+  // The seeds have to reach every verdict that they can, with no time in transit.
+  expect Status.all.filter(each => not is_shown(replies, "status", each.name)) == [:awaiting_goods]
   expect Growth.all.filter(each => not is_shown(replies, "growth", each.name)) == []
 }
 
@@ -45,16 +45,21 @@ test "every figure agrees with the model when shelves keep running empty" {
 
 test "every figure agrees with the model when goods spend time in transit" {
   set_time_limit(2m)
-  for seed in 0..20 {
+  var replies = List<Text>()
+  for seed in 0..40 {
     var rng = random.new(seed)
     with_server(() => {
       var records = drawn.records(admin(), edit rng, drawn.Supply.all[seed % 2])
       drawn.add_transit(admin(), edit records, edit rng)
       for month in ["2026-06", "2026-11", "2026-12", "2027-02"] {
-        _ = drawn.expect_summaries(admin(), records, dates.month(month))
+        replies.append(drawn.expect_summaries(admin(), records, dates.month(month)))
       }
     })
   }
+
+  // The seeds have to reach every verdict.
+  expect Status.all.filter(each => not is_shown(replies, "status", each.name)) == []
+  expect Growth.all.filter(each => not is_shown(replies, "growth", each.name)) == []
 }
 
 // What all three routes reply, for a few months.
