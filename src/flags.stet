@@ -52,7 +52,12 @@ pub fn weeks_of_stock(estimate: Estimate) -> Weeks? {
     else panic("shipments' limits keep the weeks in range")
 }
 
-// The panic above takes a stock of over 90 trillion units, however slowly it sells.
+// The weeks of stock that there would be if the goods in transit had arrived.
+pub fn weeks_with_transit(estimate: Estimate, in_transit: Size) -> Weeks? {
+  weeks_of_stock(Estimate { ..estimate, stock: estimate.stock + in_transit })
+}
+
+// The panic in `weeks_of_stock` takes a stock of over 90 trillion units, however slowly it sells.
 pub proof fn weeks_are_in_range(estimate: Estimate) {
   require estimate.stock <= 90_000_000_000_000
 

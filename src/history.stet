@@ -1,5 +1,5 @@
 // One distributor's shipments, arrivals and sales, converted to single items and calendar months.
-import time { YearMonth }
+import time { Date, YearMonth }
 import ./gift_sets { ItemUnits, units_of }
 import ./periods { Period }
 
@@ -65,6 +65,7 @@ pub data History {
   missing: List<Period>,             // The days that it owes reports for.
   arrived_since_reports: ItemUnits,  // After the last day that's reported. `months` has these too.
   waiting_days: Map<Text, Size>,     // By item, the recent reported days spent waiting for goods.
+  next_arrivals: Map<Text, Date>,    // By item, when the first of its units in transit arrive.
 }
 
 // The items that its records name, if only on a line of 0 units.

@@ -72,6 +72,7 @@ fn history_of(
     } else {
       Map()
     },
+    next_arrivals: next_arrivals(manager, edit tx, distributor.code, through),
     opening_stock: opening,
     months,
     missing,
@@ -118,6 +119,25 @@ fn arrived_in(manager: Manager, edit tx: Tx, distributor: Str, days: Period) -> 
     group by item
     """)
   Map.of(rows, row => (row.item, row.units))
+}
+
+data Due is Row { item: Text, arrival: Date }
+
+// For each item that's in transit at the end of `through`, the first day that any of it arrives.
+fn next_arrivals(
+  manager: Manager,
+  edit tx: Tx,
+  distributor: Str,
+  through: YearMonth,
+) -> Map<Text, Date> {
+  rows = tx.all<Due>("""
+    select item, min(arrival) as arrival
+    from {shipments.with_arrivals(manager)} heading join {access.shipment_lines(manager)} on shipment_line.shipment = reference
+    where distributor = {distributor} and shipped_on <= {through.last_day()} and arrival > {through.last_day()}
+      and units > 0
+    group by item
+    """)
+  Map.of(rows, row => (row.item, row.arrival))
 }
 
 // The database's rules keep shipments, arrivals and reports within their distributor's months.

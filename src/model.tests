@@ -151,6 +151,7 @@ data Flow { shipped: Int, sold: Int }
 data Shelf {
   supplied: Int,
   in_transit: Int,
+  to_arrive_on: List<Date>,
   reported_sold: Int,
   is_known: Bool,
   estimated_sold: Int,
@@ -271,6 +272,7 @@ fn Records.shelf(self, at: Distributor, item: Text, through: YearMonth) -> Shelf
   Shelf {
     supplied,
     in_transit,
+    to_arrive_on: @in_transit(at, item, through).map(each => at.arrival(each)),
     reported_sold,
     is_known,
     estimated_sold,
@@ -366,6 +368,9 @@ fn Records.summary(
   (supplied, stock) = (shelves.sum(each => each.supplied), shelves.sum(each => each.stock()))
   weekly = shelves.sum(each => each.weekly_sales)
   weeks = if weekly > 0 { some(rounded(100_000 * stock, weekly)) } else { none }
+  in_transit = shelves.sum(each => each.in_transit)
+  next_arrival = shelves.flat_map(each => each.to_arrive_on).min()
+  weeks_with_transit = weeks.map(_ => rounded(100_000 * (stock + in_transit), weekly))
   cents = rounded(weekly, 100)
   earlier = total(shelves.map(each => each.earlier))
   recent = total(shelves.map(each => each.recent))
@@ -388,7 +393,9 @@ fn Records.summary(
     ("share_sold_percent", null_unless(is_known, percent(supplied - stock, supplied))),
     ("weekly_sales", null_unless(is_known, "{cents / 100}.{(cents % 100).zero_pad(2)}")),
     ("weeks_of_stock", null_unless(is_known, weeks.map(tenths) else "null")),
-    ("in_transit", "{shelves.sum(each => each.in_transit)}"),
+    ("in_transit", "{in_transit}"),
+    ("next_arrival", next_arrival.map(day => "\"{day}\"") else "null"),
+    ("weeks_with_transit", null_unless(is_known, weeks_with_transit.map(tenths) else "null")),
     ("trend", null_unless(has_trend, trend)),
   ])
 }

@@ -670,19 +670,24 @@ fn set_arrival(client: TestClient, day: Str, arrives_on: Str) {
 
 const steady: List<(Str, Str, Int)> = [("01-01", "09-30", 2730), ("10-01", "12-31", 920)]
 
+const at_sea: Str = "in_transit next_arrival weeks_with_transit"
+
 test "goods at sea don't hide a shortage" {
   with_voyages([("12-28", 900)], steady, ann => {
     open_with(ann, 3700)
-    figures = "supplied stock weeks_of_stock status in_transit"
-    expect december(ann, "summary", figures) == `3700 50 0.7 "running_short" 900`
+    figures = "supplied stock weeks_of_stock status"
+    expect december(ann, "summary", figures) == `3700 50 0.7 "running_short"`
+    expect december(ann, "summary", at_sea) == `900 "2027-01-18" 13.6`
     expect by_month(ann, "month=2026-12", "shipped").ends_with(" 900")
     expect by_month(ann, "month=2026-12", "arrived").ends_with(" 0")
 
     expect set_transit(ann, "hanoi", 3) == 204
-    expect december(ann, "summary", figures) == `4600 950 13.6 "balanced" 0`
+    expect december(ann, "summary", figures) == `4600 950 13.6 "balanced"`
+    expect december(ann, "summary", at_sea) == "0 null 13.6"
 
     set_arrival(ann, "12-28", "2027-01-01")
-    expect december(ann, "summary", figures) == `3700 50 0.7 "running_short" 900`
+    expect december(ann, "summary", figures) == `3700 50 0.7 "running_short"`
+    expect december(ann, "summary", at_sea) == `900 "2027-01-01" 13.6`
   })
 }
 
@@ -692,6 +697,7 @@ test "a launch's weekly sales start when it arrives, and sales before that are o
     expect by_month(ann, "month=2026-12", "shipped").ends_with(" 5000 0")
     expect by_month(ann, "month=2026-12", "arrived").ends_with(" 0 5000")
     expect summary(ann, "status", "month=2026-11") == `"awaiting_goods"`
+    expect summary(ann, "next_arrival", "month=2026-11") == `"2026-12-18"`
     expect summary(ann, "status", "month=2026-10") == `"inactive"`
 
     set_arrival(ann, "11-27", "2027-01-04")
@@ -726,10 +732,12 @@ test "a launch that's at sea is listed, and leaves a healthy market as it was" {
     open_with(ann, 4500)
     expect ship(ann, "A", "hanoi", "2026-12-28", [("MASK", 6000)]) == 204
     expect december(ann, "summary", "stock weeks_of_stock status") == `850 12.1 "balanced"`
+    expect december(ann, "summary", at_sea) == `6000 "2027-01-18" 97.9`
     expect december(ann, "items.0", "item") == `"MASK"`
     expect december(ann, "items.0.summary", "status supplied stock in_transit")
       == `"awaiting_goods" 0 0 6000`
-    expect december(ann, "items.0.summary", "share_sold_percent weeks_of_stock") == "null null"
+    expect december(ann, "items.0.summary", "share_sold_percent weeks_of_stock weeks_with_transit")
+      == "null null null"
   })
 }
 
@@ -743,5 +751,17 @@ test "goods on their way to a silent distributor leave its market's stock known"
 
     // Its own stock still takes reports to know, as it did before they were shipped.
     expect december(ann, "distributors.1.summary", "stock in_transit") == "null 6000"
+  })
+}
+
+test "the next arrival is the earliest of a summary's own units that have left and not arrived" {
+  with_voyages([("12-10", 1), ("12-20", 20), ("12-31", 300)], steady, ann => {
+    expect set_transit(ann, "saigon", 35) == 204
+    expect ship(ann, "A", "saigon", "2026-12-01", [("MASK", 4000), ("SERUM", 0)]) == 204
+    expect ship(ann, "B", "hanoi", "2027-01-01", [("SERUM", 5)], arrives_on: "2027-01-01") == 204
+    figures = "in_transit next_arrival"
+    expect december(ann, "summary", figures) == `4320 "2027-01-05"`
+    expect december(ann, "distributors.0.summary", figures) == `320 "2027-01-10"`
+    expect december(ann, "items.1.summary", figures) == `320 "2027-01-10"`
   })
 }

@@ -1,4 +1,5 @@
 // Works out how much stock a distributor holds, and how fast it's selling.
+import time { Date }
 import ./estimates
 import ./history { Entry }
 
@@ -26,8 +27,9 @@ pub data Estimate {
 
 // Where things stand at the end of a month, for one item at one distributor or for several.
 pub data Position {
-  supplied: Int,     // Opening stock, and the shipments that have arrived.
-  in_transit: Size,  // The rest of what has been shipped.
+  supplied: Int,        // Opening stock, and the shipments that have arrived.
+  in_transit: Size,     // The rest of what has been shipped.
+  next_arrival: Date?,  // When the first of that arrives.
   reported_sold: Int,
   oversold: Int,  // Reported sales beyond what was supplied, which point to a gap in the records.
   estimate: Estimate?,
@@ -67,6 +69,7 @@ pub fn position(
   months: [Entry],
   arrived_since_reports: Size,
   waiting_days: Size = 0,
+  next_arrival: Date? = none,
 ) -> Position {
   claim result.supplied == opening_stock + months.sum(month => month.arrived)
   claim result.reported_sold == months.sum(month => month.sold)
@@ -147,6 +150,7 @@ pub fn position(
     return Position {
       supplied,
       in_transit,
+      next_arrival,
       reported_sold,
       oversold: 0,
       estimate: empty_shelf(months),
@@ -163,6 +167,7 @@ pub fn position(
   Position {
     supplied,
     in_transit,
+    next_arrival,
     reported_sold,
     oversold: max(reported_sold - supplied, 0),
     estimate: if awaits_report { none } else { figures },
@@ -278,6 +283,13 @@ pub spec fn adds_up(whole: Estimate, parts: [Position]) -> Bool {
     and whole.earlier.sold == parts.sum(each => each.estimate?.earlier.sold else 0)
 }
 
+// Whether `day` is the earliest of the parts' next arrivals, or none if they have none.
+pub spec fn is_next_arrival(day: Date?, parts: [Position]) -> Bool {
+  first = day else return parts.all(part => part.next_arrival is none)
+  parts.any(part => part.next_arrival == first)
+    and parts.all(part => first <= (part.next_arrival else first))
+}
+
 // Adds up positions. Each stock has stopped at zero, so one that's oversold can't hide another.
 pub fn total(positions: [Position]) -> Position {
   // A total is unknown if any part of it is.
@@ -289,12 +301,14 @@ pub fn total(positions: [Position]) -> Position {
   claim result.reported_sold == positions.sum(each => each.reported_sold)
   claim result.oversold == positions.sum(each => each.oversold)
   claim if result.estimate is some(whole) { adds_up(whole, positions) }
+  claim is_next_arrival(result.next_arrival, positions)
 
   known = positions.filter_map(each => each.estimate)
   proof sums_of_known(positions)
   Position {
     supplied: positions.sum(each => each.supplied),
     in_transit: positions.sum(each => each.in_transit),
+    next_arrival: positions.filter_map(each => each.next_arrival).min(),
     reported_sold: positions.sum(each => each.reported_sold),
     oversold: positions.sum(each => each.oversold),
     estimate: if positions.any(each => each.estimate is none) {

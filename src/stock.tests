@@ -11,6 +11,7 @@ test "stock is what was supplied, less what was sold" {
   expect position(50, months, 0) == Position {
     supplied: 551,
     in_transit: 0,
+    next_arrival: none,
     reported_sold: 120,
     oversold: 0,
     estimate: Estimate {

@@ -2,7 +2,7 @@
 part proofs/summaries
 
 import json { Json }
-import time { YearMonth }
+import time { Date, YearMonth }
 import ./flags { Coverage, Growth, Limits, Status, Weeks }
 import ./gift_sets { units_of }
 import ./history { Days, History, Month, counts_reported_days }
@@ -121,7 +121,9 @@ fn position_of(history: History, item: Str) -> Position {
   months = history.months.map(month => month.of_item(item))
   arrived_since_reports = units_of(history.arrived_since_reports, item)
   waiting_days = history.waiting_days.get(item) else 0
-  stock.position(units_of(history.opening_stock, item), months, arrived_since_reports, waiting_days)
+  next_arrival = history.next_arrivals.get(item)
+  opening_stock = units_of(history.opening_stock, item)
+  stock.position(opening_stock, months, arrived_since_reports, waiting_days, next_arrival)
 }
 
 fn can_estimate(months: [Month]) -> Bool {
@@ -190,6 +192,8 @@ pub data Summary {
   weekly_sales: WeeklyUnits?,
   weeks_of_stock: Weeks?,
   in_transit: Int,
+  next_arrival: Date?,
+  weeks_with_transit: Weeks?,
   trend: Trend?,
 }
 
@@ -253,6 +257,7 @@ pub fn summarize(books: [Book], item: Str?, limits: Limits) -> Summary {
   claim (result.estimated_sold is not none) == is_known
   claim (result.weekly_sales is not none) == is_known
   claim (result.weeks_of_stock is not none) == (is_known and weekly_units(parts) > 0)
+  claim (result.weeks_with_transit is none) == (result.weeks_of_stock is none)
   claim if result.share_sold_percent is not none { is_known and result.supplied != 0 }
   claim (result.status != :not_enough_reports) == (is_known and is_covered)
   claim (result.growth != :not_enough_reports)
@@ -271,6 +276,7 @@ pub fn summarize(books: [Book], item: Str?, limits: Limits) -> Summary {
 
   claim if result.weekly_sales is some(rate) { is_rounded(rate.units, weekly_units(parts), 100) }
   claim if result.trend is some(shown) { is_trend_of(shown, parts) }
+  claim stock.is_next_arrival(result.next_arrival, parts)
 
   // The share sold and the weeks follow from the stock that's shown, and the flag from those weeks.
   claim if result.stock is some(units) and units <= result.supplied and result.supplied > 0 {
@@ -280,6 +286,11 @@ pub fn summarize(books: [Book], item: Str?, limits: Limits) -> Summary {
 
   claim if result.weeks_of_stock is some(weeks) {
     result.stock is some(units) and is_rounded(weeks.units, 100_000 * units, weekly_units(parts))
+  }
+
+  claim if result.weeks_with_transit is some(weeks) {
+    result.stock is some(units)
+      and is_rounded(weeks.units, 100_000 * (units + result.in_transit), weekly_units(parts))
   }
 
   claim if result.weeks_of_stock is some(weeks)
@@ -324,6 +335,12 @@ pub fn summarize(books: [Book], item: Str?, limits: Limits) -> Summary {
     weekly_sales: estimate.map(known => shown_rate(known.weekly_sales)),
     weeks_of_stock: if estimate is some(known) { flags.weeks_of_stock(known) } else { none },
     in_transit: position.in_transit,
+    next_arrival: position.next_arrival,
+    weeks_with_transit: if estimate is some(known) {
+      flags.weeks_with_transit(known, position.in_transit)
+    } else {
+      none
+    },
     trend: if growth is :not_enough_reports { none } else { estimate.map(trend) },
   }
 }
@@ -337,6 +354,7 @@ fn total_position(books: [Book], item: Str?) -> Position {
   claim (result.estimate is not none)
     == (books.any(book => book.can_estimate) and parts.all(part => part.estimate is not none))
   claim if result.estimate is some(whole) { stock.adds_up(whole, parts) }
+  claim stock.is_next_arrival(result.next_arrival, parts)
 
   total = stock.total(books.flat_map(book => book.positions(item)))
 
