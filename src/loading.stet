@@ -63,16 +63,26 @@ fn history_of(
   missing = trading.gaps(reports)
   months = months_of(manager, edit tx, distributor.code, trading, reports, missing)
   opening = opening_stock(manager, edit tx, distributor.code)
+  due = next_arrivals(manager, edit tx, distributor.code, through)
   is_trading = trading.last_day == through.last_day()
   History {
     distributor: distributor.code,
     is_trading,
     waiting_days: if is_trading {
-      waiting_days(manager, edit tx, distributor.code, through, opening, months, reports)
+      waiting_days(
+        manager,
+        edit tx,
+        distributor.code,
+        through,
+        opening,
+        months,
+        reports,
+        due.keys(),
+      )
     } else {
       Map()
     },
-    next_arrivals: next_arrivals(manager, edit tx, distributor.code, through),
+    next_arrivals: due,
     opening_stock: opening,
     months,
     missing,
@@ -219,7 +229,8 @@ fn add_sales(
 
 // ## Days spent waiting for goods
 
-// `months` are a distributor's, and end with `through`.
+// `months` are a distributor's, and end with `through`. `in_transit` lists the items on their way
+// then.
 fn waiting_days(
   manager: Manager,
   edit tx: Tx,
@@ -228,10 +239,11 @@ fn waiting_days(
   opening_stock: ItemUnits,
   months: [Month],
   reports: [Period],
+  in_transit: [Text],
 ) -> Map<Text, Size> {
   recent = Period.of_months(through, stock.period_months)
   recent_reports = reports.filter(report => report.last_day >= recent.first_day)
-  held = low_items(opening_stock, months)
+  held = low_items(opening_stock, months, in_transit)
   if held.is_empty() or recent_reports.is_empty() { return Map() }
 
   arrivals = arrivals_by_item(manager, edit tx, distributor, held.keys(), recent)
@@ -243,13 +255,13 @@ fn waiting_days(
   })
 }
 
-// The items that arrived in the recent period and may have run out, with what the months
-// before it leave of each. No other can have been waiting, so only these are read day by day.
-fn low_items(opening_stock: ItemUnits, months: [Month]) -> ItemUnits {
+// The items that may have run out, and arrived in the recent period or are in transit, with what
+// the months before it leave of each. No other can have waited, so only these are read day by day.
+fn low_items(opening_stock: ItemUnits, months: [Month], in_transit: [Text]) -> ItemUnits {
   recent = stock.recent(months)
   before = months[..months.size - recent.size]
   var low = ItemUnits()
-  for item in Set.of(recent.flat_map(month => month.arrived.keys())) {
+  for item in Set.of(recent.flat_map(month => month.arrived.keys()) + in_transit) {
     held = units_of(opening_stock, item)
       + before.sum(month => units_of(month.arrived, item) - units_of(month.sold, item))
     if waiting.may_run_out(held, recent.map(month => month.of_item(item))) { low[item] = held }
@@ -260,6 +272,7 @@ fn low_items(opening_stock: ItemUnits, months: [Month]) -> ItemUnits {
 
 data ArrivesOn is Row { item: Text, arrival: Date, units: Size }
 
+// What arrives on `days`, or is in transit at their end.
 fn arrivals_by_item(
   manager: Manager,
   edit tx: Tx,
@@ -271,7 +284,7 @@ fn arrivals_by_item(
   for row in tx.all<ArrivesOn>("""
     select item, arrival, sum(units)::bigint as units
     from {shipments.with_arrivals(manager)} heading join {access.shipment_lines(manager)} on shipment_line.shipment = reference
-    where distributor = {distributor} and arrival between {days.first_day} and {days.last_day}
+    where distributor = {distributor} and arrival >= {days.first_day} and shipped_on <= {days.last_day}
       and item = any({items})
     group by item, arrival
     """) {
@@ -289,6 +302,7 @@ fn ReportSales.of_item(self, item: Str, recent: Period) -> waiting.Report {
   waiting.Report {
     first_day: max(@days.first_day, recent.first_day).day_number(),
     last_day: min(@days.last_day, recent.last_day).day_number(),
+    ends_on: @days.last_day.day_number(),
     sold: units_of(@sold, item),
   }
 }

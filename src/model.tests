@@ -207,7 +207,8 @@ fn Records.was_waiting(self, at: Distributor, item: Text, day: Date, through: Ye
   if @held(at, item, day) != 0 { return false }
   later = @shipments.values().filter(each => {
     each.distributor == at.code
-      and day < at.arrival(each) <= through.last_day()
+      and each.day <= through.last_day()
+      and day < at.arrival(each)
       and units_of(each.lines, [item]) >= 1
   })
 

@@ -765,3 +765,37 @@ test "the next arrival is the earliest of a summary's own units that have left a
     expect december(ann, "items.1.summary", figures) == `320 "2027-01-10"`
   })
 }
+
+test "an empty shelf with goods on the way is waiting" {
+  reports = [("01-01", "09-30", 0), ("10-01", "10-31", 3100), ("11-01", "12-31", 0)]
+  with_voyages([("09-10", 3100), ("12-20", 6000)], reports, ann => {
+    expect december(ann, "summary", "{pace} weeks_with_transit")
+      == `700.00 0 0.0 "running_short" 8.6`
+
+    // Goods that leave after the month aren't on the way yet.
+    expect ship(ann, "12-20", "hanoi", "2027-01-01", [("SERUM", 6000)]) == 204
+    expect december(ann, "summary", "weekly_sales in_transit") == "235.87 0"
+  })
+}
+
+test "goods are waited for however long ago they left, and when nothing has arrived lately" {
+  reports = [("01-01", "09-30", 0), ("10-01", "10-31", 3100), ("11-01", "12-31", 0)]
+  with_voyages([("01-01", 3100), ("02-01", 6000)], reports, ann => {
+    set_arrival(ann, "02-01", "2199-12-31")
+    expect december(ann, "summary", "weekly_sales in_transit") == "700.00 6000"
+  })
+}
+
+test "a report with sales is waiting if the goods in transit arrive within it, after the month" {
+  // It sold out in October, and half of the last report's sales fall in December.
+  reports = [("01-01", "09-30", 0), ("10-01", "10-31", 3100), ("11-01", "11-30", 0)]
+  with_voyages([("09-10", 3100), ("12-20", 6000)], reports, ann => {
+    expect report(ann, "hanoi", "2026-12-01", "2027-01-31", [("S1", 620)]) == 204
+    set_arrival(ann, "12-20", "2027-01-31")
+    expect december(ann, "summary", "weekly_sales oversold") == "770.00 310"
+
+    // A day later, December's days count too.
+    expect ship(ann, "12-20", "hanoi", "2026-12-20", [("SERUM", 6000)], "2027-02-01") == 204
+    expect december(ann, "summary", "weekly_sales oversold") == "385.00 310"
+  })
+}

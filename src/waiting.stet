@@ -5,8 +5,9 @@ import ./history { Entry }
 // Some of one item.
 pub data Arrival { day: DayNumber, units: Size }
 
-// The days that a report has in the recent period, and the item's sales in the whole report.
-pub data Report { first_day: DayNumber, last_day: DayNumber, sold: Size }
+// The days that a report has in the recent period, and then the whole report's last day and sales
+// of the item.
+pub data Report { first_day: DayNumber, last_day: DayNumber, ends_on: DayNumber, sold: Size }
 
 spec fn is_first(day: Int, arrivals: [Arrival]) -> Bool {
   any each in arrivals { each.day == day and each.units > 0 }
@@ -17,9 +18,9 @@ spec fn is_first(day: Int, arrivals: [Arrival]) -> Bool {
 spec fn is_launch(day: Int, held: Int, arrivals: [Arrival], reports: [Report]) -> Bool {
   held == 0
     and is_first(day, arrivals)
-    and every report in reports { report.last_day >= day or report.sold == 0 }
+    and every report in reports { report.ends_on >= day or report.sold == 0 }
     and every at, report in reports {
-      every earlier in reports[..at] { earlier.last_day < report.first_day }
+      every earlier in reports[..at] { earlier.ends_on < report.first_day }
     }
 }
 
@@ -27,9 +28,9 @@ spec fn days_before(day: Int, report: Report) -> Int {
   max(min(report.last_day + 1, day) - report.first_day, 0)
 }
 
-// Counts the recent period's reported days on which an item was waiting. `arrivals` and `reports`
-// are that period's, with the reports in order. `held` is the supply before it, less the sales in
-// the reports that ended before it.
+// Counts the recent period's reported days on which an item was waiting. `reports` are that
+// period's, in order. So are `arrivals`, along with those still in transit at its end. `held` is
+// the supply before it, less the sales in the reports that ended before it.
 pub fn days(held: Int, arrivals: [Arrival], reports: [Report]) -> Size {
   // Goods that lay unsold keep their days, as does an item with none to come.
   claim if held > reports.sum(report => report.sold) { result == 0 }
@@ -62,9 +63,7 @@ pub fn days(held: Int, arrivals: [Arrival], reports: [Report]) -> Size {
 fn days_in(report: Report, left: Int, arrivals: [Arrival]) -> Size {
   claim if left > 0 or arrivals.all(arrival => arrival.units == 0) { result == 0 }
   claim every launch: Int {
-    if left == 0
-        and is_first(launch, arrivals)
-        and (report.sold == 0 or launch <= report.last_day) {
+    if left == 0 and is_first(launch, arrivals) and (report.sold == 0 or launch <= report.ends_on) {
       result >= days_before(launch, report)
     }
   }
@@ -74,7 +73,7 @@ fn days_in(report: Report, left: Int, arrivals: [Arrival]) -> Size {
     invariant every launch: Int {
       if left == 0
           and is_first(launch, arrivals)
-          and (report.sold == 0 or launch <= report.last_day) {
+          and (report.sold == 0 or launch <= report.ends_on) {
         waited >= min(day, launch) - report.first_day
       }
     }
@@ -90,7 +89,7 @@ fn is_waiting(day: Int, left: Int, arrivals: [Arrival], report: Report) -> Bool 
 
   // Sales on an empty shelf show that the records are wrong, unless goods came in time for them.
   is_empty and arrivals.any(each => {
-    each.units > 0 and each.day > day and (report.sold == 0 or each.day <= report.last_day)
+    each.units > 0 and each.day > day and (report.sold == 0 or each.day <= report.ends_on)
   })
 }
 
