@@ -129,30 +129,30 @@ fn whole(weeks: WeekLimit) -> Weeks { Weeks.units(10 * weeks) }
 
 // ## Growth
 
-// What a rise in shipments, from the earlier period to the recent one, really is.
+// What a rise in arrivals, from the earlier period to the recent one, really is.
 pub type Growth =
   | no_growth
-  | real        // Sales rose by at least half as many units as shipments did.
+  | real        // Sales rose by at least half as many units as arrivals did.
   | restocking  // They didn't, but the goods are needed: stock didn't rise, or is still short.
   | stock_piling_up
   | not_enough_reports
 
 pub Growth is Json
 
-// Shipments are lumpy, so a smaller rise isn't called growth.
+// Arrivals are lumpy, so a smaller rise isn't called growth.
 const min_growth_percent = 10
 
 spec fn has_grown(known: Estimate) -> Bool {
-  known.recent.shipped > known.earlier.shipped
-    and 10 * known.recent.shipped >= 11 * known.earlier.shipped
+  known.recent.arrived > known.earlier.arrived
+    and 10 * known.recent.arrived >= 11 * known.earlier.arrived
 }
 
 spec fn sales_kept_up(known: Estimate) -> Bool {
-  2 * (known.recent.sold - known.earlier.sold) >= known.recent.shipped - known.earlier.shipped
+  2 * (known.recent.sold - known.earlier.sold) >= known.recent.arrived - known.earlier.arrived
 }
 
 spec fn is_needed(position: Position, known: Estimate, limits: Limits) -> Bool {
-  known.recent.shipped <= known.recent.sold
+  known.recent.arrived <= known.recent.sold
     or position.reported_sold > position.supplied
     or (known.weekly_sales > 0 and tenths_of_stock(known) < 10 * limits.short_below_weeks)
 }
@@ -164,12 +164,12 @@ pub fn growth(distributors: [Coverage], position: Position, limits: Limits) -> G
       and every each in distributors { misses_little(each.earlier) }
       and position.estimate is not none)
 
-  // Stock is only said to pile up if shipments rose, outran sales, and rose by more than sales did.
+  // Stock is only said to pile up if arrivals rose, outran sales, and rose by more than sales did.
   claim if result == :stock_piling_up {
     position.estimate is some(known)
-      and known.recent.shipped > known.earlier.shipped
-      and known.recent.shipped > known.recent.sold
-      and known.recent.shipped - known.earlier.shipped
+      and known.recent.arrived > known.earlier.arrived
+      and known.recent.arrived > known.recent.sold
+      and known.recent.arrived - known.earlier.arrived
         > 2 * (known.recent.sold - known.earlier.sold)
   }
 
@@ -196,10 +196,10 @@ pub fn growth(distributors: [Coverage], position: Position, limits: Limits) -> G
 
   estimate = position.estimate else panic("a status needs an estimate")
   (recent, earlier) = (estimate.recent, estimate.earlier)
-  rise = recent.shipped - earlier.shipped
-  if rise <= 0 or 100 * rise < min_growth_percent * earlier.shipped { return :no_growth }
+  rise = recent.arrived - earlier.arrived
+  if rise <= 0 or 100 * rise < min_growth_percent * earlier.arrived { return :no_growth }
   if 2 * (recent.sold - earlier.sold) >= rise { return :real }
-  if recent.shipped <= recent.sold or stock_status is :running_short | :oversold {
+  if recent.arrived <= recent.sold or stock_status is :running_short | :oversold {
     return :restocking
   }
 

@@ -145,7 +145,7 @@ fn Records.in_transit(self, at: Distributor, item: Text, through: YearMonth) -> 
 }
 
 // What went in and out in three months, estimates included.
-data Flow { shipped: Int, sold: Int }
+data Flow { shipped: Int, arrived: Int, sold: Int }
 
 // One item at one distributor. What follows `is_known` means nothing without it.
 data Shelf {
@@ -247,6 +247,7 @@ fn flow(months: [Month], estimates: Map<YearMonth, Int>, days: [Date]) -> Flow {
   within = months.filter(each => days.has(each.month.first_day()))
   Flow {
     shipped: within.sum(each => each.shipped),
+    arrived: within.sum(each => each.arrived),
     sold: within.sum(each => each.sold + (estimates.get(each.month) else 0)),
   }
 }
@@ -331,14 +332,18 @@ fn status(shelves: [Shelf], weeks_in_tenths: Int?, market: Market) -> Str {
 }
 
 fn growth(earlier: Flow, recent: Flow, is_short: Bool) -> Str {
-  rise = recent.shipped - earlier.shipped
-  if rise <= 0 or 10 * rise < earlier.shipped { return "no_growth" }
+  rise = recent.arrived - earlier.arrived
+  if rise <= 0 or 10 * rise < earlier.arrived { return "no_growth" }
   if 2 * (recent.sold - earlier.sold) >= rise { return "real" }
-  if recent.shipped > recent.sold and not is_short { "stock_piling_up" } else { "restocking" }
+  if recent.arrived > recent.sold and not is_short { "stock_piling_up" } else { "restocking" }
 }
 
 fn total(flows: [Flow]) -> Flow {
-  Flow { shipped: flows.sum(each => each.shipped), sold: flows.sum(each => each.sold) }
+  Flow {
+    shipped: flows.sum(each => each.shipped),
+    arrived: flows.sum(each => each.arrived),
+    sold: flows.sum(each => each.sold),
+  }
 }
 
 // The summary of some items at some of a market's distributors, as JSON.
@@ -379,6 +384,7 @@ fn Records.summary(
   verdict = growth(earlier, recent, flag is "running_short" | "oversold")
   trend = object([
     ("shipped", change(earlier.shipped, recent.shipped)),
+    ("arrived", change(earlier.arrived, recent.arrived)),
     ("sold", change(earlier.sold, recent.sold)),
   ])
 

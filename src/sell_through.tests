@@ -678,16 +678,20 @@ test "goods at sea don't hide a shortage" {
     figures = "supplied stock weeks_of_stock status"
     expect december(ann, "summary", figures) == `3700 50 0.7 "running_short"`
     expect december(ann, "summary", at_sea) == `900 "2027-01-18" 13.6`
+    expect december(ann, "summary", "growth trend.shipped.recent trend.arrived.recent")
+      == `"no_growth" 900 0`
     expect by_month(ann, "month=2026-12", "shipped").ends_with(" 900")
     expect by_month(ann, "month=2026-12", "arrived").ends_with(" 0")
 
     expect set_transit(ann, "hanoi", 3) == 204
     expect december(ann, "summary", figures) == `4600 950 13.6 "balanced"`
     expect december(ann, "summary", at_sea) == "0 null 13.6"
+    expect december(ann, "summary", "growth") == `"restocking"`
 
     set_arrival(ann, "12-28", "2027-01-01")
     expect december(ann, "summary", figures) == `3700 50 0.7 "running_short"`
     expect december(ann, "summary", at_sea) == `900 "2027-01-01" 13.6`
+    expect december(ann, "summary", "growth") == `"no_growth"`
   })
 }
 
@@ -733,6 +737,7 @@ test "a launch that's at sea is listed, and leaves a healthy market as it was" {
     expect ship(ann, "A", "hanoi", "2026-12-28", [("MASK", 6000)]) == 204
     expect december(ann, "summary", "stock weeks_of_stock status") == `850 12.1 "balanced"`
     expect december(ann, "summary", at_sea) == `6000 "2027-01-18" 97.9`
+    expect december(ann, "summary", "growth trend.shipped.recent") == `"no_growth" 6000`
     expect december(ann, "items.0", "item") == `"MASK"`
     expect december(ann, "items.0.summary", "status supplied stock in_transit")
       == `"awaiting_goods" 0 0 6000`
@@ -771,6 +776,10 @@ test "an empty shelf with goods on the way is waiting" {
   with_voyages([("09-10", 3100), ("12-20", 6000)], reports, ann => {
     expect december(ann, "summary", "{pace} weeks_with_transit")
       == `700.00 0 0.0 "running_short" 8.6`
+    expect december(ann, "summary.trend", "shipped.earlier shipped.recent") == "3100 6000"
+    expect december(ann, "summary.trend", "arrived") == `{"earlier":0,"recent":3100,"percent":null}`
+    expect december(ann, "summary", "trend.sold.earlier trend.sold.recent growth")
+      == `0 3100 "real"`
 
     // Goods that leave after the month aren't on the way yet.
     expect ship(ann, "12-20", "hanoi", "2027-01-01", [("SERUM", 6000)]) == 204

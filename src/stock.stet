@@ -14,7 +14,7 @@ pub fn earlier<T>(months: [T]) -> [T] { recent(months[..months.size - recent(mon
 pub type Rate = Decimal(4)
 
 // What went in and out during one period. `sold` includes the estimates for missing days.
-pub data Flow { shipped: Int, sold: Int }
+pub data Flow { shipped: Int, arrived: Int, sold: Int }
 
 // The figures that can't be had without allowing for missing days.
 pub data Estimate {
@@ -35,11 +35,13 @@ pub data Position {
   estimate: Estimate?,
 }
 
-// A flow has all that was shipped and reported sold, and only adds to that for missing days.
+// A flow has all that was shipped, arrived and was reported sold, and only adds to that for missing
+// days.
 spec fn is_flow_of(flow: Flow, months: [Entry]) -> Bool {
   reported_sold = months.sum(month => month.sold)
   is_complete = months.all(month => month.days.reported == month.days.expected)
   flow.shipped == months.sum(month => month.shipped)
+    and flow.arrived == months.sum(month => month.arrived)
     and if is_complete { flow.sold == reported_sold } else { flow.sold >= reported_sold }
 }
 
@@ -268,6 +270,7 @@ fn flow(months: [Entry], unreported: [Size]) -> Flow {
 
   Flow {
     shipped: months.sum(month => month.shipped),
+    arrived: months.sum(month => month.arrived),
     sold: months.sum(month => month.sold) + unreported.sum(),
   }
 }
@@ -278,8 +281,10 @@ pub spec fn adds_up(whole: Estimate, parts: [Position]) -> Bool {
     and whole.stock == parts.sum(each => each.estimate?.stock else 0)
     and whole.weekly_sales.units == parts.sum(each => each.estimate?.weekly_sales.units else 0)
     and whole.recent.shipped == parts.sum(each => each.estimate?.recent.shipped else 0)
+    and whole.recent.arrived == parts.sum(each => each.estimate?.recent.arrived else 0)
     and whole.recent.sold == parts.sum(each => each.estimate?.recent.sold else 0)
     and whole.earlier.shipped == parts.sum(each => each.estimate?.earlier.shipped else 0)
+    and whole.earlier.arrived == parts.sum(each => each.estimate?.earlier.arrived else 0)
     and whole.earlier.sold == parts.sum(each => each.estimate?.earlier.sold else 0)
 }
 
@@ -328,9 +333,13 @@ proof fn sums_of_known(parts: [Position]) {
     == parts.sum(each => each.estimate?.weekly_sales.units else 0)
   claim known.sum(part => part.recent.shipped)
     == parts.sum(each => each.estimate?.recent.shipped else 0)
+  claim known.sum(part => part.recent.arrived)
+    == parts.sum(each => each.estimate?.recent.arrived else 0)
   claim known.sum(part => part.recent.sold) == parts.sum(each => each.estimate?.recent.sold else 0)
   claim known.sum(part => part.earlier.shipped)
     == parts.sum(each => each.estimate?.earlier.shipped else 0)
+  claim known.sum(part => part.earlier.arrived)
+    == parts.sum(each => each.estimate?.earlier.arrived else 0)
   claim known.sum(part => part.earlier.sold)
     == parts.sum(each => each.estimate?.earlier.sold else 0)
 }
@@ -340,8 +349,10 @@ fn total_estimate(parts: [Estimate]) -> Estimate {
   claim result.stock == parts.sum(part => part.stock)
   claim result.weekly_sales.units == parts.sum(part => part.weekly_sales.units)
   claim result.recent.shipped == parts.sum(part => part.recent.shipped)
+  claim result.recent.arrived == parts.sum(part => part.recent.arrived)
   claim result.recent.sold == parts.sum(part => part.recent.sold)
   claim result.earlier.shipped == parts.sum(part => part.earlier.shipped)
+  claim result.earlier.arrived == parts.sum(part => part.earlier.arrived)
   claim result.earlier.sold == parts.sum(part => part.earlier.sold)
 
   Estimate {
@@ -354,5 +365,9 @@ fn total_estimate(parts: [Estimate]) -> Estimate {
 }
 
 fn total_flow(parts: [Flow]) -> Flow {
-  Flow { shipped: parts.sum(part => part.shipped), sold: parts.sum(part => part.sold) }
+  Flow {
+    shipped: parts.sum(part => part.shipped),
+    arrived: parts.sum(part => part.arrived),
+    sold: parts.sum(part => part.sold),
+  }
 }

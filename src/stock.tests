@@ -18,8 +18,8 @@ test "stock is what was supplied, less what was sold" {
       unreported_sold: 0,
       stock: 431,
       weekly_sales: 7,
-      recent: Flow { shipped: 300, sold: 90 },
-      earlier: Flow { shipped: 201, sold: 30 },
+      recent: Flow { shipped: 300, arrived: 300, sold: 90 },
+      earlier: Flow { shipped: 201, arrived: 201, sold: 30 },
     },
   }
 }

@@ -176,7 +176,7 @@ pub type WeeklyUnits = Decimal(2)
 pub data Change { earlier: Int, recent: Int, percent: Percent? }
 pub Change is Json { writes_null = true }
 
-pub data Trend { shipped: Change, sold: Change }
+pub data Trend { shipped: Change, arrived: Change, sold: Change }
 
 // A figure is none if the reports don't support it.
 pub data Summary {
@@ -222,18 +222,20 @@ spec fn is_rounded(shown: Int, amount: Int, whole: Int) -> Bool {
 spec fn is_trend_of(trend: Trend, parts: [Position]) -> Bool {
   trend.shipped.earlier == parts.sum(part => part.estimate?.earlier.shipped else 0)
     and trend.shipped.recent == parts.sum(part => part.estimate?.recent.shipped else 0)
+    and trend.arrived.earlier == parts.sum(part => part.estimate?.earlier.arrived else 0)
+    and trend.arrived.recent == parts.sum(part => part.estimate?.recent.arrived else 0)
     and trend.sold.earlier == parts.sum(part => part.estimate?.earlier.sold else 0)
     and trend.sold.recent == parts.sum(part => part.estimate?.recent.sold else 0)
 }
 
 // The rule for growth, as a manager would check it against a summary.
 spec fn verdict_on(trend: Trend, status: Status) -> Growth {
-  (shipped, sold) = (trend.shipped, trend.sold)
-  if shipped.recent <= shipped.earlier or 10 * shipped.recent < 11 * shipped.earlier {
+  (arrived, sold) = (trend.arrived, trend.sold)
+  if arrived.recent <= arrived.earlier or 10 * arrived.recent < 11 * arrived.earlier {
     :no_growth
-  } else if 2 * (sold.recent - sold.earlier) >= shipped.recent - shipped.earlier {
+  } else if 2 * (sold.recent - sold.earlier) >= arrived.recent - arrived.earlier {
     :real
-  } else if shipped.recent <= sold.recent or status is :running_short | :oversold {
+  } else if arrived.recent <= sold.recent or status is :running_short | :oversold {
     :restocking
   } else {
     :stock_piling_up
@@ -393,6 +395,7 @@ fn shown_rate(rate: stock.Rate) -> WeeklyUnits {
 fn trend(estimate: Estimate) -> Trend {
   Trend {
     shipped: change(estimate.earlier.shipped, estimate.recent.shipped),
+    arrived: change(estimate.earlier.arrived, estimate.recent.arrived),
     sold: change(estimate.earlier.sold, estimate.recent.sold),
   }
 }
