@@ -209,6 +209,23 @@ pub fn add_transit(client: TestClient, edit records: Records, edit rng: Rng) {
   }
 }
 
+// Sends each distributor that can take it a shipment that's in transit at the end of `month`.
+pub fn ship_past(client: TestClient, edit records: Records, month: YearMonth, edit rng: Rng) {
+  for at in records.distributors {
+    if at.first_day > month.last_day() { continue }
+    new = Shipment {
+      distributor: at.code,
+      day: pick(edit rng, at.first_day.through(month.last_day())),
+      arrives_on: days_after(month.last_day(), pick(edit rng, [1, 1, 9, 60])),
+      lines: some_lines(edit rng, skus, 100_000),
+    }
+
+    if not at.can_receive(new) { continue }
+    expect send_shipment(client, "{at.code}-past-{month}", new) == 204
+    records.shipments["{at.code}-past-{month}"] = new
+  }
+}
+
 // ## Corrections
 
 pub type Correction =
@@ -295,7 +312,8 @@ pub fn send_with_zeros(client: TestClient, records: Records, edit rng: Rng) {
     }
 
     day = pick(edit rng, at.first_day.through(at.last_day else date(today)))
-    nothing = Shipment { distributor: at.code, day, lines: padded(Lines(), all_skus) }
+    var nothing = Shipment { distributor: at.code, day, lines: padded(Lines(), all_skus) }
+    if not at.can_receive(nothing) { nothing.arrives_on = at.last_day }
     expect send_shipment(client, "{at.code}-nothing", nothing) == 204
   }
 

@@ -1,8 +1,13 @@
 import keys
+import sql
 import tasks
+import server/db { Schema }
 import server/scenarios { TestClient }
+import server/test_db
+import ./database
+import ./main
 import ./scenes {
-  add_distributor, save, server_keys, set_transit, ship, with_catalog, with_transit,
+  admin, add_distributor, save, server_keys, set_transit, ship, with_catalog, with_transit,
 }
 
 with scenarios
@@ -223,5 +228,22 @@ test "transit days can't grow past the last day for a shipment that's sent at th
 
     expect statuses.sorted() == [204, 409]
     expect arrivals(ann) == if statuses[0] == 204 { "2026-12-31" } else { "" }
+  })
+}
+
+test "after an upgrade, the shipments that were stored arrive on the day that they were shipped" {
+  inserts: List<Sql> = [
+    "insert into item values ('SERUM', 'Serum')",
+    "insert into market values ('VN', 'Vietnam')",
+    "insert into distributor values ('hanoi', 'Hanoi', 'VN', '2026-01-01', '2026-12-31')",
+    "insert into shipment values ('A', 'hanoi', '2026-12-31')",
+    "insert into shipment_line values ('A', 'SERUM', 900)",
+  ]
+  test_db.run(main.main, database.Migrations.steps[..13], inserts: inserts, () => {
+    expect arrivals(admin()) == "2026-12-31"
+    expect admin().get("/shipments/A").json_at("arrives_on") == "null"
+    expect admin().get("/distributors").int_at("items.0.transit_days") == 0
+    reply = admin().get("/markets/VN/sell-through?month=2026-12")
+    expect reply.int_at("summary.supplied") == 900 and reply.int_at("summary.in_transit") == 0
   })
 }

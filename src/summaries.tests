@@ -3,6 +3,7 @@ import random
 import server/scenarios
 import ./dates
 import ./drawn
+import ./model { Records }
 import ./scenes { admin, server_keys, with_server }
 
 with scenarios
@@ -72,10 +73,11 @@ fn all_figures() -> List<Text> {
 
 test "lines of 0 units change no figure, flag or list of items" {
   set_time_limit(2m)
-  for seed in 0..8 {
+  for seed in 0..14 {
     var rng = random.new(seed)
     with_server(() => {
-      records = drawn.records(admin(), edit rng, drawn.Supply.all[seed % 2])
+      var records = drawn.records(admin(), edit rng, drawn.Supply.all[seed % 2])
+      if seed >= 8 { drawn.add_transit(admin(), edit records, edit rng) }
       before = all_figures()
       drawn.send_with_zeros(admin(), records, edit rng)
       for at, reply in all_figures() { expect reply == before[at] }
@@ -95,4 +97,85 @@ test "after corrections and refusals, the figures are those of the records that 
     drawn.expect_monthly_tables(admin(), records, dates.month("2027-02"))
     _ = drawn.expect_summaries(admin(), records, dates.month("2027-02"))
   })
+}
+
+// ## What goods in transit must never do
+// These look only at the replies and at what was sent, and not at the model's rules.
+
+data Shown { status: Text, growth: Text, stock: Text, estimated_sold: Text, shipped: Int }
+
+// Every summary of both markets, by its market and its distributor or item.
+fn all_summaries(month: YearMonth) -> Map<Text, Shown> {
+  var all = Map<Text, Shown>()
+  for market in ["TH", "VN"] {
+    reply = admin().get("/markets/{market}/sell-through?month={month}")
+    var paths: List<(Text, Text)> = [(market, "summary")]
+    for (list, key) in [("distributors", "distributor"), ("items", "item")] {
+      for at in 0..reply.int_at("{list}.size") {
+        paths.push(("{market} {reply.text_at("{list}.{at}.{key}")}", "{list}.{at}.summary"))
+      }
+    }
+
+    for (name, path) in paths {
+      all[name] = Shown {
+        status: reply.text_at("{path}.status"),
+        growth: reply.text_at("{path}.growth"),
+        stock: reply.json_at("{path}.stock"),
+        estimated_sold: reply.json_at("{path}.estimated_sold"),
+        shipped: reply.int_at("{path}.supplied") + reply.int_at("{path}.in_transit"),
+      }
+    }
+  }
+
+  all
+}
+
+// Runs a scene for each of a few drawn histories with time in transit, and each of a few months.
+fn with_histories(scene: fn(edit Records, YearMonth, edit random.Rng)) {
+  for seed in 0..12 {
+    var rng = random.new(seed)
+    with_server(() => {
+      var records = drawn.records(admin(), edit rng, drawn.Supply.all[seed % 2])
+      drawn.add_transit(admin(), edit records, edit rng)
+      for month in ["2027-02", "2026-12", "2026-11", "2026-06"] {
+        scene(edit records, dates.month(month), edit rng)
+      }
+    })
+  }
+}
+
+test "every unit that has been shipped is either supplied or in transit" {
+  set_time_limit(2m)
+  with_histories((records, month, _) => {
+    shown = all_summaries(month)
+    for at in records.distributors.filter(at => at.trades_on(month.last_day())) {
+      sent = records.shipments.values()
+        .filter(each => each.distributor == at.code and each.day <= month.last_day())
+        .sum(each => each.lines.values().sum())
+      expect shown["{at.market} {at.code}"].shipped == at.opening_stock.values().sum() + sent
+    }
+  })
+}
+
+test "a shipment that's still in transit adds no stock or sales, and raises no alarm" {
+  set_time_limit(2m)
+  var statuses = Set<Text>()
+  with_histories((records, month, rng) => {
+    before = all_summaries(month)
+    drawn.ship_past(admin(), edit records, month, edit rng)
+    for name, after in all_summaries(month) {
+      earlier = before.get(name)
+      if after.status == "overstocked" { expect earlier?.status == after.status }
+      if after.growth == "stock_piling_up" { expect earlier?.growth == after.growth }
+      if earlier is some(listed) {
+        expect after.stock == listed.stock and after.estimated_sold == listed.estimated_sold
+        if after.shipped > listed.shipped { statuses.add(listed.status) }
+      } else {
+        expect after.stock is "0" | "null" and after.estimated_sold == after.stock
+      }
+    }
+  })
+
+  // The seeds have to send goods to shelves that could tip over.
+  expect statuses.has("balanced") and statuses.has("running_short")
 }
