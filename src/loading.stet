@@ -178,13 +178,19 @@ fn add_shipments(
 ) {
   claim keeps_days(months, old months)
 
+  // Naming a month is slow, so it's done for each total, and not for each line.
   rows = tx.all<Shipped>("""
-    select to_char(shipped_on, 'YYYY-MM') as shipped_in, to_char(arrival, 'YYYY-MM') as arrives_in,
+    select to_char(shipped_in, 'YYYY-MM') as shipped_in, to_char(arrives_in, 'YYYY-MM') as arrives_in,
       item, sum(units)::bigint as units,
       (sum(units) filter (where arrival > gap_end))::bigint as after_gap
-    from {shipments.with_arrivals(manager)} heading join {access.shipment_lines(manager)} on shipment_line.shipment = reference
-      left join unnest({gap_ends}::date[]) gap_end on to_char(gap_end, 'YYYY-MM') = to_char(arrival, 'YYYY-MM')
-    where distributor = {distributor} and shipped_on <= {through.last_day()} group by 1, 2, 3
+    from (
+      select *, date_trunc('month', shipped_on::timestamp) as shipped_in,
+        date_trunc('month', arrival::timestamp) as arrives_in
+      from {shipments.with_arrivals(manager)} heading
+    ) dated join {access.shipment_lines(manager)} on shipment_line.shipment = reference
+      left join unnest({gap_ends}::date[]) gap_end on date_trunc('month', gap_end::timestamp) = arrives_in
+    where distributor = {distributor} and shipped_on <= {through.last_day()}
+    group by dated.shipped_in, dated.arrives_in, item
     """)
   for row in rows {
     months[position_of(row.shipped_in, months)].shipped.get_or_insert(row.item, 0) += row.units
