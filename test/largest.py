@@ -89,6 +89,21 @@ def check():
     assert len(detail["items"]) == LINES
     for row in detail["items"]:  # It had 14 days on the shelf.
         assert row["summary"]["weekly_sales"] == row["summary"]["reported_sold"] / 2
+
+    # The same launch takes the longest time to arrive, so every item is in transit until September.
+    big = {"name": "Big", "market": "CN", "first_day": "2022-01-01"}
+    call("PUT", "/distributors/big", {**big, "transit_days": 180})
+    assert call("GET", "/shipments")["items"][0]["arrival"] == "2022-09-14"
+    detail = call("GET", "/markets/CN/sell-through?month=2022-08")
+    assert len(detail["items"]) == LINES
+    for row in detail["items"]:
+        shown = row["summary"]
+        assert (shown["supplied"], shown["in_transit"]) == (0, 10_000_000)
+        assert shown["next_arrival"] == "2022-09-14"
+    assert call("GET", "/sell-through?month=2022-08")["items"][0]["summary"] == detail["summary"]
+    months = call("GET", "/markets/CN/months?month=2022-09")["months"]
+    assert months[2]["shipped"] == months[8]["arrived"] == 10_000_000 * LINES
+    call("PUT", "/distributors/big", big)
     call("DELETE", "/shipments/C")
     call("PUT", "/distributors/big/opening-stock", {"lines": supply})
 
