@@ -205,3 +205,43 @@ pub fn growth(distributors: [Coverage], position: Position, limits: Limits) -> G
 
   :stock_piling_up
 }
+
+// ## Goods in transit
+
+// Whether they differ only in what has been shipped, and in that `after` may be selling faster.
+spec fn has_same_shelf(before: Position, after: Position) -> Bool {
+  was = before.estimate else return after.estimate is none
+  now = after.estimate else return false
+  (after.supplied, after.reported_sold) == (before.supplied, before.reported_sold)
+    and now.stock == was.stock
+    and now.weekly_sales >= was.weekly_sales
+    and (now.recent.arrived, now.recent.sold) == (was.recent.arrived, was.recent.sold)
+    and (now.earlier.arrived, now.earlier.sold) == (was.earlier.arrived, was.earlier.sold)
+}
+
+// However much is shipped, nobody is told that there's too much of it before it has arrived.
+pub proof fn transit_raises_no_alarm(
+  distributors: [Coverage],
+  before: Position,
+  after: Position,
+  limits: Limits,
+) {
+  require has_same_shelf(before, after)
+
+  claim if status(distributors, before, limits) returns flag and flag != :overstocked {
+    status(distributors, after, limits) != :overstocked
+  }
+
+  claim if growth(distributors, before, limits) returns verdict and verdict != :stock_piling_up {
+    growth(distributors, after, limits) != :stock_piling_up
+  }
+
+  if before.estimate is some(was) and after.estimate is some(now) {
+    faster_sales_last_no_longer(was, now)
+  }
+}
+
+proof fn faster_sales_last_no_longer(slow: Estimate, fast: Estimate) {
+  require fast.stock == slow.stock, fast.weekly_sales >= slow.weekly_sales
+  claim if slow.weekly_sales > 0 { tenths_of_stock(fast) <= tenths_of_stock(slow) }
+}

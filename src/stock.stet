@@ -199,6 +199,7 @@ fn estimate(
   months: [Entry],
   waiting_days: Size,
 ) -> Estimate? {
+  claim if result is some(known) { known.stock <= max(unsold_by_reports, 0) }
   claim if result is some(known) { has_flows_of(known, months) }
   claim if result is some(known) { has_estimate_in_flows(known, months) }
 
@@ -256,6 +257,16 @@ fn weekly_rate(months: [Entry], waiting_days: Size) -> Rate? {
   days = max(reported_days - waiting_days, min(reported_days, 7))
   Rate.from_ratio(7 * months.sum(month => month.sold), days, :ceiling)
     else panic("a report's limits keep its rate in range")
+}
+
+// Goods in transit can add to the days spent waiting, which never makes an item look slower.
+pub proof fn more_waiting_is_no_slower(months: [Entry], fewer: Size, more: Size) {
+  require months.size <= period_months, months.sum(month => month.sold) <= max_recent_sales
+  require fewer <= more
+
+  claim if weekly_rate(months, fewer) is some(before) {
+    weekly_rate(months, more) is some(after) and after >= before
+  }
 }
 
 spec fn is_only_for_gaps(unreported: [Size], months: [Entry]) -> Bool {
