@@ -1,6 +1,6 @@
 # Distributor sell-through report
 
-An HTTP service for an exporter, with its data in Postgres. It converts distributors' sales reports, with their own periods, product codes and gift sets, to single items and calendar months. It compares those with shipments, and shows each market's share sold, its weeks of stock, and whether its growth is really stock piling up. NOTES.md has the rules in detail.
+An HTTP service for an exporter, with its data in Postgres. It converts distributors' sales reports, with their own periods, product codes and gift sets, to single items and calendar months. It compares those with shipments, and shows each market's share sold, its weeks of stock, what's still in transit, and whether its growth is really stock piling up. NOTES.md has the rules in detail.
 
 ## Running it
 It needs Postgres 14 or later.
@@ -30,7 +30,9 @@ Shipments tripled while sales barely moved, and December's last week isn't repor
     {"status": "overstocked", "growth": "stock_piling_up", "coverage_percent": 92.3,
      "supplied": 24000, "reported_sold": 9390, "estimated_sold": 378, "oversold": 0, "stock": 14232,
      "share_sold_percent": 40.7, "weekly_sales": 378.00, "weeks_of_stock": 37.7,
+     "in_transit": 0, "next_arrival": null, "weeks_with_transit": 37.7,
      "trend": {"shipped": {"earlier": 6000, "recent": 18000, "percent": 200.0},
+               "arrived": {"earlier": 6000, "recent": 18000, "percent": 200.0},
                "sold": {"earlier": 4800, "recent": 4968, "percent": 3.5}}}
 
 ## The figures
@@ -38,29 +40,38 @@ Shipments tripled while sales barely moved, and December's last week isn't repor
 |-|-|
 | `GET /sell-through` | Each market's summary |
 | `GET /markets/:code/sell-through` | The summary for the market, each item and each distributor, and the days whose reports are missing |
-| `GET /markets/:code/months` | Shipped and sold in each month, for all items or one `?item=`. `sold` is null until every day is reported |
+| `GET /markets/:code/months` | Shipped, arrived and sold in each month, for all items or one `?item=`. `sold` is null until every day is reported |
 
 Each runs to the end of `?month=`, or else of last month. The *recent period* is the last three months of that. A figure is null if the reports don't support it.
 
-An item counts at a distributor once a unit of it has been supplied or reported sold there, by the end of that month. A market only lists the items that count at a distributor in its summary. So lines of 0 units change nothing, though they're accepted, and read back as they were sent.
+An item counts at a distributor once a unit of it has been supplied or reported sold there by the end of that month, or is in transit to it. A market only lists the items that count at a distributor in its summary. So lines of 0 units change nothing, though they're accepted, and read back as they were sent.
 
 | In a summary | Meaning |
 |-|-|
-| `status` | `overstocked`, `running_short`, `balanced`, `inactive` (no stock or sales), `oversold` (more reported sold than supplied, so check the records) or `not_enough_reports` |
-| `growth` | What a rise in shipments is: `real`, `restocking` or `stock_piling_up`. Otherwise `no_growth` or `not_enough_reports` |
+| `status` | `overstocked`, `running_short`, `balanced`, `inactive` (no stock or sales), `awaiting_goods` (the same, with units in transit), `oversold` (more reported sold than supplied, so check the records) or `not_enough_reports` |
+| `growth` | What a rise in arrivals is: `real`, `restocking` or `stock_piling_up`. Otherwise `no_growth` or `not_enough_reports` |
 | `coverage_percent` | How much of the recent period the least complete distributor has reported. A flag needs 80 |
-| `supplied` | Opening stock and shipments |
+| `supplied` | Opening stock, and the shipments that have arrived |
 | `reported_sold`, `estimated_sold` | Sales on the days that reports cover, and an estimate for the rest, which stops at the goods that were there to sell |
 | `oversold` | Reported sales of items beyond their supply |
 | `stock`, `share_sold_percent` | What's left after both kinds of sales, and the share of the supply that has gone |
 | `weekly_sales`, `weeks_of_stock` | The recent rate of sale, leaving out days spent waiting for goods, and how long the stock would last. The weeks are null if nothing is selling |
-| `trend` | The recent period beside the three months before it, estimates included |
+| `in_transit`, `next_arrival` | The units in transit, which is never null, and the earliest arrival day of any of them, which is null if there are none |
+| `weeks_with_transit` | How long the stock and the units in transit would last together. It's null when `weeks_of_stock` is, and no flag follows it |
+| `trend` | `shipped`, `arrived` and `sold` in the recent period, beside the three months before it, estimates included |
+
+### Goods in transit
+A shipment's *arrival day* is its `arrives_on`, or else `shipped_on` plus its distributor's `transit_days`. So changing `transit_days` moves every arrival there that has no day of its own, past ones too. Goods are on the shelf for the whole of their arrival day. They're *in transit* if they were shipped by the end of the month asked about, and arrive after it.
+
+`shipped` goes by shipping days, and the supply and all that follows from it by arrival days. An item that's only in transit is listed, with no stock, and never makes a stock unknown, however few reports its distributor has sent.
+
+This has limits: **nobody confirms an arrival, so goods count from their arrival day until it's corrected.** Sales that are reported before their goods arrive show as `oversold`, and the cure is to give the shipment its real day.
 
 ### Days spent waiting for goods
 An item's weekly sales at a distributor leave out each reported day of the recent period on which all of these hold:
 - Its supply up to and including that day, with opening stock, exactly equals its sales in the reports that ended before that day. Before a launch, both are 0. Estimates play no part.
-- At least one unit was shipped after that day, by the end of the month asked about.
-- That day's report has no sales of it, alone or in a gift set, or else the next such shipment falls within that report's days.
+- At least one unit arrives after that day, and was shipped by the end of the month asked about. It may still be in transit.
+- That day's report has no sales of it, alone or in a gift set, or else the next such arrival falls within that report's days.
 
 Its recent sales are divided by the reported days that remain. If fewer than seven remain, they're divided by seven, or by all the recent reported days if those are fewer. Waiting days still count in coverage, estimates and the monthly table.
 
@@ -68,13 +79,13 @@ This has limits: **an item that sold out and hasn't been shipped again keeps all
 
 ### Launches, and sold-out items that are shipped again
 Take the last day that a distributor's reports cover, up to the end of the month asked about. An item's stock there is unknown if all of these hold:
-- At least one unit was shipped after that day, by the month's end.
+- At least one unit arrived after that day, by the month's end.
 - Its supply up to that day, with opening stock, is no more than its reported and estimated sales together, taking the `estimated_sold` that it would otherwise show.
 - It has no reported sales there in the recent period.
 
 The item's, the distributor's and the market's summaries then have `not_enough_reports` as their `status` and `growth`. Their `estimated_sold`, `stock`, `share_sold_percent`, `weekly_sales`, `weeks_of_stock` and `trend` are null.
 
-This has a limit: **one reported day on or after the shipment is enough to give figures.** So a launch that was shipped on the last reported day, and sold nothing that day, is 0% sold and can be `overstocked`.
+This has a limit: **one reported day on or after the arrival is enough to give figures.** So a launch that arrived on the last reported day, and sold nothing that day, is 0% sold and can be `overstocked`.
 
 ### Two more limits
 - **An oversold item's missing days are estimated in full,** since its records can't say when the shelf was empty. That estimate can use up a later shipment, even if the item was only a unit over. The cure is to correct its supply, or to send the missing report.
@@ -87,13 +98,13 @@ A `PUT` adds a record or replaces all of it, so it's safe to repeat, and is how 
 |-|-|
 | `/items/:sku` | `name` |
 | `/markets/:code` | `name`, and optionally `short_below_weeks` (6) and `overstocked_above_weeks` (26) |
-| `/distributors/:code` | `name`, `market`, `first_day`, and `last_day` once it has stopped. It owes reports for all of those days |
+| `/distributors/:code` | `name`, `market`, `first_day`, and `last_day` once it has stopped. It owes reports for all of those days. Optionally `transit_days` (0), from 0 to 180 |
 | `/distributors/:code/products/:code` | `contents`, each with an `item` and a `quantity`. A single item is a list of one |
 | `/distributors/:code/opening-stock` | `lines`, each with an `item` and `units`, held on its first day |
 | `/distributors/:code/reports/:first_day` | `last_day`, and `lines`, each with a `product` and `units`. It may be a week, a month or any other run of days that no other report covers |
-| `/shipments/:reference` | `distributor`, `shipped_on`, and `lines`, each with an `item` and `units` |
+| `/shipments/:reference` | `distributor`, `shipped_on`, and `lines`, each with an `item` and `units`. Optionally `arrives_on`, which is no earlier than `shipped_on` and may be in the future |
 
-Each but opening stock can be removed by `DELETE`, unless it's in use, and listed by a `GET` without the path's last part. Opening stock, a report and a shipment can be read at their own paths. Lists and `/sell-through` take `?limit=` and `?after=`, which is the last page's `next`.
+Each but opening stock can be removed by `DELETE`, unless it's in use, and listed by a `GET` without the path's last part. Opening stock, a report and a shipment can be read at their own paths. The list of shipments gives each one's arrival day as `arrival`, and a write that would put one after its distributor's last day gets a 409. Lists and `/sell-through` take `?limit=` and `?after=`, which is the last page's `next`.
 
 Every route but `/healthz` needs a bearer token, and all managers share all of the data. Staff, such as the admin, list accounts by `GET /accounts`, and add one by `POST /accounts` with a `name` and a `role` (`manager` or `staff`). `POST /accounts/:id/token` gives it a token, and ends its last one. That's refused for the admin, whose only token is `ADMIN_TOKEN`.
 
@@ -105,33 +116,37 @@ Reports and months:
 - Spreading a report's line across months keeps its total, and no month gets less than zero.
 - Unpacking a gift set adds exactly the contents that it's given, and changes no other item. Finding those contents is only tested.
 - Given a distributor's reports, a day counts as reported just when one of them covers it. That holds for each month, and for its coverage of the recent period and the one before, which are counted against all of their calendar days.
-- Given each distributor's figures for a month, `shipped` and the sales are their sums. `sold` is given just when no day is missing, and a month with no report doesn't show a zero.
+- Given each distributor's figures for a month, `shipped`, `arrived` and the sales are their sums. `sold` is given just when no day is missing, and a month with no report doesn't show a zero.
 
 An item at a distributor:
-- All that was loaded as supplied or reported sold is counted. The item counts there just when that comes to at least a unit.
-- Given how many days it spent waiting for goods, neither those nor missing days count in the weekly rate, except to make up seven reported days. Waiting never lowers the rate.
-- Given its recent shipments and reports, and what it held before them, every reported day before a launch counts as waiting, unless a report that ended before the launch has sales. No day does if none was shipped, or if it held more than those reports sold. Which other days count is only tested.
+- All that was loaded as supplied, in transit or reported sold is counted. The item counts there just when that comes to at least a unit.
+- Given what was shipped and what arrived in each month, its supply and its units in transit add up to its opening stock and all that was shipped. Its stock is never more than its supply.
+- If it's only in transit, its stock, estimate and weekly rate are 0, whatever reports are missing. What follows on those three is about any other item.
+- Given how many days it spent waiting for goods, neither those nor missing days count in the weekly rate, except to make up seven reported days. More days of waiting never lower the rate.
+- Given its recent and coming arrivals, its recent reports, and what it held before them, every reported day before a launch counts as waiting, unless a report that ended before the launch has sales. No day does if those arrivals have no units, or if it held more than those reports sold. Which other days count is only tested.
 - Nothing is estimated if no day is missing, and stock is what's left after the estimate too.
-- Given what was shipped and sold after each month's last missing day, the estimate is no more than the most that the records had on the shelf on one of those days. It isn't zero if they had any, and the item sold in every month that has a report. Where more was reported sold than supplied, the shelf sets no limit. The estimate's exact size is only tested.
-- Given how much of it was shipped after the last reported day, its stock is unknown under the three conditions above. Otherwise it's only unknown if over half of all days are missing, or all of the recent ones. Stock with no recent sales is only shown if some of it, after the estimate, was there on the last reported day.
-- Its trend has the shipments and sales of the last three months, and of the three before them. If no earlier day is missing, it has all of the estimate too.
+- Given what arrived and was sold after each month's last missing day, the estimate is no more than the most that the records had on the shelf on one of those days. It isn't zero if they had any, and the item sold in every month that has a report. Where more was reported sold than supplied, the shelf sets no limit. The estimate's exact size is only tested.
+- Given how much of it arrived after the last reported day, its stock is unknown under the three conditions above. Otherwise it's only unknown if over half of all days are missing, or all of the recent ones. Stock with no recent sales is only shown if some of it, after the estimate, was there on the last reported day.
+- Its trend has the shipments, arrivals and sales of the last three months, and of the three before them. If no earlier day is missing, it has all of the estimate too.
 
 A summary, given its distributors and its market's limits:
-- Supply, sales, oversold units, stock, weekly sales and both periods of the trend are the sums over its items and distributors. The share sold and the weeks of stock follow from those.
+- Supply, units in transit, sales, oversold units, stock, weekly sales and both periods of the trend are the sums over its items and distributors. The share sold and both kinds of weeks follow from those, and `next_arrival` is the earliest of theirs.
 - Stock, estimated sales and weekly sales are null just when an item's stock is unknown, or no distributor has enough reports to know its own. The share sold and the weeks are then null too. `reported_sold` is null just when there's no report at all.
-- It's flagged just when its stock is known and every distributor has reported 80% of the recent period. `coverage_percent` reaches 80 just when they all have. It's `oversold` just when its reported sales pass its supply, and otherwise the flag follows the stock and the weeks that are shown, and the limits.
-- Growth is judged, and a trend shown, just when they also have 80% of the period before. The verdict follows from the trend and the status that are shown, by the rule in NOTES.md. Growth isn't called real unless sales rose, or piling up unless more was shipped than sold.
+- It's flagged just when its stock is known and every distributor has reported 80% of the recent period. `coverage_percent` reaches 80 just when they all have. It's `oversold` just when its reported sales pass its supply, and otherwise the flag follows the `stock` and `weeks_of_stock` that are shown, and the limits. With no stock or sales, it's `awaiting_goods` if units are in transit, and otherwise `inactive`.
+- Growth is judged, and a trend shown, just when they also have 80% of the period before. The verdict follows from the trend and the status that are shown, by the rule in NOTES.md. Growth isn't called real unless sales rose, or piling up unless more arrived than was sold.
+- With the same supply, stock, arrivals and sales, and weekly sales that are no lower, nothing becomes `overstocked` or `stock_piling_up`, however much is shipped or in transit. That a new shipment in transit leaves the figures that way is only tested.
 
 ### Checked as it runs
-- By the database, on every write: no day is in two of a distributor's reports, and no shipment or report falls outside its distributor's days.
+- By the database, on every write: no day is in two of a distributor's reports, and no shipment, arrival or report falls outside its distributor's days, and nothing arrives before it's shipped.
 - By the server, for each request for figures, since the proofs rest on it: the reports that it loaded are in order, don't overlap, and start no earlier than their distributor.
 
 ### Only tested
-No proof sees the SQL or the JSON. A day-by-day model (src/model.tests) has to match every figure in the three routes' replies, on drawn markets, gift sets, lost reports and corrections. That and the example tests cover:
-- Saving and loading rows, which includes finding a market's distributors, which of them still trade, each one's gift sets, what was shipped after its last report, what came after each month's last missing day, and which items may have run out, with their recent shipments and reports.
+No proof sees the SQL or the JSON. A day-by-day model (src/model.tests) has to match every figure in the three routes' replies, on drawn markets, gift sets, times in transit, lost reports and corrections. That and the example tests cover:
+- Saving and loading rows, which includes finding a market's distributors, which of them still trade, each one's gift sets, each shipment's arrival day, each item's next arrival, what arrived after its last report, what came after each month's last missing day, and which items may have run out, with their arrivals and recent reports.
 - Which month gets which units, grouping the monthly table, the list of missing reports, and a trend's percentages.
 - Passing each item's months to its calculation, and its stock, rate and trend on to the summary.
+- That adding a shipment that's still in transit changes no stock or estimate, and that shipments stored before there were arrival days arrive on the day that they were shipped.
 - Giving each summary the right distributors, item and limits, and putting it in the reply.
 - Repeated and simultaneous requests, the limits on a request, who may call each route, and that an ended token stops working.
 
-Figures are worked out afresh on each request. With five years of weekly reports on 300 products from two distributors, a market takes about half a second. Items that were shipped lately and may have run out are read day by day, which takes about two seconds for 5,000 of them with daily reports. Each such request holds one of the 16 database connections (`SQL_POOL`) until it ends, so writes wait while that many are running. A large write that keeps conflicting with others gets a 503, and is safe to send again.
+Figures are worked out afresh on each request. With five years of weekly reports on 300 products from two distributors, a market takes about half a second. Items that may have run out, and arrived lately or are in transit, are read day by day, which takes about two seconds for 5,000 of them with daily reports. Each such request holds one of the 16 database connections (`SQL_POOL`) until it ends, so writes wait while that many are running. A large write that keeps conflicting with others gets a 503, and is safe to send again.

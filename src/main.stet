@@ -12,13 +12,22 @@
 // - A missing report is estimated to have sold goods that weren't there. `stock.position` claims
 //   that it isn't, and loading.tests checks that against shelves that run empty.
 // - An item that was out of stock, if only by an estimate, with no recent sales, is shown as unsold
-//   before a report covers a day since it was shipped. `stock.position` claims that it's unknown,
+//   before a report covers a day since more arrived. `stock.position` claims that it's unknown,
 //   and loading.tests checks each summary against a model.
 // - Days spent waiting for goods make an item look slow. `waiting.days` claims to find those before
 //   a launch, `stock.position` claims to leave them out, and loading.tests checks the result
 //   against shoppers whose pace it knows.
 // - A line of 0 units changes a figure, a flag or a list of items. `summaries.books` claims to have
-//   just the items with a unit supplied or sold, and summaries.tests adds such lines everywhere.
+//   just the items with a unit supplied, in transit or sold, and summaries.tests adds such lines
+//   everywhere.
+// - A unit that was shipped is both supplied and in transit, or neither. `stock.position` claims
+//   that they add up, and the database keeps each arrival between its shipping day and its
+//   distributor's last.
+// - Goods in transit add to stock or estimated sales, or raise an alarm. `stock.position` claims
+//   that stock is within what has arrived, `flags.transit_raises_no_alarm` is proved, and
+//   summaries.tests adds such shipments to drawn histories.
+// - Records with no time in transit get other figures than they did. Both fields default to no
+//   delay, and shipments.tests opens rows that were stored without them.
 // - A market is flagged on too few reports. `flags.status` and `summaries.summarize` claim not to,
 //   and `summaries.books` claims that coverage counts the days that reports really cover.
 // - One distributor's or market's records count in another's figures. summaries.tests and

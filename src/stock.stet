@@ -65,7 +65,7 @@ spec fn is_only_in_transit(position: Position) -> Bool {
 
 // The position of one item at one distributor, from all of its months. `arrived_since_reports` is
 // the part of their arrivals that came after the last reported day, and `waiting_days` is how many
-// of the recent reported days it spent waiting for goods.
+// of the recent reported days it spent waiting for goods. `next_arrival` is only passed on.
 pub fn position(
   opening_stock: Size,
   months: [Entry],
