@@ -1,7 +1,7 @@
 # Notes
 
 ## Open questions
-None.
+- **Should a market whose distributors are all new be flagged on a few days of reports?** The ticket on new distributors measures each one by the days that it owes, with no minimum, but all of its cases have an established distributor too. We follow its words, and take them as what rule 4 now means by enough. So a market whose only distributor began on 31 December, with stock, and reported no sales that day, is `overstocked` for December, while that distributor's own summary is `not_enough_reports`. The other choice is to ask that at least one distributor has reported 80% of the whole period.
 
 ## Rules that must always hold
 1. Spreading a report across months never gains or loses a unit.
@@ -18,14 +18,17 @@ None.
 12. Every unit shipped by a month's end is either supplied or in transit, never both or neither.
 13. Adding a shipment that's still in transit never adds to stock or estimated sales, and never turns anything `overstocked` or `stock_piling_up`.
 14. Where neither `transit_days` nor `arrives_on` is given, goods arrive on the day that they're shipped, and every figure and flag is what it was before there were arrival days.
+15. Signing a distributor that has no goods or sales yet, and has reported all of its days, never takes away or changes its market's flag.
+16. Where all of a market's distributors had begun by the recent period's first day, every answer is what measuring them against the whole period gives.
 
 ## Other rules
 ### Settled by the owner
-- **Enough of the recent period.** The recent period is the three calendar months that end with the month asked about. Each of the market's distributors has to have reported 80% of its days. They aren't pooled, so small distributors can't stand in for a large, silent one.
+- **Enough of the recent period.** The recent period is the three calendar months that end with the month asked about. Each of the market's distributors has to have reported 80% of the days of it that it owes, which are those from its first day on. Exactly 80% is enough. They aren't pooled, so small distributors can't stand in for a large, silent one.
 - **Overstocked and running short.** A market is overstocked above 26 weeks of stock, and short below 6. Each market can set its own limits.
 - **Stock when a report is missing.** Supply less reported sales would read the gap as zero sales. So the gap is estimated from the nearest reports, and shown apart from what was reported. The stock is unknown if there are too few reports to estimate from, or if rule 7 applies.
 - **Growth that's really stock piling up.** That's when arrivals are up 10% or more on the three months before, sales rose by less than half as many units, and more arrived than was sold. If the market is still short, that's restocking.
-- **A new distributor holds back its market's flag** until it has reported 80% of a whole recent period, and the verdict on growth waits three months more. The market's other distributors still get their own.
+- **A new distributor's own summary is measured against the whole recent period,** so it has no flag of its own until it has reported 80% of that. Only its market's summary and the items' go by the days that it owes.
+- **A new distributor holds back its market's growth and trend** until it has reported 80% of the whole recent period, and of the whole one before. The market's other distributors still get their own.
 - **There are no returns or write-offs.** Negative units are refused, so expired or returned goods count as stock until the shipment is corrected.
 - **A distributor can't reuse a code for a different gift set.** Changing a code's contents corrects every past report that has it, so a new set needs a new code.
 - **Goods count as stock from their arrival day,** for the whole of that day. It's the shipment's `arrives_on`, or else `shipped_on` plus its distributor's `transit_days`. Until then they're in transit, which shows beside the stock, but flags follow the stock alone.
@@ -47,6 +50,7 @@ None.
 - A report is spread by its days, whatever was in stock. So one that spans a launch can put sales in the month before the goods arrive, and the item is `oversold` at that month's end.
 - Growth that would be `stock_piling_up` is `restocking` if the status is `oversold`.
 - Flags compare the weeks of stock as shown, to a tenth, and a figure that's exactly at a limit is `balanced`. Stock with no recent sales is `overstocked`.
+- A flag is any `status` but `not_enough_reports`. So signing a distributor with no goods can give one to a market that had none, as when it's the market's first: its reports show that the market is `inactive`.
 - An item's flag needs the same reports as its market's, even from distributors that don't carry it.
 - A shipment may be dated in the future. It's neither supplied nor in transit in the months before it's shipped.
 - Shipments, their arrivals and reports have to fall between their distributor's first and last days.
