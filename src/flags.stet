@@ -7,16 +7,15 @@ import ./stock { Estimate, Position }
 
 const min_coverage_percent = 80
 
-// How many days of each period one distributor has reported. Every day of the period is expected,
-// even from a distributor that's new, since a few days of sales say little.
+// How many days of each period one distributor is measured against, and how many it has reported.
 pub data Coverage { recent: Days, earlier: Days }
 
 fn is_enough(days: Days) -> Bool {
   days.reported > 0 and 100 * days.reported >= min_coverage_percent * days.expected
 }
 
-// The rule, as the claims state it: there are distributors, and none misses over a fifth of the
-// recent period.
+// The rule, as the claims state it: there are distributors, and none misses over a fifth of its
+// recent days.
 pub spec fn covers_recent_period(distributors: [Coverage]) -> Bool {
   distributors.size > 0 and every each in distributors { misses_little(each.recent) }
 }

@@ -346,13 +346,15 @@ fn total(flows: [Flow]) -> Flow {
   }
 }
 
-// The summary of some items at some of a market's distributors, as JSON.
+// The summary of some items at some of a market's distributors, as JSON. `is_own` says that it's a
+// distributor's own summary.
 fn Records.summary(
   self,
   market: Market,
   distributors: [Distributor],
   items: [Text],
   through: YearMonth,
+  is_own: Bool = false,
 ) -> Text {
   shelves = distributors.flat_map(at => {
     items.filter(item => @carries(at, item, through)).map(item => @shelf(at, item, through))
@@ -368,8 +370,14 @@ fn Records.summary(
     distributors.map(at => 1000 * at.reported_in(days) / days.size).min()
   })
 
-  has_flag = is_known and (coverage[0] else 0) >= 800
-  has_trend = has_flag and (coverage[1] else 0) >= 800
+  shares_of_owed = distributors.map(at => {
+    owed = period(through, 0).filter(day => day >= at.first_day)
+    1000 * at.reported_in(owed) / owed.size
+  })
+
+  shown_coverage = if is_own { coverage[0] } else { shares_of_owed.min() }
+  has_flag = is_known and (shown_coverage else 0) >= 800
+  has_trend = is_known and coverage.all(share => (share else 0) >= 800)
 
   (supplied, stock) = (shelves.sum(each => each.supplied), shelves.sum(each => each.stock()))
   weekly = shelves.sum(each => each.weekly_sales)
@@ -391,7 +399,7 @@ fn Records.summary(
   object([
     ("status", "\"{if has_flag { flag } else { "not_enough_reports" }}\""),
     ("growth", "\"{if has_trend { verdict } else { "not_enough_reports" }}\""),
-    ("coverage_percent", coverage[0].map(tenths) else "null"),
+    ("coverage_percent", shown_coverage.map(tenths) else "null"),
     ("supplied", "{supplied}"),
     ("reported_sold", null_unless(has_reports, "{shelves.sum(each => each.reported_sold)}")),
     ("estimated_sold", null_unless(is_known, "{shelves.sum(each => each.estimated_sold)}")),
@@ -433,7 +441,7 @@ pub fn Records.detail(self, code: Str, items: [Text], through: YearMonth) -> Det
     distributors: trading.map(at => object([
       ("distributor", "\"{at.code}\""),
       ("missing_reports", at.missing_reports(through)),
-      ("summary", @summary(market, [at], items, through)),
+      ("summary", @summary(market, [at], items, through, is_own: true)),
     ])),
     items: carried.map(item => {
       object([("item", "\"{item}\""), ("summary", @summary(market, trading, [item], through))])

@@ -45,7 +45,7 @@ fn list_markets(manager: Manager, edit tx: Tx, as_of: AsOf, paging: Paging) -> O
   page = tx.page<Market>(access.markets(manager), "code", paging.page())
   rows = page.items.map(market => {
     books = summaries.books(loading.histories(manager, edit tx, market.code, month), month)
-    summary = summaries.summarize(books, none, market.limits())
+    summary = summaries.summarize(books, none, market.limits(), :days_owed)
     MarketRow { market: market.code, name: market.name, summary }
   })
 
@@ -73,13 +73,16 @@ fn show_market(manager: Manager, edit tx: Tx, code: Code, as_of: AsOf) -> Market
     market: market.code,
     month,
     recent_period: summaries.recent_period(month),
-    summary: summaries.summarize(books, none, limits),
+    summary: summaries.summarize(books, none, limits, :days_owed),
     distributors: books.map(book => DistributorRow {
       distributor: book.distributor,
       missing_reports: book.missing,
-      summary: summaries.summarize([book], none, limits),
+      summary: summaries.summarize([book], none, limits, :whole_period),
     }),
-    items: skus.map(sku => ItemRow { item: sku, summary: summaries.summarize(books, sku, limits) }),
+    items: skus.map(sku => ItemRow {
+      item: sku,
+      summary: summaries.summarize(books, sku, limits, :days_owed),
+    }),
   }
 }
 

@@ -120,14 +120,15 @@ test "an old gap is estimated, and a recent one also holds back the flag" {
   })
 }
 
-test "a new distributor holds back its market's flag, and one that has left doesn't" {
+test "a new distributor holds back its market's flag until it reports, and one that left doesn't" {
   with_catalog(ann => {
     expect ship(ann, "A", "hanoi", "2026-09-01", [("SERUM", 9000)]) == 204
     report_steadily(ann, "hanoi", all_months)
     add_distributor(ann, "saigon", "VN", "2027-02-01")
     expect ship(ann, "B", "saigon", "2027-02-01", [("SERUM", 1000)]) == 204
-    report_steadily(ann, "saigon", ["2027-02"])
     expect summary(ann, "status") == `"not_enough_reports"` and summary(ann, "supplied") == "10000"
+    report_steadily(ann, "saigon", ["2027-02"])
+    expect summary(ann, "status") == `"overstocked"` and summary(ann, "supplied") == "10000"
     expect summary(ann, "status", "month=2027-01") == `"overstocked"`
 
     left = `{"name":"Saigon","market":"VN","first_day":"2027-02-01","last_day":"2027-02-27"}`
@@ -357,7 +358,11 @@ fn launch(client: TestClient, day: Str) {
 
 // These fields of one of VN's summaries for December. NEW is `items.0.summary`.
 fn december(client: TestClient, path: Str, fields: Str) -> Text {
-  reply = client.get("/markets/VN/sell-through?month=2026-12")
+  in_month(client, "2026-12", path, fields)
+}
+
+fn in_month(client: TestClient, month: Str, path: Str, fields: Str) -> Text {
+  reply = client.get("/markets/VN/sell-through?month={month}")
   fields.words().map(field => reply.json_at("{path}.{field}")).join(" ")
 }
 
@@ -806,5 +811,97 @@ test "a report with sales is waiting if the goods in transit arrive within it, a
     // A day later, December's days count too.
     expect ship(ann, "12-20", "hanoi", "2026-12-20", [("SERUM", 6000)], "2027-02-01") == 204
     expect december(ann, "summary", "weekly_sales oversold") == "385.00 310"
+  })
+}
+
+// ## New distributors
+
+// Adds a distributor to VN that opens with `stock` on this day of 2026, and sells a mask as M1.
+fn sign(client: TestClient, code: Str, day: Str, stock: [(Str, Int)]) {
+  add_distributor(client, code, "VN", "2026-{day}")
+  save(client, "/distributors/{code}/products/M1", `{"contents":[{"item":"MASK","quantity":1}]}`)
+  save(client, "/distributors/{code}/opening-stock", "\{\"lines\":{lines_json("item", stock)}}")
+}
+
+fn sign_in_november(client: TestClient) {
+  sign(client, "saigon", "11-01", [("MASK", 100)])
+  expect report(client, "saigon", "2026-11-01", "2026-12-31", [("M1", 61)]) == 204
+}
+
+const flagged: Str = "coverage_percent stock weeks_of_stock status"
+
+test "a new distributor that has reported every day leaves its market and its items flagged" {
+  with_year([], steady, ann => {
+    open_with(ann, 9000)
+    sign_in_november(ann)
+    expect december(ann, "summary", flagged) == `100.0 5389 70.0 "overstocked"`
+    expect ann.get("/sell-through?month=2026-12").json_at("items.0.summary")
+      == ann.get("/markets/VN/sell-through?month=2026-12").json_at("summary")
+    expect december(ann, "summary", "growth trend") == `"not_enough_reports" null`
+    expect december(ann, "items.0.summary", flagged) == `100.0 39 5.6 "running_short"`
+    expect december(ann, "items.1.summary", flagged) == `100.0 5350 76.4 "overstocked"`
+    expect december(ann, "distributors.1.summary", flagged) == `66.3 39 5.6 "not_enough_reports"`
+  })
+}
+
+test "a new distributor owes the days up to whichever month is asked about" {
+  with_year([], steady, ann => {
+    open_with(ann, 9000)
+    sign_in_november(ann)
+    expect in_month(ann, "2026-11", "summary", flagged) == `100.0 5730 74.4 "overstocked"`
+    expect in_month(ann, "2026-10", "summary", "coverage_percent stock status growth")
+      == `100.0 5960 "overstocked" "no_growth"`
+  })
+}
+
+test "exactly 80% of the days that a new distributor owes is enough" {
+  with_year([], steady, ann => {
+    open_with(ann, 4500)
+    sign(ann, "saigon", "12-22", [("SERUM", 200)])
+    expect report(ann, "saigon", "2026-12-22", "2026-12-29", [("S1", 80)]) == 204
+    expect december(ann, "summary", "estimated_sold {flagged}") == `20 80.0 950 6.8 "balanced"`
+    expect report(ann, "saigon", "2026-12-22", "2026-12-28", [("S1", 70)]) == 204
+    expect december(ann, "summary", "estimated_sold {flagged}")
+      == `30 70.0 950 6.8 "not_enough_reports"`
+  })
+}
+
+test "a distributor that began on the month's last day owes a report for it" {
+  with_year([], steady, ann => {
+    open_with(ann, 3700)
+    sign(ann, "saigon", "12-31", [])
+    expect december(ann, "summary", flagged) == `0.0 50 0.7 "not_enough_reports"`
+    expect report(ann, "saigon", "2026-12-31", "2026-12-31", []) == 204
+    expect december(ann, "summary", flagged) == `100.0 50 0.7 "running_short"`
+  })
+}
+
+test "a distributor that began in the recent period's first month owes only the rest of it" {
+  with_year([], steady, ann => {
+    open_with(ann, 4500)
+    sign(ann, "saigon", "10-10", [("SERUM", 1500)])
+    expect report(ann, "saigon", "2026-10-10", "2026-12-16", [("S1", 680)]) == 204
+    expect december(ann, "summary", "estimated_sold {flagged}") == `150 81.9 1520 10.9 "balanced"`
+    expect december(ann, "distributors.1.summary", "coverage_percent") == "73.9"
+  })
+}
+
+test "a market's coverage is the lowest share, and not that of the fewest days" {
+  with_year([], [("01-01", "09-30", 2730), ("10-01", "12-16", 770)], ann => {
+    open_with(ann, 4500)
+    sign_in_november(ann)
+    sign(ann, "hue", "12-01", [("MASK", 200)])
+    expect report(ann, "hue", "2026-12-01", "2026-12-28", [("M1", 28)]) == 204
+    expect december(ann, "summary", "estimated_sold {flagged}") == `153 83.6 1058 12.6 "balanced"`
+  })
+}
+
+// NOTES.md has an open question about this.
+test "a market whose only distributor is new is flagged, though that distributor isn't" {
+  with_catalog(ann => {
+    sign(ann, "hanoi", "12-31", [("SERUM", 10)])
+    expect report(ann, "hanoi", "2026-12-31", "2026-12-31", []) == 204
+    expect december(ann, "summary", flagged) == `100.0 10 null "overstocked"`
+    expect december(ann, "distributors.0.summary", flagged) == `1.0 10 null "not_enough_reports"`
   })
 }

@@ -16,9 +16,23 @@ pub data Book {
   distributor: Text,
   has_reports: Bool,
   can_estimate: Bool,  // Whether it has enough of them to know its stock.
-  coverage: Coverage,
+  coverage: Coverage,  // Of every day of each period, even those before it began.
+  owed: Days,          // The days of the recent period from its first day on.
   missing: List<Period>,
   items: Map<Text, Position>,
+}
+
+// Which days of the recent period a distributor's reports are measured against.
+pub type Measure =
+  | days_owed     // For a market and its items, where a new distributor has missed nothing.
+  | whole_period  // For a distributor by itself, since a few days of sales say little.
+
+// The earlier period always counts whole, or a new distributor's first goods would pass for growth.
+fn Book.coverage_by(self, measure: Measure) -> Coverage {
+  match measure {
+    :days_owed => Coverage { ..@coverage, recent: @owed }
+    :whole_period => @coverage
+  }
 }
 
 pub fn recent_period(through: YearMonth) -> Period {
@@ -84,6 +98,7 @@ fn book(history: History, through: YearMonth) -> Book {
     has_reports: reported_days(history.months) > 0,
     can_estimate: can_estimate(history.months),
     coverage: coverage(history.months, through),
+    owed: owed_days(history.months),
     missing: history.missing,
     items: positions_of(history),
   }
@@ -165,6 +180,11 @@ fn coverage(months: [Month], through: YearMonth) -> Coverage {
   }
 }
 
+fn owed_days(months: [Month]) -> Days {
+  recent = stock.recent(months)
+  Days { expected: recent.sum(month => month.days.expected), reported: reported_days(recent) }
+}
+
 fn reported_days(months: [Month]) -> Int { months.sum(month => month.days.reported) }
 
 // ## Summaries
@@ -182,7 +202,7 @@ pub data Trend { shipped: Change, arrived: Change, sold: Change }
 pub data Summary {
   status: Status,
   growth: Growth,
-  coverage_percent: Percent?,  // Of the recent period, by the distributor that has reported least.
+  coverage_percent: Percent?,  // Of its recent days, by the least complete distributor.
   supplied: Int,
   reported_sold: Int?,
   estimated_sold: Int?,  // On the days that no report covers.
@@ -243,11 +263,11 @@ spec fn verdict_on(trend: Trend, status: Status) -> Growth {
 }
 
 // Sums up one item in `books`, or else all of them.
-pub fn summarize(books: [Book], item: Str?, limits: Limits) -> Summary {
+pub fn summarize(books: [Book], item: Str?, limits: Limits, measure: Measure) -> Summary {
   spec parts = parts_of(books, item)
   spec is_known =
     books.any(book => book.can_estimate) and parts.all(part => part.estimate is not none)
-  spec is_covered = flags.covers_recent_period(books.map(book => book.coverage))
+  spec is_covered = flags.covers_recent_period(books.map(book => book.coverage_by(measure)))
 
   claim if result.status != :not_enough_reports or result.growth != :not_enough_reports {
     is_covered
@@ -319,7 +339,7 @@ pub fn summarize(books: [Book], item: Str?, limits: Limits) -> Summary {
   // The coverage that's shown reaches 80% just when the reports are enough for a flag.
   claim (result.coverage_percent is some(percent) and percent >= 80) == is_covered
 
-  distributors = books.map(book => book.coverage)
+  distributors = books.map(book => book.coverage_by(measure))
   position = total_position(books, item)
   has_reports = books.any(book => book.has_reports)
   estimate = position.estimate
@@ -381,7 +401,8 @@ fn least_coverage(distributors: [Coverage]) -> Percent? {
 fn coverage_percent(days: Days) -> Percent {
   claim (result >= 80) == flags.misses_little(days)
 
-  Percent.from_ratio(100 * days.reported, days.expected, :floor) else panic("a period has days")
+  Percent.from_ratio(100 * days.reported, days.expected, :floor)
+    else panic("a distributor with a book owes the month's last day")
 }
 
 fn share_sold(supplied: Int, stock: Int?) -> Percent? {
