@@ -178,6 +178,43 @@ fn trade_hand_to_mouth(
   }
 }
 
+// ## New distributors
+
+// Adds one to `market` that begins on one of the 100 days up to the end of `month`.
+fn sign(
+  client: TestClient,
+  code: Str,
+  market: Str,
+  month: YearMonth,
+  edit rng: Rng,
+) -> Distributor {
+  first_day = days_after(month.last_day(), -rng.below(100))
+  at = Distributor { code, market, first_day, last_day: none }
+  expect send_distributor(client, at) == 204
+  at
+}
+
+// Gives each market a new distributor that trades as the others do.
+pub fn sign_trading(client: TestClient, edit records: Records, month: YearMonth, edit rng: Rng) {
+  for market in markets {
+    var at = sign(client, "new-{market}", market, month, edit rng)
+    for product in codes { set_contents(client, edit at, product, edit rng) }
+    set_opening_stock(client, edit at, edit rng)
+    trade(client, edit at, edit records.shipments, edit rng)
+    records.distributors.push(at)
+  }
+}
+
+// Gives each market a new distributor with no goods or sales, which has reported all of its days.
+// The model isn't told.
+pub fn sign_idle(client: TestClient, month: YearMonth, edit rng: Rng) {
+  for market in markets {
+    at = sign(client, "idle-{market}-{month}", market, month, edit rng)
+    nothing = Report { first_day: at.first_day, last_day: month.last_day(), lines: Lines() }
+    expect send_report(client, at.code, nothing) == 204
+  }
+}
+
 // ## Time in transit
 
 fn some_transit_days(edit rng: Rng) -> Int { pick(edit rng, [0, 1, 21, 21, 35, 180]) }

@@ -886,6 +886,27 @@ test "a distributor that began in the recent period's first month owes only the 
   })
 }
 
+test "a distributor that had begun by the recent period's first day owes all of it" {
+  (first_day, coverage) = each(("09-30", "79.3"), ("10-01", "79.3"), ("10-02", "80.2"))
+  with_year([], steady, ann => {
+    open_with(ann, 4500)
+    sign(ann, "saigon", first_day, [])
+    expect report(ann, "saigon", "2026-10-20", "2026-12-31", []) == 204
+    status = if first_day == "10-02" { `"balanced"` } else { `"not_enough_reports"` }
+    expect december(ann, "summary", "coverage_percent status") == "{coverage} {status}"
+  })
+}
+
+test "growth still needs 80% of the whole earlier period from a new distributor" {
+  (first_day, growth) = each(("07-19", `"no_growth"`), ("07-20", `"not_enough_reports"`))
+  with_year([], steady, ann => {
+    open_with(ann, 4500)
+    sign(ann, "saigon", first_day, [])
+    expect report(ann, "saigon", "2026-{first_day}", "2026-12-31", []) == 204
+    expect december(ann, "summary", "status growth") == "\"balanced\" {growth}"
+  })
+}
+
 test "a market's coverage is the lowest share, and not that of the fewest days" {
   with_year([], [("01-01", "09-30", 2730), ("10-01", "12-16", 770)], ann => {
     open_with(ann, 4500)

@@ -179,3 +179,36 @@ test "a shipment that's still in transit adds no stock or sales, and raises no a
   // The seeds have to send goods to shelves that could tip over.
   expect statuses.has("balanced") and statuses.has("running_short")
 }
+
+// ## New distributors
+
+test "every figure agrees with the model as new distributors' first months go by" {
+  set_time_limit(2m)
+  for seed in 0..12 {
+    var rng = random.new(seed)
+    with_server(() => {
+      var records = drawn.records(admin(), edit rng)
+      drawn.sign_trading(admin(), edit records, dates.month("2026-11"), edit rng)
+      for month in dates.month("2026-09").through(dates.month("2027-02")) {
+        _ = drawn.expect_summaries(admin(), records, month)
+      }
+    })
+  }
+}
+
+test "signing a distributor with no goods, which has reported every day, changes no flag" {
+  set_time_limit(2m)
+  var statuses = Set<Text>()
+  with_histories((_, month, rng) => {
+    before = all_summaries(month)
+    drawn.sign_idle(admin(), month, edit rng)
+    after = all_summaries(month)
+    for name, shown in before {
+      if shown.status != "not_enough_reports" { expect after[name].status == shown.status }
+      statuses.add(shown.status)
+    }
+  })
+
+  // The seeds have to have flags to lose.
+  expect ["overstocked", "running_short", "balanced"].all(status => statuses.has(status))
+}
