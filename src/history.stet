@@ -101,6 +101,16 @@ pub spec fn counts_reported_days(months: [Month], reports: [Period], last: YearM
     }
 }
 
+// Whether `months` are those of `trading`, and each expects a report for its days of that.
+pub spec fn counts_owed_days(months: [Month], trading: Period) -> Bool {
+  last = trading.last_day.year_month()
+  months.size == trading.first_day.year_month().months_until(last) + 1
+    and every at, each in months {
+      each.month.months_until(last) == months.size - 1 - at
+        and each.days.expected == trading.days_in(each.month)
+    }
+}
+
 // The database's rules keep a distributor's `reports` apart, and within its days. They may run on
 // past the last month of `trading`.
 pub fn empty_months(trading: Period, reports: [Period]) -> List<Month> {
@@ -115,6 +125,7 @@ pub fn empty_months(trading: Period, reports: [Period]) -> List<Month> {
   claim counts_reported_days(result, reports, trading.last_day.year_month())
 
   // A report is owed for each day that it traded on, from its first month on.
+  claim counts_owed_days(result, trading)
   claim result[0].month == trading.first_day.year_month()
   claim every each in result {
     each.days.expected == periods.days_covered_in([trading], each.month)

@@ -106,6 +106,8 @@ fn months_of(
     history.counts_reported_days(result, reports, trading.last_day.year_month())
   }
 
+  claim if succeeds { history.counts_owed_days(result, trading) }
+
   var months = history.empty_months(trading, reports)
   (through, gap_ends) = (trading.last_day.year_month(), periods.last_days_by_month(missing))
   add_shipments(manager, edit tx, distributor, through, gap_ends, edit months)

@@ -5,7 +5,7 @@ import json { Json }
 import time { Date, YearMonth }
 import ./flags { Coverage, Growth, Limits, Status, Weeks }
 import ./gift_sets { units_of }
-import ./history { Days, History, Month, counts_reported_days }
+import ./history { Days, History, Month, counts_owed_days, counts_reported_days }
 import ./periods { Period }
 import ./stock { Estimate, Position }
 
@@ -86,6 +86,12 @@ spec fn is_book_of(book: Book, history: History, through: YearMonth) -> Bool {
     and every reports: [Period] {
       if counts_reported_days(history.months, reports, through) {
         is_coverage_of(book.coverage, reports, through)
+      }
+    }
+    and book.owed.reported == book.coverage.recent.reported
+    and every trading: Period {
+      if trades_through(history.months, trading, through) {
+        starts_with_trading(book.owed, trading, through)
       }
     }
 }
@@ -180,7 +186,27 @@ fn coverage(months: [Month], through: YearMonth) -> Coverage {
   }
 }
 
+// Whether `months` are those of a distributor that was `trading` up to the end of `through`.
+spec fn trades_through(months: [Month], trading: Period, through: YearMonth) -> Bool {
+  counts_owed_days(months, trading) and trading.last_day == through.last_day()
+}
+
+// Whether `days` expects just the days of the recent period from the first of `trading` on.
+spec fn starts_with_trading(days: Days, trading: Period, through: YearMonth) -> Bool {
+  first_month = through.plus_months(-2) else return false
+  first = max(first_month.first_day().day_number(), trading.first_day.day_number())
+  days.expected == through.last_day().day_number() - first + 1
+}
+
 fn owed_days(months: [Month]) -> Days {
+  claim every trading: Period, through: YearMonth {
+    if trades_through(months, trading, through) and through.plus_months(-2) is not none {
+      starts_with_trading(result, trading, through)
+    }
+  } by {
+    owed_days_add_up(months, trading, through)
+  }
+
   recent = stock.recent(months)
   Days { expected: recent.sum(month => month.days.expected), reported: reported_days(recent) }
 }
@@ -262,6 +288,17 @@ spec fn verdict_on(trend: Trend, status: Status) -> Growth {
   }
 }
 
+// Whether `shown` is the lowest share of its recent days that any has reported, rounded down.
+spec fn is_lowest_share(shown: Percent?, distributors: [Coverage]) -> Bool {
+  percent = shown else return distributors.size == 0
+  distributors.any(each => percent.units == tenths_reported(each.recent))
+    and distributors.all(each => percent.units <= tenths_reported(each.recent))
+}
+
+spec fn tenths_reported(days: Days) -> Int {
+  if days.expected == 0 { 0 } else { 1000 * days.reported / days.expected }
+}
+
 // Sums up one item in `books`, or else all of them.
 pub fn summarize(books: [Book], item: Str?, limits: Limits, measure: Measure) -> Summary {
   spec parts = parts_of(books, item)
@@ -317,7 +354,8 @@ pub fn summarize(books: [Book], item: Str?, limits: Limits, measure: Measure) ->
 
   claim if result.weeks_of_stock is some(weeks)
       and result.status is not :not_enough_reports | :oversold {
-    (result.status == :overstocked) == (weeks.units > 10 * limits.overstocked_above_weeks)
+    result.status is :overstocked | :running_short | :balanced
+      and (result.status == :overstocked) == (weeks.units > 10 * limits.overstocked_above_weeks)
       and (result.status == :running_short) == (weeks.units < 10 * limits.short_below_weeks)
   }
 
@@ -338,6 +376,7 @@ pub fn summarize(books: [Book], item: Str?, limits: Limits, measure: Measure) ->
 
   // The coverage that's shown reaches 80% just when the reports are enough for a flag.
   claim (result.coverage_percent is some(percent) and percent >= 80) == is_covered
+  claim is_lowest_share(result.coverage_percent, books.map(book => book.coverage_by(measure)))
 
   distributors = books.map(book => book.coverage_by(measure))
   position = total_position(books, item)
@@ -393,6 +432,7 @@ fn Book.positions(self, item: Str?) -> List<Position> {
 
 fn least_coverage(distributors: [Coverage]) -> Percent? {
   claim (result is some(percent) and percent >= 80) == flags.covers_recent_period(distributors)
+  claim is_lowest_share(result, distributors)
 
   distributors.map(each => coverage_percent(each.recent)).min()
 }
@@ -400,6 +440,7 @@ fn least_coverage(distributors: [Coverage]) -> Percent? {
 // It's rounded down, so that too few days never show as the percentage that's needed.
 fn coverage_percent(days: Days) -> Percent {
   claim (result >= 80) == flags.misses_little(days)
+  claim result.units == tenths_reported(days)
 
   Percent.from_ratio(100 * days.reported, days.expected, :floor)
     else panic("a distributor with a book owes the month's last day")
@@ -427,4 +468,74 @@ fn change(earlier: Int, recent: Int) -> Change {
     recent,
     percent: Percent.from_ratio(100 * (recent - earlier), earlier, :half_up),
   }
+}
+
+// ## New distributors
+
+// Signing a distributor with no goods or sales, which has reported all of its days, leaves any flag
+// on its market or an item as it was.
+pub proof fn signing_keeps_the_flag(
+  first: [Book],
+  new: Book,
+  rest: [Book],
+  item: Str?,
+  limits: Limits,
+) {
+  require new.items.size == 0, new.owed.reported == new.owed.expected, new.owed.expected > 0
+  require first.size + rest.size < 1 << 48  // A list holds no more.
+
+  claim if summarize(first + rest, item, limits, :days_owed) returns before
+      and summarize(first + [new] + rest, item, limits, :days_owed) returns after
+      and before.status != :not_enough_reports {
+    after.status == before.status
+  }
+
+  prove positions_in(new, item).size == 0
+
+  spec old_books = first + rest
+  spec all = first + [new] + rest
+  prove parts_of(all, item) == parts_of(old_books, item)
+  prove if old_books.any(book => book.can_estimate) { all.any(book => book.can_estimate) }
+  prove if flags.covers_recent_period(old_books.map(book => book.coverage_by(:days_owed))) {
+    flags.covers_recent_period(all.map(book => book.coverage_by(:days_owed)))
+  }
+
+  prove if total_position(old_books, item) returns was
+      and total_position(all, item) returns now
+      and was.estimate is not none {
+    now.estimate == was.estimate
+  }
+
+  prove if summarize(old_books, item, limits, :days_owed) returns was
+      and summarize(all, item, limits, :days_owed) returns now
+      and was.status != :not_enough_reports {
+    now.status != :not_enough_reports
+      and now.stock == was.stock
+      and now.weeks_of_stock == was.weeks_of_stock
+      and now.in_transit == was.in_transit
+      and (now.status == :oversold) == (was.status == :oversold)
+  }
+}
+
+// A distributor that had begun by the recent period's first day owes all of it.
+pub proof fn established_owes_every_day(history: History, trading: Period, through: YearMonth) {
+  require trades_through(history.months, trading, through)
+
+  claim if book(history, through) returns its
+      and trading.first_day.day_number() <= recent_period(through).first_day.day_number() {
+    its.owed == its.coverage.recent
+  }
+}
+
+// And where they all do, the measure changes neither the coverage nor the flag.
+pub proof fn measures_agree_on_established(books: [Book], item: Str?, limits: Limits) {
+  require every each in books { each.owed == each.coverage.recent }
+
+  claim if summarize(books, item, limits, :days_owed) returns owed
+      and summarize(books, item, limits, :whole_period) returns whole {
+    owed.coverage_percent == whole.coverage_percent and owed.status == whole.status
+  }
+
+  prove books.map(book => book.coverage_by(:days_owed))
+    == books.map(book => book.coverage_by(:whole_period))
 }

@@ -68,3 +68,31 @@ proof fn next_month_follows(month: YearMonth, next: YearMonth) {
   require month.months_until(next) == 1
   claim next.first_day().day_number() == month.last_day().day_number() + 1
 }
+
+proof fn owed_days_add_up(months: [Month], trading: Period, through: YearMonth) {
+  claim if trades_through(months, trading, through) and through.plus_months(-2) is some(start) {
+    months.last_items(3).sum(month => month.days.expected)
+      == through.last_day().day_number()
+        - max(start.first_day().day_number(), trading.first_day.day_number())
+        + 1
+  }
+
+  if trades_through(months, trading, through)
+      and through.plus_months(-2) is some(start)
+      and through.plus_months(-1) is some(middle) {
+    next_month_follows(start, middle)
+    next_month_follows(middle, through)
+    one_month_owed(months, trading, through, start)
+    one_month_owed(months, trading, through, middle)
+    one_month_owed(months, trading, through, through)
+  }
+}
+
+proof fn one_month_owed(months: [Month], trading: Period, through: YearMonth, month: YearMonth) {
+  require trades_through(months, trading, through), month.months_until(through) >= 0
+
+  spec at = months.size - 1 - month.months_until(through)
+  spec first = max(month.first_day().day_number(), trading.first_day.day_number())
+  claim max(month.last_day().day_number() - first + 1, 0)
+    == if at < 0 { 0 } else { months[at].days.expected }
+}
