@@ -74,6 +74,20 @@ def check():
     assert (summary["status"], summary["growth"]) == ("overstocked", "stock_piling_up")
     assert call("GET", "/sell-through?month=2024-12")["items"][0]["summary"] == summary
 
+    # A new distributor opens with as much on the month's last day, and reports that day.
+    call("PUT", "/distributors/new", {"name": "New", "market": "CN", "first_day": "2024-12-31"})
+    call("PUT", "/distributors/new/opening-stock", {"lines": supply})
+    call("PUT", "/distributors/new/reports/2024-12-31", {"last_day": "2024-12-31", "lines": []})
+    detail = call("GET", "/markets/CN/sell-through?month=2024-12")
+    for row in [detail] + detail["items"]:
+        shown = row["summary"]
+        assert (shown["coverage_percent"], shown["status"]) == (100, "overstocked")
+    assert detail["distributors"][1]["summary"]["status"] == "not_enough_reports"
+    assert call("GET", "/sell-through?month=2024-12")["items"][0]["summary"] == detail["summary"]
+    call("DELETE", "/distributors/new/reports/2024-12-31")
+    call("PUT", "/distributors/new/opening-stock", {"lines": []})
+    call("DELETE", "/distributors/new")
+
     # The largest shipment again, after the last report, with one item that's new.
     call("PUT", "/items/NEW", {"name": "Launch"})
     launch = supply[1:] + [{"item": "NEW", "units": 10_000_000}]
