@@ -50,7 +50,7 @@ An item counts at a distributor once a unit of it has been supplied or reported 
 |-|-|
 | `status` | `overstocked`, `running_short`, `balanced`, `inactive` (no stock or sales), `awaiting_goods` (the same, with units in transit), `oversold` (more reported sold than supplied, so check the records) or `not_enough_reports` |
 | `growth` | What a rise in arrivals is: `real`, `restocking` or `stock_piling_up`. Otherwise `no_growth` or `not_enough_reports` |
-| `coverage_percent` | How much of the recent period the least complete distributor has reported. A flag needs 80 |
+| `coverage_percent` | The lowest share that any distributor has reported of the recent days that it owes, rounded down to a tenth. In a distributor's own summary, it's the share of the whole recent period. A flag needs 80 |
 | `supplied` | Opening stock, and the shipments that have arrived |
 | `reported_sold`, `estimated_sold` | Sales on the days that reports cover, and an estimate for the rest, which stops at the goods that were there to sell |
 | `oversold` | Reported sales of items beyond their supply |
@@ -59,6 +59,11 @@ An item counts at a distributor once a unit of it has been supplied or reported 
 | `in_transit`, `next_arrival` | The units in transit, which is never null, and the earliest arrival day of any of them, which is null if there are none |
 | `weeks_with_transit` | How long the stock and the units in transit would last together. It's null when `weeks_of_stock` is, and no flag follows it |
 | `trend` | `shipped`, `arrived` and `sold` in the recent period, beside the three months before it, estimates included |
+
+### New distributors
+A distributor *owes* the days of the recent period from its first day on. A market's summary and its items' measure it against those, so one that has reported every day doesn't hold back their `status`. Its own summary is measured against the whole period. `growth` and `trend` always need 80% of the whole period, and of the whole one before, from every distributor.
+
+This has a limit: **there's no minimum number of days.** So a new distributor's first stock and first few days of sales count in its market's flag at once, even if the market has no other distributor.
 
 ### Goods in transit
 A shipment's *arrival day* is its `arrives_on`, or else `shipped_on` plus its distributor's `transit_days`. So changing `transit_days` moves every arrival there that has no day of its own, past ones too. Goods are on the shelf for the whole of their arrival day. They're *in transit* if they were shipped by the end of the month asked about, and arrive after it.
@@ -116,6 +121,7 @@ Reports and months:
 - Spreading a report's line across months keeps its total, and no month gets less than zero.
 - Unpacking a gift set adds exactly the contents that it's given, and changes no other item. Finding those contents is only tested.
 - Given a distributor's reports, a day counts as reported just when one of them covers it. That holds for each month, and for its coverage of the recent period and the one before, which are counted against all of their calendar days.
+- Given its first day, a distributor that's still trading owes just the days of the recent period from then on. If it had begun by that period's first day, it owes them all.
 - Given each distributor's figures for a month, `shipped`, `arrived` and the sales are their sums. `sold` is given just when no day is missing, and a month with no report doesn't show a zero.
 
 An item at a distributor:
@@ -129,11 +135,13 @@ An item at a distributor:
 - Given how much of it arrived after the last reported day, its stock is unknown under the three conditions above. Otherwise it's only unknown if over half of all days are missing, or all of the recent ones. Stock with no recent sales is only shown if some of it, after the estimate, was there on the last reported day.
 - Its trend has the shipments, arrivals and sales of the last three months, and of the three before them. If no earlier day is missing, it has all of the estimate too.
 
-A summary, given its distributors and its market's limits:
+A summary, given its distributors, its market's limits, and whether it goes by the days owed or the whole period:
 - Supply, units in transit, sales, oversold units, stock, weekly sales and both periods of the trend are the sums over its items and distributors. The share sold and both kinds of weeks follow from those, and `next_arrival` is the earliest of theirs.
 - Stock, estimated sales and weekly sales are null just when an item's stock is unknown, or no distributor has enough reports to know its own. The share sold and the weeks are then null too. `reported_sold` is null just when there's no report at all.
-- It's flagged just when its stock is known and every distributor has reported 80% of the recent period. `coverage_percent` reaches 80 just when they all have. It's `oversold` just when its reported sales pass its supply, and otherwise the flag follows the `stock` and `weeks_of_stock` that are shown, and the limits. With no stock or sales, it's `awaiting_goods` if units are in transit, and otherwise `inactive`.
-- Growth is judged, and a trend shown, just when they also have 80% of the period before. The verdict follows from the trend and the status that are shown, by the rule in NOTES.md. Growth isn't called real unless sales rose, or piling up unless more arrived than was sold.
+- It's flagged just when its stock is known and every distributor has reported 80% of the recent days that it's measured against. `coverage_percent` is the lowest of those shares, rounded down to a tenth, and reaches 80 just when they all have. It's `oversold` just when its reported sales pass its supply, and otherwise the flag follows the `stock` and `weeks_of_stock` that are shown, and the limits. With no stock or sales, it's `awaiting_goods` if units are in transit, and otherwise `inactive`.
+- Going by the days owed, adding a distributor that has no goods or sales, and has reported all of those days, never takes away or changes a flag.
+- Where every distributor owes the whole recent period, both ways of measuring give the same `coverage_percent` and `status`.
+- Growth is judged, and a trend shown, just when it's flagged and they all have 80% of the whole period before. The verdict follows from the trend and the status that are shown, by the rule in NOTES.md. Growth isn't called real unless sales rose, or piling up unless more arrived than was sold.
 - With the same supply, stock, arrivals and sales, and weekly sales that are no lower, nothing becomes `overstocked` or `stock_piling_up`, however much is shipped or in transit. That a new shipment in transit leaves the figures that way is only tested.
 
 ### Checked as it runs
@@ -146,7 +154,7 @@ No proof sees the SQL or the JSON. A day-by-day model (src/model.tests) has to m
 - Which month gets which units, grouping the monthly table, the list of missing reports, and a trend's percentages.
 - Passing each item's months to its calculation, and its stock, rate and trend on to the summary.
 - That adding a shipment that's still in transit changes no stock or estimate, and that shipments stored before there were arrival days arrive on the day that they were shipped.
-- Giving each summary the right distributors, item and limits, and putting it in the reply.
+- Giving each summary the right distributors, item, limits and way of measuring, and putting it in the reply.
 - Repeated and simultaneous requests, the limits on a request, who may call each route, and that an ended token stops working.
 
 Figures are worked out afresh on each request. With five years of weekly reports on 300 products from two distributors, a market takes about half a second. Items that may have run out, and arrived lately or are in transit, are read day by day, which takes about two seconds for 5,000 of them with daily reports. Each such request holds one of the 16 database connections (`SQL_POOL`) until it ends, so writes wait while that many are running. A large write that keeps conflicting with others gets a 503, and is safe to send again.

@@ -30,6 +30,10 @@
 //   delay, and shipments.tests opens rows that were stored without them.
 // - A market is flagged on too few reports. `flags.status` and `summaries.summarize` claim not to,
 //   and `summaries.books` claims that coverage counts the days that reports really cover.
+// - Signing a distributor that has no goods, and has reported every day, changes its market's flag.
+//   `summaries.signing_keeps_the_flag` is proved, and summaries.tests signs one in drawn histories.
+// - A market with no new distributor is measured by less than the whole recent period. The other
+//   lemmas at the end of summaries.stet prove that it isn't.
 // - One distributor's or market's records count in another's figures. summaries.tests and
 //   monthly.tests compare every figure with the model in model.tests.
 // - A sale or a shipment is counted twice. Each is saved under its own key, and an exclusion
