@@ -115,34 +115,49 @@ Every route but `/healthz` needs a bearer token, and all managers share all of t
 
 ## How sure it is
 ### Proved
-These hold for every calculation that finishes. They don't rule out a panic, such as an overflow, which ends its request with a 500. Only two steps are also proved not to panic: an item's weekly rate, for any sales that fit the limits on reports, and the weeks of stock, for up to 90 trillion units.
+Each rule is proved for one step of the calculation, from the figures that it's handed. Loading those figures, and most of the passing between steps, is only tested, as listed below. The proofs don't rule out a panic, such as an overflow, which ends its request with a 500. Only two steps are proved not to panic: an item's weekly rate, for any sales that fit the limits on reports, and the weeks of stock, for up to 90 trillion units.
 
 Reports and months:
 - Spreading a report's line across months keeps its total, and no month gets less than zero.
-- Unpacking a gift set adds exactly the contents that it's given, and changes no other item. Finding those contents is only tested.
-- Given a distributor's reports, a day counts as reported just when one of them covers it. That holds for each month, and for its coverage of the recent period and the one before, which are counted against all of their calendar days.
-- Given its first day, a distributor that's still trading owes just the days of the recent period from then on. If it had begun by that period's first day, it owes them all.
-- Given each distributor's figures for a month, `shipped`, `arrived` and the sales are their sums. `sold` is given just when no day is missing, and a month with no report doesn't show a zero.
+- Unpacking a gift set adds exactly its contents, and changes no other item.
+- A day counts as reported just when one of its distributor's reports covers it: in each month, in the recent period, and in the period before.
+- A distributor that's still trading owes just the days of the recent period from its first day on. If it had begun by that period's first day, it owes them all.
+- A month's `shipped`, `arrived` and sales are the sums over its distributors. `sold` is given just when no day is missing, and a month with no report doesn't show a zero.
 
-An item at a distributor:
-- All that was loaded as supplied, in transit or reported sold is counted. The item counts there just when that comes to at least a unit.
-- Given what was shipped and what arrived in each month, its supply and its units in transit add up to its opening stock and all that was shipped. Its stock is never more than its supply.
-- If it's only in transit, its stock, estimate and weekly rate are 0, whatever reports are missing. What follows on those three is about any other item.
-- Given how many days it spent waiting for goods, neither those nor missing days count in the weekly rate, except to make up seven reported days. More days of waiting never lower the rate.
-- Given its recent and coming arrivals, its recent reports, and what it held before them, every reported day before a launch counts as waiting, unless a report that ended before the launch has sales. No day does if those arrivals have no units, or if it held more than those reports sold. Which other days count is only tested.
-- Nothing is estimated if no day is missing, and stock is what's left after the estimate too.
-- Given what arrived and was sold after each month's last missing day, the estimate is no more than the most that the records had on the shelf on one of those days. It isn't zero if they had any, and the item sold in every month that has a report. Where more was reported sold than supplied, the shelf sets no limit. The estimate's exact size is only tested.
-- Given how much of it arrived after the last reported day, its stock is unknown under the three conditions above. Otherwise it's only unknown if over half of all days are missing, or all of the recent ones. Stock with no recent sales is only shown if some of it, after the estimate, was there on the last reported day.
-- Its trend has the shipments, arrivals and sales of the last three months, and of the three before them. If no earlier day is missing, it has all of the estimate too.
+An item's goods at a distributor:
+- Every unit that's supplied, in transit or reported sold is counted. The item counts there just when it has at least one.
+- Its supply and its units in transit add up to its opening stock and all that was shipped.
+- Its stock is its supply less its reported and estimated sales, stopping at zero. It's never more than its supply.
+- If it's only in transit, its stock, estimate and weekly rate are 0, whatever reports are missing.
+- Any other item's stock is unknown just when over half of all days are missing, or all of the recent ones are, or it meets the three conditions under "Launches, and sold-out items that are shipped again".
+- Stock with no recent sales is only shown if some of it, after the estimate, was there on the last reported day.
 
-A summary, given its distributors, its market's limits, and whether it goes by the days owed or the whole period:
+Its weekly rate and trend:
+- Missing days don't count in the rate. Nor do days spent waiting for goods, except to make up seven reported days. More days of waiting never lower the rate.
+- Every recent reported day before a launch counts as waiting, unless a report that ended before the launch has sales. No day does if nothing arrived recently or is in transit, or if it held more before its recent reports than they sold. Which other days count is only tested.
+- Its trend has the shipments, arrivals and sales of the last three months, and of the three before them. If no day before those six months is missing, it has all of the estimate too.
+
+Its estimate for missing days, whose size is only proved to lie within these wide bounds:
+- It's 0 if no day is missing, and it's never negative.
+- It's at least one unit if the item sold in every month that has a report, and the records show some on the shelf on a month's last missing day. That leaves out any item with a reported month of no sales, such as one before its launch.
+- In all, it's no more than the most that the records show on the shelf on any month's last missing day. There's no such bound if reported sales had passed the supply on one of those days, or by the end of the month asked about.
+
+So **it isn't proved that missing days only sell goods that were there.** The last bound allows an estimate to sell units that a later report also sold, and to sell on empty days earlier in the month. REVIEWS.md has a case of each that gives the wrong flag.
+
+A summary's figures:
 - Supply, units in transit, sales, oversold units, stock, weekly sales and both periods of the trend are the sums over its items and distributors. The share sold and both kinds of weeks follow from those, and `next_arrival` is the earliest of theirs.
-- Stock, estimated sales and weekly sales are null just when an item's stock is unknown, or no distributor has enough reports to know its own. The share sold and the weeks are then null too. `reported_sold` is null just when there's no report at all.
-- It's flagged just when its stock is known and every distributor has reported 80% of the recent days that it's measured against. `coverage_percent` is the lowest of those shares, rounded down to a tenth, and reaches 80 just when they all have. It's `oversold` just when its reported sales pass its supply, and otherwise the flag follows the `stock` and `weeks_of_stock` that are shown, and the limits. With no stock or sales, it's `awaiting_goods` if units are in transit, and otherwise `inactive`.
-- Going by the days owed, adding a distributor that has no goods or sales, and has reported all of those days, never takes away or changes a flag.
-- Where every distributor owes the whole recent period, both ways of measuring give the same `coverage_percent` and `status`.
-- Growth is judged, and a trend shown, just when it's flagged and they all have 80% of the whole period before. The verdict follows from the trend and the status that are shown, by the rule in NOTES.md. Growth isn't called real unless sales rose, or piling up unless more arrived than was sold.
-- With the same supply, stock, arrivals and sales, and weekly sales that are no lower, nothing becomes `overstocked` or `stock_piling_up`, however much is shipped or in transit. That a new shipment in transit leaves the figures that way is only tested.
+- Stock, estimated sales and weekly sales are null just when an item's stock is unknown, or no distributor has enough reports to know its own. The share sold and the weeks are then null too. `reported_sold` is null just when none of its distributors has reported a day.
+- `coverage_percent` is the lowest share that a distributor has reported of the recent days that it's measured against, rounded down to a tenth.
+
+Its flag and growth:
+- It's flagged just when its stock is known and `coverage_percent` is at least 80. For a new distributor, that can rest on a single day.
+- The flag is `oversold` just when its total reported sales pass its total supply, so a market with an oversold item may have another flag.
+- Any other flag follows the `stock` and `weeks_of_stock` that are shown, and the market's limits. With no stock or recent sales, it's `awaiting_goods` if units are in transit, and otherwise `inactive`.
+- Signing a distributor that has reported all of its days, and has no sales or goods, even in transit, never takes away or changes the flag of its market or an item.
+- Where every distributor had begun by the recent period's first day, `coverage_percent` and `status` are what measuring against the whole period gives.
+- Growth is judged, and a trend shown, just when it's flagged and every distributor has reported 80% of the whole period before. The verdict follows from the trend and the status that are shown, by the rule in NOTES.md.
+- Growth isn't called real unless sales rose, or piling up unless more arrived than was sold. That only counts the distributors still trading, so sales that one takes over from another that stopped are a rise.
+- With the same supply, stock, arrivals and sales, and weekly sales that are no lower, nothing becomes `overstocked` or `stock_piling_up`, however much is shipped or in transit. That a new shipment in transit leaves those figures that way is only tested.
 
 ### Checked as it runs
 - By the database, on every write: no day is in two of a distributor's reports, and no shipment, arrival or report falls outside its distributor's days, and nothing arrives before it's shipped.
@@ -152,7 +167,8 @@ A summary, given its distributors, its market's limits, and whether it goes by t
 No proof sees the SQL or the JSON. A day-by-day model (src/model.tests) has to match every figure in the three routes' replies, on drawn markets, gift sets, times in transit, lost reports and corrections. That and the example tests cover:
 - Saving and loading rows, which includes finding a market's distributors, which of them still trade, each one's gift sets, each shipment's arrival day, each item's next arrival, what arrived after its last report, what came after each month's last missing day, and which items may have run out, with their arrivals and recent reports.
 - Which month gets which units, grouping the monthly table, the list of missing reports, and a trend's percentages.
-- Passing each item's months to its calculation, and its stock, rate and trend on to the summary.
+- An estimate's exact size.
+- Passing each item's months and days of waiting to its calculation, and its stock, estimate, oversold units, rate, trend and next arrival on to the summary.
 - That adding a shipment that's still in transit changes no stock or estimate, and that shipments stored before there were arrival days arrive on the day that they were shipped.
 - Giving each summary the right distributors, item, limits and way of measuring, and putting it in the reply.
 - Repeated and simultaneous requests, the limits on a request, who may call each route, and that an ended token stops working.
