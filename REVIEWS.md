@@ -45,3 +45,41 @@ All of this ran against the server on Postgres, and found nothing more.
 - A stranger, a manager on staff's routes, an ended token, and a reused idempotency key.
 - 120 rounds of simultaneous reports, shipments and changes to a distributor's days. Killing the server while it corrected a 5,000-line report left the last version that it had accepted, whole.
 - An overview of 100 markets, each with two distributors, 300 products and five years of monthly reports, took 20 seconds. One distributor with 27 years of the largest reports took 16. With 16 overviews of 30 markets running, a write waited 16 seconds, as README.md warns.
+
+## 2027-01-07, second review, at 604c9e8
+There are two more bugs. The code hasn't changed since the review above, so its two are still open, and the numbers go on from there. Cases are set up as they are above.
+
+### Bug 3: one missing day sells a unit of every slow item, so stock piling up shows as real growth
+**Input.** There are 300 items. Each has an opening stock of 24, and is shipped 6 on 1 July and 8 on 1 October. Twelve monthly reports each show 2 of every item sold, but December's ends on the 30th. So the market sells about 20 a day all year, and one day is missing.
+
+**The right answer.** About 20 are estimated. Arrivals rose by a third while sales were flat, which is `stock_piling_up`, the very thing that SPEC.md asks it to reveal. The program says so if the same totals are entered as one item, or once the 31st is reported with 20 sold.
+
+**What it did.** `estimated_sold` 300, which is 15 days' sales, beside `weekly_sales` of 138.48. It shows sales up 16.7% and `growth` `real`, with 98.9% coverage.
+
+It builds up, and can reverse the flag. Give each item an opening stock of 38 and no shipments, and end all twelve reports a day early. As one item, that's `estimated_sold` 247, `stock` 3953, 27.9 weeks and `overstocked`. As 300, it's `estimated_sold` 3600, `stock` 600, 4.2 weeks and `running_short`.
+
+NOTES.md's details do say that each item's estimate is "rounded up", but that isn't among what the owner settled. It counts because no owner would want the verdict reversed by rounding, and a range of slow-selling shades is ordinary in cosmetics.
+
+### Bug 4: a large market has no summary, and takes the overview down with it
+**Input.** One market has 7 distributors that have traded since 1 January 2022, each with 5,000 single-item products. Every month to December 2026, each is shipped 55 of every item, and reports 50 of each sold. Every write is accepted. 24 distributors with 1,500 products each fail in the same way.
+
+**The right answer.** The market's figures, as it gives in 8 seconds with 6 such distributors, or in 10 with 23 of the smaller ones. That's a large market, but it's within every limit in NOTES.md, and README.md gives none on a market's size. At the least, the other markets should still be in the overview.
+
+**What it did.** `GET /markets/:code/sell-through` and `GET /sell-through` both get 507: "this needs more than a request's memory limit of 1073741824 bytes: ask for less at a time". There's no less to ask for. With `?limit=1`, the overview fails on that market's page and gives no `next`, so paging never reaches the markets after it, though their own routes work. The reply doesn't say which market is at fault. A market grows into this with time: the 24 distributors still get figures for December 2025.
+
+### For the owner to decide
+These follow the written rules, and the first three follow from tickets, but each could mislead a manager. "A" is as above.
+
+8. **One unit in transit can turn an overstocked market `running_short`.** A also gets 1,400 masks on 1 October, and reports them all sold from the 1st to the 7th, and none in its report for the rest. The market is `overstocked` at 30.3 weeks. Ship one mask on 31 December, to arrive in June, and it's `running_short` at 3.6, with the same 5,350 serums. That one week's masks now count as 1,400 a week, against the serums' stock.
+9. **Days before a launch slow its estimate, though not its weekly sales.** 5,500 arrive on 16 December. The reports show no sales before then, and 700 from the 16th to the 22nd, where they stop. It shows 700.00 a week, but estimates 287 for the last nine days, so it's `balanced` and `stock_piling_up`. With 900 reported for those days, it's `running_short` and `restocking`.
+10. **A launch that sells out within a missing report is read as unsold.** 700 arrive on 1 October, the report for the 1st to the 7th is missing, and all the others show no sales. It's 0.0% sold, with `estimated_sold` 0, `overstocked` and `stock_piling_up`. With that week reported as 700, it's `running_short` and `real`. The estimate is 0 because the nearest months sold nothing, so later reports of no sales don't mend it.
+11. **Small lines are all rounded into the same months.** 300 items have an opening stock of 10 each, and sell 3 each in both half-yearly reports. The monthly table shows 300 in six months and 0 in the other six, and the trend has sales down 50.0%, with 52.6 weeks of stock. As one item, they're down 0.4%, with 35.1. No unit is lost.
+12. **An item shows `reported_sold` 0 when its only distributor has never reported,** if another in the market has. Beside A, B holds 500 masks and sends nothing. The masks' summary and their monthly table show 0 for that figure, and not null, though the status is `not_enough_reports`.
+
+### What else was tried
+All of this ran against the built server on Postgres, and found nothing more.
+- An upgrade from the build before goods in transit (ea08783), with 60 drawn markets stored by that build. Every figure that it gave was unchanged, for four different months.
+- Two copies of the server on one database, with one's connections cut every fraction of a second, during about 8,000 reads, corrections and moves of a shipment between distributors. No accepted report was lost, and no read saw half a change or a shipment twice. A token that one copy ended was refused by the other.
+- A database outage. Requests got 503, and worked again afterwards. `/healthz` said `ok` throughout.
+- Paging through products one at a time, with 35 awkward codes, and through shipments that share a day. Null lists, fractions, times given as dates, and a report with 5,000 unknown codes were all refused. A query parameter that it doesn't know is ignored, so `?mnth=2026-11` gives December's figures, labelled as December's.
+- 45,000 shipments and ten years of daily reports at one distributor, and five years of weekly reports on 300 products with every seventh day missing. Figures took under half a second, as did changing that distributor's days.
