@@ -926,3 +926,53 @@ test "a market whose only distributor is new is flagged, though that distributor
     expect december(ann, "distributors.0.summary", flagged) == `1.0 10 null "not_enough_reports"`
   })
 }
+
+test "a market's only distributor has to report 80% of the whole recent period" {
+  (first_day, sold, figures) = each(
+    ("12-30", 4, `2.1 4996 356.9 "not_enough_reports"`),
+    ("10-20", 730, `79.3 4270 61.0 "not_enough_reports"`),
+    ("10-19", 740, `100.0 4260 60.9 "overstocked"`),
+  )
+  with_catalog(ann => {
+    sign(ann, "hanoi", first_day, [("SERUM", 5000)])
+    expect report(ann, "hanoi", "2026-{first_day}", "2026-12-31", [("S1", sold)]) == 204
+    expect december(ann, "summary", flagged) == figures
+    expect december(ann, "items.0.summary", flagged) == figures
+    expect flagged.words().map(field => summary(ann, field, "month=2026-12")).join(" ") == figures
+  })
+}
+
+test "new distributors have no flag between them, unless an established one still trades" {
+  with_catalog(ann => {
+    sign_in_november(ann)
+    sign(ann, "hanoi", "12-01", [("SERUM", 5000)])
+    expect report(ann, "hanoi", "2026-12-01", "2026-12-31", [("S1", 31)]) == 204
+    expect_no_flags(ann, "66.3")
+
+    sign(ann, "hue", "01-01", [("SERUM", 9000)])
+    expect report(ann, "hue", "2026-01-01", "2026-09-30", [("S1", 2730)]) == 204
+    expect report(ann, "hue", "2026-10-01", "2026-12-20", [("S1", 810)]) == 204
+    expect set_transit(ann, "hue", 0, last_day: "2026-12-20") == 204
+    expect_no_flags(ann, "66.3")
+
+    expect set_transit(ann, "hue", 0, last_day: none) == 204
+    expect report(ann, "hue", "2026-10-01", "2026-12-31", [("S1", 920)]) == 204
+    expect december(ann, "summary", flagged) == `100.0 10358 123.3 "overstocked"`
+  })
+}
+
+// Checks the summaries of the market and both of its items.
+fn expect_no_flags(client: TestClient, coverage: Str) {
+  for path in ["summary", "items.0.summary", "items.1.summary"] {
+    expect december(client, path, "coverage_percent status") == "{coverage} \"not_enough_reports\""
+  }
+}
+
+test "a market of new distributors shows the lowest share of the days owed, if that's lower" {
+  with_catalog(ann => {
+    sign_in_november(ann)
+    sign(ann, "hanoi", "12-22", [("SERUM", 5000)])
+    expect report(ann, "hanoi", "2026-12-22", "2026-12-27", [("S1", 6)]) == 204
+    expect_no_flags(ann, "60.0")
+  })
+}
