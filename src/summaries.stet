@@ -310,6 +310,11 @@ pub fn summarize(books: [Book], item: Str?, limits: Limits, measure: Measure) ->
     is_covered
   }
 
+  // However it's measured, a flag takes one distributor's reports for most of the whole period.
+  claim if result.status != :not_enough_reports {
+    books.any(book => flags.misses_little(book.coverage.recent))
+  }
+
   // Each figure is given just when the reports support it.
   claim (result.reported_sold is not none) == books.any(book => book.has_reports)
   claim (result.stock is not none) == is_known

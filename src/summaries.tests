@@ -196,6 +196,35 @@ test "every figure agrees with the model as new distributors' first months go by
   }
 }
 
+test "nothing is flagged unless a distributor that still trades has reported 80% of the period" {
+  set_time_limit(2m)
+  var met = Set<Bool>()
+  for seed in 0..12 {
+    var rng = random.new(seed)
+    with_server(() => {
+      var records = drawn.records(admin(), edit rng)
+      drawn.sign_trading(admin(), edit records, dates.month("2026-11"), edit rng)
+      for month in dates.month("2026-05").through(dates.month("2027-02")) {
+        days =
+          (month.plus_months(-2) else panic("that's a month")).first_day().through(month.last_day())
+        established = records.distributors.filter(at => {
+          at.trades_on(month.last_day())
+            and 5 * days.count(day => at.has_reported(day)) >= 4 * days.size
+        })
+
+        for name, shown in all_summaries(month) {
+          is_backed = established.any(at => name.starts_with(at.market))
+          expect is_backed or shown.status == "not_enough_reports"
+          met.add(is_backed)
+        }
+      }
+    })
+  }
+
+  // The seeds have to reach markets with such a distributor, and without.
+  expect met.size == 2
+}
+
 test "signing a distributor with no goods, which has reported every day, changes no flag" {
   set_time_limit(2m)
   var statuses = Set<Text>()
