@@ -1,13 +1,13 @@
 # Notes
 
 ## Open questions
-- **Should a market whose distributors are all new be flagged on a few days of reports?** The ticket on new distributors measures each one by the days that it owes, with no minimum, but all of its cases have an established distributor too. We follow its words, and take them as what rule 4 now means by enough. So a market whose only distributor began on 31 December, with stock, and reported no sales that day, is `overstocked` for December, while that distributor's own summary is `not_enough_reports`. The other choice is to ask that at least one distributor has reported 80% of the whole period.
+None.
 
 ## Rules that must always hold
 1. Spreading a report across months never gains or loses a unit.
 2. A gift set counts as exactly its contents.
 3. A missing report is never read as zero sales.
-4. No market is flagged unless its reports cover enough of the recent period.
+4. No market is flagged unless its reports cover enough of the recent period, and a distributor still trading there has reported 80% of the whole of it.
 5. No sale or shipment is counted twice, however often it's sent.
 6. Nobody sees or changes the figures without an account, or with a token that has ended, even by a request that was still arriving then.
 7. An item that was out of stock, by its reported and estimated sales together, with no recent sales, is never shown as unsold or flagged while no report covers a day since more of it arrived.
@@ -23,7 +23,7 @@
 
 ## Other rules
 ### Settled by the owner
-- **Enough of the recent period.** The recent period is the three calendar months that end with the month asked about. Each of the market's distributors has to have reported 80% of the days of it that it owes, which are those from its first day on. Exactly 80% is enough. They aren't pooled, so small distributors can't stand in for a large, silent one.
+- **Enough of the recent period.** The recent period is the three calendar months that end with the month asked about. Each of the market's distributors has to have reported 80% of the days of it that it owes, which are those from its first day on. At least one that's still trading also has to have reported 80% of the whole period. Exactly 80% is enough. They aren't pooled, so small distributors can't stand in for a large, silent one.
 - **Overstocked and running short.** A market is overstocked above 26 weeks of stock, and short below 6. Each market can set its own limits.
 - **Stock when a report is missing.** Supply less reported sales would read the gap as zero sales. So the gap is estimated from the nearest reports, and shown apart from what was reported. The stock is unknown if there are too few reports to estimate from, or if rule 7 applies.
 - **Growth that's really stock piling up.** That's when arrivals are up 10% or more on the three months before, sales rose by less than half as many units, and more arrived than was sold. If the market is still short, that's restocking.
@@ -50,7 +50,7 @@
 - A report is spread by its days, whatever was in stock. So one that spans a launch can put sales in the month before the goods arrive, and the item is `oversold` at that month's end.
 - Growth that would be `stock_piling_up` is `restocking` if the status is `oversold`.
 - Flags compare the weeks of stock as shown, to a tenth, and a figure that's exactly at a limit is `balanced`. Stock with no recent sales is `overstocked`.
-- A flag is any `status` but `not_enough_reports`. So signing a distributor with no goods can give one to a market that had none, as when it's the market's first: its reports show that the market is `inactive`.
+- A flag is any `status` but `not_enough_reports`. So signing a distributor with no goods can give one to a market that had none, if it's the first there to have reported 80% of the whole recent period.
 - An item's flag needs the same reports as its market's, even from distributors that don't carry it.
 - A shipment may be dated in the future. It's neither supplied nor in transit in the months before it's shipped.
 - Shipments, their arrivals and reports have to fall between their distributor's first and last days.

@@ -50,7 +50,7 @@ An item counts at a distributor once a unit of it has been supplied or reported 
 |-|-|
 | `status` | `overstocked`, `running_short`, `balanced`, `inactive` (no stock or sales), `awaiting_goods` (the same, with units in transit), `oversold` (more reported sold than supplied, so check the records) or `not_enough_reports` |
 | `growth` | What a rise in arrivals is: `real`, `restocking` or `stock_piling_up`. Otherwise `no_growth` or `not_enough_reports` |
-| `coverage_percent` | The lowest share that any distributor has reported of the recent days that it owes, rounded down to a tenth. In a distributor's own summary, it's the share of the whole recent period. A flag needs 80 |
+| `coverage_percent` | The lowest share that any distributor has reported of the recent days that it owes, rounded down to a tenth. Until one has reported 80% of the whole recent period, it's no more than the highest share of that. In a distributor's own summary, it's the share of the whole recent period. A flag needs 80 |
 | `supplied` | Opening stock, and the shipments that have arrived |
 | `reported_sold`, `estimated_sold` | Sales on the days that reports cover, and an estimate for the rest, which stops at the goods that were there to sell |
 | `oversold` | Reported sales of items beyond their supply |
@@ -61,9 +61,9 @@ An item counts at a distributor once a unit of it has been supplied or reported 
 | `trend` | `shipped`, `arrived` and `sold` in the recent period, beside the three months before it, estimates included |
 
 ### New distributors
-A distributor *owes* the days of the recent period from its first day on. A market's summary and its items' measure it against those, so one that has reported every day doesn't hold back their `status`. Its own summary is measured against the whole period. `growth` and `trend` always need 80% of the whole period, and of the whole one before, from every distributor.
+A distributor *owes* the days of the recent period from its first day on. A market's summary and its items' measure it against those, so one that has reported every day doesn't hold back their `status`. But they have no flag unless some distributor that's still trading has reported 80% of the whole period. A distributor's own summary is measured against the whole period. `growth` and `trend` always need 80% of the whole period, and of the whole one before, from every distributor.
 
-This has a limit: **there's no minimum number of days.** So a new distributor's first stock and first few days of sales count in its market's flag at once, even if the market has no other distributor.
+This has a limit: **beside an established distributor, a new one has no minimum number of days.** So its first stock and first few days of sales count in its market's flag at once, and in that of an item which only it carries.
 
 ### Goods in transit
 A shipment's *arrival day* is its `arrives_on`, or else `shipped_on` plus its distributor's `transit_days`. So changing `transit_days` moves every arrival there that has no day of its own, past ones too. Goods are on the shelf for the whole of their arrival day. They're *in transit* if they were shipped by the end of the month asked about, and arrive after it.

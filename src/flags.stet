@@ -5,19 +5,24 @@ import ./stock { Estimate, Position }
 
 // ## Coverage
 
-const min_coverage_percent = 80
+pub const min_coverage_percent = 80
 
-// How many days of each period one distributor is measured against, and how many it has reported.
-pub data Coverage { recent: Days, earlier: Days }
+// How much one distributor has reported.
+pub data Coverage {
+  owed: Days,     // Of the recent days that it has to report.
+  recent: Days,   // Of every day of the recent period, even those before it began.
+  earlier: Days,  // The same for the period before, or its first goods would pass for growth.
+}
 
 fn is_enough(days: Days) -> Bool {
   days.reported > 0 and 100 * days.reported >= min_coverage_percent * days.expected
 }
 
-// The rule, as the claims state it: there are distributors, and none misses over a fifth of its
-// recent days.
+// The rule, as the claims state it: no distributor misses over a fifth of the days that it owes,
+// and at least one misses no more than that of the whole period.
 pub spec fn covers_recent_period(distributors: [Coverage]) -> Bool {
-  distributors.size > 0 and every each in distributors { misses_little(each.recent) }
+  every each in distributors { misses_little(each.owed) }
+    and any each in distributors { misses_little(each.recent) }
 }
 
 pub spec fn misses_little(days: Days) -> Bool {
@@ -108,7 +113,8 @@ pub fn status(distributors: [Coverage], position: Position, limits: Limits) -> S
     result != :running_short
   }
 
-  if distributors.is_empty() or not distributors.all(each => is_enough(each.recent)) {
+  if not distributors.all(each => is_enough(each.owed))
+      or not distributors.any(each => is_enough(each.recent)) {
     return :not_enough_reports
   }
 

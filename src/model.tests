@@ -375,7 +375,10 @@ fn Records.summary(
     1000 * at.reported_in(owed) / owed.size
   })
 
-  shown_coverage = if is_own { coverage[0] } else { shares_of_owed.min() }
+  whole = period(through, 0)
+  highest = distributors.map(at => 1000 * at.reported_in(whole) / whole.size).max() else 0
+  lowest = if is_own { coverage[0] } else { shares_of_owed.min() }
+  shown_coverage = lowest.map(share => if highest < 800 { min(share, highest) } else { share })
   has_flag = is_known and (shown_coverage else 0) >= 800
   has_trend = is_known and coverage.all(share => (share else 0) >= 800)
 

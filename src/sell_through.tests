@@ -917,12 +917,11 @@ test "a market's coverage is the lowest share, and not that of the fewest days" 
   })
 }
 
-// NOTES.md has an open question about this.
-test "a market whose only distributor is new is flagged, though that distributor isn't" {
+test "a market whose only distributor is new has no flag, just as that distributor has none" {
   with_catalog(ann => {
     sign(ann, "hanoi", "12-31", [("SERUM", 10)])
     expect report(ann, "hanoi", "2026-12-31", "2026-12-31", []) == 204
-    expect december(ann, "summary", flagged) == `100.0 10 null "overstocked"`
+    expect december(ann, "summary", flagged) == `1.0 10 null "not_enough_reports"`
     expect december(ann, "distributors.0.summary", flagged) == `1.0 10 null "not_enough_reports"`
   })
 }

@@ -16,8 +16,7 @@ pub data Book {
   distributor: Text,
   has_reports: Bool,
   can_estimate: Bool,  // Whether it has enough of them to know its stock.
-  coverage: Coverage,  // Of every day of each period, even those before it began.
-  owed: Days,          // The days of the recent period from its first day on.
+  coverage: Coverage,  // It owes the days of the recent period from its first day on.
   missing: List<Period>,
   items: Map<Text, Position>,
 }
@@ -27,11 +26,10 @@ pub type Measure =
   | days_owed     // For a market and its items, where a new distributor has missed nothing.
   | whole_period  // For a distributor by itself, since a few days of sales say little.
 
-// The earlier period always counts whole, or a new distributor's first goods would pass for growth.
 fn Book.coverage_by(self, measure: Measure) -> Coverage {
   match measure {
-    :days_owed => Coverage { ..@coverage, recent: @owed }
-    :whole_period => @coverage
+    :days_owed => @coverage
+    :whole_period => Coverage { ..@coverage, owed: @coverage.recent }
   }
 }
 
@@ -88,10 +86,10 @@ spec fn is_book_of(book: Book, history: History, through: YearMonth) -> Bool {
         is_coverage_of(book.coverage, reports, through)
       }
     }
-    and book.owed.reported == book.coverage.recent.reported
+    and book.coverage.owed.reported == book.coverage.recent.reported
     and every trading: Period {
       if trades_through(history.months, trading, through) {
-        starts_with_trading(book.owed, trading, through)
+        starts_with_trading(book.coverage.owed, trading, through)
       }
     }
 }
@@ -104,7 +102,6 @@ fn book(history: History, through: YearMonth) -> Book {
     has_reports: reported_days(history.months) > 0,
     can_estimate: can_estimate(history.months),
     coverage: coverage(history.months, through),
-    owed: owed_days(history.months),
     missing: history.missing,
     items: positions_of(history),
   }
@@ -169,6 +166,7 @@ spec fn is_coverage_of(coverage: Coverage, reports: [Period], through: YearMonth
 
 // `months` ends with `through`.
 fn coverage(months: [Month], through: YearMonth) -> Coverage {
+  claim result.owed.reported == result.recent.reported
   claim every reports: [Period] {
     if counts_reported_days(months, reports, through) { is_coverage_of(result, reports, through) }
   } by {
@@ -178,6 +176,7 @@ fn coverage(months: [Month], through: YearMonth) -> Coverage {
   recent_days = recent_period(through).days()
   both_days = Period.of_months(through, 2 * stock.period_months).days()
   Coverage {
+    owed: owed_days(months),
     recent: Days { expected: recent_days, reported: reported_days(stock.recent(months)) },
     earlier: Days {
       expected: both_days - recent_days,
@@ -228,7 +227,7 @@ pub data Trend { shipped: Change, arrived: Change, sold: Change }
 pub data Summary {
   status: Status,
   growth: Growth,
-  coverage_percent: Percent?,  // Of its recent days, by the least complete distributor.
+  coverage_percent: Percent?,  // It reaches 80 once the reports are enough for a flag.
   supplied: Int,
   reported_sold: Int?,
   estimated_sold: Int?,  // On the days that no report covers.
@@ -288,11 +287,18 @@ spec fn verdict_on(trend: Trend, status: Status) -> Growth {
   }
 }
 
-// Whether `shown` is the lowest share of its recent days that any has reported, rounded down.
-spec fn is_lowest_share(shown: Percent?, distributors: [Coverage]) -> Bool {
-  percent = shown else return distributors.size == 0
-  distributors.any(each => percent.units == tenths_reported(each.recent))
-    and distributors.all(each => percent.units <= tenths_reported(each.recent))
+// Whether `shown` is the lowest share that any has reported of the days that it owes. If none has
+// reported enough of the whole period, it's the lower of that and the highest share of the whole.
+spec fn is_coverage_shown(shown: Percent?, distributors: [Coverage]) -> Bool {
+  tenths = shown?.units else return distributors.size == 0
+  is_an_owed_share = distributors.any(each => tenths == tenths_reported(each.owed))
+  distributors.all(each => tenths <= tenths_reported(each.owed))
+    and if distributors.any(each => flags.misses_little(each.recent)) {
+      is_an_owed_share
+    } else {
+      distributors.any(each => tenths <= tenths_reported(each.recent))
+        and (is_an_owed_share or distributors.all(each => tenths >= tenths_reported(each.recent)))
+    }
 }
 
 spec fn tenths_reported(days: Days) -> Int {
@@ -381,7 +387,7 @@ pub fn summarize(books: [Book], item: Str?, limits: Limits, measure: Measure) ->
 
   // The coverage that's shown reaches 80% just when the reports are enough for a flag.
   claim (result.coverage_percent is some(percent) and percent >= 80) == is_covered
-  claim is_lowest_share(result.coverage_percent, books.map(book => book.coverage_by(measure)))
+  claim is_coverage_shown(result.coverage_percent, books.map(book => book.coverage_by(measure)))
 
   distributors = books.map(book => book.coverage_by(measure))
   position = total_position(books, item)
@@ -391,7 +397,7 @@ pub fn summarize(books: [Book], item: Str?, limits: Limits, measure: Measure) ->
   Summary {
     status: flags.status(distributors, position, limits),
     growth,
-    coverage_percent: least_coverage(distributors),
+    coverage_percent: shown_coverage(distributors),
     supplied: position.supplied,
     reported_sold: if has_reports { position.reported_sold } else { none },
     estimated_sold: estimate?.unreported_sold,
@@ -435,11 +441,13 @@ fn Book.positions(self, item: Str?) -> List<Position> {
   if @items.get(sku) is some(position) { [position] } else { [] }
 }
 
-fn least_coverage(distributors: [Coverage]) -> Percent? {
+fn shown_coverage(distributors: [Coverage]) -> Percent? {
   claim (result is some(percent) and percent >= 80) == flags.covers_recent_period(distributors)
-  claim is_lowest_share(result, distributors)
+  claim is_coverage_shown(result, distributors)
 
-  distributors.map(each => coverage_percent(each.recent)).min()
+  of_owed = try distributors.map(each => coverage_percent(each.owed)).min()
+  of_whole = try distributors.map(each => coverage_percent(each.recent)).max()
+  if of_whole >= Percent(flags.min_coverage_percent) { of_owed } else { min(of_owed, of_whole) }
 }
 
 // It's rounded down, so that too few days never show as the percentage that's needed.
@@ -486,7 +494,9 @@ pub proof fn signing_keeps_the_flag(
   item: Str?,
   limits: Limits,
 ) {
-  require new.items.size == 0, new.owed.reported == new.owed.expected, new.owed.expected > 0
+  require new.items.size == 0,
+    new.coverage.owed.reported == new.coverage.owed.expected,
+    new.coverage.owed.expected > 0
   require first.size + rest.size < 1 << 48  // A list holds no more.
 
   claim if summarize(first + rest, item, limits, :days_owed) returns before
@@ -528,13 +538,13 @@ pub proof fn established_owes_every_day(history: History, trading: Period, throu
 
   claim if book(history, through) returns its
       and trading.first_day.day_number() <= recent_period(through).first_day.day_number() {
-    its.owed == its.coverage.recent
+    its.coverage.owed == its.coverage.recent
   }
 }
 
 // And where they all do, the measure changes neither the coverage nor the flag.
 pub proof fn measures_agree_on_established(books: [Book], item: Str?, limits: Limits) {
-  require every each in books { each.owed == each.coverage.recent }
+  require every each in books { each.coverage.owed == each.coverage.recent }
 
   claim if summarize(books, item, limits, :days_owed) returns owed
       and summarize(books, item, limits, :whole_period) returns whole {
