@@ -1,31 +1,12 @@
 #!/usr/bin/env python3
 """Sends the built program its largest requests, and checks the figures that come back."""
-import http.client
-import json
-import os
-import secrets
-import subprocess
-import time
 from concurrent.futures import ThreadPoolExecutor
 
-TOKEN = secrets.token_hex(16)
+from serving import call, with_server
+
 LINES = 5000  # The most that a report may have.
 UNITS = 20_000  # On each line, which brings a report to its limit.
 YEARS = [2022, 2023, 2024]
-
-
-def call(method, path, body=None):
-    connection = http.client.HTTPConnection("127.0.0.1", int(os.environ["PORT"]), timeout=120)
-    headers = {"Authorization": f"Bearer {TOKEN}", "Content-Type": "application/json"}
-    started = time.monotonic()
-    connection.request(method, path, body and json.dumps(body), headers)
-    reply = connection.getresponse()
-    text = reply.read()
-    connection.close()
-    assert reply.status in (200, 204), (method, path, reply.status, text[:500])
-    if (seconds := time.monotonic() - started) > 0.2:
-        print(f"{seconds:.1f} s: {method} {path}")
-    return json.loads(text) if text else None
 
 
 def sku(n):
@@ -129,18 +110,4 @@ def check():
     assert call("GET", "/markets/CN/sell-through?month=2024-12")["summary"]["estimated_sold"] > 0
 
 
-server = subprocess.Popen(
-    [os.environ["PROGRAM"]],
-    env={**os.environ, "ADMIN_TOKEN": TOKEN},
-    stdout=subprocess.PIPE,
-    stderr=open("server.log", "w"),
-)
-try:
-    assert server.stdout.readline().startswith(b"ready")
-    check()
-except BaseException:
-    print("".join(open("server.log").readlines()[-10:]))
-    raise
-finally:
-    server.terminate()
-    server.wait()
+with_server(check)
