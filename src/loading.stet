@@ -1,4 +1,5 @@
-// Reads distributors' histories from the database.
+// Reads distributors' histories from the database. A large market's don't all fit in memory, so
+// each is read by itself, for the caller to sum up before it reads the next.
 import sql { Row }
 import time { Date, YearMonth }
 import server/db { Tx }
@@ -12,23 +13,8 @@ import ./shipments
 import ./stock
 import ./waiting
 
-// The history of each of a market's distributors that had begun trading by the end of `through`.
-pub fn histories(manager: Manager, edit tx: Tx, market: Str, through: YearMonth) -> List<History> {
-  begun = distributors_begun(manager, edit tx, market, through)
-  begun.map(distributor => history_of(manager, edit tx, distributor, through))
-}
-
-// Just the months of those histories, all in one list.
-pub fn all_months(manager: Manager, edit tx: Tx, market: Str, through: YearMonth) -> List<Month> {
-  begun = distributors_begun(manager, edit tx, market, through)
-  begun.flat_map(distributor => {
-    trading = trading_days(distributor, through)
-    reports = reports_of(manager, edit tx, distributor.code, trading)
-    months_of(manager, edit tx, distributor.code, trading, reports, trading.gaps(reports))
-  })
-}
-
-fn distributors_begun(
+// A market's distributors that had begun trading by the end of `through`.
+pub fn distributors_begun(
   manager: Manager,
   edit tx: Tx,
   market: Str,
@@ -52,7 +38,7 @@ fn reports_of(manager: Manager, edit tx: Tx, distributor: Str, trading: Period) 
     """)
 }
 
-fn history_of(
+pub fn history_of(
   manager: Manager,
   edit tx: Tx,
   distributor: Distributor,
@@ -92,6 +78,18 @@ fn history_of(
       else => ItemUnits()
     },
   }
+}
+
+// Just the months of its history.
+pub fn all_months(
+  manager: Manager,
+  edit tx: Tx,
+  distributor: Distributor,
+  through: YearMonth,
+) -> List<Month> {
+  trading = trading_days(distributor, through)
+  reports = reports_of(manager, edit tx, distributor.code, trading)
+  months_of(manager, edit tx, distributor.code, trading, reports, trading.gaps(reports))
 }
 
 fn months_of(

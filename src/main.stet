@@ -17,7 +17,7 @@
 // - Days spent waiting for goods make an item look slow. `waiting.days` claims to find those before
 //   a launch, `stock.position` claims to leave them out, and loading.tests checks the result
 //   against shoppers whose pace it knows.
-// - A line of 0 units changes a figure, a flag or a list of items. `summaries.books` claims to have
+// - A line of 0 units changes a figure, a flag or a list of items. `summaries.book` claims to have
 //   just the items with a unit supplied, in transit or sold, and summaries.tests adds such lines
 //   everywhere.
 // - A unit that was shipped is both supplied and in transit, or neither. `stock.position` claims
@@ -29,13 +29,15 @@
 // - Records with no time in transit get other figures than they did. Both fields default to no
 //   delay, and shipments.tests opens rows that were stored without them.
 // - A market is flagged on too few reports. `flags.status` and `summaries.summarize` claim not to,
-//   and `summaries.books` claims that coverage counts the days that reports really cover.
+//   and `summaries.book` claims that coverage counts the days that reports really cover.
 // - Signing a distributor that has no goods, and has reported every day, changes its market's flag.
 //   `summaries.signing_keeps_the_flag` is proved, and summaries.tests signs one in drawn histories.
 // - A market with no new distributor is measured by less than the whole recent period. The other
 //   lemmas at the end of summaries.stet prove that it isn't.
 // - One distributor's or market's records count in another's figures. summaries.tests and
 //   monthly.tests compare every figure with the model in model.tests.
+// - A market's long history leaves it, and the overview, with no answer. loading.stet reads one
+//   distributor at a time, and test/many_distributors.py tries each route with more than would fit.
 // - A sale or a shipment is counted twice. Each is saved under its own key, and an exclusion
 //   constraint refuses a second report for any of a distributor's days.
 // - Someone without an account sees or changes the figures. A statement can only name a table

@@ -16,13 +16,17 @@ pub data MonthRow {
 
 pub MonthRow is Json { writes_null = true }
 
-// `months` has each month that each distributor traded in. The rows are for one item or for all.
-pub fn compare(months: [Month], item: Str?) -> List<MonthRow> {
+// One distributor's months, for one item or for all.
+pub fn entries_of(months: [Month], item: Str?) -> List<(YearMonth, Entry)> {
+  months.map(month => {
+    (month.month, if item is some(sku) { month.of_item(sku) } else { month.of_all_items() })
+  })
+}
+
+// `traded` has each month that each distributor traded in.
+pub fn compare(traded: [(YearMonth, Entry)]) -> List<MonthRow> {
   var by_month = Map<YearMonth, List<Entry>>()
-  for month in months {
-    entry = if item is some(sku) { month.of_item(sku) } else { month.of_all_items() }
-    by_month.get_or_insert(month.month, []).push(entry)
-  }
+  for (month, entry) in traded { by_month.get_or_insert(month, []).push(entry) }
 
   by_month.map((month, entries) => month_row(month, entries)).sorted_by(row => row.month)
 }

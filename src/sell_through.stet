@@ -13,7 +13,7 @@ import ./loading
 import ./markets { Market }
 import ./monthly { MonthRow }
 import ./periods { Period }
-import ./summaries { Summary }
+import ./summaries { Book, Summary }
 
 pub fn add_routes(edit router: http.Router<Login>) {
   // A long history of thousands of items takes more than a request's usual share.
@@ -36,6 +36,12 @@ fn AsOf.checked(self) -> YearMonth {
   month
 }
 
+fn books_of(manager: Manager, edit tx: Tx, market: Str, through: YearMonth) -> List<Book> {
+  loading.distributors_begun(manager, edit tx, market, through).filter_map(distributor => {
+    summaries.book_if_trading(loading.history_of(manager, edit tx, distributor, through), through)
+  })
+}
+
 data MarketRow { market: Text, name: Text, summary: Summary }
 data Overview { month: YearMonth, recent_period: Period, items: List<MarketRow>, next: Text? }
 Overview is Json { writes_null = true }
@@ -44,7 +50,7 @@ fn list_markets(manager: Manager, edit tx: Tx, as_of: AsOf, paging: Paging) -> O
   month = as_of.checked()
   page = tx.page<Market>(access.markets(manager), "code", paging.page())
   rows = page.items.map(market => {
-    books = summaries.books(loading.histories(manager, edit tx, market.code, month), month)
+    books = books_of(manager, edit tx, market.code, month)
     summary = summaries.summarize(books, none, market.limits(), :days_owed)
     MarketRow { market: market.code, name: market.name, summary }
   })
@@ -67,7 +73,7 @@ data MarketDetail is Json {
 fn show_market(manager: Manager, edit tx: Tx, code: Code, as_of: AsOf) -> MarketDetail {
   market = error.found(markets.find(manager, edit tx, code))
   (month, limits) = (as_of.checked(), market.limits())
-  books = summaries.books(loading.histories(manager, edit tx, code, month), month)
+  books = books_of(manager, edit tx, code, month)
   skus = Set.of(books.flat_map(book => book.items.keys())).keys().sorted()
   MarketDetail {
     market: market.code,
@@ -101,6 +107,10 @@ fn show_months(
     fail fields.invalid("item", "isn't known")
   }
 
-  months = loading.all_months(manager, edit tx, code, as_of.checked())
-  Months { market: market.code, months: monthly.compare(months, filter.item) }
+  through = as_of.checked()
+  entries = loading.distributors_begun(manager, edit tx, code, through).flat_map(distributor => {
+    monthly.entries_of(loading.all_months(manager, edit tx, distributor, through), filter.item)
+  })
+
+  Months { market: market.code, months: monthly.compare(entries) }
 }

@@ -38,12 +38,11 @@ pub fn recent_period(through: YearMonth) -> Period {
 }
 
 // A distributor that has stopped trading has no book, so its leftover stock isn't the market's.
-pub fn books(histories: [History], through: YearMonth) -> List<Book> {
-  spec trading = histories.filter(history => history.is_trading)
-  claim result.size == trading.size
-  claim every at, each in result { is_book_of(each, trading[at], through) }
+pub fn book_if_trading(history: History, through: YearMonth) -> Book? {
+  claim (result is not none) == history.is_trading
+  claim if result is some(its) { is_book_of(its, history, through) }
 
-  histories.filter(history => history.is_trading).map(history => book(history, through))
+  if history.is_trading { book(history, through) } else { none }
 }
 
 spec fn has_enough_reports(months: [Month]) -> Bool {
