@@ -61,6 +61,13 @@ pub fn add_distributor(manager: TestClient, code: Str, market: Str, first_day: S
   save(manager, "/distributors/{code}/products/GIFT", gift)
 }
 
+// Adds an item, which the distributor sells under its SKU.
+pub fn add_item(manager: TestClient, distributor: Str, sku: Str) {
+  save(manager, "/items/{sku}", `{"name":"Item"}`)
+  contents = "\{\"contents\":[\{\"item\":\"{sku}\",\"quantity\":1}]}"
+  save(manager, "/distributors/{distributor}/products/{sku}", contents)
+}
+
 // Gives a distributor in VN, which has traded since 2026-01-01, these transit days and last day.
 pub fn set_transit(manager: TestClient, code: Str, days: Int, last_day: Str? = none) -> Int {
   body = json.object().text("name", code).text("market", "VN").text("first_day", "2026-01-01")
