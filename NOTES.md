@@ -17,9 +17,10 @@ None.
 11. Adding or removing a line of 0 units never changes a figure, a flag or which items are listed.
 12. Every unit shipped by a month's end is either supplied or in transit, never both or neither.
 13. Adding a shipment that's still in transit never adds to stock or estimated sales, and never turns anything `overstocked` or `stock_piling_up`.
-14. Where neither `transit_days` nor `arrives_on` is given, goods arrive on the day that they're shipped, and every figure and flag is what it was before there were arrival days.
+14. Where neither `transit_days` nor `arrives_on` is given, goods arrive on the day that they're shipped, so arrival days change no figure or flag.
 15. Signing a distributor that has no goods or sales yet, and has reported all of its days, never takes away or changes its market's flag.
 16. Where all of a market's distributors had begun by the recent period's first day, every answer is what measuring them against the whole period gives.
+17. Rounding adds less than one unit to a summary's estimate, however many items and gaps it has.
 
 ## Other rules
 ### Settled by the owner
@@ -40,7 +41,7 @@ None.
 - A month's share of a report goes by its days. Leftover units go to the month that rounding took most from, or to the earlier of two that tie.
 - Gift sets are spread across months before they're unpacked, so a set's items fall in one month.
 - A report is complete for its days: a product that it leaves out sold nothing, and `"lines": []` says that nothing was sold at all.
-- A month's missing days are estimated for each item, at the daily rate of the nearest months whose reports cover at least as many days, rounded up. An item that sold nothing in those months gets an estimate of 0, unless it was out of stock and more has arrived since the last report, as README.md describes.
+- A month's missing days are estimated for each item, at the daily rate of the nearest months whose reports cover at least as many days, rounded down to four decimal places. An item that sold nothing in those months gets an estimate of 0, unless it was out of stock and more has arrived since the last report, as README.md describes.
 - That estimate stops at what was left on the month's last missing day: the supply until then, less the reported sales and earlier estimates. So a gap before a launch, or while an item was sold out, sells nothing. There's no such limit if more had been reported sold than supplied, by that day or by the end of the month asked about, since some supply is then unrecorded.
 - A distributor's stock is unknown if over half of all its days are missing, or all of the recent ones are. If any goods have been supplied or reported sold there, its market's stock is then unknown too, and there's no flag. A market's stock is also unknown if every one of its distributors' stocks is.
 - Goods in transit don't make a stock known, either. A distributor with too few reports still shows no stock of its own, even if all of its goods are in transit.

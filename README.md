@@ -60,6 +60,9 @@ An item counts at a distributor once a unit of it has been supplied or reported 
 | `weeks_with_transit` | How long the stock and the units in transit would last together. It's null when `weeks_of_stock` is, and no flag follows it |
 | `trend` | `shipped`, `arrived` and `sold` in the recent period, beside the three months before it, estimates included |
 
+### Rounding
+An item's estimates are kept to four decimal places. Each summary adds up those fractions, and only rounds its own totals: `estimated_sold` up, `stock` down, and the trend's `sold` to the nearest unit, with halves going up. The share sold, the weeks, the flag and the growth follow from those whole figures. So **items' rounded figures needn't add up to their market's,** and nor need distributors'.
+
 ### New distributors
 A distributor *owes* the days of the recent period from its first day on. A market's summary and its items' measure it against those, so one that has reported every day doesn't hold back their `status`. But they have no flag unless some distributor that's still trading has reported 80% of the whole period. A distributor's own summary is measured against the whole period. `growth` and `trend` always need 80% of the whole period, and of the whole one before, from every distributor.
 
@@ -85,7 +88,7 @@ This has limits: **an item that sold out and hasn't been shipped again keeps all
 ### Launches, and sold-out items that are shipped again
 Take the last day that a distributor's reports cover, up to the end of the month asked about. An item's stock there is unknown if all of these hold:
 - At least one unit arrived after that day, by the month's end.
-- Its supply up to that day, with opening stock, is no more than its reported and estimated sales together, taking the `estimated_sold` that it would otherwise show.
+- Its supply up to that day, with opening stock, is no more than its reported and estimated sales together, taking its estimate at that distributor, rounded up.
 - It has no reported sales there in the recent period.
 
 The item's, the distributor's and the market's summaries then have `not_enough_reports` as their `status` and `growth`. Their `estimated_sold`, `stock`, `share_sold_percent`, `weekly_sales`, `weeks_of_stock` and `trend` are null.

@@ -1,6 +1,9 @@
 // Estimates what was sold on days that no report covers, so that they don't count as zero.
 import ./history { Entry }
 
+// Units of an item. A slow one sells a fraction in a day, so only a summary's totals are rounded.
+pub type Amount = Decimal(4)
+
 // All that had been supplied by the last missing day of `months[at]`, less the sales that had been
 // reported by then.
 spec fn held_in_gap(opening_stock: Int, months: [Entry], at: Int) -> Int {
@@ -12,10 +15,10 @@ spec fn held_in_gap(opening_stock: Int, months: [Entry], at: Int) -> Int {
 
 spec fn has_gap(month: Entry) -> Bool { month.days.reported < month.days.expected }
 
-// Whether there were that many `units` to sell on some missing day, as far as the records can say.
-pub spec fn fits_supply(units: Int, opening_stock: Int, months: [Entry]) -> Bool {
-  units == 0 or any at, month in months {
-    has_gap(month) and not (0 <= held_in_gap(opening_stock, months, at) < units)
+// Whether there were that many to sell on some missing day, as far as the records can say.
+pub spec fn fits_supply(amount: Amount, opening_stock: Int, months: [Entry]) -> Bool {
+  amount == 0 or any at, month in months {
+    has_gap(month) and not (0 <= 10_000 * held_in_gap(opening_stock, months, at) < amount.units)
   }
 }
 
@@ -32,15 +35,15 @@ spec fn sold_whenever_reported(months: [Entry]) -> Bool {
 
 // Returns one item's sales on each month's missing days, which stop when its shelf is empty. If
 // more has been reported sold than supplied, by then or in all, the records can't say when that is.
-pub fn by_month(opening_stock: Size, months: [Entry], is_oversold: Bool) -> List<Size> {
-  claim result.size == months.size
+pub fn by_month(opening_stock: Size, months: [Entry], is_oversold: Bool) -> List<Amount> {
+  claim result.size == months.size and result.all(each => each >= 0)
   claim every at, month in months { has_gap(month) or result[at] == 0 }
   claim is_oversold or fits_supply(result.sum(), opening_stock, months)
   claim if sold_whenever_reported(months) and had_goods_in_gap(opening_stock, months, is_oversold) {
     result.sum() > 0
   }
 
-  var unreported = List<Size>(), held: Int = opening_stock, estimated = 0
+  var unreported = List<Amount>(), held: Int = opening_stock, estimated: Amount = 0
   for at, month in months {
     invariant unreported.size == at and estimated == unreported.sum() and estimated >= 0
     invariant held == opening_stock + months[..at].sum(each => each.arrived - each.sold)
@@ -59,7 +62,12 @@ pub fn by_month(opening_stock: Size, months: [Entry], is_oversold: Bool) -> List
     held += month.arrived - month.sold
     in_gap = held - month.arrived_after_gap + month.sold_after_gap
     demand = unreported_sales(months, at) else panic("more days are reported than missing")
-    units = if is_oversold or in_gap < 0 { demand } else { min(demand, max(in_gap - estimated, 0)) }
+    units = if is_oversold or in_gap < 0 {
+      demand
+    } else {
+      min(demand, max(Amount(in_gap) - estimated, 0))
+    }
+
     unreported.push(units)
     estimated += units
   }
@@ -68,8 +76,8 @@ pub fn by_month(opening_stock: Size, months: [Entry], is_oversold: Bool) -> List
 }
 
 // Returns the sales on the missing days of `months[at]`, if stock lasted. They're taken to run at
-// the daily rate of the nearest months whose reports cover at least as many days, rounded up.
-fn unreported_sales(months: [Entry], at: Size) -> Size? {
+// the daily rate of the nearest months whose reports cover at least as many days, rounded down.
+fn unreported_sales(months: [Entry], at: Size) -> Amount? {
   require at < months.size
   spec gap = months[at].days.expected - months[at].days.reported
 
@@ -85,10 +93,10 @@ fn unreported_sales(months: [Entry], at: Size) -> Size? {
   }
 
   // Nor does it sell more slowly than every reported month did.
-  claim if result is some(units) {
+  claim if result is some(amount) {
     every daily: Size {
       if every month in months { month.sold >= daily * month.days.reported } {
-        units >= daily * gap
+        amount.units >= 10_000 * daily * gap
       }
     }
   }
@@ -125,17 +133,18 @@ fn unreported_sales(months: [Entry], at: Size) -> Size? {
     }
   }
 
-  units = sold.mul_div(missing, days, :ceiling) else panic("the estimate is at most what was sold")
+  amount =
+    Amount.from_ratio(sold * missing, days, :floor) else panic("a report's limits keep it in range")
   prove every daily: Size {
-    if sold >= daily * days { units >= daily * missing }
+    if sold >= daily * days { amount.units >= 10_000 * daily * missing }
   } by {
-    scaling_keeps_rate(daily, sold, days, units, missing)
+    scaling_keeps_rate(daily, sold, days, amount.units, 10_000 * missing)
   }
 
-  units
+  amount
 }
 
 proof fn scaling_keeps_rate(daily: Int, sold: Int, days: Int, units: Int, missing: Int) {
-  require days > 0, missing >= 0, units * days >= sold * missing
+  require days > 0, missing >= 0, (units + 1) * days > sold * missing
   claim if sold >= daily * days { units >= daily * missing }
 }

@@ -17,5 +17,5 @@ test "a day or two of reports don't speak for a whole month" {
 }
 
 test "a slow seller's gap isn't rounded down to nothing" {
-  expect unreported_sales([partly(29, 1)], 0) == 1
+  expect unreported_sales([partly(29, 1)], 0) == 0.0344
 }

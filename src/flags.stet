@@ -1,5 +1,6 @@
 // Decides whether stock is too high or too low, and whether the reports are enough to say.
 import json { Json }
+import ./estimates { Amount }
 import ./history { Days }
 import ./stock { Estimate, Position }
 
@@ -36,7 +37,7 @@ pub type Weeks = Decimal(1)
 // The stock over the weekly sales, in tenths of a week, with a half rounded up.
 pub spec fn tenths_of_stock(estimate: Estimate) -> Int {
   rate = estimate.weekly_sales.units
-  if rate == 0 { 0 } else { (2 * 100_000 * estimate.stock + rate) / (2 * rate) }
+  if rate == 0 { 0 } else { (2 * 100_000 * estimate.whole_stock() + rate) / (2 * rate) }
 }
 
 // Returns none if nothing is selling, so that the stock would never run out.
@@ -45,25 +46,25 @@ pub fn weeks_of_stock(estimate: Estimate) -> Weeks? {
 
   // It's the stock over the weekly sales, to the nearest tenth.
   claim if result is some(weeks) and estimate.weekly_sales > 0 {
-    2 * (weeks.units * estimate.weekly_sales.units - estimate.stock * 100_000).abs()
+    2 * (weeks.units * estimate.weekly_sales.units - estimate.whole_stock() * 100_000).abs()
       <= estimate.weekly_sales.units
   }
 
   claim if result is some(weeks) { weeks.units == tenths_of_stock(estimate) }
 
   if estimate.weekly_sales == 0 { return none }
-  Weeks.from_ratio(estimate.stock * 10_000, estimate.weekly_sales.units, :half_up)
+  Weeks.from_ratio(estimate.whole_stock() * 10_000, estimate.weekly_sales.units, :half_up)
     else panic("shipments' limits keep the weeks in range")
 }
 
 // The weeks of stock that there would be if the goods in transit had arrived.
 pub fn weeks_with_transit(estimate: Estimate, in_transit: Size) -> Weeks? {
-  weeks_of_stock(Estimate { ..estimate, stock: estimate.stock + in_transit })
+  weeks_of_stock(Estimate { ..estimate, stock: estimate.stock + Amount(in_transit) })
 }
 
 // The panic in `weeks_of_stock` takes a stock of over 90 trillion units, however slowly it sells.
 pub proof fn weeks_are_in_range(estimate: Estimate) {
-  require estimate.stock <= 90_000_000_000_000
+  require estimate.whole_stock() <= 90_000_000_000_000
 
   claim weeks_of_stock(estimate) returns _
 }
@@ -100,7 +101,7 @@ pub fn status(distributors: [Coverage], position: Position, limits: Limits) -> S
           == (tenths_of_stock(estimate) > 10 * limits.overstocked_above_weeks)
         and (result == :running_short)
           == (tenths_of_stock(estimate) < 10 * limits.short_below_weeks)
-    } else if estimate.stock > 0 {
+    } else if estimate.whole_stock() > 0 {
       result == :overstocked
     } else {
       result == if position.in_transit > 0 { :awaiting_goods } else { :inactive }
@@ -108,7 +109,10 @@ pub fn status(distributors: [Coverage], position: Position, limits: Limits) -> S
   }
 
   // Nobody is told to hold back goods that have run out, or to send more of what isn't selling.
-  claim if position.estimate is some(estimate) and estimate.stock == 0 { result != :overstocked }
+  claim if position.estimate is some(estimate) and estimate.whole_stock() == 0 {
+    result != :overstocked
+  }
+
   claim if position.estimate is some(estimate) and estimate.weekly_sales == 0 {
     result != :running_short
   }
@@ -121,7 +125,7 @@ pub fn status(distributors: [Coverage], position: Position, limits: Limits) -> S
   estimate = position.estimate else return :not_enough_reports
   if position.reported_sold > position.supplied { return :oversold }
   weeks = weeks_of_stock(estimate) else {
-    if estimate.stock > 0 { return :overstocked }
+    if estimate.whole_stock() > 0 { return :overstocked }
     return if position.in_transit > 0 { :awaiting_goods } else { :inactive }
   }
 
@@ -153,11 +157,12 @@ spec fn has_grown(known: Estimate) -> Bool {
 }
 
 spec fn sales_kept_up(known: Estimate) -> Bool {
-  2 * (known.recent.sold - known.earlier.sold) >= known.recent.arrived - known.earlier.arrived
+  2 * (known.recent.whole_sold() - known.earlier.whole_sold())
+    >= known.recent.arrived - known.earlier.arrived
 }
 
 spec fn is_needed(position: Position, known: Estimate, limits: Limits) -> Bool {
-  known.recent.arrived <= known.recent.sold
+  known.recent.arrived <= known.recent.whole_sold()
     or position.reported_sold > position.supplied
     or (known.weekly_sales > 0 and tenths_of_stock(known) < 10 * limits.short_below_weeks)
 }
@@ -173,14 +178,14 @@ pub fn growth(distributors: [Coverage], position: Position, limits: Limits) -> G
   claim if result == :stock_piling_up {
     position.estimate is some(known)
       and known.recent.arrived > known.earlier.arrived
-      and known.recent.arrived > known.recent.sold
+      and known.recent.arrived > known.recent.whole_sold()
       and known.recent.arrived - known.earlier.arrived
-        > 2 * (known.recent.sold - known.earlier.sold)
+        > 2 * (known.recent.whole_sold() - known.earlier.whole_sold())
   }
 
   // Growth is never called real unless shoppers bought more.
   claim if result == :real {
-    position.estimate is some(known) and known.recent.sold > known.earlier.sold
+    position.estimate is some(known) and known.recent.whole_sold() > known.earlier.whole_sold()
   }
 
   // Nor is it missed: a rise of a tenth is growth, and if sales lag it, the goods are piling up
@@ -203,8 +208,8 @@ pub fn growth(distributors: [Coverage], position: Position, limits: Limits) -> G
   (recent, earlier) = (estimate.recent, estimate.earlier)
   rise = recent.arrived - earlier.arrived
   if rise <= 0 or 100 * rise < min_growth_percent * earlier.arrived { return :no_growth }
-  if 2 * (recent.sold - earlier.sold) >= rise { return :real }
-  if recent.arrived <= recent.sold or stock_status is :running_short | :oversold {
+  if 2 * (recent.whole_sold() - earlier.whole_sold()) >= rise { return :real }
+  if recent.arrived <= recent.whole_sold() or stock_status is :running_short | :oversold {
     return :restocking
   }
 

@@ -11,6 +11,8 @@
 //   figure unknown or estimated.
 // - A missing report is estimated to have sold goods that weren't there. `stock.position` claims
 //   that it isn't, and loading.tests checks that against shelves that run empty.
+// - Rounding adds a unit or more to an estimate. `summaries.summarize` claims to round only its
+//   totals, and loading.tests compares those with the unrounded figures.
 // - An item that was out of stock, if only by an estimate, with no recent sales, is shown as unsold
 //   before a report covers a day since more arrived. `stock.position` claims that it's unknown,
 //   and loading.tests checks each summary against a model.

@@ -134,6 +134,7 @@ fn object(fields: [(Str, Text)]) -> Text {
 }
 
 // ## Stock
+// Until a summary rounds them, figures that include an estimate are in ten-thousandths of a unit.
 
 // The shipments of an item that left by the end of `through`, and arrive after it.
 fn Records.in_transit(self, at: Distributor, item: Text, through: YearMonth) -> List<Shipment> {
@@ -160,7 +161,9 @@ data Shelf {
   earlier: Flow,
 }
 
-fn Shelf.stock(self) -> Int { max(@supplied - @reported_sold - @estimated_sold, 0) }
+fn Shelf.stock(self) -> Int {
+  max(10_000 * (@supplied - @reported_sold) - @estimated_sold, 0)
+}
 
 // The days of the recent period if `periods_back` is 0, or of the one before it if that's 1.
 fn period(through: YearMonth, periods_back: Int) -> List<Date> {
@@ -183,9 +186,7 @@ fn demand(months: [Month], of: Month) -> Int {
   for distance in 0..months.size {
     near = months.filter(each => each.month.months_until(of.month).abs() <= distance)
     days = near.sum(each => each.reported_days)
-    if days >= missing {
-      return (near.sum(each => each.sold) * missing).ceil_div(days)
-    }
+    if days >= missing { return 10_000 * near.sum(each => each.sold) * missing / days }
   }
 
   0
@@ -235,7 +236,7 @@ fn Records.estimates(
   for each in months {
     missing = days_of(each.month).filter(day => at.trades_on(day) and not at.has_reported(day))
     held = @held(at, item, missing.last() else continue)
-    left = max(held - estimates.values().sum(), 0)
+    left = max(10_000 * held - estimates.values().sum(), 0)
     runs_out = not is_oversold and held >= 0 and left < demand(months, each)
     estimates[each.month] = if runs_out { left } else { demand(months, each) }
   }
@@ -248,7 +249,7 @@ fn flow(months: [Month], estimates: Map<YearMonth, Int>, days: [Date]) -> Flow {
   Flow {
     shipped: within.sum(each => each.shipped),
     arrived: within.sum(each => each.arrived),
-    sold: within.sum(each => each.sold + (estimates.get(each.month) else 0)),
+    sold: within.sum(each => 10_000 * each.sold + (estimates.get(each.month) else 0)),
   }
 }
 
@@ -266,8 +267,9 @@ fn Records.shelf(self, at: Distributor, item: Text, through: YearMonth) -> Shelf
 
   estimates = @estimates(at, item, months, is_oversold: reported_sold > supplied)
   estimated_sold = estimates.values().sum()
-  awaits_report =
-    unseen >= 1 and supplied - unseen <= reported_sold + estimated_sold and sold_lately == 0
+  awaits_report = unseen >= 1
+    and supplied - unseen <= reported_sold + estimated_sold.ceil_div(10_000)
+    and sold_lately == 0
   in_transit = @in_transit(at, item, through).sum(each => each.lines[item])
   is_only_in_transit = in_transit > 0 and supplied == 0 and reported_sold == 0
   is_known = is_only_in_transit or (at.has_known_stock(through) and not awaits_report)
@@ -289,7 +291,7 @@ fn Records.shelf(self, at: Distributor, item: Text, through: YearMonth) -> Shelf
 }
 
 pub fn Records.estimated_sold(self, at: Distributor, item: Text, through: YearMonth) -> Int {
-  @shelf(at, item, through).estimated_sold
+  @shelf(at, item, through).estimated_sold.ceil_div(10_000)
 }
 
 // Whether a unit of the item is supplied, reported sold or in transit there at the end of
@@ -320,10 +322,10 @@ fn change(earlier: Int, recent: Int) -> Text {
   object([("earlier", "{earlier}"), ("recent", "{recent}"), ("percent", rise)])
 }
 
-fn status(shelves: [Shelf], weeks_in_tenths: Int?, market: Market) -> Str {
+fn status(shelves: [Shelf], stock: Int, weeks_in_tenths: Int?, market: Market) -> Str {
   if shelves.sum(each => each.reported_sold - each.supplied) > 0 { return "oversold" }
   weeks = weeks_in_tenths else {
-    if shelves.any(each => each.stock() > 0) { return "overstocked" }
+    if stock > 0 { return "overstocked" }
     return if shelves.any(each => each.in_transit > 0) { "awaiting_goods" } else { "inactive" }
   }
 
@@ -338,11 +340,12 @@ fn growth(earlier: Flow, recent: Flow, is_short: Bool) -> Str {
   if recent.arrived > recent.sold and not is_short { "stock_piling_up" } else { "restocking" }
 }
 
+// Its sales are in whole units.
 fn total(flows: [Flow]) -> Flow {
   Flow {
     shipped: flows.sum(each => each.shipped),
     arrived: flows.sum(each => each.arrived),
-    sold: flows.sum(each => each.sold),
+    sold: rounded(flows.sum(each => each.sold), 10_000),
   }
 }
 
@@ -382,7 +385,9 @@ fn Records.summary(
   has_flag = is_known and (shown_coverage else 0) >= 800
   has_trend = is_known and coverage.all(share => (share else 0) >= 800)
 
-  (supplied, stock) = (shelves.sum(each => each.supplied), shelves.sum(each => each.stock()))
+  supplied = shelves.sum(each => each.supplied)
+  estimated_sold = shelves.sum(each => each.estimated_sold).ceil_div(10_000)
+  stock = shelves.sum(each => each.stock()) / 10_000
   weekly = shelves.sum(each => each.weekly_sales)
   weeks = if weekly > 0 { some(rounded(100_000 * stock, weekly)) } else { none }
   in_transit = shelves.sum(each => each.in_transit)
@@ -391,7 +396,7 @@ fn Records.summary(
   cents = rounded(weekly, 100)
   earlier = total(shelves.map(each => each.earlier))
   recent = total(shelves.map(each => each.recent))
-  flag = status(shelves, weeks, market)
+  flag = status(shelves, stock, weeks, market)
   verdict = growth(earlier, recent, flag is "running_short" | "oversold")
   trend = object([
     ("shipped", change(earlier.shipped, recent.shipped)),
@@ -405,7 +410,7 @@ fn Records.summary(
     ("coverage_percent", shown_coverage.map(tenths) else "null"),
     ("supplied", "{supplied}"),
     ("reported_sold", null_unless(has_reports, "{shelves.sum(each => each.reported_sold)}")),
-    ("estimated_sold", null_unless(is_known, "{shelves.sum(each => each.estimated_sold)}")),
+    ("estimated_sold", null_unless(is_known, "{estimated_sold}")),
     ("oversold", "{shelves.sum(each => max(each.reported_sold - each.supplied, 0))}"),
     ("stock", null_unless(is_known, "{stock}")),
     ("share_sold_percent", null_unless(is_known, percent(supplied - stock, supplied))),

@@ -1,6 +1,6 @@
 // Works out how much stock a distributor holds, and how fast it's selling.
 import time { Date }
-import ./estimates
+import ./estimates { Amount }
 import ./history { Entry }
 
 // The recent period is the last of these months, and the earlier period is as many before those.
@@ -14,16 +14,22 @@ pub fn earlier<T>(months: [T]) -> [T] { recent(months[..months.size - recent(mon
 pub type Rate = Decimal(4)
 
 // What went in and out during one period. `sold` includes the estimates for missing days.
-pub data Flow { shipped: Int, arrived: Int, sold: Int }
+pub data Flow { shipped: Int, arrived: Int, sold: Amount } where sold >= 0
+
+pub fn Flow.whole_sold(self) -> Int { @sold.to_int(:half_up) }
 
 // The figures that can't be had without allowing for missing days.
 pub data Estimate {
-  unreported_sold: Int,
-  stock: Int,
+  unreported_sold: Amount,
+  stock: Amount,
   weekly_sales: Rate,
   recent: Flow,
   earlier: Flow,
 } where stock >= 0 and weekly_sales >= 0
+
+pub fn Estimate.whole_unreported_sold(self) -> Int { @unreported_sold.to_int(:ceiling) }
+
+pub fn Estimate.whole_stock(self) -> Int { @stock.to_int(:floor) }
 
 // Where things stand at the end of a month, for one item at one distributor or for several.
 pub data Position {
@@ -38,11 +44,11 @@ pub data Position {
 // A flow has all that was shipped, arrived and was reported sold, and only adds to that for missing
 // days.
 spec fn is_flow_of(flow: Flow, months: [Entry]) -> Bool {
-  reported_sold = months.sum(month => month.sold)
+  estimated = flow.sold.units - 10_000 * months.sum(month => month.sold)
   is_complete = months.all(month => month.days.reported == month.days.expected)
   flow.shipped == months.sum(month => month.shipped)
     and flow.arrived == months.sum(month => month.arrived)
-    and if is_complete { flow.sold == reported_sold } else { flow.sold >= reported_sold }
+    and if is_complete { estimated == 0 } else { estimated >= 0 }
 }
 
 spec fn has_flows_of(estimate: Estimate, months: [Entry]) -> Bool {
@@ -55,8 +61,8 @@ spec fn has_flows_of(estimate: Estimate, months: [Entry]) -> Bool {
 spec fn has_estimate_in_flows(estimate: Estimate, months: [Entry]) -> Bool {
   start = max(months.size - 6, 0)
   months[..start].any(month => month.days.reported < month.days.expected)
-    or estimate.earlier.sold + estimate.recent.sold
-      == months[start..].sum(month => month.sold) + estimate.unreported_sold
+    or estimate.earlier.sold.units + estimate.recent.sold.units
+      == 10_000 * months[start..].sum(month => month.sold) + estimate.unreported_sold.units
 }
 
 spec fn is_only_in_transit(position: Position) -> Bool {
@@ -79,7 +85,7 @@ pub fn position(
 
   // Each unit that was shipped is either supplied or in transit, and only what's supplied is stock.
   claim result.supplied + result.in_transit == opening_stock + months.sum(month => month.shipped)
-  claim if result.estimate is some(estimate) { estimate.stock <= result.supplied }
+  claim if result.estimate is some(estimate) { estimate.stock.units <= 10_000 * result.supplied }
 
   // An item that's only in transit has had nothing to sell, whatever reports are missing.
   claim if is_only_in_transit(result) {
@@ -91,7 +97,7 @@ pub fn position(
 
   // Any other's stock is unknown just when most days are missing, or all of the recent ones are, or
   // it was out of stock, with no recent sales, and more has arrived since the last reported day.
-  // That goes by the estimate that it would otherwise show.
+  // That goes by the estimate that it would otherwise show, rounded up.
   claim if not is_only_in_transit(result) {
     (result.estimate is none)
       == (2 * months.sum(month => month.days.reported) < months.sum(month => month.days.expected)
@@ -99,7 +105,9 @@ pub fn position(
         or (arrived_since_reports >= 1
           and result.supplied - arrived_since_reports
             <= result.reported_sold
-              + estimates.by_month(opening_stock, months, result.oversold > 0).sum()
+              + estimates.by_month(opening_stock, months, result.oversold > 0)
+                .sum().units
+                .ceil_div(10_000)
           and months.last_items(3).all(month => month.sold == 0)))
   }
 
@@ -108,13 +116,16 @@ pub fn position(
   }
 
   // Goods are never shown as lying unsold unless some of that stock was there for a report to see.
-  claim if result.estimate is some(estimate) and estimate.stock > 0 and estimate.weekly_sales == 0 {
-    estimate.stock > arrived_since_reports
+  claim if result.estimate is some(estimate)
+      and estimate.whole_stock() > 0
+      and estimate.weekly_sales == 0 {
+    estimate.whole_stock() > arrived_since_reports
   }
 
   // It's what's left after both the reported and the estimated sales.
   claim if result.estimate is some(estimate) {
-    estimate.stock == max(result.supplied - result.reported_sold - estimate.unreported_sold, 0)
+    estimate.stock.units
+      == max(10_000 * (result.supplied - result.reported_sold) - estimate.unreported_sold.units, 0)
   }
 
   claim if result.estimate is some(estimate) and not is_only_in_transit(result) {
@@ -163,7 +174,7 @@ pub fn position(
 
   // Reports from when there was none to sell say nothing of how a new shipment is selling.
   was_out_of_stock = figures is some(known)
-    and supplied - arrived_since_reports <= reported_sold + known.unreported_sold
+    and supplied - arrived_since_reports <= reported_sold + known.whole_unreported_sold()
   awaits_report =
     arrived_since_reports > 0 and was_out_of_stock and recent(months).all(month => month.sold == 0)
   Position {
@@ -199,7 +210,7 @@ fn estimate(
   months: [Entry],
   waiting_days: Size,
 ) -> Estimate? {
-  claim if result is some(known) { known.stock <= max(unsold_by_reports, 0) }
+  claim if result is some(known) { known.stock.units <= 10_000 * max(unsold_by_reports, 0) }
   claim if result is some(known) { has_flows_of(known, months) }
   claim if result is some(known) { has_estimate_in_flows(known, months) }
 
@@ -214,7 +225,11 @@ fn estimate(
     == unreported[..start].sum() + earlier(unreported).sum() + recent(unreported).sum()
   Estimate {
     unreported_sold: unreported.sum(),
-    stock: max(unsold_by_reports - unreported.sum(), 0),
+    stock: if unsold_by_reports < 0 {
+      0
+    } else {
+      max(Amount(unsold_by_reports) - unreported.sum(), 0)
+    },
     weekly_sales,
     recent: flow(recent(months), recent(unreported)),
     earlier: flow(earlier(months), earlier(unreported)),
@@ -269,34 +284,38 @@ pub proof fn more_waiting_is_no_slower(months: [Entry], fewer: Size, more: Size)
   }
 }
 
-spec fn is_only_for_gaps(unreported: [Size], months: [Entry]) -> Bool {
+spec fn is_only_for_gaps(unreported: [Amount], months: [Entry]) -> Bool {
   unreported.size == months.size and every at, month in months {
-    month.days.reported < month.days.expected or unreported[at] == 0
+    if month.days.reported < month.days.expected {
+      unreported[at] >= 0
+    } else {
+      unreported[at] == 0
+    }
   }
 }
 
-fn flow(months: [Entry], unreported: [Size]) -> Flow {
+fn flow(months: [Entry], unreported: [Amount]) -> Flow {
   claim if is_only_for_gaps(unreported, months) { is_flow_of(result, months) }
-  claim result.sold == months.sum(month => month.sold) + unreported.sum()
+  claim result.sold.units == 10_000 * months.sum(month => month.sold) + unreported.sum().units
 
   Flow {
     shipped: months.sum(month => month.shipped),
     arrived: months.sum(month => month.arrived),
-    sold: months.sum(month => month.sold) + unreported.sum(),
+    sold: Amount(months.sum(month => month.sold)) + unreported.sum(),
   }
 }
 
 // Whether each figure of `whole` is the sum of that figure in the parts' estimates.
 pub spec fn adds_up(whole: Estimate, parts: [Position]) -> Bool {
-  whole.unreported_sold == parts.sum(each => each.estimate?.unreported_sold else 0)
-    and whole.stock == parts.sum(each => each.estimate?.stock else 0)
+  whole.unreported_sold.units == parts.sum(each => each.estimate?.unreported_sold.units else 0)
+    and whole.stock.units == parts.sum(each => each.estimate?.stock.units else 0)
     and whole.weekly_sales.units == parts.sum(each => each.estimate?.weekly_sales.units else 0)
     and whole.recent.shipped == parts.sum(each => each.estimate?.recent.shipped else 0)
     and whole.recent.arrived == parts.sum(each => each.estimate?.recent.arrived else 0)
-    and whole.recent.sold == parts.sum(each => each.estimate?.recent.sold else 0)
+    and whole.recent.sold.units == parts.sum(each => each.estimate?.recent.sold.units else 0)
     and whole.earlier.shipped == parts.sum(each => each.estimate?.earlier.shipped else 0)
     and whole.earlier.arrived == parts.sum(each => each.estimate?.earlier.arrived else 0)
-    and whole.earlier.sold == parts.sum(each => each.estimate?.earlier.sold else 0)
+    and whole.earlier.sold.units == parts.sum(each => each.estimate?.earlier.sold.units else 0)
 }
 
 // Whether `day` is the earliest of the parts' next arrivals, or none if they have none.
@@ -337,34 +356,35 @@ pub fn total(positions: [Position]) -> Position {
 
 proof fn sums_of_known(parts: [Position]) {
   spec known = parts.filter_map(each => each.estimate)
-  claim known.sum(part => part.unreported_sold)
-    == parts.sum(each => each.estimate?.unreported_sold else 0)
-  claim known.sum(part => part.stock) == parts.sum(each => each.estimate?.stock else 0)
+  claim known.sum(part => part.unreported_sold.units)
+    == parts.sum(each => each.estimate?.unreported_sold.units else 0)
+  claim known.sum(part => part.stock.units) == parts.sum(each => each.estimate?.stock.units else 0)
   claim known.sum(part => part.weekly_sales.units)
     == parts.sum(each => each.estimate?.weekly_sales.units else 0)
   claim known.sum(part => part.recent.shipped)
     == parts.sum(each => each.estimate?.recent.shipped else 0)
   claim known.sum(part => part.recent.arrived)
     == parts.sum(each => each.estimate?.recent.arrived else 0)
-  claim known.sum(part => part.recent.sold) == parts.sum(each => each.estimate?.recent.sold else 0)
+  claim known.sum(part => part.recent.sold.units)
+    == parts.sum(each => each.estimate?.recent.sold.units else 0)
   claim known.sum(part => part.earlier.shipped)
     == parts.sum(each => each.estimate?.earlier.shipped else 0)
   claim known.sum(part => part.earlier.arrived)
     == parts.sum(each => each.estimate?.earlier.arrived else 0)
-  claim known.sum(part => part.earlier.sold)
-    == parts.sum(each => each.estimate?.earlier.sold else 0)
+  claim known.sum(part => part.earlier.sold.units)
+    == parts.sum(each => each.estimate?.earlier.sold.units else 0)
 }
 
 fn total_estimate(parts: [Estimate]) -> Estimate {
-  claim result.unreported_sold == parts.sum(part => part.unreported_sold)
-  claim result.stock == parts.sum(part => part.stock)
+  claim result.unreported_sold.units == parts.sum(part => part.unreported_sold.units)
+  claim result.stock.units == parts.sum(part => part.stock.units)
   claim result.weekly_sales.units == parts.sum(part => part.weekly_sales.units)
   claim result.recent.shipped == parts.sum(part => part.recent.shipped)
   claim result.recent.arrived == parts.sum(part => part.recent.arrived)
-  claim result.recent.sold == parts.sum(part => part.recent.sold)
+  claim result.recent.sold.units == parts.sum(part => part.recent.sold.units)
   claim result.earlier.shipped == parts.sum(part => part.earlier.shipped)
   claim result.earlier.arrived == parts.sum(part => part.earlier.arrived)
-  claim result.earlier.sold == parts.sum(part => part.earlier.sold)
+  claim result.earlier.sold.units == parts.sum(part => part.earlier.sold.units)
 
   Estimate {
     unreported_sold: parts.sum(part => part.unreported_sold),

@@ -87,7 +87,7 @@ test "goods that follow the last report are unknown just when an idle item showe
   before = position(opening_stock, idle + [partly(20, 0)], 0).estimate else return
   shipped = 1 + Int(extra_units)
   after = position(opening_stock, idle + [partly(20, 0, shipped)], arrived_since_reports: shipped)
-  expect (after.estimate is none) == (before.stock == 0)
+  expect (after.estimate is none) == (before.whole_stock() == 0)
 }
 
 test "the most that reports can hold has a rate" {

@@ -268,8 +268,10 @@ spec fn is_trend_of(trend: Trend, parts: [Position]) -> Bool {
     and trend.shipped.recent == parts.sum(part => part.estimate?.recent.shipped else 0)
     and trend.arrived.earlier == parts.sum(part => part.estimate?.earlier.arrived else 0)
     and trend.arrived.recent == parts.sum(part => part.estimate?.recent.arrived else 0)
-    and trend.sold.earlier == parts.sum(part => part.estimate?.earlier.sold else 0)
-    and trend.sold.recent == parts.sum(part => part.estimate?.recent.sold else 0)
+    and trend.sold.earlier
+      == (parts.sum(part => part.estimate?.earlier.sold.units else 0) + 5000).floor_div(10_000)
+    and trend.sold.recent
+      == (parts.sum(part => part.estimate?.recent.sold.units else 0) + 5000).floor_div(10_000)
 }
 
 // The rule for growth, as a manager would check it against a summary.
@@ -333,14 +335,17 @@ pub fn summarize(books: [Book], item: Str?, limits: Limits, measure: Measure) ->
     == (is_known and is_covered and books.all(book => flags.misses_little(book.coverage.earlier)))
   claim (result.trend is none) == (result.growth == :not_enough_reports)
 
-  // And it's then the sum of its parts.
+  // And it's then the sum of its parts, rounded once.
   claim result.supplied == parts.sum(part => part.supplied)
   claim result.in_transit == parts.sum(part => part.in_transit)
   claim result.oversold == parts.sum(part => part.oversold)
   claim if result.reported_sold is some(sold) { sold == parts.sum(part => part.reported_sold) }
-  claim if result.stock is some(units) { units == parts.sum(part => part.estimate?.stock else 0) }
+  claim if result.stock is some(units) {
+    units == parts.sum(part => part.estimate?.stock.units else 0).floor_div(10_000)
+  }
+
   claim if result.estimated_sold is some(sold) {
-    sold == parts.sum(part => part.estimate?.unreported_sold else 0)
+    sold == parts.sum(part => part.estimate?.unreported_sold.units else 0).ceil_div(10_000)
   }
 
   claim if result.weekly_sales is some(rate) { is_rounded(rate.units, weekly_units(parts), 100) }
@@ -399,10 +404,10 @@ pub fn summarize(books: [Book], item: Str?, limits: Limits, measure: Measure) ->
     coverage_percent: shown_coverage(distributors),
     supplied: position.supplied,
     reported_sold: if has_reports { position.reported_sold } else { none },
-    estimated_sold: estimate?.unreported_sold,
+    estimated_sold: estimate?.whole_unreported_sold(),
     oversold: position.oversold,
-    stock: estimate?.stock,
-    share_sold_percent: share_sold(position.supplied, estimate?.stock),
+    stock: estimate?.whole_stock(),
+    share_sold_percent: share_sold(position.supplied, estimate?.whole_stock()),
     weekly_sales: estimate.map(known => shown_rate(known.weekly_sales)),
     weeks_of_stock: if estimate is some(known) { flags.weeks_of_stock(known) } else { none },
     in_transit: position.in_transit,
@@ -470,7 +475,7 @@ fn trend(estimate: Estimate) -> Trend {
   Trend {
     shipped: change(estimate.earlier.shipped, estimate.recent.shipped),
     arrived: change(estimate.earlier.arrived, estimate.recent.arrived),
-    sold: change(estimate.earlier.sold, estimate.recent.sold),
+    sold: change(estimate.earlier.whole_sold(), estimate.recent.whole_sold()),
   }
 }
 
