@@ -439,6 +439,8 @@ test "an item that was in stock and didn't sell is overstocked when more is ship
 
 // ## Missing days with little or nothing to sell
 
+const estimated: Str = "estimated_sold stock weeks_of_stock status"
+
 // hanoi has traded since January, and has these shipments of serums and reports of them.
 fn with_year(shipments: [(Str, Int)], reports: [(Str, Str, Int)], scene: fn(TestClient)) {
   with_catalog(ann => {
@@ -481,6 +483,26 @@ test "goods that are shipped on a month's last missing day are there to sell" {
   reports = [("01-01", "11-30", 0), ("12-03", "12-09", 0), ("12-17", "12-31", 2200)]
   with_year([("12-16", 6000)], reports, ann => {
     expect december(ann, "summary", "estimated_sold stock") == "900 2900"
+  })
+}
+
+test "a gap before a launch sells nothing, though a later day of its month is missing too" {
+  reports = [("01-01", "11-30", 0), ("12-16", "12-30", 1500)]
+  with_year([("12-16", 6000)], reports, ann => {
+    expect december(ann, "summary", "{estimated} growth")
+      == `34 4466 6.4 "balanced" "stock_piling_up"`
+  })
+
+  // A day sooner, they arrive within the first gap.
+  with_year([("12-15", 6000)], reports, ann => {
+    expect december(ann, "summary", "estimated_sold stock status") == `534 3966 "running_short"`
+  })
+}
+
+test "a gap while sold out sells nothing, though a later day of its month is missing too" {
+  reports = [("01-01", "09-30", 0), ("10-01", "11-30", 6100), ("12-16", "12-30", 1500)]
+  with_year([("10-01", 6100), ("12-16", 6000)], reports, ann => {
+    expect december(ann, "summary", estimated) == `100 4400 6.3 "balanced"`
   })
 }
 
@@ -999,8 +1021,6 @@ fn report_monthly(client: TestClient, lines: [(Str, Int)], first_short: Str) {
     expect report(client, "hanoi", "{month.first_day()}", "{last_day}", lines) == 204
   }
 }
-
-const estimated: Str = "estimated_sold stock weeks_of_stock status"
 
 test "one missing day doesn't sell a unit of every slow item" {
   set_time_limit(2m)
