@@ -323,6 +323,27 @@ test "missing days never sell more than was there, so those with an empty shelf 
   expect had_goods.size == 2
 }
 
+// Its runs of missing days, split at each month's end.
+fn Shelf.gaps(self) -> List<List<Date>> {
+  runs = @days.chunks_by(each => (each.day.year_month(), each.sold is none))
+  runs.filter(run => run[0].sold is none).map(run => run.map(each => each.day))
+}
+
+test "only the gaps that end with goods on the shelf sell any" {
+  set_time_limit(2m)
+  for seed in 0..80 {
+    var rng = random.new(seed)
+    with_catalog(ann => {
+      (shelf, _) = run_empty(ann, edit rng)
+      reply = ann.get("/markets/VN/sell-through")
+      if reply.json_at("summary.stock") == "null" { return }
+
+      stocked = shelf.gaps().filter(gap => shelf.through(gap[gap.size - 1]).held() > 0)
+      expect reply.int_at("summary.estimated_sold") <= 10 * stocked.sum(gap => gap.size)
+    })
+  }
+}
+
 // ## Waiting for goods
 // Shoppers buy 10 serums on every day that there are any, so the true pace is 70 a week. A report
 // ends with its month, or on the day that the shelf empties, so it can show when that was.
