@@ -41,8 +41,8 @@ None.
 - A month's share of a report goes by its days. Leftover units go to the month that rounding took most from, or to the earlier of two that tie.
 - Gift sets are spread across months before they're unpacked, so a set's items fall in one month.
 - A report is complete for its days: a product that it leaves out sold nothing, and `"lines": []` says that nothing was sold at all.
-- A month's missing days are estimated for each item, at the daily rate of the nearest months whose reports cover at least as many days, rounded down to four decimal places. An item that sold nothing in those months gets an estimate of 0, unless it was out of stock and more has arrived since the last report, as README.md describes.
-- That estimate stops at what was left on the month's last missing day: the supply until then, less the reported sales and earlier estimates. So a gap before a launch, or while an item was sold out, sells nothing. There's no such limit if more had been reported sold than supplied, by that day or by the end of the month asked about, since some supply is then unrecorded.
+- A *gap* is a run of missing days, split at each month's end. Each is estimated for each item, at the daily rate of the nearest months whose reports cover at least as many days as its month misses in all, rounded down to four decimal places. An item that sold nothing in those months gets an estimate of 0, unless it was out of stock and more has arrived since the last report, as README.md describes.
+- That estimate stops at what was left on the gap's last day: the supply until then, less the reported sales and earlier estimates. So a gap before a launch, or while an item was sold out, sells nothing. There's no such limit if more had been reported sold than supplied, by that day or by the end of the month asked about, since some supply is then unrecorded.
 - A distributor's stock is unknown if over half of all its days are missing, or all of the recent ones are. If any goods have been supplied or reported sold there, its market's stock is then unknown too, and there's no flag. A market's stock is also unknown if every one of its distributors' stocks is.
 - Goods in transit don't make a stock known, either. A distributor with too few reports still shows no stock of its own, even if all of its goods are in transit.
 - Weekly sales are the rate over the recent period's reported days, less those spent waiting for goods. They're worked out for each item at each distributor, and then added up.

@@ -9,16 +9,7 @@ pub data Days { expected: Size, reported: Size } where reported <= expected
 pub fn Days.missing(self) -> Size { @expected - @reported }
 
 // One month of one item, or of all items. `sold` only covers the days that were reported.
-pub data Entry {
-  days: Days,
-  shipped: Size,
-  arrived: Size,
-  sold: Size,
-
-  // The parts of the last two that came after the month's last missing day, if it has one.
-  arrived_after_gap: Size = 0,
-  sold_after_gap: Size = 0,
-}
+pub data Entry { days: Days, shipped: Size, arrived: Size, sold: Size }
 
 pub data Month {
   month: YearMonth,
@@ -26,8 +17,6 @@ pub data Month {
   shipped: ItemUnits = Map(),
   arrived: ItemUnits = Map(),
   sold: ItemUnits = Map(),
-  arrived_after_gap: ItemUnits = Map(),
-  sold_after_gap: ItemUnits = Map(),
 }
 
 pub fn Month.of_item(self, item: Str) -> Entry {
@@ -36,8 +25,6 @@ pub fn Month.of_item(self, item: Str) -> Entry {
     shipped: units_of(@shipped, item),
     arrived: units_of(@arrived, item),
     sold: units_of(@sold, item),
-    arrived_after_gap: units_of(@arrived_after_gap, item),
-    sold_after_gap: units_of(@sold_after_gap, item),
   }
 }
 
@@ -47,14 +34,41 @@ pub fn Month.of_all_items(self) -> Entry {
     shipped: @shipped.values().sum(),
     arrived: @arrived.values().sum(),
     sold: @sold.values().sum(),
-    arrived_after_gap: @arrived_after_gap.values().sum(),
-    sold_after_gap: @sold_after_gap.values().sum(),
   }
 }
 
 spec fn Month.names(self, item: Str) -> Bool {
   @shipped.has(item) or @arrived.has(item) or @sold.has(item)
 }
+
+// A run of missing days within one month, which is given by its position in the history's months.
+pub data Gap { month: Size, days: Size } where days >= 1
+
+// A gap, or else one report's days. It lasts until the next span begins, or the history ends.
+pub data Span { first_day: Date, gap: Gap? }
+
+// The spans of `trading` from its first `missing` day on, in order.
+pub fn spans(trading: Period, reports: [Period], missing: [Period]) -> List<Span> {
+  start = missing.first()?.first_day else return []
+  gaps = missing.flat_map(run => run.months().map(month => Span {
+    first_day: max(run.first_day, month.first_day()),
+    gap: Gap {
+      month: trading.first_day.year_month().months_until(month),
+      days: run.days_in(month),
+    },
+  }))
+
+  later = reports.filter(report => report.first_day > start)
+  (gaps + later.map(report => Span { first_day: report.first_day, gap: none })).sorted_by(
+    span => span.first_day
+  )
+}
+
+// Units of an item that arrived in the span at this position. They're negative if they were sold.
+pub data Movement { span: Size, units: Int }
+
+// An item's supply up to a span's last day, less its reported sales until then.
+pub data Balance { gap: Gap?, left: Int }
 
 // It runs up to the month that was asked about.
 pub data History {
@@ -66,6 +80,25 @@ pub data History {
   arrived_since_reports: ItemUnits,  // After the last day that's reported. `months` has these too.
   waiting_days: Map<Text, Size>,     // By item, the recent reported days spent waiting for goods.
   next_arrivals: Map<Text, Date>,    // By item, when the first of its units in transit arrive.
+
+  spans: List<Span>,
+  movements: Map<Text, List<Movement>>,  // By item, in each span but the first.
+}
+
+// An item's balance at the end of each span, worked back from what's left at the history's end.
+pub fn History.balances(self, item: Str, left_at_end: Int) -> List<Balance> {
+  var moved = List.filled(@spans.size, 0)
+  if @movements.get(item) is some(movements) {
+    for each in movements { moved[each.span] += each.units }
+  }
+
+  var balances = List<Balance>(), left = left_at_end - moved.sum()
+  for at, span in @spans {
+    left += moved[at]
+    balances.push(Balance { gap: span.gap, left })
+  }
+
+  balances
 }
 
 // The items that its records name, if only on a line of 0 units.

@@ -6,7 +6,7 @@ import server/db { Tx }
 import ./access { Manager }
 import ./distributors { Distributor }
 import ./gift_sets { ItemUnits, units_of }
-import ./history { History, Month }
+import ./history { History, Month, Movement, Span }
 import ./periods { Period }
 import ./products
 import ./shipments
@@ -47,7 +47,8 @@ pub fn history_of(
   trading = trading_days(distributor, through)
   reports = reports_of(manager, edit tx, distributor.code, trading)
   missing = trading.gaps(reports)
-  months = months_of(manager, edit tx, distributor.code, trading, reports, missing)
+  months = months_of(manager, edit tx, distributor.code, trading, reports)
+  spans = history.spans(trading, reports, missing)
   opening = opening_stock(manager, edit tx, distributor.code)
   due = next_arrivals(manager, edit tx, distributor.code, through)
   is_trading = trading.last_day == through.last_day()
@@ -77,6 +78,12 @@ pub fn history_of(
         arrived_in(manager, edit tx, distributor.code, gap)
       else => ItemUnits()
     },
+    movements: if is_trading {
+      movements_of(manager, edit tx, distributor.code, through, spans)
+    } else {
+      Map()
+    },
+    spans,
   }
 }
 
@@ -89,7 +96,7 @@ pub fn all_months(
 ) -> List<Month> {
   trading = trading_days(distributor, through)
   reports = reports_of(manager, edit tx, distributor.code, trading)
-  months_of(manager, edit tx, distributor.code, trading, reports, trading.gaps(reports))
+  months_of(manager, edit tx, distributor.code, trading, reports)
 }
 
 fn months_of(
@@ -98,7 +105,6 @@ fn months_of(
   distributor: Str,
   trading: Period,
   reports: [Period],
-  missing: [Period],
 ) -> List<Month> {
   claim if succeeds {
     history.counts_reported_days(result, reports, trading.last_day.year_month())
@@ -107,9 +113,9 @@ fn months_of(
   claim if succeeds { history.counts_owed_days(result, trading) }
 
   var months = history.empty_months(trading, reports)
-  (through, gap_ends) = (trading.last_day.year_month(), periods.last_days_by_month(missing))
-  add_shipments(manager, edit tx, distributor, through, gap_ends, edit months)
-  add_sales(manager, edit tx, distributor, through, gap_ends, edit months)
+  through = trading.last_day.year_month()
+  add_shipments(manager, edit tx, distributor, through, edit months)
+  add_sales(manager, edit tx, distributor, through, edit months)
   months
 }
 
@@ -159,21 +165,13 @@ spec fn keeps_days(months: [Month], before: [Month]) -> Bool {
   }
 }
 
-data Shipped is Row {
-  shipped_in: YearMonth,
-  arrives_in: YearMonth,
-  item: Text,
-  units: Int,
-  after_gap: Int?,
-}
+data Shipped is Row { shipped_in: YearMonth, arrives_in: YearMonth, item: Text, units: Int }
 
-// `gap_ends` has the last missing day of each month that has any.
 fn add_shipments(
   manager: Manager,
   edit tx: Tx,
   distributor: Str,
   through: YearMonth,
-  gap_ends: [Date],
   edit months: List<Month>,
 ) {
   claim keeps_days(months, old months)
@@ -181,14 +179,12 @@ fn add_shipments(
   // Naming a month is slow, so it's done for each total, and not for each line.
   rows = tx.all<Shipped>("""
     select to_char(shipped_in, 'YYYY-MM') as shipped_in, to_char(arrives_in, 'YYYY-MM') as arrives_in,
-      item, sum(units)::bigint as units,
-      (sum(units) filter (where arrival > gap_end))::bigint as after_gap
+      item, sum(units)::bigint as units
     from (
       select *, date_trunc('month', shipped_on::timestamp) as shipped_in,
         date_trunc('month', arrival::timestamp) as arrives_in
       from {shipments.with_arrivals(manager)} heading
     ) dated join {access.shipment_lines(manager)} on shipment_line.shipment = reference
-      left join unnest({gap_ends}::date[]) gap_end on date_trunc('month', gap_end::timestamp) = arrives_in
     where distributor = {distributor} and shipped_on <= {through.last_day()}
     group by dated.shipped_in, dated.arrives_in, item
     """)
@@ -196,13 +192,11 @@ fn add_shipments(
     months[position_of(row.shipped_in, months)].shipped.get_or_insert(row.item, 0) += row.units
     if row.arrives_in > through { continue }
 
-    edit month = months[position_of(row.arrives_in, months)]
-    month.arrived.get_or_insert(row.item, 0) += row.units
-    if row.after_gap is some(units) { month.arrived_after_gap.get_or_insert(row.item, 0) += units }
+    months[position_of(row.arrives_in, months)].arrived.get_or_insert(row.item, 0) += row.units
   }
 }
 
-data Sold is Row { month: YearMonth, product: Text, units: Size, after_gap: Size? }
+data Sold is Row { month: YearMonth, product: Text, units: Size }
 
 // Gift sets were spread before they're unpacked here, so a set's items all fall in the same month.
 fn add_sales(
@@ -210,16 +204,13 @@ fn add_sales(
   edit tx: Tx,
   distributor: Str,
   through: YearMonth,
-  gap_ends: [Date],
   edit months: List<Month>,
 ) {
   claim keeps_days(months, old months)
 
   rows = tx.all<Sold>("""
-    select month, product, sum(units)::bigint as units,
-      (sum(units) filter (where first_day > gap_end))::bigint as after_gap
+    select month, product, sum(units)::bigint as units
     from {access.sales(manager)}
-      left join unnest({gap_ends}::date[]) gap_end on to_char(gap_end, 'YYYY-MM') = month
     where distributor = {distributor} and month <= {through} group by month, product
     """)
   codes = Set.of(rows.map(row => row.product)).keys()
@@ -227,10 +218,86 @@ fn add_sales(
   for row in rows {
     edit month = months[position_of(row.month, months)]
     gift_sets.unpack(edit month.sold, contents[row.product], row.units)
-    if row.after_gap is some(units) {
-      gift_sets.unpack(edit month.sold_after_gap, contents[row.product], units)
+  }
+}
+
+// ## Arrivals and sales since the first gap
+
+// Years of daily reports have too many lines to read in one statement.
+const spans_at_once = 100
+
+// An item's or a product's units, and beside each, the position of the span that it falls in.
+data Moved is Row { code: Text, spans: List<Size>, units: List<Int> }
+
+fn Moved.times(self, factor: Int) -> List<Movement> {
+  List.filled_by(@spans.size, at => Movement { span: @spans[at], units: factor * @units[at] })
+}
+
+// By item, what arrived and was reported sold after the first of `spans`, up to the end of
+// `through`.
+fn movements_of(
+  manager: Manager,
+  edit tx: Tx,
+  distributor: Str,
+  through: YearMonth,
+  spans: [Span],
+) -> Map<Text, List<Movement>> {
+  starts = spans.map(span => span.first_day)
+  var movements = Map<Text, List<Movement>>()
+  for at in 1..spans.size by spans_at_once {
+    last_day = starts.get(at + spans_at_once)?.plus_days(-1) else through.last_day()
+    days = Period { first_day: starts[at], last_day }
+    for row in arrivals_by_span(manager, edit tx, distributor, days, starts) {
+      movements.get_or_insert(row.code, []).append(row.times(1))
+    }
+
+    sales = sales_by_span(manager, edit tx, distributor, days, starts)
+    contents = products.contents_of(manager, edit tx, distributor, sales.map(row => row.code))
+    for row in sales {
+      for content in contents[row.code] {
+        movements.get_or_insert(content.item, []).append(row.times(-content.quantity))
+      }
     }
   }
+
+  movements
+}
+
+// `starts` has the first day of every span.
+fn arrivals_by_span(
+  manager: Manager,
+  edit tx: Tx,
+  distributor: Str,
+  days: Period,
+  starts: [Date],
+) -> List<Moved> {
+  tx.all<Moved>("""
+    select item as code, array_agg(span) as spans, array_agg(units) as units
+    from (
+      select item, width_bucket(arrival, {starts}::date[]) - 1 as span, sum(units)::bigint as units
+      from {shipments.with_arrivals(manager)} heading join {access.shipment_lines(manager)} on shipment_line.shipment = reference
+      where distributor = {distributor} and arrival between {days.first_day} and {days.last_day}
+      group by item, span
+    ) totals
+    group by item
+    """)
+}
+
+// The sales of the reports that begin on `days`, without any that were spread to a later month.
+fn sales_by_span(
+  manager: Manager,
+  edit tx: Tx,
+  distributor: Str,
+  days: Period,
+  starts: [Date],
+) -> List<Moved> {
+  tx.all<Moved>("""
+    select product as code, array_agg(width_bucket(first_day, {starts}::date[]) - 1) as spans, array_agg(units) as units
+    from {access.sales(manager)}
+    where distributor = {distributor} and first_day between {days.first_day} and {days.last_day}
+      and month <= {days.last_day.year_month()} and units > 0
+    group by product
+    """)
 }
 
 // ## Days spent waiting for goods

@@ -179,14 +179,15 @@ fn Distributor.has_known_stock(self, through: YearMonth) -> Bool {
   2 * missing <= owed.size and @reported_in(period(through, 0)) > 0
 }
 
-// What its missing days would have sold, if stock had lasted.
-fn demand(months: [Month], of: Month) -> Int {
+// What a gap in a month would have sold, if stock had lasted.
+fn demand(months: [Month], of: Month, gap: [Date]) -> Int {
   missing = of.owed_days - of.reported_days
-  if missing == 0 { return 0 }
   for distance in 0..months.size {
     near = months.filter(each => each.month.months_until(of.month).abs() <= distance)
     days = near.sum(each => each.reported_days)
-    if days >= missing { return 10_000 * near.sum(each => each.sold) * missing / days }
+    if days >= missing {
+      return 10_000 * near.sum(each => each.sold) * gap.size / days
+    }
   }
 
   0
@@ -234,11 +235,17 @@ fn Records.estimates(
 ) -> Map<YearMonth, Int> {
   var estimates = Map<YearMonth, Int>()
   for each in months {
-    missing = days_of(each.month).filter(day => at.trades_on(day) and not at.has_reported(day))
-    held = @held(at, item, missing.last() else continue)
-    left = max(10_000 * held - estimates.values().sum(), 0)
-    runs_out = not is_oversold and held >= 0 and left < demand(months, each)
-    estimates[each.month] = if runs_out { left } else { demand(months, each) }
+    for gap in days_of(each.month)
+        .split_where(day => not at.trades_on(day) or at.has_reported(day)) {
+      held = @held(at, item, gap.last() else continue)
+      left = max(10_000 * held - estimates.values().sum(), 0)
+      runs_out = not is_oversold and held >= 0 and left < demand(months, each, gap)
+      estimates.get_or_insert(each.month, 0) += if runs_out {
+        left
+      } else {
+        demand(months, each, gap)
+      }
+    }
   }
 
   estimates

@@ -91,16 +91,6 @@ pub fn Period.gaps(self, covered: [Period]) -> List<Period> {
   gaps
 }
 
-// For each month that has a day of `periods`, the last such day. They're in order.
-pub fn last_days_by_month(periods: [Period]) -> List<Date> {
-  var last_days = Map<YearMonth, Date>()
-  for period in periods {
-    for month in period.months() { last_days[month] = min(period.last_day, month.last_day()) }
-  }
-
-  last_days.values()
-}
-
 fn numbered(first: DayNumber, last: DayNumber) -> Period {
   Period { first_day: Date.from_day_number(first), last_day: Date.from_day_number(last) }
 }

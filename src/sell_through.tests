@@ -479,10 +479,10 @@ test "a launch isn't estimated to have sold before it was shipped, even in the s
   })
 }
 
-test "goods that are shipped on a month's last missing day are there to sell" {
+test "goods that are shipped on a gap's last day are there to sell, but not in an earlier gap" {
   reports = [("01-01", "11-30", 0), ("12-03", "12-09", 0), ("12-17", "12-31", 2200)]
   with_year([("12-16", 6000)], reports, ann => {
-    expect december(ann, "summary", "estimated_sold stock") == "900 2900"
+    expect december(ann, "summary", "estimated_sold stock") == "700 3100"
   })
 }
 

@@ -1,7 +1,7 @@
 // Works out how much stock a distributor holds, and how fast it's selling.
 import time { Date }
 import ./estimates { Amount }
-import ./history { Entry }
+import ./history { Balance, Entry }
 
 // The recent period is the last of these months, and the earlier period is as many before those.
 pub const period_months = 3
@@ -70,12 +70,14 @@ spec fn is_only_in_transit(position: Position) -> Bool {
 }
 
 // The position of one item at one distributor, from all of its months. `arrived_since_reports` is
-// the part of their arrivals that came after the last reported day, and `waiting_days` is how many
-// of the recent reported days it spent waiting for goods. `next_arrival` is only passed on.
+// the part of their arrivals that came after the last reported day, and `balances` run from its
+// first gap on. `waiting_days` is how many of the recent reported days it spent waiting for goods.
+// `next_arrival` is only passed on.
 pub fn position(
   opening_stock: Size,
   months: [Entry],
   arrived_since_reports: Size,
+  balances: [Balance] = [],
   waiting_days: Size = 0,
   next_arrival: Date? = none,
 ) -> Position {
@@ -105,14 +107,15 @@ pub fn position(
         or (arrived_since_reports >= 1
           and result.supplied - arrived_since_reports
             <= result.reported_sold
-              + estimates.by_month(opening_stock, months, result.oversold > 0)
+              + estimates.by_span(months, balances, result.supplied - result.reported_sold)
                 .sum().units
                 .ceil_div(10_000)
           and months.last_items(3).all(month => month.sold == 0)))
   }
 
   claim if result.estimate is some(estimate) and not is_only_in_transit(result) {
-    estimate.unreported_sold == estimates.by_month(opening_stock, months, result.oversold > 0).sum()
+    estimate.unreported_sold
+      == estimates.by_span(months, balances, result.supplied - result.reported_sold).sum()
   }
 
   // Goods are never shown as lying unsold unless some of that stock was there for a report to see.
@@ -140,14 +143,18 @@ pub fn position(
   }
 
   // Missing days never sell goods that weren't there, such as those of a later shipment.
-  claim if result.estimate is some(estimate) and result.oversold == 0 {
-    estimates.fits_supply(estimate.unreported_sold, opening_stock, months)
+  claim if result.estimate is some(estimate)
+      and estimate.unreported_sold > 0
+      and not estimates.has_unrecorded_supply(balances, result.supplied - result.reported_sold) {
+    balances.any(
+      each => each.gap is not none and estimate.unreported_sold.units <= 10_000 * each.left
+    )
   }
 
   // With goods there, they don't count as zero, if the item sold in every month that has a report.
   claim if result.estimate is some(estimate)
       and not is_only_in_transit(result)
-      and estimates.had_goods_in_gap(opening_stock, months, result.oversold > 0)
+      and estimates.had_goods_in_gap(balances, result.supplied - result.reported_sold)
       and months.all(month => month.days.reported == 0 or month.sold > 0) {
     estimate.unreported_sold > 0
   }
@@ -170,7 +177,7 @@ pub fn position(
     }
   }
 
-  figures = estimate(opening_stock, supplied - reported_sold, months, waiting_days)
+  figures = estimate(supplied - reported_sold, months, balances, waiting_days)
 
   // Reports from when there was none to sell say nothing of how a new shipment is selling.
   was_out_of_stock = figures is some(known)
@@ -205,9 +212,9 @@ pub fn can_estimate(months: [Entry]) -> Bool {
 }
 
 fn estimate(
-  opening_stock: Size,
   unsold_by_reports: Int,
   months: [Entry],
+  balances: [Balance],
   waiting_days: Size,
 ) -> Estimate? {
   claim if result is some(known) { known.stock.units <= 10_000 * max(unsold_by_reports, 0) }
@@ -217,7 +224,7 @@ fn estimate(
   if not can_estimate(months) { return none }
   weekly_sales = try weekly_rate(recent(months), waiting_days)
 
-  unreported = estimates.by_month(opening_stock, months, is_oversold: unsold_by_reports < 0)
+  unreported = estimates.by_month(months, balances, unsold_by_reports)
   spec start = max(months.size - 6, 0)
   prove months[..start].any(month => month.days.reported < month.days.expected)
     or unreported[..start].sum() == 0

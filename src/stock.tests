@@ -24,37 +24,42 @@ test "stock is what was supplied, less what was sold" {
   }
 }
 
+// The position of an item whose missing days are each month's last.
+fn with_gaps(opening_stock: Size, months: [Entry], arrived_since_reports: Size) -> Position {
+  position(opening_stock, months, arrived_since_reports, entries.balances(opening_stock, months))
+}
+
 test "stock is unknown when most days are missing, or all of the recent ones" {
-  expect position(0, [silent(), full(30)], 0).estimate is not none
-  expect position(0, [silent(), partly(29, 30)], 0).estimate is none
-  expect position(0, [full(1), full(1), full(1), silent(), silent(), silent()], 0).estimate is none
+  expect with_gaps(0, [silent(), full(30)], 0).estimate is not none
+  expect with_gaps(0, [silent(), partly(29, 30)], 0).estimate is none
+  expect with_gaps(0, [full(1), full(1), full(1), silent(), silent(), silent()], 0).estimate is none
 }
 
 test "goods that follow the last report are unknown, unless the item was in stock or selling" {
   sold_out = [full(100), full(0), full(0), partly(20, 0, shipped: 50)]
-  expect position(100, sold_out, arrived_since_reports: 50).estimate is none
-  expect position(100, sold_out, arrived_since_reports: 49).estimate?.stock == 50
-  expect position(101, sold_out, arrived_since_reports: 50).estimate?.stock == 51
-  expect position(100, sold_out[..1] + sold_out[2..], arrived_since_reports: 50).estimate
+  expect with_gaps(100, sold_out, arrived_since_reports: 50).estimate is none
+  expect with_gaps(100, sold_out, arrived_since_reports: 49).estimate?.stock == 50
+  expect with_gaps(101, sold_out, arrived_since_reports: 50).estimate?.stock == 51
+  expect with_gaps(100, sold_out[..1] + sold_out[2..], arrived_since_reports: 50).estimate
     is not none
 
-  oversold = position(10, sold_out, arrived_since_reports: 50)
+  oversold = with_gaps(10, sold_out, arrived_since_reports: 50)
   expect oversold.estimate is none and oversold.oversold == 40
 }
 
 test "an item that's only in transit is known without reports, until a unit is supplied or sold" {
   at_sea = Entry { ..silent(), shipped: 60 }
-  expect position(0, [silent(), at_sea], 0).estimate?.stock == 0
-  expect position(0, [silent(), at_sea], 0).estimate?.recent.shipped == 60
-  expect position(1, [silent(), at_sea], 0).estimate is none
-  expect position(0, [silent(shipped: 1), at_sea], 0).estimate is none
-  expect position(0, [partly(1, sold: 1), at_sea], 0).estimate is none
+  expect with_gaps(0, [silent(), at_sea], 0).estimate?.stock == 0
+  expect with_gaps(0, [silent(), at_sea], 0).estimate?.recent.shipped == 60
+  expect with_gaps(1, [silent(), at_sea], 0).estimate is none
+  expect with_gaps(0, [silent(shipped: 1), at_sea], 0).estimate is none
+  expect with_gaps(0, [partly(1, sold: 1), at_sea], 0).estimate is none
 }
 
 test "an oversold item doesn't hide another's stock" {
   both = total([position(10, [full(30)], 0), position(100, [full(30)], 0)])
   expect both.oversold == 20 and both.estimate?.stock == 70 and both.estimate?.weekly_sales == 14
-  expect total([position(10, [full(30)], 0), position(10, [silent()], 0)]).estimate is none
+  expect total([position(10, [full(30)], 0), with_gaps(10, [silent()], 0)]).estimate is none
 }
 
 type ReportedDays = Int where 0 <= it <= 30
@@ -64,7 +69,7 @@ test "at a steady rate of sale, losing reports doesn't change the stock or the r
   opening_stock: u32,
   reported: List<ReportedDays>,
 ) {
-  patchy = position(opening_stock, reported.map(days => partly(days, Int(daily) * days)), 0)
+  patchy = with_gaps(opening_stock, reported.map(days => partly(days, Int(daily) * days)), 0)
   whole = position(opening_stock, reported.map(_ => full(Int(daily) * 30)), 0)
   if patchy.estimate is some(estimate) {
     expect whole.estimate?.stock == estimate.stock
@@ -84,9 +89,9 @@ test "goods that follow the last report are unknown just when an idle item showe
 ) {
   idle =
     past.map(((days, sold)) => partly(days, if days == 0 { 0 } else { sold })) + [full(0), full(0)]
-  before = position(opening_stock, idle + [partly(20, 0)], 0).estimate else return
+  before = with_gaps(opening_stock, idle + [partly(20, 0)], 0).estimate else return
   shipped = 1 + Int(extra_units)
-  after = position(opening_stock, idle + [partly(20, 0, shipped)], arrived_since_reports: shipped)
+  after = with_gaps(opening_stock, idle + [partly(20, 0, shipped)], arrived_since_reports: shipped)
   expect (after.estimate is none) == (before.whole_stock() == 0)
 }
 

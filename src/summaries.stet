@@ -140,7 +140,8 @@ fn position_of(history: History, item: Str) -> Position {
   waiting_days = history.waiting_days.get(item) else 0
   next_arrival = history.next_arrivals.get(item)
   opening_stock = units_of(history.opening_stock, item)
-  stock.position(opening_stock, months, arrived_since_reports, waiting_days, next_arrival)
+  balances = history.balances(item, opening_stock + months.sum(month => month.arrived - month.sold))
+  stock.position(opening_stock, months, arrived_since_reports, balances, waiting_days, next_arrival)
 }
 
 fn can_estimate(months: [Month]) -> Bool {
