@@ -506,6 +506,62 @@ test "a gap while sold out sells nothing, though a later day of its month is mis
   })
 }
 
+// February's report is missing, and these are March's.
+fn around_march(march: [(Str, Str, Int)]) -> List<(Str, Str, Int)> {
+  [("01-01", "01-31", 930), ("04-01", "12-31", 8250)] + march
+}
+
+test "a gap doesn't sell what a later report sold, unless that report oversold" {
+  (sold, figures) = each(
+    (930, `140 1600 7.6 "balanced"`),
+    (1070, `0 1600 7.6 "balanced"`),
+    (1071, `904 695 3.3 "running_short"`),
+  )
+  with_year([("01-01", 2000), ("04-01", 9850)], around_march([("03-01", "03-31", sold)]), ann => {
+    expect december(ann, "summary", estimated) == figures
+  })
+}
+
+test "a later report limits a gap even if it ends in the middle of a month" {
+  reports = around_march([("03-01", "03-14", 900), ("03-15", "03-31", 30)])
+  with_year([("01-01", 2000), ("03-15", 9850)], reports, ann => {
+    expect december(ann, "summary", estimated) == `170 1570 7.5 "balanced"`
+  })
+}
+
+test "after a report that oversold, one with no sales limits a gap, but another gap doesn't" {
+  shipments = [("01-01", 2000), ("03-31", 6), ("04-01", 9850)]
+  with_year(shipments, around_march([("03-01", "03-30", 1071)]), ann => {
+    expect december(ann, "summary", "estimated_sold") == "919"
+    expect report(ann, "hanoi", "2026-03-31", "2026-03-31", []) == 204
+    expect december(ann, "summary", "estimated_sold") == "5"
+  })
+}
+
+test "a report that runs past the month only limits a gap by what it leaves at the month's end" {
+  // 930 of its sales fall in March.
+  with_year([("01-01", 2000)], [("01-01", "01-31", 930), ("03-01", "04-04", 1050)], ann => {
+    expect in_month(ann, "2026-03", "summary", "estimated_sold stock") == "140 0"
+    expect in_month(ann, "2026-04", "summary", "estimated_sold stock") == "20 0"
+  })
+}
+
+test "a report limits a gap however many others lie between them" {
+  // The shelf is lowest on this day after the gap, which is around the end of a statement's rows.
+  lowest = each(99, 100, 101)
+  with_year([("01-01", 10 * lowest + 3)], [], ann => {
+    for at, day in dates.date("2026-01-02").through(dates.date("2026-04-30")) {
+      if at == lowest {
+        expect ship(ann, "A", "hanoi", "{day}", [("SERUM", 5000)]) == 204
+      }
+
+      expect report(ann, "hanoi", "{day}", "{day}", [("S1", 10)]) == 204
+    }
+
+    expect in_month(ann, "2026-04", "summary", "estimated_sold") == "3"
+  })
+}
+
 test "a gap still counts as sales where the records of supply fall short" {
   // More had been reported sold than supplied by April, which is missing.
   shipments = [("01-01", 2699), ("05-01", 9000)]
