@@ -43,7 +43,18 @@ pub fn by_month(months: [Entry], balances: [Balance], left_at_end: Int) -> List<
 // Returns one item's unreported sales in each span, which stop when its shelf is empty. If more has
 // been reported sold than supplied, by then or in all, the records can't say when that is.
 pub fn by_span(months: [Entry], balances: [Balance], left_at_end: Int) -> List<Amount> {
+  // No sale is reported in a gap.
+  require every at in 1..balances.size {
+    balances[at].gap is none or balances[at].left >= balances[at - 1].left
+  }
+
   claim result.size == balances.size
+
+  // Unless the item has been oversold, its reported and estimated sales never pass its supply.
+  claim if left_at_end >= 0 and balances.all(each => each.left >= 0) {
+    result.sum().units <= 10_000 * left_at_end
+      and every at in 0..balances.size { fits_supply(result, balances, at) }
+  }
 
   // A gap only sells goods that were there by its own last day.
   claim has_unrecorded_supply(balances, left_at_end)

@@ -344,6 +344,24 @@ test "only the gaps that end with goods on the shelf sell any" {
   }
 }
 
+test "reported and estimated sales together never pass what had arrived" {
+  set_time_limit(2m)
+  for seed in 0..40 {
+    var rng = random.new(seed)
+    with_catalog(ann => {
+      (shelf, _) = run_empty(ann, edit rng)
+      reply = ann.get("/markets/VN/sell-through")
+      if reply.json_at("summary.stock") == "null" { return }
+
+      // What the later missing days can't have sold was estimated by each day.
+      for at, each in shelf.days {
+        later = 10 * shelf.days[at + 1..].count(other => other.sold is none)
+        expect reply.int_at("summary.estimated_sold") - later <= shelf.through(each.day).held()
+      }
+    })
+  }
+}
+
 // ## Waiting for goods
 // Shoppers buy 10 serums on every day that there are any, so the true pace is 70 a week. A report
 // ends with its month, or on the day that the shelf empties, so it can show when that was.
