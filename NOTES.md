@@ -21,6 +21,7 @@ None.
 15. Signing a distributor that has no goods or sales yet, and has reported all of its days, never takes away or changes its market's flag.
 16. Where all of a market's distributors had begun by the recent period's first day, every answer is what measuring them against the whole period gives.
 17. Rounding adds less than one unit to a summary's estimate, however many items and gaps it has.
+18. Unless an item has been oversold, its reported and estimated sales together never pass what had arrived, at the end of any gap or report.
 
 ## Other rules
 ### Settled by the owner
@@ -42,7 +43,9 @@ None.
 - Gift sets are spread across months before they're unpacked, so a set's items fall in one month.
 - A report is complete for its days: a product that it leaves out sold nothing, and `"lines": []` says that nothing was sold at all.
 - A *gap* is a run of missing days, split at each month's end. Each is estimated for each item, at the daily rate of the nearest months whose reports cover at least as many days as its month misses in all, rounded down to four decimal places. An item that sold nothing in those months gets an estimate of 0, unless it was out of stock and more has arrived since the last report, as README.md describes.
-- That estimate stops at what was left on the gap's last day: the supply until then, less the reported sales and earlier estimates. So a gap before a launch, or while an item was sold out, sells nothing. There's no such limit if more had been reported sold than supplied, by that day or by the end of the month asked about, since some supply is then unrecorded.
+- Gaps are taken in order. Each one's estimate stops at the least that's left on any of these days, less the earlier estimates, and is never below 0: its own last day, the last day of each later report that ends by the end of the month asked about, and that month's end. What's left is the supply until then, less the reported sales. So a gap before a launch, or while an item was sold out, sells nothing.
+- A later report that leaves less than 0 sets no such limit. There's none at all if less than 0 is left on the gap's last day, or at the end of the month asked about, since some supply is then unrecorded.
+- A report that runs past the month asked about only counts up to that month's end, in those limits and in rule 18.
 - A distributor's stock is unknown if over half of all its days are missing, or all of the recent ones are. If any goods have been supplied or reported sold there, its market's stock is then unknown too, and there's no flag. A market's stock is also unknown if every one of its distributors' stocks is.
 - Goods in transit don't make a stock known, either. A distributor with too few reports still shows no stock of its own, even if all of its goods are in transit.
 - Weekly sales are the rate over the recent period's reported days, less those spent waiting for goods. They're worked out for each item at each distributor, and then added up.

@@ -15,9 +15,23 @@ pub spec fn has_unrecorded_supply(balances: [Balance], left_at_end: Int) -> Bool
   left_at_end < 0 or any each in balances { each.gap is not none and each.left < 0 }
 }
 
-// Whether there's a gap for which the records don't show an empty shelf.
+// Whether estimates of this many ten-thousandths, up to the gap at `at`, are within its limit.
+spec fn is_within_limit(units: Int, balances: [Balance], at: Int, left_at_end: Int) -> Bool {
+  left = balances.get(at)?.left else return false
+  left < 0
+    or left_at_end < 0
+    or (units <= 10_000 * min(left, left_at_end) and every later in at + 1..balances.size {
+      if balances[later].gap is none and balances[later].left >= 0 {
+        units <= 10_000 * balances[later].left
+      }
+    })
+}
+
+// Whether the records leave some gap anything to sell.
 pub spec fn had_goods_in_gap(balances: [Balance], left_at_end: Int) -> Bool {
-  any each in balances { each.gap is not none and (left_at_end < 0 or each.left != 0) }
+  any at, each in balances {
+    each.gap is not none and is_within_limit(1, balances, at, left_at_end)
+  }
 }
 
 // Whether the estimates up to the end of a span fit in what its reported sales leave.
@@ -40,8 +54,7 @@ pub fn by_month(months: [Entry], balances: [Balance], left_at_end: Int) -> List<
   totals
 }
 
-// Returns one item's unreported sales in each span, which stop when its shelf is empty. If more has
-// been reported sold than supplied, by then or in all, the records can't say when that is.
+// Returns one item's unreported sales in each span. They stop at the goods that no report needs.
 pub fn by_span(months: [Entry], balances: [Balance], left_at_end: Int) -> List<Amount> {
   // No sale is reported in a gap.
   require every at in 1..balances.size {
@@ -65,17 +78,27 @@ pub fn by_span(months: [Entry], balances: [Balance], left_at_end: Int) -> List<A
   }
 
   var amounts = List<Amount>(), estimated: Amount = 0
-  for balance in balances {
-    var amount = if balance.gap is some(gap) { demand(months, gap) } else { Amount(0) }
-    if left_at_end >= 0 and balance.left >= 0 {
-      amount = min(amount, max(Amount(balance.left) - estimated, 0))
-    }
-
+  for at, limit in limits(balances, left_at_end) {
+    var amount = if balances[at].gap is some(gap) { demand(months, gap) } else { Amount(0) }
+    if limit is some(units) { amount = min(amount, max(Amount(units) - estimated, 0)) }
     amounts.push(amount)
     estimated += amount
   }
 
   amounts
+}
+
+// Returns the most that the estimates may come to by the end of each span. If more has been
+// reported sold than supplied, by then or in all, the records can't say.
+fn limits(balances: [Balance], left_at_end: Int) -> List<Int?> {
+  var most = List<Int?>.filled(balances.size, none), least_later = left_at_end
+  for at, balance in reverse balances {
+    if left_at_end < 0 or balance.left < 0 { continue }
+    most[at] = min(balance.left, least_later)
+    if balance.gap is none { least_later = min(balance.left, least_later) }
+  }
+
+  most
 }
 
 // Returns what a gap would have sold at its month's pace, if stock lasted.

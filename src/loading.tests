@@ -272,8 +272,10 @@ test "goods count as unsold once a report could have seen them, and no sooner" {
 // Here shoppers buy 10 serums a day for as long as there are any, so the model knows what the lost
 // reports would have said.
 
-// Sends half a year of it, and returns the records and what's really left.
-fn run_empty(client: TestClient, edit rng: random.Rng) -> (Shelf, Int) {
+// Sends half a year of it, and returns the records, what's really left, and the last day of each
+// report, lost or not.
+fn run_empty(client: TestClient, edit rng: random.Rng) -> (Shelf, Int, Set<Date>) {
+  var ends = Set<Date>()
   var days = List<ShelfDay>(), left = 0, first_day = date("2026-09-01")
   while first_day < date("2027-03-01") {
     last_day = min(days_after(first_day, [2, 6, 6, 29][rng.below(4)]), date("2027-02-28"))
@@ -295,10 +297,11 @@ fn run_empty(client: TestClient, edit rng: random.Rng) -> (Shelf, Int) {
       expect report(client, "hanoi", "{first_day}", "{last_day}", [("S1", total)]) == 204
     }
 
+    ends.add(last_day)
     first_day = days_after(last_day, 1)
   }
 
-  (Shelf { distributor: "hanoi", item: "SERUM", opening_stock: 0, days }, left)
+  (Shelf { distributor: "hanoi", item: "SERUM", opening_stock: 0, days }, left, ends)
 }
 
 test "missing days never sell more than was there, so those with an empty shelf cost no stock" {
@@ -307,7 +310,7 @@ test "missing days never sell more than was there, so those with an empty shelf 
   for seed in 0..40 {
     var rng = random.new(seed)
     with_catalog(ann => {
-      (shelf, left) = run_empty(ann, edit rng)
+      (shelf, left, _) = run_empty(ann, edit rng)
       reply = ann.get("/markets/VN/sell-through")
       missing = shelf.days.filter(each => each.sold is none)
       most = missing.map(each => shelf.through(each.day).held()).max() else return
@@ -334,7 +337,7 @@ test "only the gaps that end with goods on the shelf sell any" {
   for seed in 0..80 {
     var rng = random.new(seed)
     with_catalog(ann => {
-      (shelf, _) = run_empty(ann, edit rng)
+      (shelf, _, _) = run_empty(ann, edit rng)
       reply = ann.get("/markets/VN/sell-through")
       if reply.json_at("summary.stock") == "null" { return }
 
@@ -349,12 +352,13 @@ test "reported and estimated sales together never pass what had arrived" {
   for seed in 0..40 {
     var rng = random.new(seed)
     with_catalog(ann => {
-      (shelf, _) = run_empty(ann, edit rng)
+      (shelf, _, ends) = run_empty(ann, edit rng)
       reply = ann.get("/markets/VN/sell-through")
       if reply.json_at("summary.stock") == "null" { return }
 
-      // What the later missing days can't have sold was estimated by each day.
+      // What the later missing days can't have sold was estimated by the end of each gap or report.
       for at, each in shelf.days {
+        if not ends.has(each.day) { continue }
         later = 10 * shelf.days[at + 1..].count(other => other.sold is none)
         expect reply.int_at("summary.estimated_sold") - later <= shelf.through(each.day).held()
       }

@@ -225,26 +225,29 @@ fn Records.selling_days(self, at: Distributor, item: Text, through: YearMonth) -
   if remaining >= 7 { remaining } else { min(7, reported.size) }
 }
 
+// The most that an item's estimates may come to by the end of a gap, if there's a limit.
+fn Records.limit(self, at: Distributor, item: Text, gap_end: Date, months: [Month]) -> Int? {
+  at_end = units_of(at.opening_stock, [item]) + months.sum(each => each.arrived - each.sold)
+  in_gap = @held(at, item, gap_end)
+  if in_gap < 0 or at_end < 0 { return none }
+
+  end = months[months.size - 1].month.last_day()
+  after_reports = at.reports
+    .filter(report => gap_end < report.last_day <= end)
+    .map(report => @held(at, item, report.last_day) - at.sold_in(report, item))
+  (after_reports.filter(left => left >= 0) + [in_gap, at_end]).min()
+}
+
 // The sales on each month's missing days.
-fn Records.estimates(
-  self,
-  at: Distributor,
-  item: Text,
-  months: [Month],
-  is_oversold: Bool,
-) -> Map<YearMonth, Int> {
+fn Records.estimates(self, at: Distributor, item: Text, months: [Month]) -> Map<YearMonth, Int> {
   var estimates = Map<YearMonth, Int>()
   for each in months {
-    for gap in days_of(each.month)
-        .split_where(day => not at.trades_on(day) or at.has_reported(day)) {
-      held = @held(at, item, gap.last() else continue)
-      left = max(10_000 * held - estimates.values().sum(), 0)
-      runs_out = not is_oversold and held >= 0 and left < demand(months, each, gap)
-      estimates.get_or_insert(each.month, 0) += if runs_out {
-        left
-      } else {
-        demand(months, each, gap)
-      }
+    owed = days_of(each.month).filter(day => at.trades_on(day))
+    for gap in owed.split_where(day => at.has_reported(day)) {
+      limit = @limit(at, item, gap.last() else continue, months)
+      wanted = demand(months, each, gap)
+      spare = limit.map(units => max(10_000 * units - estimates.values().sum(), 0))
+      estimates.get_or_insert(each.month, 0) += min(wanted, spare else wanted)
     }
   }
 
@@ -272,7 +275,7 @@ fn Records.shelf(self, at: Distributor, item: Text, through: YearMonth) -> Shelf
     day <= through.last_day() and at.reported_in(day.through(through.last_day())) == 0
   })
 
-  estimates = @estimates(at, item, months, is_oversold: reported_sold > supplied)
+  estimates = @estimates(at, item, months)
   estimated_sold = estimates.values().sum()
   awaits_report = unseen >= 1
     and supplied - unseen <= reported_sold + estimated_sold.ceil_div(10_000)

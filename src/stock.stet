@@ -151,6 +151,13 @@ pub fn position(
     )
   }
 
+  // Nor do they sell what a report sold, so every unit supplied is either sold once or in stock.
+  claim if result.estimate is some(estimate)
+      and not estimates.has_unrecorded_supply(balances, result.supplied - result.reported_sold) {
+    estimate.unreported_sold.units + estimate.stock.units
+      == 10_000 * (result.supplied - result.reported_sold)
+  }
+
   // With goods there, they don't count as zero, if the item sold in every month that has a report.
   claim if result.estimate is some(estimate)
       and not is_only_in_transit(result)
