@@ -1,4 +1,6 @@
 // Estimates what was sold on days that no report covers, so that they don't count as zero.
+part proofs/estimates
+
 import ./history { Balance, Entry, Gap }
 
 // Units of an item. A slow one sells a fraction in a day, so only a summary's totals are rounded.
@@ -15,16 +17,51 @@ pub spec fn has_unrecorded_supply(balances: [Balance], left_at_end: Int) -> Bool
   left_at_end < 0 or any each in balances { each.gap is not none and each.left < 0 }
 }
 
+// Whether estimates of this many ten-thousandths fit in what's left at the end, and in what each
+// report from the span at `first` on leaves, unless that's less than nothing.
+spec fn spares_reports(units: Int, balances: [Balance], first: Int, left_at_end: Int) -> Bool {
+  units <= 10_000 * left_at_end and every at, each in balances {
+    if at >= first and each.gap is none and each.left >= 0 { units <= 10_000 * each.left }
+  }
+}
+
 // Whether estimates of this many ten-thousandths, up to the gap at `at`, are within its limit.
 spec fn is_within_limit(units: Int, balances: [Balance], at: Int, left_at_end: Int) -> Bool {
   left = balances.get(at)?.left else return false
   left < 0
     or left_at_end < 0
-    or (units <= 10_000 * min(left, left_at_end) and every later in at + 1..balances.size {
-      if balances[later].gap is none and balances[later].left >= 0 {
-        units <= 10_000 * balances[later].left
-      }
-    })
+    or (units <= 10_000 * left and spares_reports(units, balances, at + 1, left_at_end))
+}
+
+// Whether `amount` is the most of `wanted` that the gap at `at` can add to the `earlier` estimates.
+spec fn is_most_allowed(
+  amount: Amount,
+  wanted: Amount,
+  earlier: Int,
+  balances: [Balance],
+  at: Int,
+  left_at_end: Int,
+) -> Bool {
+  total = earlier + amount.units
+  0 <= amount <= wanted
+    and (amount == 0 or is_within_limit(total, balances, at, left_at_end))
+    and (amount == wanted or not is_within_limit(total + 1, balances, at, left_at_end))
+}
+
+spec fn are_most_allowed(
+  amounts: [Amount],
+  demands: [Amount],
+  balances: [Balance],
+  left_at_end: Int,
+) -> Bool {
+  amounts.size <= demands.size and every at, amount in amounts {
+    is_most_allowed(amount, demands[at], amounts[..at].sum().units, balances, at, left_at_end)
+  }
+}
+
+spec fn are_for_gaps(demands: [Amount], balances: [Balance]) -> Bool {
+  demands.size == balances.size
+    and every at, each in demands { each == 0 or (each > 0 and balances[at].gap is not none) }
 }
 
 // Whether the records leave some gap anything to sell.
@@ -34,65 +71,114 @@ pub spec fn had_goods_in_gap(balances: [Balance], left_at_end: Int) -> Bool {
   }
 }
 
-// Whether the estimates up to the end of a span fit in what its reported sales leave.
-spec fn fits_supply(amounts: [Amount], balances: [Balance], at: Int) -> Bool {
-  amounts[..at + 1].sum().units <= 10_000 * balances[at].left
+// Whether this many ten-thousandths were there at the end of some gap, and no report sold them.
+pub spec fn was_there(units: Int, balances: [Balance], left_at_end: Int) -> Bool {
+  units <= 10_000 * left_at_end
+    and (units == 0
+      or any each in balances { each.gap is not none and units <= 10_000 * each.left })
 }
 
 // Returns one item's sales on each month's missing days.
 pub fn by_month(months: [Entry], balances: [Balance], left_at_end: Int) -> List<Amount> {
   require balances.sum(each => each.gap?.days else 0) == months.sum(month => month.days.missing())
-  claim result.size == months.size and result.all(each => each >= 0)
-  claim every at, month in months { has_gap(month) or result[at] == 0 }
-  claim result.sum() == by_span(months, balances, left_at_end).sum()
+  require every month in months { month.days.expected <= 31 }
 
+  claim result.size == months.size
+  claim every at, amount in result { amount == 0 or (amount > 0 and has_gap(months[at])) }
+  claim has_unrecorded_supply(balances, left_at_end)
+    or was_there(result.sum().units, balances, left_at_end)
+  claim if sold_whenever_reported(months) and had_goods_in_gap(balances, left_at_end) {
+    result.sum() > 0
+  }
+
+  demands =
+    balances.map(each => if each.gap is some(gap) { demand(months, gap) } else { Amount(0) })
+  amounts = within_supply(demands, balances, left_at_end)
   var totals = List.filled(months.size, Amount(0))
-  for at, amount in by_span(months, balances, left_at_end) {
+  for at, amount in amounts {
+    invariant totals.size == months.size and totals.sum().units == amounts[..at].sum().units
+    invariant every each, total in totals { total == 0 or (total > 0 and has_gap(months[each])) }
+
     if balances[at].gap is some(gap) { totals[gap.month] += amount }
   }
 
   totals
 }
 
-// Returns one item's unreported sales in each span. They stop at the goods that no report needs.
-pub fn by_span(months: [Entry], balances: [Balance], left_at_end: Int) -> List<Amount> {
+// Returns how much of each span's demand it could have sold, from goods that no report needs.
+fn within_supply(demands: [Amount], balances: [Balance], left_at_end: Int) -> List<Amount> {
+  proved require are_for_gaps(demands, balances)
+
   // No sale is reported in a gap.
   require every at in 1..balances.size {
     balances[at].gap is none or balances[at].left >= balances[at - 1].left
   }
 
-  claim result.size == balances.size
+  // Each gap sells its demand, or else just as much of that as its limit allows.
+  claim result.size == balances.size and are_most_allowed(result, demands, balances, left_at_end)
 
   // Unless the item has been oversold, its reported and estimated sales never pass its supply.
   claim if left_at_end >= 0 and balances.all(each => each.left >= 0) {
-    result.sum().units <= 10_000 * left_at_end
-      and every at in 0..balances.size { fits_supply(result, balances, at) }
+    every at, each in balances { result[..at + 1].sum().units <= 10_000 * each.left }
   }
 
-  // A gap only sells goods that were there by its own last day.
   claim has_unrecorded_supply(balances, left_at_end)
-    or every at, amount in result { amount == 0 or fits_supply(result, balances, at) }
-
-  claim if sold_whenever_reported(months) and had_goods_in_gap(balances, left_at_end) {
+    or was_there(result.sum().units, balances, left_at_end)
+  claim if had_goods_in_gap(balances, left_at_end)
+      and every at, each in balances { each.gap is none or demands[at] > 0 } {
     result.sum() > 0
   }
 
   var amounts = List<Amount>(), estimated: Amount = 0
   for at, limit in limits(balances, left_at_end) {
-    var amount = if balances[at].gap is some(gap) { demand(months, gap) } else { Amount(0) }
-    if limit is some(units) { amount = min(amount, max(Amount(units) - estimated, 0)) }
+    invariant amounts.size == at and estimated == amounts.sum()
+    invariant are_most_allowed(amounts, demands, balances, left_at_end)
+
+    amount = if limit is some(units) {
+      min(demands[at], max(Amount(units) - estimated, 0))
+    } else {
+      demands[at]
+    }
+
+    proof stopping_at_limit(amount, demands[at], estimated.units, limit, balances, at, left_at_end)
+    spec before = amounts
     amounts.push(amount)
+    prove every each in 0..at + 1 { amounts[..each] == before[..each] }
     estimated += amount
   }
 
+  prove every count in 0..amounts.size + 1 {
+    is_safe_total(amounts[..count].sum().units, balances, count, left_at_end)
+  } by {
+    totals_are_safe(amounts, demands, balances, count, left_at_end)
+  }
+
+  proof totals_are_safe(amounts, demands, balances, amounts.size, left_at_end)
   amounts
+}
+
+spec fn is_limit(limit: Int?, balances: [Balance], at: Int, left_at_end: Int) -> Bool {
+  most = limit else return left_at_end < 0 or (balances.get(at)?.left else 0) < 0
+  is_within_limit(10_000 * most, balances, at, left_at_end)
+    and not is_within_limit(10_000 * most + 1, balances, at, left_at_end)
 }
 
 // Returns the most that the estimates may come to by the end of each span. If more has been
 // reported sold than supplied, by then or in all, the records can't say.
 fn limits(balances: [Balance], left_at_end: Int) -> List<Int?> {
+  claim result.size == balances.size
+  claim every at, limit in result { is_limit(limit, balances, at, left_at_end) }
+
   var most = List<Int?>.filled(balances.size, none), least_later = left_at_end
   for at, balance in reverse balances {
+    invariant most.size == balances.size
+    invariant every each, limit in most {
+      if each < at { limit is none } else { is_limit(limit, balances, each, left_at_end) }
+    }
+
+    invariant spares_reports(10_000 * least_later, balances, at, left_at_end)
+    invariant not spares_reports(10_000 * least_later + 1, balances, at, left_at_end)
+
     if left_at_end < 0 or balance.left < 0 { continue }
     most[at] = min(balance.left, least_later)
     if balance.gap is none { least_later = min(balance.left, least_later) }
@@ -109,6 +195,12 @@ fn demand(months: [Entry], gap: Gap) -> Amount {
   claim pace_near(months, gap.month) is some(pace)
     and result.units * pace.days <= 10_000 * pace.sold * gap.days < (result.units + 1) * pace.days
 
+  // So a gap never counts as zero if every reported month had sales.
+  claim result >= 0
+  claim if sold_whenever_reported(months) and months.all(month => month.days.expected <= 31) {
+    result > 0
+  }
+
   pace = pace_near(months, gap.month) else panic("more days are reported than missing")
   Amount.from_ratio(pace.sold * gap.days, pace.days, :floor)
     else panic("a report's limits keep it in range")
@@ -124,6 +216,13 @@ fn pace_near(months: [Entry], at: Size) -> Pace? {
 
   // There's one just when there are enough reported days to make it from.
   claim (result is not none) == (months.sum(month => month.days.reported) >= needed)
+
+  // It goes no more than a month further on each side than it has to.
+  claim if result is some(pace) and months.all(month => month.days.expected <= 31) {
+    pace.days <= needed + 62
+  }
+
+  claim if result is some(pace) { pace.days >= needed and pace.sold >= 0 }
 
   // It's never zero if every reported month had sales.
   claim if result is some(pace) and needed > 0 and sold_whenever_reported(months) { pace.sold > 0 }
@@ -142,6 +241,7 @@ fn pace_near(months: [Entry], at: Size) -> Pace? {
   var days: Int = months[at].days.reported, sold: Int = months[at].sold
   while days < missing {
     invariant 0 <= first <= at < end <= months.size and sold >= 0
+    invariant if months.all(month => month.days.expected <= 31) { days <= missing + 62 }
     invariant days == months[first..end].sum(month => month.days.reported)
     invariant if every month in months { month.days.reported == 0 or month.sold > 0 } {
       days == 0 or sold > 0

@@ -10,8 +10,8 @@
 //   as reported, and monthly.stet, estimates.stet, stock.stet and summaries.stet that it leaves a
 //   figure unknown or estimated.
 // - A missing report is estimated to have sold goods that weren't there, or that a later report
-//   sold. `estimates.by_span` claims that it isn't, and loading.tests checks that against shelves
-//   that run empty.
+//   sold. `estimates.within_supply` claims that it isn't, and loading.tests checks that against
+//   shelves that run empty.
 // - Rounding adds a unit or more to an estimate. `summaries.summarize` claims to round only its
 //   totals, and loading.tests compares those with the unrounded figures.
 // - An item that was out of stock, if only by an estimate, with no recent sales, is shown as unsold

@@ -16,7 +16,11 @@ pub type Rate = Decimal(4)
 // What went in and out during one period. `sold` includes the estimates for missing days.
 pub data Flow { shipped: Int, arrived: Int, sold: Amount } where sold >= 0
 
-pub fn Flow.whole_sold(self) -> Int { @sold.to_int(:half_up) }
+pub fn Flow.whole_sold(self) -> Int {
+  claim -5000 <= @sold.units - 10_000 * result < 5000
+
+  @sold.to_int(:half_up)
+}
 
 // The figures that can't be had without allowing for missing days.
 pub data Estimate {
@@ -27,9 +31,17 @@ pub data Estimate {
   earlier: Flow,
 } where stock >= 0 and weekly_sales >= 0
 
-pub fn Estimate.whole_unreported_sold(self) -> Int { @unreported_sold.to_int(:ceiling) }
+pub fn Estimate.whole_unreported_sold(self) -> Int {
+  claim 0 <= 10_000 * result - @unreported_sold.units < 10_000
 
-pub fn Estimate.whole_stock(self) -> Int { @stock.to_int(:floor) }
+  @unreported_sold.to_int(:ceiling)
+}
+
+pub fn Estimate.whole_stock(self) -> Int {
+  claim 0 <= @stock.units - 10_000 * result < 10_000
+
+  @stock.to_int(:floor)
+}
 
 // Where things stand at the end of a month, for one item at one distributor or for several.
 pub data Position {
@@ -107,7 +119,7 @@ pub fn position(
         or (arrived_since_reports >= 1
           and result.supplied - arrived_since_reports
             <= result.reported_sold
-              + estimates.by_span(months, balances, result.supplied - result.reported_sold)
+              + estimates.by_month(months, balances, result.supplied - result.reported_sold)
                 .sum().units
                 .ceil_div(10_000)
           and months.last_items(3).all(month => month.sold == 0)))
@@ -115,7 +127,7 @@ pub fn position(
 
   claim if result.estimate is some(estimate) and not is_only_in_transit(result) {
     estimate.unreported_sold
-      == estimates.by_span(months, balances, result.supplied - result.reported_sold).sum()
+      == estimates.by_month(months, balances, result.supplied - result.reported_sold).sum()
   }
 
   // Goods are never shown as lying unsold unless some of that stock was there for a report to see.
@@ -142,20 +154,14 @@ pub fn position(
     estimate.unreported_sold == 0
   }
 
-  // Missing days never sell goods that weren't there, such as those of a later shipment.
+  // Missing days never sell goods that weren't there, or that a report sold.
   claim if result.estimate is some(estimate)
-      and estimate.unreported_sold > 0
       and not estimates.has_unrecorded_supply(balances, result.supplied - result.reported_sold) {
-    balances.any(
-      each => each.gap is not none and estimate.unreported_sold.units <= 10_000 * each.left
+    estimates.was_there(
+      estimate.unreported_sold.units,
+      balances,
+      result.supplied - result.reported_sold,
     )
-  }
-
-  // Nor do they sell what a report sold, so every unit supplied is either sold once or in stock.
-  claim if result.estimate is some(estimate)
-      and not estimates.has_unrecorded_supply(balances, result.supplied - result.reported_sold) {
-    estimate.unreported_sold.units + estimate.stock.units
-      == 10_000 * (result.supplied - result.reported_sold)
   }
 
   // With goods there, they don't count as zero, if the item sold in every month that has a report.
