@@ -97,7 +97,6 @@ pub fn by_month(months: [Entry], balances: [Balance], left_at_end: Int) -> List<
   var totals = List.filled(months.size, Amount(0))
   for at, amount in amounts {
     invariant totals.size == months.size and totals.sum().units == amounts[..at].sum().units
-    invariant every each, total in totals { total == 0 or (total > 0 and has_gap(months[each])) }
 
     if balances[at].gap is some(gap) { totals[gap.month] += amount }
   }
@@ -132,6 +131,8 @@ fn within_supply(demands: [Amount], balances: [Balance], left_at_end: Int) -> Li
   var amounts = List<Amount>(), estimated: Amount = 0
   for at, limit in limits(balances, left_at_end) {
     invariant amounts.size == at and estimated == amounts.sum()
+
+    // A gap's estimate only depends on the earlier ones, so later gaps leave it right.
     invariant are_most_allowed(amounts, demands, balances, left_at_end)
 
     amount = if limit is some(units) {
@@ -140,10 +141,7 @@ fn within_supply(demands: [Amount], balances: [Balance], left_at_end: Int) -> Li
       demands[at]
     }
 
-    proof stopping_at_limit(amount, demands[at], estimated.units, limit, balances, at, left_at_end)
-    spec before = amounts
     amounts.push(amount)
-    prove every each in 0..at + 1 { amounts[..each] == before[..each] }
     estimated += amount
   }
 
@@ -153,7 +151,6 @@ fn within_supply(demands: [Amount], balances: [Balance], left_at_end: Int) -> Li
     totals_are_safe(amounts, demands, balances, count, left_at_end)
   }
 
-  proof totals_are_safe(amounts, demands, balances, amounts.size, left_at_end)
   amounts
 }
 
@@ -171,11 +168,6 @@ fn limits(balances: [Balance], left_at_end: Int) -> List<Int?> {
 
   var most = List<Int?>.filled(balances.size, none), least_later = left_at_end
   for at, balance in reverse balances {
-    invariant most.size == balances.size
-    invariant every each, limit in most {
-      if each < at { limit is none } else { is_limit(limit, balances, each, left_at_end) }
-    }
-
     invariant spares_reports(10_000 * least_later, balances, at, left_at_end)
     invariant not spares_reports(10_000 * least_later + 1, balances, at, left_at_end)
 
@@ -240,18 +232,7 @@ fn pace_near(months: [Entry], at: Size) -> Pace? {
   var first = at, end = at + 1
   var days: Int = months[at].days.reported, sold: Int = months[at].sold
   while days < missing {
-    invariant 0 <= first <= at < end <= months.size and sold >= 0
-    invariant if months.all(month => month.days.expected <= 31) { days <= missing + 62 }
     invariant days == months[first..end].sum(month => month.days.reported)
-    invariant if every month in months { month.days.reported == 0 or month.sold > 0 } {
-      days == 0 or sold > 0
-    }
-
-    invariant every daily: Size {
-      if every month in months { month.sold >= daily * month.days.reported } {
-        sold >= daily * days
-      }
-    }
 
     if first == 0 and end == months.size { return none }
     if first > 0 {

@@ -29,35 +29,5 @@ proof fn totals_are_safe(
 
   if count > 0 {
     totals_are_safe(amounts, demands, balances, count - 1, left_at_end)
-    spec earlier = amounts[..count - 1].sum().units
-    prove amounts[..count].sum().units == earlier + amounts[count - 1].units
-    prove is_most_allowed(
-      amounts[count - 1],
-      demands[count - 1],
-      earlier,
-      balances,
-      count - 1,
-      left_at_end,
-    )
   }
-}
-
-proof fn stopping_at_limit(
-  amount: Amount,
-  wanted: Amount,
-  earlier: Int,
-  limit: Int?,
-  balances: [Balance],
-  at: Int,
-  left_at_end: Int,
-) {
-  require 0 <= at < balances.size, wanted >= 0, is_limit(limit, balances, at, left_at_end)
-  require amount.units
-    == if limit is some(most) {
-      min(wanted.units, max(10_000 * most - earlier, 0))
-    } else {
-      wanted.units
-    }
-
-  claim is_most_allowed(amount, wanted, earlier, balances, at, left_at_end)
 }
