@@ -64,8 +64,8 @@ pub fn spans(trading: Period, reports: [Period], missing: [Period]) -> List<Span
   )
 }
 
-// Units of an item that arrived in the span at this position. They're negative if they were sold.
-pub data Movement { span: Size, units: Int }
+// An item's arrivals less its reported sales in each of a run of spans, from the one at `first` on.
+pub data Movement { first: Size, units: List<Int> }
 
 // An item's supply up to a span's last day, less its reported sales until then.
 pub data Balance { gap: Gap?, left: Int }
@@ -82,14 +82,16 @@ pub data History {
   next_arrivals: Map<Text, Date>,    // By item, when the first of its units in transit arrive.
 
   spans: List<Span>,
-  movements: Map<Text, List<Movement>>,  // By item, in each span but the first.
+  movements: Map<Text, List<Movement>>,  // By item. They leave out the first span, and idle runs.
 }
 
 // An item's balance at the end of each span, worked back from what's left at the history's end.
 pub fn History.balances(self, item: Str, left_at_end: Int) -> List<Balance> {
   var moved = List.filled(@spans.size, 0)
   if @movements.get(item) is some(movements) {
-    for each in movements { moved[each.span] += each.units }
+    for run in movements {
+      for at, units in run.units { moved[run.first + at] = units }
+    }
   }
 
   var balances = List<Balance>(), left = left_at_end - moved.sum()

@@ -229,8 +229,8 @@ const spans_at_once = 100
 // An item's or a product's units, and beside each, the position of the span that it falls in.
 data Moved is Row { code: Text, spans: List<Size>, units: List<Int> }
 
-fn Moved.times(self, factor: Int) -> List<Movement> {
-  List.filled_by(@spans.size, at => Movement { span: @spans[at], units: factor * @units[at] })
+fn Moved.add_to(self, edit by_span: List<Int>, times: Int) {
+  for at, span in @spans { by_span[span] += times * @units[at] }
 }
 
 // By item, what arrived and was reported sold after the first of `spans`, up to the end of
@@ -242,28 +242,44 @@ fn movements_of(
   through: YearMonth,
   spans: [Span],
 ) -> Map<Text, List<Movement>> {
-  starts = spans.map(span => span.first_day)
   var movements = Map<Text, List<Movement>>()
-  for at in 1..spans.size by spans_at_once {
-    last_day = starts.get(at + spans_at_once)?.plus_days(-1) else through.last_day()
-    days = Period { first_day: starts[at], last_day }
-    for row in arrivals_by_span(manager, edit tx, distributor, days, starts) {
-      movements.get_or_insert(row.code, []).append(row.times(1))
-    }
-
-    sales = sales_by_span(manager, edit tx, distributor, days, starts)
-    contents = products.contents_of(manager, edit tx, distributor, sales.map(row => row.code))
-    for row in sales {
-      for content in contents[row.code] {
-        movements.get_or_insert(content.item, []).append(row.times(-content.quantity))
-      }
+  for first in 1..spans.size by spans_at_once {
+    starts = spans[first..].first_items(spans_at_once).map(span => span.first_day)
+    last_day = spans.get(first + starts.size)?.first_day.plus_days(-1) else through.last_day()
+    days = Period { first_day: starts[0], last_day }
+    for item, units in moved_by_span(manager, edit tx, distributor, days, starts) {
+      movements.get_or_insert(item, []).push(Movement { first, units })
     }
   }
 
   movements
 }
 
-// `starts` has the first day of every span.
+// By item, the arrivals less the sales in each span of `days`. `starts` has their first days.
+fn moved_by_span(
+  manager: Manager,
+  edit tx: Tx,
+  distributor: Str,
+  days: Period,
+  starts: [Date],
+) -> Map<Text, List<Int>> {
+  var moved = Map<Text, List<Int>>()
+  nothing = List.filled(starts.size, 0)
+  for row in arrivals_by_span(manager, edit tx, distributor, days, starts) {
+    row.add_to(edit moved.get_or_insert(row.code, nothing), times: 1)
+  }
+
+  sales = sales_by_span(manager, edit tx, distributor, days, starts)
+  contents = products.contents_of(manager, edit tx, distributor, sales.map(row => row.code))
+  for row in sales {
+    for content in contents[row.code] {
+      row.add_to(edit moved.get_or_insert(content.item, nothing), times: -content.quantity)
+    }
+  }
+
+  moved
+}
+
 fn arrivals_by_span(
   manager: Manager,
   edit tx: Tx,
