@@ -59,9 +59,8 @@ pub fn spans(trading: Period, reports: [Period], missing: [Period]) -> List<Span
   }))
 
   later = reports.filter(report => report.first_day > start)
-  (gaps + later.map(report => Span { first_day: report.first_day, gap: none })).sorted_by(
-    span => span.first_day
-  )
+  reported = later.map(report => Span { first_day: report.first_day, gap: none })
+  (gaps + reported).sorted_by(span => span.first_day)
 }
 
 // An item's arrivals less its reported sales in each of a run of spans, from the one at `first` on.

@@ -100,3 +100,9 @@ test "the most that reports can hold has a rate" {
   expect position(0, List.filled(3, full(30 * a_day)), 0).estimate?.weekly_sales.units
     == 70_000 * a_day
 }
+
+test "the most that reports can hold has an estimate, with half of 27 years missing" {
+  a_month = 30 * 100_000_000 * 1000
+  months = List.filled(162, silent()) + List.filled(162, full(a_month))
+  expect with_gaps(0, months, 0).estimate?.whole_unreported_sold() == 162 * a_month
+}
