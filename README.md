@@ -52,7 +52,7 @@ An item counts at a distributor once a unit of it has been supplied or reported 
 | `growth` | What a rise in arrivals is: `real`, `restocking` or `stock_piling_up`. Otherwise `no_growth` or `not_enough_reports` |
 | `coverage_percent` | The lowest share that any distributor has reported of the recent days that it owes, rounded down to a tenth. Until one has reported 80% of the whole recent period, it's no more than the highest share of that. In a distributor's own summary, it's the share of the whole recent period. A flag needs 80 |
 | `supplied` | Opening stock, and the shipments that have arrived |
-| `reported_sold`, `estimated_sold` | Sales on the days that reports cover, and an estimate for the rest, which stops at the goods that were there to sell |
+| `reported_sold`, `estimated_sold` | Sales on the days that reports cover, and an estimate for the rest, which stops at the goods that were there to sell, and that no later report sold |
 | `oversold` | Reported sales of items beyond their supply |
 | `stock`, `share_sold_percent` | What's left after both kinds of sales, and the share of the supply that has gone |
 | `weekly_sales`, `weeks_of_stock` | The recent rate of sale, leaving out days spent waiting for goods, and how long the stock would last. The weeks are null if nothing is selling |
@@ -96,7 +96,7 @@ The item's, the distributor's and the market's summaries then have `not_enough_r
 This has a limit: **one reported day on or after the arrival is enough to give figures.** So a launch that arrived on the last reported day, and sold nothing that day, is 0% sold and can be `overstocked`.
 
 ### Two more limits
-- **An oversold item's missing days are estimated in full,** since its records can't say when the shelf was empty. That estimate can use up a later shipment, even if the item was only a unit over. The cure is to correct its supply, or to send the missing report.
+- **A gap in the reports is estimated in full if the item is oversold at its end, or at the end of the month asked about,** since the records can't say when the shelf was empty. Nor does a later report limit it, if that leaves the item oversold. So an estimate can use up a later shipment, even if the item was only a unit over. The cure is to correct its supply, or to send the missing report.
 - **A distributor that has stopped doesn't hold back its market's flag,** however few of its reports came, since none of its figures are in the summary.
 
 ## The records
@@ -118,7 +118,7 @@ Every route but `/healthz` needs a bearer token, and all managers share all of t
 
 ## How sure it is
 ### Proved
-Each rule is proved for one step of the calculation, from the figures that it's handed. Loading those figures, and most of the passing between steps, is only tested, as listed below. The proofs don't rule out a panic, such as an overflow, which ends its request with a 500. Only two steps are proved not to panic: an item's weekly rate, for any sales that fit the limits on reports, and the weeks of stock, for up to 90 trillion units.
+Each rule is proved for one step of the calculation, from the figures that it's handed. Loading those figures, and most of the passing between steps, is only tested, as listed below. The proofs don't rule out a panic, such as an overflow, which ends its request with a 500. Only two steps are proved not to panic: an item's weekly rate, for any sales that fit the limits on reports, and the weeks of stock, for up to 90 trillion units. A stock, an estimate or a period's sales overflows past 900 trillion.
 
 Reports and months:
 - Spreading a report's line across months keeps its total, and no month gets less than zero.
@@ -140,20 +140,21 @@ Its weekly rate and trend:
 - Every recent reported day before a launch counts as waiting, unless a report that ended before the launch has sales. No day does if nothing arrived recently or is in transit, or if it held more before its recent reports than they sold. Which other days count is only tested.
 - Its trend has the shipments, arrivals and sales of the last three months, and of the three before them. If no day before those six months is missing, it has all of the estimate too.
 
-Its estimate for missing days, whose size is only proved to lie within these wide bounds:
+Its estimate for each *gap*, which is a run of missing days within a month:
 - It's 0 if no day is missing, and it's never negative.
-- It's at least one unit if the item sold in every month that has a report, and the records show some on the shelf on a month's last missing day. That leaves out any item with a reported month of no sales, such as one before its launch.
-- In all, it's no more than the most that the records show on the shelf on any month's last missing day. There's no such bound if reported sales had passed the supply on one of those days, or by the end of the month asked about.
-
-So **it isn't proved that missing days only sell goods that were there.** The last bound allows an estimate to sell units that a later report also sold, and to sell on empty days earlier in the month. REVIEWS.md has a case of each that gives the wrong flag.
+- Before any limit, it's the gap's days at its month's daily rate, rounded down to four decimal places. Which months that rate comes from is only tested.
+- It's then as much of that as the limits in NOTES.md allow, from what's left at the end of the gap, of each later report and of the month asked about.
+- Unless the item has been oversold, its reported and estimated sales together never pass what had arrived, at the end of any gap or report. Working out what's left on those days is only tested.
+- The estimates come to more than 0 if the item sold in every month that has a report, and the limits leave some gap anything to sell. That leaves out any item with a reported month of no sales, such as one before its launch.
 
 A summary's figures:
-- Supply, units in transit, sales, oversold units, stock, weekly sales and both periods of the trend are the sums over its items and distributors. The share sold and both kinds of weeks follow from those, and `next_arrival` is the earliest of theirs.
+- Supply, units in transit, sales, oversold units, stock, weekly sales and both periods of the trend are the sums over its items and distributors. Estimates, stock and the trend's sales are only rounded after that, so rounding adds less than one unit to an estimate. The share sold and both kinds of weeks follow from those, and `next_arrival` is the earliest of theirs.
 - Stock, estimated sales and weekly sales are null just when an item's stock is unknown, or no distributor has enough reports to know its own. The share sold and the weeks are then null too. `reported_sold` is null just when none of its distributors has reported a day.
-- `coverage_percent` is the lowest share that a distributor has reported of the recent days that it's measured against, rounded down to a tenth.
+- `coverage_percent` is the lowest share that a distributor has reported of the recent days that it's measured against, rounded down to a tenth. If none has reported 80% of the whole period, it's the lower of that and the highest share of the whole.
 
 Its flag and growth:
-- It's flagged just when its stock is known and `coverage_percent` is at least 80. For a new distributor, that can rest on a single day.
+- It's flagged just when its stock is known and `coverage_percent` is at least 80.
+- It's never flagged unless a distributor that's still trading has reported 80% of the whole recent period.
 - The flag is `oversold` just when its total reported sales pass its total supply, so a market with an oversold item may have another flag.
 - Any other flag follows the `stock` and `weeks_of_stock` that are shown, and the market's limits. With no stock or recent sales, it's `awaiting_goods` if units are in transit, and otherwise `inactive`.
 - Signing a distributor that has reported all of its days, and has no sales or goods, even in transit, never takes away or changes the flag of its market or an item.
@@ -164,16 +165,23 @@ Its flag and growth:
 
 ### Checked as it runs
 - By the database, on every write: no day is in two of a distributor's reports, and no shipment, arrival or report falls outside its distributor's days, and nothing arrives before it's shipped.
-- By the server, for each request for figures, since the proofs rest on it: the reports that it loaded are in order, don't overlap, and start no earlier than their distributor.
+- By the server, for each request for figures, since the proofs rest on it: the reports that it loaded are in order, don't overlap, and start no earlier than their distributor. For each estimate, the gaps' days add up to the missing ones, and no sale is reported in a gap.
 
 ### Only tested
 No proof sees the SQL or the JSON. A day-by-day model (src/model.tests) has to match every figure in the three routes' replies, on drawn markets, gift sets, times in transit, lost reports and corrections. That and the example tests cover:
-- Saving and loading rows, which includes finding a market's distributors, which of them still trade, each one's gift sets, each shipment's arrival day, each item's next arrival, what arrived after its last report, what came after each month's last missing day, and which items may have run out, with their arrivals and recent reports.
+- Saving and loading rows, which includes finding a market's distributors, which of them still trade, each one's gift sets, each shipment's arrival day, each item's next arrival, what arrived after its last report, its gaps and what's left at the end of each gap and report, and which items may have run out, with their arrivals and recent reports.
 - Which month gets which units, grouping the monthly table, the list of missing reports, and a trend's percentages.
-- An estimate's exact size.
-- Passing each item's months and days of waiting to its calculation, and its stock, estimate, oversold units, rate, trend and next arrival on to the summary.
+- Which months give a gap its daily rate, and putting each gap's estimate in its month.
+- Passing each item's months, gaps and days of waiting to its calculation, and its stock, estimate, oversold units, rate, trend and next arrival on to the summary.
 - That adding a shipment that's still in transit changes no stock or estimate, and that shipments stored before there were arrival days arrive on the day that they were shipped.
 - Giving each summary the right distributors, item, limits and way of measuring, and putting it in the reply.
 - Repeated and simultaneous requests, the limits on a request, who may call each route, and that an ended token stops working.
 
-Figures are worked out afresh on each request. With five years of weekly reports on 300 products from two distributors, a market takes about half a second. Items that may have run out, and arrived lately or are in transit, are read day by day, which takes about two seconds for 5,000 of them with daily reports. Each such request holds one of the 16 database connections (`SQL_POOL`) until it ends, so writes wait while that many are running. A large write that keeps conflicting with others gets a 503, and is safe to send again.
+## Size and speed
+Figures are worked out afresh on each request, one distributor at a time. With five years of weekly reports on 300 products from two distributors, a market takes about half a second. Items that may have run out, and arrived lately or are in transit, are read day by day, which takes about two seconds for 5,000 of them with daily reports. Each such request holds one of the 16 database connections (`SQL_POOL`) until it ends, so writes wait while that many are running. A large write that keeps conflicting with others gets a 503, and is safe to send again.
+
+**The largest market tried has 14 distributors, each with 5,000 products and five years of monthly shipments and reports.** Its summary takes about 27 seconds. An overview takes as long as all of its page's markets do, and a request gets 2 minutes, so ask for fewer by `?limit=` if several are that large. One distributor's history still has to fit in a request's 1 GiB, and the longest tried has 15 years of daily reports on 5,000 items. The reports after a distributor's first gap are read a second time, so an old gap can make it take two to four times as long.
+
+That market takes about 15 minutes to send, so the gate leaves it out. To try it, after `stet build`:
+
+    DATA=$(mktemp -d) PORT=8080 PROGRAM=tmp/main kit/bin/with-database slow/large_markets.py
