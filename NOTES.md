@@ -4,30 +4,27 @@
 None.
 
 ## Rules that must always hold
-1. Spreading a report across months never gains or loses a unit.
-2. A gift set counts as exactly its contents.
-3. A missing report is never read as zero sales.
-4. No market is flagged unless its reports cover enough of the recent period, and a distributor still trading there has reported 80% of the whole of it.
-5. No sale or shipment is counted twice, however often it's sent.
-6. Nobody sees or changes the figures without an account, or with a token that has ended, even by a request that was still arriving then.
-7. An item that was out of stock, by its reported and estimated sales together, with no recent sales, is never shown as unsold or flagged while no report covers a day since more of it arrived.
-8. A report that really shows no sales still counts as zero. Its days only leave the weekly rate if they were spent waiting for goods.
-9. Missing days are never estimated to have sold goods that the records show weren't there.
-10. Days spent waiting for goods never make an item look slow, within the limits that README.md gives.
-11. Adding or removing a line of 0 units never changes a figure, a flag or which items are listed.
-12. Every unit shipped by a month's end is either supplied or in transit, never both or neither.
-13. Adding a shipment that's still in transit never adds to stock or estimated sales, and never turns anything `overstocked` or `stock_piling_up`.
-14. Where neither `transit_days` nor `arrives_on` is given, goods arrive on the day that they're shipped, so arrival days change no figure or flag.
-15. Signing a distributor that has no goods or sales yet, and has reported all of its days, never takes away or changes its market's flag.
-16. Where all of a market's distributors had begun by the recent period's first day, every answer is what measuring them against the whole period gives.
-17. Rounding adds less than one unit to a summary's estimate, however many items and gaps it has.
-18. Unless an item has been oversold, its reported and estimated sales together never pass what had arrived, at the end of any gap or report.
+1. **Spreading a report across months never gains or loses a unit.**
+2. **A gift set counts as exactly its contents.**
+3. **A missing report is never read as zero sales.** A report that really shows no sales still counts as zero.
+4. **No market is flagged on too few reports.** Each distributor that still trades there has to have reported 80% of the recent days that it owes, and at least one of them 80% of the whole recent period. Exactly 80% is enough. They aren't pooled, so small distributors can't stand in for a large, silent one.
+5. **Signing an idle distributor never takes away or changes a flag.** That's its market's flag, and a distributor that has no goods or sales yet, and has reported all of its days.
+6. **A launch is never shown as unsold, or flagged, before a report has seen it.** That goes for any item that was out of stock, by its reported and estimated sales together, and has no recent sales, until a report covers a day since more of it arrived.
+7. **Missing days never sell goods that the records show weren't there.** Unless an item has been oversold, its reported and estimated sales together never pass what had arrived, at the end of any gap or report.
+8. **Rounding adds less than one unit to a summary's estimate,** however many items and gaps it has.
+9. **Days spent waiting for goods never make an item look slow,** within the limits that README.md gives. No other reported day is left out of its weekly rate, even if it had no sales.
+10. **A line of 0 units never changes a figure, a flag or which items are listed.**
+11. **Every unit shipped is either supplied or in transit,** at the end of each month from then on, and never both or neither.
+12. **Goods in transit never add to stock or estimated sales, or raise an alarm.** So adding such a shipment never turns anything `overstocked` or `stock_piling_up`.
+13. **No sale or shipment is counted twice,** however often it's sent.
+14. **One distributor's or market's records never count in another's figures.**
+15. **A long history never leaves a market, or the overview, with no answer,** within the limits that README.md gives.
+16. **Nobody sees or changes the figures without a current token,** even by a request that was still arriving when its token ended. Every token belongs to an account, and the admin's only one is `ADMIN_TOKEN`.
 
 ## Other rules
 ### Settled by the owner
-- **Enough of the recent period.** The recent period is the three calendar months that end with the month asked about. Each of the market's distributors has to have reported 80% of the days of it that it owes, which are those from its first day on. At least one that's still trading also has to have reported 80% of the whole period. Exactly 80% is enough. They aren't pooled, so small distributors can't stand in for a large, silent one.
 - **Overstocked and running short.** A market is overstocked above 26 weeks of stock, and short below 6. Each market can set its own limits.
-- **Stock when a report is missing.** Supply less reported sales would read the gap as zero sales. So the gap is estimated from the nearest reports, and shown apart from what was reported. The stock is unknown if there are too few reports to estimate from, or if rule 7 applies.
+- **Stock when a report is missing.** Supply less reported sales would read the gap as zero sales. So the gap is estimated from the nearest reports, and shown apart from what was reported. The stock is unknown if there are too few reports to estimate from, or if rule 6 applies.
 - **Growth that's really stock piling up.** That's when arrivals are up 10% or more on the three months before, sales rose by less than half as many units, and more arrived than was sold. If the market is still short, that's restocking.
 - **A new distributor's own summary is measured against the whole recent period,** so it has no flag of its own until it has reported 80% of that. Only its market's summary and the items' go by the days that it owes.
 - **A new distributor holds back its market's growth and trend** until it has reported 80% of the whole recent period, and of the whole one before. The market's other distributors still get their own.
@@ -45,7 +42,7 @@ None.
 - A *gap* is a run of missing days, split at each month's end. Each is estimated for each item, at the daily rate of the nearest months whose reports cover at least as many days as its month misses in all, rounded down to four decimal places. An item that sold nothing in those months gets an estimate of 0, unless it was out of stock and more has arrived since the last report, as README.md describes.
 - Gaps are taken in order. Each one's estimate stops at the least that's left on any of these days, less the earlier estimates, and is never below 0: its own last day, the last day of each later report that ends by the end of the month asked about, and that month's end. What's left is the supply until then, less the reported sales. So a gap before a launch, or while an item was sold out, sells nothing.
 - A later report that leaves less than 0 sets no such limit. There's none at all if less than 0 is left on the gap's last day, or at the end of the month asked about, since some supply is then unrecorded.
-- A report that runs past the month asked about only counts up to that month's end, in those limits and in rule 18.
+- A report that runs past the month asked about only counts up to that month's end, in those limits and in rule 7.
 - A distributor's stock is unknown if over half of all its days are missing, or all of the recent ones are. If any goods have been supplied or reported sold there, its market's stock is then unknown too, and there's no flag. A market's stock is also unknown if every one of its distributors' stocks is.
 - Goods in transit don't make a stock known, either. A distributor with too few reports still shows no stock of its own, even if all of its goods are in transit.
 - Weekly sales are the rate over the recent period's reported days, less those spent waiting for goods. They're worked out for each item at each distributor, and then added up.
