@@ -1,4 +1,4 @@
-import ./entries { full }
+import ./entries { full, item }
 
 const limits = Limits { short_below_weeks: 6, overstocked_above_weeks: 26 }
 
@@ -11,7 +11,7 @@ fn covering(recent: Size, earlier: Size = 90) -> Coverage {
 }
 
 // It sells 70 a week.
-fn holding(units: Size) -> Position { stock.position(300 + units, [full(300)], 0) }
+fn holding(units: Size) -> Position { stock.position(item(300 + units, [full(300)])) }
 
 test "a flag needs the weeks to be past the limit, as they're shown" {
   expect status([covering(90)], holding(26 * 70 + 3), limits) == :balanced
@@ -30,9 +30,9 @@ test "every distributor needs 80% of the recent period, whatever the others have
 }
 
 test "stock that doesn't sell is overstock, and sales beyond supply aren't a shortage" {
-  expect status([covering(90)], stock.position(1, [full(0)], 0), limits) == :overstocked
-  expect status([covering(90)], stock.position(0, [full(0)], 0), limits) == :inactive
-  expect status([covering(90)], stock.position(9, [full(10)], 0), limits) == :oversold
+  expect status([covering(90)], stock.position(item(1, [full(0)])), limits) == :overstocked
+  expect status([covering(90)], stock.position(item(0, [full(0)])), limits) == :inactive
+  expect status([covering(90)], stock.position(item(9, [full(10)])), limits) == :oversold
 }
 
 // The earlier period shipped and sold 1000.
@@ -43,7 +43,7 @@ fn growth_of(
   coverage: Coverage = covering(90),
 ) -> Growth {
   months = [full(1000, shipped: 1000), full(0), full(0), full(sold, shipped), full(0), full(0)]
-  growth([coverage], stock.position(opening_stock, months, 0), limits)
+  growth([coverage], stock.position(item(opening_stock, months)), limits)
 }
 
 test "shipments that rise by a tenth are growth, which is real if sales make up half of it" {
@@ -64,7 +64,7 @@ test "refilling a market that's short isn't stock piling up" {
     full(0),
     full(0),
   ]
-  expect growth([covering(90)], stock.position(9000, months, 0), limits) == :restocking
+  expect growth([covering(90)], stock.position(item(9000, months)), limits) == :restocking
 }
 
 test "growth needs enough reports for both periods" {

@@ -84,8 +84,36 @@ pub data History {
   movements: Map<Text, List<Movement>>,  // By item. They leave out the first span, and idle runs.
 }
 
+// One item's part of a history.
+pub data ItemHistory {
+  opening_stock: Size,
+  months: List<Entry>,
+  left_at_end: Int,  // Its supply less its reported sales, which is negative if it's oversold.
+  balances: List<Balance>,  // The same figure after each span, from the first gap on.
+  arrived_since_reports: Size,
+  waiting_days: Size,
+  next_arrival: Date?,
+}
+  where left_at_end
+    == opening_stock + months.sum(month => month.arrived) - months.sum(month => month.sold)
+
+pub fn History.of_item(self, item: Str) -> ItemHistory {
+  opening_stock = units_of(@opening_stock, item)
+  months = @months.map(month => month.of_item(item))
+  left_at_end = opening_stock + months.sum(month => month.arrived) - months.sum(month => month.sold)
+  ItemHistory {
+    opening_stock,
+    months,
+    left_at_end,
+    balances: @balances(item, left_at_end),
+    arrived_since_reports: units_of(@arrived_since_reports, item),
+    waiting_days: @waiting_days.get(item) else 0,
+    next_arrival: @next_arrivals.get(item),
+  }
+}
+
 // An item's balance at the end of each span, worked back from what's left at the history's end.
-pub fn History.balances(self, item: Str, left_at_end: Int) -> List<Balance> {
+fn History.balances(self, item: Str, left_at_end: Int) -> List<Balance> {
   var moved = List.filled(@spans.size, 0)
   if @movements.get(item) is some(movements) {
     for run in movements {

@@ -1,7 +1,7 @@
 // Works out how much stock a distributor holds, and how fast it's selling.
 import time { Date }
 import ./estimates { Amount }
-import ./history { Balance, Entry }
+import ./history { Entry, ItemHistory }
 
 // The recent period is the last of these months, and the earlier period is as many before those.
 pub const period_months = 3
@@ -81,24 +81,19 @@ spec fn is_only_in_transit(position: Position) -> Bool {
   position.in_transit > 0 and position.supplied == 0 and position.reported_sold == 0
 }
 
-// The position of one item at one distributor, from all of its months. `arrived_since_reports` is
-// the part of their arrivals that came after the last reported day, and `balances` run from its
-// first gap on. `waiting_days` is how many of the recent reported days it spent waiting for goods.
-// `next_arrival` is only passed on.
-pub fn position(
-  opening_stock: Size,
-  months: [Entry],
-  arrived_since_reports: Size,
-  balances: [Balance] = [],
-  waiting_days: Size = 0,
-  next_arrival: Date? = none,
-) -> Position {
-  claim result.supplied == opening_stock + months.sum(month => month.arrived)
+// The position of one item at one distributor.
+pub fn position(item: ItemHistory) -> Position {
+  spec months = item.months
+  spec balances = item.balances
+  spec left_at_end = item.left_at_end
+
+  claim result.supplied == item.opening_stock + months.sum(month => month.arrived)
   claim result.reported_sold == months.sum(month => month.sold)
   claim result.oversold == max(result.reported_sold - result.supplied, 0)
 
   // Each unit that was shipped is either supplied or in transit, and only what's supplied is stock.
-  claim result.supplied + result.in_transit == opening_stock + months.sum(month => month.shipped)
+  claim result.supplied + result.in_transit
+    == item.opening_stock + months.sum(month => month.shipped)
   claim if result.estimate is some(estimate) { estimate.stock.units <= 10_000 * result.supplied }
 
   // An item that's only in transit has had nothing to sell, whatever reports are missing.
@@ -116,25 +111,22 @@ pub fn position(
     (result.estimate is none)
       == (2 * months.sum(month => month.days.reported) < months.sum(month => month.days.expected)
         or months.last_items(3).all(month => month.days.reported == 0)
-        or (arrived_since_reports >= 1
-          and result.supplied - arrived_since_reports
+        or (item.arrived_since_reports >= 1
+          and result.supplied - item.arrived_since_reports
             <= result.reported_sold
-              + estimates.by_month(months, balances, result.supplied - result.reported_sold)
-                .sum().units
-                .ceil_div(10_000)
+              + estimates.by_month(months, balances, left_at_end).sum().units.ceil_div(10_000)
           and months.last_items(3).all(month => month.sold == 0)))
   }
 
   claim if result.estimate is some(estimate) and not is_only_in_transit(result) {
-    estimate.unreported_sold
-      == estimates.by_month(months, balances, result.supplied - result.reported_sold).sum()
+    estimate.unreported_sold == estimates.by_month(months, balances, left_at_end).sum()
   }
 
   // Goods are never shown as lying unsold unless some of that stock was there for a report to see.
   claim if result.estimate is some(estimate)
       and estimate.whole_stock() > 0
       and estimate.weekly_sales == 0 {
-    estimate.whole_stock() > arrived_since_reports
+    estimate.whole_stock() > item.arrived_since_reports
   }
 
   // It's what's left after both the reported and the estimated sales.
@@ -144,7 +136,7 @@ pub fn position(
   }
 
   claim if result.estimate is some(estimate) and not is_only_in_transit(result) {
-    is_rate_of(estimate.weekly_sales, months.last_items(3), waiting_days)
+    is_rate_of(estimate.weekly_sales, months.last_items(3), item.waiting_days)
   }
 
   // An estimate never adds to the stock, and nothing is estimated while no day is missing.
@@ -156,18 +148,14 @@ pub fn position(
 
   // Missing days never sell goods that weren't there, or that a report sold.
   claim if result.estimate is some(estimate)
-      and not estimates.has_unrecorded_supply(balances, result.supplied - result.reported_sold) {
-    estimates.was_there(
-      estimate.unreported_sold.units,
-      balances,
-      result.supplied - result.reported_sold,
-    )
+      and not estimates.has_unrecorded_supply(balances, left_at_end) {
+    estimates.was_there(estimate.unreported_sold.units, balances, left_at_end)
   }
 
   // With goods there, they don't count as zero, if the item sold in every month that has a report.
   claim if result.estimate is some(estimate)
       and not is_only_in_transit(result)
-      and estimates.had_goods_in_gap(balances, result.supplied - result.reported_sold)
+      and estimates.had_goods_in_gap(balances, left_at_end)
       and months.all(month => month.days.reported == 0 or month.sold > 0) {
     estimate.unreported_sold > 0
   }
@@ -176,33 +164,34 @@ pub fn position(
   claim if result.estimate is some(estimate) { has_flows_of(estimate, months) }
   claim if result.estimate is some(estimate) { has_estimate_in_flows(estimate, months) }
 
-  supplied = opening_stock + months.sum(month => month.arrived)
-  in_transit = months.sum(month => month.shipped) - months.sum(month => month.arrived)
-  reported_sold = months.sum(month => month.sold)
+  supplied = item.opening_stock + item.months.sum(month => month.arrived)
+  in_transit = item.months.sum(month => month.shipped) - item.months.sum(month => month.arrived)
+  reported_sold = item.months.sum(month => month.sold)
   if in_transit > 0 and supplied == 0 and reported_sold == 0 {
     return Position {
       supplied,
       in_transit,
-      next_arrival,
+      next_arrival: item.next_arrival,
       reported_sold,
       oversold: 0,
-      estimate: empty_shelf(months),
+      estimate: empty_shelf(item.months),
     }
   }
 
-  figures = estimate(supplied - reported_sold, months, balances, waiting_days)
+  figures = estimate(item)
 
   // Reports from when there was none to sell say nothing of how a new shipment is selling.
   was_out_of_stock = figures is some(known)
-    and supplied - arrived_since_reports <= reported_sold + known.whole_unreported_sold()
-  awaits_report =
-    arrived_since_reports > 0 and was_out_of_stock and recent(months).all(month => month.sold == 0)
+    and item.left_at_end - item.arrived_since_reports <= known.whole_unreported_sold()
+  awaits_report = item.arrived_since_reports > 0
+    and was_out_of_stock
+    and recent(item.months).all(month => month.sold == 0)
   Position {
     supplied,
     in_transit,
-    next_arrival,
+    next_arrival: item.next_arrival,
     reported_sold,
-    oversold: max(reported_sold - supplied, 0),
+    oversold: max(-item.left_at_end, 0),
     estimate: if awaits_report { none } else { figures },
   }
 }
@@ -224,20 +213,16 @@ pub fn can_estimate(months: [Entry]) -> Bool {
     and recent(months).any(month => month.days.reported > 0)
 }
 
-fn estimate(
-  unsold_by_reports: Int,
-  months: [Entry],
-  balances: [Balance],
-  waiting_days: Size,
-) -> Estimate? {
-  claim if result is some(known) { known.stock.units <= 10_000 * max(unsold_by_reports, 0) }
-  claim if result is some(known) { has_flows_of(known, months) }
-  claim if result is some(known) { has_estimate_in_flows(known, months) }
+fn estimate(item: ItemHistory) -> Estimate? {
+  claim if result is some(known) { known.stock.units <= 10_000 * max(item.left_at_end, 0) }
+  claim if result is some(known) { has_flows_of(known, item.months) }
+  claim if result is some(known) { has_estimate_in_flows(known, item.months) }
 
+  (months, left_at_end) = (item.months[..], item.left_at_end)
   if not can_estimate(months) { return none }
-  weekly_sales = try weekly_rate(recent(months), waiting_days)
+  weekly_sales = try weekly_rate(recent(months), item.waiting_days)
 
-  unreported = estimates.by_month(months, balances, unsold_by_reports)
+  unreported = estimates.by_month(months, item.balances, left_at_end)
   spec start = max(months.size - 6, 0)
   prove months[..start].any(month => month.days.reported < month.days.expected)
     or unreported[..start].sum() == 0
@@ -245,11 +230,7 @@ fn estimate(
     == unreported[..start].sum() + earlier(unreported).sum() + recent(unreported).sum()
   Estimate {
     unreported_sold: unreported.sum(),
-    stock: if unsold_by_reports < 0 {
-      0
-    } else {
-      max(Amount(unsold_by_reports) - unreported.sum(), 0)
-    },
+    stock: if left_at_end < 0 { 0 } else { max(Amount(left_at_end) - unreported.sum(), 0) },
     weekly_sales,
     recent: flow(recent(months), recent(unreported)),
     earlier: flow(earlier(months), earlier(unreported)),

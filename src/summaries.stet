@@ -135,13 +135,7 @@ fn position_of(history: History, item: Str) -> Position {
     and result.reported_sold == sales_of(history, item)
   claim result.supplied >= 0 and result.reported_sold >= 0
 
-  months = history.months.map(month => month.of_item(item))
-  arrived_since_reports = units_of(history.arrived_since_reports, item)
-  waiting_days = history.waiting_days.get(item) else 0
-  next_arrival = history.next_arrivals.get(item)
-  opening_stock = units_of(history.opening_stock, item)
-  balances = history.balances(item, opening_stock + months.sum(month => month.arrived - month.sold))
-  stock.position(opening_stock, months, arrived_since_reports, balances, waiting_days, next_arrival)
+  stock.position(history.of_item(item))
 }
 
 fn can_estimate(months: [Month]) -> Bool {
