@@ -12,6 +12,10 @@ pub spec fn sold_whenever_reported(months: [Entry]) -> Bool {
   every month in months { month.days.reported == 0 or month.sold > 0 }
 }
 
+spec fn never_sold(months: [Entry]) -> Bool {
+  every month in months { month.sold == 0 }
+}
+
 // Whether more had been reported sold than supplied by the end of some gap, or in all.
 pub spec fn has_unrecorded_supply(balances: [Balance], left_at_end: Int) -> Bool {
   left_at_end < 0 or any each in balances { each.gap is not none and each.left < 0 }
@@ -91,10 +95,16 @@ pub fn by_month(months: [Entry], balances: [Balance], left_at_end: Int) -> List<
     result.sum() > 0
   }
 
+  claim if never_sold(months) { result.sum() == 0 }
+
+  // A shelf that never had a unit to spare sold none, even if there are too few reports for a pace.
+  var totals = List.filled(months.size, Amount(0))
+  if left_at_end == 0 and balances.all(each => each.left == 0) { return totals }
+
   demands =
     balances.map(each => if each.gap is some(gap) { demand(months, gap) } else { Amount(0) })
   amounts = within_supply(demands, balances, left_at_end)
-  var totals = List.filled(months.size, Amount(0))
+  prove if never_sold(months) { amounts.all(amount => amount == 0) }
   for at, amount in amounts {
     invariant totals.size == months.size and totals.sum().units == amounts[..at].sum().units
 
@@ -193,6 +203,8 @@ fn demand(months: [Entry], gap: Gap) -> Amount {
     result > 0
   }
 
+  claim if never_sold(months) { result == 0 }
+
   pace = pace_near(months, gap.month) else panic("more days are reported than missing")
   Amount.from_ratio(pace.sold * gap.days, pace.days, :floor)
     else panic("a report's limits keep it in range")
@@ -215,6 +227,7 @@ fn pace_near(months: [Entry], at: Size) -> Pace? {
   }
 
   claim if result is some(pace) { pace.days >= needed and pace.sold >= 0 }
+  claim if result is some(pace) and never_sold(months) { pace.sold == 0 }
 
   // It's never zero if every reported month had sales.
   claim if result is some(pace) and needed > 0 and sold_whenever_reported(months) { pace.sold > 0 }

@@ -77,10 +77,6 @@ spec fn has_estimate_in_flows(estimate: Estimate, months: [Entry]) -> Bool {
       == 10_000 * months[start..].sum(month => month.sold) + estimate.unreported_sold.units
 }
 
-spec fn is_only_in_transit(position: Position) -> Bool {
-  position.in_transit > 0 and position.supplied == 0 and position.reported_sold == 0
-}
-
 // The position of one item at one distributor.
 pub fn position(item: ItemHistory) -> Position {
   spec months = item.months
@@ -91,23 +87,20 @@ pub fn position(item: ItemHistory) -> Position {
   claim result.reported_sold == months.sum(month => month.sold)
   claim result.oversold == max(result.reported_sold - result.supplied, 0)
 
-  // Each unit that was shipped is either supplied or in transit, and only what's supplied is stock.
+  // Each unit that was shipped is either supplied or in transit.
   claim result.supplied + result.in_transit
     == item.opening_stock + months.sum(month => month.shipped)
-  claim if result.estimate is some(estimate) { estimate.stock.units <= 10_000 * result.supplied }
 
-  // An item that's only in transit has had nothing to sell, whatever reports are missing.
-  claim if is_only_in_transit(result) {
+  // An item that's only in transit has had nothing to sell, whatever reports are missing. Any
+  // other's stock is unknown just when most days are missing, or all of the recent ones are, or it
+  // was out of stock, with no recent sales, and more has arrived since the last reported day. That
+  // goes by the estimate that it would otherwise show, rounded up.
+  claim if result.in_transit > 0 and result.supplied == 0 and result.reported_sold == 0 {
     result.estimate is some(estimate)
       and estimate.stock == 0
       and estimate.unreported_sold == 0
       and estimate.weekly_sales == 0
-  }
-
-  // Any other's stock is unknown just when most days are missing, or all of the recent ones are, or
-  // it was out of stock, with no recent sales, and more has arrived since the last reported day.
-  // That goes by the estimate that it would otherwise show, rounded up.
-  claim if not is_only_in_transit(result) {
+  } else {
     (result.estimate is none)
       == (2 * months.sum(month => month.days.reported) < months.sum(month => month.days.expected)
         or months.last_items(3).all(month => month.days.reported == 0)
@@ -118,7 +111,7 @@ pub fn position(item: ItemHistory) -> Position {
           and months.last_items(3).all(month => month.sold == 0)))
   }
 
-  claim if result.estimate is some(estimate) and not is_only_in_transit(result) {
+  claim if result.estimate is some(estimate) {
     estimate.unreported_sold == estimates.by_month(months, balances, left_at_end).sum()
   }
 
@@ -129,13 +122,13 @@ pub fn position(item: ItemHistory) -> Position {
     estimate.whole_stock() > item.arrived_since_reports
   }
 
-  // It's what's left after both the reported and the estimated sales.
+  // The stock is what's left of the supply after both the reported and the estimated sales.
   claim if result.estimate is some(estimate) {
     estimate.stock.units
       == max(10_000 * (result.supplied - result.reported_sold) - estimate.unreported_sold.units, 0)
   }
 
-  claim if result.estimate is some(estimate) and not is_only_in_transit(result) {
+  claim if result.estimate is some(estimate) {
     is_rate_of(estimate.weekly_sales, months.last_items(3), item.waiting_days)
   }
 
@@ -154,9 +147,8 @@ pub fn position(item: ItemHistory) -> Position {
 
   // With goods there, they don't count as zero, if the item sold in every month that has a report.
   claim if result.estimate is some(estimate)
-      and not is_only_in_transit(result)
       and estimates.had_goods_in_gap(balances, left_at_end)
-      and months.all(month => month.days.reported == 0 or month.sold > 0) {
+      and estimates.sold_whenever_reported(months) {
     estimate.unreported_sold > 0
   }
 
@@ -167,44 +159,24 @@ pub fn position(item: ItemHistory) -> Position {
   supplied = item.opening_stock + item.months.sum(month => month.arrived)
   in_transit = item.months.sum(month => month.shipped) - item.months.sum(month => month.arrived)
   reported_sold = item.months.sum(month => month.sold)
-  if in_transit > 0 and supplied == 0 and reported_sold == 0 {
-    return Position {
-      supplied,
-      in_transit,
-      next_arrival: item.next_arrival,
-      reported_sold,
-      oversold: 0,
-      estimate: empty_shelf(item.months),
-    }
-  }
 
-  figures = estimate(item)
-
-  // Reports from when there was none to sell say nothing of how a new shipment is selling.
-  was_out_of_stock = figures is some(known)
-    and item.left_at_end - item.arrived_since_reports <= known.whole_unreported_sold()
-  awaits_report = item.arrived_since_reports > 0
-    and was_out_of_stock
-    and recent(item.months).all(month => month.sold == 0)
+  // It takes no reports to know that goods which haven't arrived haven't sold.
+  is_only_in_transit = in_transit > 0 and supplied == 0 and reported_sold == 0
   Position {
     supplied,
     in_transit,
     next_arrival: item.next_arrival,
     reported_sold,
     oversold: max(-item.left_at_end, 0),
-    estimate: if awaits_report { none } else { figures },
+    estimate: if is_only_in_transit { estimate(item) } else { estimate_if_reported(item) },
   }
 }
 
-// It takes no reports to know that goods which haven't arrived haven't sold.
-fn empty_shelf(months: [Entry]) -> Estimate {
-  Estimate {
-    unreported_sold: 0,
-    stock: 0,
-    weekly_sales: 0,
-    recent: flow(recent(months), []),
-    earlier: flow(earlier(months), []),
-  }
+// Returns none unless the reports are enough to back the estimate.
+fn estimate_if_reported(item: ItemHistory) -> Estimate? {
+  if not can_estimate(item.months) { return none }
+  figures = estimate(item)
+  if awaits_report(item, figures) { none } else { figures }
 }
 
 // It takes reports for half of all days, and for some recent one. Only the months' days matter.
@@ -213,16 +185,32 @@ pub fn can_estimate(months: [Entry]) -> Bool {
     and recent(months).any(month => month.days.reported > 0)
 }
 
-fn estimate(item: ItemHistory) -> Estimate? {
-  claim if result is some(known) { known.stock.units <= 10_000 * max(item.left_at_end, 0) }
-  claim if result is some(known) { has_flows_of(known, item.months) }
-  claim if result is some(known) { has_estimate_in_flows(known, item.months) }
+// Reports from when there was none to sell say nothing of how a new shipment is selling.
+fn awaits_report(item: ItemHistory, figures: Estimate) -> Bool {
+  was_out_of_stock =
+    item.left_at_end - item.arrived_since_reports <= figures.whole_unreported_sold()
+  item.arrived_since_reports > 0
+    and was_out_of_stock
+    and recent(item.months).all(month => month.sold == 0)
+}
 
-  (months, left_at_end) = (item.months[..], item.left_at_end)
-  if not can_estimate(months) { return none }
-  weekly_sales = try weekly_rate(recent(months), item.waiting_days)
+fn estimate(item: ItemHistory) -> Estimate {
+  claim result.unreported_sold
+    == estimates.by_month(item.months, item.balances, item.left_at_end).sum()
+  claim result.stock.units == max(10_000 * item.left_at_end - result.unreported_sold.units, 0)
+  claim if item.months.last_items(3).any(month => month.days.reported > 0) {
+    is_rate_of(result.weekly_sales, item.months.last_items(3), item.waiting_days)
+  }
 
-  unreported = estimates.by_month(months, item.balances, left_at_end)
+  claim if item.months.sum(month => month.sold) == 0 {
+    result.unreported_sold == 0 and result.weekly_sales == 0
+  }
+
+  claim has_flows_of(result, item.months)
+  claim has_estimate_in_flows(result, item.months)
+
+  months = item.months
+  unreported = estimates.by_month(months, item.balances, item.left_at_end)
   spec start = max(months.size - 6, 0)
   prove months[..start].any(month => month.days.reported < month.days.expected)
     or unreported[..start].sum() == 0
@@ -230,8 +218,10 @@ fn estimate(item: ItemHistory) -> Estimate? {
     == unreported[..start].sum() + earlier(unreported).sum() + recent(unreported).sum()
   Estimate {
     unreported_sold: unreported.sum(),
-    stock: if left_at_end < 0 { 0 } else { max(Amount(left_at_end) - unreported.sum(), 0) },
-    weekly_sales,
+    stock: max(Amount(max(item.left_at_end, 0)) - unreported.sum(), 0),
+
+    // With no recent report, it's only in transit, and so isn't selling.
+    weekly_sales: weekly_rate(recent(months), item.waiting_days) else 0,
     recent: flow(recent(months), recent(unreported)),
     earlier: flow(earlier(months), earlier(unreported)),
   }
@@ -240,9 +230,11 @@ fn estimate(item: ItemHistory) -> Estimate? {
 // Neither missing days nor those spent waiting count, so they can't make sales look slow. But a
 // week of days does, if that many were reported. It's rounded up.
 spec fn is_rate_of(rate: Rate, months: [Entry], waiting_days: Int) -> Bool {
+  sold = months.sum(month => month.sold)
+  if sold == 0 { return rate == 0 }
   reported = months.sum(month => month.days.reported)
   days = if reported - waiting_days >= 7 { reported - waiting_days } else { min(reported, 7) }
-  (rate.units - 1) * days < 7 * 10_000 * months.sum(month => month.sold) <= rate.units * days
+  (rate.units - 1) * days < 7 * 10_000 * sold <= rate.units * days
 }
 
 // No records reach this. A report has at most 100 billion single items, and at most 92 reports
