@@ -6,6 +6,9 @@ import ./history { Balance, Entry, Gap }
 // Units of an item. A slow one sells a fraction in a day, so only a summary's totals are rounded.
 pub type Amount = Decimal(4)
 
+// An Amount's `units` are ten-thousandths, so this many make a whole one.
+pub const amount_scale = 10_000
+
 spec fn has_gap(month: Entry) -> Bool { month.days.reported < month.days.expected }
 
 pub spec fn sold_whenever_reported(months: [Entry]) -> Bool {
@@ -24,8 +27,8 @@ pub spec fn has_unrecorded_supply(balances: [Balance], left_at_end: Int) -> Bool
 // Whether estimates of this many ten-thousandths fit in what's left at the end, and in what each
 // report from the span at `first` on leaves, unless that's less than nothing.
 spec fn spares_reports(units: Int, balances: [Balance], first: Int, left_at_end: Int) -> Bool {
-  units <= 10_000 * left_at_end and every at, each in balances {
-    if at >= first and each.gap is none and each.left >= 0 { units <= 10_000 * each.left }
+  units <= amount_scale * left_at_end and every at, each in balances {
+    if at >= first and each.gap is none and each.left >= 0 { units <= amount_scale * each.left }
   }
 }
 
@@ -34,7 +37,7 @@ spec fn is_within_limit(units: Int, balances: [Balance], at: Int, left_at_end: I
   left = balances.get(at)?.left else return false
   left < 0
     or left_at_end < 0
-    or (units <= 10_000 * left and spares_reports(units, balances, at + 1, left_at_end))
+    or (units <= amount_scale * left and spares_reports(units, balances, at + 1, left_at_end))
 }
 
 // Whether `amount` is the most of `wanted` that the gap at `at` can add to the `earlier` estimates.
@@ -77,9 +80,9 @@ pub spec fn had_goods_in_gap(balances: [Balance], left_at_end: Int) -> Bool {
 
 // Whether this many ten-thousandths were there at the end of some gap, and no report sold them.
 pub spec fn was_there(units: Int, balances: [Balance], left_at_end: Int) -> Bool {
-  units <= 10_000 * left_at_end
+  units <= amount_scale * left_at_end
     and (units == 0
-      or any each in balances { each.gap is not none and units <= 10_000 * each.left })
+      or any each in balances { each.gap is not none and units <= amount_scale * each.left })
 }
 
 // Returns one item's sales on each month's missing days.
@@ -128,7 +131,7 @@ fn within_supply(demands: [Amount], balances: [Balance], left_at_end: Int) -> Li
 
   // Unless the item has been oversold, its reported and estimated sales never pass its supply.
   claim if left_at_end >= 0 and balances.all(each => each.left >= 0) {
-    every at, each in balances { result[..at + 1].sum().units <= 10_000 * each.left }
+    every at, each in balances { result[..at + 1].sum().units <= amount_scale * each.left }
   }
 
   claim has_unrecorded_supply(balances, left_at_end)
@@ -166,8 +169,8 @@ fn within_supply(demands: [Amount], balances: [Balance], left_at_end: Int) -> Li
 
 spec fn is_limit(limit: Int?, balances: [Balance], at: Int, left_at_end: Int) -> Bool {
   most = limit else return left_at_end < 0 or (balances.get(at)?.left else 0) < 0
-  is_within_limit(10_000 * most, balances, at, left_at_end)
-    and not is_within_limit(10_000 * most + 1, balances, at, left_at_end)
+  is_within_limit(amount_scale * most, balances, at, left_at_end)
+    and not is_within_limit(amount_scale * most + 1, balances, at, left_at_end)
 }
 
 // Returns the most that the estimates may come to by the end of each span. If more has been
@@ -178,8 +181,8 @@ fn limits(balances: [Balance], left_at_end: Int) -> List<Int?> {
 
   var most = List<Int?>.filled(balances.size, none), least_later = left_at_end
   for at, balance in reverse balances {
-    invariant spares_reports(10_000 * least_later, balances, at, left_at_end)
-    invariant not spares_reports(10_000 * least_later + 1, balances, at, left_at_end)
+    invariant spares_reports(amount_scale * least_later, balances, at, left_at_end)
+    invariant not spares_reports(amount_scale * least_later + 1, balances, at, left_at_end)
 
     if left_at_end < 0 or balance.left < 0 { continue }
     most[at] = min(balance.left, least_later)
@@ -195,7 +198,9 @@ fn demand(months: [Entry], gap: Gap) -> Amount {
 
   // Rounding never adds to it, and takes off less than a ten-thousandth.
   claim pace_near(months, gap.month) is some(pace)
-    and result.units * pace.days <= 10_000 * pace.sold * gap.days < (result.units + 1) * pace.days
+    and result.units * pace.days
+      <= amount_scale * pace.sold * gap.days
+      < (result.units + 1) * pace.days
 
   // So a gap never counts as zero if every reported month had sales.
   claim result >= 0

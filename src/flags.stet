@@ -2,7 +2,7 @@
 import json { Json }
 import ./estimates { Amount }
 import ./history { Days }
-import ./stock { Estimate, Position }
+import ./stock { Estimate, Position, Rate, rate_scale }
 
 // ## Coverage
 
@@ -34,10 +34,17 @@ pub spec fn misses_little(days: Days) -> Bool {
 
 pub type Weeks = Decimal(1)
 
+// Their `units` are tenths, so this many make a week.
+pub const weeks_scale = 10
+
 // The stock over the weekly sales, in tenths of a week, with a half rounded up.
 pub spec fn tenths_of_stock(estimate: Estimate) -> Int {
   rate = estimate.weekly_sales.units
-  if rate == 0 { 0 } else { (2 * 100_000 * estimate.whole_stock() + rate) / (2 * rate) }
+  if rate == 0 {
+    0
+  } else {
+    (2 * weeks_scale * rate_scale * estimate.whole_stock() + rate) / (2 * rate)
+  }
 }
 
 // Returns none if nothing is selling, so that the stock would never run out.
@@ -46,14 +53,18 @@ pub fn weeks_of_stock(estimate: Estimate) -> Weeks? {
 
   // It's the stock over the weekly sales, to the nearest tenth.
   claim if result is some(weeks) and estimate.weekly_sales > 0 {
-    2 * (weeks.units * estimate.weekly_sales.units - estimate.whole_stock() * 100_000).abs()
+    2
+        * (
+          weeks.units * estimate.weekly_sales.units
+            - estimate.whole_stock() * weeks_scale * rate_scale
+        ).abs()
       <= estimate.weekly_sales.units
   }
 
   claim if result is some(weeks) { weeks.units == tenths_of_stock(estimate) }
 
   if estimate.weekly_sales == 0 { return none }
-  Weeks.from_ratio(estimate.whole_stock() * 10_000, estimate.weekly_sales.units, :half_up)
+  Weeks.from_ratio(Rate(estimate.whole_stock()).units, estimate.weekly_sales.units, :half_up)
     else panic("shipments' limits keep the weeks in range")
 }
 
@@ -98,9 +109,9 @@ pub fn status(distributors: [Coverage], position: Position, limits: Limits) -> S
     } else if estimate.weekly_sales != 0 {
       result is :overstocked | :running_short | :balanced
         and (result == :overstocked)
-          == (tenths_of_stock(estimate) > 10 * limits.overstocked_above_weeks)
+          == (tenths_of_stock(estimate) > weeks_scale * limits.overstocked_above_weeks)
         and (result == :running_short)
-          == (tenths_of_stock(estimate) < 10 * limits.short_below_weeks)
+          == (tenths_of_stock(estimate) < weeks_scale * limits.short_below_weeks)
     } else if estimate.whole_stock() > 0 {
       result == :overstocked
     } else {
@@ -129,12 +140,10 @@ pub fn status(distributors: [Coverage], position: Position, limits: Limits) -> S
     return if position.in_transit > 0 { :awaiting_goods } else { :inactive }
   }
 
-  if weeks > whole(limits.overstocked_above_weeks) { return :overstocked }
-  if weeks < whole(limits.short_below_weeks) { return :running_short }
+  if weeks > Weeks(limits.overstocked_above_weeks) { return :overstocked }
+  if weeks < Weeks(limits.short_below_weeks) { return :running_short }
   :balanced
 }
-
-fn whole(weeks: WeekLimit) -> Weeks { Weeks.units(10 * weeks) }
 
 // ## Growth
 
@@ -164,7 +173,7 @@ spec fn sales_kept_up(known: Estimate) -> Bool {
 spec fn is_needed(position: Position, known: Estimate, limits: Limits) -> Bool {
   known.recent.arrived <= known.recent.whole_sold()
     or position.reported_sold > position.supplied
-    or (known.weekly_sales > 0 and tenths_of_stock(known) < 10 * limits.short_below_weeks)
+    or (known.weekly_sales > 0 and tenths_of_stock(known) < weeks_scale * limits.short_below_weeks)
 }
 
 pub fn growth(distributors: [Coverage], position: Position, limits: Limits) -> Growth {

@@ -135,6 +135,9 @@ fn object(fields: [(Str, Text)]) -> Text {
 
 // ## Stock
 // Until a summary rounds them, figures that include an estimate are in ten-thousandths of a unit.
+// So are weekly sales.
+
+const one_unit = 10_000
 
 // The shipments of an item that left by the end of `through`, and arrive after it.
 fn Records.in_transit(self, at: Distributor, item: Text, through: YearMonth) -> List<Shipment> {
@@ -156,13 +159,13 @@ data Shelf {
   reported_sold: Int,
   is_known: Bool,
   estimated_sold: Int,
-  weekly_sales: Int,  // In ten-thousandths of a unit.
+  weekly_sales: Int,
   recent: Flow,
   earlier: Flow,
 }
 
 fn Shelf.stock(self) -> Int {
-  max(10_000 * (@supplied - @reported_sold) - @estimated_sold, 0)
+  max(one_unit * (@supplied - @reported_sold) - @estimated_sold, 0)
 }
 
 // The days of the recent period if `periods_back` is 0, or of the one before it if that's 1.
@@ -186,7 +189,7 @@ fn demand(months: [Month], of: Month, gap: [Date]) -> Int {
     near = months.filter(each => each.month.months_until(of.month).abs() <= distance)
     days = near.sum(each => each.reported_days)
     if days >= missing {
-      return 10_000 * near.sum(each => each.sold) * gap.size / days
+      return one_unit * near.sum(each => each.sold) * gap.size / days
     }
   }
 
@@ -246,7 +249,7 @@ fn Records.estimates(self, at: Distributor, item: Text, months: [Month]) -> Map<
     for gap in owed.split_where(day => at.has_reported(day)) {
       limit = @limit(at, item, gap.last() else continue, months)
       wanted = demand(months, each, gap)
-      spare = limit.map(units => max(10_000 * units - estimates.values().sum(), 0))
+      spare = limit.map(units => max(one_unit * units - estimates.values().sum(), 0))
       estimates.get_or_insert(each.month, 0) += min(wanted, spare else wanted)
     }
   }
@@ -259,7 +262,7 @@ fn flow(months: [Month], estimates: Map<YearMonth, Int>, days: [Date]) -> Flow {
   Flow {
     shipped: within.sum(each => each.shipped),
     arrived: within.sum(each => each.arrived),
-    sold: within.sum(each => 10_000 * each.sold + (estimates.get(each.month) else 0)),
+    sold: within.sum(each => one_unit * each.sold + (estimates.get(each.month) else 0)),
   }
 }
 
@@ -278,7 +281,7 @@ fn Records.shelf(self, at: Distributor, item: Text, through: YearMonth) -> Shelf
   estimates = @estimates(at, item, months)
   estimated_sold = estimates.values().sum()
   awaits_report = unseen >= 1
-    and supplied - unseen <= reported_sold + estimated_sold.ceil_div(10_000)
+    and supplied - unseen <= reported_sold + estimated_sold.ceil_div(one_unit)
     and sold_lately == 0
   in_transit = @in_transit(at, item, through).sum(each => each.lines[item])
   is_only_in_transit = in_transit > 0 and supplied == 0 and reported_sold == 0
@@ -291,7 +294,7 @@ fn Records.shelf(self, at: Distributor, item: Text, through: YearMonth) -> Shelf
     is_known,
     estimated_sold,
     weekly_sales: if is_known and sold_lately > 0 {
-      (70_000 * sold_lately).ceil_div(@selling_days(at, item, through))
+      (7 * one_unit * sold_lately).ceil_div(@selling_days(at, item, through))
     } else {
       0
     },
@@ -301,7 +304,7 @@ fn Records.shelf(self, at: Distributor, item: Text, through: YearMonth) -> Shelf
 }
 
 pub fn Records.estimated_sold(self, at: Distributor, item: Text, through: YearMonth) -> Int {
-  @shelf(at, item, through).estimated_sold.ceil_div(10_000)
+  @shelf(at, item, through).estimated_sold.ceil_div(one_unit)
 }
 
 // Whether a unit of the item is supplied, reported sold or in transit there at the end of
@@ -355,7 +358,7 @@ fn total(flows: [Flow]) -> Flow {
   Flow {
     shipped: flows.sum(each => each.shipped),
     arrived: flows.sum(each => each.arrived),
-    sold: rounded(flows.sum(each => each.sold), 10_000),
+    sold: rounded(flows.sum(each => each.sold), one_unit),
   }
 }
 
@@ -396,14 +399,14 @@ fn Records.summary(
   has_trend = is_known and coverage.all(share => (share else 0) >= 800)
 
   supplied = shelves.sum(each => each.supplied)
-  estimated_sold = shelves.sum(each => each.estimated_sold).ceil_div(10_000)
-  stock = shelves.sum(each => each.stock()) / 10_000
+  estimated_sold = shelves.sum(each => each.estimated_sold).ceil_div(one_unit)
+  stock = shelves.sum(each => each.stock()) / one_unit
   weekly = shelves.sum(each => each.weekly_sales)
-  weeks = if weekly > 0 { some(rounded(100_000 * stock, weekly)) } else { none }
+  weeks = if weekly > 0 { some(rounded(10 * one_unit * stock, weekly)) } else { none }
   in_transit = shelves.sum(each => each.in_transit)
   next_arrival = shelves.flat_map(each => each.to_arrive_on).min()
-  weeks_with_transit = weeks.map(_ => rounded(100_000 * (stock + in_transit), weekly))
-  cents = rounded(weekly, 100)
+  weeks_with_transit = weeks.map(_ => rounded(10 * one_unit * (stock + in_transit), weekly))
+  hundredths = rounded(weekly, one_unit / 100)
   earlier = total(shelves.map(each => each.earlier))
   recent = total(shelves.map(each => each.recent))
   flag = status(shelves, stock, weeks, market)
@@ -424,7 +427,7 @@ fn Records.summary(
     ("oversold", "{shelves.sum(each => max(each.reported_sold - each.supplied, 0))}"),
     ("stock", null_unless(is_known, "{stock}")),
     ("share_sold_percent", null_unless(is_known, percent(supplied - stock, supplied))),
-    ("weekly_sales", null_unless(is_known, "{cents / 100}.{(cents % 100).zero_pad(2)}")),
+    ("weekly_sales", null_unless(is_known, "{hundredths / 100}.{(hundredths % 100).zero_pad(2)}")),
     ("weeks_of_stock", null_unless(is_known, weeks.map(tenths) else "null")),
     ("in_transit", "{in_transit}"),
     ("next_arrival", next_arrival.map(day => "\"{day}\"") else "null"),

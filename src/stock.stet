@@ -1,6 +1,6 @@
 // Works out how much stock a distributor holds, and how fast it's selling.
 import time { Date }
-import ./estimates { Amount }
+import ./estimates { Amount, amount_scale }
 import ./history { Entry, ItemHistory }
 
 // The recent period is the last of these months, and the earlier period is as many before those.
@@ -13,11 +13,14 @@ pub fn earlier<T>(months: [T]) -> [T] { recent(months[..months.size - recent(mon
 // Units a week.
 pub type Rate = Decimal(4)
 
+// A Rate's `units` are ten-thousandths, so this many make one a week.
+pub const rate_scale = 10_000
+
 // What went in and out during one period. `sold` includes the estimates for missing days.
 pub data Flow { shipped: Int, arrived: Int, sold: Amount } where sold >= 0
 
 pub fn Flow.whole_sold(self) -> Int {
-  claim -5000 <= @sold.units - 10_000 * result < 5000
+  claim -amount_scale / 2 <= @sold.units - amount_scale * result < amount_scale / 2
 
   @sold.to_int(:half_up)
 }
@@ -32,13 +35,13 @@ pub data Estimate {
 } where stock >= 0 and weekly_sales >= 0
 
 pub fn Estimate.whole_unreported_sold(self) -> Int {
-  claim 0 <= 10_000 * result - @unreported_sold.units < 10_000
+  claim 0 <= amount_scale * result - @unreported_sold.units < amount_scale
 
   @unreported_sold.to_int(:ceiling)
 }
 
 pub fn Estimate.whole_stock(self) -> Int {
-  claim 0 <= @stock.units - 10_000 * result < 10_000
+  claim 0 <= @stock.units - amount_scale * result < amount_scale
 
   @stock.to_int(:floor)
 }
@@ -56,7 +59,7 @@ pub data Position {
 // A flow has all that was shipped, arrived and was reported sold, and only adds to that for missing
 // days.
 spec fn is_flow_of(flow: Flow, months: [Entry]) -> Bool {
-  estimated = flow.sold.units - 10_000 * months.sum(month => month.sold)
+  estimated = flow.sold.units - amount_scale * months.sum(month => month.sold)
   is_complete = months.all(month => month.days.reported == month.days.expected)
   flow.shipped == months.sum(month => month.shipped)
     and flow.arrived == months.sum(month => month.arrived)
@@ -74,7 +77,7 @@ spec fn has_estimate_in_flows(estimate: Estimate, months: [Entry]) -> Bool {
   start = max(months.size - 6, 0)
   months[..start].any(month => month.days.reported < month.days.expected)
     or estimate.earlier.sold.units + estimate.recent.sold.units
-      == 10_000 * months[start..].sum(month => month.sold) + estimate.unreported_sold.units
+      == amount_scale * months[start..].sum(month => month.sold) + estimate.unreported_sold.units
 }
 
 // The position of one item at one distributor.
@@ -107,7 +110,7 @@ pub fn position(item: ItemHistory) -> Position {
         or (item.arrived_since_reports >= 1
           and result.supplied - item.arrived_since_reports
             <= result.reported_sold
-              + estimates.by_month(months, balances, left_at_end).sum().units.ceil_div(10_000)
+              + estimates.by_month(months, balances, left_at_end).sum().units.ceil_div(amount_scale)
           and months.last_items(3).all(month => month.sold == 0)))
   }
 
@@ -124,8 +127,10 @@ pub fn position(item: ItemHistory) -> Position {
 
   // The stock is what's left of the supply after both the reported and the estimated sales.
   claim if result.estimate is some(estimate) {
-    estimate.stock.units
-      == max(10_000 * (result.supplied - result.reported_sold) - estimate.unreported_sold.units, 0)
+    estimate.stock.units == max(
+      amount_scale * (result.supplied - result.reported_sold) - estimate.unreported_sold.units,
+      0,
+    )
   }
 
   claim if result.estimate is some(estimate) {
@@ -197,7 +202,7 @@ fn awaits_report(item: ItemHistory, figures: Estimate) -> Bool {
 fn estimate(item: ItemHistory) -> Estimate {
   claim result.unreported_sold
     == estimates.by_month(item.months, item.balances, item.left_at_end).sum()
-  claim result.stock.units == max(10_000 * item.left_at_end - result.unreported_sold.units, 0)
+  claim result.stock.units == max(amount_scale * item.left_at_end - result.unreported_sold.units, 0)
   claim if item.months.last_items(3).any(month => month.days.reported > 0) {
     is_rate_of(result.weekly_sales, item.months.last_items(3), item.waiting_days)
   }
@@ -234,7 +239,7 @@ spec fn is_rate_of(rate: Rate, months: [Entry], waiting_days: Int) -> Bool {
   if sold == 0 { return rate == 0 }
   reported = months.sum(month => month.days.reported)
   days = if reported - waiting_days >= 7 { reported - waiting_days } else { min(reported, 7) }
-  (rate.units - 1) * days < 7 * 10_000 * sold <= rate.units * days
+  (rate.units - 1) * days < 7 * rate_scale * sold <= rate.units * days
 }
 
 // No records reach this. A report has at most 100 billion single items, and at most 92 reports
@@ -253,11 +258,11 @@ fn weekly_rate(months: [Entry], waiting_days: Size) -> Rate? {
   // Waiting never lowers the rate, nor lets a few days' sales pass for more than a week's.
   claim if result is some(rate) {
     rate.units * months.sum(month => month.days.reported)
-      >= 70_000 * months.sum(month => month.sold)
+      >= 7 * rate_scale * months.sum(month => month.sold)
   }
 
   claim if result is some(rate) and months.sum(month => month.days.reported) >= 7 {
-    rate.units <= 10_000 * months.sum(month => month.sold)
+    rate.units <= rate_scale * months.sum(month => month.sold)
   }
 
   reported_days = months.sum(month => month.days.reported)
@@ -289,7 +294,7 @@ spec fn is_only_for_gaps(unreported: [Amount], months: [Entry]) -> Bool {
 
 fn flow(months: [Entry], unreported: [Amount]) -> Flow {
   claim if is_only_for_gaps(unreported, months) { is_flow_of(result, months) }
-  claim result.sold.units == 10_000 * months.sum(month => month.sold) + unreported.sum().units
+  claim result.sold.units == amount_scale * months.sum(month => month.sold) + unreported.sum().units
 
   Flow {
     shipped: months.sum(month => month.shipped),

@@ -95,7 +95,7 @@ test "goods that follow the last report are unknown just when an idle item showe
 test "the most that reports can hold has a rate" {
   a_day = 100_000_000 * 1000
   expect position(item(0, List.filled(3, full(30 * a_day)))).estimate?.weekly_sales.units
-    == 70_000 * a_day
+    == 7 * rate_scale * a_day
 }
 
 test "the most that reports can hold has an estimate, with half of 27 years missing" {

@@ -3,11 +3,12 @@ part proofs/summaries
 
 import json { Json }
 import time { Date, YearMonth }
-import ./flags { Coverage, Growth, Limits, Status, Weeks }
+import ./estimates { amount_scale }
+import ./flags { Coverage, Growth, Limits, Status, Weeks, weeks_scale }
 import ./gift_sets { units_of }
 import ./history { Days, History, Month, counts_owed_days, counts_reported_days }
 import ./periods { Period }
-import ./stock { Estimate, Position }
+import ./stock { Estimate, Position, rate_scale }
 
 // ## Books
 
@@ -209,7 +210,10 @@ fn reported_days(months: [Month]) -> Int { months.sum(month => month.days.report
 // ## Summaries
 
 pub type Percent = Decimal(1)
-pub type WeeklyUnits = Decimal(2)
+
+// A rate as a summary shows it, whose `units` are hundredths.
+pub type ShownRate = Decimal(2)
+const shown_rate_scale = 100
 
 // From the earlier period to the recent one. A rise from nothing has no percentage.
 pub data Change { earlier: Int, recent: Int, percent: Percent? }
@@ -228,7 +232,7 @@ pub data Summary {
   oversold: Int,
   stock: Int?,
   share_sold_percent: Percent?,
-  weekly_sales: WeeklyUnits?,
+  weekly_sales: ShownRate?,
   weeks_of_stock: Weeks?,
   in_transit: Int,
   next_arrival: Date?,
@@ -248,7 +252,7 @@ spec fn positions_in(book: Book, item: Str?) -> [Position] {
   if book.items.get(sku) is some(position) { [position] } else { [] }
 }
 
-// In ten-thousandths of a unit.
+// Their weekly sales, as a Rate's `units`.
 spec fn weekly_units(parts: [Position]) -> Int {
   parts.sum(part => part.estimate?.weekly_sales.units else 0)
 }
@@ -258,15 +262,23 @@ spec fn is_rounded(shown: Int, amount: Int, whole: Int) -> Bool {
   2 * (shown * whole - amount).abs() <= whole
 }
 
+// Whether `units` would last that many `weeks`, at the parts' weekly sales.
+spec fn is_weeks_of(weeks: Weeks, units: Int, parts: [Position]) -> Bool {
+  is_rounded(weeks.units, weeks_scale * rate_scale * units, weekly_units(parts))
+}
+
+// The whole number that's nearest to an Amount with these `units`, with a half going up.
+spec fn nearest_whole(units: Int) -> Int { (units + amount_scale / 2).floor_div(amount_scale) }
+
 spec fn is_trend_of(trend: Trend, parts: [Position]) -> Bool {
   trend.shipped.earlier == parts.sum(part => part.estimate?.earlier.shipped else 0)
     and trend.shipped.recent == parts.sum(part => part.estimate?.recent.shipped else 0)
     and trend.arrived.earlier == parts.sum(part => part.estimate?.earlier.arrived else 0)
     and trend.arrived.recent == parts.sum(part => part.estimate?.recent.arrived else 0)
     and trend.sold.earlier
-      == (parts.sum(part => part.estimate?.earlier.sold.units else 0) + 5000).floor_div(10_000)
+      == nearest_whole(parts.sum(part => part.estimate?.earlier.sold.units else 0))
     and trend.sold.recent
-      == (parts.sum(part => part.estimate?.recent.sold.units else 0) + 5000).floor_div(10_000)
+      == nearest_whole(parts.sum(part => part.estimate?.recent.sold.units else 0))
 }
 
 // The rule for growth, as a manager would check it against a summary.
@@ -336,14 +348,17 @@ pub fn summarize(books: [Book], item: Str?, limits: Limits, measure: Measure) ->
   claim result.oversold == parts.sum(part => part.oversold)
   claim if result.reported_sold is some(sold) { sold == parts.sum(part => part.reported_sold) }
   claim if result.stock is some(units) {
-    units == parts.sum(part => part.estimate?.stock.units else 0).floor_div(10_000)
+    units == parts.sum(part => part.estimate?.stock.units else 0).floor_div(amount_scale)
   }
 
   claim if result.estimated_sold is some(sold) {
-    sold == parts.sum(part => part.estimate?.unreported_sold.units else 0).ceil_div(10_000)
+    sold == parts.sum(part => part.estimate?.unreported_sold.units else 0).ceil_div(amount_scale)
   }
 
-  claim if result.weekly_sales is some(rate) { is_rounded(rate.units, weekly_units(parts), 100) }
+  claim if result.weekly_sales is some(rate) {
+    is_rounded(rate.units, weekly_units(parts), rate_scale / shown_rate_scale)
+  }
+
   claim if result.trend is some(shown) { is_trend_of(shown, parts) }
   claim stock.is_next_arrival(result.next_arrival, parts)
 
@@ -354,19 +369,20 @@ pub fn summarize(books: [Book], item: Str?, limits: Limits, measure: Measure) ->
   }
 
   claim if result.weeks_of_stock is some(weeks) {
-    result.stock is some(units) and is_rounded(weeks.units, 100_000 * units, weekly_units(parts))
+    result.stock is some(units) and is_weeks_of(weeks, units, parts)
   }
 
   claim if result.weeks_with_transit is some(weeks) {
-    result.stock is some(units)
-      and is_rounded(weeks.units, 100_000 * (units + result.in_transit), weekly_units(parts))
+    result.stock is some(units) and is_weeks_of(weeks, units + result.in_transit, parts)
   }
 
   claim if result.weeks_of_stock is some(weeks)
       and result.status is not :not_enough_reports | :oversold {
     result.status is :overstocked | :running_short | :balanced
-      and (result.status == :overstocked) == (weeks.units > 10 * limits.overstocked_above_weeks)
-      and (result.status == :running_short) == (weeks.units < 10 * limits.short_below_weeks)
+      and (result.status == :overstocked)
+        == (weeks.units > weeks_scale * limits.overstocked_above_weeks)
+      and (result.status == :running_short)
+        == (weeks.units < weeks_scale * limits.short_below_weeks)
   }
 
   // So does every other status and the verdict on growth, from the figures beside them.
@@ -462,8 +478,8 @@ fn share_sold(supplied: Int, stock: Int?) -> Percent? {
   Percent.from_ratio(100 * (supplied - try stock), supplied, :half_up)
 }
 
-fn shown_rate(rate: stock.Rate) -> WeeklyUnits {
-  WeeklyUnits.from_decimal(rate, :half_up) else panic("it has fewer places")
+fn shown_rate(rate: stock.Rate) -> ShownRate {
+  ShownRate.from_decimal(rate, :half_up) else panic("it has fewer places")
 }
 
 fn trend(estimate: Estimate) -> Trend {

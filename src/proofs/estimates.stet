@@ -8,7 +8,7 @@ spec fn is_safe_total(units: Int, balances: [Balance], count: Int, left_at_end: 
   was_there(units, balances, left_at_end)
     and spares_reports(units, balances, count, left_at_end)
     and (balances.any(each => each.left < 0)
-      or units <= 10_000 * (balances.get(count - 1)?.left else 0))
+      or units <= amount_scale * (balances.get(count - 1)?.left else 0))
 }
 
 proof fn totals_are_safe(
