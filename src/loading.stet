@@ -130,8 +130,8 @@ fn opening_stock(manager: Manager, edit tx: Tx, distributor: Str) -> ItemUnits {
 fn arrived_in(manager: Manager, edit tx: Tx, distributor: Str, days: Period) -> ItemUnits {
   rows = tx.all<Held>("""
     select item, sum(units)::bigint as units
-    from {shipments.with_arrivals(manager)} heading join {access.shipment_lines(manager)} on shipment_line.shipment = reference
-    where distributor = {distributor} and arrival between {days.first_day} and {days.last_day}
+    from {shipments.lines_to(manager, distributor)} line
+    where arrival between {days.first_day} and {days.last_day}
     group by item
     """)
   Map.of(rows, row => (row.item, row.units))
@@ -148,8 +148,8 @@ fn next_arrivals(
 ) -> Map<Text, Date> {
   rows = tx.all<Due>("""
     select item, min(arrival) as arrival
-    from {shipments.with_arrivals(manager)} heading join {access.shipment_lines(manager)} on shipment_line.shipment = reference
-    where distributor = {distributor} and shipped_on <= {through.last_day()} and arrival > {through.last_day()}
+    from {shipments.lines_to(manager, distributor)} line
+    where shipped_on <= {through.last_day()} and arrival > {through.last_day()}
       and units > 0
     group by item
     """)
@@ -183,9 +183,9 @@ fn add_shipments(
     from (
       select *, date_trunc('month', shipped_on::timestamp) as shipped_in,
         date_trunc('month', arrival::timestamp) as arrives_in
-      from {shipments.with_arrivals(manager)} heading
-    ) dated join {access.shipment_lines(manager)} on shipment_line.shipment = reference
-    where distributor = {distributor} and shipped_on <= {through.last_day()}
+      from {shipments.lines_to(manager, distributor)} line
+    ) dated
+    where shipped_on <= {through.last_day()}
     group by dated.shipped_in, dated.arrives_in, item
     """)
   for row in rows {
@@ -291,8 +291,8 @@ fn arrivals_by_span(
     select item as code, array_agg(span) as spans, array_agg(units) as units
     from (
       select item, width_bucket(arrival, {starts}::date[]) - 1 as span, sum(units)::bigint as units
-      from {shipments.with_arrivals(manager)} heading join {access.shipment_lines(manager)} on shipment_line.shipment = reference
-      where distributor = {distributor} and arrival between {days.first_day} and {days.last_day}
+      from {shipments.lines_to(manager, distributor)} line
+      where arrival between {days.first_day} and {days.last_day}
       group by item, span
     ) totals
     group by item
@@ -372,8 +372,8 @@ fn arrivals_by_item(
   var arrivals = Map<Text, List<waiting.Arrival>>()
   for row in tx.all<ArrivesOn>("""
     select item, arrival, sum(units)::bigint as units
-    from {shipments.with_arrivals(manager)} heading join {access.shipment_lines(manager)} on shipment_line.shipment = reference
-    where distributor = {distributor} and arrival >= {days.first_day} and shipped_on <= {days.last_day}
+    from {shipments.lines_to(manager, distributor)} line
+    where arrival >= {days.first_day} and shipped_on <= {days.last_day}
       and item = any({items})
     group by item, arrival
     """) {

@@ -24,19 +24,25 @@ data Line is Json, Row { item: Code, units: Units }
 
 // ## Shipments
 
-pub data Heading is Json, Row {
-  reference: Text,
-  distributor: Text,
-  shipped_on: Date,
-  arrival: Date,
-}
+data Heading is Json, Row { reference: Text, distributor: Text, shipped_on: Date, arrival: Date }
 
 // Every shipment, with its arrival day. That isn't stored, so it follows a change of transit days.
-pub fn with_arrivals(manager: Manager) -> sql.Rows<Heading> {
+fn with_arrivals(manager: Manager) -> sql.Rows<Heading> {
   """
     select reference, shipment.distributor, shipped_on,
       coalesce(arrives_on, shipped_on + transit_days) as arrival
     from {access.shipments(manager)} join {access.distributors(manager)} on code = shipment.distributor
+    """
+}
+
+pub data DatedLine is Row { shipped_on: Date, arrival: Date, item: Text, units: Int }
+
+// Every line of a distributor's shipments, with the days that it leaves and arrives on.
+pub fn lines_to(manager: Manager, distributor: Str) -> sql.Rows<DatedLine> {
+  """
+    select shipped_on, arrival, item, units
+    from {with_arrivals(manager)} heading join {access.shipment_lines(manager)} on shipment_line.shipment = reference
+    where distributor = {distributor}
     """
 }
 
