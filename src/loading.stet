@@ -46,7 +46,7 @@ pub fn history_of(
 ) -> History {
   trading = trading_days(distributor, through)
   reports = reports_of(manager, edit tx, distributor.code, trading)
-  missing = trading.gaps(reports)
+  missing = trading.runs_outside(reports)
   months = months_of(manager, edit tx, distributor.code, trading, reports)
   spans = history.spans(trading, reports, missing)
   opening = opening_stock(manager, edit tx, distributor.code)
@@ -119,16 +119,17 @@ fn months_of(
   months
 }
 
-data Held is Row { item: Text, units: Int }
+data ItemTotal is Row { item: Text, units: Int }
 
 fn opening_stock(manager: Manager, edit tx: Tx, distributor: Str) -> ItemUnits {
-  rows =
-    tx.all<Held>("select * from {access.opening_stock(manager)} where distributor = {distributor}")
+  rows = tx.all<ItemTotal>(
+    "select * from {access.opening_stock(manager)} where distributor = {distributor}"
+  )
   Map.of(rows, row => (row.item, row.units))
 }
 
 fn arrived_in(manager: Manager, edit tx: Tx, distributor: Str, days: Period) -> ItemUnits {
-  rows = tx.all<Held>("""
+  rows = tx.all<ItemTotal>("""
     select item, sum(units)::bigint as units
     from {shipments.lines_to(manager, distributor)} line
     where arrival between {days.first_day} and {days.last_day}
@@ -157,7 +158,7 @@ fn next_arrivals(
 }
 
 // The database's rules keep shipments, arrivals and reports within their distributor's months.
-fn position_of(month: YearMonth, months: [Month]) -> Int { months[0].month.months_until(month) }
+fn month_index(month: YearMonth, months: [Month]) -> Int { months[0].month.months_until(month) }
 
 spec fn keeps_days(months: [Month], before: [Month]) -> Bool {
   months.size == before.size and every at, each in months {
@@ -189,10 +190,10 @@ fn add_shipments(
     group by dated.shipped_in, dated.arrives_in, item
     """)
   for row in rows {
-    months[position_of(row.shipped_in, months)].shipped.get_or_insert(row.item, 0) += row.units
+    months[month_index(row.shipped_in, months)].shipped.get_or_insert(row.item, 0) += row.units
     if row.arrives_in > through { continue }
 
-    months[position_of(row.arrives_in, months)].arrived.get_or_insert(row.item, 0) += row.units
+    months[month_index(row.arrives_in, months)].arrived.get_or_insert(row.item, 0) += row.units
   }
 }
 
@@ -216,7 +217,7 @@ fn add_sales(
   codes = Set.of(rows.map(row => row.product)).keys()
   contents = products.contents_of(manager, edit tx, distributor, codes)
   for row in rows {
-    edit month = months[position_of(row.month, months)]
+    edit month = months[month_index(row.month, months)]
     gift_sets.unpack(edit month.sold, contents[row.product], row.units)
   }
 }

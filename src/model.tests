@@ -443,11 +443,11 @@ fn null_unless(is_shown: Bool, value: Str) -> Text {
 // The runs of days that it owes reports for, as JSON.
 fn Distributor.missing_reports(self, through: YearMonth) -> Text {
   runs = @first_day.through(through.last_day()).split_where(day => @has_reported(day))
-  gaps = runs.filter(run => not run.is_empty()).map(run => {
+  objects = runs.filter(run => not run.is_empty()).map(run => {
     object([("first_day", "\"{run[0]}\""), ("last_day", "\"{run[run.size - 1]}\"")])
   })
 
-  "[{gaps.join(",")}]"
+  "[{objects.join(",")}]"
 }
 
 // A market's summary, and the rows for its distributors and items, each as JSON.

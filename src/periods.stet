@@ -79,16 +79,16 @@ pub fn days_in(periods: [Period], month: YearMonth) -> Int {
 
 // The runs of its days that none of `covered` has. Those are in order and don't overlap, and each
 // starts within this period.
-pub fn Period.gaps(self, covered: [Period]) -> List<Period> {
-  var gaps = List<Period>(), next: Int = @first_day.day_number()
+pub fn Period.runs_outside(self, covered: [Period]) -> List<Period> {
+  var runs = List<Period>(), next: Int = @first_day.day_number()
   for period in covered {
     start = period.first_day.day_number()
-    if next < start { gaps.push(numbered(next, start - 1)) }
+    if next < start { runs.push(numbered(next, start - 1)) }
     next = period.last_day.day_number() + 1
   }
 
-  if next <= @last_day.day_number() { gaps.push(numbered(next, @last_day.day_number())) }
-  gaps
+  if next <= @last_day.day_number() { runs.push(numbered(next, @last_day.day_number())) }
+  runs
 }
 
 fn numbered(first: DayNumber, last: DayNumber) -> Period {

@@ -2,7 +2,7 @@ import ./dates { date, days_after, period }
 
 type Days = Int where 0 <= it <= 20
 
-test "the gaps are the whole runs of days that nothing covers" (steps: List<(Days, Days)>) {
+test "the days that nothing covers come in whole runs" (steps: List<(Days, Days)>) {
   whole = period("2024-01-15", "2024-03-10")
   var covered = List<Period>(), next = date("2024-01-15")
   for (skipped, extra_days) in steps {
@@ -12,10 +12,10 @@ test "the gaps are the whole runs of days that nothing covers" (steps: List<(Day
     next = days_after(first_day, extra_days + 1)
   }
 
-  gaps = whole.gaps(covered)
-  expect days_of(gaps) == days_of([whole]).filter(day => not days_of(covered).has(day))
-  for at in 1..gaps.size {
-    expect days_after(gaps[at - 1].last_day, 1) < gaps[at].first_day
+  runs = whole.runs_outside(covered)
+  expect days_of(runs) == days_of([whole]).filter(day => not days_of(covered).has(day))
+  for at in 1..runs.size {
+    expect days_after(runs[at - 1].last_day, 1) < runs[at].first_day
   }
 }
 
