@@ -69,10 +69,9 @@ pub data Movement { first: Size, units: List<Int> }
 // An item's supply up to a span's last day, less its reported sales until then.
 pub data Balance { gap: Gap?, left: Int }
 
-// It runs up to the month that was asked about.
+// It runs to the end of the month that was asked about, when the distributor was still trading.
 pub data History {
   distributor: Text,
-  is_trading: Bool,  // On the last day of that month.
   opening_stock: ItemUnits,
   months: List<Month>,               // Each month that it traded in.
   missing: List<Period>,             // The days that it owes reports for.

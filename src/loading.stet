@@ -38,51 +38,49 @@ fn reports_of(manager: Manager, edit tx: Tx, distributor: Str, trading: Period) 
     """)
 }
 
-pub fn history_of(
+// Returns none for a distributor that stopped before the end of `through`, since its leftover stock
+// isn't its market's.
+pub fn history_if_trading(
   manager: Manager,
   edit tx: Tx,
   distributor: Distributor,
   through: YearMonth,
-) -> History {
+) -> History? {
+  claim if succeeds {
+    (result is none) == (distributor.last_day is some(day) and day < through.last_day())
+  }
+
   trading = trading_days(distributor, through)
+  if trading.last_day < through.last_day() { return none }
+
   reports = reports_of(manager, edit tx, distributor.code, trading)
   missing = trading.runs_outside(reports)
   months = months_of(manager, edit tx, distributor.code, trading, reports)
   spans = history.spans(trading, reports, missing)
   opening = opening_stock(manager, edit tx, distributor.code)
   due = next_arrivals(manager, edit tx, distributor.code, through)
-  is_trading = trading.last_day == through.last_day()
   History {
     distributor: distributor.code,
-    is_trading,
-    waiting_days: if is_trading {
-      waiting_days(
-        manager,
-        edit tx,
-        distributor.code,
-        through,
-        opening,
-        months,
-        reports,
-        due.keys(),
-      )
-    } else {
-      Map()
-    },
+    waiting_days: waiting_days(
+      manager,
+      edit tx,
+      distributor.code,
+      through,
+      opening,
+      months,
+      reports,
+      due.keys(),
+    ),
     next_arrivals: due,
     opening_stock: opening,
     months,
     missing,
     arrived_since_reports: match missing.last() {
-      some(gap) if gap.last_day == trading.last_day =>
-        arrived_in(manager, edit tx, distributor.code, gap)
+      some(run) if run.last_day == trading.last_day =>
+        arrived_in(manager, edit tx, distributor.code, run)
       else => ItemUnits()
     },
-    movements: if is_trading {
-      movements_of(manager, edit tx, distributor.code, through, spans)
-    } else {
-      Map()
-    },
+    movements: movements_of(manager, edit tx, distributor.code, through, spans),
     spans,
   }
 }

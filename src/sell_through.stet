@@ -38,7 +38,8 @@ fn AsOf.checked(self) -> YearMonth {
 
 fn books_of(manager: Manager, edit tx: Tx, market: Str, through: YearMonth) -> List<Book> {
   loading.distributors_begun(manager, edit tx, market, through).filter_map(distributor => {
-    summaries.book_if_trading(loading.history_of(manager, edit tx, distributor, through), through)
+    history = try loading.history_if_trading(manager, edit tx, distributor, through)
+    summaries.book(history, through)
   })
 }
 

@@ -38,14 +38,6 @@ pub fn recent_period(through: YearMonth) -> Period {
   Period.of_months(through, stock.period_months)
 }
 
-// A distributor that has stopped trading has no book, so its leftover stock isn't the market's.
-pub fn book_if_trading(history: History, through: YearMonth) -> Book? {
-  claim (result is not none) == history.is_trading
-  claim if result is some(its) { is_book_of(its, history, through) }
-
-  if history.is_trading { book(history, through) } else { none }
-}
-
 spec fn has_enough_reports(months: [Month]) -> Bool {
   2 * months.sum(month => month.days.reported) >= months.sum(month => month.days.expected)
     and months.last_items(3).any(month => month.days.reported > 0)
@@ -94,7 +86,7 @@ spec fn is_book_of(book: Book, history: History, through: YearMonth) -> Bool {
     }
 }
 
-fn book(history: History, through: YearMonth) -> Book {
+pub fn book(history: History, through: YearMonth) -> Book {
   claim is_book_of(result, history, through)
 
   Book {
