@@ -1,6 +1,7 @@
 // Helpers for writing a distributor's months in tests. Each has 30 days, and its goods arrive
 // in the month that they're shipped.
-import ./history { Balance, Days, Entry, Gap, ItemHistory }
+import ./history { Days, Entry, ItemHistory }
+import ./ledgers { Balance, Gap }
 
 pub fn partly(reported_days: Size, sold: Size, shipped: Size = 0) -> Entry {
   Entry { days: Days { expected: 30, reported: reported_days }, shipped, arrived: shipped, sold }

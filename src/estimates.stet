@@ -1,7 +1,8 @@
 // Estimates what was sold on days that no report covers, so that they don't count as zero.
 part proofs/estimates
 
-import ./history { Balance, Entry, Gap }
+import ./history { Entry }
+import ./ledgers { Balance, Gap }
 
 // Units of an item. A slow one sells a fraction in a day, so only a summary's totals are rounded.
 pub type Amount = Decimal(4)

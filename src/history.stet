@@ -1,6 +1,7 @@
 // One distributor's shipments, arrivals and sales, converted to single items and calendar months.
 import time { Date, YearMonth }
 import ./gift_sets { ItemUnits, units_of }
+import ./ledgers { Balance, Ledger }
 import ./periods { Period }
 
 // The days that a distributor owed reports for, and how many of them it has reported.
@@ -41,34 +42,6 @@ spec fn Month.names(self, item: Str) -> Bool {
   @shipped.has(item) or @arrived.has(item) or @sold.has(item)
 }
 
-// A run of missing days within one month, which is given by its position in the history's months.
-pub data Gap { month: Size, days: Size } where days >= 1
-
-// A gap, or else one report's days. It lasts until the next span begins, or the history ends.
-pub data Span { first_day: Date, gap: Gap? }
-
-// The spans of `trading` from its first `missing` day on, in order.
-pub fn spans(trading: Period, reports: [Period], missing: [Period]) -> List<Span> {
-  start = missing.first()?.first_day else return []
-  gaps = missing.flat_map(run => run.months().map(month => Span {
-    first_day: max(run.first_day, month.first_day()),
-    gap: Gap {
-      month: trading.first_day.year_month().months_until(month),
-      days: run.days_in(month),
-    },
-  }))
-
-  later = reports.filter(report => report.first_day > start)
-  reported = later.map(report => Span { first_day: report.first_day, gap: none })
-  (gaps + reported).sorted_by(span => span.first_day)
-}
-
-// An item's arrivals less its reported sales in each of a run of spans, from the one at `first` on.
-pub data Movement { first: Size, units: List<Int> }
-
-// An item's supply up to a span's last day, less its reported sales until then.
-pub data Balance { gap: Gap?, left: Int }
-
 // It runs to the end of the month that was asked about, when the distributor was still trading.
 pub data History {
   distributor: Text,
@@ -78,9 +51,7 @@ pub data History {
   arrived_since_reports: ItemUnits,  // After the last day that's reported. `months` has these too.
   waiting_days: Map<Text, Size>,     // By item, the recent reported days spent waiting for goods.
   next_arrivals: Map<Text, Date>,    // By item, when the first of its units in transit arrive.
-
-  spans: List<Span>,
-  movements: Map<Text, List<Movement>>,  // By item. They leave out the first span, and idle runs.
+  ledger: Ledger,
 }
 
 // One item's part of a history.
@@ -104,29 +75,11 @@ pub fn History.of_item(self, item: Str) -> ItemHistory {
     opening_stock,
     months,
     left_at_end,
-    balances: @balances(item, left_at_end),
+    balances: @ledger.balances(item, left_at_end),
     arrived_since_reports: units_of(@arrived_since_reports, item),
     waiting_days: @waiting_days.get(item) else 0,
     next_arrival: @next_arrivals.get(item),
   }
-}
-
-// An item's balance at the end of each span, worked back from what's left at the history's end.
-fn History.balances(self, item: Str, left_at_end: Int) -> List<Balance> {
-  var moved = List.filled(@spans.size, 0)
-  if @movements.get(item) is some(movements) {
-    for run in movements {
-      for at, units in run.units { moved[run.first + at] = units }
-    }
-  }
-
-  var balances = List<Balance>(), left = left_at_end - moved.sum()
-  for at, span in @spans {
-    left += moved[at]
-    balances.push(Balance { gap: span.gap, left })
-  }
-
-  balances
 }
 
 // The items that its records name, if only on a line of 0 units.

@@ -6,7 +6,8 @@ import server/db { Tx }
 import ./access { Manager }
 import ./distributors { Distributor }
 import ./gift_sets { ItemUnits, units_of }
-import ./history { History, Month, Movement, Span }
+import ./history { History, Month }
+import ./ledgers { Ledger }
 import ./periods { Period }
 import ./products
 import ./shipments
@@ -56,7 +57,6 @@ pub fn history_if_trading(
   reports = reports_of(manager, edit tx, distributor.code, trading)
   missing = trading.runs_outside(reports)
   months = months_of(manager, edit tx, distributor.code, trading, reports)
-  spans = history.spans(trading, reports, missing)
   opening = opening_stock(manager, edit tx, distributor.code)
   due = next_arrivals(manager, edit tx, distributor.code, through)
   History {
@@ -80,8 +80,7 @@ pub fn history_if_trading(
         arrived_in(manager, edit tx, distributor.code, run)
       else => ItemUnits()
     },
-    movements: movements_of(manager, edit tx, distributor.code, through, spans),
-    spans,
+    ledger: ledger_of(manager, edit tx, distributor.code, trading, reports),
   }
 }
 
@@ -232,26 +231,24 @@ fn Moved.add_to(self, edit by_span: List<Int>, times: Int) {
   for at, span in @spans { by_span[span] += times * @units[at] }
 }
 
-// By item, what arrived and was reported sold after the first of `spans`, up to the end of
-// `through`.
-fn movements_of(
+fn ledger_of(
   manager: Manager,
   edit tx: Tx,
   distributor: Str,
-  through: YearMonth,
-  spans: [Span],
-) -> Map<Text, List<Movement>> {
-  var movements = Map<Text, List<Movement>>()
-  for first in 1..spans.size by spans_at_once {
-    starts = spans[first..].first_items(spans_at_once).map(span => span.first_day)
-    last_day = spans.get(first + starts.size)?.first_day.plus_days(-1) else through.last_day()
-    days = Period { first_day: starts[0], last_day }
+  trading: Period,
+  reports: [Period],
+) -> Ledger {
+  var ledger = Ledger(trading, reports)
+  for first in 1..ledger.spans.size by spans_at_once {
+    starts = ledger.spans[first..].first_items(spans_at_once).map(span => span.first_day)
+    next = ledger.spans.get(first + starts.size)?.first_day
+    days = Period { first_day: starts[0], last_day: next?.plus_days(-1) else trading.last_day }
     for item, units in moved_by_span(manager, edit tx, distributor, days, starts) {
-      movements.get_or_insert(item, []).push(Movement { first, units })
+      ledger.record(item, first, units)
     }
   }
 
-  movements
+  ledger
 }
 
 // By item, the arrivals less the sales in each span of `days`. `starts` has their first days.
