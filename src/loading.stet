@@ -27,17 +27,34 @@ pub fn distributors_begun(
     """)
 }
 
+// Whose records to read, up to which day, and for which caller.
+data Source {
+  manager: read Manager,
+  distributor: Str,
+  trading: Period,        // Its days, up to the end of the month that was asked about.
+  reports: List<Period>,  // Those that begin on one of them, in order.
+}
+
+fn Source.new(
+  manager: Manager,
+  edit tx: Tx,
+  distributor: Distributor,
+  through: YearMonth,
+) -> Source {
+  trading = trading_days(distributor, through)
+  reports = tx.all<Period>("""
+    select * from {access.reports(manager)}
+    where distributor = {distributor.code} and first_day <= {trading.last_day} order by first_day
+    """)
+  Source { manager, distributor: distributor.code, trading, reports }
+}
+
 fn trading_days(distributor: Distributor, through: YearMonth) -> Period {
   last_day = min(distributor.last_day else through.last_day(), through.last_day())
   Period { first_day: distributor.first_day, last_day }
 }
 
-fn reports_of(manager: Manager, edit tx: Tx, distributor: Str, trading: Period) -> List<Period> {
-  tx.all<Period>("""
-    select * from {access.reports(manager)}
-    where distributor = {distributor} and first_day <= {trading.last_day} order by first_day
-    """)
-}
+fn Source.last_month(self) -> YearMonth { @trading.last_day.year_month() }
 
 // Returns none for a distributor that stopped before the end of `through`, since its leftover stock
 // isn't its market's.
@@ -51,84 +68,53 @@ pub fn history_if_trading(
     (result is none) == (distributor.last_day is some(day) and day < through.last_day())
   }
 
-  trading = trading_days(distributor, through)
-  if trading.last_day < through.last_day() { return none }
-
-  reports = reports_of(manager, edit tx, distributor.code, trading)
-  missing = trading.runs_outside(reports)
-  months = months_of(manager, edit tx, distributor.code, trading, reports)
-  opening = opening_stock(manager, edit tx, distributor.code)
-  due = next_arrivals(manager, edit tx, distributor.code, through)
-  History {
-    distributor: distributor.code,
-    waiting_days: waiting_days(
-      manager,
-      edit tx,
-      distributor.code,
-      through,
-      opening,
-      months,
-      reports,
-      due.keys(),
-    ),
-    next_arrivals: due,
-    opening_stock: opening,
-    months,
-    missing,
-    arrived_since_reports: match missing.last() {
-      some(run) if run.last_day == trading.last_day =>
-        arrived_in(manager, edit tx, distributor.code, run)
-      else => ItemUnits()
-    },
-    ledger: ledger_of(manager, edit tx, distributor.code, trading, reports),
-  }
+  if distributor.last_day is some(last_day) and last_day < through.last_day() { return none }
+  Source(manager, edit tx, distributor, through).history(edit tx)
 }
 
-// Just the months of its history.
+// Just the months of its history, even if it has stopped.
 pub fn all_months(
   manager: Manager,
   edit tx: Tx,
   distributor: Distributor,
   through: YearMonth,
 ) -> List<Month> {
-  trading = trading_days(distributor, through)
-  reports = reports_of(manager, edit tx, distributor.code, trading)
-  months_of(manager, edit tx, distributor.code, trading, reports)
+  Source(manager, edit tx, distributor, through).months(edit tx)
 }
 
-fn months_of(
-  manager: Manager,
-  edit tx: Tx,
-  distributor: Str,
-  trading: Period,
-  reports: [Period],
-) -> List<Month> {
-  claim if succeeds {
-    history.counts_reported_days(result, reports, trading.last_day.year_month())
+fn Source.history(self, edit tx: Tx) -> History {
+  opening_stock = @opening_stock(edit tx)
+  months = @months(edit tx)
+  missing = @trading.runs_outside(@reports)
+  next_arrivals = @next_arrivals(edit tx)
+  History {
+    distributor: @distributor,
+    arrived_since_reports: match missing.last() {
+      some(run) if run.last_day == @trading.last_day => @arrived_in(edit tx, run)
+      else => ItemUnits()
+    },
+    waiting_days: @waiting_days(edit tx, low_items(opening_stock, months, next_arrivals.keys())),
+    ledger: @ledger(edit tx),
+    opening_stock,
+    months,
+    missing,
+    next_arrivals,
   }
-
-  claim if succeeds { history.counts_owed_days(result, trading) }
-
-  var months = history.empty_months(trading, reports)
-  through = trading.last_day.year_month()
-  add_shipments(manager, edit tx, distributor, through, edit months)
-  add_sales(manager, edit tx, distributor, through, edit months)
-  months
 }
 
 data ItemTotal is Row { item: Text, units: Int }
 
-fn opening_stock(manager: Manager, edit tx: Tx, distributor: Str) -> ItemUnits {
+fn Source.opening_stock(self, edit tx: Tx) -> ItemUnits {
   rows = tx.all<ItemTotal>(
-    "select * from {access.opening_stock(manager)} where distributor = {distributor}"
+    "select * from {access.opening_stock(@manager)} where distributor = {@distributor}"
   )
   Map.of(rows, row => (row.item, row.units))
 }
 
-fn arrived_in(manager: Manager, edit tx: Tx, distributor: Str, days: Period) -> ItemUnits {
+fn Source.arrived_in(self, edit tx: Tx, days: Period) -> ItemUnits {
   rows = tx.all<ItemTotal>("""
     select item, sum(units)::bigint as units
-    from {shipments.lines_to(manager, distributor)} line
+    from {shipments.lines_to(@manager, @distributor)} line
     where arrival between {days.first_day} and {days.last_day}
     group by item
     """)
@@ -137,21 +123,29 @@ fn arrived_in(manager: Manager, edit tx: Tx, distributor: Str, days: Period) -> 
 
 data Due is Row { item: Text, arrival: Date }
 
-// For each item that's in transit at the end of `through`, the first day that any of it arrives.
-fn next_arrivals(
-  manager: Manager,
-  edit tx: Tx,
-  distributor: Str,
-  through: YearMonth,
-) -> Map<Text, Date> {
+// For each item that's in transit at the history's end, the first day that any of it arrives.
+fn Source.next_arrivals(self, edit tx: Tx) -> Map<Text, Date> {
   rows = tx.all<Due>("""
     select item, min(arrival) as arrival
-    from {shipments.lines_to(manager, distributor)} line
-    where shipped_on <= {through.last_day()} and arrival > {through.last_day()}
+    from {shipments.lines_to(@manager, @distributor)} line
+    where shipped_on <= {@trading.last_day} and arrival > {@trading.last_day}
       and units > 0
     group by item
     """)
   Map.of(rows, row => (row.item, row.arrival))
+}
+
+fn Source.months(self, edit tx: Tx) -> List<Month> {
+  claim if succeeds {
+    history.counts_reported_days(result, @reports, @trading.last_day.year_month())
+  }
+
+  claim if succeeds { history.counts_owed_days(result, @trading) }
+
+  var months = history.empty_months(@trading, @reports)
+  @add_shipments(edit tx, edit months)
+  @add_sales(edit tx, edit months)
+  months
 }
 
 // The database's rules keep shipments, arrivals and reports within their distributor's months.
@@ -165,13 +159,7 @@ spec fn keeps_days(months: [Month], before: [Month]) -> Bool {
 
 data Shipped is Row { shipped_in: YearMonth, arrives_in: YearMonth, item: Text, units: Int }
 
-fn add_shipments(
-  manager: Manager,
-  edit tx: Tx,
-  distributor: Str,
-  through: YearMonth,
-  edit months: List<Month>,
-) {
+fn Source.add_shipments(self, edit tx: Tx, edit months: List<Month>) {
   claim keeps_days(months, old months)
 
   // Naming a month is slow, so it's done for each total, and not for each line.
@@ -181,14 +169,15 @@ fn add_shipments(
     from (
       select *, date_trunc('month', shipped_on::timestamp) as shipped_in,
         date_trunc('month', arrival::timestamp) as arrives_in
-      from {shipments.lines_to(manager, distributor)} line
+      from {shipments.lines_to(@manager, @distributor)} line
     ) dated
-    where shipped_on <= {through.last_day()}
+    where shipped_on <= {@trading.last_day}
     group by dated.shipped_in, dated.arrives_in, item
     """)
+  last_month = @last_month()
   for row in rows {
     months[month_index(row.shipped_in, months)].shipped.get_or_insert(row.item, 0) += row.units
-    if row.arrives_in > through { continue }
+    if row.arrives_in > last_month { continue }
 
     months[month_index(row.arrives_in, months)].arrived.get_or_insert(row.item, 0) += row.units
   }
@@ -197,22 +186,16 @@ fn add_shipments(
 data Sold is Row { month: YearMonth, product: Text, units: Size }
 
 // Gift sets were spread before they're unpacked here, so a set's items all fall in the same month.
-fn add_sales(
-  manager: Manager,
-  edit tx: Tx,
-  distributor: Str,
-  through: YearMonth,
-  edit months: List<Month>,
-) {
+fn Source.add_sales(self, edit tx: Tx, edit months: List<Month>) {
   claim keeps_days(months, old months)
 
   rows = tx.all<Sold>("""
     select month, product, sum(units)::bigint as units
-    from {access.sales(manager)}
-    where distributor = {distributor} and month <= {through} group by month, product
+    from {access.sales(@manager)}
+    where distributor = {@distributor} and month <= {@last_month()} group by month, product
     """)
   codes = Set.of(rows.map(row => row.product)).keys()
-  contents = products.contents_of(manager, edit tx, distributor, codes)
+  contents = products.contents_of(@manager, edit tx, @distributor, codes)
   for row in rows {
     edit month = months[month_index(row.month, months)]
     gift_sets.unpack(edit month.sold, contents[row.product], row.units)
@@ -225,69 +208,49 @@ fn add_sales(
 const spans_at_once = 100
 
 // An item's or a product's units, and beside each, the position of the span that it falls in.
-data Moved is Row { code: Text, spans: List<Size>, units: List<Int> }
+data SpanUnits is Row { code: Text, spans: List<Size>, units: List<Int> }
 
-fn Moved.add_to(self, edit by_span: List<Int>, times: Int) {
+fn SpanUnits.add_to(self, edit by_span: List<Int>, times: Int) {
   for at, span in @spans { by_span[span] += times * @units[at] }
 }
 
-fn ledger_of(
-  manager: Manager,
-  edit tx: Tx,
-  distributor: Str,
-  trading: Period,
-  reports: [Period],
-) -> Ledger {
-  var ledger = Ledger(trading, reports)
+fn Source.ledger(self, edit tx: Tx) -> Ledger {
+  var ledger = Ledger(@trading, @reports)
   for first in 1..ledger.spans.size by spans_at_once {
     starts = ledger.spans[first..].first_items(spans_at_once).map(span => span.first_day)
     next = ledger.spans.get(first + starts.size)?.first_day
-    days = Period { first_day: starts[0], last_day: next?.plus_days(-1) else trading.last_day }
-    for item, units in moved_by_span(manager, edit tx, distributor, days, starts) {
-      ledger.record(item, first, units)
-    }
+    days = Period { first_day: starts[0], last_day: next?.plus_days(-1) else @trading.last_day }
+    for item, units in @changes_by_span(edit tx, days, starts) { ledger.record(item, first, units) }
   }
 
   ledger
 }
 
 // By item, the arrivals less the sales in each span of `days`. `starts` has their first days.
-fn moved_by_span(
-  manager: Manager,
-  edit tx: Tx,
-  distributor: Str,
-  days: Period,
-  starts: [Date],
-) -> Map<Text, List<Int>> {
-  var moved = Map<Text, List<Int>>()
+fn Source.changes_by_span(self, edit tx: Tx, days: Period, starts: [Date]) -> Map<Text, List<Int>> {
+  var changes = Map<Text, List<Int>>()
   nothing = List.filled(starts.size, 0)
-  for row in arrivals_by_span(manager, edit tx, distributor, days, starts) {
-    row.add_to(edit moved.get_or_insert(row.code, nothing), times: 1)
+  for row in @arrivals_by_span(edit tx, days, starts) {
+    row.add_to(edit changes.get_or_insert(row.code, nothing), times: 1)
   }
 
-  sales = sales_by_span(manager, edit tx, distributor, days, starts)
-  contents = products.contents_of(manager, edit tx, distributor, sales.map(row => row.code))
+  sales = @sales_by_span(edit tx, days, starts)
+  contents = products.contents_of(@manager, edit tx, @distributor, sales.map(row => row.code))
   for row in sales {
     for content in contents[row.code] {
-      row.add_to(edit moved.get_or_insert(content.item, nothing), times: -content.quantity)
+      row.add_to(edit changes.get_or_insert(content.item, nothing), times: -content.quantity)
     }
   }
 
-  moved
+  changes
 }
 
-fn arrivals_by_span(
-  manager: Manager,
-  edit tx: Tx,
-  distributor: Str,
-  days: Period,
-  starts: [Date],
-) -> List<Moved> {
-  tx.all<Moved>("""
+fn Source.arrivals_by_span(self, edit tx: Tx, days: Period, starts: [Date]) -> List<SpanUnits> {
+  tx.all<SpanUnits>("""
     select item as code, array_agg(span) as spans, array_agg(units) as units
     from (
       select item, width_bucket(arrival, {starts}::date[]) - 1 as span, sum(units)::bigint as units
-      from {shipments.lines_to(manager, distributor)} line
+      from {shipments.lines_to(@manager, @distributor)} line
       where arrival between {days.first_day} and {days.last_day}
       group by item, span
     ) totals
@@ -296,17 +259,11 @@ fn arrivals_by_span(
 }
 
 // The sales of the reports that begin on `days`, without any that were spread to a later month.
-fn sales_by_span(
-  manager: Manager,
-  edit tx: Tx,
-  distributor: Str,
-  days: Period,
-  starts: [Date],
-) -> List<Moved> {
-  tx.all<Moved>("""
+fn Source.sales_by_span(self, edit tx: Tx, days: Period, starts: [Date]) -> List<SpanUnits> {
+  tx.all<SpanUnits>("""
     select product as code, array_agg(width_bucket(first_day, {starts}::date[]) - 1) as spans, array_agg(units) as units
-    from {access.sales(manager)}
-    where distributor = {distributor} and first_day between {days.first_day} and {days.last_day}
+    from {access.sales(@manager)}
+    where distributor = {@distributor} and first_day between {days.first_day} and {days.last_day}
       and month <= {days.last_day.year_month()} and units > 0
     group by product
     """)
@@ -314,25 +271,14 @@ fn sales_by_span(
 
 // ## Days spent waiting for goods
 
-// `months` are a distributor's, and end with `through`. `in_transit` lists the items on their way
-// then.
-fn waiting_days(
-  manager: Manager,
-  edit tx: Tx,
-  distributor: Str,
-  through: YearMonth,
-  opening_stock: ItemUnits,
-  months: [Month],
-  reports: [Period],
-  in_transit: [Text],
-) -> Map<Text, Size> {
-  recent = Period.of_months(through, stock.period_months)
-  recent_reports = reports.filter(report => report.last_day >= recent.first_day)
-  held = low_items(opening_stock, months, in_transit)
+// Counts them for each item in `held`, which is what `low_items` returns.
+fn Source.waiting_days(self, edit tx: Tx, held: ItemUnits) -> Map<Text, Size> {
+  recent = Period.of_months(@last_month(), stock.period_months)
+  recent_reports = @reports.filter(report => report.last_day >= recent.first_day)
   if held.is_empty() or recent_reports.is_empty() { return Map() }
 
-  arrivals = arrivals_by_item(manager, edit tx, distributor, held.keys(), recent)
-  sales = sales_by_report(manager, edit tx, distributor, held.keys(), recent_reports, recent)
+  arrivals = @arrivals_by_item(edit tx, held.keys(), recent)
+  sales = @sales_by_report(edit tx, held.keys(), recent_reports, recent)
   Map.of(held.keys(), item => {
     // A report's sales only come off once it has ended, even those that fall in earlier months.
     at_start = held[item] + units_of(sales[0].sold_earlier, item)
@@ -358,17 +304,16 @@ fn low_items(opening_stock: ItemUnits, months: [Month], in_transit: [Text]) -> I
 data ArrivesOn is Row { item: Text, arrival: Date, units: Size }
 
 // What arrives on `days`, or is in transit at their end.
-fn arrivals_by_item(
-  manager: Manager,
+fn Source.arrivals_by_item(
+  self,
   edit tx: Tx,
-  distributor: Str,
   items: [Text],
   days: Period,
 ) -> Map<Text, List<waiting.Arrival>> {
   var arrivals = Map<Text, List<waiting.Arrival>>()
   for row in tx.all<ArrivesOn>("""
     select item, arrival, sum(units)::bigint as units
-    from {shipments.lines_to(manager, distributor)} line
+    from {shipments.lines_to(@manager, @distributor)} line
     where arrival >= {days.first_day} and shipped_on <= {days.last_day}
       and item = any({items})
     group by item, arrival
@@ -395,21 +340,20 @@ fn ReportSales.of_item(self, item: Str, recent: Period) -> waiting.Report {
 data SoldIn is Row { first_day: Date, product: Text, units: Size, earlier: Size? }
 
 // The sales of each product that holds one of `items`, in the reports that touch the recent period.
-fn sales_by_report(
-  manager: Manager,
+fn Source.sales_by_report(
+  self,
   edit tx: Tx,
-  distributor: Str,
   items: [Text],
   reports: [Period],
   recent: Period,
 ) -> List<ReportSales> {
-  codes = products.holding(manager, edit tx, distributor, items)
-  contents = products.contents_of(manager, edit tx, distributor, codes)
+  codes = products.holding(@manager, edit tx, @distributor, items)
+  contents = products.contents_of(@manager, edit tx, @distributor, codes)
   rows = tx.all<SoldIn>("""
     select first_day, product, sum(units)::bigint as units,
       (sum(units) filter (where month < {recent.first_day.year_month()}))::bigint as earlier
-    from {access.sales(manager)}
-    where distributor = {distributor} and first_day between {reports[0].first_day} and {recent.last_day}
+    from {access.sales(@manager)}
+    where distributor = {@distributor} and first_day between {reports[0].first_day} and {recent.last_day}
       and product = any({codes}) and units > 0
     group by first_day, product
     """)
