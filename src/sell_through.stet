@@ -7,13 +7,14 @@ import server/db { Tx }
 import server/http
 import server/verbs { Verbs }
 import ./access { Login, Manager }
+import ./bookkeeping { Book }
 import ./fields { Code, Paging }
 import ./items
 import ./loading
 import ./markets { Market }
 import ./monthly { MonthRow }
 import ./periods { Period }
-import ./summaries { Book, Summary }
+import ./summaries { Summary }
 
 pub fn add_routes(edit router: http.Router<Login>) {
   // A long history of thousands of items takes more than a request's usual share.
@@ -39,7 +40,7 @@ fn AsOf.checked(self) -> YearMonth {
 fn books_of(manager: Manager, edit tx: Tx, market: Str, through: YearMonth) -> List<Book> {
   loading.distributors_begun(manager, edit tx, market, through).filter_map(distributor => {
     history = try loading.history_if_trading(manager, edit tx, distributor, through)
-    summaries.book(history, through)
+    bookkeeping.book(history, through)
   })
 }
 
@@ -56,7 +57,7 @@ fn list_markets(manager: Manager, edit tx: Tx, as_of: AsOf, paging: Paging) -> O
     MarketRow { market: market.code, name: market.name, summary }
   })
 
-  Overview { month, recent_period: summaries.recent_period(month), items: rows, next: page.next }
+  Overview { month, recent_period: bookkeeping.recent_period(month), items: rows, next: page.next }
 }
 
 data DistributorRow { distributor: Text, missing_reports: List<Period>, summary: Summary }
@@ -79,7 +80,7 @@ fn show_market(manager: Manager, edit tx: Tx, code: Code, as_of: AsOf) -> Market
   MarketDetail {
     market: market.code,
     month,
-    recent_period: summaries.recent_period(month),
+    recent_period: bookkeeping.recent_period(month),
     summary: summaries.summarize(books, none, limits, :days_owed),
     distributors: books.map(book => DistributorRow {
       distributor: book.distributor,

@@ -1,205 +1,14 @@
 // The figures that a manager sees for a market, or for one of its distributors or items.
-part proofs/summaries
+part proofs/new_distributors
 
 import json { Json }
 import time { Date, YearMonth }
+import ./bookkeeping { Book, Measure, positions_in }
 import ./estimates { amount_scale }
 import ./flags { Coverage, Growth, Limits, Status, Weeks, weeks_scale }
-import ./gift_sets { units_of }
-import ./history { Days, History, Month, counts_owed_days, counts_reported_days }
+import ./history { Days, History }
 import ./periods { Period }
 import ./stock { Estimate, Position, rate_scale }
-
-// ## Books
-
-// One distributor's position in each item that it has been supplied, has sold or has in transit.
-pub data Book {
-  distributor: Text,
-  has_reports: Bool,
-  can_estimate: Bool,  // Whether it has enough of them to know its stock.
-  coverage: Coverage,  // It owes the days of the recent period from its first day on.
-  missing: List<Period>,
-  items: Map<Text, Position>,
-}
-
-// Which days of the recent period a distributor's reports are measured against.
-pub type Measure =
-  | days_owed     // For a market and its items, where a new distributor has missed nothing.
-  | whole_period  // For a distributor by itself, since a few days of sales say little.
-
-fn Book.coverage_by(self, measure: Measure) -> Coverage {
-  match measure {
-    :days_owed => @coverage
-    :whole_period => Coverage { ..@coverage, owed: @coverage.recent }
-  }
-}
-
-pub fn recent_period(through: YearMonth) -> Period {
-  Period.of_months(through, stock.period_months)
-}
-
-spec fn has_enough_reports(months: [Month]) -> Bool {
-  2 * months.sum(month => month.days.reported) >= months.sum(month => month.days.expected)
-    and months.last_items(3).any(month => month.days.reported > 0)
-}
-
-spec fn supply_of(history: History, item: Str) -> Int {
-  units_of(history.opening_stock, item) + history.months.sum(month => units_of(month.arrived, item))
-}
-
-spec fn transit_of(history: History, item: Str) -> Int {
-  history.months.sum(month => units_of(month.shipped, item))
-    - history.months.sum(month => units_of(month.arrived, item))
-}
-
-spec fn sales_of(history: History, item: Str) -> Int {
-  history.months.sum(month => units_of(month.sold, item))
-}
-
-// Whether `positions` has an item just if a unit of it was supplied, is in transit or was
-// reported sold, and has all of those units.
-spec fn accounts_for(positions: Map<Text, Position>, history: History, item: Str) -> Bool {
-  positions.has(item)
-      == (supply_of(history, item) > 0
-        or transit_of(history, item) > 0
-        or sales_of(history, item) > 0)
-    and (positions.get(item)?.supplied else 0) == supply_of(history, item)
-    and (positions.get(item)?.in_transit else 0) == transit_of(history, item)
-    and (positions.get(item)?.reported_sold else 0) == sales_of(history, item)
-}
-
-spec fn is_book_of(book: Book, history: History, through: YearMonth) -> Bool {
-  book.distributor == history.distributor
-    and book.has_reports == history.months.any(month => month.days.reported > 0)
-    and book.can_estimate == has_enough_reports(history.months)
-    and every item: Text { accounts_for(book.items, history, item) }
-    and every reports: [Period] {
-      if counts_reported_days(history.months, reports, through) {
-        is_coverage_of(book.coverage, reports, through)
-      }
-    }
-    and book.coverage.owed.reported == book.coverage.recent.reported
-    and every trading: Period {
-      if trades_through(history.months, trading, through) {
-        starts_with_trading(book.coverage.owed, trading, through)
-      }
-    }
-}
-
-pub fn book(history: History, through: YearMonth) -> Book {
-  claim is_book_of(result, history, through)
-
-  Book {
-    distributor: history.distributor,
-    has_reports: reported_days(history.months) > 0,
-    can_estimate: can_estimate(history.months),
-    coverage: coverage(history.months, through),
-    missing: history.missing,
-    items: positions_of(history),
-  }
-}
-
-fn positions_of(history: History) -> Map<Text, Position> {
-  claim every item: Text { accounts_for(result, history, item) }
-
-  items = history.items()
-  var positions = Map<Text, Position>()
-  for at, item in items {
-    invariant every each: Text {
-      if items[..at].has(each) {
-        accounts_for(positions, history, each)
-      } else {
-        not positions.has(each)
-      }
-    }
-
-    position = position_of(history, item)
-    if position.supplied > 0 or position.in_transit > 0 or position.reported_sold > 0 {
-      positions[item] = position
-    }
-  }
-
-  positions
-}
-
-fn position_of(history: History, item: Str) -> Position {
-  claim result.supplied == supply_of(history, item)
-    and result.in_transit == transit_of(history, item)
-    and result.reported_sold == sales_of(history, item)
-  claim result.supplied >= 0 and result.reported_sold >= 0
-
-  stock.position(history.of_item(item))
-}
-
-fn can_estimate(months: [Month]) -> Bool {
-  claim result == has_enough_reports(months)
-
-  stock.can_estimate(months.map(month => month.of_all_items()))
-}
-
-// Whether `days` expects every day of the three calendar months that end `months_back` before
-// `through` does, and counts one as reported just when one of `reports` has it.
-spec fn counts_period(days: Days, reports: [Period], through: YearMonth, months_back: Int) -> Bool {
-  first_month = through.plus_months(-months_back - 2) else return false
-  last_month = through.plus_months(-months_back) else return false
-  (first, last) = (first_month.first_day().day_number(), last_month.last_day().day_number())
-  days.expected == last - first + 1 and days.reported == periods.days_covered(reports, first, last)
-}
-
-spec fn is_coverage_of(coverage: Coverage, reports: [Period], through: YearMonth) -> Bool {
-  counts_period(coverage.recent, reports, through, 0)
-    and counts_period(coverage.earlier, reports, through, 3)
-}
-
-// `months` ends with `through`.
-fn coverage(months: [Month], through: YearMonth) -> Coverage {
-  claim result.owed.reported == result.recent.reported
-  claim every reports: [Period] {
-    if counts_reported_days(months, reports, through) { is_coverage_of(result, reports, through) }
-  } by {
-    both_periods_add_up(months, reports, through)
-  }
-
-  recent_days = recent_period(through).days()
-  both_days = Period.of_months(through, 2 * stock.period_months).days()
-  Coverage {
-    owed: owed_days(months),
-    recent: Days { expected: recent_days, reported: reported_days(stock.recent(months)) },
-    earlier: Days {
-      expected: both_days - recent_days,
-      reported: reported_days(stock.earlier(months)),
-    },
-  }
-}
-
-// Whether `months` are those of a distributor that was `trading` up to the end of `through`.
-spec fn trades_through(months: [Month], trading: Period, through: YearMonth) -> Bool {
-  counts_owed_days(months, trading) and trading.last_day == through.last_day()
-}
-
-// Whether `days` expects just the days of the recent period from the first of `trading` on.
-spec fn starts_with_trading(days: Days, trading: Period, through: YearMonth) -> Bool {
-  first_month = through.plus_months(-2) else return false
-  first = max(first_month.first_day().day_number(), trading.first_day.day_number())
-  days.expected == through.last_day().day_number() - first + 1
-}
-
-fn owed_days(months: [Month]) -> Days {
-  claim every trading: Period, through: YearMonth {
-    if trades_through(months, trading, through) and through.plus_months(-2) is not none {
-      starts_with_trading(result, trading, through)
-    }
-  } by {
-    owed_days_add_up(months, trading, through)
-  }
-
-  recent = stock.recent(months)
-  Days { expected: recent.sum(month => month.days.expected), reported: reported_days(recent) }
-}
-
-fn reported_days(months: [Month]) -> Int { months.sum(month => month.days.reported) }
-
-// ## Summaries
 
 pub type Percent = Decimal(1)
 
@@ -237,11 +46,6 @@ pub Summary is Json { writes_null = true }
 // The position of `item` at each distributor that has it, or else of every item at each.
 spec fn parts_of(books: [Book], item: Str?) -> [Position] {
   books.flat_map(book => positions_in(book, item))
-}
-
-spec fn positions_in(book: Book, item: Str?) -> [Position] {
-  sku = item else return book.items.values()
-  if book.items.get(sku) is some(position) { [position] } else { [] }
 }
 
 // Their weekly sales, as a Rate's `units`.
@@ -441,13 +245,6 @@ fn total_position(books: [Book], item: Str?) -> Position {
   if books.any(book => book.can_estimate) { total } else { Position { ..total, estimate: none } }
 }
 
-fn Book.positions(self, item: Str?) -> List<Position> {
-  claim result == positions_in(self, item)
-
-  sku = item else return @items.values()
-  if @items.get(sku) is some(position) { [position] } else { [] }
-}
-
 fn shown_coverage(distributors: [Coverage]) -> Percent? {
   claim (result is some(percent) and percent >= 80) == flags.covers_recent_period(distributors)
   claim is_coverage_shown(result, distributors)
@@ -488,76 +285,4 @@ fn change(earlier: Int, recent: Int) -> Change {
     recent,
     percent: Percent.from_ratio(100 * (recent - earlier), earlier, :half_up),
   }
-}
-
-// ## New distributors
-
-// Signing a distributor with no goods or sales, which has reported all of its days, leaves any flag
-// on its market or an item as it was.
-pub proof fn signing_keeps_the_flag(
-  first: [Book],
-  new: Book,
-  rest: [Book],
-  item: Str?,
-  limits: Limits,
-) {
-  require new.items.size == 0,
-    new.coverage.owed.reported == new.coverage.owed.expected,
-    new.coverage.owed.expected > 0
-  require first.size + rest.size < 1 << 48  // A list holds no more.
-
-  claim if summarize(first + rest, item, limits, :days_owed) returns before
-      and summarize(first + [new] + rest, item, limits, :days_owed) returns after
-      and before.status != :not_enough_reports {
-    after.status == before.status
-  }
-
-  prove positions_in(new, item).size == 0
-
-  spec old_books = first + rest
-  spec all = first + [new] + rest
-  prove parts_of(all, item) == parts_of(old_books, item)
-  prove if old_books.any(book => book.can_estimate) { all.any(book => book.can_estimate) }
-  prove if flags.covers_recent_period(old_books.map(book => book.coverage_by(:days_owed))) {
-    flags.covers_recent_period(all.map(book => book.coverage_by(:days_owed)))
-  }
-
-  prove if total_position(old_books, item) returns was
-      and total_position(all, item) returns now
-      and was.estimate is not none {
-    now.estimate == was.estimate
-  }
-
-  prove if summarize(old_books, item, limits, :days_owed) returns was
-      and summarize(all, item, limits, :days_owed) returns now
-      and was.status != :not_enough_reports {
-    now.status != :not_enough_reports
-      and now.stock == was.stock
-      and now.weeks_of_stock == was.weeks_of_stock
-      and now.in_transit == was.in_transit
-      and (now.status == :oversold) == (was.status == :oversold)
-  }
-}
-
-// A distributor that had begun by the recent period's first day owes all of it.
-pub proof fn established_owes_every_day(history: History, trading: Period, through: YearMonth) {
-  require trades_through(history.months, trading, through)
-
-  claim if book(history, through) returns its
-      and trading.first_day.day_number() <= recent_period(through).first_day.day_number() {
-    its.coverage.owed == its.coverage.recent
-  }
-}
-
-// And where they all do, the measure changes neither the coverage nor the flag.
-pub proof fn measures_agree_on_established(books: [Book], item: Str?, limits: Limits) {
-  require every each in books { each.coverage.owed == each.coverage.recent }
-
-  claim if summarize(books, item, limits, :days_owed) returns owed
-      and summarize(books, item, limits, :whole_period) returns whole {
-    owed.coverage_percent == whole.coverage_percent and owed.status == whole.status
-  }
-
-  prove books.map(book => book.coverage_by(:days_owed))
-    == books.map(book => book.coverage_by(:whole_period))
 }

@@ -1,5 +1,5 @@
 // Why adding up some months' reported days counts the days that reports cover in that time.
-part of summaries
+part of bookkeeping
 
 proof fn both_periods_add_up(months: [Month], reports: [Period], through: YearMonth) {
   claim if counts_reported_days(months, reports, through)
