@@ -13,9 +13,16 @@ pub data Book {
   distributor: Text,
   has_reports: Bool,
   can_estimate: Bool,  // Whether it has enough of them to know its stock.
-  coverage: Coverage,  // It owes the days of the recent period from its first day on.
+  days: ReportedDays,
   missing: List<Period>,
   items: Map<Text, Position>,
+}
+
+// How much it has reported of each run of days that a summary may ask about.
+pub data ReportedDays {
+  owed: Days,     // The recent period, from the distributor's first day on.
+  recent: Days,   // The whole recent period.
+  earlier: Days,  // The whole period before that.
 }
 
 pub spec fn positions_in(book: Book, item: Str?) -> [Position] {
@@ -37,10 +44,12 @@ pub type Measure =
   | whole_period  // For a distributor by itself, since a few days of sales say little.
 
 pub fn Book.coverage_by(self, measure: Measure) -> Coverage {
-  match measure {
-    :days_owed => @coverage
-    :whole_period => Coverage { ..@coverage, owed: @coverage.recent }
+  measured = match measure {
+    :days_owed => @days.owed
+    :whole_period => @days.recent
   }
+
+  Coverage { measured, recent: @days.recent, earlier: @days.earlier }
 }
 
 pub fn recent_period(through: YearMonth) -> Period {
@@ -84,13 +93,13 @@ spec fn is_book_of(book: Book, history: History, through: YearMonth) -> Bool {
     and every item: Text { accounts_for(book.items, history, item) }
     and every reports: [Period] {
       if counts_reported_days(history.months, reports, through) {
-        is_coverage_of(book.coverage, reports, through)
+        counts_both_periods(book.days, reports, through)
       }
     }
-    and book.coverage.owed.reported == book.coverage.recent.reported
+    and book.days.owed.reported == book.days.recent.reported
     and every trading: Period {
       if trades_through(history.months, trading, through) {
-        starts_with_trading(book.coverage.owed, trading, through)
+        starts_with_trading(book.days.owed, trading, through)
       }
     }
 }
@@ -102,7 +111,7 @@ pub fn book(history: History, through: YearMonth) -> Book {
     distributor: history.distributor,
     has_reports: reported_days(history.months) > 0,
     can_estimate: can_estimate(history.months),
-    coverage: coverage(history.months, through),
+    days: days_by_period(history.months, through),
     missing: history.missing,
     items: positions_of(history),
   }
@@ -155,23 +164,25 @@ spec fn counts_period(days: Days, reports: [Period], through: YearMonth, months_
   days.expected == last - first + 1 and days.reported == periods.days_covered(reports, first, last)
 }
 
-spec fn is_coverage_of(coverage: Coverage, reports: [Period], through: YearMonth) -> Bool {
-  counts_period(coverage.recent, reports, through, 0)
-    and counts_period(coverage.earlier, reports, through, 3)
+spec fn counts_both_periods(days: ReportedDays, reports: [Period], through: YearMonth) -> Bool {
+  counts_period(days.recent, reports, through, 0)
+    and counts_period(days.earlier, reports, through, 3)
 }
 
 // `months` ends with `through`.
-fn coverage(months: [Month], through: YearMonth) -> Coverage {
+fn days_by_period(months: [Month], through: YearMonth) -> ReportedDays {
   claim result.owed.reported == result.recent.reported
   claim every reports: [Period] {
-    if counts_reported_days(months, reports, through) { is_coverage_of(result, reports, through) }
+    if counts_reported_days(months, reports, through) {
+      counts_both_periods(result, reports, through)
+    }
   } by {
     both_periods_add_up(months, reports, through)
   }
 
   recent_days = recent_period(through).days()
   both_days = Period.of_months(through, 2 * stock.period_months).days()
-  Coverage {
+  ReportedDays {
     owed: owed_days(months),
     recent: Days { expected: recent_days, reported: reported_days(stock.recent(months)) },
     earlier: Days {

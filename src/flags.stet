@@ -8,21 +8,21 @@ import ./stock { Estimate, Position, Rate, rate_scale }
 
 pub const min_coverage_percent = 80
 
-// How much one distributor has reported.
+// How much one distributor has reported, as a summary judges it.
 pub data Coverage {
-  owed: Days,     // Of the recent days that it has to report.
-  recent: Days,   // Of every day of the recent period, even those before it began.
-  earlier: Days,  // The same for the period before, or its first goods would pass for growth.
+  measured: Days,  // Of the recent days that this summary measures it against.
+  recent: Days,    // Of every day of the recent period, even those before it began.
+  earlier: Days,   // The same for the period before, or its first goods would pass for growth.
 }
 
 fn is_enough(days: Days) -> Bool {
   days.reported > 0 and 100 * days.reported >= min_coverage_percent * days.expected
 }
 
-// The rule, as the claims state it: no distributor misses over a fifth of the days that it owes,
-// and at least one misses no more than that of the whole period.
+// The rule, as the claims state it: no distributor misses over a fifth of the days that it's
+// measured against, and at least one misses no more than that of the whole period.
 pub spec fn covers_recent_period(distributors: [Coverage]) -> Bool {
-  every each in distributors { misses_little(each.owed) }
+  every each in distributors { misses_little(each.measured) }
     and any each in distributors { misses_little(each.recent) }
 }
 
@@ -128,7 +128,7 @@ pub fn status(distributors: [Coverage], position: Position, limits: Limits) -> S
     result != :running_short
   }
 
-  if not distributors.all(each => is_enough(each.owed))
+  if not distributors.all(each => is_enough(each.measured))
       or not distributors.any(each => is_enough(each.recent)) {
     return :not_enough_reports
   }

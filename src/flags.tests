@@ -4,7 +4,7 @@ const limits = Limits { short_below_weeks: 6, overstocked_above_weeks: 26 }
 
 fn covering(recent: Size, earlier: Size = 90) -> Coverage {
   Coverage {
-    owed: Days { expected: 90, reported: recent },
+    measured: Days { expected: 90, reported: recent },
     recent: Days { expected: 90, reported: recent },
     earlier: Days { expected: 90, reported: earlier },
   }

@@ -91,17 +91,19 @@ spec fn verdict_on(trend: Trend, status: Status) -> Growth {
   }
 }
 
-// Whether `shown` is the lowest share that any has reported of the days that it owes. If none has
-// reported enough of the whole period, it's the lower of that and the highest share of the whole.
+// Whether `shown` is the lowest share that any has reported of the days that it's measured against.
+// If none has reported enough of the whole period, it's the lower of that and the highest share of
+// the whole.
 spec fn is_coverage_shown(shown: Percent?, distributors: [Coverage]) -> Bool {
   tenths = shown?.units else return distributors.size == 0
-  is_an_owed_share = distributors.any(each => tenths == tenths_reported(each.owed))
-  distributors.all(each => tenths <= tenths_reported(each.owed))
+  is_a_measured_share = distributors.any(each => tenths == tenths_reported(each.measured))
+  distributors.all(each => tenths <= tenths_reported(each.measured))
     and if distributors.any(each => flags.misses_little(each.recent)) {
-      is_an_owed_share
+      is_a_measured_share
     } else {
       distributors.any(each => tenths <= tenths_reported(each.recent))
-        and (is_an_owed_share or distributors.all(each => tenths >= tenths_reported(each.recent)))
+        and (is_a_measured_share
+          or distributors.all(each => tenths >= tenths_reported(each.recent)))
     }
 }
 
@@ -116,13 +118,9 @@ pub fn summarize(books: [Book], item: Str?, limits: Limits, measure: Measure) ->
     books.any(book => book.can_estimate) and parts.all(part => part.estimate is not none)
   spec is_covered = flags.covers_recent_period(books.map(book => book.coverage_by(measure)))
 
-  claim if result.status != :not_enough_reports or result.growth != :not_enough_reports {
-    is_covered
-  }
-
   // However it's measured, a flag takes one distributor's reports for most of the whole period.
   claim if result.status != :not_enough_reports {
-    books.any(book => flags.misses_little(book.coverage.recent))
+    books.any(book => flags.misses_little(book.days.recent))
   }
 
   // Each figure is given just when the reports support it.
@@ -135,7 +133,7 @@ pub fn summarize(books: [Book], item: Str?, limits: Limits, measure: Measure) ->
   claim if result.share_sold_percent is not none { is_known and result.supplied != 0 }
   claim (result.status != :not_enough_reports) == (is_known and is_covered)
   claim (result.growth != :not_enough_reports)
-    == (is_known and is_covered and books.all(book => flags.misses_little(book.coverage.earlier)))
+    == (is_known and is_covered and books.all(book => flags.misses_little(book.days.earlier)))
   claim (result.trend is none) == (result.growth == :not_enough_reports)
 
   // And it's then the sum of its parts, rounded once.
@@ -249,9 +247,13 @@ fn shown_coverage(distributors: [Coverage]) -> Percent? {
   claim (result is some(percent) and percent >= 80) == flags.covers_recent_period(distributors)
   claim is_coverage_shown(result, distributors)
 
-  of_owed = try distributors.map(each => coverage_percent(each.owed)).min()
+  of_measured = try distributors.map(each => coverage_percent(each.measured)).min()
   of_whole = try distributors.map(each => coverage_percent(each.recent)).max()
-  if of_whole >= Percent(flags.min_coverage_percent) { of_owed } else { min(of_owed, of_whole) }
+  if of_whole >= Percent(flags.min_coverage_percent) {
+    of_measured
+  } else {
+    min(of_measured, of_whole)
+  }
 }
 
 // It's rounded down, so that too few days never show as the percentage that's needed.

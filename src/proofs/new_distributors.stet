@@ -12,8 +12,8 @@ pub proof fn signing_keeps_the_flag(
   limits: Limits,
 ) {
   require new.items.size == 0,
-    new.coverage.owed.reported == new.coverage.owed.expected,
-    new.coverage.owed.expected > 0
+    new.days.owed.reported == new.days.owed.expected,
+    new.days.owed.expected > 0
   require first.size + rest.size < 1 << 48  // A list holds no more.
 
   claim if summarize(first + rest, item, limits, :days_owed) returns before
@@ -56,13 +56,13 @@ pub proof fn established_owes_every_day(history: History, trading: Period, throu
   claim if bookkeeping.book(history, through) returns its
       and trading.first_day.day_number()
         <= bookkeeping.recent_period(through).first_day.day_number() {
-    its.coverage.owed == its.coverage.recent
+    its.days.owed == its.days.recent
   }
 }
 
 // And where they all do, the measure changes neither the coverage nor the flag.
 pub proof fn measures_agree_on_established(books: [Book], item: Str?, limits: Limits) {
-  require every each in books { each.coverage.owed == each.coverage.recent }
+  require every each in books { each.days.owed == each.days.recent }
 
   claim if summarize(books, item, limits, :days_owed) returns owed
       and summarize(books, item, limits, :whole_period) returns whole {
