@@ -60,8 +60,7 @@ fn set_contents(client: TestClient, edit at: Distributor, code: Str, edit rng: R
 
 fn set_opening_stock(client: TestClient, edit at: Distributor, edit rng: Rng) {
   at.opening_stock = if rng.below(2) == 0 { Lines() } else { some_lines(edit rng, skus, 900) }
-  lines = lines_json("item", pairs(at.opening_stock))
-  save(client, "/distributors/{at.code}/opening-stock", "\{\"lines\":{lines}}")
+  scenes.set_opening_stock(client, at.code, pairs(at.opening_stock))
 }
 
 // ## Drawing a history
@@ -336,13 +335,10 @@ fn padded(lines: Lines, keys: [Text]) -> Lines { Map.of(keys, key => (key, lines
 // Sends the records again as a spreadsheet would have them, with a line for every item or product.
 // That includes one that nobody has had, and a shipment of nothing to each distributor.
 pub fn send_with_zeros(client: TestClient, records: Records, edit rng: Rng) {
-  save(client, "/items/UNUSED", `{"name":"Item"}`)
   (all_skus, all_codes) = (skus + ["UNUSED"], codes + ["UNUSED"])
   for at in records.distributors {
-    path = "/distributors/{at.code}"
-    save(client, "{path}/products/UNUSED", `{"contents":[{"item":"UNUSED","quantity":1}]}`)
-    opening = lines_json("item", pairs(padded(at.opening_stock, all_skus)))
-    save(client, "{path}/opening-stock", "\{\"lines\":{opening}}")
+    scenes.add_item(client, at.code, "UNUSED")
+    scenes.set_opening_stock(client, at.code, pairs(padded(at.opening_stock, all_skus)))
     for sales in at.reports {
       lines = padded(sales.lines, all_codes)
       expect send_report(client, at.code, Report { ..sales, lines }) == 204

@@ -68,19 +68,22 @@ pub fn add_item(manager: TestClient, distributor: Str, sku: Str) {
   save(manager, "/distributors/{distributor}/products/{sku}", contents)
 }
 
-// Gives a distributor in VN, which has traded since 2026-01-01, these transit days and last day.
-pub fn set_transit(manager: TestClient, code: Str, days: Int, last_day: Str? = none) -> Int {
+// Adds or replaces a distributor in VN that began on 2026-01-01, and returns the reply's status.
+pub fn put_distributor(
+  manager: TestClient,
+  code: Str,
+  transit_days: Int = 0,
+  last_day: Str? = none,
+) -> Int {
   body = json.object().text("name", code).text("market", "VN").text("first_day", "2026-01-01")
-  terms = body.int("transit_days", days).put("last_day", last_day)
+  terms = body.int("transit_days", transit_days).put("last_day", last_day)
   manager.put("/distributors/{code}", terms.finish()).status()
 }
 
-// Runs a scene in which hanoi has traded since 2026-01-01, and goods take 21 days to reach it.
-pub fn with_transit(scene: fn(TestClient)) {
-  with_catalog(ann => {
-    expect set_transit(ann, "hanoi", 21) == 204
-    scene(ann)
-  })
+// Replaces a distributor's opening stock with these (item, units) lines.
+pub fn set_opening_stock(manager: TestClient, distributor: Str, lines: [(Str, Int)]) {
+  body = "\{\"lines\":{lines_json("item", lines)}}"
+  save(manager, "/distributors/{distributor}/opening-stock", body)
 }
 
 pub fn lines_json(key: Str, lines: [(Str, Int)]) -> Text {

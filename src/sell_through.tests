@@ -2,18 +2,17 @@ import json
 import keys
 import server/scenarios { TestClient }
 import ./dates
+import ./replies { by_month, summary }
 import ./scenes {
-  add_distributor, lines_json, report, save, server_keys, set_transit, ship, with_catalog,
+  add_distributor, put_distributor, report, save, server_keys, set_opening_stock, ship,
+  with_catalog,
+}
+import ./year {
+  Sales, december, estimated, flagged, pace, sign, steady, steady_but_late, with_year,
 }
 
 with scenarios
 with Keys, keys.KeyChecks = server_keys()
-
-// One field of every month of VN, as in "10 null 0".
-fn by_month(client: TestClient, query: Str, field: Str) -> Text {
-  reply = client.get("/markets/VN/months?{query}")
-  List.filled_by(reply.int_at("months.size"), at => reply.json_at("months.{at}.{field}")).join(" ")
-}
 
 test "weekly and monthly reports meet in single items and calendar months" {
   with_catalog(ann => {
@@ -75,13 +74,9 @@ fn report_steadily(client: TestClient, distributor: Str, months: [Str]) {
 
 const all_months = ["2026-09", "2026-10", "2026-11", "2026-12", "2027-01", "2027-02"]
 
-fn summary(client: TestClient, field: Str, query: Str = "") -> Text {
-  client.get("/sell-through?{query}").json_at("items.0.summary.{field}")
-}
-
 test "a market's share sold, weeks of stock and flag follow its own limits" {
   with_catalog(ann => {
-    save(ann, "/distributors/hanoi/opening-stock", `{"lines":[{"item":"SERUM","units":910}]}`)
+    set_opening_stock(ann, "hanoi", [("SERUM", 910)])
     expect ship(ann, "A", "hanoi", "2026-09-01", [("SERUM", 3000)]) == 204
     report_steadily(ann, "hanoi", all_months)
 
@@ -129,7 +124,7 @@ test "a new distributor holds back its market's flag until it reports, and one t
     expect summary(ann, "status") == `"not_enough_reports"` and summary(ann, "supplied") == "10000"
     report_steadily(ann, "saigon", ["2027-02"])
     expect summary(ann, "status") == `"overstocked"` and summary(ann, "supplied") == "10000"
-    expect summary(ann, "status", "month=2027-01") == `"overstocked"`
+    expect summary(ann, "status", month: "2027-01") == `"overstocked"`
 
     left = `{"name":"Saigon","market":"VN","first_day":"2027-02-01","last_day":"2027-02-27"}`
     expect ann.delete("/distributors/saigon/reports/2027-02-01").status() == 204
@@ -140,9 +135,9 @@ test "a new distributor holds back its market's flag until it reports, and one t
 
 test "a market with nothing recorded has no figures" {
   with_catalog(ann => {
-    for query in ["month=2000-01", "month=2027-02"] {
-      expect summary(ann, "status", query) == `"not_enough_reports"`
-      expect summary(ann, "weekly_sales", query) == "null"
+    for month in ["2000-01", "2027-02"] {
+      expect summary(ann, "status", month) == `"not_enough_reports"`
+      expect summary(ann, "weekly_sales", month) == "null"
     }
   })
 }
@@ -150,8 +145,8 @@ test "a market with nothing recorded has no figures" {
 test "a distributor with no goods doesn't show sales of zero while its reports are missing" {
   with_catalog(ann => {
     expect report(ann, "hanoi", "2026-09-01", "2026-11-30", []) == 204
-    expect summary(ann, "status", "month=2026-11") == `"inactive"`
-    expect summary(ann, "weekly_sales", "month=2026-11") == "0.00"
+    expect summary(ann, "status", month: "2026-11") == `"inactive"`
+    expect summary(ann, "weekly_sales", month: "2026-11") == "0.00"
 
     // By February, all of the recent days are missing.
     expect summary(ann, "reported_sold") == "0"
@@ -289,9 +284,9 @@ test "a distributor is in the summary of each month that it traded to the end of
     ] {
       body = "\{\"name\":\"Hanoi\",\"market\":\"VN\",\"first_day\":\"2026-09-01\",\"last_day\":\"{last_day}\"}"
       save(ann, "/distributors/hanoi", body)
-      expect summary(ann, "supplied", "month=2026-11") == "9000"
-      expect summary(ann, "supplied", "month=2026-12") == supplied
-      expect summary(ann, "supplied", "month=2027-01") == "0"
+      expect summary(ann, "supplied", month: "2026-11") == "9000"
+      expect summary(ann, "supplied", month: "2026-12") == supplied
+      expect summary(ann, "supplied", month: "2027-01") == "0"
       expect by_month(ann, "", "shipped").starts_with("9000 0 0 0")
     }
   })
@@ -332,38 +327,8 @@ test "a trend adds up every distributor and item, in both periods" {
 
 // ## Goods that were shipped after the last report
 
-// hanoi has traded since January, and its reports stop at 16 December. On its first day it was
-// shipped `shipped` of the item NEW, and it had sold `sold` of those by October.
-fn with_late_reports(scene: fn(TestClient), shipped: Int = 0, sold: Int = 0) {
-  with_catalog(ann => {
-    add_distributor(ann, "hanoi", "VN", "2026-01-01")
-    save(ann, "/items/NEW", `{"name":"Launch"}`)
-    save(ann, "/distributors/hanoi/products/N", `{"contents":[{"item":"NEW","quantity":1}]}`)
-    expect ship(ann, "A", "hanoi", "2026-01-01", [("SERUM", 4500)]) == 204
-    var lines: List<(Str, Int)> = [("S1", 2730)]
-    if shipped > 0 {
-      expect ship(ann, "B", "hanoi", "2026-01-01", [("NEW", shipped)]) == 204
-      lines.push(("N", sold))
-    }
-
-    expect report(ann, "hanoi", "2026-01-01", "2026-09-30", lines) == 204
-    expect report(ann, "hanoi", "2026-10-01", "2026-12-16", [("S1", 770)]) == 204
-    scene(ann)
-  })
-}
-
 fn launch(client: TestClient, day: Str) {
-  expect ship(client, "LAUNCH", "hanoi", day, [("NEW", 6000)]) == 204
-}
-
-// These fields of one of VN's summaries for December. NEW is `items.0.summary`.
-fn december(client: TestClient, path: Str, fields: Str) -> Text {
-  in_month(client, "2026-12", path, fields)
-}
-
-fn in_month(client: TestClient, month: Str, path: Str, fields: Str) -> Text {
-  reply = client.get("/markets/VN/sell-through?month={month}")
-  fields.words().map(field => reply.json_at("{path}.{field}")).join(" ")
+  expect ship(client, "LAUNCH", "hanoi", day, [("MASK", 6000)]) == 204
 }
 
 fn expect_launch_unknown(client: TestClient) {
@@ -372,33 +337,30 @@ fn expect_launch_unknown(client: TestClient) {
     expect december(client, path, "status growth") == `"not_enough_reports" "not_enough_reports"`
     expect december(client, path, figures) == "null null null null null null"
   }
-
-  expect client.get("/sell-through?month=2026-12").json_at("items.0.summary")
-    == client.get("/markets/VN/sell-through?month=2026-12").json_at("summary")
 }
 
 test "a launch's stock is unknown before any report on it, and so is its market's" {
-  with_late_reports(ann => {
+  with_year([("01-01", 4500)], steady_but_late, ann => {
     launch(ann, "2026-12-17")
     expect_launch_unknown(ann)
     expect december(ann, "summary", "supplied reported_sold coverage_percent") == "10500 3500 83.6"
     expect december(ann, "items.1.summary", "status stock weeks_of_stock") == `"balanced" 850 12.1`
-    expect by_month(ann, "month=2026-12&item=NEW", "shipped").ends_with(" 0 6000")
-    expect by_month(ann, "month=2026-12&item=NEW", "reported_sold").ends_with(" 0 0")
+    expect by_month(ann, "month=2026-12&item=MASK", "shipped").ends_with(" 0 6000")
+    expect by_month(ann, "month=2026-12&item=MASK", "reported_sold").ends_with(" 0 0")
   })
 }
 
 test "a launch leaves the months before it alone" {
-  with_late_reports(ann => {
+  with_year([("01-01", 4500)], steady_but_late, ann => {
     launch(ann, "2026-12-17")
-    expect summary(ann, "status", "month=2026-11") == `"balanced"`
-    expect summary(ann, "stock", "month=2026-11") == "1160"
-    expect summary(ann, "weeks_of_stock", "month=2026-11") == "16.6"
+    expect summary(ann, "status", month: "2026-11") == `"balanced"`
+    expect summary(ann, "stock", month: "2026-11") == "1160"
+    expect summary(ann, "weeks_of_stock", month: "2026-11") == "16.6"
   })
 }
 
 test "a report that leaves a launch out says that none of it sold" {
-  with_late_reports(ann => {
+  with_year([("01-01", 4500)], steady_but_late, ann => {
     launch(ann, "2026-12-17")
     expect report(ann, "hanoi", "2026-12-17", "2026-12-31", [("S1", 150)]) == 204
     expect december(ann, "items.0.summary", "status stock share_sold_percent")
@@ -408,22 +370,29 @@ test "a report that leaves a launch out says that none of it sold" {
 }
 
 test "one reported day is enough to give a launch its figures" {
-  with_late_reports(ann => {
+  with_year([("01-01", 4500)], steady_but_late, ann => {
     launch(ann, "2026-12-16")
     expect december(ann, "items.0.summary", "status stock estimated_sold") == `"overstocked" 6000 0`
   })
 }
 
 test "more of an item that's selling, or none of a new one, leaves the stock known" {
-  with_late_reports(ann => {
-    expect ship(ann, "C", "hanoi", "2026-12-17", [("SERUM", 900), ("NEW", 0)]) == 204
+  with_year([("01-01", 4500)], steady_but_late, ann => {
+    expect ship(ann, "C", "hanoi", "2026-12-17", [("SERUM", 900), ("MASK", 0)]) == 204
     expect december(ann, "summary", "status estimated_sold stock weeks_of_stock")
       == `"balanced" 150 1750 25.0`
   })
 }
 
+// hanoi is shipped 100 masks on its first day, and has sold this many of them by October.
+fn sell_masks_early(client: TestClient, sold: Int) {
+  expect ship(client, "A", "hanoi", "2026-01-01", [("MASK", 100)]) == 204
+  expect report(client, "hanoi", "2026-01-01", "2026-09-30", [("S1", 2730), ("M1", sold)]) == 204
+}
+
 test "a sold-out item that's shipped again is unknown, as a launch is" {
-  with_late_reports(shipped: 100, sold: 100, ann => {
+  with_year([("01-01", 4500)], steady_but_late, ann => {
+    sell_masks_early(ann, 100)
     launch(ann, "2026-12-17")
     expect_launch_unknown(ann)
     expect december(ann, "items.0.summary", "supplied reported_sold") == "6100 100"
@@ -431,31 +400,14 @@ test "a sold-out item that's shipped again is unknown, as a launch is" {
 }
 
 test "an item that was in stock and didn't sell is overstocked when more is shipped" {
-  with_late_reports(shipped: 100, sold: 99, ann => {
+  with_year([("01-01", 4500)], steady_but_late, ann => {
+    sell_masks_early(ann, 99)
     launch(ann, "2026-12-17")
     expect december(ann, "items.0.summary", "status stock") == `"overstocked" 6001`
   })
 }
 
 // ## Missing days with little or nothing to sell
-
-const estimated: Str = "estimated_sold stock weeks_of_stock status"
-
-// hanoi has traded since January, and has these shipments of serums and reports of them.
-fn with_year(shipments: [(Str, Int)], reports: [(Str, Str, Int)], scene: fn(TestClient)) {
-  with_catalog(ann => {
-    add_distributor(ann, "hanoi", "VN", "2026-01-01")
-    for (day, units) in shipments {
-      expect ship(ann, day, "hanoi", "2026-{day}", [("SERUM", units)]) == 204
-    }
-
-    for (first_day, last_day, units) in reports {
-      expect report(ann, "hanoi", "2026-{first_day}", "2026-{last_day}", [("S1", units)]) == 204
-    }
-
-    scene(ann)
-  })
-}
 
 test "a gap while an item was sold out doesn't use up its next shipment" {
   shipments = [("01-01", 2700), ("07-01", 8000)]
@@ -507,7 +459,7 @@ test "a gap while sold out sells nothing, though a later day of its month is mis
 }
 
 // February's report is missing, and these are March's.
-fn around_march(march: [(Str, Str, Int)]) -> List<(Str, Str, Int)> {
+fn around_march(march: [Sales]) -> List<Sales> {
   [("01-01", "01-31", 930), ("04-01", "12-31", 8250)] + march
 }
 
@@ -541,8 +493,8 @@ test "after a report that oversold, one with no sales limits a gap, but another 
 test "a report that runs past the month only limits a gap by what it leaves at the month's end" {
   // 930 of its sales fall in March.
   with_year([("01-01", 2000)], [("01-01", "01-31", 930), ("03-01", "04-04", 1050)], ann => {
-    expect in_month(ann, "2026-03", "summary", "estimated_sold stock") == "140 0"
-    expect in_month(ann, "2026-04", "summary", "estimated_sold stock") == "20 0"
+    expect summary(ann, "estimated_sold stock", month: "2026-03") == "140 0"
+    expect summary(ann, "estimated_sold stock", month: "2026-04") == "20 0"
   })
 }
 
@@ -558,7 +510,7 @@ test "a report limits a gap however many others lie between them" {
       expect report(ann, "hanoi", "{day}", "{day}", [("S1", 10)]) == 204
     }
 
-    expect in_month(ann, "2026-04", "summary", "estimated_sold") == "3"
+    expect summary(ann, "estimated_sold", month: "2026-04") == "3"
   })
 }
 
@@ -576,8 +528,6 @@ test "a gap still counts as sales where the records of supply fall short" {
 }
 
 // ## Days spent waiting for goods
-
-const pace: Str = "weekly_sales stock weeks_of_stock status"
 
 test "a launch's weekly sales leave out the days before it was shipped" {
   with_year([("12-18", 5000)], [("01-01", "11-30", 0), ("12-01", "12-31", 1400)], ann => {
@@ -600,7 +550,7 @@ test "a report with sales and no shipment keeps its days, though the records sho
 }
 
 // It sells 3,100 in October, none in November and `in_december` after that.
-fn autumn(in_december: Int) -> List<(Str, Str, Int)> {
+fn autumn(in_december: Int) -> List<Sales> {
   [
     ("01-01", "09-30", 0),
     ("10-01", "10-31", 3100),
@@ -675,7 +625,7 @@ test "with under a week of recent reports, sales are divided by all of their day
 // ## Items that are only estimated to have sold out
 
 // February's report is missing, and is estimated at 280.
-const without_february: List<(Str, Str, Int)> = [
+const without_february: List<Sales> = [
   ("01-01", "01-31", 310),
   ("03-01", "03-31", 310),
   ("04-01", "12-16", 0),
@@ -700,7 +650,7 @@ test "an item with a unit left after its estimate is overstocked when more is sh
 // ## Lines of 0 units
 
 test "a line of 0 units at a silent distributor leaves its market's stock known" {
-  with_year([("01-01", 4500)], [("01-01", "09-30", 2730), ("10-01", "12-31", 920)], ann => {
+  with_year([("01-01", 4500)], steady, ann => {
     add_distributor(ann, "saigon", "VN", "2026-01-01")
     expect ship(ann, "A", "saigon", "2026-03-01", [("MASK", 0)]) == 204
     expect december(ann, "summary", "{pace} coverage_percent")
@@ -722,42 +672,31 @@ test "an item isn't listed until the month that a unit of it falls in" {
 
 // ## Goods in transit
 
-// The same as `with_year`, but goods take 21 days to arrive.
-fn with_voyages(shipments: [(Str, Int)], reports: [(Str, Str, Int)], scene: fn(TestClient)) {
-  with_year(shipments, reports, ann => {
-    expect set_transit(ann, "hanoi", 21) == 204
-    scene(ann)
-  })
-}
-
-const december_launch: List<(Str, Str, Int)> = [("01-01", "11-30", 0), ("12-01", "12-31", 1400)]
+const december_launch: List<Sales> = [("01-01", "11-30", 0), ("12-01", "12-31", 1400)]
 
 test "the monthly table has goods in the month that they're shipped, and the one that they arrive" {
-  with_voyages([("11-27", 5000), ("12-10", 70), ("12-11", 900)], december_launch, ann => {
-    expect by_month(ann, "month=2026-12", "shipped").ends_with(" 0 5000 970")
-    expect by_month(ann, "month=2026-12", "arrived").ends_with(" 0 0 5070")
-    expect by_month(ann, "month=2027-01", "arrived").ends_with(" 0 0 5070 900")
-  })
+  with_year(
+    [("11-27", 5000), ("12-10", 70), ("12-11", 900)],
+    december_launch,
+    transit_days: 21,
+    ann => {
+      expect by_month(ann, "month=2026-12", "shipped").ends_with(" 0 5000 970")
+      expect by_month(ann, "month=2026-12", "arrived").ends_with(" 0 0 5070")
+      expect by_month(ann, "month=2027-01", "arrived").ends_with(" 0 0 5070 900")
+    },
+  )
 }
 
-fn open_with(client: TestClient, serums: Int) {
-  lines = lines_json("item", [("SERUM", serums)])
-  save(client, "/distributors/hanoi/opening-stock", "\{\"lines\":{lines}}")
-}
-
-// Gives one of the shipments of `with_voyages` an arrival day of its own.
+// Gives one of the shipments of `with_year` an arrival day of its own.
 fn set_arrival(client: TestClient, day: Str, arrives_on: Str) {
   path = "/shipments/{day}"
   save(client, path, client.get(path).body.replace("null", "\"{arrives_on}\""))
 }
 
-const steady: List<(Str, Str, Int)> = [("01-01", "09-30", 2730), ("10-01", "12-31", 920)]
-
 const at_sea: Str = "in_transit next_arrival weeks_with_transit"
 
 test "goods at sea don't hide a shortage" {
-  with_voyages([("12-28", 900)], steady, ann => {
-    open_with(ann, 3700)
+  with_year([("12-28", 900)], steady, opening_stock: 3700, transit_days: 21, ann => {
     figures = "supplied stock weeks_of_stock status"
     expect december(ann, "summary", figures) == `3700 50 0.7 "running_short"`
     expect december(ann, "summary", at_sea) == `900 "2027-01-18" 13.6`
@@ -766,7 +705,7 @@ test "goods at sea don't hide a shortage" {
     expect by_month(ann, "month=2026-12", "shipped").ends_with(" 900")
     expect by_month(ann, "month=2026-12", "arrived").ends_with(" 0")
 
-    expect set_transit(ann, "hanoi", 3) == 204
+    expect put_distributor(ann, "hanoi", transit_days: 3) == 204
     expect december(ann, "summary", figures) == `4600 950 13.6 "balanced"`
     expect december(ann, "summary", at_sea) == "0 null 13.6"
     expect december(ann, "summary", "growth") == `"restocking"`
@@ -779,13 +718,13 @@ test "goods at sea don't hide a shortage" {
 }
 
 test "a launch's weekly sales start when it arrives, and sales before that are oversold" {
-  with_voyages([("11-27", 5000)], december_launch, ann => {
+  with_year([("11-27", 5000)], december_launch, transit_days: 21, ann => {
     expect december(ann, "summary", pace) == `700.00 3600 5.1 "running_short"`
     expect by_month(ann, "month=2026-12", "shipped").ends_with(" 5000 0")
     expect by_month(ann, "month=2026-12", "arrived").ends_with(" 0 5000")
-    expect summary(ann, "status", "month=2026-11") == `"awaiting_goods"`
-    expect summary(ann, "next_arrival", "month=2026-11") == `"2026-12-18"`
-    expect summary(ann, "status", "month=2026-10") == `"inactive"`
+    expect summary(ann, "status", month: "2026-11") == `"awaiting_goods"`
+    expect summary(ann, "next_arrival", month: "2026-11") == `"2026-12-18"`
+    expect summary(ann, "status", month: "2026-10") == `"inactive"`
 
     set_arrival(ann, "11-27", "2027-01-04")
     expect december(ann, "summary", "status oversold in_transit") == `"oversold" 1400 5000`
@@ -793,8 +732,8 @@ test "a launch's weekly sales start when it arrives, and sales before that are o
 }
 
 test "a gap doesn't sell goods that were still at sea" {
-  with_voyages([("02-10", 5000)], [("01-01", "01-31", 310), ("03-01", "12-31", 3060)], ann => {
-    open_with(ann, 310)
+  reports = [("01-01", "01-31", 310), ("03-01", "12-31", 3060)]
+  with_year([("02-10", 5000)], reports, opening_stock: 310, transit_days: 21, ann => {
     figures = "estimated_sold stock weeks_of_stock status"
     expect december(ann, "summary", figures) == `0 1940 27.7 "overstocked"`
     set_arrival(ann, "02-10", "2026-02-28")
@@ -803,8 +742,7 @@ test "a gap doesn't sell goods that were still at sea" {
 }
 
 test "a launch is unknown once it has arrived after the last report, and not while it's at sea" {
-  with_voyages([], [("01-01", "09-30", 2730), ("10-01", "12-16", 770)], ann => {
-    open_with(ann, 4500)
+  with_year([], steady_but_late, opening_stock: 4500, transit_days: 21, ann => {
     expect ship(ann, "A", "hanoi", "2026-12-01", [("MASK", 6000)]) == 204
     expect december(ann, "summary", "status stock in_transit") == `"not_enough_reports" null 0`
     expect ship(ann, "A", "hanoi", "2026-12-17", [("MASK", 6000)]) == 204
@@ -815,8 +753,7 @@ test "a launch is unknown once it has arrived after the last report, and not whi
 }
 
 test "a launch that's at sea is listed, and leaves a healthy market as it was" {
-  with_voyages([], steady, ann => {
-    open_with(ann, 4500)
+  with_year([], steady, opening_stock: 4500, transit_days: 21, ann => {
     expect ship(ann, "A", "hanoi", "2026-12-28", [("MASK", 6000)]) == 204
     expect december(ann, "summary", "stock weeks_of_stock status") == `850 12.1 "balanced"`
     expect december(ann, "summary", at_sea) == `6000 "2027-01-18" 97.9`
@@ -830,9 +767,8 @@ test "a launch that's at sea is listed, and leaves a healthy market as it was" {
 }
 
 test "goods on their way to a silent distributor leave its market's stock known" {
-  with_voyages([], steady, ann => {
-    open_with(ann, 4500)
-    expect set_transit(ann, "saigon", 21) == 204
+  with_year([], steady, opening_stock: 4500, transit_days: 21, ann => {
+    expect put_distributor(ann, "saigon", transit_days: 21) == 204
     expect ship(ann, "A", "saigon", "2026-12-28", [("MASK", 6000)]) == 204
     expect december(ann, "summary", "stock in_transit coverage_percent status")
       == `850 6000 0.0 "not_enough_reports"`
@@ -843,8 +779,8 @@ test "goods on their way to a silent distributor leave its market's stock known"
 }
 
 test "the next arrival is the earliest of a summary's own units that have left and not arrived" {
-  with_voyages([("12-10", 1), ("12-20", 20), ("12-31", 300)], steady, ann => {
-    expect set_transit(ann, "saigon", 35) == 204
+  with_year([("12-10", 1), ("12-20", 20), ("12-31", 300)], steady, transit_days: 21, ann => {
+    expect put_distributor(ann, "saigon", transit_days: 35) == 204
     expect ship(ann, "A", "saigon", "2026-12-01", [("MASK", 4000), ("SERUM", 0)]) == 204
     expect ship(ann, "B", "hanoi", "2027-01-01", [("SERUM", 5)], arrives_on: "2027-01-01") == 204
     figures = "in_transit next_arrival"
@@ -856,7 +792,7 @@ test "the next arrival is the earliest of a summary's own units that have left a
 
 test "an empty shelf with goods on the way is waiting" {
   reports = [("01-01", "09-30", 0), ("10-01", "10-31", 3100), ("11-01", "12-31", 0)]
-  with_voyages([("09-10", 3100), ("12-20", 6000)], reports, ann => {
+  with_year([("09-10", 3100), ("12-20", 6000)], reports, transit_days: 21, ann => {
     expect december(ann, "summary", "{pace} weeks_with_transit")
       == `700.00 0 0.0 "running_short" 8.6`
     expect december(ann, "summary.trend", "shipped.earlier shipped.recent") == "3100 6000"
@@ -872,7 +808,7 @@ test "an empty shelf with goods on the way is waiting" {
 
 test "goods are waited for however long ago they left, and when nothing has arrived lately" {
   reports = [("01-01", "09-30", 0), ("10-01", "10-31", 3100), ("11-01", "12-31", 0)]
-  with_voyages([("01-01", 3100), ("02-01", 6000)], reports, ann => {
+  with_year([("01-01", 3100), ("02-01", 6000)], reports, transit_days: 21, ann => {
     set_arrival(ann, "02-01", "2199-12-31")
     expect december(ann, "summary", "weekly_sales in_transit") == "700.00 6000"
   })
@@ -881,7 +817,7 @@ test "goods are waited for however long ago they left, and when nothing has arri
 test "a report with sales is waiting if the goods in transit arrive within it, after the month" {
   // It sold out in October, and half of the last report's sales fall in December.
   reports = [("01-01", "09-30", 0), ("10-01", "10-31", 3100), ("11-01", "11-30", 0)]
-  with_voyages([("09-10", 3100), ("12-20", 6000)], reports, ann => {
+  with_year([("09-10", 3100), ("12-20", 6000)], reports, transit_days: 21, ann => {
     expect report(ann, "hanoi", "2026-12-01", "2027-01-31", [("S1", 620)]) == 204
     set_arrival(ann, "12-20", "2027-01-31")
     expect december(ann, "summary", "weekly_sales oversold") == "770.00 310"
@@ -894,27 +830,15 @@ test "a report with sales is waiting if the goods in transit arrive within it, a
 
 // ## New distributors
 
-// Adds a distributor to VN that opens with `stock` on this day of 2026, and sells a mask as M1.
-fn sign(client: TestClient, code: Str, day: Str, stock: [(Str, Int)]) {
-  add_distributor(client, code, "VN", "2026-{day}")
-  save(client, "/distributors/{code}/products/M1", `{"contents":[{"item":"MASK","quantity":1}]}`)
-  save(client, "/distributors/{code}/opening-stock", "\{\"lines\":{lines_json("item", stock)}}")
-}
-
 fn sign_in_november(client: TestClient) {
   sign(client, "saigon", "11-01", [("MASK", 100)])
   expect report(client, "saigon", "2026-11-01", "2026-12-31", [("M1", 61)]) == 204
 }
 
-const flagged: Str = "coverage_percent stock weeks_of_stock status"
-
 test "a new distributor that has reported every day leaves its market and its items flagged" {
-  with_year([], steady, ann => {
-    open_with(ann, 9000)
+  with_year([], steady, opening_stock: 9000, ann => {
     sign_in_november(ann)
     expect december(ann, "summary", flagged) == `100.0 5389 70.0 "overstocked"`
-    expect ann.get("/sell-through?month=2026-12").json_at("items.0.summary")
-      == ann.get("/markets/VN/sell-through?month=2026-12").json_at("summary")
     expect december(ann, "summary", "growth trend") == `"not_enough_reports" null`
     expect december(ann, "items.0.summary", flagged) == `100.0 39 5.6 "running_short"`
     expect december(ann, "items.1.summary", flagged) == `100.0 5350 76.4 "overstocked"`
@@ -923,18 +847,16 @@ test "a new distributor that has reported every day leaves its market and its it
 }
 
 test "a new distributor owes the days up to whichever month is asked about" {
-  with_year([], steady, ann => {
-    open_with(ann, 9000)
+  with_year([], steady, opening_stock: 9000, ann => {
     sign_in_november(ann)
-    expect in_month(ann, "2026-11", "summary", flagged) == `100.0 5730 74.4 "overstocked"`
-    expect in_month(ann, "2026-10", "summary", "coverage_percent stock status growth")
+    expect summary(ann, flagged, month: "2026-11") == `100.0 5730 74.4 "overstocked"`
+    expect summary(ann, "coverage_percent stock status growth", month: "2026-10")
       == `100.0 5960 "overstocked" "no_growth"`
   })
 }
 
 test "exactly 80% of the days that a new distributor owes is enough" {
-  with_year([], steady, ann => {
-    open_with(ann, 4500)
+  with_year([], steady, opening_stock: 4500, ann => {
     sign(ann, "saigon", "12-22", [("SERUM", 200)])
     expect report(ann, "saigon", "2026-12-22", "2026-12-29", [("S1", 80)]) == 204
     expect december(ann, "summary", "estimated_sold {flagged}") == `20 80.0 950 6.8 "balanced"`
@@ -945,8 +867,7 @@ test "exactly 80% of the days that a new distributor owes is enough" {
 }
 
 test "a distributor that began on the month's last day owes a report for it" {
-  with_year([], steady, ann => {
-    open_with(ann, 3700)
+  with_year([], steady, opening_stock: 3700, ann => {
     sign(ann, "saigon", "12-31", [])
     expect december(ann, "summary", flagged) == `0.0 50 0.7 "not_enough_reports"`
     expect report(ann, "saigon", "2026-12-31", "2026-12-31", []) == 204
@@ -955,8 +876,7 @@ test "a distributor that began on the month's last day owes a report for it" {
 }
 
 test "a distributor that began in the recent period's first month owes only the rest of it" {
-  with_year([], steady, ann => {
-    open_with(ann, 4500)
+  with_year([], steady, opening_stock: 4500, ann => {
     sign(ann, "saigon", "10-10", [("SERUM", 1500)])
     expect report(ann, "saigon", "2026-10-10", "2026-12-16", [("S1", 680)]) == 204
     expect december(ann, "summary", "estimated_sold {flagged}") == `150 81.9 1520 10.9 "balanced"`
@@ -966,8 +886,7 @@ test "a distributor that began in the recent period's first month owes only the 
 
 test "a distributor that had begun by the recent period's first day owes all of it" {
   (first_day, coverage) = each(("09-30", "79.3"), ("10-01", "79.3"), ("10-02", "80.2"))
-  with_year([], steady, ann => {
-    open_with(ann, 4500)
+  with_year([], steady, opening_stock: 4500, ann => {
     sign(ann, "saigon", first_day, [])
     expect report(ann, "saigon", "2026-10-20", "2026-12-31", []) == 204
     status = if first_day == "10-02" { `"balanced"` } else { `"not_enough_reports"` }
@@ -977,8 +896,7 @@ test "a distributor that had begun by the recent period's first day owes all of 
 
 test "growth still needs 80% of the whole earlier period from a new distributor" {
   (first_day, growth) = each(("07-19", `"no_growth"`), ("07-20", `"not_enough_reports"`))
-  with_year([], steady, ann => {
-    open_with(ann, 4500)
+  with_year([], steady, opening_stock: 4500, ann => {
     sign(ann, "saigon", first_day, [])
     expect report(ann, "saigon", "2026-{first_day}", "2026-12-31", []) == 204
     expect december(ann, "summary", "status growth") == "\"balanced\" {growth}"
@@ -986,8 +904,7 @@ test "growth still needs 80% of the whole earlier period from a new distributor"
 }
 
 test "a market's coverage is the lowest share, and not that of the fewest days" {
-  with_year([], [("01-01", "09-30", 2730), ("10-01", "12-16", 770)], ann => {
-    open_with(ann, 4500)
+  with_year([], steady_but_late, opening_stock: 4500, ann => {
     sign_in_november(ann)
     sign(ann, "hue", "12-01", [("MASK", 200)])
     expect report(ann, "hue", "2026-12-01", "2026-12-28", [("M1", 28)]) == 204
@@ -1015,7 +932,6 @@ test "a market's only distributor has to report 80% of the whole recent period" 
     expect report(ann, "hanoi", "2026-{first_day}", "2026-12-31", [("S1", sold)]) == 204
     expect december(ann, "summary", flagged) == figures
     expect december(ann, "items.0.summary", flagged) == figures
-    expect flagged.words().map(field => summary(ann, field, "month=2026-12")).join(" ") == figures
   })
 }
 
@@ -1029,10 +945,10 @@ test "new distributors have no flag between them, unless an established one stil
     sign(ann, "hue", "01-01", [("SERUM", 9000)])
     expect report(ann, "hue", "2026-01-01", "2026-09-30", [("S1", 2730)]) == 204
     expect report(ann, "hue", "2026-10-01", "2026-12-20", [("S1", 810)]) == 204
-    expect set_transit(ann, "hue", 0, last_day: "2026-12-20") == 204
+    expect put_distributor(ann, "hue", last_day: "2026-12-20") == 204
     expect_no_flags(ann, "66.3")
 
-    expect set_transit(ann, "hue", 0, last_day: none) == 204
+    expect put_distributor(ann, "hue") == 204
     expect report(ann, "hue", "2026-10-01", "2026-12-31", [("S1", 920)]) == 204
     expect december(ann, "summary", flagged) == `100.0 10358 123.3 "overstocked"`
   })
@@ -1118,7 +1034,7 @@ test "an item with under a unit left after its estimate is unknown when it's shi
   ]
   with_year([("01-01", 3), ("12-17", 6000)], reports, ann => {
     expect_launch_unknown(ann)
-    open_with(ann, 1)
+    set_opening_stock(ann, "hanoi", [("SERUM", 1)])
     expect december(ann, "summary", "estimated_sold stock status") == `1 6001 "overstocked"`
   })
 }
@@ -1127,8 +1043,7 @@ test "an item with under a unit left after its estimate is unknown when it's shi
 // These answers could mislead a manager, so README.md warns of each.
 
 test "a new distributor's first day can reverse an established market's flag" {
-  with_year([], steady, ann => {
-    open_with(ann, 9000)
+  with_year([], steady, opening_stock: 9000, ann => {
     expect december(ann, "summary", "status") == `"overstocked"`
     sign(ann, "saigon", "12-31", [("SERUM", 500)])
     expect report(ann, "saigon", "2026-12-31", "2026-12-31", [("S1", 150)]) == 204
@@ -1158,8 +1073,7 @@ test "an oversold item's sales can hide another's overstock" {
 }
 
 test "an item's reported sales are 0 if only a distributor that doesn't carry it has reported" {
-  with_year([], steady, ann => {
-    open_with(ann, 9000)
+  with_year([], steady, opening_stock: 9000, ann => {
     sign(ann, "saigon", "01-01", [("MASK", 500)])
     fields = "reported_sold stock status"
     expect december(ann, "summary", "coverage_percent") == "0.0"
@@ -1193,7 +1107,7 @@ test "taking over a stopped distributor's customers shows as real growth" {
     expect ship(ann, "A", "saigon", "2026-07-01", [("SERUM", 920)]) == 204
     expect report(ann, "saigon", "2026-01-01", "2026-06-30", []) == 204
     expect report(ann, "saigon", "2026-07-01", "2026-09-30", [("S1", 920)]) == 204
-    expect set_transit(ann, "saigon", 0, last_day: "2026-09-30") == 204
+    expect put_distributor(ann, "saigon", last_day: "2026-09-30") == 204
     expect december(ann, "summary", "trend.sold.earlier trend.sold.recent growth")
       == `920 1840 "real"`
     expect by_month(ann, "month=2026-12", "sold") == "0 0 0 0 0 0 620 620 600 620 600 620"

@@ -6,9 +6,8 @@ import server/scenarios { TestClient }
 import server/test_db
 import ./database
 import ./main
-import ./scenes {
-  admin, add_distributor, save, server_keys, set_transit, ship, with_catalog, with_transit,
-}
+import ./scenes { admin, add_distributor, put_distributor, save, server_keys, ship, with_catalog }
+import ./year { with_year }
 
 with scenarios
 with Keys, keys.KeyChecks = server_keys()
@@ -135,7 +134,7 @@ fn arrivals(client: TestClient, query: Str = "") -> Text {
 }
 
 test "a shipment arrives on its own day, or else after its distributor's transit days" {
-  with_transit(ann => {
+  with_year([], [], transit_days: 21, ann => {
     add_distributor(ann, "saigon", "VN", "2026-01-01")
     expect ship(ann, "A", "hanoi", "2026-12-20", serums) == 204
     expect ship(ann, "B", "hanoi", "2026-12-21", serums, arrives_on: "2026-12-21") == 204
@@ -146,7 +145,7 @@ test "a shipment arrives on its own day, or else after its distributor's transit
     expect ann.get("/distributors").int_at("items.0.transit_days") == 21
     expect ann.get("/distributors").int_at("items.1.transit_days") == 0
 
-    expect set_transit(ann, "hanoi", 180) == 204
+    expect put_distributor(ann, "hanoi", transit_days: 180) == 204
     expect arrivals(ann, "distributor=hanoi") == "2027-06-18 2026-12-21"
     next = ann.get("/shipments?limit=1").text_at("next")
     expect arrivals(ann, "after={next.percent_encode()}") == "2026-12-21 2026-12-22"
@@ -161,14 +160,14 @@ test "a shipment arrives on its own day, or else after its distributor's transit
 }
 
 test "the last day that can be shipped on has an arrival too" {
-  with_transit(ann => {
+  with_year([], [], transit_days: 21, ann => {
     expect ship(ann, "A", "hanoi", "2199-12-31", serums) == 204
     expect arrivals(ann) == "2200-01-21"
   })
 }
 
 test "a bad arrival day or number of transit days is refused by name" {
-  with_transit(ann => {
+  with_year([], [], transit_days: 21, ann => {
     shipment = `{"distributor":"hanoi","shipped_on":"2026-12-20","arrives_on":BAD,"lines":[{"item":"SERUM","units":1}]}`
     for bad in [`"2026-12-19"`, `"2200-01-01"`, `"2027-02-30"`, "21"] {
       reply = ann.put("/shipments/A", shipment.replace("BAD", bad))
@@ -186,19 +185,19 @@ test "a bad arrival day or number of transit days is refused by name" {
 }
 
 test "no write puts an arrival after its distributor's last day" {
-  with_transit(ann => {
+  with_year([], [], transit_days: 21, ann => {
     expect ship(ann, "A", "hanoi", "2026-12-20", serums) == 204
-    expect set_transit(ann, "hanoi", 21, last_day: "2026-12-31") == 409
+    expect put_distributor(ann, "hanoi", transit_days: 21, last_day: "2026-12-31") == 409
     expect ann.get("/distributors").json_at("items.0.last_day") == "null"
     expect ship(ann, "A", "hanoi", "2026-12-20", serums, arrives_on: "2026-12-31") == 204
-    expect set_transit(ann, "hanoi", 21, last_day: "2026-12-31") == 204
+    expect put_distributor(ann, "hanoi", transit_days: 21, last_day: "2026-12-31") == 204
     expect ship(ann, "B", "hanoi", "2026-12-10", serums) == 204
     add_distributor(ann, "saigon", "VN", "2026-01-01")
     expect ship(ann, "C", "saigon", "2026-12-21", serums) == 204
 
     paths = ["/distributors", "/shipments", "/shipments/A", "/shipments/B", "/shipments/C"]
     before = paths.map(path => ann.get(path).body)
-    expect set_transit(ann, "hanoi", 22, last_day: "2026-12-31") == 409
+    expect put_distributor(ann, "hanoi", transit_days: 22, last_day: "2026-12-31") == 409
     expect ship(ann, "B", "hanoi", "2026-12-11", [("MASK", 1)]) == 409
     expect ship(ann, "A", "hanoi", "2026-12-20", serums, arrives_on: "2027-01-01") == 409
     expect ship(ann, "A", "hanoi", "2026-12-20", serums) == 409
@@ -208,8 +207,8 @@ test "no write puts an arrival after its distributor's last day" {
 }
 
 test "a refusal says whether it's the shipping day or the arrival that's too late" {
-  with_transit(ann => {
-    expect set_transit(ann, "hanoi", 21, last_day: "2026-12-31") == 204
+  with_year([], [], transit_days: 21, ann => {
+    expect put_distributor(ann, "hanoi", transit_days: 21, last_day: "2026-12-31") == 204
     body = `{"distributor":"hanoi","shipped_on":"DAY","lines":[{"item":"SERUM","units":1}]}`
     expect ann.put("/shipments/A", body.replace("DAY", "2026-12-31")).text_at("error")
       == "A shipment has to arrive by its distributor's last day."
@@ -219,11 +218,11 @@ test "a refusal says whether it's the shipping day or the arrival that's too lat
 }
 
 test "transit days can't grow past the last day for a shipment that's sent at the same time" {
-  with_transit(ann => {
-    expect set_transit(ann, "hanoi", 21, last_day: "2026-12-31") == 204
+  with_year([], [], transit_days: 21, ann => {
+    expect put_distributor(ann, "hanoi", transit_days: 21, last_day: "2026-12-31") == 204
     statuses = simulate(only: [], () => tasks.map_index(2, i => {
       if i == 0 { return ship(ann, "A", "hanoi", "2026-12-10", serums) }
-      set_transit(ann, "hanoi", 22, last_day: "2026-12-31")
+      put_distributor(ann, "hanoi", transit_days: 22, last_day: "2026-12-31")
     }))
 
     expect statuses.sorted() == [204, 409]
