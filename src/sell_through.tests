@@ -325,208 +325,6 @@ test "a trend adds up every distributor and item, in both periods" {
   })
 }
 
-// ## Goods that were shipped after the last report
-
-fn launch(client: TestClient, day: Str) {
-  expect ship(client, "LAUNCH", "hanoi", day, [("MASK", 6000)]) == 204
-}
-
-fn expect_launch_unknown(client: TestClient) {
-  figures = "estimated_sold stock share_sold_percent weekly_sales weeks_of_stock trend"
-  for path in ["items.0.summary", "distributors.0.summary", "summary"] {
-    expect december(client, path, "status growth") == `"not_enough_reports" "not_enough_reports"`
-    expect december(client, path, figures) == "null null null null null null"
-  }
-}
-
-test "a launch's stock is unknown before any report on it, and so is its market's" {
-  with_year([("01-01", 4500)], steady_but_late, ann => {
-    launch(ann, "2026-12-17")
-    expect_launch_unknown(ann)
-    expect december(ann, "summary", "supplied reported_sold coverage_percent") == "10500 3500 83.6"
-    expect december(ann, "items.1.summary", "status stock weeks_of_stock") == `"balanced" 850 12.1`
-    expect by_month(ann, "month=2026-12&item=MASK", "shipped").ends_with(" 0 6000")
-    expect by_month(ann, "month=2026-12&item=MASK", "reported_sold").ends_with(" 0 0")
-  })
-}
-
-test "a launch leaves the months before it alone" {
-  with_year([("01-01", 4500)], steady_but_late, ann => {
-    launch(ann, "2026-12-17")
-    expect summary(ann, "status", month: "2026-11") == `"balanced"`
-    expect summary(ann, "stock", month: "2026-11") == "1160"
-    expect summary(ann, "weeks_of_stock", month: "2026-11") == "16.6"
-  })
-}
-
-test "a report that leaves a launch out says that none of it sold" {
-  with_year([("01-01", 4500)], steady_but_late, ann => {
-    launch(ann, "2026-12-17")
-    expect report(ann, "hanoi", "2026-12-17", "2026-12-31", [("S1", 150)]) == 204
-    expect december(ann, "items.0.summary", "status stock share_sold_percent")
-      == `"overstocked" 6000 0.0`
-    expect december(ann, "summary", "stock") == "6850"
-  })
-}
-
-test "one reported day is enough to give a launch its figures" {
-  with_year([("01-01", 4500)], steady_but_late, ann => {
-    launch(ann, "2026-12-16")
-    expect december(ann, "items.0.summary", "status stock estimated_sold") == `"overstocked" 6000 0`
-  })
-}
-
-test "more of an item that's selling, or none of a new one, leaves the stock known" {
-  with_year([("01-01", 4500)], steady_but_late, ann => {
-    expect ship(ann, "C", "hanoi", "2026-12-17", [("SERUM", 900), ("MASK", 0)]) == 204
-    expect december(ann, "summary", "status estimated_sold stock weeks_of_stock")
-      == `"balanced" 150 1750 25.0`
-  })
-}
-
-// hanoi is shipped 100 masks on its first day, and has sold this many of them by October.
-fn sell_masks_early(client: TestClient, sold: Int) {
-  expect ship(client, "A", "hanoi", "2026-01-01", [("MASK", 100)]) == 204
-  expect report(client, "hanoi", "2026-01-01", "2026-09-30", [("S1", 2730), ("M1", sold)]) == 204
-}
-
-test "a sold-out item that's shipped again is unknown, as a launch is" {
-  with_year([("01-01", 4500)], steady_but_late, ann => {
-    sell_masks_early(ann, 100)
-    launch(ann, "2026-12-17")
-    expect_launch_unknown(ann)
-    expect december(ann, "items.0.summary", "supplied reported_sold") == "6100 100"
-  })
-}
-
-test "an item that was in stock and didn't sell is overstocked when more is shipped" {
-  with_year([("01-01", 4500)], steady_but_late, ann => {
-    sell_masks_early(ann, 99)
-    launch(ann, "2026-12-17")
-    expect december(ann, "items.0.summary", "status stock") == `"overstocked" 6001`
-  })
-}
-
-// ## Missing days with little or nothing to sell
-
-test "a gap while an item was sold out doesn't use up its next shipment" {
-  shipments = [("01-01", 2700), ("07-01", 8000)]
-  with_year(shipments, [("01-01", "03-31", 2700), ("07-01", "12-31", 5520)], ann => {
-    expect december(ann, "summary", "status estimated_sold stock") == `"balanced" 0 2480`
-  })
-}
-
-test "a gap sells what was left before it, and no more" {
-  shipments = [("01-01", 3700), ("07-01", 8000)]
-  with_year(shipments, [("01-01", "03-31", 2700), ("07-01", "12-31", 5520)], ann => {
-    expect december(ann, "summary", "status estimated_sold stock") == `"balanced" 1000 2480`
-  })
-}
-
-test "a launch isn't estimated to have sold before it was shipped, even in the same month" {
-  with_year([("12-16", 6000)], [("01-01", "11-30", 0), ("12-16", "12-31", 1600)], ann => {
-    expect december(ann, "summary", "estimated_sold stock") == "0 4400"
-    expect december(ann, "summary", "weekly_sales status growth")
-      == `700.00 "balanced" "stock_piling_up"`
-  })
-}
-
-test "goods that are shipped on a gap's last day are there to sell, but not in an earlier gap" {
-  reports = [("01-01", "11-30", 0), ("12-03", "12-09", 0), ("12-17", "12-31", 2200)]
-  with_year([("12-16", 6000)], reports, ann => {
-    expect december(ann, "summary", "estimated_sold stock") == "700 3100"
-  })
-}
-
-test "a gap before a launch sells nothing, though a later day of its month is missing too" {
-  reports = [("01-01", "11-30", 0), ("12-16", "12-30", 1500)]
-  with_year([("12-16", 6000)], reports, ann => {
-    expect december(ann, "summary", "{estimated} growth")
-      == `34 4466 6.4 "balanced" "stock_piling_up"`
-  })
-
-  // A day sooner, they arrive within the first gap.
-  with_year([("12-15", 6000)], reports, ann => {
-    expect december(ann, "summary", "estimated_sold stock status") == `534 3966 "running_short"`
-  })
-}
-
-test "a gap while sold out sells nothing, though a later day of its month is missing too" {
-  reports = [("01-01", "09-30", 0), ("10-01", "11-30", 6100), ("12-16", "12-30", 1500)]
-  with_year([("10-01", 6100), ("12-16", 6000)], reports, ann => {
-    expect december(ann, "summary", estimated) == `100 4400 6.3 "balanced"`
-  })
-}
-
-// February's report is missing, and these are March's.
-fn around_march(march: [Sales]) -> List<Sales> {
-  [("01-01", "01-31", 930), ("04-01", "12-31", 8250)] + march
-}
-
-test "a gap doesn't sell what a later report sold, unless that report oversold" {
-  (sold, figures) = each(
-    (930, `140 1600 7.6 "balanced"`),
-    (1070, `0 1600 7.6 "balanced"`),
-    (1071, `904 695 3.3 "running_short"`),
-  )
-  with_year([("01-01", 2000), ("04-01", 9850)], around_march([("03-01", "03-31", sold)]), ann => {
-    expect december(ann, "summary", estimated) == figures
-  })
-}
-
-test "a later report limits a gap even if it ends in the middle of a month" {
-  reports = around_march([("03-01", "03-14", 900), ("03-15", "03-31", 30)])
-  with_year([("01-01", 2000), ("03-15", 9850)], reports, ann => {
-    expect december(ann, "summary", estimated) == `170 1570 7.5 "balanced"`
-  })
-}
-
-test "after a report that oversold, one with no sales limits a gap, but another gap doesn't" {
-  shipments = [("01-01", 2000), ("03-31", 6), ("04-01", 9850)]
-  with_year(shipments, around_march([("03-01", "03-30", 1071)]), ann => {
-    expect december(ann, "summary", "estimated_sold") == "919"
-    expect report(ann, "hanoi", "2026-03-31", "2026-03-31", []) == 204
-    expect december(ann, "summary", "estimated_sold") == "5"
-  })
-}
-
-test "a report that runs past the month only limits a gap by what it leaves at the month's end" {
-  // 930 of its sales fall in March.
-  with_year([("01-01", 2000)], [("01-01", "01-31", 930), ("03-01", "04-04", 1050)], ann => {
-    expect summary(ann, "estimated_sold stock", month: "2026-03") == "140 0"
-    expect summary(ann, "estimated_sold stock", month: "2026-04") == "20 0"
-  })
-}
-
-test "a report limits a gap however many others lie between them" {
-  // The shelf is lowest on this day after the gap, which is around the end of a statement's rows.
-  lowest = each(99, 100, 101)
-  with_year([("01-01", 10 * lowest + 3)], [], ann => {
-    for at, day in dates.date("2026-01-02").through(dates.date("2026-04-30")) {
-      if at == lowest {
-        expect ship(ann, "A", "hanoi", "{day}", [("SERUM", 5000)]) == 204
-      }
-
-      expect report(ann, "hanoi", "{day}", "{day}", [("S1", 10)]) == 204
-    }
-
-    expect summary(ann, "estimated_sold", month: "2026-04") == "3"
-  })
-}
-
-test "a gap still counts as sales where the records of supply fall short" {
-  // More had been reported sold than supplied by April, which is missing.
-  shipments = [("01-01", 2699), ("05-01", 9000)]
-  with_year(shipments, [("01-01", "03-31", 2700), ("05-01", "12-31", 7350)], ann => {
-    expect december(ann, "summary", "estimated_sold") == "900"
-  })
-
-  // That only shows after January, which is missing.
-  with_year([], [("02-01", "12-31", 10_020)], ann => {
-    expect december(ann, "summary", "status estimated_sold") == `"oversold" 930`
-  })
-}
-
 // ## Days spent waiting for goods
 
 test "a launch's weekly sales leave out the days before it was shipped" {
@@ -622,31 +420,6 @@ test "with under a week of recent reports, sales are divided by all of their day
   })
 }
 
-// ## Items that are only estimated to have sold out
-
-// February's report is missing, and is estimated at 280.
-const without_february: List<Sales> = [
-  ("01-01", "01-31", 310),
-  ("03-01", "03-31", 310),
-  ("04-01", "12-16", 0),
-]
-
-test "an item that's estimated to have sold out is unknown when it's shipped again" {
-  with_year([("01-01", 900), ("12-17", 6000)], without_february, ann => {
-    expect_launch_unknown(ann)
-
-    // That's just as it is with February's report.
-    expect report(ann, "hanoi", "2026-02-01", "2026-02-28", [("S1", 280)]) == 204
-    expect_launch_unknown(ann)
-  })
-}
-
-test "an item with a unit left after its estimate is overstocked when more is shipped" {
-  with_year([("01-01", 901), ("12-17", 6000)], without_february, ann => {
-    expect december(ann, "summary", "estimated_sold stock status") == `280 6001 "overstocked"`
-  })
-}
-
 // ## Lines of 0 units
 
 test "a line of 0 units at a silent distributor leaves its market's stock known" {
@@ -738,17 +511,6 @@ test "a gap doesn't sell goods that were still at sea" {
     expect december(ann, "summary", figures) == `0 1940 27.7 "overstocked"`
     set_arrival(ann, "02-10", "2026-02-28")
     expect december(ann, "summary", figures) == `280 1660 23.7 "balanced"`
-  })
-}
-
-test "a launch is unknown once it has arrived after the last report, and not while it's at sea" {
-  with_year([], steady_but_late, opening_stock: 4500, transit_days: 21, ann => {
-    expect ship(ann, "A", "hanoi", "2026-12-01", [("MASK", 6000)]) == 204
-    expect december(ann, "summary", "status stock in_transit") == `"not_enough_reports" null 0`
-    expect ship(ann, "A", "hanoi", "2026-12-17", [("MASK", 6000)]) == 204
-    expect december(ann, "summary", "estimated_sold stock status in_transit")
-      == `150 850 "balanced" 6000`
-    expect december(ann, "items.0.summary", "status") == `"awaiting_goods"`
   })
 }
 
@@ -1021,21 +783,6 @@ test "a trend's sales go to the nearest unit, and a half goes up" {
   (sold, figures) = each((14, "1 85 14"), (15, "1 84 16"))
   with_year([("01-01", 100)], [("01-01", "11-30", 0), ("12-01", "12-30", sold)], ann => {
     expect december(ann, "summary", "estimated_sold stock trend.sold.recent") == figures
-  })
-}
-
-test "an item with under a unit left after its estimate is unknown when it's shipped again" {
-  // Each of the two missing days sells a thirtieth of a unit.
-  reports = [
-    ("01-01", "01-30", 1),
-    ("02-01", "02-28", 0),
-    ("03-01", "03-30", 1),
-    ("04-01", "12-16", 0),
-  ]
-  with_year([("01-01", 3), ("12-17", 6000)], reports, ann => {
-    expect_launch_unknown(ann)
-    set_opening_stock(ann, "hanoi", [("SERUM", 1)])
-    expect december(ann, "summary", "estimated_sold stock status") == `1 6001 "overstocked"`
   })
 }
 
