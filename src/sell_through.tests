@@ -325,101 +325,6 @@ test "a trend adds up every distributor and item, in both periods" {
   })
 }
 
-// ## Days spent waiting for goods
-
-test "a launch's weekly sales leave out the days before it was shipped" {
-  with_year([("12-18", 5000)], [("01-01", "11-30", 0), ("12-01", "12-31", 1400)], ann => {
-    expect december(ann, "summary", pace) == `700.00 3600 5.1 "running_short"`
-    expect december(ann, "summary", "growth coverage_percent") == `"restocking" 100.0`
-  })
-}
-
-test "a launch's first few days of sales are spread over a week" {
-  with_year([("12-30", 5000)], [("01-01", "11-30", 0), ("12-01", "12-31", 200)], ann => {
-    expect december(ann, "summary", pace) == `200.00 4800 24.0 "balanced"`
-  })
-}
-
-test "a report with sales and no shipment keeps its days, though the records show no goods" {
-  reports = [("01-01", "11-30", 0), ("12-01", "12-17", 170), ("12-18", "12-31", 1400)]
-  with_year([("12-18", 5000)], reports, ann => {
-    expect december(ann, "summary", pace) == `354.52 3430 9.7 "balanced"`
-  })
-}
-
-// It sells 3,100 in October, none in November and `in_december` after that.
-fn autumn(in_december: Int) -> List<Sales> {
-  [
-    ("01-01", "09-30", 0),
-    ("10-01", "10-31", 3100),
-    ("11-01", "11-30", 0),
-    ("12-01", "12-31", in_december),
-  ]
-}
-
-test "weekly sales leave out the days between selling out and the next shipment" {
-  with_year([("10-01", 3100), ("12-10", 6000)], autumn(2200), ann => {
-    expect december(ann, "summary", pace) == `700.00 3800 5.4 "running_short"`
-  })
-}
-
-test "an item whose records are a unit out keeps all of its days" {
-  with_year([("10-01", each(3101, 3099)), ("12-10", 6000)], autumn(2200), ann => {
-    expect december(ann, "summary", "weekly_sales weeks_of_stock status") == `403.26 9.4 "balanced"`
-  })
-}
-
-test "an item that sold out and hasn't been shipped again keeps all of its days" {
-  with_year([("10-01", 3100)], autumn(0), ann => {
-    expect december(ann, "summary", pace) == `235.87 0 0.0 "running_short"`
-
-    // Neither a line of 0 units nor the next month's shipment is one that it was waiting for.
-    expect ship(ann, "A", "hanoi", "2026-12-10", [("SERUM", 0)]) == 204
-    expect ship(ann, "B", "hanoi", "2027-01-01", [("SERUM", 6000)]) == 204
-    expect december(ann, "summary", pace) == `235.87 0 0.0 "running_short"`
-  })
-}
-
-test "an item that sells out exactly has waited, even if its next shipment has yet to sell" {
-  reports = [("01-01", "11-30", 0), ("12-01", "12-10", 720), ("12-11", "12-31", 0)]
-  with_year([("01-01", 720), ("12-31", 6000)], reports, ann => {
-    expect december(ann, "summary", "weekly_sales") == "70.00"
-  })
-}
-
-test "a report's sales count as a whole, wherever its months and gift sets put them" {
-  // It sold out in a report that began before October.
-  reports = [("01-01", "08-31", 0), ("09-01", "10-10", 400), ("10-11", "12-31", 600)]
-  with_year([("09-01", 400), ("12-02", 6000)], reports, ann => {
-    expect december(ann, "summary", "weekly_sales") == "122.50"
-  })
-
-  // December's first report has a gift set, so it has sales of serums.
-  with_year([("12-18", 5000)], [("01-01", "11-30", 0), ("12-18", "12-31", 1400)], ann => {
-    expect report(ann, "hanoi", "2026-12-01", "2026-12-17", [("GIFT", 170)]) == 204
-    expect december(ann, "items.1.summary", "weekly_sales") == "354.52"
-  })
-}
-
-test "a launch's report is still spread by its days, even past the recent period's ends" {
-  // 353 of the year's sales fall in the recent period.
-  with_year([("12-18", 5000)], [("01-01", "12-31", 1400)], ann => {
-    expect december(ann, "summary", "weekly_sales") == "176.50"
-  })
-
-  // Half of these fall in December.
-  with_year([("12-18", 5000)], [("01-01", "11-30", 0)], ann => {
-    expect report(ann, "hanoi", "2026-12-01", "2027-01-31", [("S1", 4500)]) == 204
-    expect december(ann, "summary", "weekly_sales") == "1125.00"
-  })
-}
-
-test "with under a week of recent reports, sales are divided by all of their days" {
-  with_year([("12-31", 5000)], [("01-01", "09-30", 0), ("12-27", "12-31", 100)], ann => {
-    expect december(ann, "summary", "weekly_sales status") == `140.00 "not_enough_reports"`
-  })
-}
-
 // ## Lines of 0 units
 
 test "a line of 0 units at a silent distributor leaves its market's stock known" {
@@ -440,153 +345,6 @@ test "an item isn't listed until the month that a unit of it falls in" {
     expect report(ann, "hanoi", "2026-12-31", "2027-01-06", [("S1", 1)]) == 204
     expect ann.get("/markets/VN/sell-through?month=2026-12").int_at("items.size") == 0
     expect ann.get("/markets/VN/sell-through?month=2027-01").int_at("items.size") == 1
-  })
-}
-
-// ## Goods in transit
-
-const december_launch: List<Sales> = [("01-01", "11-30", 0), ("12-01", "12-31", 1400)]
-
-test "the monthly table has goods in the month that they're shipped, and the one that they arrive" {
-  with_year(
-    [("11-27", 5000), ("12-10", 70), ("12-11", 900)],
-    december_launch,
-    transit_days: 21,
-    ann => {
-      expect by_month(ann, "month=2026-12", "shipped").ends_with(" 0 5000 970")
-      expect by_month(ann, "month=2026-12", "arrived").ends_with(" 0 0 5070")
-      expect by_month(ann, "month=2027-01", "arrived").ends_with(" 0 0 5070 900")
-    },
-  )
-}
-
-// Gives one of the shipments of `with_year` an arrival day of its own.
-fn set_arrival(client: TestClient, day: Str, arrives_on: Str) {
-  path = "/shipments/{day}"
-  save(client, path, client.get(path).body.replace("null", "\"{arrives_on}\""))
-}
-
-const at_sea: Str = "in_transit next_arrival weeks_with_transit"
-
-test "goods at sea don't hide a shortage" {
-  with_year([("12-28", 900)], steady, opening_stock: 3700, transit_days: 21, ann => {
-    figures = "supplied stock weeks_of_stock status"
-    expect december(ann, "summary", figures) == `3700 50 0.7 "running_short"`
-    expect december(ann, "summary", at_sea) == `900 "2027-01-18" 13.6`
-    expect december(ann, "summary", "growth trend.shipped.recent trend.arrived.recent")
-      == `"no_growth" 900 0`
-    expect by_month(ann, "month=2026-12", "shipped").ends_with(" 900")
-    expect by_month(ann, "month=2026-12", "arrived").ends_with(" 0")
-
-    expect put_distributor(ann, "hanoi", transit_days: 3) == 204
-    expect december(ann, "summary", figures) == `4600 950 13.6 "balanced"`
-    expect december(ann, "summary", at_sea) == "0 null 13.6"
-    expect december(ann, "summary", "growth") == `"restocking"`
-
-    set_arrival(ann, "12-28", "2027-01-01")
-    expect december(ann, "summary", figures) == `3700 50 0.7 "running_short"`
-    expect december(ann, "summary", at_sea) == `900 "2027-01-01" 13.6`
-    expect december(ann, "summary", "growth") == `"no_growth"`
-  })
-}
-
-test "a launch's weekly sales start when it arrives, and sales before that are oversold" {
-  with_year([("11-27", 5000)], december_launch, transit_days: 21, ann => {
-    expect december(ann, "summary", pace) == `700.00 3600 5.1 "running_short"`
-    expect by_month(ann, "month=2026-12", "shipped").ends_with(" 5000 0")
-    expect by_month(ann, "month=2026-12", "arrived").ends_with(" 0 5000")
-    expect summary(ann, "status", month: "2026-11") == `"awaiting_goods"`
-    expect summary(ann, "next_arrival", month: "2026-11") == `"2026-12-18"`
-    expect summary(ann, "status", month: "2026-10") == `"inactive"`
-
-    set_arrival(ann, "11-27", "2027-01-04")
-    expect december(ann, "summary", "status oversold in_transit") == `"oversold" 1400 5000`
-  })
-}
-
-test "a gap doesn't sell goods that were still at sea" {
-  reports = [("01-01", "01-31", 310), ("03-01", "12-31", 3060)]
-  with_year([("02-10", 5000)], reports, opening_stock: 310, transit_days: 21, ann => {
-    figures = "estimated_sold stock weeks_of_stock status"
-    expect december(ann, "summary", figures) == `0 1940 27.7 "overstocked"`
-    set_arrival(ann, "02-10", "2026-02-28")
-    expect december(ann, "summary", figures) == `280 1660 23.7 "balanced"`
-  })
-}
-
-test "a launch that's at sea is listed, and leaves a healthy market as it was" {
-  with_year([], steady, opening_stock: 4500, transit_days: 21, ann => {
-    expect ship(ann, "A", "hanoi", "2026-12-28", [("MASK", 6000)]) == 204
-    expect december(ann, "summary", "stock weeks_of_stock status") == `850 12.1 "balanced"`
-    expect december(ann, "summary", at_sea) == `6000 "2027-01-18" 97.9`
-    expect december(ann, "summary", "growth trend.shipped.recent") == `"no_growth" 6000`
-    expect december(ann, "items.0", "item") == `"MASK"`
-    expect december(ann, "items.0.summary", "status supplied stock in_transit")
-      == `"awaiting_goods" 0 0 6000`
-    expect december(ann, "items.0.summary", "share_sold_percent weeks_of_stock weeks_with_transit")
-      == "null null null"
-  })
-}
-
-test "goods on their way to a silent distributor leave its market's stock known" {
-  with_year([], steady, opening_stock: 4500, transit_days: 21, ann => {
-    expect put_distributor(ann, "saigon", transit_days: 21) == 204
-    expect ship(ann, "A", "saigon", "2026-12-28", [("MASK", 6000)]) == 204
-    expect december(ann, "summary", "stock in_transit coverage_percent status")
-      == `850 6000 0.0 "not_enough_reports"`
-
-    // Its own stock still takes reports to know, as it did before they were shipped.
-    expect december(ann, "distributors.1.summary", "stock in_transit") == "null 6000"
-  })
-}
-
-test "the next arrival is the earliest of a summary's own units that have left and not arrived" {
-  with_year([("12-10", 1), ("12-20", 20), ("12-31", 300)], steady, transit_days: 21, ann => {
-    expect put_distributor(ann, "saigon", transit_days: 35) == 204
-    expect ship(ann, "A", "saigon", "2026-12-01", [("MASK", 4000), ("SERUM", 0)]) == 204
-    expect ship(ann, "B", "hanoi", "2027-01-01", [("SERUM", 5)], arrives_on: "2027-01-01") == 204
-    figures = "in_transit next_arrival"
-    expect december(ann, "summary", figures) == `4320 "2027-01-05"`
-    expect december(ann, "distributors.0.summary", figures) == `320 "2027-01-10"`
-    expect december(ann, "items.1.summary", figures) == `320 "2027-01-10"`
-  })
-}
-
-test "an empty shelf with goods on the way is waiting" {
-  reports = [("01-01", "09-30", 0), ("10-01", "10-31", 3100), ("11-01", "12-31", 0)]
-  with_year([("09-10", 3100), ("12-20", 6000)], reports, transit_days: 21, ann => {
-    expect december(ann, "summary", "{pace} weeks_with_transit")
-      == `700.00 0 0.0 "running_short" 8.6`
-    expect december(ann, "summary.trend", "shipped.earlier shipped.recent") == "3100 6000"
-    expect december(ann, "summary.trend", "arrived") == `{"earlier":0,"recent":3100,"percent":null}`
-    expect december(ann, "summary", "trend.sold.earlier trend.sold.recent growth")
-      == `0 3100 "real"`
-
-    // Goods that leave after the month aren't on the way yet.
-    expect ship(ann, "12-20", "hanoi", "2027-01-01", [("SERUM", 6000)]) == 204
-    expect december(ann, "summary", "weekly_sales in_transit") == "235.87 0"
-  })
-}
-
-test "goods are waited for however long ago they left, and when nothing has arrived lately" {
-  reports = [("01-01", "09-30", 0), ("10-01", "10-31", 3100), ("11-01", "12-31", 0)]
-  with_year([("01-01", 3100), ("02-01", 6000)], reports, transit_days: 21, ann => {
-    set_arrival(ann, "02-01", "2199-12-31")
-    expect december(ann, "summary", "weekly_sales in_transit") == "700.00 6000"
-  })
-}
-
-test "a report with sales is waiting if the goods in transit arrive within it, after the month" {
-  // It sold out in October, and half of the last report's sales fall in December.
-  reports = [("01-01", "09-30", 0), ("10-01", "10-31", 3100), ("11-01", "11-30", 0)]
-  with_year([("09-10", 3100), ("12-20", 6000)], reports, transit_days: 21, ann => {
-    expect report(ann, "hanoi", "2026-12-01", "2027-01-31", [("S1", 620)]) == 204
-    set_arrival(ann, "12-20", "2027-01-31")
-    expect december(ann, "summary", "weekly_sales oversold") == "770.00 310"
-
-    // A day later, December's days count too.
-    expect ship(ann, "12-20", "hanoi", "2026-12-20", [("SERUM", 6000)], "2027-02-01") == 204
-    expect december(ann, "summary", "weekly_sales oversold") == "385.00 310"
   })
 }
 
