@@ -5,7 +5,7 @@ import time { Date }
 import server/scenarios { Reply, TestClient }
 import ./dates { date, days_after }
 import ./model
-import ./scenes { add_distributor, lines_json, report, save, server_keys, ship, with_catalog }
+import ./scenes { add_distributor, lines_json, report, save, server_keys, ship, with_catalogs }
 
 with scenarios
 with Keys, keys.KeyChecks = server_keys()
@@ -88,16 +88,13 @@ fn expect_summary(client: TestClient, days: [ModelDay]) {
 test "the figures agree with a day-by-day model" {
   set_time_limit(2m)
   var statuses = Set<Text>()
-  for seed in 0..6 {
-    var rng = random.new(seed)
-    with_catalog(ann => {
-      add_distributor(ann, "saigon", "VN", "2026-09-01")
-      days = trade(ann, "hanoi", edit rng) + trade(ann, "saigon", edit rng)
-      expect_months(ann, days)
-      expect_summary(ann, days)
-      statuses.add(ann.get("/markets/VN/sell-through").text_at("summary.status"))
-    })
-  }
+  with_catalogs(6, (ann, rng) => {
+    add_distributor(ann, "saigon", "VN", "2026-09-01")
+    days = trade(ann, "hanoi", edit rng) + trade(ann, "saigon", edit rng)
+    expect_months(ann, days)
+    expect_summary(ann, days)
+    statuses.add(ann.get("/markets/VN/sell-through").text_at("summary.status"))
+  })
 
   // The seeds have to fall on both sides of the coverage rule.
   expect statuses.has("overstocked") and statuses.has("not_enough_reports")
@@ -239,31 +236,28 @@ fn expect_evidence(reply: Reply, path: Str, shelves: [Evidence]) {
 test "goods count as unsold once a report could have seen them, and no sooner" {
   set_time_limit(2m)
   var met = Set<Evidence>()
-  for seed in 0..30 {
-    var rng = random.new(seed)
-    with_catalog(ann => {
-      add_distributor(ann, "saigon", "VN", "2026-09-01")
-      shelves = come_and_go(ann, "hanoi", edit rng) + come_and_go(ann, "saigon", edit rng)
-      for month in dates.month("2026-09").through(dates.month("2027-02")) {
-        recent_from = (month.plus_months(-2) else panic("that's a month")).first_day()
-        found = shelves.map(shelf => (shelf, shelf.through(month.last_day()).evidence(recent_from)))
-        met.extend(found.map(each => each.1))
+  with_catalogs(30, (ann, rng) => {
+    add_distributor(ann, "saigon", "VN", "2026-09-01")
+    shelves = come_and_go(ann, "hanoi", edit rng) + come_and_go(ann, "saigon", edit rng)
+    for month in dates.month("2026-09").through(dates.month("2027-02")) {
+      recent_from = (month.plus_months(-2) else panic("that's a month")).first_day()
+      found = shelves.map(shelf => (shelf, shelf.through(month.last_day()).evidence(recent_from)))
+      met.extend(found.map(each => each.1))
 
-        reply = ann.get("/markets/VN/sell-through?month={month}")
-        expect_evidence(reply, "summary", found.map(each => each.1))
-        for (list, key) in [("distributors", "distributor"), ("items", "item")] {
-          for at in 0..reply.int_at("{list}.size") {
-            name = reply.text_at("{list}.{at}.{key}")
-            included = found.filter(((shelf, _)) => name == shelf.distributor or name == shelf.item)
-            expect_evidence(reply, "{list}.{at}.summary", included.map(each => each.1))
-          }
+      reply = ann.get("/markets/VN/sell-through?month={month}")
+      expect_evidence(reply, "summary", found.map(each => each.1))
+      for (list, key) in [("distributors", "distributor"), ("items", "item")] {
+        for at in 0..reply.int_at("{list}.size") {
+          name = reply.text_at("{list}.{at}.{key}")
+          included = found.filter(((shelf, _)) => name == shelf.distributor or name == shelf.item)
+          expect_evidence(reply, "{list}.{at}.summary", included.map(each => each.1))
         }
-
-        expect ann.get("/sell-through?month={month}").json_at("items.0.summary")
-          == reply.json_at("summary")
       }
-    })
-  }
+
+      expect ann.get("/sell-through?month={month}").json_at("items.0.summary")
+        == reply.json_at("summary")
+    }
+  })
 
   expect met.size == Evidence.all.size
 }
@@ -307,20 +301,17 @@ fn run_empty(client: TestClient, edit rng: random.Rng) -> (Shelf, Int, Set<Date>
 test "missing days never sell more than was there, so those with an empty shelf cost no stock" {
   set_time_limit(2m)
   var had_goods = Set<Bool>()
-  for seed in 0..40 {
-    var rng = random.new(seed)
-    with_catalog(ann => {
-      (shelf, left, _) = run_empty(ann, edit rng)
-      reply = ann.get("/markets/VN/sell-through")
-      missing = shelf.days.filter(each => each.sold is none)
-      most = missing.map(each => shelf.through(each.day).held()).max() else return
-      if reply.json_at("summary.stock") == "null" { return }
+  with_catalogs(40, (ann, rng) => {
+    (shelf, left, _) = run_empty(ann, edit rng)
+    reply = ann.get("/markets/VN/sell-through")
+    missing = shelf.days.filter(each => each.sold is none)
+    most = missing.map(each => shelf.through(each.day).held()).max() else return
+    if reply.json_at("summary.stock") == "null" { return }
 
-      expect reply.int_at("summary.estimated_sold") <= most
-      if most == 0 { expect reply.int_at("summary.stock") == left }
-      had_goods.add(most > 0)
-    })
-  }
+    expect reply.int_at("summary.estimated_sold") <= most
+    if most == 0 { expect reply.int_at("summary.stock") == left }
+    had_goods.add(most > 0)
+  })
 
   // The seeds have to reach both kinds of gap.
   expect had_goods.size == 2
@@ -334,36 +325,30 @@ fn Shelf.gaps(self) -> List<List<Date>> {
 
 test "only the gaps that end with goods on the shelf sell any" {
   set_time_limit(2m)
-  for seed in 0..80 {
-    var rng = random.new(seed)
-    with_catalog(ann => {
-      (shelf, _, _) = run_empty(ann, edit rng)
-      reply = ann.get("/markets/VN/sell-through")
-      if reply.json_at("summary.stock") == "null" { return }
+  with_catalogs(80, (ann, rng) => {
+    (shelf, _, _) = run_empty(ann, edit rng)
+    reply = ann.get("/markets/VN/sell-through")
+    if reply.json_at("summary.stock") == "null" { return }
 
-      stocked = shelf.gaps().filter(gap => shelf.through(gap[gap.size - 1]).held() > 0)
-      expect reply.int_at("summary.estimated_sold") <= 10 * stocked.sum(gap => gap.size)
-    })
-  }
+    stocked = shelf.gaps().filter(gap => shelf.through(gap[gap.size - 1]).held() > 0)
+    expect reply.int_at("summary.estimated_sold") <= 10 * stocked.sum(gap => gap.size)
+  })
 }
 
 test "reported and estimated sales together never pass what had arrived" {
   set_time_limit(2m)
-  for seed in 0..40 {
-    var rng = random.new(seed)
-    with_catalog(ann => {
-      (shelf, _, ends) = run_empty(ann, edit rng)
-      reply = ann.get("/markets/VN/sell-through")
-      if reply.json_at("summary.stock") == "null" { return }
+  with_catalogs(40, (ann, rng) => {
+    (shelf, _, ends) = run_empty(ann, edit rng)
+    reply = ann.get("/markets/VN/sell-through")
+    if reply.json_at("summary.stock") == "null" { return }
 
-      // What the later missing days can't have sold was estimated by the end of each gap or report.
-      for at, each in shelf.days {
-        if not ends.has(each.day) { continue }
-        later = 10 * shelf.days[at + 1..].count(other => other.sold is none)
-        expect reply.int_at("summary.estimated_sold") - later <= shelf.through(each.day).held()
-      }
-    })
-  }
+    // What the later missing days can't have sold was estimated by the end of each gap or report.
+    for at, each in shelf.days {
+      if not ends.has(each.day) { continue }
+      later = 10 * shelf.days[at + 1..].count(other => other.sold is none)
+      expect reply.int_at("summary.estimated_sold") - later <= shelf.through(each.day).held()
+    }
+  })
 }
 
 // ## Waiting for goods
@@ -401,20 +386,17 @@ fn stop_and_start(client: TestClient, edit rng: random.Rng) -> List<Date> {
 test "an item that's back on the shelf shows its true pace, however long it waited" {
   set_time_limit(2m)
   var had_a_week = Set<Bool>()
-  for seed in 0..20 {
-    var rng = random.new(seed)
-    with_catalog(ann => {
-      stocked = stop_and_start(ann, edit rng)
-      for month in dates.month("2026-09").through(dates.month("2027-02")) {
-        if not stocked.has(month.last_day()) { continue }
-        days = stocked.count(day => 0 <= day.year_month().months_until(month) < 3)
-        reply = ann.get("/markets/VN/sell-through?month={month}")
-        serum = "items.{reply.int_at("items.size") - 1}"
-        expect reply.json_at("{serum}.summary.weekly_sales") == "{10 * min(days, 7)}.00"
-        had_a_week.add(days >= 7)
-      }
-    })
-  }
+  with_catalogs(20, (ann, rng) => {
+    stocked = stop_and_start(ann, edit rng)
+    for month in dates.month("2026-09").through(dates.month("2027-02")) {
+      if not stocked.has(month.last_day()) { continue }
+      days = stocked.count(day => 0 <= day.year_month().months_until(month) < 3)
+      reply = ann.get("/markets/VN/sell-through?month={month}")
+      serum = "items.{reply.int_at("items.size") - 1}"
+      expect reply.json_at("{serum}.summary.weekly_sales") == "{10 * min(days, 7)}.00"
+      had_a_week.add(days >= 7)
+    }
+  })
 
   // The seeds have to reach items with under a week on the shelf, and with more.
   expect had_a_week.size == 2
@@ -445,19 +427,16 @@ fn sell_slowly(client: TestClient, distributor: Str, edit rng: random.Rng) -> F6
 
 test "rounding adds less than a unit to an estimate, however many items and gaps it has" {
   set_time_limit(2m)
-  for seed in 0..10 {
-    var rng = random.new(seed)
-    with_catalog(ann => {
-      add_distributor(ann, "saigon", "VN", "2026-09-01")
-      (hanoi, saigon) = (sell_slowly(ann, "hanoi", edit rng), sell_slowly(ann, "saigon", edit rng))
-      reply = ann.get("/markets/VN/sell-through")
-      for (path, exact) in [("summary", hanoi + saigon), ("distributors.0.summary", hanoi)] {
-        // There are at most 720 gaps' estimates, and each loses under a ten-thousandth.
-        expect exact - 0.072 < F64(reply.int_at("{path}.estimated_sold")) < exact + 1.0
+  with_catalogs(10, (ann, rng) => {
+    add_distributor(ann, "saigon", "VN", "2026-09-01")
+    (hanoi, saigon) = (sell_slowly(ann, "hanoi", edit rng), sell_slowly(ann, "saigon", edit rng))
+    reply = ann.get("/markets/VN/sell-through")
+    for (path, exact) in [("summary", hanoi + saigon), ("distributors.0.summary", hanoi)] {
+      // There are at most 720 gaps' estimates, and each loses under a ten-thousandth.
+      expect exact - 0.072 < F64(reply.int_at("{path}.estimated_sold")) < exact + 1.0
 
-        sold = reply.int_at("{path}.reported_sold") + reply.int_at("{path}.estimated_sold")
-        expect sold + reply.int_at("{path}.stock") == reply.int_at("{path}.supplied")
-      }
-    })
-  }
+      sold = reply.int_at("{path}.reported_sold") + reply.int_at("{path}.estimated_sold")
+      expect sold + reply.int_at("{path}.stock") == reply.int_at("{path}.supplied")
+    }
+  })
 }

@@ -2,6 +2,7 @@
 // clock. The clock starts on 2027-03-01.
 import json
 import keys { FakeKeys }
+import random { Rng }
 import server/db { Schema }
 import server/scenarios { TestClient, as_user }
 import server/test_db
@@ -16,6 +17,14 @@ pub fn server_keys() -> FakeKeys {
 }
 
 pub fn with_server(scene: fn()) { test_db.run(main.main, database.Migrations.steps, scene) }
+
+// Runs a scene on a new server for each of the first `count` seeds.
+pub fn with_servers(count: Size, scene: fn(Size, edit Rng)) {
+  for seed in 0..count {
+    var rng = random.new(seed)
+    with_server(() => scene(seed, edit rng))
+  }
+}
 
 pub fn with_token(name: Str, token: Str) -> TestClient {
   as_user(name).with_header("authorization", "Bearer {token}")
@@ -37,12 +46,17 @@ pub fn save(client: TestClient, path: Str, body: Str) {
 }
 
 // Runs a scene in the market VN, whose distributor hanoi has traded since 2026-09-01.
-pub fn with_catalog(scene: fn(TestClient)) {
-  with_server(() => {
-    ann = add_manager("ann")
-    add_catalog(ann)
-    scene(ann)
-  })
+pub fn with_catalog(scene: fn(TestClient)) { with_server(() => scene(manager_with_catalog())) }
+
+// The same, on a new server for each of the first `count` seeds.
+pub fn with_catalogs(count: Size, scene: fn(TestClient, edit Rng)) {
+  with_servers(count, (_, rng) => scene(manager_with_catalog(), edit rng))
+}
+
+fn manager_with_catalog() -> TestClient {
+  ann = add_manager("ann")
+  add_catalog(ann)
+  ann
 }
 
 pub fn add_catalog(manager: TestClient) {

@@ -4,7 +4,7 @@ import server/scenarios
 import ./dates
 import ./drawn
 import ./model { Records }
-import ./scenes { admin, server_keys, with_server }
+import ./scenes { admin, server_keys, with_server, with_servers }
 
 with scenarios
 with Keys, keys.KeyChecks = server_keys()
@@ -12,15 +12,12 @@ with Keys, keys.KeyChecks = server_keys()
 test "every figure of every summary agrees with the model" {
   set_time_limit(2m)
   var replies = List<Text>()
-  for seed in 0..20 {
-    var rng = random.new(seed)
-    with_server(() => {
-      records = drawn.records(admin(), edit rng)
-      for month in ["2026-06", "2026-11", "2026-12", "2027-02"] {
-        replies.append(drawn.expect_summaries(admin(), records, dates.month(month)))
-      }
-    })
-  }
+  with_servers(20, (_, rng) => {
+    records = drawn.records(admin(), edit rng)
+    for month in ["2026-06", "2026-11", "2026-12", "2027-02"] {
+      replies.append(drawn.expect_summaries(admin(), records, dates.month(month)))
+    }
+  })
 
   // The seeds have to reach every verdict that they can, with no time in transit.
   expect Status.all.filter(each => not is_shown(replies, "status", each.name)) == [:awaiting_goods]
@@ -33,30 +30,24 @@ fn is_shown(replies: [Text], field: Str, value: Str) -> Bool {
 
 test "every figure agrees with the model when shelves keep running empty" {
   set_time_limit(2m)
-  for seed in 0..12 {
-    var rng = random.new(seed)
-    with_server(() => {
-      records = drawn.records(admin(), edit rng, :hand_to_mouth)
-      for month in ["2026-06", "2026-11", "2026-12", "2027-01", "2027-02"] {
-        _ = drawn.expect_summaries(admin(), records, dates.month(month))
-      }
-    })
-  }
+  with_servers(12, (_, rng) => {
+    records = drawn.records(admin(), edit rng, :hand_to_mouth)
+    for month in ["2026-06", "2026-11", "2026-12", "2027-01", "2027-02"] {
+      _ = drawn.expect_summaries(admin(), records, dates.month(month))
+    }
+  })
 }
 
 test "every figure agrees with the model when goods spend time in transit" {
   set_time_limit(2m)
   var replies = List<Text>()
-  for seed in 0..40 {
-    var rng = random.new(seed)
-    with_server(() => {
-      var records = drawn.records(admin(), edit rng, drawn.Supply.all[seed % 2])
-      drawn.add_transit(admin(), edit records, edit rng)
-      for month in ["2026-06", "2026-11", "2026-12", "2027-02"] {
-        replies.append(drawn.expect_summaries(admin(), records, dates.month(month)))
-      }
-    })
-  }
+  with_servers(40, (seed, rng) => {
+    var records = drawn.records(admin(), edit rng, drawn.Supply.all[seed % 2])
+    drawn.add_transit(admin(), edit records, edit rng)
+    for month in ["2026-06", "2026-11", "2026-12", "2027-02"] {
+      replies.append(drawn.expect_summaries(admin(), records, dates.month(month)))
+    }
+  })
 
   // The seeds have to reach every verdict.
   expect Status.all.filter(each => not is_shown(replies, "status", each.name)) == []
@@ -73,16 +64,13 @@ fn all_figures() -> List<Text> {
 
 test "lines of 0 units change no figure, flag or list of items" {
   set_time_limit(2m)
-  for seed in 0..14 {
-    var rng = random.new(seed)
-    with_server(() => {
-      var records = drawn.records(admin(), edit rng, drawn.Supply.all[seed % 2])
-      if seed >= 8 { drawn.add_transit(admin(), edit records, edit rng) }
-      before = all_figures()
-      drawn.send_with_zeros(admin(), records, edit rng)
-      for at, reply in all_figures() { expect reply == before[at] }
-    })
-  }
+  with_servers(14, (seed, rng) => {
+    var records = drawn.records(admin(), edit rng, drawn.Supply.all[seed % 2])
+    if seed >= 8 { drawn.add_transit(admin(), edit records, edit rng) }
+    before = all_figures()
+    drawn.send_with_zeros(admin(), records, edit rng)
+    for at, reply in all_figures() { expect reply == before[at] }
+  })
 }
 
 test "after corrections and refusals, the figures are those of the records that stand" (seed: u16) {
@@ -132,16 +120,13 @@ fn all_summaries(month: YearMonth) -> Map<Text, Shown> {
 
 // Runs a scene for each of a few drawn histories with time in transit, and each of a few months.
 fn with_histories(scene: fn(edit Records, YearMonth, edit random.Rng)) {
-  for seed in 0..12 {
-    var rng = random.new(seed)
-    with_server(() => {
-      var records = drawn.records(admin(), edit rng, drawn.Supply.all[seed % 2])
-      drawn.add_transit(admin(), edit records, edit rng)
-      for month in ["2027-02", "2026-12", "2026-11", "2026-06"] {
-        scene(edit records, dates.month(month), edit rng)
-      }
-    })
-  }
+  with_servers(12, (seed, rng) => {
+    var records = drawn.records(admin(), edit rng, drawn.Supply.all[seed % 2])
+    drawn.add_transit(admin(), edit records, edit rng)
+    for month in ["2027-02", "2026-12", "2026-11", "2026-06"] {
+      scene(edit records, dates.month(month), edit rng)
+    }
+  })
 }
 
 test "every unit that has been shipped is either supplied or in transit" {
@@ -184,42 +169,36 @@ test "a shipment that's still in transit adds no stock or sales, and raises no a
 
 test "every figure agrees with the model as new distributors' first months go by" {
   set_time_limit(2m)
-  for seed in 0..12 {
-    var rng = random.new(seed)
-    with_server(() => {
-      var records = drawn.records(admin(), edit rng)
-      drawn.sign_trading(admin(), edit records, dates.month("2026-11"), edit rng)
-      for month in dates.month("2026-09").through(dates.month("2027-02")) {
-        _ = drawn.expect_summaries(admin(), records, month)
-      }
-    })
-  }
+  with_servers(12, (_, rng) => {
+    var records = drawn.records(admin(), edit rng)
+    drawn.sign_trading(admin(), edit records, dates.month("2026-11"), edit rng)
+    for month in dates.month("2026-09").through(dates.month("2027-02")) {
+      _ = drawn.expect_summaries(admin(), records, month)
+    }
+  })
 }
 
 test "nothing is flagged unless a distributor that still trades has reported 80% of the period" {
   set_time_limit(2m)
   var met = Set<Bool>()
-  for seed in 0..12 {
-    var rng = random.new(seed)
-    with_server(() => {
-      var records = drawn.records(admin(), edit rng)
-      drawn.sign_trading(admin(), edit records, dates.month("2026-11"), edit rng)
-      for month in dates.month("2026-05").through(dates.month("2027-02")) {
-        days =
-          (month.plus_months(-2) else panic("that's a month")).first_day().through(month.last_day())
-        established = records.distributors.filter(at => {
-          at.trades_on(month.last_day())
-            and 5 * days.count(day => at.has_reported(day)) >= 4 * days.size
-        })
+  with_servers(12, (_, rng) => {
+    var records = drawn.records(admin(), edit rng)
+    drawn.sign_trading(admin(), edit records, dates.month("2026-11"), edit rng)
+    for month in dates.month("2026-05").through(dates.month("2027-02")) {
+      days =
+        (month.plus_months(-2) else panic("that's a month")).first_day().through(month.last_day())
+      established = records.distributors.filter(at => {
+        at.trades_on(month.last_day())
+          and 5 * days.count(day => at.has_reported(day)) >= 4 * days.size
+      })
 
-        for name, shown in all_summaries(month) {
-          is_backed = established.any(at => name.starts_with(at.market))
-          expect is_backed or shown.status == "not_enough_reports"
-          met.add(is_backed)
-        }
+      for name, shown in all_summaries(month) {
+        is_backed = established.any(at => name.starts_with(at.market))
+        expect is_backed or shown.status == "not_enough_reports"
+        met.add(is_backed)
       }
-    })
-  }
+    }
+  })
 
   // The seeds have to reach markets with such a distributor, and without.
   expect met.size == 2
