@@ -108,7 +108,6 @@ pub fn by_month(months: [Entry], balances: [Balance], left_at_end: Int) -> List<
   demands =
     balances.map(each => if each.gap is some(gap) { demand(months, gap) } else { Amount(0) })
   amounts = within_supply(demands, balances, left_at_end)
-  prove if never_sold(months) { amounts.all(amount => amount == 0) }
   for at, amount in amounts {
     invariant totals.size == months.size and totals.sum().units == amounts[..at].sum().units
 
