@@ -48,11 +48,14 @@ pub fn Ledger.record(edit self, item: Str, first_span: Size, take units: List<In
 // An item's balance at the end of each span. They're worked back from what's left at the history's
 // end, so the first span's change isn't needed.
 pub fn Ledger.balances(self, item: Str, left_at_end: Int) -> List<Balance> {
+  recorded = @changes.get(item) else {
+    // Every report leaves just what the end does, so it sets no limit, and only the gaps matter.
+    return @spans.filter_map(span => Balance { gap: try span.gap, left: left_at_end })
+  }
+
   var by_span = List.filled(@spans.size, 0)
-  if @changes.get(item) is some(recorded) {
-    for changes in recorded {
-      for at, units in changes.units { by_span[changes.first_span + at] = units }
-    }
+  for changes in recorded {
+    for at, units in changes.units { by_span[changes.first_span + at] = units }
   }
 
   var balances = List<Balance>(), left = left_at_end - by_span.sum()
