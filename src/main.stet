@@ -2,52 +2,38 @@
 // number of copies can share the database. database.stet has the tables, and access.stet says who
 // may reach them.
 //
-// What must never happen, and what stops it:
-// - Spreading a report gains or loses a unit. `spreading.spread` and `reports.sales_of` claim not
-//   to.
-// - A gift set counts as anything but its contents. `gift_sets.unpack` claims that it doesn't.
-// - A missing report is read as zero sales. `history.empty_months` claims that its days don't count
-//   as reported, and monthly.stet, estimates.stet, stock.stet and summaries.stet that it leaves a
-//   figure unknown or estimated.
-// - A missing report is estimated to have sold goods that weren't there, or that a later report
-//   sold. `estimates.within_supply` claims that it isn't, and loading.tests checks that against
-//   shelves that run empty.
-// - Rounding adds a unit or more to an estimate. `summaries.summarize` claims to round only its
-//   totals, and loading.tests compares those with the unrounded figures.
-// - An item that was out of stock, if only by an estimate, with no recent sales, is shown as unsold
-//   before a report covers a day since more arrived. `stock.position` claims that it's unknown,
-//   and loading.tests checks each summary against a model.
-// - Days spent waiting for goods make an item look slow. `waiting.days` claims to find those before
-//   a launch, `stock.position` claims to leave them out, and loading.tests checks the result
-//   against shoppers whose pace it knows.
-// - A line of 0 units changes a figure, a flag or a list of items. `summaries.book` claims to have
-//   just the items with a unit supplied, in transit or sold, and summaries.tests adds such lines
-//   everywhere.
-// - A unit that was shipped is both supplied and in transit, or neither. `stock.position` claims
-//   that they add up, and the database keeps each arrival between its shipping day and its
-//   distributor's last.
-// - Goods in transit add to stock or estimated sales, or raise an alarm. `stock.position` claims
-//   that stock is within what has arrived, `flags.transit_raises_no_alarm` is proved, and
-//   summaries.tests adds such shipments to drawn histories.
-// - Records with no time in transit get other figures than they did. Both fields default to no
-//   delay, and shipments.tests opens rows that were stored without them.
-// - A market is flagged on too few reports. `flags.status` and `summaries.summarize` claim not to,
-//   and `summaries.book` claims that coverage counts the days that reports really cover.
-// - Signing a distributor that has no goods, and has reported every day, changes its market's flag.
-//   `summaries.signing_keeps_the_flag` is proved, and summaries.tests signs one in drawn histories.
-// - A market with no new distributor is measured by less than the whole recent period. The other
-//   lemmas at the end of summaries.stet prove that it isn't.
-// - One distributor's or market's records count in another's figures. summaries.tests and
-//   monthly.tests compare every figure with the model in model.tests.
-// - A market's long history leaves it, and the overview, with no answer. loading.stet reads one
-//   distributor at a time, and test/many_distributors.py tries each route with more than would fit.
-// - A sale or a shipment is counted twice. Each is saved under its own key, and an exclusion
-//   constraint refuses a second report for any of a distributor's days.
-// - Someone without an account sees or changes the figures. A statement can only name a table
-//   through access.stet, whose functions need a caller, and main.tests tries each route.
-// - A token is used after it has ended. Those callers are only made by looking it up again in the
-//   request's transaction, and package.stet allows no others.
-// - The admin has a token besides ADMIN_TOKEN. A constraint refuses to store one.
+// These are the rules of NOTES.md, with its numbers and words. After each is what keeps it. A
+// function that's named has a claim or is a lemma, and README.md says how far those go.
+//  1. Spreading a report across months never gains or loses a unit: `spreading.spread` and
+//     `reports.sales_of`.
+//  2. A gift set counts as exactly its contents: `gift_sets.unpack`.
+//  3. A missing report is never read as zero sales: `history.empty_months`, `monthly.month_row`,
+//     `estimates.by_month`, `stock.position` and `summaries.summarize`.
+//  4. No market is flagged on too few reports: `bookkeeping.book`, `flags.status` and
+//     `summaries.summarize`.
+//  5. Signing an idle distributor never takes away or changes a flag:
+//     `summaries.signing_keeps_the_flag` and summaries.tests.
+//  6. A launch is never shown as unsold, or flagged, before a report has seen it: `stock.position`
+//     and simulations/come_and_go.tests.
+//  7. Missing days never sell goods that the records show weren't there: `estimates.within_supply`
+//     and simulations/empty_shelves.tests.
+//  8. Rounding adds less than one unit to a summary's estimate: `summaries.summarize` and
+//     simulations/slow_items.tests.
+//  9. Days spent waiting for goods never make an item look slow: `waiting.days`, `stock.position`
+//     and simulations/stop_and_start.tests.
+// 10. A line of 0 units never changes a figure, a flag or which items are listed:
+//     `bookkeeping.book` and summaries.tests.
+// 11. Every unit shipped is either supplied or in transit: `stock.position`, and the database's
+//     rules on arrival days.
+// 12. Goods in transit never add to stock or estimated sales, or raise an alarm: `stock.position`,
+//     `flags.transit_raises_no_alarm` and summaries.tests.
+// 13. No sale or shipment is counted twice: primary keys, and the constraint day_reported_once.
+// 14. One distributor's or market's records never count in another's figures: summaries.tests and
+//     monthly.tests, which compare every figure with model.tests.
+// 15. A long history never leaves a market, or the overview, with no answer: loading.stet reads one
+//     distributor at a time, which test/many_distributors.py checks.
+// 16. Nobody sees or changes the figures without a current token: the callers in access.stet, the
+//     limits in package.stet, the constraint admin_token_unstored, and main.tests.
 
 import cores
 import keys
