@@ -1,17 +1,19 @@
 # Distributor sell-through report
 
-An HTTP service for an exporter, with its data in Postgres. It converts distributors' sales reports, with their own periods, product codes and gift sets, to single items and calendar months. It compares those with shipments, and shows each market's share sold, its weeks of stock, what's still in transit, and whether its growth is really stock piling up. NOTES.md has the rules in detail.
+A cosmetics exporter knows what it ships, but only its overseas distributors know what shoppers buy. Their reports are hard to compare with the shipments, since some are weekly and some monthly, they use their own product codes, and they sell items in gift sets.
 
-## Running it
-It needs Postgres 14 or later.
+This HTTP service converts those reports to single items and calendar months, and sets them beside the shipments. It tells an export manager how much of each market's goods has sold, how many weeks the rest will last, and whether a rise in shipments is real growth or just stock piling up. It keeps its data in Postgres.
+
+Before you act on a figure, read [Limits](#limits), which says where one can mislead. [How sure it is](#how-sure-it-is) says what is proved and what is only tested.
+
+## Trying it
+You need Stet, Postgres 14 or later, and curl 7.82 or later. These commands serve http://127.0.0.1:8080 on a development database:
 
     stet build
     export ADMIN_TOKEN=$(openssl rand -hex 16)
     kit/bin/with-database tmp/main &
 
-That serves http://127.0.0.1:8080 on a development database. For production, build with `stet release`, and set `DATABASE_URL`, `ADMIN_TOKEN`, and `HOST`, `PORT` and `HOSTS` (the names that it answers to) as needed.
-
-Once it prints `ready`:
+Wait until it prints `ready`. The next commands add two items, and a distributor in Vietnam that sells them as a gift set. They record two shipments and two sales reports, and then ask for the figures at the end of December.
 
     api() { curl -sS -X "$1" "127.0.0.1:8080$2" -H "Authorization: Bearer $ADMIN_TOKEN" ${3:+--json "$3"}; }
     api PUT /items/SERUM '{"name": "Snail serum"}'
@@ -25,7 +27,7 @@ Once it prints `ready`:
     api PUT /distributors/hanoi/reports/2026-10-01 '{"last_day": "2026-12-24", "lines": [{"product": "GIFT-1", "units": 765}]}'
     api GET '/sell-through?month=2026-12'
 
-Shipments tripled while sales barely moved, and December's last week isn't reported yet. So Vietnam's summary is:
+Shipments tripled while sales barely moved, so stock is piling up. December's last week isn't reported yet, so its sales are estimated. The reply has this `summary` for Vietnam:
 
     {"status": "overstocked", "growth": "stock_piling_up", "coverage_percent": 92.3,
      "supplied": 24000, "reported_sold": 9390, "estimated_sold": 378, "oversold": 0, "stock": 14232,
@@ -35,55 +37,102 @@ Shipments tripled while sales barely moved, and December's last week isn't repor
                "arrived": {"earlier": 6000, "recent": 18000, "percent": 200.0},
                "sold": {"earlier": 4800, "recent": 4968, "percent": 3.5}}}
 
-## The figures
+For production, build with `stet release`. Set `DATABASE_URL` and `ADMIN_TOKEN`, and if you need them, `HOST`, `PORT` and `HOSTS`, which lists the names that the server answers to.
+
+## The words used here
+- An **item** is one of the exporter's own goods, named by its SKU. Every figure counts single items.
+- A **market** is a place where they're sold, such as a country, and each **distributor** sells in one market.
+- A **product** is what a distributor sells under a code of its own. It holds one item, or several if it's a gift set.
+- A **report** gives all of a distributor's sales for a run of days. A product that it leaves out sold nothing, so a report with no lines says that nothing was sold.
+- A distributor **owes** a report for every day from its first to its last. An owed day that no report covers is **missing**, and a **gap** is a run of missing days within one month.
+- A shipment is **in transit** from the day that it's shipped until its **arrival day**.
+- An item's **supply** is its **opening stock**, which the distributor held on its first day, and all that has arrived since. An item is **oversold** if more of it is reported sold than was supplied.
+- A **launch** is the first arrival of an item at a distributor that had none.
+- Figures run to the end of **the month asked about**. The **recent period** is the three calendar months that end with it, and the **earlier period** is the three before those.
+- A **summary** has the figures for a market, or for one of its items or distributors. Its **flag** is its verdict on the stock, such as `overstocked`.
+
+## Entering the records
+A `PUT` adds a record or replaces all of it, so it's safe to repeat, and is how to correct one. A refusal lists its bad fields under `problems`, such as each unknown code in a report. Defaults are in parentheses below.
+
+| `PUT` | Body |
+|-|-|
+| `/items/:sku` | `name` |
+| `/markets/:code` | `name`, and optionally `short_below_weeks` (6) and `overstocked_above_weeks` (26) |
+| `/distributors/:code` | `name`, `market`, `first_day`, and `last_day` once it has stopped. Optionally `transit_days` (0), from 0 to 180 |
+| `/distributors/:code/products/:code` | `contents`, each with an `item` and a `quantity`. A single item is a list of one |
+| `/distributors/:code/opening-stock` | `lines`, each with an `item` and `units`, held on its first day |
+| `/distributors/:code/reports/:first_day` | `last_day`, and `lines`, each with a `product` and `units`. It may be a week, a month or any other run of days that no other report covers |
+| `/shipments/:reference` | `distributor`, `shipped_on`, and `lines`, each with an `item` and `units`. Optionally `arrives_on`, which is no earlier than `shipped_on` and may be in the future |
+
+Shipments, their arrivals and reports have to fall between their distributor's first and last days, and a write that would break that gets a 409.
+
+Every record but opening stock can be removed by `DELETE`, unless it's in use, and listed by a `GET` without the path's last part. Opening stock, a report and a shipment can also be read at their own paths. `GET /shipments` gives each shipment's arrival day as `arrival`, and `GET /shipments?distributor=hanoi` lists just that distributor's. Lists come in pages, so they take `?limit=`, and `?after=` with the last page's `next`.
+
+### Accounts
+Every route but `/healthz` needs a bearer token, and all managers share all of the data. Staff, such as the admin, list accounts by `GET /accounts`, and add one by `POST /accounts` with a `name` and a `role` (`manager` or `staff`). `POST /accounts/:id/token` gives it a token, and ends its last one. That's refused for the admin, whose only token is `ADMIN_TOKEN`.
+
+## Reading the figures
 | Route | Shows |
 |-|-|
-| `GET /sell-through` | Each market's summary |
+| `GET /sell-through` | The overview, which has each market's summary. It comes in pages, as a list does |
 | `GET /markets/:code/sell-through` | The summary for the market, each item and each distributor, and the days whose reports are missing |
-| `GET /markets/:code/months` | Shipped, arrived and sold in each month, for all items or one `?item=`. `sold` is null until every day is reported |
+| `GET /markets/:code/months` | The monthly table of what was shipped, arrived and sold, for all items or one `?item=`. `sold` is null until every day is reported |
 
-Each runs to the end of `?month=`, or else of last month. The *recent period* is the last three months of that. A figure is null if the reports don't support it.
+Each takes `?month=`, which has to have ended, and is last month if you leave it out. A figure is null if the reports don't support it.
 
-An item counts at a distributor once a unit of it has been supplied or reported sold there by the end of that month, or is in transit to it. A market only lists the items that count at a distributor in its summary. So lines of 0 units change nothing, though they're accepted, and read back as they were sent.
+A summary leaves out any distributor that stopped before the end of that month, along with its leftover stock, though the monthly table keeps it. A market lists an item once a unit of it has been supplied to a distributor that still trades, reported sold there, or is in transit to it. So lines of 0 units change nothing, though they're accepted, and read back as they were sent.
 
 | In a summary | Meaning |
 |-|-|
-| `status` | `overstocked`, `running_short`, `balanced`, `inactive` (no stock or sales), `awaiting_goods` (the same, with units in transit), `oversold` (more reported sold than supplied, so check the records) or `not_enough_reports` |
-| `growth` | What a rise in arrivals is: `real`, `restocking` or `stock_piling_up`. Otherwise `no_growth` or `not_enough_reports` |
-| `coverage_percent` | The lowest share that any distributor has reported of the recent days that it owes, rounded down to a tenth. Until one has reported 80% of the whole recent period, it's no more than the highest share of that. In a distributor's own summary, it's the share of the whole recent period. A flag needs 80 |
+| `status` | The [flag](#flags), or `not_enough_reports` if there's none |
+| `growth` | The verdict on [growth](#growth), or `not_enough_reports` if there's none |
+| `coverage_percent` | How much of the recent period is [reported](#enough-reports). A flag needs 80 |
 | `supplied` | Opening stock, and the shipments that have arrived |
-| `reported_sold`, `estimated_sold` | Sales on the days that reports cover, and an estimate for the rest, which stops at the goods that were there to sell, and that no later report sold |
+| `reported_sold` | Sales on the days that reports cover |
+| `estimated_sold` | An [estimate](#missing-reports) of the sales on missing days |
 | `oversold` | Reported sales of items beyond their supply |
-| `stock`, `share_sold_percent` | What's left after both kinds of sales, and the share of the supply that has gone |
-| `weekly_sales`, `weeks_of_stock` | The recent rate of sale, leaving out days spent waiting for goods, and how long the stock would last. The weeks are null if nothing is selling |
-| `in_transit`, `next_arrival` | The units in transit, which is never null, and the earliest arrival day of any of them, which is null if there are none |
-| `weeks_with_transit` | How long the stock and the units in transit would last together. It's null when `weeks_of_stock` is, and no flag follows it |
-| `trend` | `shipped`, `arrived` and `sold` in the recent period, beside the three months before it, estimates included |
+| `stock` | What's left after both kinds of sales. Each item's stock at each distributor stops at zero |
+| `share_sold_percent` | The share of the supply that has gone |
+| `weekly_sales` | The rate of sale on the recent period's reported days, apart from those spent [waiting for goods](#days-spent-waiting-for-goods). It's worked out for each item at each distributor, and then added up |
+| `weeks_of_stock` | How long the stock would last at that rate, or null if nothing is selling |
+| `in_transit` | The units [in transit](#goods-in-transit), which is never null |
+| `next_arrival` | The earliest arrival day of those units, or null if there are none |
+| `weeks_with_transit` | How long the stock and the units in transit would last together. It's null when `weeks_of_stock` is |
+| `trend` | What was `shipped`, `arrived` and `sold` in the earlier and the recent period, estimates included |
 
-### Rounding
-An item's estimates are kept to four decimal places. Each summary adds up those fractions, and only rounds its own totals: `estimated_sold` up, `stock` down, and the trend's `sold` to the nearest unit, with halves going up. The share sold, the weeks, the flag and the growth follow from those whole figures. So **items' rounded figures needn't add up to their market's,** and nor need distributors'.
+### Flags
+| `status` | Meaning |
+|-|-|
+| `oversold` | The total reported sales pass the total supply, so check the records. This comes before the other flags |
+| `overstocked` | The stock would last more than 26 weeks, or there's stock and no recent sales |
+| `running_short` | It would last less than 6 weeks |
+| `balanced` | It would last from 6 to 26 weeks |
+| `inactive` | There's no stock, there are no recent sales, and nothing is in transit |
+| `awaiting_goods` | There's no stock and there are no recent sales, but units are in transit |
 
-### New distributors
-A distributor *owes* the days of the recent period from its first day on. A market's summary and its items' measure it against those, so one that has reported every day doesn't hold back their `status`. But they have no flag unless some distributor that's still trading has reported 80% of the whole period. A distributor's own summary is measured against the whole period. `growth` and `trend` always need 80% of the whole period, and of the whole one before, from every distributor.
+Each market can set its own numbers in place of 6 and 26. They're compared with `weeks_of_stock` as it's shown, to a tenth.
 
-This has a limit: **beside an established distributor, a new one has no minimum number of days.** So its first stock and first few days of sales count in its market's flag at once, and in that of an item which only it carries.
+### Growth
+Growth compares the recent period with the earlier one, by the figures in `trend`. The first row that fits applies.
 
-### Goods in transit
-A shipment's *arrival day* is its `arrives_on`, or else `shipped_on` plus its distributor's `transit_days`. So changing `transit_days` moves every arrival there that has no day of its own, past ones too. Goods are on the shelf for the whole of their arrival day. They're *in transit* if they were shipped by the end of the month asked about, and arrive after it.
+| `growth` | Meaning |
+|-|-|
+| `no_growth` | Arrivals didn't rise, or rose by less than 10% |
+| `real` | Sales rose by at least half as many units as arrivals did |
+| `restocking` | The goods are needed, since no more arrived than was sold, or the flag is `running_short` or `oversold` |
+| `stock_piling_up` | Arrivals rose, sales didn't keep up, and more arrived than was sold |
 
-`shipped` goes by shipping days, and the supply and all that follows from it by arrival days. An item that's only in transit is listed, with no stock, and never makes a stock unknown, however few reports its distributor has sent.
+### Enough reports
+A market or an item has a flag only if its stock is known, every distributor in the market has reported 80% of the recent days that it owes, and at least one has reported 80% of the whole recent period. So a new distributor that has reported every day doesn't hold back its market's flag.
 
-This has limits: **nobody confirms an arrival, so goods count from their arrival day until it's corrected.** Sales that are reported before their goods arrive show as `oversold`, and the cure is to give the shipment its real day.
+Their `coverage_percent` is the lowest share that any distributor has reported of the recent days that it owes, rounded down to a tenth. Until one has reported 80% of the whole period, it's no more than the highest share of that. A distributor's own summary is always measured against the whole period, since a few days of sales say little.
 
-### Days spent waiting for goods
-An item's weekly sales at a distributor leave out each reported day of the recent period on which all of these hold:
-- Its supply up to and including that day, with opening stock, exactly equals its sales in the reports that ended before that day. Before a launch, both are 0. Estimates play no part.
-- At least one unit arrives after that day, and was shipped by the end of the month asked about. It may still be in transit.
-- That day's report has no sales of it, alone or in a gift set, or else the next such arrival falls within that report's days.
+`growth` and `trend` also need 80% of the whole of both periods from every distributor in the summary. So a new distributor holds back its market's, though the other distributors still get their own.
 
-Its recent sales are divided by the reported days that remain. If fewer than seven remain, they're divided by seven, or by all the recent reported days if those are fewer. Waiting days still count in coverage, estimates and the monthly table.
+### Missing reports
+A missing report doesn't count as zero sales. Each gap is estimated at the daily rate of the nearest reported months. The estimate stops at the goods that were there to sell, and that no later report sold.
 
-This has limits: **an item that sold out and hasn't been shipped again keeps all of its days, and so does one whose records are a unit out,** or that's only estimated to have sold out. A report doesn't say on which day an item sold out, so the days that follow in that report count. And its sales are still spread over all of its days, so one that crosses either end of the recent period can make a launch look slower or faster than it is.
+A distributor's stock is unknown if over half of all its days are missing, or all of the recent ones are. If any goods have been supplied or reported sold there, its market's stock is then unknown too. A market's is also unknown if every one of its distributors' is. A summary with an unknown stock has `not_enough_reports` as its `status` and `growth`. Its `estimated_sold`, `stock`, `share_sold_percent`, `weekly_sales`, `trend` and both kinds of weeks are null.
 
 ### Launches, and sold-out items that are shipped again
 Take the last day that a distributor's reports cover, up to the end of the month asked about. An item's stock there is unknown if all of these hold:
@@ -91,39 +140,64 @@ Take the last day that a distributor's reports cover, up to the end of the month
 - Its supply up to that day, with opening stock, is no more than its reported and estimated sales together, taking its estimate at that distributor, rounded up.
 - It has no reported sales there in the recent period.
 
-The item's, the distributor's and the market's summaries then have `not_enough_reports` as their `status` and `growth`. Their `estimated_sold`, `stock`, `share_sold_percent`, `weekly_sales`, `weeks_of_stock` and `trend` are null.
+The item's, the distributor's and the market's stocks are then all unknown, since no report has seen how the new goods are selling.
 
-This has a limit: **one reported day on or after the arrival is enough to give figures.** So a launch that arrived on the last reported day, and sold nothing that day, is 0% sold and can be `overstocked`.
+### Goods in transit
+A shipment's arrival day is its `arrives_on`, or else `shipped_on` plus its distributor's `transit_days`. So changing `transit_days` moves every arrival there that has no day of its own, past ones too. Goods are on the shelf for the whole of their arrival day. A summary shows them as in transit if they were shipped by the end of the month asked about, and arrive after it.
 
-### Two more limits
-- **A gap in the reports is estimated in full if the item is oversold at its end, or at the end of the month asked about,** since the records can't say when the shelf was empty. Nor does a later report limit it, if that leaves the item oversold. So an estimate can use up a later shipment, even if the item was only a unit over. The cure is to correct its supply, or to send the missing report.
-- **A distributor that has stopped doesn't hold back its market's flag,** however few of its reports came, since none of its figures are in the summary.
+`shipped` goes by shipping days. The supply, the stock and the flags go by arrival days, so no flag follows `weeks_with_transit`. An item that's only in transit is listed, with no stock, and never makes a stock unknown, however few reports its distributor has sent.
 
-## The records
-A `PUT` adds a record or replaces all of it, so it's safe to repeat, and is how to correct one. A refusal lists its bad fields under `problems`, such as each unknown code in a report.
+### Days spent waiting for goods
+An empty shelf says nothing of how fast an item sells. So an item's weekly sales at a distributor leave out each reported day of the recent period on which all of these hold:
+- Its supply up to and including that day, with opening stock, exactly equals its sales in the reports that ended before that day. Before a launch, both are 0. Estimates play no part.
+- At least one unit arrives after that day, and was shipped by the end of the month asked about. It may still be in transit.
+- That day's report has no sales of it, alone or in a gift set, or else the next such arrival falls within that report's days.
 
-| `PUT` | Body |
-|-|-|
-| `/items/:sku` | `name` |
-| `/markets/:code` | `name`, and optionally `short_below_weeks` (6) and `overstocked_above_weeks` (26) |
-| `/distributors/:code` | `name`, `market`, `first_day`, and `last_day` once it has stopped. It owes reports for all of those days. Optionally `transit_days` (0), from 0 to 180 |
-| `/distributors/:code/products/:code` | `contents`, each with an `item` and a `quantity`. A single item is a list of one |
-| `/distributors/:code/opening-stock` | `lines`, each with an `item` and `units`, held on its first day |
-| `/distributors/:code/reports/:first_day` | `last_day`, and `lines`, each with a `product` and `units`. It may be a week, a month or any other run of days that no other report covers |
-| `/shipments/:reference` | `distributor`, `shipped_on`, and `lines`, each with an `item` and `units`. Optionally `arrives_on`, which is no earlier than `shipped_on` and may be in the future |
+Its recent sales are divided by the reported days that remain. If fewer than seven remain, they're divided by seven, or by all the recent reported days if those are fewer. Waiting days still count in coverage, estimates and the monthly table.
 
-Each but opening stock can be removed by `DELETE`, unless it's in use, and listed by a `GET` without the path's last part. Opening stock, a report and a shipment can be read at their own paths. The list of shipments gives each one's arrival day as `arrival`, and a write that would put one after its distributor's last day gets a 409. Lists and `/sell-through` take `?limit=` and `?after=`, which is the last page's `next`.
+### Rounding
+An item's estimates are kept to four decimal places. Each summary adds up those fractions, and only rounds its own totals: `estimated_sold` up, `stock` down, and the trend's `sold` to the nearest unit, with halves going up. The share sold, the weeks, the flag and the growth follow from those whole figures.
 
-Every route but `/healthz` needs a bearer token, and all managers share all of the data. Staff, such as the admin, list accounts by `GET /accounts`, and add one by `POST /accounts` with a `name` and a `role` (`manager` or `staff`). `POST /accounts/:id/token` gives it a token, and ends its last one. That's refused for the admin, whose only token is `ADMIN_TOKEN`.
+## Limits
+### What the records can't say
+- **There are no stock counts, returns or write-offs,** and negative units are refused. So testers and damaged, expired or returned goods stay in stock, unless you correct the shipment that brought them.
+- **Nobody confirms an arrival,** so goods count from their arrival day until it's corrected. Sales that are reported before their goods arrive show as `oversold`. To mend that, give the shipment its real day.
+- **A distributor can't reuse a code for a different gift set.** Changing a code's contents corrects every past report that has it, so a new set needs a new code.
+- **A report's sales are spread over all of its days,** even those before its goods arrived. So one that spans a launch can leave the item `oversold` at the end of the month before. One that crosses either end of the recent period can make a launch look slower or faster than it is.
+
+### Where a flag or a verdict can mislead
+- **Beside an established distributor, a new one's first day or two can set or reverse the market's flag.** That's so even if the established one has no goods, as long as it has reported 80% of the recent period. The new one's stock and sales count at once, in its items' flags too.
+- **A market's weeks of stock pool its items.** So the sales of a sold-out or oversold item can hide another's overstock, or even turn the market `running_short`. Check the items' own summaries too.
+- **Taking over a stopped distributor's customers can show as `real` growth,** since the trend leaves out the one that stopped. The monthly table still has both.
+- **A distributor that has stopped doesn't hold back its market's flag,** however much it held, and however few of its reports came.
+- **One reported day on or after a launch is enough to give it figures.** So a launch that arrived on the last reported day, and sold nothing that day, is 0% sold and can be `overstocked`.
+- **An empty shelf can still make an item look slow.** All of its days count in its weekly sales if it hasn't been shipped again, if its records are a unit out, or if it's only estimated to have sold out. A report doesn't say on which day an item sold out, so the rest of that report's days count too.
+
+### Where a figure can mislead
+- **A gap is estimated at 0, or too low, if the nearest months sold little or nothing,** as they may around a launch or a restock. The stock is then too high until the missing report comes.
+- **A gap is estimated in full if the item is oversold** at the gap's end, or at the end of the month asked about, since the records can't say when the shelf was empty. Nor does a later report limit it, if that leaves the item oversold. So an estimate can use up a later shipment, even if the item was only a unit over. To mend that, correct its supply or send the missing report.
+- **Small lines in long reports are all rounded into the same months,** which can distort the trend and the weeks of stock. If 300 items each sell 3 in a half-year's report, three of its months get 300 each, and the others get none.
+- **Items' rounded figures needn't add up to their market's,** and nor need distributors'.
+- **An item's `reported_sold` is 0, and not null,** if its only distributor has never reported but another in the market has.
+
+### Size and speed
+- A request's body can have up to 1 MiB, a line up to 10 million units, and a product up to 1,000 items. A report can have up to 366 days, 5,000 lines and 100 million units. Days are in the years 2000 to 2199.
+- A stock, an estimate or a period's sales overflows past 900 trillion units, and the request gets a 500.
+- Figures are worked out afresh on each request, one distributor at a time. With five years of weekly reports on 300 products from two distributors, a market takes about half a second.
+- Items that may have run out, and arrived lately or are in transit, are read day by day. That takes about two seconds for 5,000 of them with daily reports. The reports after a distributor's first gap are read a second time, so an old gap can make its figures take two to four times as long.
+- **The largest market tried has 14 distributors, each with 5,000 products and five years of monthly shipments and reports.** Its summary takes about half a minute. An overview takes as long as all of its page's markets do, and a request gets 2 minutes, so ask for fewer by `?limit=` if several are that large.
+- One distributor's history has to fit in a request's 1 GiB. The longest tried has 15 years of daily reports on 5,000 items.
+- Each request for figures holds one of the 16 database connections (`SQL_POOL`) until it ends, so writes wait while that many are running. A large write that keeps conflicting with others gets a 503, and is safe to send again.
 
 ## How sure it is
 ### Proved
-Each rule is proved for one step of the calculation, from the figures that it's handed. Loading those figures, and most of the passing between steps, is only tested, as listed below. The proofs don't rule out a panic, such as an overflow, which ends its request with a 500. Only two steps are proved not to panic: an item's weekly rate, for any sales that fit the limits on reports, and the weeks of stock, for up to 90 trillion units. A stock, an estimate or a period's sales overflows past 900 trillion.
+The compiler has proved the rules below for every input. Each is proved for one step of the calculation, from the figures that it's handed. Loading those figures, and most of the passing between steps, is only tested, as listed below. The proofs don't rule out a panic, such as an overflow, which ends its request with a 500. Only two steps are proved not to panic: an item's weekly rate, for any sales that fit the limits on reports, and the weeks of stock, for up to 90 trillion units.
 
 Reports and months:
 - Spreading a report's line across months keeps its total, and no month gets less than zero.
 - Unpacking a gift set adds exactly its contents, and changes no other item.
 - A day counts as reported just when one of its distributor's reports covers it: in each month, in the recent period, and in the period before.
+- A distributor that had begun is left out of a summary just when it stopped before the end of the month asked about.
 - A distributor that's still trading owes just the days of the recent period from its first day on. If it had begun by that period's first day, it owes them all.
 - A month's `shipped`, `arrived` and sales are the sums over its distributors. `sold` is given just when no day is missing, and a month with no report doesn't show a zero.
 
@@ -140,8 +214,8 @@ Its weekly rate and trend:
 - Every recent reported day before a launch counts as waiting, unless a report that ended before the launch has sales. No day does if nothing arrived recently or is in transit, or if it held more before its recent reports than they sold. Which other days count is only tested.
 - Its trend has the shipments, arrivals and sales of the last three months, and of the three before them. If no day before those six months is missing, it has all of the estimate too.
 
-Its estimate for each *gap*, which is a run of missing days within a month:
-- It's 0 if no day is missing, and it's never negative.
+Its estimate for each gap:
+- It's 0 if no day is missing, or if the item has no reported sales, and it's never negative.
 - Before any limit, it's the gap's days at its month's daily rate, rounded down to four decimal places. Which months that rate comes from is only tested.
 - It's then as much of that as the limits in NOTES.md allow, from what's left at the end of the gap, of each later report and of the month asked about.
 - Unless the item has been oversold, its reported and estimated sales together never pass what had arrived, at the end of any gap or report. Working out what's left on those days is only tested.
@@ -159,7 +233,7 @@ Its flag and growth:
 - Any other flag follows the `stock` and `weeks_of_stock` that are shown, and the market's limits. With no stock or recent sales, it's `awaiting_goods` if units are in transit, and otherwise `inactive`.
 - Signing a distributor that has reported all of its days, and has no sales or goods, even in transit, never takes away or changes the flag of its market or an item.
 - Where every distributor had begun by the recent period's first day, `coverage_percent` and `status` are what measuring against the whole period gives.
-- Growth is judged, and a trend shown, just when it's flagged and every distributor has reported 80% of the whole period before. The verdict follows from the trend and the status that are shown, by the rule in NOTES.md.
+- Growth is judged, and a trend shown, just when it's flagged and every distributor has reported 80% of the whole period before. The verdict follows from the trend and the status that are shown, by the table under "Growth".
 - Growth isn't called real unless sales rose, or piling up unless more arrived than was sold. That only counts the distributors still trading, so sales that one takes over from another that stopped are a rise.
 - With the same supply, stock, arrivals and sales, and weekly sales that are no lower, nothing becomes `overstocked` or `stock_piling_up`, however much is shipped or in transit. That a new shipment in transit leaves those figures that way is only tested.
 
@@ -168,8 +242,8 @@ Its flag and growth:
 - By the server, for each request for figures, since the proofs rest on it: the reports that it loaded are in order, don't overlap, and start no earlier than their distributor. For each estimate, the gaps' days add up to the missing ones, and no sale is reported in a gap.
 
 ### Only tested
-No proof sees the SQL or the JSON. A day-by-day model (src/model.tests) has to match every figure in the three routes' replies, on drawn markets, gift sets, times in transit, lost reports and corrections. That and the example tests cover:
-- Saving and loading rows, which includes finding a market's distributors, which of them still trade, each one's gift sets, each shipment's arrival day, each item's next arrival, what arrived after its last report, its gaps and what's left at the end of each gap and report, and which items may have run out, with their arrivals and recent reports.
+No proof sees the SQL or the JSON. A day-by-day model (src/model.tests) has to match every figure in the three routes' replies, on randomly drawn markets, gift sets, times in transit, lost reports and corrections. That and the example tests cover:
+- Saving and loading rows, which includes finding a market's distributors, each one's gift sets, each shipment's arrival day, each item's next arrival, what arrived after its last report, its gaps and what's left at the end of each gap and report, and which items may have run out, with their arrivals and recent reports.
 - Which month gets which units, grouping the monthly table, the list of missing reports, and a trend's percentages.
 - Which months give a gap its daily rate, and putting each gap's estimate in its month.
 - Passing each item's months, gaps and days of waiting to its calculation, and its stock, estimate, oversold units, rate, trend and next arrival on to the summary.
@@ -177,11 +251,23 @@ No proof sees the SQL or the JSON. A day-by-day model (src/model.tests) has to m
 - Giving each summary the right distributors, item, limits and way of measuring, and putting it in the reply.
 - Repeated and simultaneous requests, the limits on a request, who may call each route, and that an ended token stops working.
 
-## Size and speed
-Figures are worked out afresh on each request, one distributor at a time. With five years of weekly reports on 300 products from two distributors, a market takes about half a second. Items that may have run out, and arrived lately or are in transit, are read day by day, which takes about two seconds for 5,000 of them with daily reports. Each such request holds one of the 16 database connections (`SQL_POOL`) until it ends, so writes wait while that many are running. A large write that keeps conflicting with others gets a 503, and is safe to send again.
+## Changing it
+NOTES.md has the rules that must always hold, and the finer rules that this page leaves out. The top of src/main.stet says what keeps each of the first kind.
 
-**The largest market tried has 14 distributors, each with 5,000 products and five years of monthly shipments and reports.** Its summary takes about 27 seconds. An overview takes as long as all of its page's markets do, and a request gets 2 minutes, so ask for fewer by `?limit=` if several are that large. One distributor's history still has to fit in a request's 1 GiB, and the longest tried has 15 years of daily reports on 5,000 items. The reports after a distributor's first gap are read a second time, so an old gap can make it take two to four times as long.
+A request for figures starts in src/sell_through.stet, and goes through these modules in src/:
 
-That market takes about 15 minutes to send, so the gate leaves it out. To try it, after `stet build`:
+| Module | Its job |
+|-|-|
+| loading | Reads one distributor's `History` from the database |
+| bookkeeping | Reduces that to a `Book`, which has each item's `Position` |
+| stock | Works out a position, with the help of estimates.stet |
+| summaries | Adds up the books, and asks flags.stet for the flag and the growth |
+
+Most tests lie beside their module. src/examples/ has worked examples, in a file for each rule, and src/simulations/ has made-up trade whose true sales the tests know. The scripts in test/ send the built program its largest requests. A change has to pass both of these:
+
+    stet prove --thorough
+    stet test --thorough --scripts
+
+Those leave out the largest market, which takes about 15 minutes to send. To try it, run this after `stet build`:
 
     DATA=$(mktemp -d) PORT=8080 PROGRAM=tmp/main kit/bin/with-database slow/large_markets.py
