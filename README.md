@@ -123,7 +123,7 @@ Growth compares the recent period with the earlier one, by the figures in `trend
 | `stock_piling_up` | Arrivals rose, sales didn't keep up, and more arrived than was sold |
 
 ### Enough reports
-A market or an item has a flag only if its stock is known, every distributor in the market has reported 80% of the recent days that it owes, and at least one has reported 80% of the whole recent period. So a new distributor that has reported every day doesn't hold back its market's flag.
+A market or an item has a flag only if its stock is known, every distributor in the market has reported 80% of the recent days that it owes, and at least one has reported 80% of the whole recent period. An item's flag needs those reports even from distributors that don't carry it. A new distributor that has reported every day doesn't hold back its market's flag.
 
 Their `coverage_percent` is the lowest share that any distributor has reported of the recent days that it owes, rounded down to a tenth. Until one has reported 80% of the whole period, it's no more than the highest share of that. A distributor's own summary is always measured against the whole period, since a few days of sales say little.
 
@@ -198,7 +198,7 @@ Reports and months:
 - Unpacking a gift set adds exactly its contents, and changes no other item.
 - A day counts as reported just when one of its distributor's reports covers it: in each month, in the recent period, and in the period before.
 - A distributor that had begun is left out of a summary just when it stopped before the end of the month asked about.
-- A distributor that's still trading owes just the days of the recent period from its first day on. If it had begun by that period's first day, it owes them all.
+- One that's still trading owes just the days of the recent period from its first day on. If it had begun by that period's first day, it owes them all.
 - A month's `shipped`, `arrived` and sales are the sums over its distributors. `sold` is given just when no day is missing, and a month with no report doesn't show a zero.
 
 An item's goods at a distributor:
