@@ -40,25 +40,18 @@ pub const weeks_scale = 10
 // The stock over the weekly sales, in tenths of a week, with a half rounded up.
 pub spec fn tenths_of_stock(estimate: Estimate) -> Int {
   rate = estimate.weekly_sales.units
-  if rate == 0 {
-    0
-  } else {
-    (2 * weeks_scale * rate_scale * estimate.whole_stock() + rate) / (2 * rate)
-  }
+  if rate == 0 { return 0 }
+  (2 * weeks_scale * rate_scale * estimate.whole_stock() + rate) / (2 * rate)
 }
 
 // Returns none if nothing is selling, so that the stock would never run out.
 pub fn weeks_of_stock(estimate: Estimate) -> Weeks? {
+  spec rate = estimate.weekly_sales.units
   claim (result is none) == (estimate.weekly_sales == 0)
 
   // It's the stock over the weekly sales, to the nearest tenth.
   claim if result is some(weeks) and estimate.weekly_sales > 0 {
-    2
-        * (
-          weeks.units * estimate.weekly_sales.units
-            - estimate.whole_stock() * weeks_scale * rate_scale
-        ).abs()
-      <= estimate.weekly_sales.units
+    2 * (weeks.units * rate - estimate.whole_stock() * weeks_scale * rate_scale).abs() <= rate
   }
 
   claim if result is some(weeks) { weeks.units == tenths_of_stock(estimate) }

@@ -45,8 +45,8 @@ pub fn Ledger.record(edit self, item: Str, first_span: Size, take units: List<In
   @changes.get_or_insert(item, []).push(Changes { first_span, units })
 }
 
-// An item's balance at the end of each span. They're worked back from what's left at the history's
-// end, so the first span's change isn't needed.
+// An item's balance at the end of each span that can limit an estimate. They're worked back from
+// what's left at the history's end, so the first span's change isn't needed.
 pub fn Ledger.balances(self, item: Str, left_at_end: Int) -> List<Balance> {
   recorded = @changes.get(item) else {
     // Every report leaves just what the end does, so it sets no limit, and only the gaps matter.
